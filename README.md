@@ -1,0 +1,3 @@
+# Embargoed package advisories
+
+An HTTP service that publishes fix advisories for an operating system's packages.

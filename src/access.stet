@@ -1,0 +1,21 @@
+// Who may do what. Each role includes the ones below it.
+import json { Json }
+import server/verbs
+
+const maintainer_rank = 1
+const coordinator_rank = 2
+const admin_rank = 3
+
+pub table Role | rank: Int {
+  maintainer   | maintainer_rank
+  coordinator  | coordinator_rank
+  admin        | admin_rank
+}
+
+pub Role is Json
+
+// Records and releases builds, and drafts advisories.
+pub type Maintainer = verbs.HasRole<Text, maintainer_rank>
+
+// Also publishes advisories, and says which branches are supported.
+pub type Coordinator = verbs.HasRole<Text, coordinator_rank>

@@ -1,0 +1,25 @@
+// The stored data, and the rules that every change to it has to pass.
+import server/saved_state { Tx }
+import server/store
+import ./access { Role }
+import ./catalog { Catalog }
+
+pub type State { pub catalog: Catalog = Catalog {} }
+pub State is store.Tables
+
+pub const database = saved_state.Database<State>.new()
+
+pub State is saved_state.Stored {
+  keeps_members = true
+
+  fn rules(before: State, after: State, edit tx: Tx) {
+    // A new table won't compile until it's listed here.
+    State { catalog: Catalog { branches } } = after
+    is_coordinator = tx.role >= Role.coordinator.rank
+
+    tx.guard_rule(
+      "only a coordinator changes a branch",
+      branches.all_changes(before.catalog.branches, (_, _, _) => is_coordinator),
+    )
+  }
+}
