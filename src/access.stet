@@ -1,5 +1,6 @@
 // Who may do what. Each role includes the ones below it.
 import json { Json }
+import server/http
 import server/verbs
 
 const maintainer_rank = 1
@@ -19,3 +20,6 @@ pub type Maintainer = verbs.HasRole<Text, maintainer_rank>
 
 // Also publishes advisories, and says which branches are supported.
 pub type Coordinator = verbs.HasRole<Text, coordinator_rank>
+
+// Also adds and removes staff. main sets `staff_role` to an admin's rank.
+pub type Admin = http.Staff<Text>

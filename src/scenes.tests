@@ -1,0 +1,24 @@
+// Helpers for the tests that run the real server on a simulated network, disk and clock.
+import json
+import server/scenarios { Reply, TestClient, anonymous, as_user }
+import ./main
+
+pub fn with_server(scene: fn()) {
+  scenarios.run(main.main, settings: ["ADMIN_NAME=root", "ADMIN_PASSWORD=root password"], scene)
+}
+
+pub fn signed_in(name: Str) -> TestClient {
+  as_user(name)
+    .with_login(anonymous().post("/login", "name={name}&password={name}+password", :form))
+}
+
+pub fn post_staff(by: TestClient, name: Str, role: Str) -> Reply {
+  staff = json.object().put("name", name).put("password", "{name} password").put("role", role)
+  by.post("/staff", staff.finish())
+}
+
+// Adds a member of staff, and returns them signed in.
+pub fn hire(name: Str, role: Str) -> TestClient {
+  expect post_staff(signed_in("root"), name, role).status() == 201
+  signed_in(name)
+}
