@@ -1,0 +1,226 @@
+// How a flaw spreads from build to build. This module is never told a version number, so none can
+// count as a fix. It knows a build by its position in a Lineage.
+import json { Json }
+
+pub data Node {
+  package: Text,
+  parents: List<Size> = [],  // The builds that it derives from.
+  bundles: List<Size> = [],  // The builds that it imports copies of.
+  drops: List<Text> = [],    // The packages whose inherited copies it removes.
+}
+
+spec fn Node.has_sources_before(self, end: Int) -> Bool {
+  (every parent in @parents { parent < end }) and (every bundled in @bundles { bundled < end })
+}
+
+// Some builds, each of which comes after all those that it took code from.
+pub type Lineage { pub readonly nodes: List<Node> = [] }
+  claim every at, node in @nodes { node.has_sources_before(at) }
+
+pub fn Lineage.new() -> Lineage { Lineage {} }
+
+// Adds a build whose sources have all been added, and returns its position.
+pub fn Lineage.add(edit self, take node: Node) -> Size {
+  require node.parents.all(parent => parent < @nodes.size)
+  require node.bundles.all(bundled => bundled < @nodes.size)
+
+  @nodes.push(node)
+  @nodes.size - 1
+}
+
+// The builds where an advisory says that its flaw entered, and those where it was fixed.
+pub data Flaw { introduced: List<Size>, fixed: List<Size> }
+
+// A build is `fixed` if it's free of a flaw that its history had, and `unaffected` if the flaw
+// never reached its history.
+pub type Status = affected | fixed | unaffected
+pub Status is Json
+
+// Where one build has a flaw. Its copies are tracked apart from its own code, since replacing a
+// copy only fixes that copy.
+pub data Exposure { status: Status, in_own_code: Bool = false, in_copies: List<Size> = [] }
+
+spec fn Exposure.is_consistent(self, at: Int) -> Bool {
+  (@status is :affected) == (@in_own_code or @in_copies.size > 0)
+    and every held in @in_copies { held < at }
+}
+
+// Returns each build's status.
+pub fn Lineage.statuses(self, flaw: Flaw) -> List<Status> {
+  claim result.size == @nodes.size
+  claim every at in 0..@nodes.size { misses_no_flaw(@nodes[at], flaw, result, at) }
+  claim every at in 0..@nodes.size { is_no_false_alarm(@nodes[at], flaw, result, at) }
+
+  exposures = @trace_flaw(flaw)
+  statuses = exposures.map(exposure => exposure.status)
+  prove every at in 0..@nodes.size {
+    misses_no_flaw(@nodes[at], flaw, statuses, at)
+      and is_no_false_alarm(@nodes[at], flaw, statuses, at)
+  } by {
+    rules_do_no_harm(@nodes, flaw, exposures, statuses, at)
+  }
+
+  statuses
+}
+
+// No build that was handed the flawed code is cleared, unless the advisory names it as fixed.
+spec fn misses_no_flaw(node: Node, flaw: Flaw, statuses: [Status], at: Int) -> Bool {
+  keeps_every_copy = node.bundles.size == 0 and node.drops.size == 0
+  was_handed_flaw = flaw.introduced.has(at)
+    or (any bundled in node.bundles { statuses[bundled] is :affected })
+    or (keeps_every_copy and any parent in node.parents { statuses[parent] is :affected })
+  statuses[at] is :affected or flaw.fixed.has(at) or not was_handed_flaw
+}
+
+// An affected build isn't named as fixed, and the flaw entered it or came from one of its sources.
+spec fn is_no_false_alarm(node: Node, flaw: Flaw, statuses: [Status], at: Int) -> Bool {
+  has_cause = flaw.introduced.has(at)
+    or (any parent in node.parents { statuses[parent] is :affected })
+    or (any bundled in node.bundles { statuses[bundled] is :affected })
+  statuses[at] is not :affected or (has_cause and not flaw.fixed.has(at))
+}
+
+proof fn rules_do_no_harm(
+  nodes: [Node],
+  flaw: Flaw,
+  exposures: [Exposure],
+  statuses: [Status],
+  at: Int,
+) {
+  require 0 <= at < nodes.size and exposures.size == nodes.size and statuses.size == nodes.size
+  require nodes[at].has_sources_before(at)
+  require every each in 0..nodes.size { statuses[each] == exposures[each].status }
+  require every each in 0..at { exposures[each].is_consistent(each) }
+  require follows_rules(nodes, flaw, exposures[..at], exposures[at])
+  claim misses_no_flaw(nodes[at], flaw, statuses, at)
+  claim is_no_false_alarm(nodes[at], flaw, statuses, at)
+
+  (node, earlier, copies) = (nodes[at], exposures[..at], exposures[at].in_copies)
+  prove if copies.size > 0 {
+    gets_flawed_copy(nodes, earlier, node, copies[0]) and not flaw.fixed.has(at)
+  }
+
+  if not flaw.fixed.has(at) {
+    prove every bundled in node.bundles {
+      if statuses[bundled] is :affected { copies.has(bundled) }
+    }
+
+    prove every parent in node.parents {
+      if node.bundles.size == 0 and node.drops.size == 0 and earlier[parent].in_copies.size > 0 {
+        copies.has(earlier[parent].in_copies[0])
+      }
+    }
+  }
+}
+
+// Returns each build's exposure to the flaw.
+pub fn Lineage.trace_flaw(self, flaw: Flaw) -> List<Exposure> {
+  claim result.size == @nodes.size
+  claim every at in 0..@nodes.size { follows_rules(@nodes, flaw, result[..at], result[at]) }
+
+  var exposures = List<Exposure>()
+  for at in 0..@nodes.size {
+    invariant exposures.size == at
+    invariant every done in 0..at {
+      follows_rules(@nodes, flaw, exposures[..done], exposures[done])
+    }
+
+    exposures.push(@next_exposure(flaw, exposures))
+  }
+
+  exposures
+}
+
+// Whether `it` is the right exposure for the first build that `earlier` doesn't cover.
+spec fn follows_rules(nodes: [Node], flaw: Flaw, earlier: [Exposure], it: Exposure) -> Bool {
+  at = earlier.size
+  node = nodes[at]
+  is_named_fixed = flaw.fixed.has(at)
+  gets_flawed_code =
+    flaw.introduced.has(at) or (any parent in node.parents { earlier[parent].in_own_code })
+  has_history = is_named_fixed
+    or flaw.introduced.has(at)
+    or (any parent in node.parents { earlier[parent].status is not :unaffected })
+    or (any bundled in node.bundles { earlier[bundled].status is not :unaffected })
+
+  it.in_own_code == (gets_flawed_code and not is_named_fixed)
+    and it.is_consistent(at)
+    and (every held in 0..at {
+      it.in_copies.has(held)
+        == (gets_flawed_copy(nodes, earlier, node, held) and not is_named_fixed)
+    })
+    and (it.status is :fixed) == (has_history and it.status is not :affected)
+}
+
+// A build has a flawed copy if it imports one, or if a parent had one that it leaves alone.
+spec fn gets_flawed_copy(nodes: [Node], earlier: [Exposure], node: Node, held: Int) -> Bool {
+  (node.bundles.has(held) and earlier[held].status is :affected)
+    or (leaves_alone(nodes, node, held)
+      and any parent in node.parents { earlier[parent].in_copies.has(held) })
+}
+
+spec fn leaves_alone(nodes: [Node], node: Node, held: Int) -> Bool {
+  not node.drops.has(nodes[held].package)
+    and every bundled in node.bundles { nodes[bundled].package != nodes[held].package }
+}
+
+// Returns the exposure of the first build that `earlier` doesn't cover.
+fn Lineage.next_exposure(self, flaw: Flaw, earlier: [Exposure]) -> Exposure {
+  proved require earlier.size < @nodes.size
+  proved require every exposure in earlier {
+    every held in exposure.in_copies { held < earlier.size }
+  }
+
+  claim follows_rules(@nodes, flaw, earlier, result)
+
+  at = earlier.size
+  node = @nodes[at]
+  if flaw.fixed.has(at) { return Exposure { status: :fixed } }
+
+  in_own_code = flaw.introduced.has(at) or node.parents.any(parent => earlier[parent].in_own_code)
+  in_copies = @flawed_copies(node, earlier)
+  if in_own_code or not in_copies.is_empty() {
+    return Exposure { status: :affected, in_own_code, in_copies }
+  }
+
+  has_history = node.parents.any(parent => earlier[parent].status is not :unaffected)
+    or node.bundles.any(bundled => earlier[bundled].status is not :unaffected)
+  Exposure { status: if has_history { :fixed } else { :unaffected } }
+}
+
+fn Lineage.flawed_copies(self, node: Node, earlier: [Exposure]) -> List<Size> {
+  proved require earlier.size < @nodes.size and node.has_sources_before(earlier.size)
+  proved require every exposure in earlier {
+    every held in exposure.in_copies { held < earlier.size }
+  }
+
+  claim every held in result { held < earlier.size }
+  claim every held in 0..earlier.size {
+    result.has(held) == gets_flawed_copy(@nodes, earlier, node, held)
+  }
+
+  var copies = node.bundles.filter(bundled => earlier[bundled].status is :affected)
+  for done, parent in node.parents {
+    invariant every held in copies { held < earlier.size }
+    invariant every held in 0..earlier.size {
+      copies.has(held)
+        == ((node.bundles.has(held) and earlier[held].status is :affected)
+          or (leaves_alone(@nodes, node, held)
+            and any each in node.parents[..done] { earlier[each].in_copies.has(held) }))
+    }
+
+    inherited =
+      earlier[parent].in_copies.filter(held => @keeps_copy(node, held) and not copies.has(held))
+    copies.append(inherited)
+  }
+
+  copies
+}
+
+fn Lineage.keeps_copy(self, node: Node, held: Size) -> Bool {
+  proved require held < @nodes.size and node.has_sources_before(@nodes.size)
+  claim result == leaves_alone(@nodes, node, held)
+
+  package = @nodes[held].package
+  not node.drops.has(package) and node.bundles.all(bundled => @nodes[bundled].package != package)
+}
