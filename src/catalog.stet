@@ -1,4 +1,6 @@
 // The record of what the operating system ships.
+import error
+import json { Json }
 import server/store
 
 // The name of a branch or a package, or a version. Names are only ever compared for equality.
@@ -19,5 +21,56 @@ fn is_name(text: Str) -> Bool {
 
 pub data Branch { is_supported: Bool }
 
-pub type Catalog { pub branches: store.Table<Text, Branch> = store.Table() }
+pub data BuildId { package: Name, version: Name }
+pub BuildId is Json
+pub BuildId is Ordered
+
+// Where a build's code came from. It inherits its parents' copies, apart from those of a package
+// that it bundles afresh or drops.
+pub data Build { parents: List<BuildId> = [], bundles: List<BuildId> = [], drops: List<Name> = [] }
+
+pub fn Build.sources(self) -> List<BuildId> { @parents + @bundles }
+
+pub fn Build.is_first_of(self, package: Str) -> Bool {
+  @parents.all(parent => parent.package != package)
+}
+
+pub data BuildIndexes {
+  package: store.Index<Text>,
+  source: store.Index<BuildId>,
+  first_of: store.Index<Text>,
+}
+
+pub BuildIndexes is store.Indexes<BuildId, Build> {
+  fn add_keys(edit self, id: BuildId, build: Build) {
+    @package.add(id.package)
+    for source in build.sources() { @source.add(source) }
+
+    // Only one build of a package may start its history. A second would look free of all of the
+    // package's flaws, with nothing but its version number to say so.
+    if build.is_first_of(id.package) { @first_of.add_unique(id.package) }
+  }
+}
+
+pub type Catalog {
+  pub branches: store.Table<Text, Branch> = store.Table(),
+  pub builds: store.Table<BuildId, Build, store.InMemory, BuildIndexes> = store.Table(),
+}
+
 pub Catalog is store.Tables
+
+// For an id that came from the stored data, where `State.rules` keeps it valid.
+pub fn Catalog.build(self, id: BuildId) -> Build {
+  @builds.get(id) else panic("a stored id names no build")
+}
+
+// For ids that came from a request's `field`.
+pub fn Catalog.check_recorded(self, ids: [BuildId], field: Str) {
+  if ids.find_where(id => not @builds.has(id)) is some(at) {
+    fail error.with_field(unknown_build(), "{field}[{at}]")
+  }
+}
+
+pub fn unknown_build() -> error.Error {
+  error.new(422, "that build isn't recorded", code: "unknown_build")
+}

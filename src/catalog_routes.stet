@@ -2,12 +2,18 @@
 import json { Json }
 import server/http { Request, Response }
 import server/verbs { Verbs }
-import ./access { Coordinator }
+import ./access { Coordinator, Maintainer }
 import ./catalog { Branch, Name }
+import ./paging { Wanted }
+import ./recording { Batch, BuildRecord }
 import ./state { database }
 
 pub fn add_routes(edit router: http.Router<Text>) {
   router.write("PUT /branches/:branch", set_branch)
+
+  // allow(mass-assignment): a BuildId is just a name, and its sender is meant to give all of it.
+  router.write("POST /builds", record_builds)
+  router.read("GET /packages/:package", list_builds)
 }
 
 data Support is Json { supported: Bool }
@@ -16,5 +22,22 @@ fn set_branch(by: Coordinator, request: Request, branch: Name, support: Support)
   database.write(request, by.caller, (state, _) => {
     state.catalog.branches.put(branch, Branch { is_supported: support.supported })
     http.empty(204)
+  })
+}
+
+fn record_builds(by: Maintainer, request: Request, batch: Batch) -> Response {
+  database.write(request, by.caller, (state, _) => {
+    recording.record(edit state.catalog, batch)
+    http.empty(204)
+  })
+}
+
+data BuildPage is Json { builds: List<BuildRecord>, next: Text? }
+
+fn list_builds(_: Maintainer, request: Request, package: Name, wanted: Wanted) -> BuildPage {
+  database.read(request, state => {
+    rows = state.catalog.builds.all_with_key(it => it.package, package)
+    page = rows.page(wanted.from, wanted.limit, (id, build) => BuildRecord.of(id, build))
+    BuildPage { builds: page.items, next: page.next }
   })
 }

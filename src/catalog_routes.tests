@@ -1,5 +1,7 @@
+import json
 import server/scenarios { anonymous }
-import ./scenes { hire, with_server }
+import ./samples { build }
+import ./scenes { hire, record, refusal, with_server }
 
 with scenarios
 
@@ -12,5 +14,56 @@ test "only a coordinator sets a branch" {
     expect cora.put("/branches/-stable", `{"supported":true}`).status() == 404
     expect cora.post("/logout", "").status() == 204
     expect cora.put("/branches/stable", `{"supported":true}`).status() == 401
+  })
+}
+
+test "builds are recorded with their sources, and a repeat changes nothing" {
+  with_server(() => {
+    mia = hire("mia", "maintainer")
+    builds = [build("zlib/1"), build("zlib/1:2~rc1+b1", "zlib/1"), build("zlib-ng/1", "zlib/1")]
+    for _ in 0..2 { expect record(mia, builds).status() == 204 }
+    expect mia.get("/packages/zlib").json_at("builds") == json.encode(builds[..2])
+    next = mia.get("/packages/zlib?limit=1").text_at("next")
+    expect mia.get("/packages/zlib?from={next}").json_at("builds") == json.encode(builds[1..2])
+    expect anonymous().get("/packages/zlib").status() == 401
+  })
+}
+
+test "a batch with a bad record saves nothing" {
+  with_server(() => {
+    mia = hire("mia", "maintainer")
+    expect record(mia, [build("zlib/1"), build("zlib/2", "zlib/1")]).status() == 204
+    for (bad, why) in [
+      (build("app/2", "app/9"), "422 unknown_build builds[1].parents[0]"),
+      (build("app/2", "app/2"), "422 unknown_build builds[1].parents[0]"),
+      (build("app/2", "app/1", "zlib/1 zlib/9"), "422 unknown_build builds[1].bundles[1]"),
+      (build("zlib/2", "zlib/1", "app/1"), "409 recorded builds[1]"),
+      (build("zlib/99"), "409 no_ancestry builds[1]"),
+      (build("zlib/99", "app/1"), "409 no_ancestry builds[1]"),
+    ] {
+      expect refusal(record(mia, [build("app/1"), bad])) == why
+    }
+
+    expect mia.post("/builds", `{"builds":[{"package":"a b","version":"1"}]}`).status() == 400
+    expect mia.get("/packages/app").int_at("builds.size") == 0
+  })
+}
+
+test "a correction can put an older build first, but can't close a cycle or cut a history" {
+  with_server(() => {
+    mia = hire("mia", "maintainer")
+    builds = [build("zlib/1"), build("zlib/2", "zlib/1"), build("app/1", bundles: "zlib/2")]
+    expect record(mia, builds).status() == 204
+    for (bad, why) in [
+      (build("zlib/1", "zlib/1"), "409 cycle corrections[0]"),
+      (build("zlib/1", bundles: "app/1"), "409 cycle corrections[0]"),
+      (build("zlib/2"), "409 no_ancestry corrections[0]"),
+      (build("zlib/3", "zlib/2"), "422 unknown_build corrections[0]"),
+    ] {
+      expect refusal(record(mia, [], [bad])) == why
+    }
+
+    expect record(mia, [build("zlib/0")], [build("zlib/1", "zlib/0")]).status() == 204
+    expect mia.get("/packages/zlib").text_at("builds.1.parents.0.version") == "0"
   })
 }

@@ -2,6 +2,7 @@
 import json
 import server/scenarios { Reply, TestClient, anonymous, as_user }
 import ./main
+import ./recording { Batch, BuildRecord }
 
 pub fn with_server(scene: fn()) {
   scenarios.run(main.main, settings: ["ADMIN_NAME=root", "ADMIN_PASSWORD=root password"], scene)
@@ -21,4 +22,18 @@ pub fn post_staff(by: TestClient, name: Str, role: Str) -> Reply {
 pub fn hire(name: Str, role: Str) -> TestClient {
   expect post_staff(signed_in("root"), name, role).status() == 201
   signed_in(name)
+}
+
+pub fn record(
+  by: TestClient,
+  builds: List<BuildRecord>,
+  corrections: List<BuildRecord> = [],
+) -> Reply {
+  by.post("/builds", json.encode(Batch { builds, corrections }))
+}
+
+// Returns a refusal's status, code and field, as in "409 cycle corrections[0]".
+pub fn refusal(reply: Reply) -> Text {
+  field = json.parse(reply.body).at("field").opt_text() else ""
+  "{reply.status()} {reply.text_at("error")} {field}".trim()
 }

@@ -14,12 +14,19 @@ pub State is saved_state.Stored {
 
   fn rules(before: State, after: State, edit tx: Tx) {
     // A new table won't compile until it's listed here.
-    State { catalog: Catalog { branches } } = after
+    State { catalog: Catalog { branches, builds } } = after
     is_coordinator = tx.role >= Role.coordinator.rank
 
     tx.guard_rule(
       "only a coordinator changes a branch",
       branches.all_changes(before.catalog.branches, (_, _, _) => is_coordinator),
+    )
+
+    tx.guard_rule(
+      "a build is never forgotten, and its sources are recorded",
+      builds.all_changes(before.catalog.builds, (_, _, now) => {
+        now is some(build) and build.sources().all(source => builds.has(source))
+      }),
     )
   }
 }

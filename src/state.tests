@@ -1,6 +1,7 @@
 // These tests break each rule in `State.rules` on purpose. The routes never do, so nothing else
 // would notice if a rule were weakened or removed.
-import ./catalog { Branch }
+import ./catalog { Branch, Build }
+import ./samples { id }
 
 fn is_allowed(before: State, role: Role, make_edit: fn(edit State)) -> Bool {
   var after = copy before, tx = saved_state.fake_tx("someone", Moment.epoch(), role.rank)
@@ -14,4 +15,14 @@ test "only a coordinator changes a branch" {
   expect is_allowed(State {}, role, state => {
     state.catalog.branches.put("stable", Branch { is_supported: true })
   }) == (role is not :maintainer)
+}
+
+test "a build is never forgotten, and its sources are recorded" {
+  var before = State {}
+  before.catalog.builds.put(id("zlib/1"), Build {})
+  expect not is_allowed(before, :admin, state => state.catalog.builds.remove(id("zlib/1")))
+  source = each("zlib/1", "zlib/2")
+  expect is_allowed(before, :admin, state => {
+    state.catalog.builds.put(id("app/1"), Build { bundles: [id(source)] })
+  }) == (source == "zlib/1")
 }
