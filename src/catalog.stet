@@ -52,9 +52,26 @@ pub BuildIndexes is store.Indexes<BuildId, Build> {
   }
 }
 
+// A build's place on a branch. `turn` counts the releases of its package there before it, and is
+// the only sense in which one build is newer than another.
+pub data Release { turn: Int, is_withdrawn: Bool = false }
+
+pub data ReleaseIndexes { in_turn: store.Index<(Text, Text, Int)> }
+
+pub ReleaseIndexes is store.Indexes<(BuildId, Text), Release> {
+  fn add_keys(edit self, key: (BuildId, Text), release: Release) {
+    (id, branch) = key
+    @in_turn.add_unique((branch, id.package, release.turn))
+  }
+}
+
 pub type Catalog {
   pub branches: store.Table<Text, Branch> = store.Table(),
   pub builds: store.Table<BuildId, Build, store.InMemory, BuildIndexes> = store.Table(),
+
+  // By build and branch.
+  pub releases: store.Table<(BuildId, Text), Release, store.InMemory, ReleaseIndexes> =
+    store.Table(),
 }
 
 pub Catalog is store.Tables

@@ -3,17 +3,24 @@ import json { Json }
 import server/http { Request, Response }
 import server/verbs { Verbs }
 import ./access { Coordinator, Maintainer }
-import ./catalog { Branch, Name }
+import ./catalog { Branch, BuildId, Name }
 import ./paging { Wanted }
 import ./recording { Batch, BuildRecord }
+import ./releases
 import ./state { database }
 
 pub fn add_routes(edit router: http.Router<Text>) {
   router.write("PUT /branches/:branch", set_branch)
+  router.read("GET /packages/:package", list_builds)
 
   // allow(mass-assignment): a BuildId is just a name, and its sender is meant to give all of it.
   router.write("POST /builds", record_builds)
-  router.read("GET /packages/:package", list_builds)
+
+  // allow(mass-assignment): as above.
+  router.write("POST /branches/:branch/releases", release)
+
+  // allow(mass-assignment): as above.
+  router.write("POST /branches/:branch/withdrawals", withdraw)
 }
 
 data Support is Json { supported: Bool }
@@ -39,5 +46,21 @@ fn list_builds(_: Maintainer, request: Request, package: Name, wanted: Wanted) -
     rows = state.catalog.builds.all_with_key(it => it.package, package)
     page = rows.page(wanted.from, wanted.limit, (id, build) => BuildRecord.of(id, build))
     BuildPage { builds: page.items, next: page.next }
+  })
+}
+
+data Builds is Json { builds: List<BuildId> } where builds.size <= 1_000, "has over 1,000 builds"
+
+fn release(by: Maintainer, request: Request, branch: Name, sent: Builds) -> Response {
+  database.write(request, by.caller, (state, _) => {
+    releases.release(edit state.catalog, branch, sent.builds)
+    http.empty(204)
+  })
+}
+
+fn withdraw(by: Maintainer, request: Request, branch: Name, sent: Builds) -> Response {
+  database.write(request, by.caller, (state, _) => {
+    releases.withdraw(edit state.catalog, branch, sent.builds)
+    http.empty(204)
   })
 }

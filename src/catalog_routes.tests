@@ -1,7 +1,7 @@
 import json
 import server/scenarios { anonymous }
 import ./samples { build }
-import ./scenes { hire, record, refusal, with_server }
+import ./scenes { hire, record, refusal, release_to, set_support, with_server, withdraw_from }
 
 with scenarios
 
@@ -65,5 +65,32 @@ test "a correction can put an older build first, but can't close a cycle or cut 
 
     expect record(mia, [build("zlib/0")], [build("zlib/1", "zlib/0")]).status() == 204
     expect mia.get("/packages/zlib").text_at("builds.1.parents.0.version") == "0"
+  })
+}
+
+test "the public sees a branch's releases in the order that they were made" {
+  with_server(() => {
+    cora = hire("cora", "coordinator")
+    set_support(cora, "stable", true)
+    set_support(cora, "old", false)
+    expect anonymous().get("/branches").json_at("branches")
+      == `[{"name":"old","supported":false},{"name":"stable","supported":true}]`
+
+    builds = [build("zlib/9"), build("zlib/1", "zlib/9"), build("zlib/5", "zlib/1")]
+    expect record(cora, builds).status() == 204
+    expect release_to(cora, "stable", "zlib/9 zlib/1 zlib/9").status() == 204
+    expect withdraw_from(cora, "stable", "zlib/9").status() == 204
+    expect anonymous().get("/branches/stable/packages/zlib").json_at("releases")
+      == `[{"version":"9","withdrawn":true},{"version":"1","withdrawn":false}]`
+
+    expect release_to(cora, "stable", "zlib/9").status() == 204
+    expect anonymous().get("/branches/stable/packages/zlib").json_at("releases")
+      == `[{"version":"9","withdrawn":false},{"version":"1","withdrawn":false}]`
+
+    expect refusal(release_to(cora, "old", "zlib/1 zlib/7")) == "422 unknown_build builds[1]"
+    expect refusal(withdraw_from(cora, "old", "zlib/1")) == "409 not_released builds[0]"
+    expect release_to(cora, "next", "zlib/1").status() == 404
+    expect anonymous().get("/branches/old/packages/zlib").json_at("releases") == "[]"
+    expect anonymous().get("/branches/next/packages/zlib").status() == 404
   })
 }

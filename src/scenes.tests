@@ -3,6 +3,7 @@ import json
 import server/scenarios { Reply, TestClient, anonymous, as_user }
 import ./main
 import ./recording { Batch, BuildRecord }
+import ./samples { ids }
 
 pub fn with_server(scene: fn()) {
   scenarios.run(main.main, settings: ["ADMIN_NAME=root", "ADMIN_PASSWORD=root password"], scene)
@@ -30,6 +31,19 @@ pub fn record(
   corrections: List<BuildRecord> = [],
 ) -> Reply {
   by.post("/builds", json.encode(Batch { builds, corrections }))
+}
+
+pub fn set_support(by: TestClient, branch: Str, supported: Bool) {
+  expect by.put("/branches/{branch}", json.object().put("supported", supported).finish()).status()
+    == 204
+}
+
+pub fn release_to(by: TestClient, branch: Str, builds: Str) -> Reply {
+  by.post("/branches/{branch}/releases", json.object().put("builds", ids(builds)).finish())
+}
+
+pub fn withdraw_from(by: TestClient, branch: Str, builds: Str) -> Reply {
+  by.post("/branches/{branch}/withdrawals", json.object().put("builds", ids(builds)).finish())
 }
 
 // Returns a refusal's status, code and field, as in "409 cycle corrections[0]".

@@ -14,7 +14,7 @@ pub State is saved_state.Stored {
 
   fn rules(before: State, after: State, edit tx: Tx) {
     // A new table won't compile until it's listed here.
-    State { catalog: Catalog { branches, builds } } = after
+    State { catalog: Catalog { branches, builds, releases } } = after
     is_coordinator = tx.role >= Role.coordinator.rank
 
     tx.guard_rule(
@@ -26,6 +26,13 @@ pub State is saved_state.Stored {
       "a build is never forgotten, and its sources are recorded",
       builds.all_changes(before.catalog.builds, (_, _, now) => {
         now is some(build) and build.sources().all(source => builds.has(source))
+      }),
+    )
+
+    tx.guard_rule(
+      "a release is of a recorded build to a recorded branch, and keeps its turn",
+      releases.all_changes(before.catalog.releases, ((id, branch), was, now) => {
+        builds.has(id) and branches.has(branch) and (was is none or was?.turn == now?.turn)
       }),
     )
   }

@@ -1,6 +1,6 @@
 // These tests break each rule in `State.rules` on purpose. The routes never do, so nothing else
 // would notice if a rule were weakened or removed.
-import ./catalog { Branch, Build }
+import ./catalog { Branch, Build, Release }
 import ./samples { id }
 
 fn is_allowed(before: State, role: Role, make_edit: fn(edit State)) -> Bool {
@@ -25,4 +25,30 @@ test "a build is never forgotten, and its sources are recorded" {
   expect is_allowed(before, :admin, state => {
     state.catalog.builds.put(id("app/1"), Build { bundles: [id(source)] })
   }) == (source == "zlib/1")
+}
+
+test "a release is of a recorded build to a recorded branch, and keeps its turn" {
+  var before = State {}
+  before.catalog.builds.put(id("zlib/1"), Build {})
+  for branch in ["old", "stable"] {
+    before.catalog.branches.put(branch, Branch { is_supported: true })
+  }
+
+  before.catalog.releases.put((id("zlib/1"), "old"), Release { turn: 0 })
+  for (name, branch, turn, is_valid) in [
+    ("zlib/1", "stable", 0, true),
+    ("zlib/2", "stable", 0, false),
+    ("zlib/1", "next", 0, false),
+    ("zlib/1", "old", 1, false),
+  ] {
+    expect is_allowed(before, :admin, state => {
+      state.catalog.releases.put((id(name), branch), Release { turn })
+    }) == is_valid
+  }
+
+  expect not is_allowed(
+    before,
+    :admin,
+    state => state.catalog.releases.remove((id("zlib/1"), "old")),
+  )
 }

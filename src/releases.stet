@@ -1,0 +1,25 @@
+// Which builds each branch ships. A build is public once it has been released to any branch.
+import error
+import ./catalog { BuildId, Catalog, Release }
+
+// Releasing a withdrawn build puts it back in its old turn, so it isn't offered as a downgrade.
+pub fn release(edit catalog: Catalog, branch: Str, ids: [BuildId]) {
+  _ = error.found(catalog.branches.get(branch))
+  catalog.check_recorded(ids, "builds")
+  for id in ids {
+    turn = catalog.releases.get((id, branch))?.turn
+      else catalog.releases.all_by(it => it.in_turn).under((branch, id.package)).count()
+    catalog.releases.put((id, branch), Release { turn })
+  }
+}
+
+// A withdrawn build stays public, since people may have installed it.
+pub fn withdraw(edit catalog: Catalog, branch: Str, ids: [BuildId]) {
+  _ = error.found(catalog.branches.get(branch))
+  for at, id in ids {
+    if not catalog.releases.update((id, branch), release => { release.is_withdrawn = true }) {
+      missing = error.conflict("that build wasn't released to this branch", code: "not_released")
+      fail error.with_field(missing, "builds[{at}]")
+    }
+  }
+}
