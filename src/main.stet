@@ -11,12 +11,14 @@ import server/saved_state
 import ./access { Role }
 import ./accounts
 import ./catalog_routes
+import ./draft_routes
 import ./public_routes
 import ./state { database }
 
 fn add_routes(edit router: http.Router<Text>) {
   accounts.add_routes(edit router)
   catalog_routes.add_routes(edit router)
+  draft_routes.add_routes(edit router)
   public_routes.add_routes(edit router)
   router.health("/healthz", () => true)
 }

@@ -1,4 +1,6 @@
-// Short ways to write builds in tests.
+// Short ways to write builds and advisories in tests.
+import json
+import ./advisory { Advisory }
 import ./catalog { BuildId }
 import ./recording { BuildRecord }
 
@@ -19,4 +21,42 @@ pub fn build(name: Str, parents: Str = "", bundles: Str = "", drops: Str = "") -
     bundles: ids(bundles),
     drops: drops.words().map(word => id("{word}/1").package),
   }
+}
+
+pub fn advisory_for(introduced: Str, fixed: Str = "") -> Advisory {
+  Advisory {
+    title: "Overflow",
+    description: "",
+    severity: :high,
+    introduced: ids(introduced),
+    fixed: ids(fixed),
+    is_retracted: false,
+  }
+}
+
+data DraftBody {
+  title: Text,
+  severity: Text = "high",
+  introduced: List<BuildId>,
+  fixed: List<BuildId>,
+  retracted: Bool,
+  embargo_ends: Text?,
+}
+
+DraftBody is json.Json { writes_null = true }
+
+pub fn draft_json(
+  title: Str,
+  introduced: Str,
+  fixed: Str = "",
+  embargo_ends: Str? = none,
+  retracted: Bool = false,
+) -> Text {
+  json.encode(DraftBody {
+    title,
+    introduced: ids(introduced),
+    fixed: ids(fixed),
+    retracted,
+    embargo_ends,
+  })
 }

@@ -3,8 +3,9 @@ import server/saved_state { Tx }
 import server/store
 import ./access { Role }
 import ./catalog { Catalog }
+import ./drafts { Drafts }
 
-pub type State { pub catalog: Catalog = Catalog {} }
+pub type State { pub catalog: Catalog = Catalog {}, pub drafts: Drafts = Drafts() }
 pub State is store.Tables
 
 pub const database = saved_state.Database<State>.new()
@@ -14,7 +15,7 @@ pub State is saved_state.Stored {
 
   fn rules(before: State, after: State, edit tx: Tx) {
     // A new table won't compile until it's listed here.
-    State { catalog: Catalog { branches, builds, releases } } = after
+    State { catalog: Catalog { branches, builds, releases }, drafts } = after
     is_coordinator = tx.role >= Role.coordinator.rank
 
     tx.guard_rule(
@@ -33,6 +34,14 @@ pub State is saved_state.Stored {
       "a release is of a recorded build to a recorded branch, and keeps its turn",
       releases.all_changes(before.catalog.releases, ((id, branch), was, now) => {
         builds.has(id) and branches.has(branch) and (was is none or was?.turn == now?.turn)
+      }),
+    )
+
+    tx.guard_rule(
+      "a draft's words only change along with its revision",
+      drafts.all_changes(before.drafts, (was, now) => match (was, now) {
+        (some(earlier), some(later)) => later.revision > earlier.revision or later == earlier
+        else => true
       }),
     )
   }

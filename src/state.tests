@@ -1,7 +1,7 @@
 // These tests break each rule in `State.rules` on purpose. The routes never do, so nothing else
 // would notice if a rule were weakened or removed.
 import ./catalog { Branch, Build, Release }
-import ./samples { id }
+import ./samples { advisory_for, id }
 
 fn is_allowed(before: State, role: Role, make_edit: fn(edit State)) -> Bool {
   var after = copy before, tx = saved_state.fake_tx("someone", Moment.epoch(), role.rank)
@@ -51,4 +51,17 @@ test "a release is of a recorded build to a recorded branch, and keeps its turn"
     :admin,
     state => state.catalog.releases.remove((id("zlib/1"), "old")),
   )
+}
+
+test "a draft's words only change along with its revision" {
+  var before = State {}
+  before.drafts.add("d", advisory_for("zlib/1"), none)
+  expect is_allowed(before, :admin, state => {
+    state.drafts.revise("d", 1, advisory_for("zlib/2"), none) catch e { panic("{e}") }
+  })
+
+  expect not is_allowed(before, :admin, state => {
+    state.drafts = Drafts()
+    state.drafts.add("d", advisory_for("zlib/2"), none)
+  })
 }

@@ -1,0 +1,125 @@
+// The staff's routes for advisories.
+import error
+import json { Json }
+import server/http { Request, Response }
+import server/verbs { Verbs }
+import ./access { Maintainer }
+import ./advisory { Advisory, Description, Severity, Title }
+import ./catalog { BuildId, Catalog }
+import ./drafts { Draft }
+import ./paging { Wanted }
+import ./state { database }
+
+pub fn add_routes(edit router: http.Router<Text>) {
+  router.read("GET /drafts", list)
+  router.read("GET /drafts/:id", show)
+  router.write("DELETE /drafts/:id", discard)
+
+  // allow(mass-assignment): a BuildId is just a name, and its sender is meant to give all of it.
+  router.write("POST /drafts", create)
+
+  // allow(mass-assignment): as above.
+  router.write("PUT /drafts/:id", revise)
+}
+
+data SentDraft is Json {
+  title: Title,
+  description: Description = "",
+  severity: Severity,
+  introduced: List<BuildId>,
+  fixed: List<BuildId> = [],
+  retracted: Bool = false,
+  embargo_ends: Moment??,
+}
+  where 1 <= introduced.size <= 1_000 and fixed.size <= 1_000,
+    "needs 1 to 1,000 builds in introduced, and at most 1,000 in fixed"
+
+fn SentDraft.advisory(self, catalog: Catalog) -> Advisory {
+  catalog.check_recorded(@introduced, "introduced")
+  catalog.check_recorded(@fixed, "fixed")
+  if @fixed.find_where(id => @introduced.has(id)) is some(at) {
+    both = error.new(422, "a flaw can't enter and be fixed in one build", code: "contradiction")
+    fail error.with_field(both, "fixed[{at}]")
+  }
+
+  Advisory {
+    title: @title,
+    description: @description,
+    severity: @severity,
+    introduced: @introduced,
+    fixed: @fixed,
+    is_retracted: @retracted,
+  }
+}
+
+// The field has no default, so that an edit can't lift an embargo by forgetting it.
+fn SentDraft.embargo(self) -> Moment? {
+  error.check_field("embargo_ends", @embargo_ends, "is needed, and may be null")
+}
+
+// The revision of the draft that the caller last read.
+data Seen is http.Query { revision: Int }
+
+data DraftView {
+  id: Text,
+  revision: Int,
+  title: Text,
+  description: Text,
+  severity: Severity,
+  introduced: List<BuildId>,
+  fixed: List<BuildId>,
+  retracted: Bool,
+  embargo_ends: Moment?,
+}
+
+DraftView is Json { writes_null = true }
+
+fn view(id: Str, draft: Draft) -> DraftView {
+  Advisory { title, description, severity, introduced, fixed, is_retracted } = draft.advisory
+  DraftView {
+    id,
+    revision: draft.revision,
+    title,
+    description,
+    severity,
+    introduced,
+    fixed,
+    retracted: is_retracted,
+    embargo_ends: draft.embargo_ends,
+  }
+}
+
+data DraftPage is Json { drafts: List<DraftView>, next: Text? }
+
+fn list(_: Maintainer, request: Request, wanted: Wanted) -> DraftPage {
+  database.read(request, state => {
+    page = state.drafts.page(wanted.from, wanted.limit)
+    DraftPage { drafts: page.items.map(((id, draft)) => view(id, draft)), next: page.next }
+  })
+}
+
+fn show(_: Maintainer, request: Request, id: Str) -> DraftView {
+  database.read(request, state => view(id, state.drafts.get(id)))
+}
+
+fn create(by: Maintainer, request: Request, sent: SentDraft) -> Response {
+  database.write(request, by.caller, (state, tx) => {
+    id = tx.new_id()
+    state.drafts.add(id, sent.advisory(state.catalog), sent.embargo())
+    http.json_of(201, view(id, state.drafts.get(id)))
+  })
+}
+
+fn revise(by: Maintainer, request: Request, id: Str, seen: Seen, sent: SentDraft) -> Response {
+  database.write(request, by.caller, (state, _) => {
+    state.drafts.revise(id, seen.revision, sent.advisory(state.catalog), sent.embargo())
+    http.json_of(200, view(id, state.drafts.get(id)))
+  })
+}
+
+fn discard(by: Maintainer, request: Request, id: Str, seen: Seen) -> Response {
+  database.write(request, by.caller, (state, _) => {
+    state.drafts.discard(id, seen.revision)
+    http.empty(204)
+  })
+}
