@@ -6,6 +6,7 @@ import server/verbs { Verbs }
 import ./access { Maintainer }
 import ./advisory { Advisory, Description, Severity, Title }
 import ./catalog { BuildId, Catalog }
+import ./coverage { BranchStatus, BuildStatus }
 import ./drafts { Draft }
 import ./paging { Wanted }
 import ./state { database }
@@ -13,6 +14,7 @@ import ./state { database }
 pub fn add_routes(edit router: http.Router<Text>) {
   router.read("GET /drafts", list)
   router.read("GET /drafts/:id", show)
+  router.read("GET /drafts/:id/status", show_status)
   router.write("DELETE /drafts/:id", discard)
 
   // allow(mass-assignment): a BuildId is just a name, and its sender is meant to give all of it.
@@ -89,17 +91,50 @@ fn view(id: Str, draft: Draft) -> DraftView {
   }
 }
 
-data DraftPage is Json { drafts: List<DraftView>, next: Text? }
+data DraftSummary {
+  id: Text,
+  revision: Int,
+  title: Text,
+  severity: Severity,
+  embargo_ends: Moment?,
+  branches_lacking_fix: List<Text>,
+}
+
+DraftSummary is Json { writes_null = true }
+
+fn summary(catalog: Catalog, id: Str, draft: Draft) -> DraftSummary {
+  branches = coverage.of_branches(catalog, coverage.of_builds(catalog, draft.advisory))
+  DraftSummary {
+    id,
+    revision: draft.revision,
+    title: draft.advisory.title,
+    severity: draft.advisory.severity,
+    embargo_ends: draft.embargo_ends,
+    branches_lacking_fix: branches.filter(it => it.lacks_fix).map(it => it.branch),
+  }
+}
+
+data DraftPage is Json { drafts: List<DraftSummary>, next: Text? }
 
 fn list(_: Maintainer, request: Request, wanted: Wanted) -> DraftPage {
   database.read(request, state => {
     page = state.drafts.page(wanted.from, wanted.limit)
-    DraftPage { drafts: page.items.map(((id, draft)) => view(id, draft)), next: page.next }
+    summaries = page.items.map(((id, draft)) => summary(state.catalog, id, draft))
+    DraftPage { drafts: summaries, next: page.next }
   })
 }
 
 fn show(_: Maintainer, request: Request, id: Str) -> DraftView {
   database.read(request, state => view(id, state.drafts.get(id)))
+}
+
+data StatusReport is Json { branches: List<BranchStatus>, builds: List<BuildStatus> }
+
+fn show_status(_: Maintainer, request: Request, id: Str) -> StatusReport {
+  database.read(request, state => {
+    builds = coverage.of_builds(state.catalog, state.drafts.get(id).advisory)
+    StatusReport { branches: coverage.of_branches(state.catalog, builds), builds: builds.values() }
+  })
 }
 
 fn create(by: Maintainer, request: Request, sent: SentDraft) -> Response {

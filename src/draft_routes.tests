@@ -1,7 +1,7 @@
 import tasks
 import server/scenarios { TestClient, anonymous }
 import ./samples { build, draft_json }
-import ./scenes { hire, record, refusal, with_server }
+import ./scenes { hire, record, refusal, release_to, set_support, with_server, withdraw_from }
 
 with scenarios
 
@@ -60,5 +60,59 @@ test "of two edits to the same revision, only one is saved" {
 
     expect statuses.sorted() == [200, 409]
     expect mia.get("/drafts/{id}").text_at("title") == "Edit {statuses.find(200) else -1}"
+  })
+}
+
+fn branches_lacking_fix(by: TestClient) -> Text {
+  by.get("/drafts").json_at("drafts.0.branches_lacking_fix")
+}
+
+test "a supported branch lacks a fix while any of its current builds is affected" {
+  with_server(() => {
+    (mia, cora) = (maintainer_of_zlib(), hire("cora", "coordinator"))
+    builds = [
+      build("zlib/99", "zlib/1"),
+      build("app/1", bundles: "zlib/1"),
+      build("app/2", "app/1", "zlib/2"),
+    ]
+
+    expect record(mia, builds).status() == 204
+    for branch in ["old", "stable", "testing"] {
+      set_support(cora, branch, branch != "old")
+      expect release_to(mia, branch, "zlib/1").status() == 204
+    }
+
+    expect release_to(mia, "stable", "app/1").status() == 204
+    id = mia.post("/drafts", draft_json("Overflow", "zlib/1", "zlib/2")).text_at("id")
+    expect branches_lacking_fix(mia) == `["stable","testing"]`
+
+    // Fixing the library isn't enough where there's a copy of it.
+    for branch in ["stable", "testing"] { expect release_to(mia, branch, "zlib/2").status() == 204 }
+    expect branches_lacking_fix(mia) == `["stable"]`
+    status = mia.get("/drafts/{id}/status")
+    expect status.json_at("branches.0.builds")
+      == `[{"package":"app","version":"1","status":"affected"},{"package":"zlib","version":"2","status":"fixed"}]`
+    expect status.int_at("builds.size") == 5
+    expect status.contains(`"in_own_code":false,"in_copies":[{"package":"zlib","version":"1"}]`)
+
+    // A higher version that doesn't derive from the fix takes it away again.
+    expect release_to(mia, "stable", "app/2").status() == 204
+    expect release_to(mia, "testing", "zlib/99").status() == 204
+    expect branches_lacking_fix(mia) == `["testing"]`
+    expect withdraw_from(mia, "testing", "zlib/99").status() == 204
+    expect branches_lacking_fix(mia) == "[]"
+  })
+}
+
+test "a copy that's discovered late makes the builds that inherit it affected" {
+  with_server(() => {
+    (mia, cora) = (maintainer_of_zlib(), hire("cora", "coordinator"))
+    set_support(cora, "stable", true)
+    expect record(mia, [build("app/1"), build("app/2", "app/1")]).status() == 204
+    expect release_to(mia, "stable", "app/2").status() == 204
+    _ = mia.post("/drafts", draft_json("Overflow", "zlib/1", "zlib/2"))
+    expect branches_lacking_fix(mia) == "[]"
+    expect record(mia, [], [build("app/1", bundles: "zlib/1")]).status() == 204
+    expect branches_lacking_fix(mia) == `["stable"]`
   })
 }

@@ -1,6 +1,7 @@
 // Reads builds from the catalog into a Lineage, along with all that they took code from.
+import ./advisory { Advisory }
 import ./catalog { BuildId, Catalog }
-import ./lineage { Lineage, Node }
+import ./lineage { Flaw, Lineage, Node }
 
 pub type Family {
   pub readonly lineage: Lineage = Lineage(),
@@ -56,4 +57,13 @@ pub fn Family.add(edit self, catalog: Catalog, start: BuildId) {
 
 pub fn Family.position(self, id: BuildId) -> Size {
   @positions.get(id) else panic("the build wasn't added to the family")
+}
+
+// A build outside the family is no source of one inside it, so it can be left out.
+pub fn Family.flaw(self, advisory: Advisory) -> Flaw {
+  if advisory.is_retracted { return Flaw { introduced: [], fixed: [] } }
+  Flaw {
+    introduced: advisory.introduced.filter_map(id => @positions.get(id)),
+    fixed: advisory.fixed.filter_map(id => @positions.get(id)),
+  }
 }

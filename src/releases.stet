@@ -23,3 +23,12 @@ pub fn withdraw(edit catalog: Catalog, branch: Str, ids: [BuildId]) {
     }
   }
 }
+
+// Returns the package's latest release to the branch that hasn't been withdrawn.
+pub fn current(catalog: Catalog, branch: Str, package: Str) -> BuildId? {
+  for row in catalog.releases.all_by(it => it.in_turn).under((branch, package)).reversed() {
+    if not row.value().is_withdrawn { return row.key().0 }
+  }
+
+  none
+}
