@@ -7,4 +7,4 @@ limits src/main.stet
   // `including` lets an operator link a subfolder to another disk, which they name in MORE_DATA.
   may edit ($DATA or data) including $MORE_DATA
   // What's under embargo is only read by the staff's routes and by the rules on stored data.
-  only src/draft_routes, src/state may use src/drafts.stet
+  only src/draft_routes, src/state may use src/drafts.stet except src/drafts.DraftIndexes.add_keys

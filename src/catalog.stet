@@ -1,7 +1,9 @@
-// The record of what the operating system ships.
+// The record of what the operating system ships, and of what has been published about it. Nothing
+// here depends on an embargoed advisory, and the public's answers come from here alone.
 import error
 import json { Json }
 import server/store
+import ./advisory { Advisory }
 
 // The name of a branch or a package, or a version. Names are only ever compared for equality.
 pub type Name = Text
@@ -65,6 +67,17 @@ pub ReleaseIndexes is store.Indexes<(BuildId, Text), Release> {
   }
 }
 
+// A draft's words as they were when a coordinator last published it.
+pub data Published { advisory: Advisory, published_at: Moment, updated_at: Moment }
+
+pub data PublishedIndexes { introduced: store.Index<BuildId> }
+
+pub PublishedIndexes is store.Indexes<Int, Published> {
+  fn add_keys(edit self, _number: Int, published: Published) {
+    for id in published.advisory.introduced { @introduced.add(id) }
+  }
+}
+
 pub type Catalog {
   pub branches: store.Table<Text, Branch> = store.Table(),
   pub builds: store.Table<BuildId, Build, store.InMemory, BuildIndexes> = store.Table(),
@@ -72,6 +85,9 @@ pub type Catalog {
   // By build and branch.
   pub releases: store.Table<(BuildId, Text), Release, store.InMemory, ReleaseIndexes> =
     store.Table(),
+
+  // Numbers are given at publication, so that no gap shows where a draft is.
+  pub published: store.Table<Int, Published, store.InMemory, PublishedIndexes> = store.Table(),
 }
 
 pub Catalog is store.Tables

@@ -3,7 +3,7 @@ import error
 import json { Json }
 import server/http { Request, Response }
 import server/verbs { Verbs }
-import ./access { Maintainer }
+import ./access { Coordinator, Maintainer }
 import ./advisory { Advisory, Description, Severity, Title }
 import ./catalog { BuildId, Catalog }
 import ./coverage { BranchStatus, BuildStatus }
@@ -16,6 +16,7 @@ pub fn add_routes(edit router: http.Router<Text>) {
   router.read("GET /drafts/:id", show)
   router.read("GET /drafts/:id/status", show_status)
   router.write("DELETE /drafts/:id", discard)
+  router.write("POST /drafts/:id/publish", publish)
 
   // allow(mass-assignment): a BuildId is just a name, and its sender is meant to give all of it.
   router.write("POST /drafts", create)
@@ -65,6 +66,8 @@ data Seen is http.Query { revision: Int }
 data DraftView {
   id: Text,
   revision: Int,
+  advisory: Int?,
+  published_revision: Int?,
   title: Text,
   description: Text,
   severity: Severity,
@@ -81,6 +84,8 @@ fn view(id: Str, draft: Draft) -> DraftView {
   DraftView {
     id,
     revision: draft.revision,
+    advisory: draft.publication?.number,
+    published_revision: draft.publication?.revision,
     title,
     description,
     severity,
@@ -94,6 +99,8 @@ fn view(id: Str, draft: Draft) -> DraftView {
 data DraftSummary {
   id: Text,
   revision: Int,
+  advisory: Int?,
+  published_revision: Int?,
   title: Text,
   severity: Severity,
   embargo_ends: Moment?,
@@ -107,6 +114,8 @@ fn summary(catalog: Catalog, id: Str, draft: Draft) -> DraftSummary {
   DraftSummary {
     id,
     revision: draft.revision,
+    advisory: draft.publication?.number,
+    published_revision: draft.publication?.revision,
     title: draft.advisory.title,
     severity: draft.advisory.severity,
     embargo_ends: draft.embargo_ends,
@@ -156,5 +165,12 @@ fn discard(by: Maintainer, request: Request, id: Str, seen: Seen) -> Response {
   database.write(request, by.caller, (state, _) => {
     state.drafts.discard(id, seen.revision)
     http.empty(204)
+  })
+}
+
+fn publish(by: Coordinator, request: Request, id: Str, seen: Seen) -> Response {
+  database.write(request, by.caller, (state, tx) => {
+    _ = state.drafts.publish(edit state.catalog, id, seen.revision, tx.now)
+    http.json_of(200, view(id, state.drafts.get(id)))
   })
 }

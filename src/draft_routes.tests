@@ -1,7 +1,9 @@
 import tasks
-import server/scenarios { TestClient, anonymous }
+import server/scenarios { TestClient, anonymous, move_clock }
 import ./samples { build, draft_json }
-import ./scenes { hire, record, refusal, release_to, set_support, with_server, withdraw_from }
+import ./scenes {
+  hire, publish_draft, record, refusal, release_to, set_support, with_server, withdraw_from,
+}
 
 with scenarios
 
@@ -114,5 +116,77 @@ test "a copy that's discovered late makes the builds that inherit it affected" {
     expect branches_lacking_fix(mia) == "[]"
     expect record(mia, [], [build("app/1", bundles: "zlib/1")]).status() == 204
     expect branches_lacking_fix(mia) == `["stable"]`
+  })
+}
+
+test "a coordinator publishes the revision that they saw, once its embargo has ended" {
+  with_server(() => {
+    (mia, cora) = (maintainer_of_zlib(), hire("cora", "coordinator"))
+    held = draft_json("Overflow", "zlib/1", embargo_ends: "2027-03-02T09:00:00Z")
+    id = mia.post("/drafts", held).text_at("id")
+    move_clock(23h)
+    expect refusal(publish_draft(cora, id)) == "409 embargoed"
+    move_clock(1h)
+    expect publish_draft(mia, id).status() == 403
+    expect refusal(publish_draft(cora, id, revision: 2)) == "409 stale_revision"
+    expect anonymous().get("/advisories").int_at("advisories.size") == 0
+
+    expect publish_draft(cora, id).int_at("advisory") == 1
+    first = anonymous().get("/advisories/1")
+    expect first.text_at("title") == "Overflow"
+    move_clock(1h)
+    expect publish_draft(cora, id).int_at("advisory") == 1
+    expect anonymous().get("/advisories/1").body == first.body
+    expect refusal(mia.delete("/drafts/{id}?revision=1")) == "409 published"
+  })
+}
+
+test "an amendment is private until it's published, and a fix until it's released" {
+  with_server(() => {
+    (mia, cora) = (maintainer_of_zlib(), hire("cora", "coordinator"))
+    set_support(cora, "stable", true)
+    expect release_to(mia, "stable", "zlib/1").status() == 204
+    id = mia.post("/drafts", draft_json("Overflow", "zlib/1")).text_at("id")
+    expect publish_draft(cora, id).status() == 200
+    first = anonymous().get("/advisories/1")
+
+    amended = mia.put("/drafts/{id}?revision=1", draft_json("Heap overflow", "zlib/1", "zlib/2"))
+    expect amended.int_at("published_revision") == 1
+    expect anonymous().get("/advisories/1").body == first.body
+
+    move_clock(1h)
+    expect publish_draft(cora, id, revision: 2).int_at("advisory") == 1
+    second = anonymous().get("/advisories/1")
+    expect second.text_at("title") == "Heap overflow" and second.json_at("fixed") == "[]"
+    expect second.text_at("published_at") == first.text_at("published_at")
+    expect second.text_at("updated_at") > first.text_at("updated_at")
+    expect second.json_at("branches.0.lacks_fix") == "true"
+
+    expect release_to(mia, "stable", "zlib/2").status() == 204
+    third = anonymous().get("/advisories/1")
+    expect third.text_at("fixed.0.version") == "2"
+      and third.json_at("branches.0.lacks_fix") == "false"
+  })
+}
+
+test "an edit that races with publication never goes out unreviewed" {
+  with_server(() => {
+    (mia, cora) = (maintainer_of_zlib(), hire("cora", "coordinator"))
+    id = mia.post("/drafts", draft_json("Reviewed", "zlib/1")).text_at("id")
+    (published, edited) = simulate(
+      only: [],
+      () => tasks.all(
+        () => publish_draft(cora, id),
+        () => mia.put("/drafts/{id}?revision=1", draft_json("Unreviewed", "zlib/1")),
+      ),
+    )
+
+    expect edited.status() == 200
+    shown = anonymous().get("/advisories/1")
+    if published.status() == 200 {
+      expect shown.text_at("title") == "Reviewed"
+    } else {
+      expect refusal(published) == "409 stale_revision" and shown.status() == 404
+    }
   })
 }

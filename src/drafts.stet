@@ -3,10 +3,28 @@
 import error
 import server/store
 import ./advisory { Advisory }
+import ./catalog { Catalog, Published }
 
-pub data Draft { advisory: Advisory, embargo_ends: Moment?, revision: Int = 1 }
+// The advisory that a draft became, and the revision that the public has.
+pub data Publication { number: Int, revision: Int }
 
-pub type Drafts { rows: store.Table<Text, Draft> = store.Table() }
+// A draft outlives its publication. Later edits stay private until it's published again.
+pub data Draft {
+  advisory: Advisory,
+  embargo_ends: Moment?,
+  revision: Int = 1,
+  publication: Publication? = none,
+}
+
+pub data DraftIndexes { number: store.Index<Int> }
+
+pub DraftIndexes is store.Indexes<Text, Draft> {
+  fn add_keys(edit self, _id: Text, draft: Draft) {
+    if draft.publication is some(publication) { @number.add_unique(publication.number) }
+  }
+}
+
+pub type Drafts { rows: store.Table<Text, Draft, store.InMemory, DraftIndexes> = store.Table() }
 pub Drafts is store.Tables { may edit }
 
 pub fn Drafts.new() -> Drafts { Drafts {} }
@@ -34,9 +52,44 @@ pub fn Drafts.revise(
 }
 
 pub fn Drafts.discard(edit self, id: Str, seen: Int) {
-  _ = @get_as_seen(id, seen)
+  if @get_as_seen(id, seen).publication is not none {
+    fail error.conflict("a published advisory can only be retracted", code: "published")
+  }
+
   @rows.remove(id)
 }
+
+// Copies a draft to the catalog, and returns its public number.
+pub fn Drafts.publish(edit self, edit catalog: Catalog, id: Str, seen: Int, now: Moment) -> Int {
+  claim succeeds
+    == ((old @rows).row(id) is some(it) and it.revision == seen and not it.is_embargoed(now))
+  claim if fails { identical(catalog, old catalog) }
+  claim if succeeds {
+    catalog.published.row(result)?.advisory == (old @rows).row(id)?.advisory
+      and catalog.published.differs_only_at(old catalog.published, result)
+  }
+
+  draft = @get_as_seen(id, seen)
+  if draft.embargo_ends is some(end) and now < end {
+    fail error.conflict("the embargo holds until {end}", code: "embargoed")
+  }
+
+  number = draft.publication?.number else catalog.published.size() + 1
+  earlier = catalog.published.get(number)
+  if earlier?.advisory != some(draft.advisory) {
+    published_at = earlier?.published_at else now
+    catalog.published.put(number, Published {
+      advisory: draft.advisory,
+      published_at,
+      updated_at: now,
+    })
+  }
+
+  @rows.put(id, Draft { ..draft, publication: Publication { number, revision: seen } })
+  number
+}
+
+spec fn Draft.is_embargoed(self, now: Moment) -> Bool { @embargo_ends is some(end) and end > now }
 
 // Whoever acts on a draft names the revision that they saw, so nobody acts on words unseen.
 fn Drafts.get_as_seen(self, id: Str, seen: Int) -> Draft {
@@ -52,3 +105,6 @@ fn Drafts.get_as_seen(self, id: Str, seen: Int) -> Draft {
 pub fn Drafts.all_changes(self, before: Drafts, rule: fn(Draft?, Draft?) -> Bool) -> Bool {
   @rows.all_changes(before.rows, (_, was, now) => rule(was, now))
 }
+
+// For `State.rules`: returns the draft that an advisory was published from.
+pub fn Drafts.source_of(self, number: Int) -> Draft? { @rows.find(it => it.number, number)?.1 }

@@ -1,15 +1,21 @@
 // The routes that need no account.
 import error
+import format
 import json { Json }
 import server/http { Anyone, Request }
 import server/verbs { Verbs }
-import ./catalog { Name }
+import ./advisory { Severity }
+import ./catalog { BuildId, Name, Published }
+import ./coverage { BranchStatus }
 import ./paging { Wanted }
+import ./releases
 import ./state { database }
 
 pub fn add_routes(edit router: http.Router<Text>) {
   router.read("GET /branches", list_branches)
   router.read("GET /branches/:branch/packages/:package", list_releases)
+  router.read("GET /advisories", list_advisories)
+  router.read("GET /advisories/:id", show_advisory)
 }
 
 data BranchView { name: Text, supported: Bool }
@@ -43,5 +49,58 @@ fn list_releases(
     })
 
     ReleasePage { releases: page.items, next: page.next }
+  })
+}
+
+data Headline is Json {
+  id: Int,
+  title: Text,
+  severity: Severity,
+  retracted: Bool,
+  published_at: Moment,
+  updated_at: Moment,
+}
+
+fn headline(id: Int, published: Published) -> Headline {
+  Published { advisory, published_at, updated_at } = published
+  Headline {
+    id,
+    title: advisory.title,
+    severity: advisory.severity,
+    retracted: advisory.is_retracted,
+    published_at,
+    updated_at,
+  }
+}
+
+data AdvisoryPage is Json { advisories: List<Headline>, next: Text? }
+
+fn list_advisories(_: Anyone, request: Request, wanted: Wanted) -> AdvisoryPage {
+  database.read(request, state => {
+    page = state.catalog.published.all().reversed().page(wanted.from, wanted.limit, headline)
+    AdvisoryPage { advisories: page.items, next: page.next }
+  })
+}
+
+data AdvisoryView is Json {
+  headline: format.Flat<Headline>,
+  description: Text,
+  introduced: List<BuildId>,
+  fixed: List<BuildId>,
+  branches: List<BranchStatus>,
+}
+
+fn show_advisory(_: Anyone, request: Request, id: Int) -> AdvisoryView {
+  database.read(request, state => {
+    catalog = state.catalog
+    published = error.found(catalog.published.get(id))
+    advisory = published.advisory
+    AdvisoryView {
+      headline: format.Flat(headline(id, published)),
+      description: advisory.description,
+      introduced: advisory.introduced.filter(build => releases.is_public(catalog, build)),
+      fixed: advisory.fixed.filter(build => releases.is_public(catalog, build)),
+      branches: coverage.of_branches(catalog, coverage.of_builds(catalog, advisory)),
+    }
   })
 }

@@ -32,3 +32,5 @@ pub fn current(catalog: Catalog, branch: Str, package: Str) -> BuildId? {
 
   none
 }
+
+pub fn is_public(catalog: Catalog, id: BuildId) -> Bool { catalog.releases.count_under(id) > 0 }

@@ -46,6 +46,10 @@ pub fn withdraw_from(by: TestClient, branch: Str, builds: Str) -> Reply {
   by.post("/branches/{branch}/withdrawals", json.object().put("builds", ids(builds)).finish())
 }
 
+pub fn publish_draft(by: TestClient, id: Str, revision: Int = 1) -> Reply {
+  by.post("/drafts/{id}/publish?revision={revision}", "")
+}
+
 // Returns a refusal's status, code and field, as in "409 cycle corrections[0]".
 pub fn refusal(reply: Reply) -> Text {
   field = json.parse(reply.body).at("field").opt_text() else ""

@@ -3,7 +3,7 @@ import server/saved_state { Tx }
 import server/store
 import ./access { Role }
 import ./catalog { Catalog }
-import ./drafts { Drafts }
+import ./drafts { Draft, Drafts }
 
 pub type State { pub catalog: Catalog = Catalog {}, pub drafts: Drafts = Drafts() }
 pub State is store.Tables
@@ -15,7 +15,7 @@ pub State is saved_state.Stored {
 
   fn rules(before: State, after: State, edit tx: Tx) {
     // A new table won't compile until it's listed here.
-    State { catalog: Catalog { branches, builds, releases }, drafts } = after
+    State { catalog: Catalog { branches, builds, releases, published }, drafts } = after
     is_coordinator = tx.role >= Role.coordinator.rank
 
     tx.guard_rule(
@@ -40,8 +40,26 @@ pub State is saved_state.Stored {
     tx.guard_rule(
       "a draft's words only change along with its revision",
       drafts.all_changes(before.drafts, (was, now) => match (was, now) {
-        (some(earlier), some(later)) => later.revision > earlier.revision or later == earlier
+        (some(earlier), some(later)) => later.revision > earlier.revision
+          or later == Draft { ..earlier, publication: later.publication }
         else => true
+      }),
+    )
+
+    tx.guard_rule(
+      "only a coordinator publishes, and nothing is unpublished",
+      published.all_changes(
+        before.catalog.published,
+        (_, _, now) => is_coordinator and now is not none,
+      ),
+    )
+
+    tx.guard_rule(
+      "what's published is a draft whose embargo has ended",
+      published.all_changes(before.catalog.published, (number, _, now) => {
+        drafts.source_of(number) is some(draft)
+          and now?.advisory == some(draft.advisory)
+          and (draft.embargo_ends else tx.now) <= tx.now
       }),
     )
   }

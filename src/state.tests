@@ -1,9 +1,10 @@
 // These tests break each rule in `State.rules` on purpose. The routes never do, so nothing else
 // would notice if a rule were weakened or removed.
+import error
 import ./catalog { Branch, Build, Release }
 import ./samples { advisory_for, id }
 
-fn is_allowed(before: State, role: Role, make_edit: fn(edit State)) -> Bool {
+fn is_allowed(before: State, role: Role, make_edit: fn(edit State) fails error.Error) -> Bool {
   var after = copy before, tx = saved_state.fake_tx("someone", Moment.epoch(), role.rank)
   make_edit(edit after)
   saved_state.run_rules(before, after, edit tx)
@@ -57,11 +58,38 @@ test "a draft's words only change along with its revision" {
   var before = State {}
   before.drafts.add("d", advisory_for("zlib/1"), none)
   expect is_allowed(before, :admin, state => {
-    state.drafts.revise("d", 1, advisory_for("zlib/2"), none) catch e { panic("{e}") }
+    state.drafts.revise("d", 1, advisory_for("zlib/2"), none)
   })
 
   expect not is_allowed(before, :admin, state => {
     state.drafts = Drafts()
     state.drafts.add("d", advisory_for("zlib/2"), none)
+  })
+}
+
+test "only a coordinator publishes, and nothing is unpublished" {
+  var state = State {}
+  state.drafts.add("d", advisory_for("zlib/1"), none)
+  role = each(Role.all)
+  expect is_allowed(state, role, after => {
+    _ = after.drafts.publish(edit after.catalog, "d", 1, Moment.epoch())
+  }) == (role is not :maintainer)
+
+  number = state.drafts.publish(edit state.catalog, "d", 1, Moment.epoch())
+  expect not is_allowed(state, role, after => after.catalog.published.remove(number))
+}
+
+test "what's published is a draft whose embargo has ended" {
+  tomorrow = Moment.epoch() + 24h
+  var state = State {}
+  state.drafts.add("open", advisory_for("zlib/1"), none)
+  state.drafts.add("held", advisory_for("zlib/1"), tomorrow)
+  expect not is_allowed(state, :admin, after => {
+    _ = after.drafts.publish(edit after.catalog, "held", 1, tomorrow)
+  })
+
+  number = state.drafts.publish(edit state.catalog, "open", 1, Moment.epoch())
+  expect not is_allowed(state, :admin, after => {
+    _ = after.catalog.published.update(number, row => { row.advisory.title = "Other words" })
   })
 }
