@@ -28,6 +28,16 @@ pub fn Lineage.add(edit self, take node: Node) -> Size {
   @nodes.size - 1
 }
 
+// Returns whether each build derives from `ancestor`, in any number of steps.
+pub fn Lineage.descendants(self, ancestor: Size) -> List<Bool> {
+  var derives = List<Bool>()
+  for node in @nodes {
+    derives.push(node.parents.any(parent => parent == ancestor or derives[parent]))
+  }
+
+  derives
+}
+
 // The builds where an advisory says that its flaw entered, and those where it was fixed.
 pub data Flaw { introduced: List<Size>, fixed: List<Size> }
 

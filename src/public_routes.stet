@@ -3,9 +3,11 @@ import error
 import format
 import json { Json }
 import server/http { Anyone, Request }
+import server/rate
 import server/verbs { Verbs }
 import ./advisory { Severity }
-import ./catalog { BuildId, Name, Published }
+import ./audit { Finding, Installed }
+import ./catalog { BuildId, Catalog, Name, Published }
 import ./coverage { BranchStatus }
 import ./paging { Wanted }
 import ./releases
@@ -16,6 +18,7 @@ pub fn add_routes(edit router: http.Router<Text>) {
   router.read("GET /branches/:branch/packages/:package", list_releases)
   router.read("GET /advisories", list_advisories)
   router.read("GET /advisories/:id", show_advisory)
+  router.read("POST /check", check_installed)
 }
 
 data BranchView { name: Text, supported: Bool }
@@ -103,4 +106,39 @@ fn show_advisory(_: Anyone, request: Request, id: Int) -> AdvisoryView {
       branches: coverage.of_branches(catalog, coverage.of_builds(catalog, advisory)),
     }
   })
+}
+
+type Checks {}
+Checks is http.Limit { rate = rate.Rate { name: "checks", n: 600, per: 1m } }
+
+data Machine is Json { branch: Name, installed: List<Installed> }
+  where installed.size <= 20_000 and repeats_little(installed),
+    "may list 20,000 builds, and 100 of one package"
+
+fn repeats_little(installed: [Installed]) -> Bool {
+  var counts = Map<Text, Int>()
+  for item in installed { counts.increment(item.package) }
+  counts.all((_, count) => count <= 100)
+}
+
+data Report is Json {
+  branch: Text,
+  supported: Bool,
+  packages: List<Finding>,
+  advisories: List<Headline>,
+}
+
+fn check_installed(_: Anyone<Checks>, request: Request, machine: Machine) -> Report {
+  database.read(request, state => report(state.catalog, machine))
+}
+
+fn report(catalog: Catalog, machine: Machine) -> Report {
+  branch = catalog.branches.get(machine.branch) else fail error.with_field(
+    error.new(422, "there's no such branch", code: "unknown_branch"),
+    "branch",
+  )
+  packages = audit.audit(catalog, machine.branch, machine.installed)
+  numbers = Set.of(packages.flat_map(finding => finding.advisories)).keys().sorted()
+  advisories = catalog.published.get_all(numbers).map(((id, published)) => headline(id, published))
+  Report { branch: machine.branch, supported: branch.is_supported, packages, advisories }
 }

@@ -33,4 +33,9 @@ pub fn current(catalog: Catalog, branch: Str, package: Str) -> BuildId? {
   none
 }
 
+pub fn newest_first(catalog: Catalog, branch: Str, package: Str) -> List<(BuildId, Release)> {
+  rows = catalog.releases.all_by(it => it.in_turn).under((branch, package)).reversed()
+  rows.to_list().map((((id, _), release)) => (id, release))
+}
+
 pub fn is_public(catalog: Catalog, id: BuildId) -> Bool { catalog.releases.count_under(id) > 0 }

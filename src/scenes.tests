@@ -3,7 +3,7 @@ import json
 import server/scenarios { Reply, TestClient, anonymous, as_user }
 import ./main
 import ./recording { Batch, BuildRecord }
-import ./samples { ids }
+import ./samples { draft_json, ids }
 
 pub fn with_server(scene: fn()) {
   scenarios.run(main.main, settings: ["ADMIN_NAME=root", "ADMIN_PASSWORD=root password"], scene)
@@ -48,6 +48,18 @@ pub fn withdraw_from(by: TestClient, branch: Str, builds: Str) -> Reply {
 
 pub fn publish_draft(by: TestClient, id: Str, revision: Int = 1) -> Reply {
   by.post("/drafts/{id}/publish?revision={revision}", "")
+}
+
+// Drafts an advisory and publishes it, and returns the draft's id.
+pub fn announce(by: TestClient, introduced: Str, fixed: Str = "") -> Text {
+  id = by.post("/drafts", draft_json("Overflow", introduced, fixed)).text_at("id")
+  expect publish_draft(by, id).status() == 200
+  id
+}
+
+pub fn check_on(branch: Str, installed: Str) -> Reply {
+  anonymous()
+    .post("/check", json.object().put("branch", branch).put("installed", ids(installed)).finish())
 }
 
 // Returns a refusal's status, code and field, as in "409 cycle corrections[0]".
