@@ -4,7 +4,7 @@ import ./catalog { BuildId, Catalog, Name, Release }
 import ./family { Family }
 import ./lineage { Status }
 import ./releases
-import ./updates
+import ./updates { Assessment }
 
 // These aren't Names, so that one odd local package doesn't get a whole list refused.
 pub data Installed is Json { package: Text, version: Text }
@@ -56,7 +56,7 @@ type History {
   family: Family,
   released: List<(BuildId, Release)>,  // Newest first.
   numbers: List<Int>,                  // The advisories, in order.
-  statuses: List<List<Status>>,        // For each of those, by position in the family.
+  assessment: Assessment,              // Has the statuses under each of those.
 }
 
 fn History.read(catalog: Catalog, branch: Str, package: Str, installed: [BuildId]) -> History {
@@ -74,13 +74,14 @@ fn History.read(catalog: Catalog, branch: Str, package: Str, installed: [BuildId
     family.lineage.statuses(flaw else panic("an index names no advisory"))
   })
 
-  History { family, released, numbers, statuses }
+  assessment = Assessment(family.ids.size, statuses)
+  History { family, released, numbers, assessment }
 }
 
 fn History.finding(self, id: BuildId) -> Finding {
   installed = @family.position(id)
   advisories = @numbers_where(flaw => flaw[installed] is :affected)
-  update = updates.choose(@statuses, installed, @candidates(id)).map(chosen => Update {
+  update = @assessment.choose(installed, @candidates(id)).map(chosen => Update {
     version: @family.ids[chosen].version,
     fixes: @numbers_where(flaw => flaw[installed] is :affected and flaw[chosen] is not :affected),
     leaves: @numbers_where(flaw => flaw[chosen] is :affected),
@@ -92,7 +93,7 @@ fn History.finding(self, id: BuildId) -> Finding {
 
 fn History.numbers_where(self, matches: fn([Status]) -> Bool) -> List<Int> {
   var numbers = List<Int>()
-  for at, flaw in @statuses {
+  for at, flaw in @assessment.statuses {
     if matches(flaw) { numbers.push(@numbers[at]) }
   }
 

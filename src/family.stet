@@ -48,6 +48,7 @@ pub fn Family.add(edit self, catalog: Catalog, start: BuildId) {
           drops: build.drops.map(package => Text(package)),
         }
 
+        // allow(slow-guard): it only goes over the sources that were just looked up.
         @positions[id] = @lineage.add(node)
         @ids.push(id)
       }

@@ -7,7 +7,7 @@ fn chosen(flaws: Str, candidates: [Size]) -> Size? {
     else => Status.unaffected
   }))
 
-  choose(statuses, 0, candidates)
+  Assessment(3, statuses).choose(0, candidates)
 }
 
 expect chosen("", [2, 1]) is none
