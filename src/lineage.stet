@@ -111,10 +111,6 @@ proof fn rules_do_no_harm(
   }
 
   if not flaw.fixed.has(at) {
-    prove every bundled in node.bundles {
-      if statuses[bundled] is :affected { copies.has(bundled) }
-    }
-
     prove every parent in node.parents {
       if node.bundles.size == 0 and node.drops.size == 0 and earlier[parent].in_copies.size > 0 {
         copies.has(earlier[parent].in_copies[0])
@@ -211,7 +207,6 @@ fn Lineage.flawed_copies(self, node: Node, earlier: [Exposure]) -> List<Size> {
 
   var copies = node.bundles.filter(bundled => earlier[bundled].status is :affected)
   for done, parent in node.parents {
-    invariant every held in copies { held < earlier.size }
     invariant every held in 0..earlier.size {
       copies.has(held)
         == ((node.bundles.has(held) and earlier[held].status is :affected)
