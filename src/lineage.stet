@@ -58,6 +58,7 @@ spec fn Exposure.is_consistent(self, at: Int) -> Bool {
 // Returns each build's status.
 pub fn Lineage.statuses(self, flaw: Flaw) -> List<Status> {
   claim result.size == @nodes.size
+  claim every at in 0..@nodes.size { is_status_of(@nodes, flaw, at, result[at]) }
   claim every at in 0..@nodes.size { misses_no_flaw(@nodes[at], flaw, result, at) }
   claim every at in 0..@nodes.size { is_no_false_alarm(@nodes[at], flaw, result, at) }
 
@@ -70,7 +71,116 @@ pub fn Lineage.statuses(self, flaw: Flaw) -> List<Status> {
     rules_do_no_harm(@nodes, flaw, exposures, statuses, at)
   }
 
+  prove every at in 0..@nodes.size { is_status_of(@nodes, flaw, at, statuses[at]) } by {
+    tracing_finds_flaw(@nodes, flaw, exposures, at, [])
+    tracing_finds_history(@nodes, flaw, exposures, at)
+  }
+
   statuses
+}
+
+pub spec fn is_status_of(nodes: [Node], flaw: Flaw, at: Int, status: Status) -> Bool {
+  (status is :affected) == carries(nodes, flaw, at, [])
+    and (status is :unaffected) == not has_met(nodes, flaw, at)
+}
+
+// Whether a build has the flaw anywhere but in its copies of the `replaced` packages. This searches
+// back from the build, where the code works forward from the flaw.
+pub spec fn carries(nodes: [Node], flaw: Flaw, at: Int, replaced: [Text]) -> Bool {
+  decreases at
+
+  if not (0 <= at < nodes.size) or flaw.fixed.has(at) { return false }
+  node = nodes[at]
+  flaw.introduced.has(at)
+    or (any bundled in node.bundles {
+      bundled < at
+        and not replaced.has(nodes[bundled].package)
+        and carries(nodes, flaw, bundled, [])
+    })
+    or (any parent in node.parents {
+      parent < at and carries(nodes, flaw, parent, replaced + replaced_by(nodes, node))
+    })
+}
+
+// The packages whose inherited copies a build doesn't keep.
+pub spec fn replaced_by(nodes: [Node], node: Node) -> [Text] {
+  node.drops + node.bundles.map(bundled => nodes.get(bundled)?.package else "")
+}
+
+// Whether the advisory names the build, or any that it took code from.
+pub spec fn has_met(nodes: [Node], flaw: Flaw, at: Int) -> Bool {
+  decreases at
+
+  if not (0 <= at < nodes.size) { return false }
+  flaw.introduced.has(at)
+    or flaw.fixed.has(at)
+    or (any parent in nodes[at].parents { parent < at and has_met(nodes, flaw, parent) })
+    or (any bundled in nodes[at].bundles { bundled < at and has_met(nodes, flaw, bundled) })
+}
+
+spec fn is_traced(nodes: [Node], flaw: Flaw, exposures: [Exposure]) -> Bool {
+  exposures.size == nodes.size and every at in 0..nodes.size {
+    nodes[at].has_sources_before(at) and follows_rules(nodes, flaw, exposures[..at], exposures[at])
+  }
+}
+
+proof fn tracing_finds_flaw(
+  nodes: [Node],
+  flaw: Flaw,
+  exposures: [Exposure],
+  at: Int,
+  replaced: [Text],
+) {
+  require is_traced(nodes, flaw, exposures) and 0 <= at < nodes.size
+  claim carries(nodes, flaw, at, replaced) == exposures[at].reaches_past(nodes, replaced)
+  decreases at
+
+  node = nodes[at]
+  further = replaced + replaced_by(nodes, node)
+  prove every bundled in node.bundles {
+    carries(nodes, flaw, bundled, []) == (exposures[bundled].status is :affected)
+  } by {
+    tracing_finds_flaw(nodes, flaw, exposures, bundled, [])
+  }
+
+  prove every parent in node.parents {
+    carries(nodes, flaw, parent, further) == exposures[parent].reaches_past(nodes, further)
+  } by {
+    tracing_finds_flaw(nodes, flaw, exposures, parent, further)
+  }
+
+  prove every held in 0..at {
+    further.has(nodes[held].package)
+      == (replaced.has(nodes[held].package) or not leaves_alone(nodes, node, held))
+  }
+}
+
+spec fn Exposure.reaches_past(self, nodes: [Node], replaced: [Text]) -> Bool {
+  @in_own_code
+    or any held in @in_copies { held < nodes.size and not replaced.has(nodes[held].package) }
+}
+
+proof fn tracing_finds_history(nodes: [Node], flaw: Flaw, exposures: [Exposure], at: Int) {
+  require is_traced(nodes, flaw, exposures) and 0 <= at < nodes.size
+  claim has_met(nodes, flaw, at) == (exposures[at].status is not :unaffected)
+  decreases at
+
+  node = nodes[at]
+  prove every parent in node.parents {
+    has_met(nodes, flaw, parent) == (exposures[parent].status is not :unaffected)
+  } by {
+    tracing_finds_history(nodes, flaw, exposures, parent)
+  }
+
+  prove every bundled in node.bundles {
+    has_met(nodes, flaw, bundled) == (exposures[bundled].status is not :unaffected)
+  } by {
+    tracing_finds_history(nodes, flaw, exposures, bundled)
+  }
+
+  prove every parent in node.parents { exposures[parent].is_consistent(parent) }
+  copies = exposures[at].in_copies
+  prove if copies.size > 0 { gets_flawed_copy(nodes, exposures[..at], node, copies[0]) }
 }
 
 // No build that was handed the flawed code is cleared, unless the advisory names it as fixed.
