@@ -1,10 +1,11 @@
-// Compares the service's answers with a slow, plain model's, in small random worlds. The model
-// works on the records as they were sent, and calls nothing of the service's.
+// Compares the service's answers with a slow, plain model's, as small random worlds change. The
+// model works on the records as they were sent, and calls nothing of the service's.
+import error
 import random { Rng }
 import ./advisory { Advisory }
 import ./audit { Finding, Installed, Update }
 import ./catalog { Branch, BuildId, Catalog }
-import ./coverage
+import ./coverage { BranchStatus, CurrentBuild }
 import ./drafts { Drafts }
 import ./lineage { Status }
 import ./recording { Batch, BuildRecord }
@@ -19,8 +20,12 @@ data Shipped { branch: Text, build: BuildId, is_withdrawn: Bool }
 data World {
   builds: Map<BuildId, BuildRecord> = Map(),
   shipped: List<Shipped> = [],  // Oldest first.
-  advisories: List<Advisory> = [],
+  unsupported: Set<Text> = Set(),
+  advisories: List<Advisory> = [],  // As they were last published, from number 1 on.
+  drafts: List<Drafted> = [],
 }
+
+data Drafted { advisory: Advisory, revision: Int = 1, number: Size? = none }
 
 fn World.record_of(self, build: BuildId) -> BuildRecord {
   @builds.get(build) else panic("no build")
@@ -41,6 +46,7 @@ fn World.has_flawed_copy(self, flaw: Advisory, build: BuildId, package: Str) -> 
 }
 
 fn World.is_affected(self, flaw: Advisory, build: BuildId) -> Bool {
+  if flaw.is_retracted { return false }
   @has_own_flaw(flaw, build) or packages.any(package => @has_flawed_copy(flaw, build, package))
 }
 
@@ -53,7 +59,7 @@ fn World.has_met(self, flaw: Advisory, build: BuildId) -> Bool {
 
 fn World.status(self, flaw: Advisory, build: BuildId) -> Status {
   if @is_affected(flaw, build) { return :affected }
-  if @has_met(flaw, build) { :fixed } else { :unaffected }
+  if @has_met(flaw, build) and not flaw.is_retracted { :fixed } else { :unaffected }
 }
 
 fn World.derives_from(self, build: BuildId, ancestor: BuildId) -> Bool {
@@ -73,11 +79,36 @@ fn World.line(self, branch: Str, package: Str) -> List<Shipped> {
   @shipped.filter(it => it.branch == branch and it.build.package == package)
 }
 
-fn World.lacks_fix(self, flaw: Advisory, branch: Str) -> Bool {
-  packages.any(package => {
-    offered = @line(branch, package).filter(it => not it.is_withdrawn)
-    offered.last() is some(current) and @is_affected(flaw, current.build)
-  })
+fn World.branch_status(self, flaw: Advisory, branch: Str) -> BranchStatus {
+  var builds = List<CurrentBuild>(), lacks_fix = false
+  for package in packages.sorted() {
+    current = @line(branch, package).last_where(it => not it.is_withdrawn) else continue
+    status = @status(flaw, current.build)
+    if status is :affected { lacks_fix = true }
+    if status is :unaffected { continue }
+    builds.push(CurrentBuild { package, version: current.build.version, status })
+  }
+
+  BranchStatus { branch, lacks_fix, builds }
+}
+
+// Whether the builds can be put in order, each after its sources.
+fn World.has_order(self) -> Bool {
+  var placed = Set<BuildId>()
+  for _ in 0..@builds.size {
+    for build, record in @builds {
+      if (record.parents + record.bundles).all(source => placed.has(source)) { placed.add(build) }
+    }
+  }
+
+  placed.size == @builds.size
+}
+
+// Returns the code that a batch which led to this world is refused with.
+fn World.fault(self) -> Text? {
+  if not @has_order() { return "cycle" }
+  starts = @builds.values().filter(it => it.parents.all(parent => parent.package != it.package))
+  if Set.of(starts.map(it => it.package)).size < starts.size { "no_ancestry" } else { none }
 }
 
 fn World.finding(self, branch: Str, build: BuildId) -> Finding {
@@ -116,98 +147,243 @@ fn some_of(edit rng: Rng, builds: [BuildId], one_in: Size) -> List<BuildId> {
   chosen
 }
 
-fn random_world(edit rng: Rng) -> World {
-  var world = World {}
-  for count in 0..12 {
-    // Versions are in no order, so that nothing can pass by comparing them.
-    new = id("{packages[rng.below(3)]}/{rng.below(100)}.{count}")
-    earlier = world.builds.keys()
-    var parents = some_of(edit rng, earlier, 12)
-    if rng.choice(earlier.filter(it => it.package == new.package)) is some(own) {
-      parents.push(own)
-    }
+fn one_of(edit rng: Rng, builds: [BuildId]) -> BuildId { builds[rng.below(builds.size)] }
 
-    bundles = some_of(edit rng, earlier, 8)
-    drops = some_of(edit rng, earlier, 12).map(it => it.package)
-    world.builds[new] = BuildRecord {
-      package: new.package,
-      version: new.version,
-      parents,
-      bundles,
-      drops,
+fn random_record(edit rng: Rng, build: BuildId, sources: [BuildId]) -> BuildRecord {
+  var parents = some_of(edit rng, sources, 12)
+  if rng.choice(sources.filter(it => it.package == build.package)) is some(own) {
+    parents.push(own)
+  }
+
+  bundles = some_of(edit rng, sources, 8)
+  drops = some_of(edit rng, sources, 12).map(it => it.package)
+  BuildRecord { package: build.package, version: build.version, parents, bundles, drops }
+}
+
+fn random_advisory(edit rng: Rng, builds: [BuildId]) -> Advisory {
+  introduced = [one_of(edit rng, builds[..6])] + some_of(edit rng, builds, 12)
+  fixed = some_of(edit rng, builds, 4).filter(it => not introduced.has(it))
+  Advisory { ..advisory_for(""), introduced, fixed }
+}
+
+// The model and the service, which are given the same changes.
+type Pair { world: World = World {}, catalog: Catalog = Catalog {}, drafts: Drafts = Drafts() }
+
+fn Pair.set_support(edit self, branch: Str, is_supported: Bool) {
+  @catalog.branches.put(branch, Branch { is_supported })
+  if is_supported {
+    _ = @world.unsupported.swap_remove(branch)
+  } else {
+    @world.unsupported.add(branch)
+  }
+}
+
+// Returns the code that the batch was refused with.
+fn Pair.record(edit self, batch: Batch) -> Text? {
+  var world = copy @world, catalog = copy @catalog
+  for it in batch.builds + batch.corrections {
+    world.builds[BuildId { package: it.package, version: it.version }] = it
+  }
+
+  recording.record(edit catalog, batch) catch error.Error(refusal) {
+    expect some(Text(refusal.code)) == world.fault()
+    return world.fault()
+  }
+
+  expect world.fault() is none
+  @world = world
+  @catalog = catalog
+  none
+}
+
+fn Pair.new_build(self, edit rng: Rng) -> BuildRecord {
+  // Versions are in no order, so that nothing can pass by comparing them.
+  new = id("{packages[rng.below(3)]}/{rng.below(100)}.{@world.builds.size}")
+  random_record(edit rng, new, @world.builds.keys())
+}
+
+fn Pair.release(edit self, branch: Str, build: BuildId) {
+  releases.release(edit @catalog, branch, [build])
+  match @world.shipped.find_where(it => it.branch == branch and it.build == build) {
+    some(at) => @world.shipped[at].is_withdrawn = false
+    none => @world.shipped.push(Shipped { branch, build, is_withdrawn: false })
+  }
+}
+
+fn Pair.withdraw(edit self, branch: Str, build: BuildId) {
+  at = @world.shipped.find_where(it => it.branch == branch and it.build == build) else {
+    expect releases.withdraw(edit @catalog, branch, [build]) fails error.Error { status: 409, .. }
+    return
+  }
+
+  releases.withdraw(edit @catalog, branch, [build])
+  @world.shipped[at].is_withdrawn = true
+}
+
+fn Pair.draft(edit self, advisory: Advisory) {
+  @drafts.add("{@world.drafts.size}", advisory, none)
+  @world.drafts.push(Drafted { advisory })
+}
+
+fn Pair.revise(edit self, at: Size, advisory: Advisory) {
+  edit draft = @world.drafts[at]
+  @drafts.revise("{at}", draft.revision, advisory, none)
+  draft.advisory = advisory
+  draft.revision += 1
+}
+
+fn Pair.publish(edit self, at: Size) {
+  edit draft = @world.drafts[at]
+  match draft.number {
+    some(number) => @world.advisories[number - 1] = draft.advisory
+    none => {
+      @world.advisories.push(draft.advisory)
+      draft.number = @world.advisories.size
     }
   }
 
-  all = world.builds.keys()
+  expect draft.number == @drafts.publish(edit @catalog, "{at}", draft.revision, Moment.epoch())
+}
+
+fn random_pair(edit rng: Rng) -> Pair {
+  var pair = Pair {}
+  for _ in 0..12 {
+    expect pair.record(Batch { builds: [pair.new_build(edit rng)] }) is none
+  }
+
+  all = pair.world.builds.keys()
   for branch in branches {
+    pair.set_support(branch, true)
     var shipped = all.filter(_ => rng.below(3) > 0)
     if rng.below(2) == 0 { rng.shuffle(edit shipped) }
     for build in shipped {
-      world.shipped.push(Shipped { branch, build, is_withdrawn: rng.below(6) == 0 })
+      pair.release(branch, build)
+      if rng.below(6) == 0 { pair.withdraw(branch, build) }
     }
   }
 
-  for _ in 0..3 {
-    introduced = [all[rng.below(6)]] + some_of(edit rng, all, 12)
-    fixed = some_of(edit rng, all, 4).filter(it => not introduced.has(it))
-    world.advisories.push(Advisory { ..advisory_for(""), introduced, fixed })
+  for at in 0..3 {
+    pair.draft(random_advisory(edit rng, all))
+    pair.publish(at)
   }
 
-  world
+  pair
 }
 
-fn catalog_of(world: World) -> Catalog {
-  var catalog = Catalog {}, drafts = Drafts()
-  for branch in branches { catalog.branches.put(branch, Branch { is_supported: true }) }
-  recording.record(edit catalog, Batch { builds: world.builds.values() })
-  for it in world.shipped {
-    releases.release(edit catalog, it.branch, [it.build])
-    if it.is_withdrawn { releases.withdraw(edit catalog, it.branch, [it.build]) }
+type Change =
+  | support
+  | build
+  | correct
+  | release
+  | withdraw
+  | draft
+  | revise
+  | amend
+  | retract
+  | publish
+
+// Returns the code that the change was refused with.
+fn Pair.change(edit self, edit rng: Rng, change: Change) -> Text? {
+  all = @world.builds.keys()
+  (branch, build) = (branches[rng.below(2)], one_of(edit rng, all))
+  at = rng.below(@world.drafts.size)
+  match change {
+    :support => @set_support(branch, @world.unsupported.has(branch))
+    :build => return @record(Batch { builds: [@new_build(edit rng)] })
+    :correct => {
+      // A correction may name any build, even one that's new in its batch.
+      builds: List<BuildRecord> = if rng.below(3) == 0 { [@new_build(edit rng)] } else { [] }
+      known = all + builds.map(it => BuildId { package: it.package, version: it.version })
+      var corrections = List<BuildRecord>()
+      for corrected in [build] + some_of(edit rng, known, 24) {
+        sources = match rng.below(3) {
+          0 => copy known[..known.find(corrected) else 0]
+          1 => some_of(edit rng, known, 3)
+          else => some_of(edit rng, known, 12)
+        }
+
+        corrections.push(random_record(edit rng, corrected, sources))
+      }
+
+      return @record(Batch { builds, corrections })
+    }
+    :release => @release(branch, build)
+    :withdraw => @withdraw(branch, build)
+    :draft => @draft(random_advisory(edit rng, all))
+    :revise => @revise(at, random_advisory(edit rng, all))
+    :amend => {
+      @revise(at, random_advisory(edit rng, all))
+      @publish(at)
+    }
+    :retract => {
+      @revise(at, Advisory { ..@world.drafts[at].advisory, is_retracted: true })
+      @publish(at)
+    }
+    :publish => @publish(at)
   }
 
-  for at, flaw in world.advisories {
-    drafts.add("{at}", flaw, none)
-    _ = drafts.publish(edit catalog, "{at}", 1, Moment.epoch())
-  }
+  none
+}
 
-  catalog
+// Makes a world and then each kind of change, in a random order, and compares at every step.
+fn compare_throughout(seed: u64, compare: fn(World, Catalog)) {
+  var rng = random.new(seed)
+  var pair = random_pair(edit rng), changes = Change.all[..] + [Change.correct, :correct]
+  compare(pair.world, pair.catalog)
+  rng.shuffle(edit changes)
+  for change in changes {
+    _ = pair.change(edit rng, change)
+    compare(pair.world, pair.catalog)
+  }
 }
 
 test "statuses and branches agree with the model" (seed: u64) {
-  var rng = random.new(seed)
-  world = random_world(edit rng)
-  catalog = catalog_of(world)
-  for flaw in world.advisories {
-    statuses = coverage.of_builds(catalog, flaw)
-    for build, _ in world.builds {
-      expect (statuses.get(build)?.status else :unaffected) == world.status(flaw, build)
-    }
+  compare_throughout(seed, (world, catalog) => {
+    supported = branches.filter(branch => not world.unsupported.has(branch))
+    for flaw in world.drafts.map(it => it.advisory) {
+      statuses = coverage.of_builds(catalog, flaw)
+      for build, _ in world.builds {
+        expect (statuses.get(build)?.status else :unaffected) == world.status(flaw, build)
+      }
 
-    expect coverage.of_branches(catalog, statuses).map(it => (it.branch, it.lacks_fix))
-      == branches.map(branch => (branch, world.lacks_fix(flaw, branch)))
-  }
+      expect coverage.of_branches(catalog, statuses)
+        == supported.map(branch => world.branch_status(flaw, branch))
+    }
+  })
 }
 
 test "findings agree with the model, for a whole list or a build alone" (seed: u64) {
-  var rng = random.new(seed)
-  world = random_world(edit rng)
-  catalog = catalog_of(world)
-  installed = world.builds.keys().map(it => Installed { package: it.package, version: it.version })
-  for branch in branches {
-    expected = world.builds.keys().map(build => world.finding(branch, build))
-    expect audit.audit(catalog, branch, installed) == expected
-    expect installed.flat_map(item => audit.audit(catalog, branch, [item])) == expected
-  }
+  compare_throughout(seed, (world, catalog) => {
+    installed =
+      world.builds.keys().map(it => Installed { package: it.package, version: it.version })
+    for branch in branches {
+      expected = world.builds.keys().map(build => world.finding(branch, build))
+      expect audit.audit(catalog, branch, installed) == expected
+      expect installed.flat_map(item => audit.audit(catalog, branch, [item])) == expected
+    }
+  })
 }
 
 test "the random worlds often have an update to suggest" {
   var rng = random.new(1), with_update = 0
   for _ in 0..50 {
-    world = random_world(edit rng)
+    world = random_pair(edit rng).world
     if world.builds.any((build, _) => world.finding("stable", build).update is not none) {
       with_update += 1
     }
   }
 
   expect with_update >= 25
+}
+
+test "the random corrections are often accepted, and often refused for each reason" {
+  var rng = random.new(1), outcomes = List<Text>()
+  for _ in 0..100 {
+    var pair = random_pair(edit rng)
+    outcomes.push(pair.change(edit rng, :correct) else "accepted")
+  }
+
+  for outcome in ["accepted", "cycle", "no_ancestry"] {
+    expect outcomes.count(it => it == outcome) >= 10
+  }
 }
