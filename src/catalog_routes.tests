@@ -1,4 +1,5 @@
 import json
+import tasks
 import server/scenarios { anonymous }
 import ./samples { build }
 import ./scenes { hire, record, refusal, release_to, set_support, with_server, withdraw_from }
@@ -92,5 +93,33 @@ test "the public sees a branch's releases in the order that they were made" {
     expect release_to(cora, "next", "zlib/1").status() == 404
     expect anonymous().get("/branches/old/packages/zlib").json_at("releases") == "[]"
     expect anonymous().get("/branches/next/packages/zlib").status() == 404
+  })
+}
+
+test "of two corrections that would only close a cycle together, one is refused" {
+  with_server(() => {
+    mia = hire("mia", "maintainer")
+    expect record(mia, [build("zlib/1"), build("app/1")]).status() == 204
+    corrections = [build("zlib/1", bundles: "app/1"), build("app/1", bundles: "zlib/1")]
+    replies = simulate(only: [], () => tasks.map_index(2, i => record(mia, [], [corrections[i]])))
+    expect replies.count(reply => reply.status() == 204) == 1
+    expect replies.any(
+      reply => reply.status() != 204 and refusal(reply) == "409 cycle corrections[0]"
+    )
+  })
+}
+
+test "releases that are made at the same time each get a turn" {
+  with_server(() => {
+    cora = hire("cora", "coordinator")
+    set_support(cora, "stable", true)
+    builds = [build("zlib/0"), build("zlib/1", "zlib/0"), build("zlib/2", "zlib/1")]
+    expect record(cora, builds).status() == 204
+    statuses = simulate(only: [], () => tasks.map_index(3, i => {
+      release_to(cora, "stable", "zlib/{i}").status()
+    }))
+
+    expect statuses == [204, 204, 204]
+    expect anonymous().get("/branches/stable/packages/zlib").int_at("releases.size") == 3
   })
 }

@@ -1,0 +1,188 @@
+// Each kind of write is made under crashes, power losses and disk faults. It has to be saved whole
+// or not at all, and saved for good once it's acknowledged. main.tests does this for new drafts and
+// first publications.
+import json
+import server/scenarios { Reply, TestClient, anonymous, power_loss, start }
+import ./recording { BuildRecord }
+import ./samples { build, draft_json }
+import ./scenes {
+  announce, check_on, hire, publish_draft, record, release_to, set_support, with_server,
+  withdraw_from,
+}
+
+with scenarios
+
+// zlib 1 and 2 and app 1 are released, and app 2 and zlib 3 aren't.
+fn set_up() -> TestClient {
+  cora = hire("cora", "coordinator")
+  set_support(cora, "stable", true)
+  builds = [
+    build("zlib/1"),
+    build("zlib/2", "zlib/1"),
+    build("zlib/3", "zlib/2"),
+    build("app/1"),
+    build("app/2", "app/1"),
+  ]
+
+  expect record(cora, builds).status() == 204
+  expect release_to(cora, "stable", "zlib/1 zlib/2 app/1").status() == 204
+  cora
+}
+
+// `read` gives `unsaved` before the write, and `saved` after it. Whatever fails, it gives one of
+// those, and `saved` if the write was acknowledged. A retry with the same key then saves it once.
+fn expect_whole_and_durable(
+  by: TestClient,
+  unsaved: Str,
+  saved: Str,
+  read: fn() -> Text fails json.Error,
+  write: fn(TestClient) -> Reply,
+) {
+  expect read() == unsaved
+  keyed = by.with_header("idempotency-key", "the-write")
+  reply = simulate(() => write(keyed))
+
+  power_loss()
+  start([])
+  found = read()
+  expect found == saved or (found == unsaved and reply.end is not :status(200..=299))
+
+  expect write(keyed).status() is 200..=299
+  power_loss()
+  start([])
+  expect read() == saved
+}
+
+// Returns each build of zlib and app with its number of sources, as in "1:0 2:1, 1:0".
+fn histories(by: TestClient) -> Text {
+  ["zlib", "app"]
+    .map(package => {
+      page = json.parse(by.get("/packages/{package}").body)
+      records = page.at("builds").decode<List<BuildRecord>>()
+      records.map(it => "{it.version}:{it.parents.size + it.bundles.size}").join(" ")
+    })
+    .join(", ")
+}
+
+// Returns the releases of zlib and app in their turns, as in "1 -2, 1", where 2 is withdrawn.
+fn releases() -> Text {
+  ["zlib", "app"]
+    .map(package => {
+      page = json.parse(anonymous().get("/branches/stable/packages/{package}").body)
+      page.at("releases")
+        .items()
+        .map(it => "{if it.at("withdrawn").bool() { "-" } else { "" }}{it.at("version").text()}")
+        .join(" ")
+    })
+    .join(", ")
+}
+
+test "whatever fails, a batch of builds is saved whole, and kept once it's acknowledged" {
+  with_server(() => {
+    cora = set_up()
+    expect_whole_and_durable(
+      cora,
+      "1:0 2:1 3:1, 1:0 2:1",
+      "1:0 2:1 3:1 4:1, 1:0 2:1 3:2",
+      () => histories(cora),
+      by => record(by, [build("zlib/4", "zlib/3"), build("app/3", "app/2", "zlib/4")]),
+    )
+  })
+}
+
+test "whatever fails, corrections are saved along with their batch, and reach the public" {
+  with_server(() => {
+    cora = set_up()
+    _ = announce(cora, "zlib/1", "zlib/2")
+    expect_whole_and_durable(
+      cora,
+      "1:0 2:1 3:1, 1:0 2:1, clear",
+      "0:0 1:1 2:1 3:1, 1:1 2:1, affected",
+      () => "{histories(cora)}, {check_on("stable", "app/1").text_at("packages.0.status")}",
+      by => record(
+        by,
+        [build("zlib/0")],
+        [build("zlib/1", "zlib/0"), build("app/1", bundles: "zlib/1")],
+      ),
+    )
+  })
+}
+
+test "whatever fails, a batch of releases is saved whole, and kept once it's acknowledged" {
+  with_server(() => {
+    expect_whole_and_durable(set_up(), "1 2, 1", "1 2 3, 1 2", releases, by => {
+      release_to(by, "stable", "zlib/3 app/2")
+    })
+  })
+}
+
+test "whatever fails, a batch of withdrawals is saved whole, and kept once it's acknowledged" {
+  with_server(() => {
+    expect_whole_and_durable(set_up(), "1 2, 1", "1 -2, -1", releases, by => {
+      withdraw_from(by, "stable", "zlib/2 app/1")
+    })
+  })
+}
+
+test "whatever fails, the end of a branch's support is kept once it's acknowledged" {
+  with_server(() => {
+    expect_whole_and_durable(
+      set_up(),
+      "true",
+      "false",
+      () => check_on("stable", "").json_at("supported"),
+      by => by.put("/branches/stable", `{"supported":false}`),
+    )
+  })
+}
+
+test "whatever fails, a draft's words, embargo and revision are saved together" {
+  with_server(() => {
+    cora = set_up()
+    id = cora.post("/drafts", draft_json("First", "zlib/1")).text_at("id")
+    held = draft_json("Second", "zlib/1", embargo_ends: "2030-01-01T00:00:00Z")
+    expect_whole_and_durable(
+      cora,
+      "1 First false",
+      "2 Second true",
+      () => {
+        draft = cora.get("/drafts/{id}")
+        "{draft.int_at("revision")} {draft.text_at("title")} {draft.contains("2030-01-01")}"
+      },
+      by => by.put("/drafts/{id}?revision=1", held),
+    )
+  })
+}
+
+test "whatever fails, a discarded draft stays discarded" {
+  with_server(() => {
+    cora = set_up()
+    id = cora.post("/drafts", draft_json("First", "zlib/1")).text_at("id")
+    expect_whole_and_durable(
+      cora,
+      "200",
+      "404",
+      () => "{cora.get("/drafts/{id}").status()}",
+      by => by.delete("/drafts/{id}?revision=1"),
+    )
+  })
+}
+
+test "whatever fails, the staff and the public agree on whether an amendment went out" {
+  with_server(() => {
+    cora = set_up()
+    id = announce(cora, "zlib/1")
+    expect cora.put("/drafts/{id}?revision=1", draft_json("Wider", "zlib/1 app/1")).status() == 200
+    expect_whole_and_durable(
+      cora,
+      "1 Overflow []",
+      "2 Wider [1]",
+      () => {
+        revision = cora.get("/drafts/{id}").int_at("published_revision")
+        title = anonymous().get("/advisories/1").text_at("title")
+        "{revision} {title} {check_on("stable", "app/1").json_at("packages.0.advisories")}"
+      },
+      by => publish_draft(by, id, revision: 2),
+    )
+  })
+}
