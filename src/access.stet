@@ -1,6 +1,8 @@
 // Who may do what. Each role includes the ones below it.
+import error
 import json { Json }
 import server/http
+import server/saved_state { Tx }
 import server/verbs
 
 const maintainer_rank = 1
@@ -23,3 +25,8 @@ pub type Coordinator = verbs.HasRole<Text, coordinator_rank>
 
 // Also adds and removes staff. main sets `staff_role` to an admin's rank.
 pub type Admin = http.Staff<Text>
+
+// For a change in a Coordinator's route. The proofs of `State.rules` can't see a route's caller.
+pub fn check_coordinator(tx: Tx) {
+  if tx.role < coordinator_rank { fail error.forbidden() }
+}

@@ -92,6 +92,19 @@ pub type Catalog {
 
 pub Catalog is store.Tables
 
+// No build has been forgotten since `before`, and each that's new or corrected has its sources.
+pub spec fn Catalog.adds_to(self, before: Catalog) -> Bool {
+  every id: BuildId {
+    @builds.row(id) == before.builds.row(id)
+      or (@builds.row(id) is some(build) and @has_sources_of(build))
+  }
+}
+
+pub spec fn Catalog.has_sources_of(self, build: Build) -> Bool {
+  (every parent in build.parents { @builds.row(parent) is not none })
+    and (every bundled in build.bundles { @builds.row(bundled) is not none })
+}
+
 // For an id that came from the stored data, where `State.rules` keeps it valid.
 pub fn Catalog.build(self, id: BuildId) -> Build {
   @builds.get(id) else panic("a stored id names no build")
@@ -99,6 +112,8 @@ pub fn Catalog.build(self, id: BuildId) -> Build {
 
 // For ids that came from a request's `field`.
 pub fn Catalog.check_recorded(self, ids: [BuildId], field: Str) {
+  claim succeeds == every id in ids { @builds.row(id) is not none }
+
   if ids.find_where(id => not @builds.has(id)) is some(at) {
     fail error.with_field(unknown_build(), "{field}[{at}]")
   }

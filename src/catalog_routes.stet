@@ -26,7 +26,8 @@ pub fn add_routes(edit router: http.Router<Text>) {
 data Support is Json { supported: Bool }
 
 fn set_branch(by: Coordinator, request: Request, branch: Name, support: Support) -> Response {
-  database.write(request, by.caller, (state, _) => {
+  database.write(request, by.caller, (state, tx) => {
+    access.check_coordinator(tx)
     state.catalog.branches.put(branch, Branch { is_supported: support.supported })
     http.empty(204)
   })

@@ -170,6 +170,7 @@ fn discard(by: Maintainer, request: Request, id: Str, seen: Seen) -> Response {
 
 fn publish(by: Coordinator, request: Request, id: Str, seen: Seen) -> Response {
   database.write(request, by.caller, (state, tx) => {
+    access.check_coordinator(tx)
     _ = state.drafts.publish(edit state.catalog, id, seen.revision, tx.now)
     http.json_of(200, view(id, state.drafts.get(id)))
   })

@@ -36,7 +36,11 @@ pub Batch is Json
 
 // A failure leaves the batch half recorded, so the change has to fail with it.
 pub fn record(edit catalog: Catalog, batch: Batch) {
+  claim catalog.adds_to(old catalog)
+
   for at, new in batch.builds {
+    invariant catalog.adds_to(old catalog)
+
     field = "builds[{at}]"
     if catalog.builds.get(new.id()) is some(known) and known != new.build() {
       refuse(field, error.conflict("it's already recorded, with other sources", code: "recorded"))
@@ -46,6 +50,8 @@ pub fn record(edit catalog: Catalog, batch: Batch) {
   }
 
   for at, correction in batch.corrections {
+    invariant catalog.adds_to(old catalog)
+
     field = "corrections[{at}]"
     if not catalog.builds.has(correction.id()) { refuse(field, unknown_build()) }
     put(edit catalog, correction, field)

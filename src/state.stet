@@ -13,31 +13,38 @@ pub const database = saved_state.Database<State>.new()
 pub State is saved_state.Stored {
   keeps_members = true
 
+  // Each rule is tested at every write, and also proved for every route.
   fn rules(before: State, after: State, edit tx: Tx) {
     // A new table won't compile until it's listed here.
     State { catalog: Catalog { branches, builds, releases, published }, drafts } = after
     is_coordinator = tx.role >= Role.coordinator.rank
 
-    tx.guard_rule(
-      "only a coordinator changes a branch",
-      branches.all_changes(before.catalog.branches, (_, _, _) => is_coordinator),
+    kept_branches = tx.keeps_rule(
+      "only a coordinator changes a branch, and none is removed",
+      branches.all_changes(
+        before.catalog.branches,
+        (_, _, now) => is_coordinator and now is not none,
+      ),
     )
+    proved require kept_branches
 
-    tx.guard_rule(
+    kept_builds = tx.keeps_rule(
       "a build is never forgotten, and its sources are recorded",
       builds.all_changes(before.catalog.builds, (_, _, now) => {
         now is some(build) and build.sources().all(source => builds.has(source))
       }),
     )
+    proved require kept_builds
 
-    tx.guard_rule(
+    kept_releases = tx.keeps_rule(
       "a release is of a recorded build to a recorded branch, and keeps its turn",
       releases.all_changes(before.catalog.releases, ((id, branch), was, now) => {
-        builds.has(id) and branches.has(branch) and (was is none or was?.turn == now?.turn)
+        if was is none { builds.has(id) and branches.has(branch) } else { was?.turn == now?.turn }
       }),
     )
+    proved require kept_releases
 
-    tx.guard_rule(
+    kept_revisions = tx.keeps_rule(
       "a draft's words only change along with its revision",
       drafts.all_changes(before.drafts, (was, now) => match (was, now) {
         (some(earlier), some(later)) => later.revision > earlier.revision
@@ -45,16 +52,35 @@ pub State is saved_state.Stored {
         else => true
       }),
     )
+    proved require kept_revisions
 
-    tx.guard_rule(
+    kept_numbers = tx.keeps_rule(
+      "a published draft keeps its number",
+      drafts.all_changes(before.drafts, (was, now) => {
+        was?.publication is none or was?.publication?.number == now?.publication?.number
+      }),
+    )
+    proved require kept_numbers
+
+    kept_apart = tx.keeps_rule(
+      "work on a draft changes no branch, build or release",
+      drafts.all_changes(before.drafts, (_, _) => false)
+        or (branches.all_changes(before.catalog.branches, (_, _, _) => false)
+          and builds.all_changes(before.catalog.builds, (_, _, _) => false)
+          and releases.all_changes(before.catalog.releases, (_, _, _) => false)),
+    )
+    proved require kept_apart
+
+    kept_publisher = tx.keeps_rule(
       "only a coordinator publishes, and nothing is unpublished",
       published.all_changes(
         before.catalog.published,
         (_, _, now) => is_coordinator and now is not none,
       ),
     )
+    proved require kept_publisher
 
-    tx.guard_rule(
+    kept_embargo = tx.keeps_rule(
       "what's published is a draft whose embargo has ended",
       published.all_changes(before.catalog.published, (number, _, now) => {
         drafts.source_of(number) is some(draft)
@@ -62,5 +88,16 @@ pub State is saved_state.Stored {
           and (draft.embargo_ends else tx.now) <= tx.now
       }),
     )
+    proved require kept_embargo
+
+    kept_review = tx.keeps_rule(
+      "a draft isn't written or edited by the change that publishes it",
+      drafts.all_changes(before.drafts, (was, now) => {
+        now?.publication is none
+          or now?.publication == was?.publication
+          or (was?.revision == now?.revision and now?.publication?.revision == now?.revision)
+      }),
+    )
+    proved require kept_review
   }
 }

@@ -11,11 +11,15 @@ fn is_allowed(before: State, role: Role, make_edit: fn(edit State) fails error.E
   tx.broken_rule is none
 }
 
-test "only a coordinator changes a branch" {
+test "only a coordinator changes a branch, and none is removed" {
   role = each(Role.all)
   expect is_allowed(State {}, role, state => {
     state.catalog.branches.put("stable", Branch { is_supported: true })
   }) == (role is not :maintainer)
+
+  var before = State {}
+  before.catalog.branches.put("stable", Branch { is_supported: true })
+  expect not is_allowed(before, role, state => state.catalog.branches.remove("stable"))
 }
 
 test "a build is never forgotten, and its sources are recorded" {
@@ -91,5 +95,44 @@ test "what's published is a draft whose embargo has ended" {
   number = state.drafts.publish(edit state.catalog, "open", 1, Moment.epoch())
   expect not is_allowed(state, :admin, after => {
     _ = after.catalog.published.update(number, row => { row.advisory.title = "Other words" })
+  })
+}
+
+test "a published draft keeps its number" {
+  var before = State {}
+  before.drafts.add("d", advisory_for("zlib/1"), none)
+  expect is_allowed(before, :admin, state => { state.drafts = Drafts() })
+
+  _ = before.drafts.publish(edit before.catalog, "d", 1, Moment.epoch())
+  expect not is_allowed(before, :admin, state => { state.drafts = Drafts() })
+}
+
+test "work on a draft changes no branch, build or release" {
+  var before = State {}
+  before.catalog.builds.put(id("zlib/1"), Build {})
+  before.catalog.branches.put("stable", Branch { is_supported: true })
+  (table, adds_draft) = (each("branches", "builds", "releases"), each(false, true))
+  expect is_allowed(before, :admin, state => {
+    if adds_draft { state.drafts.add("d", advisory_for("zlib/1"), none) }
+    match table {
+      "branches" => state.catalog.branches.put("stable", Branch { is_supported: false })
+      "builds" => state.catalog.builds.put(id("app/1"), Build {})
+      else => state.catalog.releases.put((id("zlib/1"), "stable"), Release { turn: 0 })
+    }
+  }) == not adds_draft
+}
+
+test "a draft isn't written or edited by the change that publishes it" {
+  expect not is_allowed(State {}, :admin, state => {
+    state.drafts.add("d", advisory_for("zlib/1"), none)
+    _ = state.drafts.publish(edit state.catalog, "d", 1, Moment.epoch())
+  })
+
+  // Else one change could lift an embargo and publish.
+  var before = State {}
+  before.drafts.add("d", advisory_for("zlib/1"), Moment.epoch() + 24h)
+  expect not is_allowed(before, :admin, state => {
+    state.drafts.revise("d", 1, advisory_for("zlib/1"), none)
+    _ = state.drafts.publish(edit state.catalog, "d", 2, Moment.epoch())
   })
 }
