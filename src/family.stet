@@ -1,20 +1,49 @@
 // Reads builds from the catalog into a Lineage, along with all that they took code from.
+part proofs/family
+
 import ./advisory { Advisory }
-import ./catalog { BuildId, Catalog }
-import ./lineage { Flaw, Lineage, Node }
+import ./catalog { Build, BuildId, Catalog }
+import ./lineage { Flaw, Lineage, Node, Status }
+import ./meaning
 
 pub type Family {
   pub readonly lineage: Lineage = Lineage(),
   pub readonly ids: List<BuildId> = [],  // By position in the lineage.
   positions: Map<BuildId, Size> = Map(),
 }
+  claim @ids.size == @lineage.nodes.size
+  claim every id, at in @positions { at < @ids.size and @ids[at] == id }
+  claim every at, id in @ids { @positions.get(id) == at }
+
+// Each node says just what its build's record does.
+pub spec fn Family.mirrors(self, catalog: Catalog) -> Bool {
+  every at, id in @ids {
+    catalog.builds.row(id) is some(build) and is_node_of(@ids, @lineage.nodes[at], id, build)
+  }
+}
+
+spec fn is_node_of(ids: [BuildId], node: Node, id: BuildId, build: Build) -> Bool {
+  node.package == id.package
+    and node.drops == build.drops.map(package => Text(package))
+    and are_positions_of(ids, node.parents, build.parents)
+    and are_positions_of(ids, node.bundles, build.bundles)
+}
+
+spec fn are_positions_of(ids: [BuildId], positions: [Size], builds: [BuildId]) -> Bool {
+  positions.size == builds.size
+    and every i, at in positions { at < ids.size and ids[at] == builds[i] }
+}
 
 pub fn Family.new() -> Family { Family {} }
 
 // Every build has to be in the catalog.
 pub fn Family.of(catalog: Catalog, ids: [BuildId]) -> Family {
+  claim result.mirrors(catalog) and every id in ids { result.ids.has(id) }
+
   var family = Family()
-  for id in ids {
+  for done, id in ids {
+    invariant family.mirrors(catalog) and every each in ids[..done] { family.ids.has(each) }
+
     family.add(catalog, id) catch Cycle {} { panic("a cycle of builds was recorded") }
   }
 
@@ -27,10 +56,29 @@ pub data Cycle {}
 // A build waits on the stack as `finish` while the sources above it are added.
 type Step = visit(BuildId) | finish(BuildId)
 
+spec fn Step.id(self) -> BuildId {
+  match self {
+    :visit(id) | :finish(id) => id
+  }
+}
+
 // Adds a recorded build after its sources. A history can be too long for recursion.
 pub fn Family.add(edit self, catalog: Catalog, start: BuildId) {
+  claim if (old self).mirrors(catalog) { @mirrors(catalog) }
+  claim every id in old @ids { @ids.has(id) }
+  claim if succeeds { @ids.has(start) }
+
   var steps: List<Step> = [:visit(start)], entered = Set<BuildId>()
   while steps.pop() is some(step) {
+    invariant if (old self).mirrors(catalog) { @mirrors(catalog) }
+    invariant every id in old @ids { @ids.has(id) }
+    invariant @positions.has(start) or (steps.size > 0 and steps[0].id() == start)
+    invariant every i, waiting in steps {
+      if waiting is :finish(id) {
+        entered.has(id) and not @positions.has(id) and every j in 0..i { steps[j] != waiting }
+      }
+    }
+
     match step {
       :visit(id) => {
         if @positions.has(id) { continue }
@@ -57,14 +105,25 @@ pub fn Family.add(edit self, catalog: Catalog, start: BuildId) {
 }
 
 pub fn Family.position(self, id: BuildId) -> Size {
+  claim result < @ids.size and @ids[result] == id
+
   @positions.get(id) else panic("the build wasn't added to the family")
 }
 
 // A build outside the family is no source of one inside it, so it can be left out.
 pub fn Family.flaw(self, advisory: Advisory) -> Flaw {
+  claim @is_flaw_of(advisory, result)
+
   if advisory.is_retracted { return Flaw { introduced: [], fixed: [] } }
   Flaw {
     introduced: advisory.introduced.filter_map(id => @positions.get(id)),
     fixed: advisory.fixed.filter_map(id => @positions.get(id)),
+  }
+}
+
+pub spec fn Family.is_flaw_of(self, advisory: Advisory, flaw: Flaw) -> Bool {
+  every at, id in @ids {
+    flaw.introduced.has(at) == (advisory.introduced.has(id) and not advisory.is_retracted)
+      and flaw.fixed.has(at) == (advisory.fixed.has(id) and not advisory.is_retracted)
   }
 }

@@ -1,0 +1,58 @@
+// What the stored records say of a build, written for claims to use. None of this runs, and it
+// calls nothing of the service's, so that a slip in the code can't change it too.
+import ./advisory { Advisory }
+import ./catalog { Build, BuildId, Catalog }
+import ./lineage { Status }
+
+pub spec fn is_affected(catalog: Catalog, advisory: Advisory, id: BuildId) -> Bool {
+  any depth: Size { carries(catalog, advisory, id, [], depth) }
+}
+
+// Whether a build has the flaw anywhere but in its copies of the `replaced` packages, looking at
+// chains of up to `depth` builds.
+pub spec fn carries(
+  catalog: Catalog,
+  advisory: Advisory,
+  id: BuildId,
+  replaced: [Text],
+  depth: Int,
+) -> Bool {
+  decreases depth
+
+  if depth <= 0 or advisory.is_retracted or advisory.fixed.has(id) { return false }
+  build = catalog.builds.row(id) else return false
+  advisory.introduced.has(id)
+    or (any bundled in build.bundles {
+      not replaced.has(bundled.package) and carries(catalog, advisory, bundled, [], depth - 1)
+    })
+    or (any parent in build.parents {
+      carries(catalog, advisory, parent, replaced + replaced_by(build), depth - 1)
+    })
+}
+
+// The packages whose inherited copies a build doesn't keep.
+pub spec fn replaced_by(build: Build) -> [Text] {
+  build.drops.map(package => Text(package)) + build.bundles.map(bundled => Text(bundled.package))
+}
+
+// Whether the advisory names the build or one that it took code from, in a chain of up to `depth`.
+pub spec fn has_met(catalog: Catalog, advisory: Advisory, id: BuildId, depth: Int) -> Bool {
+  decreases depth
+
+  if depth <= 0 or advisory.is_retracted { return false }
+  build = catalog.builds.row(id) else return false
+  advisory.introduced.has(id)
+    or advisory.fixed.has(id)
+    or (any parent in build.parents { has_met(catalog, advisory, parent, depth - 1) })
+    or (any bundled in build.bundles { has_met(catalog, advisory, bundled, depth - 1) })
+}
+
+pub spec fn is_status_of(
+  catalog: Catalog,
+  advisory: Advisory,
+  id: BuildId,
+  status: Status,
+) -> Bool {
+  (status is :affected) == is_affected(catalog, advisory, id)
+    and (status is :unaffected) == not any depth: Size { has_met(catalog, advisory, id, depth) }
+}
