@@ -6,5 +6,7 @@ limits src/main.stet
   may read $BACKUP_SENT
   // `including` lets an operator link a subfolder to another disk, which they name in MORE_DATA.
   may edit ($DATA or data) including $MORE_DATA
+  // No change is let off the proofs of `State.rules`.
+  nobody may use saved_state.Tx.skip_proof
   // What's under embargo is only read by the staff's routes and by the rules on stored data.
   only src/draft_routes, src/state may use src/drafts.stet except src/drafts.DraftIndexes.add_keys

@@ -66,13 +66,15 @@ spec fn Step.id(self) -> BuildId {
 pub fn Family.add(edit self, catalog: Catalog, start: BuildId) {
   claim if (old self).mirrors(catalog) { @mirrors(catalog) }
   claim every id in old @ids { @ids.has(id) }
-  claim if succeeds { @ids.has(start) }
+  claim if succeeds { @ids.has(start) } else { not meaning.is_well_founded(catalog) }
 
   var steps: List<Step> = [:visit(start)], entered = Set<BuildId>()
   while steps.pop() is some(step) {
     invariant if (old self).mirrors(catalog) { @mirrors(catalog) }
     invariant every id in old @ids { @ids.has(id) }
     invariant @positions.has(start) or (steps.size > 0 and steps[0].id() == start)
+    invariant follows_sources(catalog, steps)
+    invariant every id in entered { @positions.has(id) or steps.has(:finish(id)) }
     invariant every i, waiting in steps {
       if waiting is :finish(id) {
         entered.has(id) and not @positions.has(id) and every j in 0..i { steps[j] != waiting }
@@ -82,7 +84,11 @@ pub fn Family.add(edit self, catalog: Catalog, start: BuildId) {
     match step {
       :visit(id) => {
         if @positions.has(id) { continue }
-        if entered.has(id) { fail Cycle {} }
+        if entered.has(id) {
+          proof is_cycle(catalog, steps + [step], id)
+          fail Cycle {}
+        }
+
         entered.add(id)
         steps.push(:finish(id))
         for source in catalog.build(id).sources() { steps.push(:visit(source)) }

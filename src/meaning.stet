@@ -56,3 +56,23 @@ pub spec fn is_status_of(
   (status is :affected) == is_affected(catalog, advisory, id)
     and (status is :unaffected) == not any depth: Size { has_met(catalog, advisory, id, depth) }
 }
+
+// Every build's sources are recorded, and none takes code from itself, however indirectly.
+pub spec fn is_well_founded(catalog: Catalog) -> Bool {
+  (every id: BuildId {
+    if catalog.builds.row(id) is some(build) { catalog.has_sources_of(build) }
+  }) and every ids: List<BuildId> { not is_knot(catalog, ids) }
+}
+
+// Whether each of these builds takes code from one of them, as those on a cycle do.
+pub spec fn is_knot(catalog: Catalog, ids: [BuildId]) -> Bool {
+  ids.size > 0 and every id in ids { takes_from_any(catalog, id, ids) }
+}
+
+pub spec fn takes_from_any(catalog: Catalog, id: BuildId, ids: [BuildId]) -> Bool {
+  any source in ids { takes_from(catalog, id, source) }
+}
+
+pub spec fn takes_from(catalog: Catalog, id: BuildId, source: BuildId) -> Bool {
+  catalog.builds.row(id) is some(build) and (build.parents.has(source) or build.bundles.has(source))
+}

@@ -1,8 +1,11 @@
 // Recording where each build's code came from.
+part proofs/recording
+
 import error
 import json { Json }
 import ./catalog { Build, BuildId, Catalog, Name, unknown_build }
 import ./family { Cycle, Family }
+import ./meaning { is_knot, is_well_founded }
 
 pub data BuildRecord {
   package: Name,
@@ -37,20 +40,26 @@ pub Batch is Json
 // A failure leaves the batch half recorded, so the change has to fail with it.
 pub fn record(edit catalog: Catalog, batch: Batch) {
   claim catalog.adds_to(old catalog)
+  claim if succeeds and is_well_founded(old catalog) { is_well_founded(catalog) }
 
   for at, new in batch.builds {
     invariant catalog.adds_to(old catalog)
+    invariant if is_well_founded(old catalog) { is_well_founded(catalog) }
 
     field = "builds[{at}]"
     if catalog.builds.get(new.id()) is some(known) and known != new.build() {
       refuse(field, error.conflict("it's already recorded, with other sources", code: "recorded"))
     }
 
+    spec before = catalog
     put(edit catalog, new, field)
+    proof new_build_closes_no_cycle(before, catalog, new.id())
   }
 
+  spec uncorrected = catalog
   for at, correction in batch.corrections {
     invariant catalog.adds_to(old catalog)
+    invariant differs_only_by(uncorrected, catalog, batch.corrections[..at])
 
     field = "corrections[{at}]"
     if not catalog.builds.has(correction.id()) { refuse(field, unknown_build()) }
@@ -58,6 +67,7 @@ pub fn record(edit catalog: Catalog, batch: Batch) {
   }
 
   check_no_cycle(catalog, batch.corrections)
+  proof corrections_close_no_cycle(uncorrected, catalog, batch.corrections)
   check_one_history(catalog, batch.builds, "builds")
   check_one_history(catalog, batch.corrections, "corrections")
 }
@@ -70,8 +80,13 @@ fn put(edit catalog: Catalog, entry: BuildRecord, field: Str) {
 
 // A new build's sources were all recorded before it, so only a correction can close a cycle.
 fn check_no_cycle(catalog: Catalog, corrections: [BuildRecord]) {
+  claim if succeeds { are_in_no_knot(catalog, corrections) } else { not is_well_founded(catalog) }
+
   var family = Family()
   for at, correction in corrections {
+    invariant family.mirrors(catalog)
+    invariant every done in corrections[..at] { family.ids.has(done.id()) }
+
     family.add(catalog, correction.id()) catch Cycle {} {
       refuse(
         "corrections[{at}]",
@@ -79,6 +94,8 @@ fn check_no_cycle(catalog: Catalog, corrections: [BuildRecord]) {
       )
     }
   }
+
+  proof family_is_in_no_knot(family, catalog, corrections)
 }
 
 fn check_one_history(catalog: Catalog, entries: [BuildRecord], field: Str) {

@@ -4,6 +4,7 @@ import server/store
 import ./access { Role }
 import ./catalog { Catalog }
 import ./drafts { Draft, Drafts }
+import ./meaning { is_well_founded }
 
 pub type State { pub catalog: Catalog = Catalog {}, pub drafts: Drafts = Drafts() }
 pub State is store.Tables
@@ -99,5 +100,12 @@ pub State is saved_state.Stored {
       }),
     )
     proved require kept_review
+
+    // This is only proved, since testing it would walk the whole history of each new build.
+    if not tx.skips_proof {
+      proved require if is_well_founded(before.catalog) { is_well_founded(after.catalog) }
+    }
   }
 }
+
+pub proof fn new_state_has_no_cycle() { claim is_well_founded(State {}.catalog) }

@@ -129,3 +129,54 @@ proof fn has_met_alike(
 spec fn is_found_by(at: Int, depth: Int, is_found: Bool, is_there: Bool) -> Bool {
   if depth > at { is_found == is_there } else { is_there or not is_found }
 }
+
+// A build in a Family comes after its sources, so it's on no cycle.
+pub proof fn is_in_no_knot(family: Family, catalog: Catalog, knot: [BuildId], at: Int) {
+  require family.mirrors(catalog) and meaning.is_knot(catalog, knot) and 0 <= at < family.ids.size
+  claim not knot.has(family.ids[at])
+  decreases at
+
+  node = family.lineage.nodes[at]
+  prove every parent in node.parents { not knot.has(family.ids[parent]) } by {
+    is_in_no_knot(family, catalog, knot, parent)
+  }
+
+  prove every bundled in node.bundles { not knot.has(family.ids[bundled]) } by {
+    is_in_no_knot(family, catalog, knot, bundled)
+  }
+}
+
+// Each step that waits is for a source of the nearest unfinished build below it.
+spec fn follows_sources(catalog: Catalog, steps: [Step]) -> Bool {
+  every j in 0..steps.size {
+    every i in 0..j {
+      if steps[i] is :finish(heir) and every k in i + 1..j { steps[k] is :visit(_) } {
+        meaning.takes_from(catalog, heir, steps[j].id())
+      }
+    }
+  }
+}
+
+// If the last step returns to an unfinished build, the unfinished builds make a knot.
+proof fn is_cycle(catalog: Catalog, steps: [Step], id: BuildId) {
+  require follows_sources(catalog, steps) and steps.size <= 1 << 48
+  require steps.last() == some(Step.visit(id)) and steps.has(:finish(id))
+  claim not meaning.is_well_founded(catalog)
+
+  knot = steps.filter(step => step is :finish(_)).map(step => step.id())
+  prove every step in steps {
+    if step is :finish(each) { knot.has(each) }
+  }
+
+  prove every i, step in steps {
+    if step is :finish(heir) { meaning.takes_from_any(catalog, heir, knot) }
+  } by {
+    if step is :finish(heir) {
+      next = i + 1 + (steps[i + 1..].find_where(it => it is :finish(_)) else steps.size - i - 2)
+      prove every k in i + 1..next { steps[k] is :visit(_) }
+      prove meaning.takes_from(catalog, heir, steps[next].id()) and knot.has(steps[next].id())
+    }
+  }
+
+  prove meaning.is_knot(catalog, knot)
+}
