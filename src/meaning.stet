@@ -76,3 +76,24 @@ pub spec fn takes_from_any(catalog: Catalog, id: BuildId, ids: [BuildId]) -> Boo
 pub spec fn takes_from(catalog: Catalog, id: BuildId, source: BuildId) -> Bool {
   catalog.builds.row(id) is some(build) and (build.parents.has(source) or build.bundles.has(source))
 }
+
+pub spec fn is_released(catalog: Catalog, id: BuildId) -> Bool {
+  any branch: Text { catalog.releases.row((id, branch)) is not none }
+}
+
+pub spec fn is_on_offer(catalog: Catalog, branch: Str, id: BuildId) -> Bool {
+  catalog.releases.row((id, branch)) is some(release) and not release.is_withdrawn
+}
+
+// Whether the build is on offer, and no other of its package that is has a later turn.
+pub spec fn is_current(catalog: Catalog, branch: Str, id: BuildId) -> Bool {
+  is_on_offer(catalog, branch, id) and every other: BuildId {
+    if other.package == id.package and is_on_offer(catalog, branch, other) {
+      turn(catalog, branch, other) <= turn(catalog, branch, id)
+    }
+  }
+}
+
+pub spec fn turn(catalog: Catalog, branch: Str, id: BuildId) -> Int {
+  catalog.releases.row((id, branch))?.turn else 0
+}

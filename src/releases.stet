@@ -1,6 +1,7 @@
 // Which builds each branch ships. A build is public once it has been released to any branch.
 import error
 import ./catalog { BuildId, Catalog, Release }
+import ./meaning { is_current, is_on_offer, is_released }
 
 // Releasing a withdrawn build puts it back in its old turn, so it isn't offered as a downgrade.
 pub fn release(edit catalog: Catalog, branch: Str, ids: [BuildId]) {
@@ -45,16 +46,50 @@ spec fn keeps_turns(before: Catalog, after: Catalog) -> Bool {
 
 // Returns the package's latest release to the branch that hasn't been withdrawn.
 pub fn current(catalog: Catalog, branch: Str, package: Str) -> BuildId? {
-  for row in catalog.releases.all_by(it => it.in_turn).under((branch, package)).reversed() {
-    if not row.value().is_withdrawn { return row.key().0 }
+  claim if result is some(id) {
+    id.package == package and is_current(catalog, branch, id)
+  } else {
+    every id: BuildId {
+      id.package != package or not is_on_offer(catalog, branch, id)
+    }
   }
 
-  none
+  // A proof knows the order of a list of rows, but not of a loop over them. Few releases are
+  // withdrawn, so the latest is read alone first.
+  rows = catalog.releases.all_by(it => it.in_turn).under((branch, package)).reversed()
+  ((latest, _), release) = try rows.limit(1).to_list().first()
+  if not release.is_withdrawn { return latest }
+  newest_first(catalog, branch, package).first_where(((_, each)) => not each.is_withdrawn)?.0
 }
 
 pub fn newest_first(catalog: Catalog, branch: Str, package: Str) -> List<(BuildId, Release)> {
+  claim are_releases_of(catalog, branch, package, result)
+  claim every j in 0..result.size {
+    every i in 0..j { result[i].1.turn >= result[j].1.turn }
+  }
+
   rows = catalog.releases.all_by(it => it.in_turn).under((branch, package)).reversed()
   rows.to_list().map((((id, _), release)) => (id, release))
 }
 
-pub fn is_public(catalog: Catalog, id: BuildId) -> Bool { catalog.releases.count_under(id) > 0 }
+pub spec fn are_releases_of(
+  catalog: Catalog,
+  branch: Str,
+  package: Str,
+  listed: [(BuildId, Release)],
+) -> Bool {
+  (every (id, release) in listed {
+    id.package == package and catalog.releases.row((id, branch)) == release
+  })
+    and every id: BuildId {
+      if id.package == package and catalog.releases.row((id, branch)) is not none {
+        any row in listed { row.0 == id }
+      }
+    }
+}
+
+pub fn is_public(catalog: Catalog, id: BuildId) -> Bool {
+  claim result == is_released(catalog, id)
+
+  catalog.releases.count_under(id) > 0
+}
