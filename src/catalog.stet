@@ -45,6 +45,11 @@ pub data BuildIndexes {
 
 pub BuildIndexes is store.Indexes<BuildId, Build> {
   fn add_keys(edit self, id: BuildId, build: Build) {
+    claim every key: BuildId {
+      @source.has(key)
+        == ((old @source).has(key) or build.parents.has(key) or build.bundles.has(key))
+    }
+
     @package.add(id.package)
     for source in build.sources() { @source.add(source) }
 

@@ -8,6 +8,7 @@ import ./advisory { Advisory, Description, Severity, Title }
 import ./catalog { BuildId, Catalog }
 import ./coverage { BranchStatus, BuildStatus }
 import ./drafts { Draft }
+import ./meaning
 import ./paging { Wanted }
 import ./state { database }
 
@@ -110,6 +111,17 @@ data DraftSummary {
 DraftSummary is Json { writes_null = true }
 
 fn summary(catalog: Catalog, id: Str, draft: Draft) -> DraftSummary {
+  // No supported branch that still ships the flaw is left off the staff's list.
+  claim every branch: Text {
+    every build: BuildId {
+      if catalog.branches.row(branch)?.is_supported == true
+          and meaning.is_sole_current(catalog, branch, build)
+          and meaning.is_affected(catalog, draft.advisory, build) {
+        result.branches_lacking_fix.has(branch)
+      }
+    }
+  }
+
   branches = coverage.of_branches(catalog, coverage.of_builds(catalog, draft.advisory))
   DraftSummary {
     id,

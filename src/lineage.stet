@@ -71,11 +71,6 @@ pub fn Lineage.statuses(self, flaw: Flaw) -> List<Status> {
     rules_do_no_harm(@nodes, flaw, exposures, statuses, at)
   }
 
-  prove every at in 0..@nodes.size { is_status_of(@nodes, flaw, at, statuses[at]) } by {
-    tracing_finds_flaw(@nodes, flaw, exposures, at, [])
-    tracing_finds_history(@nodes, flaw, exposures, at)
-  }
-
   statuses
 }
 
@@ -233,6 +228,7 @@ proof fn rules_do_no_harm(
 pub fn Lineage.trace_flaw(self, flaw: Flaw) -> List<Exposure> {
   claim result.size == @nodes.size
   claim every at in 0..@nodes.size { follows_rules(@nodes, flaw, result[..at], result[at]) }
+  claim every at in 0..@nodes.size { is_status_of(@nodes, flaw, at, result[at].status) }
 
   var exposures = List<Exposure>()
   for at in 0..@nodes.size {
@@ -242,6 +238,11 @@ pub fn Lineage.trace_flaw(self, flaw: Flaw) -> List<Exposure> {
     }
 
     exposures.push(@next_exposure(flaw, exposures))
+  }
+
+  prove every at in 0..@nodes.size { is_status_of(@nodes, flaw, at, exposures[at].status) } by {
+    tracing_finds_flaw(@nodes, flaw, exposures, at, [])
+    tracing_finds_history(@nodes, flaw, exposures, at)
   }
 
   exposures

@@ -94,6 +94,13 @@ pub spec fn is_current(catalog: Catalog, branch: Str, id: BuildId) -> Bool {
   }
 }
 
+// The same, with no tie. A unique index keeps the store from saving one.
+pub spec fn is_sole_current(catalog: Catalog, branch: Str, id: BuildId) -> Bool {
+  is_current(catalog, branch, id) and every other: BuildId {
+    other == id or other.package != id.package or not is_current(catalog, branch, other)
+  }
+}
+
 pub spec fn turn(catalog: Catalog, branch: Str, id: BuildId) -> Int {
   catalog.releases.row((id, branch))?.turn else 0
 }
