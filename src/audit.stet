@@ -1,8 +1,11 @@
 // Answers a user's list of installed packages with the advisories and updates that apply.
+part proofs/audit
+
 import json { Json }
 import ./catalog { BuildId, Catalog, Name, Release }
 import ./family { Family }
 import ./lineage { Status }
+import ./meaning { applies, helps, is_released, may_move }
 import ./releases
 import ./updates { Assessment }
 
@@ -24,28 +27,142 @@ pub data Finding {
 
 pub Finding is Json { writes_null = true }
 
+// Whether this is the right answer for an item. One that isn't released is just echoed as unknown.
+pub spec fn Finding.answers(self, catalog: Catalog, branch: Str, item: Installed) -> Bool {
+  if item.is_known(catalog) {
+    every id: BuildId {
+      if item.names(id) { @is_about(catalog, branch, id) }
+    }
+  } else {
+    @is_blank_for(item)
+  }
+}
+
+spec fn Installed.names(self, id: BuildId) -> Bool {
+  id.package == @package and id.version == @version
+}
+
+spec fn Installed.is_known(self, catalog: Catalog) -> Bool {
+  any id: BuildId { @names(id) and is_released(catalog, id) }
+}
+
+spec fn Finding.is_blank_for(self, item: Installed) -> Bool {
+  @package == item.package
+    and @version == item.version
+    and @status is :unknown
+    and @advisories.size == 0
+    and @update is none
+}
+
+// Whether this is the truth about a build that the service knows.
+spec fn Finding.is_about(self, catalog: Catalog, branch: Str, id: BuildId) -> Bool {
+  @package == id.package
+    and @version == id.version
+    and (every number: Int { @advisories.has(number) == applies(catalog, number, id) })
+    and @status is not :unknown
+    and (@status is :affected) == (any number: Int { applies(catalog, number, id) })
+    and is_update_for(catalog, branch, id, @update)
+}
+
+// An update names a build that helps, and there's none only if no build would.
+spec fn is_update_for(catalog: Catalog, branch: Str, installed: BuildId, update: Update?) -> Bool {
+  match update {
+    some(it) => any id: BuildId {
+      may_move(catalog, branch, installed, id)
+        and helps(catalog, installed, id)
+        and it.describes(catalog, installed, id)
+    }
+    none => every id: BuildId {
+      not (may_move(catalog, branch, installed, id) and helps(catalog, installed, id))
+    }
+  }
+}
+
+spec fn Update.describes(self, catalog: Catalog, installed: BuildId, id: BuildId) -> Bool {
+  @version == id.version and every number: Int {
+    @leaves.has(number) == applies(catalog, number, id)
+      and @fixes.has(number)
+        == (applies(catalog, number, installed) and not applies(catalog, number, id))
+  }
+}
+
 // Returns a finding for each item, in the same order.
 pub fn audit(catalog: Catalog, branch: Str, installed: [Installed]) -> List<Finding> {
+  claim result.size == installed.size
+  claim every at, item in installed { result[at].answers(catalog, branch, item) }
+
   var findings = installed.map(item => {
     Finding { package: item.package, version: item.version, status: :unknown }
   })
 
   // Several versions of one package, such as a kernel, share the work of reading its history.
-  var known = Map<Text, List<(Size, BuildId)>>()
-  for at, item in installed {
-    id = public_build(catalog, item) else continue
-    known.get_or_insert(item.package, []).push((at, id))
-  }
-
+  known = known_by_package(catalog, installed)
   for package, items in known {
+    invariant findings.size == installed.size
+    invariant every at, item in installed {
+      findings[at].answers(catalog, branch, item)
+        or (item.is_known(catalog) and _rest.has(item.package))
+    }
+
+    spec before = findings
     history = History.read(catalog, branch, package, items.map(((_, id)) => id))
-    for (at, id) in items { findings[at] = history.finding(id) }
+    for done, (at, id) in items {
+      invariant findings.size == installed.size
+      invariant every i, item in installed {
+        findings[i].answers(catalog, branch, item) or findings[i] == before[i]
+      }
+
+      invariant every (i, _) in items[..done] { findings[i].answers(catalog, branch, installed[i]) }
+
+      findings[at] = history.finding(id)
+    }
   }
 
   findings
 }
 
+// Returns the items that name a released build, each as its position and that build.
+fn known_by_package(catalog: Catalog, installed: [Installed]) -> Map<Text, List<(Size, BuildId)>> {
+  claim groups_known(catalog, installed, result)
+
+  var known = Map<Text, List<(Size, BuildId)>>()
+  for at, item in installed {
+    invariant groups_known(catalog, installed[..at], known)
+
+    id = public_build(catalog, item) else continue
+    known.get_or_insert(item.package, []).push((at, id))
+  }
+
+  known
+}
+
+spec fn groups_known(
+  catalog: Catalog,
+  installed: [Installed],
+  known: Map<Text, List<(Size, BuildId)>>,
+) -> Bool {
+  (every package, items in known {
+    every (at, id) in items {
+      at < installed.size
+        and installed[at].names(id)
+        and id.package == package
+        and is_released(catalog, id)
+    }
+  })
+    and every at, item in installed {
+      if item.is_known(catalog) {
+        known.get(item.package) is some(items) and any each in items { each.0 == at }
+      }
+    }
+}
+
 fn public_build(catalog: Catalog, item: Installed) -> BuildId? {
+  claim if result is some(id) {
+    item.names(id) and is_released(catalog, id)
+  } else {
+    not item.is_known(catalog)
+  }
+
   id = BuildId { package: try Name.of(item.package), version: try Name.of(item.version) }
   if releases.is_public(catalog, id) { id } else { none }
 }
@@ -57,44 +174,146 @@ type History {
   released: List<(BuildId, Release)>,  // Newest first.
   numbers: List<Int>,                  // The advisories, in order.
   assessment: Assessment,              // Has the statuses under each of those.
+
+  // What it was read from.
+  branch: Str,
+  package: Str,
+  catalog: ProofOnly<Catalog>,
+}
+  claim @family.mirrors(@catalog)
+  claim releases.are_releases_of(@catalog, @branch, @package, @released)
+  claim has_all_that_apply(@catalog, @family.ids, @numbers)
+  claim @assessment.statuses.size == @numbers.size
+  claim every k, number in @numbers {
+    tells_affected(@catalog, @family.ids, number, @assessment.statuses[k])
+  }
+
+spec fn has_all_that_apply(catalog: Catalog, ids: [BuildId], numbers: [Int]) -> Bool {
+  every id in ids {
+    every number: Int { numbers.has(number) or not applies(catalog, number, id) }
+  }
+}
+
+spec fn tells_affected(catalog: Catalog, ids: [BuildId], number: Int, statuses: [Status]) -> Bool {
+  statuses.size == ids.size
+    and every at, id in ids { (statuses[at] is :affected) == applies(catalog, number, id) }
 }
 
 fn History.read(catalog: Catalog, branch: Str, package: Str, installed: [BuildId]) -> History {
+  claim identical(result.catalog, catalog) and result.branch == branch and result.package == package
+
   released = releases.newest_first(catalog, branch, package)
-  family = Family.of(catalog, released.map(((id, _)) => id) + installed)
+  builds = Family.of(catalog, released.map(((id, _)) => id) + installed)
+  numbers = advisories_that_entered(catalog, builds)
+  statuses = numbers.map(number => statuses_under(catalog, builds, number))
+  assessment = Assessment(builds.ids.size, statuses)
+  History {
+    family: builds,
+    released,
+    numbers,
+    assessment,
+    branch,
+    package,
+    catalog: proof_only(catalog),
+  }
+}
+
+fn advisories_that_entered(catalog: Catalog, builds: Family) -> List<Int> {
+  proved require builds.mirrors(catalog)
+  claim has_all_that_apply(catalog, builds.ids, result)
 
   var found = Set<Int>()
-  for id in family.ids {
+  for done, id in builds.ids {
+    invariant every each in builds.ids[..done] {
+      every number: Int {
+        if catalog.published.row(number) is some(row) and row.advisory.introduced.has(each) {
+          found.has(number)
+        }
+      }
+    }
+
     found.extend(catalog.published.all_with_key(it => it.introduced, id).keys())
   }
 
-  numbers = found.keys().sorted()
-  statuses = numbers.map(number => {
-    flaw = catalog.published.read(number, row => family.flaw(row.advisory))
-    family.lineage.statuses(flaw else panic("an index names no advisory"))
-  })
+  prove every at, id in builds.ids {
+    every number: Int { found.has(number) or not applies(catalog, number, id) }
+  } by {
+    applies_only_if_it_entered(catalog, builds, at, number)
+  }
 
-  assessment = Assessment(family.ids.size, statuses)
-  History { family, released, numbers, assessment }
+  found.keys().sorted()
+}
+
+fn statuses_under(catalog: Catalog, builds: Family, number: Int) -> List<Status> {
+  proved require builds.mirrors(catalog)
+  claim tells_affected(catalog, builds.ids, number, result)
+
+  flaw = catalog.published.read(number, row => builds.flaw(row.advisory))
+    else panic("an index names no advisory")
+  statuses = builds.lineage.statuses(flaw)
+  prove every at, id in builds.ids {
+    (statuses[at] is :affected) == applies(catalog, number, id)
+  } by {
+    if catalog.published.row(number) is some(row) {
+      family.status_carries_over(builds, catalog, row.advisory, flaw, at, statuses[at])
+    }
+  }
+
+  statuses
 }
 
 fn History.finding(self, id: BuildId) -> Finding {
-  installed = @family.position(id)
-  advisories = @numbers_where(flaw => flaw[installed] is :affected)
-  update = @assessment.choose(installed, @candidates(id)).map(chosen => Update {
-    version: @family.ids[chosen].version,
-    fixes: @numbers_where(flaw => flaw[installed] is :affected and flaw[chosen] is not :affected),
-    leaves: @numbers_where(flaw => flaw[chosen] is :affected),
-  })
+  proved require id.package == @package
+  claim result.is_about(@catalog, @branch, id)
 
+  installed = @family.position(id)
+  advisories = @numbers_of(installed)
   status: Verdict = if advisories.is_empty() { :clear } else { :affected }
-  Finding { package: id.package, version: id.version, status, advisories, update }
+  prove if advisories.size > 0 { applies(@catalog, advisories[0], id) }
+  Finding { package: id.package, version: id.version, status, advisories, update: @update(id) }
 }
 
-fn History.numbers_where(self, matches: fn([Status]) -> Bool) -> List<Int> {
+fn History.update(self, id: BuildId) -> Update? {
+  proved require id.package == @package
+  claim is_update_for(@catalog, @branch, id, result)
+
+  installed = @family.position(id)
+  candidates = @candidates(id)
+  choice = @assessment.choose(installed, candidates)
+  prove every at in 0..@family.ids.size {
+    updates.helps(@assessment.statuses, installed, at) == helps(@catalog, id, @family.ids[at])
+  } by {
+    helps_alike(self, installed, at)
+  }
+
+  chosen = try choice
+  Update {
+    version: @family.ids[chosen].version,
+    fixes: @numbers_of(installed, not_in: chosen),
+    leaves: @numbers_of(chosen),
+  }
+}
+
+// Returns the advisories that apply to the build at one position, less any that apply at another.
+fn History.numbers_of(self, build: Size, not_in: Size? = none) -> List<Int> {
+  proved require build < @family.ids.size and (not_in else 0) < @family.ids.size
+  claim every number: Int {
+    result.has(number)
+      == (applies(@catalog, number, @family.ids[build])
+        and not (not_in is some(other) and applies(@catalog, number, @family.ids[other])))
+  }
+
   var numbers = List<Int>()
   for at, flaw in @assessment.statuses {
-    if matches(flaw) { numbers.push(@numbers[at]) }
+    invariant every number: Int {
+      numbers.has(number)
+        == (@numbers[..at].has(number)
+          and applies(@catalog, number, @family.ids[build])
+          and not (not_in is some(other) and applies(@catalog, number, @family.ids[other])))
+    }
+
+    if not_in is some(other) and flaw[other] is :affected { continue }
+    if flaw[build] is :affected { numbers.push(@numbers[at]) }
   }
 
   numbers
@@ -102,10 +321,21 @@ fn History.numbers_where(self, matches: fn([Status]) -> Bool) -> List<Int> {
 
 // Returns the builds on offer that the installed one may move to, newest first.
 fn History.candidates(self, installed: BuildId) -> List<Size> {
+  proved require installed.package == @package
+  claim every at in result {
+    at < @family.ids.size and may_move(@catalog, @branch, installed, @family.ids[at])
+  }
+
+  claim every id: BuildId {
+    if may_move(@catalog, @branch, installed, id) {
+      any at in result { @family.ids[at] == id }
+    }
+  }
+
   on_offer = @released.filter(((_, release)) => not release.is_withdrawn)
   (_, own) = @released.first_where(((id, _)) => id == installed) else {
     // It came from another branch, so only descent can show that a build here is newer.
-    is_descendant = @family.lineage.descendants(@family.position(installed))
+    is_descendant = @family.descendants(installed, @catalog)
     return on_offer.map(((id, _)) => @family.position(id)).filter(at => is_descendant[at])
   }
 

@@ -79,6 +79,10 @@ pub data PublishedIndexes { introduced: store.Index<BuildId> }
 
 pub PublishedIndexes is store.Indexes<Int, Published> {
   fn add_keys(edit self, _number: Int, published: Published) {
+    claim every key: BuildId {
+      @introduced.has(key) == ((old @introduced).has(key) or published.advisory.introduced.has(key))
+    }
+
     for id in published.advisory.introduced { @introduced.add(id) }
   }
 }

@@ -133,3 +133,28 @@ pub spec fn Family.is_flaw_of(self, advisory: Advisory, flaw: Flaw) -> Bool {
       and flaw.fixed.has(at) == (advisory.fixed.has(id) and not advisory.is_retracted)
   }
 }
+
+// Returns whether each build derives from `ancestor`, in any number of steps.
+pub fn Family.descendants(self, ancestor: BuildId, catalog: ProofOnly<Catalog>) -> List<Bool> {
+  proved require @mirrors(catalog)
+  claim result.size == @ids.size
+  claim every at, id in @ids {
+    result[at] == any depth: Size { meaning.derives_from(catalog, id, ancestor, depth) }
+  }
+
+  root = @position(ancestor)
+  marks = @lineage.descendants(root)
+  prove every at, id in @ids {
+    marks[at] == any depth: Size { meaning.derives_from(catalog, id, ancestor, depth) }
+  } by {
+    prove every depth: Size {
+      marks[at] or not meaning.derives_from(catalog, id, ancestor, depth)
+    } by {
+      derives_alike(self, catalog, root, marks, at, depth)
+    }
+
+    derives_alike(self, catalog, root, marks, at, @ids.size)
+  }
+
+  marks
+}

@@ -30,12 +30,23 @@ pub fn Lineage.add(edit self, take node: Node) -> Size {
 
 // Returns whether each build derives from `ancestor`, in any number of steps.
 pub fn Lineage.descendants(self, ancestor: Size) -> List<Bool> {
+  claim result.size == @nodes.size and marks_descendants(@nodes, ancestor, result)
+
   var derives = List<Bool>()
-  for node in @nodes {
+  for at, node in @nodes {
+    invariant derives.size == at and marks_descendants(@nodes, ancestor, derives)
+
     derives.push(node.parents.any(parent => parent == ancestor or derives[parent]))
   }
 
   derives
+}
+
+pub spec fn marks_descendants(nodes: [Node], ancestor: Int, marks: [Bool]) -> Bool {
+  marks.size <= nodes.size and every at, is_marked in marks {
+    is_marked
+      == any parent in nodes[at].parents { parent < at and (parent == ancestor or marks[parent]) }
+  }
 }
 
 // The builds where an advisory says that its flaw entered, and those where it was fixed.

@@ -104,3 +104,38 @@ pub spec fn is_sole_current(catalog: Catalog, branch: Str, id: BuildId) -> Bool 
 pub spec fn turn(catalog: Catalog, branch: Str, id: BuildId) -> Int {
   catalog.releases.row((id, branch))?.turn else 0
 }
+
+// Whether a published advisory says that the build is affected.
+pub spec fn applies(catalog: Catalog, number: Int, id: BuildId) -> Bool {
+  catalog.published.row(number) is some(published) and is_affected(catalog, published.advisory, id)
+}
+
+// Whether moving from one build to another removes a published flaw, and adds none.
+pub spec fn helps(catalog: Catalog, installed: BuildId, update: BuildId) -> Bool {
+  (any number: Int {
+    applies(catalog, number, installed) and not applies(catalog, number, update)
+  })
+    and every number: Int {
+      applies(catalog, number, installed) or not applies(catalog, number, update)
+    }
+}
+
+// Whether the branch offers the update, and it's no step back from a build that's still good.
+pub spec fn may_move(catalog: Catalog, branch: Str, installed: BuildId, update: BuildId) -> Bool {
+  is_forward = match catalog.releases.row((installed, branch)) {
+    some(own) => own.is_withdrawn or turn(catalog, branch, update) > own.turn
+    none => any depth: Size { derives_from(catalog, update, installed, depth) }
+  }
+
+  update.package == installed.package and is_on_offer(catalog, branch, update) and is_forward
+}
+
+pub spec fn derives_from(catalog: Catalog, id: BuildId, ancestor: BuildId, depth: Int) -> Bool {
+  decreases depth
+
+  if depth <= 0 { return false }
+  build = catalog.builds.row(id) else return false
+  any parent in build.parents {
+    parent == ancestor or derives_from(catalog, parent, ancestor, depth - 1)
+  }
+}

@@ -46,7 +46,7 @@ fn is_improvement(statuses: [List<Status>], installed: Size, candidate: Size) ->
     and statuses.all(flaw => flaw[installed] is :affected or flaw[candidate] is not :affected)
 }
 
-spec fn helps(statuses: [List<Status>], installed: Int, update: Int) -> Bool {
+pub spec fn helps(statuses: [List<Status>], installed: Int, update: Int) -> Bool {
   adds_flaw = any flaw in statuses {
     flaw[update] is :affected and flaw[installed] is not :affected
   }

@@ -125,9 +125,73 @@ proof fn has_met_alike(
   }
 }
 
+proof fn derives_alike(
+  family: Family,
+  catalog: Catalog,
+  root: Int,
+  marks: [Bool],
+  at: Int,
+  depth: Int,
+) {
+  require family.mirrors(catalog) and 0 <= root < family.ids.size and 0 <= at < family.ids.size
+  require marks.size == family.ids.size
+    and lineage.marks_descendants(family.lineage.nodes, root, marks)
+  claim is_found_by(
+    at,
+    depth,
+    meaning.derives_from(catalog, family.ids[at], family.ids[root], depth),
+    marks[at],
+  )
+  decreases at
+
+  if catalog.builds.row(family.ids[at]) is some(build) {
+    prove every i, parent in family.lineage.nodes[at].parents {
+      is_found_by(
+        parent,
+        depth - 1,
+        meaning.derives_from(catalog, build.parents[i], family.ids[root], depth - 1),
+        marks[parent],
+      )
+    } by {
+      derives_alike(family, catalog, root, marks, parent, depth - 1)
+    }
+  }
+}
+
 // A search finds only what's there, and misses nothing once it's deeper than the build's position.
 spec fn is_found_by(at: Int, depth: Int, is_found: Bool, is_there: Bool) -> Bool {
   if depth > at { is_found == is_there } else { is_there or not is_found }
+}
+
+// A Family has all of its builds' sources, so a flaw that entered none of them reaches none.
+pub proof fn needs_an_entry(
+  family: Family,
+  catalog: Catalog,
+  advisory: Advisory,
+  at: Int,
+  replaced: [Text],
+  depth: Int,
+) {
+  require family.mirrors(catalog) and 0 <= at < family.ids.size
+  require every id in family.ids { not advisory.introduced.has(id) }
+  claim not meaning.carries(catalog, advisory, family.ids[at], replaced, depth)
+  decreases at
+
+  node = family.lineage.nodes[at]
+  if catalog.builds.row(family.ids[at]) is some(build) {
+    further = replaced + meaning.replaced_by(build)
+    prove every i, bundled in build.bundles {
+      not meaning.carries(catalog, advisory, bundled, [], depth - 1)
+    } by {
+      needs_an_entry(family, catalog, advisory, node.bundles[i], [], depth - 1)
+    }
+
+    prove every i, parent in build.parents {
+      not meaning.carries(catalog, advisory, parent, further, depth - 1)
+    } by {
+      needs_an_entry(family, catalog, advisory, node.parents[i], further, depth - 1)
+    }
+  }
 }
 
 // A build in a Family comes after its sources, so it's on no cycle.
