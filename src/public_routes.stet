@@ -9,6 +9,7 @@ import ./advisory { Severity }
 import ./audit { Finding, Installed }
 import ./catalog { BuildId, Catalog, Name, Published }
 import ./coverage { BranchStatus }
+import ./meaning { is_released }
 import ./paging { Wanted }
 import ./releases
 import ./state { database }
@@ -94,18 +95,33 @@ data AdvisoryView is Json {
 }
 
 fn show_advisory(_: Anyone, request: Request, id: Int) -> AdvisoryView {
-  database.read(request, state => {
-    catalog = state.catalog
-    published = error.found(catalog.published.get(id))
-    advisory = published.advisory
-    AdvisoryView {
-      headline: format.Flat(headline(id, published)),
-      description: advisory.description,
-      introduced: advisory.introduced.filter(build => releases.is_public(catalog, build)),
-      fixed: advisory.fixed.filter(build => releases.is_public(catalog, build)),
-      branches: coverage.of_branches(catalog, coverage.of_builds(catalog, advisory)),
-    }
-  })
+  database.read(request, state => advisory_view(state.catalog, id))
+}
+
+fn advisory_view(catalog: Catalog, id: Int) -> AdvisoryView {
+  claim succeeds == (catalog.published.row(id) is not none)
+  claim if succeeds and catalog.published.row(id) is some(row) {
+    result.description == row.advisory.description
+      and are_released_of(catalog, row.advisory.introduced, result.introduced)
+      and are_released_of(catalog, row.advisory.fixed, result.fixed)
+      and coverage.are_branches_under(catalog, row.advisory, result.branches)
+  }
+
+  published = error.found(catalog.published.get(id))
+  advisory = published.advisory
+  AdvisoryView {
+    headline: format.Flat(headline(id, published)),
+    description: advisory.description,
+    introduced: advisory.introduced.filter(build => releases.is_public(catalog, build)),
+    fixed: advisory.fixed.filter(build => releases.is_public(catalog, build)),
+    branches: coverage.of_branches(catalog, coverage.of_builds(catalog, advisory)),
+  }
+}
+
+spec fn are_released_of(catalog: Catalog, named: [BuildId], shown: [BuildId]) -> Bool {
+  every id: BuildId {
+    shown.has(id) == (named.has(id) and is_released(catalog, id))
+  }
 }
 
 type Checks {}
@@ -133,12 +149,38 @@ fn check_installed(_: Anyone<Checks>, request: Request, machine: Machine) -> Rep
 }
 
 fn report(catalog: Catalog, machine: Machine) -> Report {
+  claim succeeds == (catalog.branches.row(machine.branch) is not none)
+  claim if succeeds {
+    result.packages.size == machine.installed.size and every at, item in machine.installed {
+      result.packages[at].answers(catalog, machine.branch, item)
+    }
+  }
+
+  // There's a headline for each advisory that a finding names, and for no other.
+  claim if succeeds {
+    every number: Int {
+      (any shown in result.advisories { shown.id == number })
+        == any finding in result.packages { finding.advisories.has(number) }
+    }
+  }
+
   branch = catalog.branches.get(machine.branch) else fail error.with_field(
     error.new(422, "there's no such branch", code: "unknown_branch"),
     "branch",
   )
   packages = audit.audit(catalog, machine.branch, machine.installed)
   numbers = Set.of(packages.flat_map(finding => finding.advisories)).keys().sorted()
-  advisories = catalog.published.get_all(numbers).map(((id, published)) => headline(id, published))
+  advisories = numbers.map(id => {
+    headline(id, catalog.published.get(id) else panic("a finding names no advisory"))
+  })
+
+  prove every number: Int {
+    numbers.has(number) == any shown in advisories { shown.id == number }
+  }
+
+  prove every number: Int {
+    numbers.has(number) == any finding in packages { finding.advisories.has(number) }
+  }
+
   Report { branch: machine.branch, supported: branch.is_supported, packages, advisories }
 }
