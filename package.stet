@@ -9,4 +9,5 @@ limits src/main.stet
   // No change is let off the proofs of `State.rules`.
   nobody may use saved_state.Tx.skip_proof
   // What's under embargo is only read by the staff's routes and by the rules on stored data.
+  only src/main may use src/draft_routes.stet
   only src/draft_routes, src/state may use src/drafts.stet except src/drafts.DraftIndexes.add_keys

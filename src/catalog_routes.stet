@@ -10,6 +10,8 @@ import ./releases
 import ./state { database }
 
 pub fn add_routes(edit router: http.Router<Text>) {
+  claim before http.Router.adds(_, route, _) { route.entry is :credential | :staff }
+
   router.write("PUT /branches/:branch", set_branch)
   router.read("GET /packages/:package", list_builds)
 

@@ -13,6 +13,8 @@ import ./paging { Wanted }
 import ./state { database }
 
 pub fn add_routes(edit router: http.Router<Text>) {
+  claim before http.Router.adds(_, route, _) { route.entry is :credential | :staff }
+
   router.read("GET /drafts", list)
   router.read("GET /drafts/:id", show)
   router.read("GET /drafts/:id/status", show_status)

@@ -89,6 +89,32 @@ pub fn Drafts.publish(edit self, edit catalog: Catalog, id: Str, seen: Int, now:
   number
 }
 
+// Publishing is the one way from the drafts to the catalog. What it leaves there
+// depends on no other draft, nor on this one's earlier revisions or when its embargo ended.
+// Nothing calls this.
+pub fn publishing_tells_nothing_else(
+  edit one: Drafts,
+  edit other: Drafts,
+  edit catalog: Catalog,
+  id: Str,
+  now: Moment,
+) -> ProofOnly<Bool> fails nothing {
+  claim result
+
+  first = one.rows.get(id) else return proof_only(true)
+  second = other.rows.get(id) else return proof_only(true)
+  if first.advisory != second.advisory or first.publication?.number != second.publication?.number {
+    return proof_only(true)
+  }
+
+  var twin = copy catalog
+  _ = one.publish(edit catalog, id, first.revision, now) catch _ { return proof_only(true) }
+
+  // allow(lost-edit): the twin is only there to be compared.
+  _ = other.publish(edit twin, id, second.revision, now) catch _ { return proof_only(true) }
+  proof_only(identical(catalog.published.contents(), twin.published.contents()))
+}
+
 spec fn Draft.is_embargoed(self, now: Moment) -> Bool { @embargo_ends is some(end) and end > now }
 
 // Whoever acts on a draft names the revision that they saw, so nobody acts on words unseen.

@@ -1,4 +1,7 @@
-// The routes that need no account.
+// The routes that need no account. Each passes the catalog to a function that makes its reply, and
+// secrecy.stet proves that none of those depends on a draft. Add a case there for a new route.
+part secrecy
+
 import error
 import format
 import json { Json }
@@ -9,12 +12,15 @@ import ./advisory { Severity }
 import ./audit { Finding, Installed }
 import ./catalog { BuildId, Catalog, Name, Published }
 import ./coverage { BranchStatus }
+import ./drafts { Drafts }
 import ./meaning { is_released }
 import ./paging { Wanted }
 import ./releases
-import ./state { database }
+import ./state { State, database }
 
 pub fn add_routes(edit router: http.Router<Text>) {
+  claim before http.Router.adds(_, route, _) { not route.writes }
+
   router.read("GET /branches", list_branches)
   router.read("GET /branches/:branch/packages/:package", list_releases)
   router.read("GET /advisories", list_advisories)
@@ -26,13 +32,15 @@ data BranchView { name: Text, supported: Bool }
 data BranchPage is Json { branches: List<BranchView>, next: Text? }
 
 fn list_branches(_: Anyone, request: Request, wanted: Wanted) -> BranchPage {
-  database.read(request, state => {
-    page = state.catalog.branches.all().page(wanted.from, wanted.limit, (name, branch) => {
-      BranchView { name, supported: branch.is_supported }
-    })
+  database.read(request, state => branch_page(state.catalog, wanted))
+}
 
-    BranchPage { branches: page.items, next: page.next }
+fn branch_page(catalog: Catalog, wanted: Wanted) -> BranchPage {
+  page = catalog.branches.all().page(wanted.from, wanted.limit, (name, branch) => {
+    BranchView { name, supported: branch.is_supported }
   })
+
+  BranchPage { branches: page.items, next: page.next }
 }
 
 data ReleaseView { version: Text, withdrawn: Bool }
@@ -45,15 +53,17 @@ fn list_releases(
   package: Name,
   wanted: Wanted,
 ) -> ReleasePage {
-  database.read(request, state => {
-    _ = error.found(state.catalog.branches.get(branch))
-    rows = state.catalog.releases.all_by(it => it.in_turn).under((branch, package))
-    page = rows.page(wanted.from, wanted.limit, ((id, _), release) => {
-      ReleaseView { version: id.version, withdrawn: release.is_withdrawn }
-    })
+  database.read(request, state => release_page(state.catalog, branch, package, wanted))
+}
 
-    ReleasePage { releases: page.items, next: page.next }
+fn release_page(catalog: Catalog, branch: Str, package: Str, wanted: Wanted) -> ReleasePage {
+  _ = error.found(catalog.branches.get(branch))
+  rows = catalog.releases.all_by(it => it.in_turn).under((branch, package))
+  page = rows.page(wanted.from, wanted.limit, ((id, _), release) => {
+    ReleaseView { version: id.version, withdrawn: release.is_withdrawn }
   })
+
+  ReleasePage { releases: page.items, next: page.next }
 }
 
 data Headline is Json {
@@ -80,10 +90,12 @@ fn headline(id: Int, published: Published) -> Headline {
 data AdvisoryPage is Json { advisories: List<Headline>, next: Text? }
 
 fn list_advisories(_: Anyone, request: Request, wanted: Wanted) -> AdvisoryPage {
-  database.read(request, state => {
-    page = state.catalog.published.all().reversed().page(wanted.from, wanted.limit, headline)
-    AdvisoryPage { advisories: page.items, next: page.next }
-  })
+  database.read(request, state => advisory_page(state.catalog, wanted))
+}
+
+fn advisory_page(catalog: Catalog, wanted: Wanted) -> AdvisoryPage {
+  page = catalog.published.all().reversed().page(wanted.from, wanted.limit, headline)
+  AdvisoryPage { advisories: page.items, next: page.next }
 }
 
 data AdvisoryView is Json {
@@ -127,7 +139,7 @@ spec fn are_released_of(catalog: Catalog, named: [BuildId], shown: [BuildId]) ->
 type Checks {}
 Checks is http.Limit { rate = rate.Rate { name: "checks", n: 600, per: 1m } }
 
-data Machine is Json { branch: Name, installed: List<Installed> }
+pub data Machine is Json { branch: Name, installed: List<Installed> }
   where installed.size <= 20_000 and repeats_little(installed),
     "may list 20,000 builds, and 100 of one package"
 
