@@ -47,6 +47,13 @@ test "fixing a library leaves its copies affected, until they're replaced or dro
   expect statuses_of(nodes, [0], [1]) == "affected fixed affected affected fixed fixed"
 }
 
+test "importing or dropping another package leaves a flaw in a build's own code or other copies" {
+  png = Node { package: "png" }
+  nodes = [zlib(), png, app(bundles: [0]), app([2], [1]), app([3], drops: ["png"])]
+  expect statuses_of(nodes, [2], []) == "unaffected unaffected affected affected affected"
+  expect statuses_of(nodes, [0], []) == "affected unaffected affected affected affected"
+}
+
 test "a copy that's patched in place stays fixed, until a flawed one is imported again" {
   nodes = [zlib(), app(bundles: [0]), app([1]), app([2]), app([3], [0])]
   expect statuses_of(nodes, [0], [2]) == "affected affected fixed fixed affected"

@@ -35,6 +35,42 @@ pub spec fn replaced_by(build: Build) -> [Text] {
   build.drops.map(package => Text(package)) + build.bundles.map(bundled => Text(bundled.package))
 }
 
+// The harm that those definitions must rule out. Down any line of descent from where a flaw
+// entered, only naming a build as fixed clears it: no import, drop or version number does.
+pub proof fn descent_never_clears(catalog: Catalog, advisory: Advisory, line: List<BuildId>) {
+  require is_unfixed_descent(catalog, advisory, line)
+  claim is_affected(catalog, advisory, line[line.size - 1])
+
+  descent_carries(catalog, advisory, line, line.size - 1, [])
+}
+
+spec fn is_unfixed_descent(catalog: Catalog, advisory: Advisory, line: [BuildId]) -> Bool {
+  line.size > 0
+    and advisory.introduced.has(line[0])
+    and not advisory.is_retracted
+    and every i, id in line {
+      catalog.builds.row(id) is some(build)
+        and not advisory.fixed.has(id)
+        and (i == 0 or build.parents.has(line[i - 1]))
+    }
+}
+
+proof fn descent_carries(
+  catalog: Catalog,
+  advisory: Advisory,
+  line: [BuildId],
+  at: Int,
+  replaced: [Text],
+) {
+  require is_unfixed_descent(catalog, advisory, line) and 0 <= at < line.size
+  claim carries(catalog, advisory, line[at], replaced, at + 1)
+  decreases at
+
+  if at > 0 and catalog.builds.row(line[at]) is some(build) {
+    descent_carries(catalog, advisory, line, at - 1, replaced + replaced_by(build))
+  }
+}
+
 // Whether the advisory names the build or one that it took code from, in a chain of up to `depth`.
 pub spec fn has_met(catalog: Catalog, advisory: Advisory, id: BuildId, depth: Int) -> Bool {
   decreases depth
