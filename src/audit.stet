@@ -269,7 +269,6 @@ fn History.finding(self, id: BuildId) -> Finding {
   installed = @family.position(id)
   advisories = @numbers_of(installed)
   status: Verdict = if advisories.is_empty() { :clear } else { :affected }
-  prove if advisories.size > 0 { applies(@catalog, advisories[0], id) }
   Finding { package: id.package, version: id.version, status, advisories, update: @update(id) }
 }
 

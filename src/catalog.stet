@@ -51,7 +51,17 @@ pub BuildIndexes is store.Indexes<BuildId, Build> {
     }
 
     @package.add(id.package)
-    for source in build.sources() { @source.add(source) }
+    spec var done = 0
+    for source in build.sources() {
+      // The proof is slow without this.
+      invariant every key: BuildId {
+        @source.has(key)
+          == ((old @source).has(key) or (build.parents + build.bundles)[..done].has(key))
+      }
+
+      @source.add(source)
+      spec done += 1
+    }
 
     // Only one build of a package may start its history. A second would look free of all of the
     // package's flaws, with nothing but its version number to say so.

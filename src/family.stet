@@ -41,9 +41,7 @@ pub fn Family.of(catalog: Catalog, ids: [BuildId]) -> Family {
   claim result.mirrors(catalog) and every id in ids { result.ids.has(id) }
 
   var family = Family()
-  for done, id in ids {
-    invariant family.mirrors(catalog) and every each in ids[..done] { family.ids.has(each) }
-
+  for id in ids {
     family.add(catalog, id) catch Cycle {} { panic("a cycle of builds was recorded") }
   }
 

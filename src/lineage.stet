@@ -35,9 +35,7 @@ pub fn Lineage.descendants(self, ancestor: Size) -> List<Bool> {
   claim result.size == @nodes.size and marks_descendants(@nodes, ancestor, result)
 
   var derives = List<Bool>()
-  for at, node in @nodes {
-    invariant derives.size == at and marks_descendants(@nodes, ancestor, derives)
-
+  for node in @nodes {
     derives.push(node.parents.any(parent => parent == ancestor or derives[parent]))
   }
 

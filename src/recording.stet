@@ -43,9 +43,6 @@ pub fn record(edit catalog: Catalog, batch: Batch) {
   claim if succeeds and is_well_founded(old catalog) { is_well_founded(catalog) }
 
   for at, new in batch.builds {
-    invariant catalog.adds_to(old catalog)
-    invariant if is_well_founded(old catalog) { is_well_founded(catalog) }
-
     field = "builds[{at}]"
     if catalog.builds.get(new.id()) is some(known) and known != new.build() {
       refuse(field, error.conflict("it's already recorded, with other sources", code: "recorded"))
@@ -58,7 +55,6 @@ pub fn record(edit catalog: Catalog, batch: Batch) {
 
   spec uncorrected = catalog
   for at, correction in batch.corrections {
-    invariant catalog.adds_to(old catalog)
     invariant differs_only_by(uncorrected, catalog, batch.corrections[..at])
 
     field = "corrections[{at}]"
@@ -67,7 +63,10 @@ pub fn record(edit catalog: Catalog, batch: Batch) {
   }
 
   check_no_cycle(catalog, batch.corrections)
+
+  // This is why it's enough to have checked the corrected builds.
   proof corrections_close_no_cycle(uncorrected, catalog, batch.corrections)
+
   check_one_history(catalog, batch.builds, "builds")
   check_one_history(catalog, batch.corrections, "corrections")
 }
@@ -84,9 +83,6 @@ fn check_no_cycle(catalog: Catalog, corrections: [BuildRecord]) {
 
   var family = Family()
   for at, correction in corrections {
-    invariant family.mirrors(catalog)
-    invariant every done in corrections[..at] { family.ids.has(done.id()) }
-
     family.add(catalog, correction.id()) catch Cycle {} {
       refuse(
         "corrections[{at}]",

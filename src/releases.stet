@@ -10,8 +10,6 @@ pub fn release(edit catalog: Catalog, branch: Str, ids: [BuildId]) {
   _ = error.found(catalog.branches.get(branch))
   catalog.check_recorded(ids, "builds")
   for id in ids {
-    invariant keeps_turns(old catalog, catalog)
-
     turn = catalog.releases.get((id, branch))?.turn
       else catalog.releases.all_by(it => it.in_turn).under((branch, id.package)).count()
     catalog.releases.put((id, branch), Release { turn })
@@ -24,8 +22,6 @@ pub fn withdraw(edit catalog: Catalog, branch: Str, ids: [BuildId]) {
 
   _ = error.found(catalog.branches.get(branch))
   for at, id in ids {
-    invariant keeps_turns(old catalog, catalog)
-
     if not catalog.releases.update((id, branch), release => { release.is_withdrawn = true }) {
       missing = error.conflict("that build wasn't released to this branch", code: "not_released")
       fail error.with_field(missing, "builds[{at}]")

@@ -60,14 +60,12 @@ proof fn no_search_finds_flaw(
     prove every parent in build.parents {
       is_out_of_reach(catalog, advisory, parent, further, depth - 1)
     } by {
-      prove takes_from(catalog, id, parent)
       no_search_finds_flaw(catalog, advisory, ids, parent, further, depth - 1)
     }
 
     prove every bundled in build.bundles {
       is_out_of_reach(catalog, advisory, bundled, [], depth - 1)
     } by {
-      prove takes_from(catalog, id, bundled)
       no_search_finds_flaw(catalog, advisory, ids, bundled, [], depth - 1)
     }
   }

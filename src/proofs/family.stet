@@ -238,7 +238,6 @@ proof fn is_cycle(catalog: Catalog, steps: [Step], id: BuildId) {
     if step is :finish(heir) {
       next = i + 1 + (steps[i + 1..].find_where(it => it is :finish(_)) else steps.size - i - 2)
       prove every k in i + 1..next { steps[k] is :visit(_) }
-      prove meaning.takes_from(catalog, heir, steps[next].id()) and knot.has(steps[next].id())
     }
   }
 

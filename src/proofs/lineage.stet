@@ -61,7 +61,6 @@ proof fn tracing_finds_history(nodes: [Node], flaw: Flaw, exposures: [Exposure],
     tracing_finds_history(nodes, flaw, exposures, bundled)
   }
 
-  prove every parent in node.parents { exposures[parent].is_consistent(parent) }
   copies = exposures[at].in_copies
   prove if copies.size > 0 { gets_flawed_copy(nodes, exposures[..at], node, copies[0]) }
 }

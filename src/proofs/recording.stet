@@ -13,7 +13,6 @@ proof fn new_build_closes_no_cycle(before: Catalog, after: Catalog, new: BuildId
       if is_knot(after, ids) {
         older = ids.filter(id => before.builds.row(id) is not none)
         prove every id in ids { meaning.takes_from_any(after, id, older) }
-        prove meaning.takes_from_any(after, ids[0], older)
         prove is_knot(before, older)
       }
     }
@@ -53,8 +52,4 @@ proof fn family_is_in_no_knot(members: Family, catalog: Catalog, corrections: [B
 proof fn corrections_close_no_cycle(before: Catalog, after: Catalog, corrections: [BuildRecord]) {
   require differs_only_by(before, after, corrections) and are_in_no_knot(after, corrections)
   claim if is_well_founded(before) { is_well_founded(after) }
-
-  prove every ids: List<BuildId> {
-    if is_knot(after, ids) { is_knot(before, ids) }
-  }
 }
