@@ -75,17 +75,27 @@ A build is written `{"package", "version"}`. Each role may also use the routes a
 
 ## What's proved, and what isn't
 
-**Proved**
-- Given a history of builds, each one's status follows the rules above. A build isn't affected without a cause. Unless it's named as fixed, it's always affected if the flaw entered it, if it imports an affected build, or if a parent is affected and it changes no copies. Reading that history from the stored builds is only tested.
-- Given the statuses and the candidates, the chosen update removes a flaw and adds none, and no such candidate leaves fewer. One is chosen whenever there is one. Finding the advisories and the candidates, and preferring the newest, are only tested.
-- Publishing a draft succeeds just when the revision is the current one and its embargo has ended. It puts exactly that draft's words in one public advisory, and changes no other.
+The numbers are those of the rules in NOTES.md. src/meaning.stet defines the proofs' terms, such as "affected", on the stored records.
 
-**Checked by the compiler.** Only the staff's draft routes and the rules on stored data can call the code that reads drafts.
+| Rule | Proved | Where the proof stops, and tests take over |
+|-|-|-|
+| 1. Embargoes | No answer or refusal about branches, releases, advisories or a check depends on the drafts. No route changes a draft along with a branch, a build or a release. What publishing saves depends on no other draft, no earlier revision and no embargo date. Every route for drafts or builds needs a sign-in. | It covers the five routes in src/secrecy.stet, and not `/login`, `/healthz`, headers or the log. That recording an unreleased fix changes no public answer is only tested. |
+| 2. Publishing | It succeeds just when the revision is the current one and its embargo has ended, and then puts exactly that draft's words in one advisory. On every route, only a coordinator changes an advisory, and only to the words of a draft whose embargo has ended. No change both edits and publishes a draft, and a draft's words never change without its revision. | That the route passes on the revision that was sent, and that sign-in finds the right role. |
+| 3. Statuses | Each stored build's status is exactly what the rules above give. A check lists every published advisory that applies to a released build, and no other. No import or drop clears a flaw in a build's own code. No route can record a cycle of builds, or a source that isn't recorded. | That builds and corrections are saved as they were sent, that a valid batch is accepted, and the staff's `in_own_code` and `in_copies`. |
+| 4. Updates | A suggested update is a build of that package that the branch offers and the user may move to. It removes a published flaw and adds none, and `version`, `fixes` and `leaves` are that build's. One is suggested whenever there is one. | Leaving the fewest flaws is proved of the function that chooses, and only tested of the reply. Preferring the newest, and the order of lists, are only tested. |
+| 5. Unknown builds | A check calls a build `unknown`, and says no more of it, just when it hasn't been released. It's `clear` just when it's released and no published advisory applies. An advisory's reply names only released builds, apart from what its authors wrote in its text. | The list of a package's releases. |
+| 6. Branches | An advisory lists just the supported branches, and says that one lacks a fix just when a current build there is affected. The staff's list of drafts leaves out no such branch. No route removes a release or changes its place in the order. | That a new release takes the last place, and that withdrawals are saved as sent. The proof relies on no two releases sharing a place, which is checked on every write. |
+| 7. Crashes | Nothing. | All of it. |
 
-**Checked on every write.** Only a coordinator publishes, only a draft whose embargo has ended is published, no two drafts get the same public number, and no advisory, build or release is ever removed.
+The proofs end at the values that are turned into JSON. They cover the calls that return, so they don't rule out a panic or a time limit, and they take the store's word for its tables and indexes. Having no cycle is proved of an empty store and kept by every change, but isn't checked at run time, so it says nothing of data files that were edited by other means.
 
-**Only tested**
-- The public is sent the same bytes with and without an embargoed draft, amendment or unreleased fix. How long a reply takes isn't compared.
-- Statuses, branches that lack a fix, and whole answers to checks agree with a plain model, in random histories.
-- Each route refuses the roles that it isn't for, and acknowledged drafts and publications survive crashes and disk faults.
+**Checked by the compiler.** Only the staff's draft routes and the rules on stored data can call the code that reads drafts, and only main can call those routes' module. No change may skip the proofs of the rules on stored data.
+
+**Checked on every write.** The named rules in src/state.stet are tested as well as proved. Three more are checked and not proved: no two drafts get the same public number, no two releases of a package share a place on a branch, and only one build of a package lacks a parent in it.
+
+**Tested**
+- The public is sent the same bytes with and without a secret. The secrets are drafts that are held, refused publication, revised, past their embargo or discarded, held amendments and retractions, and unreleased fixes. How long a reply takes is neither proved nor compared.
+- Statuses, branches and whole answers to checks agree with a plain model, in random histories, after each correction, release, withdrawal, amendment, retraction and change of support. So does which corrections are refused.
+- Each write to builds, branches, releases, drafts and advisories is made under crashes, power losses and disk faults. It's saved whole or not at all, and kept once it's acknowledged. Changes to accounts aren't tested that way here.
+- Each route refuses the roles that it isn't for, and each named rule on stored data refuses a bad change.
 - With 100,000 builds and 2,000 advisories, the built server answers a check of 20,000 builds. That took about 0.4 s here.
