@@ -84,7 +84,7 @@ The numbers are those of the rules in NOTES.md. src/meaning.stet defines the pro
 | 3. Statuses | Each stored build's status is exactly what the rules above give. A check lists every published advisory that applies to a released build, and no other. No import or drop clears a flaw in a build's own code. No route can record a cycle of builds, or a source that isn't recorded. | That builds and corrections are saved as they were sent, that a valid batch is accepted, and the staff's `in_own_code` and `in_copies`. |
 | 4. Updates | A suggested update is a build of that package that the branch offers and the user may move to. It removes a published flaw and adds none, and `version`, `fixes` and `leaves` are that build's. One is suggested whenever there is one. | Leaving the fewest flaws is proved of the function that chooses, and only tested of the reply. Preferring the newest, and the order of lists, are only tested. |
 | 5. Unknown builds | A check calls a build `unknown`, and says no more of it, just when it hasn't been released. It's `clear` just when it's released and no published advisory applies. An advisory's reply names only released builds, apart from what its authors wrote in its text. | The list of a package's releases. |
-| 6. Branches | An advisory lists just the supported branches, and says that one lacks a fix just when a current build there is affected. The staff's list of drafts leaves out no such branch. No route removes a release or changes its place in the order. | That a new release takes the last place, and that withdrawals are saved as sent. The proof relies on no two releases sharing a place, which is checked on every write. |
+| 6. Branches | An advisory lists just the supported branches, and says that one lacks a fix just when a current build there is affected. The staff's list of drafts leaves out no such branch. No route removes a release or changes its place in the order. A valid release or withdrawal is accepted, and its builds are then on offer, or off it. | That a new release takes the last place, and that releasing or withdrawing leaves other builds on or off offer as they were. The proof relies on no two releases sharing a place, which is checked on every write. |
 | 7. Crashes | Nothing. | All of it. |
 
 The proofs end at the values that are turned into JSON. They cover the calls that return, so they don't rule out a panic or a time limit, and they take the store's word for its tables and indexes. Having no cycle is proved of an empty store and kept by every change, but isn't checked at run time, so it says nothing of data files that were edited by other means.

@@ -89,9 +89,8 @@ pub fn Drafts.publish(edit self, edit catalog: Catalog, id: Str, seen: Int, now:
   number
 }
 
-// Publishing is the one way from the drafts to the catalog. What it leaves there
-// depends on no other draft, nor on this one's earlier revisions or when its embargo ended.
-// Nothing calls this.
+// Publishing is the one way from the drafts to the catalog. What it leaves there depends on no
+// other draft, nor on this one's earlier revisions or when its embargo ended. Nothing calls this.
 pub fn publishing_tells_nothing_else(
   edit one: Drafts,
   edit other: Drafts,

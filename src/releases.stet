@@ -6,6 +6,12 @@ import ./meaning { is_current, is_on_offer, is_released }
 // Releasing a withdrawn build puts it back in its old turn, so it isn't offered as a downgrade.
 pub fn release(edit catalog: Catalog, branch: Str, ids: [BuildId]) {
   claim keeps_turns(old catalog, catalog)
+  claim succeeds
+    == ((old catalog).branches.row(branch) is not none
+      and every id in ids { (old catalog).builds.row(id) is not none })
+  claim if succeeds {
+    every id in ids { is_on_offer(catalog, branch, id) }
+  }
 
   _ = error.found(catalog.branches.get(branch))
   catalog.check_recorded(ids, "builds")
@@ -19,6 +25,12 @@ pub fn release(edit catalog: Catalog, branch: Str, ids: [BuildId]) {
 // A withdrawn build stays public, since people may have installed it.
 pub fn withdraw(edit catalog: Catalog, branch: Str, ids: [BuildId]) {
   claim keeps_turns(old catalog, catalog)
+  claim succeeds
+    == ((old catalog).branches.row(branch) is not none
+      and every id in ids { (old catalog).releases.row((id, branch)) is not none })
+  claim if succeeds {
+    every id in ids { not is_on_offer(catalog, branch, id) }
+  }
 
   _ = error.found(catalog.branches.get(branch))
   for at, id in ids {
