@@ -71,7 +71,7 @@ A build is written `{"package", "version"}`. Each role may also use the routes a
 | | `PUT /branches/:branch` | Takes `{supported}` |
 | Admin | `POST /staff`, `DELETE /staff/:name` | The first takes `{name, password, role}`, with `maintainer` or `coordinator` |
 
-`severity` is `low`, `medium`, `high` or `critical`. `embargo_ends` is an RFC 3339 time or null, and has to be sent. Lists come in pages: pass `limit` (up to 200), and a reply's `next` as `from`. A refusal is `{error, message}`, with the `field` at fault if there's one.
+`severity` is `low`, `medium`, `high` or `critical`. `embargo_ends` is an RFC 3339 time or null, and has to be sent. Lists come in pages: pass `limit` (up to 200), and a reply's `next` as `from`. A draft's status takes no `limit`, and only has a `next` once its builds and their `in_copies` pass 100,000. A refusal is `{error, message}`, with the `field` at fault if there's one.
 
 ## What's proved, and what isn't
 

@@ -5,9 +5,34 @@ import json { Json }
 import ./advisory { Advisory }
 import ./catalog { BuildId, Catalog }
 import ./family { Family }
-import ./lineage { Status }
+import ./lineage { Exposure, Status }
 import ./meaning { is_affected, is_current, is_sole_current, is_status_of, takes_from }
 import ./releases
+
+// An advisory's flaw, followed through some builds and all that they took code from.
+type Trace { family: Family, exposures: List<Exposure> }
+  claim @exposures.size == @family.ids.size
+
+spec fn Trace.is_under(self, catalog: Catalog, advisory: Advisory) -> Bool {
+  every at, id in @family.ids { is_status_of(catalog, advisory, id, @exposures[at].status) }
+}
+
+fn Trace.of(catalog: Catalog, advisory: Advisory, ids: [BuildId]) -> Trace {
+  claim result.is_under(catalog, advisory)
+
+  builds = Family.of(catalog, ids)
+  flaw = builds.flaw(advisory)
+  exposures = builds.lineage.trace_flaw(flaw)
+  prove every at, id in builds.ids {
+    is_status_of(catalog, advisory, id, exposures[at].status)
+  } by {
+    family.status_carries_over(builds, catalog, advisory, flaw, at, exposures[at].status)
+  }
+
+  Trace { family: builds, exposures }
+}
+
+fn Trace.exposure(self, id: BuildId) -> read Exposure { @exposures[@family.position(id)] }
 
 pub data BuildStatus is Json {
   package: Text,
@@ -17,68 +42,69 @@ pub data BuildStatus is Json {
   in_copies: List<BuildId>,
 }
 
-// Returns the builds that are affected or fixed, released or not. All others are unaffected.
-pub fn of_builds(catalog: Catalog, advisory: Advisory) -> Map<BuildId, BuildStatus> {
-  claim are_statuses_under(catalog, advisory, result)
+// `next` is the first build that didn't fit.
+pub data BuildPage { builds: List<BuildStatus>, next: BuildId? }
 
-  reached = with_heirs(catalog, advisory.named_builds())
-  builds = Family.of(catalog, reached)
-  flaw = builds.flaw(advisory)
-  exposures = builds.lineage.trace_flaw(flaw)
-  prove every at, id in builds.ids {
-    is_status_of(catalog, advisory, id, exposures[at].status)
-  } by {
-    family.status_carries_over(builds, catalog, advisory, flaw, at, exposures[at].status)
+// Returns the builds that are affected or fixed, released or not, in order. All others are
+// unaffected. A page ends once it names `room` builds, counting those in `in_copies`.
+pub fn of_builds(catalog: Catalog, advisory: Advisory, from: BuildId?, room: Int) -> BuildPage {
+  claim every build in result.builds { build.is_under(catalog, advisory) }
+  claim every id: BuildId {
+    if (from else id) <= id and (result.next is none or id < (result.next else id)) {
+      is_status_of(catalog, advisory, id, :unaffected)
+        or any build in result.builds { build.names(id) }
+    }
   }
 
+  ids = reached_by(catalog, advisory).filter(id => (from else id) <= id).sorted()
+  traced = Trace.of(catalog, advisory, ids)
+  var builds = List<BuildStatus>(), named = 0
+  for done, id in ids {
+    invariant every build in builds { build.is_under(catalog, advisory) }
+    invariant every each in ids[..done] {
+      is_status_of(catalog, advisory, each, :unaffected)
+        or any build in builds { build.names(each) }
+    }
+
+    exposure = traced.exposure(id)
+    if exposure.status is :unaffected { continue }
+    if named >= room { return BuildPage { builds, next: id } }
+    named += 1 + exposure.in_copies.size
+    builds.push(BuildStatus {
+      package: id.package,
+      version: id.version,
+      status: exposure.status,
+      in_own_code: exposure.in_own_code,
+      in_copies: exposure.in_copies.map(held => traced.family.ids[held]),
+    })
+  }
+
+  BuildPage { builds, next: none }
+}
+
+spec fn BuildStatus.names(self, id: BuildId) -> Bool {
+  @package == id.package and @version == id.version
+}
+
+spec fn BuildStatus.is_under(self, catalog: Catalog, advisory: Advisory) -> Bool {
+  @status is not :unaffected
+    and any id: BuildId { @names(id) and is_status_of(catalog, advisory, id, @status) }
+}
+
+// Returns every build that may be affected or fixed.
+fn reached_by(catalog: Catalog, advisory: Advisory) -> List<BuildId> {
+  claim every id: BuildId {
+    result.has(id) or is_status_of(catalog, advisory, id, :unaffected)
+  }
+
+  reached = with_heirs(catalog, advisory.named_builds())
   prove every id: BuildId {
     reached.has(id) or is_status_of(catalog, advisory, id, :unaffected)
   } by {
     only_heirs_are_reached(catalog, advisory, reached, id)
   }
 
-  var found = Map<BuildId, BuildStatus>()
-  for at, exposure in exposures {
-    invariant every id, build in found {
-      build.package == id.package
-        and build.version == id.version
-        and build.status is not :unaffected
-        and is_status_of(catalog, advisory, id, build.status)
-    }
-
-    invariant every done in 0..at {
-      exposures[done].status is :unaffected or found.has(builds.ids[done])
-    }
-
-    if exposure.status is :unaffected { continue }
-    id = builds.ids[at]
-    found[id] = BuildStatus {
-      package: id.package,
-      version: id.version,
-      status: exposure.status,
-      in_own_code: exposure.in_own_code,
-      in_copies: exposure.in_copies.map(held => builds.ids[held]),
-    }
-  }
-
-  found
-}
-
-// Every build has its true status, and is left out just if that's `unaffected`.
-pub spec fn are_statuses_under(
-  catalog: Catalog,
-  advisory: Advisory,
-  statuses: Map<BuildId, BuildStatus>,
-) -> Bool {
-  every id: BuildId {
-    match statuses.get(id) {
-      some(build) => build.package == id.package
-        and build.version == id.version
-        and build.status is not :unaffected
-        and is_status_of(catalog, advisory, id, build.status)
-      none => is_status_of(catalog, advisory, id, :unaffected)
-    }
-  }
+  reached
 }
 
 // Returns these builds and all that took code from them, however indirectly.
@@ -117,53 +143,68 @@ pub data CurrentBuild is Json { package: Text, version: Text, status: Status }
 // `builds` is those of the branch's current builds that are affected or fixed.
 pub data BranchStatus is Json { branch: Text, lacks_fix: Bool, builds: List<CurrentBuild> }
 
-// Returns every supported branch, given the result of `of_builds`. The public sees this too, so
-// it's sorted, and has no trace of a build that isn't released.
-pub fn of_branches(catalog: Catalog, statuses: Map<BuildId, BuildStatus>) -> List<BranchStatus> {
-  claim every advisory: Advisory {
-    if are_statuses_under(catalog, advisory, statuses) {
-      are_branches_under(catalog, advisory, result)
-    }
-  }
+// Returns every supported branch. The public sees this too, so it's sorted, and has no trace of a
+// build that isn't released. The flaw is only followed as far as the current builds.
+pub fn of_branches(catalog: Catalog, advisory: Advisory) -> List<BranchStatus> {
+  claim are_branches_under(catalog, advisory, result)
 
-  packages = Set.of(statuses.map((_, build) => build.package)).keys().sorted()
+  packages = Set.of(reached_by(catalog, advisory).map(id => Text(id.package))).keys().sorted()
+  supported = supported_branches(catalog)
+  currents = supported.map(branch => current_builds(catalog, branch, packages))
+  traced = Trace.of(catalog, advisory, currents.flat_map(ids => ids))
   var branches = List<BranchStatus>()
-  rows = catalog.branches.all().to_list()
-  for done, (branch, support) in rows {
-    invariant every (name, each) in rows[..done] {
-      not each.is_supported or any listed in branches { listed.branch == name }
+  for at, branch in supported {
+    invariant branches.size == at
+    invariant every i, listed in branches {
+      listed.branch == supported[i] and listed.is_under(catalog, advisory)
     }
 
-    invariant every listed in branches { catalog.branches.row(listed.branch)?.is_supported == true }
-    invariant every advisory: Advisory {
-      if are_statuses_under(catalog, advisory, statuses) {
-        every listed in branches { listed.is_under(catalog, advisory) }
-      }
-    }
-
-    if support.is_supported {
-      branches.push(of_branch(catalog, branch, packages, statuses))
-    }
+    branches.push(
+      of_branch(branch, currents[at], traced, proof_only(catalog), proof_only(advisory))
+    )
   }
 
   branches
 }
 
-fn of_branch(
-  catalog: Catalog,
-  branch: Str,
-  packages: [Text],
-  statuses: Map<BuildId, BuildStatus>,
-) -> BranchStatus {
-  proved require every _, build in statuses { packages.has(build.package) }
-  claim result.branch == branch
-  claim every advisory: Advisory {
-    if are_statuses_under(catalog, advisory, statuses) { result.is_under(catalog, advisory) }
+fn supported_branches(catalog: Catalog) -> List<Text> {
+  claim every name: Text {
+    result.has(name) == (catalog.branches.row(name)?.is_supported == true)
   }
 
-  builds = packages.filter_map(package => {
-    current = try statuses.get(try releases.current(catalog, branch, package))
-    CurrentBuild { package, version: current.version, status: current.status }
+  catalog.branches.all().to_list().filter(((_, it)) => it.is_supported).map(((name, _)) => name)
+}
+
+fn current_builds(catalog: Catalog, branch: Str, packages: [Text]) -> List<BuildId> {
+  claim every id in result { is_current(catalog, branch, id) }
+  claim every id: BuildId {
+    if packages.has(id.package) and is_sole_current(catalog, branch, id) { result.has(id) }
+  }
+
+  packages.filter_map(package => releases.current(catalog, branch, package))
+}
+
+fn of_branch(
+  branch: Str,
+  current: [BuildId],
+  traced: Trace,
+  catalog: ProofOnly<Catalog>,
+  advisory: ProofOnly<Advisory>,
+) -> BranchStatus {
+  proved require traced.is_under(catalog, advisory)
+  proved require every id in current { is_current(catalog, branch, id) }
+  proved require every id: BuildId {
+    if is_sole_current(catalog, branch, id) and is_affected(catalog, advisory, id) {
+      current.has(id)
+    }
+  }
+
+  claim result.branch == branch and result.is_under(catalog, advisory)
+
+  builds = current.filter_map(id => {
+    status = traced.exposure(id).status
+    if status is :unaffected { return none }
+    CurrentBuild { package: id.package, version: id.version, status }
   })
 
   BranchStatus { branch, lacks_fix: builds.any(build => build.status is :affected), builds }

@@ -34,8 +34,7 @@ fn catalog_with_unreleased_images(shape: Shape) -> Catalog {
 test "an unreleased build adds at most 1 KB to the work on branches, whatever it inherits" {
   catalog = catalog_with_unreleased_images(each(Shape.all))
   limits = tasks.Limits { memory: (part_count + image_count) * 1_000 }
-  branches =
-    tasks.isolated(limits, () => of_branches(catalog, of_builds(catalog, advisory_for("zlib/1"))))
+  branches = tasks.isolated(limits, () => of_branches(catalog, advisory_for("zlib/1")))
   expect branches == [
     BranchStatus {
       branch: "stable",

@@ -6,7 +6,7 @@ import server/verbs { Verbs }
 import ./access { Coordinator, Maintainer }
 import ./advisory { Advisory, Description, Severity, Title }
 import ./catalog { BuildId, Catalog }
-import ./coverage { BranchStatus, BuildStatus }
+import ./coverage { BranchStatus, BuildPage, BuildStatus }
 import ./drafts { Draft }
 import ./meaning
 import ./paging { Wanted }
@@ -124,7 +124,7 @@ fn summary(catalog: Catalog, id: Str, draft: Draft) -> DraftSummary {
     }
   }
 
-  branches = coverage.of_branches(catalog, coverage.of_builds(catalog, draft.advisory))
+  branches = coverage.of_branches(catalog, draft.advisory)
   DraftSummary {
     id,
     revision: draft.revision,
@@ -151,12 +151,28 @@ fn show(_: Maintainer, request: Request, id: Str) -> DraftView {
   database.read(request, state => view(id, state.drafts.get(id)))
 }
 
-data StatusReport is Json { branches: List<BranchStatus>, builds: List<BuildStatus> }
+data StatusReport is Json { branches: List<BranchStatus>, builds: List<BuildStatus>, next: Text? }
 
-fn show_status(_: Maintainer, request: Request, id: Str) -> StatusReport {
+// `from` is the `next` of the page before.
+data Resumed is http.Query { from: Text? }
+
+// With the longest names, that's about 40 MB.
+const builds_per_page = 100_000
+
+fn show_status(_: Maintainer, request: Request, id: Str, resumed: Resumed) -> StatusReport {
+  var from: BuildId? = none
+  if resumed.from is some(cursor) {
+    from = error.check_field("from", paging.build_at(cursor), "isn't a reply's next")
+  }
+
   database.read(request, state => {
-    builds = coverage.of_builds(state.catalog, state.drafts.get(id).advisory)
-    StatusReport { branches: coverage.of_branches(state.catalog, builds), builds: builds.values() }
+    advisory = state.drafts.get(id).advisory
+    BuildPage { builds, next } = coverage.of_builds(state.catalog, advisory, from, builds_per_page)
+    StatusReport {
+      branches: coverage.of_branches(state.catalog, advisory),
+      builds,
+      next: next.map(build => paging.cursor_of(build)),
+    }
   })
 }
 

@@ -1,5 +1,6 @@
 import tasks
 import server/scenarios { TestClient, anonymous, move_clock }
+import ./paging
 import ./samples { build, draft_json }
 import ./scenes {
   hire, publish_draft, record, refusal, release_to, set_support, with_server, withdraw_from,
@@ -94,7 +95,10 @@ test "a supported branch lacks a fix while any of its current builds is affected
     status = mia.get("/drafts/{id}/status")
     expect status.json_at("branches.0.builds")
       == `[{"package":"app","version":"1","status":"affected"},{"package":"zlib","version":"2","status":"fixed"}]`
-    expect status.int_at("builds.size") == 5
+    expect status.int_at("builds.size") == 5 and not status.contains(`"next"`)
+    rest = mia.get("/drafts/{id}/status?from={paging.cursor_of(samples.id("zlib/2"))}")
+    expect rest.int_at("builds.size") == 2 and rest.text_at("builds.1.version") == "99"
+    expect refusal(mia.get("/drafts/{id}/status?from=zlib")) == "400 bad_request from"
     expect status.contains(`"in_own_code":false,"in_copies":[{"package":"zlib","version":"1"}]`)
 
     // A higher version that doesn't derive from the fix takes it away again.

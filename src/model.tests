@@ -5,7 +5,7 @@ import random { Rng }
 import ./advisory { Advisory }
 import ./audit { Finding, Installed, Update }
 import ./catalog { Branch, BuildId, Catalog }
-import ./coverage { BranchStatus, CurrentBuild }
+import ./coverage { BranchStatus, BuildStatus, CurrentBuild }
 import ./drafts { Drafts }
 import ./lineage { Status }
 import ./recording { Batch, BuildRecord }
@@ -60,6 +60,31 @@ fn World.has_met(self, flaw: Advisory, build: BuildId) -> Bool {
 fn World.status(self, flaw: Advisory, build: BuildId) -> Status {
   if @is_affected(flaw, build) { return :affected }
   if @has_met(flaw, build) and not flaw.is_retracted { :fixed } else { :unaffected }
+}
+
+// Returns the flawed builds of a package that this one holds copies of.
+fn World.flawed_copies(self, flaw: Advisory, build: BuildId, package: Str) -> List<BuildId> {
+  if not @has_flawed_copy(flaw, build, package) { return [] }
+  record = @record_of(build)
+  imported = record.bundles.filter(bundled => bundled.package == package)
+  if not imported.is_empty() {
+    return imported.filter(bundled => @is_affected(flaw, bundled))
+  }
+
+  record.parents.flat_map(parent => @flawed_copies(flaw, parent, package))
+}
+
+fn World.build_status(self, flaw: Advisory, build: BuildId) -> BuildStatus? {
+  status = @status(flaw, build)
+  if status is :unaffected { return none }
+  copies = packages.flat_map(package => @flawed_copies(flaw, build, package))
+  BuildStatus {
+    package: build.package,
+    version: build.version,
+    status,
+    in_own_code: @has_own_flaw(flaw, build),
+    in_copies: Set.of(copies).keys().sorted(),
+  }
 }
 
 fn World.derives_from(self, build: BuildId, ancestor: BuildId) -> Bool {
@@ -337,16 +362,24 @@ fn compare_throughout(seed: u64, compare: fn(World, Catalog)) {
   }
 }
 
+fn statuses_in_pages(catalog: Catalog, flaw: Advisory, room: Int) -> List<BuildStatus> {
+  var builds = List<BuildStatus>(), from: BuildId? = none
+  loop {
+    page = coverage.of_builds(catalog, flaw, from, room)
+    expect page.builds.size <= room
+    builds.extend(page.builds.map(it => BuildStatus { ..it, in_copies: it.in_copies.sorted() }))
+    from = page.next else return builds
+  }
+}
+
 test "statuses and branches agree with the model" (seed: u64) {
+  room = 1 + Int(seed % 30)
   compare_throughout(seed, (world, catalog) => {
     supported = branches.filter(branch => not world.unsupported.has(branch))
     for flaw in world.drafts.map(it => it.advisory) {
-      statuses = coverage.of_builds(catalog, flaw)
-      for build, _ in world.builds {
-        expect (statuses.get(build)?.status else :unaffected) == world.status(flaw, build)
-      }
-
-      expect coverage.of_branches(catalog, statuses)
+      expected = world.builds.keys().sorted().filter_map(build => world.build_status(flaw, build))
+      expect statuses_in_pages(catalog, flaw, room) == expected
+      expect coverage.of_branches(catalog, flaw)
         == supported.map(branch => world.branch_status(flaw, branch))
     }
   })

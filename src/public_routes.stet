@@ -126,7 +126,7 @@ fn advisory_view(catalog: Catalog, id: Int) -> AdvisoryView {
     description: advisory.description,
     introduced: advisory.introduced.filter(build => releases.is_public(catalog, build)),
     fixed: advisory.fixed.filter(build => releases.is_public(catalog, build)),
-    branches: coverage.of_branches(catalog, coverage.of_builds(catalog, advisory)),
+    branches: coverage.of_branches(catalog, advisory),
   }
 }
 

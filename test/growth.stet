@@ -25,6 +25,13 @@ fn read_about_image(public: web.Client, staff: web.Client) {
 
   status = json.parse(send(staff, "GET", "/drafts/{draft}/status"))
   verify(status.at("branches").item(0).at("lacks_fix").bool(), "the draft's status has the branch")
+
+  // Each image names 5,001 builds, so 20 fill a page. They're in the order of their names.
+  next = json.parse(send(staff, "GET", "/drafts/{draft}/status?from={status.at("next").text()}"))
+  versions = (status.at("builds").items().list() + next.at("builds").items().list()).map(
+    it => it.at("version").text()
+  )
+  verify(versions == images.map(it => it.version).sorted()[..40], "its pages follow one another")
 }
 
 fn main() {
