@@ -42,6 +42,12 @@ test "a copy carries the flaw, through other copies and to later builds" {
     == Exposure { status: :affected, in_copies: [1] }
 }
 
+test "a copy that's recorded twice is held once" {
+  nodes = [zlib(), app(bundles: [0, 0]), app([1])]
+  exposures = lineage_of(nodes).trace_flaw(Flaw { introduced: [0], fixed: [] })
+  expect exposures[1].in_copies == [0] and exposures[2].in_copies == [0]
+}
+
 test "fixing a library leaves its copies affected, until they're replaced or dropped" {
   nodes = [zlib(), zlib([0]), app(bundles: [0]), app([2]), app([3], [1]), app([3], drops: ["zlib"])]
   expect statuses_of(nodes, [0], [1]) == "affected fixed affected affected fixed fixed"

@@ -4,7 +4,8 @@ import exec
 import json
 import web
 import ./support/api {
-  Build, Draft, admin, anyone, chain, id, publish, send, ship, start, timed, verify,
+  Build, Draft, Id, check_on_stable, admin, anyone, chain, id, publish, send, ship, start, timed,
+  verify,
 }
 
 // An image holds 5,000 packages that each have a flawed zlib, and has been rebuilt 1,500 times.
@@ -34,9 +35,55 @@ fn read_about_image(public: web.Client, staff: web.Client) {
   verify(versions == images.map(it => it.version).sorted()[..40], "its pages follow one another")
 }
 
+// The best of three, since other scripts run beside this one.
+fn time_of_check(public: web.Client, installed: [Id]) -> Duration {
+  var best = 1h
+  for _ in 0..3 {
+    began = Clock.monotonic()
+    _ = check_on_stable(public, installed)
+    best = min(best, Clock.monotonic() - began)
+  }
+
+  best
+}
+
+// Each factor is well above what the cost should be, and well below the product.
+fn verify_cost(public: web.Client, what: Str, small: [Id], large: [Id], factor: Int) {
+  (base, cost) = (time_of_check(public, small), time_of_check(public, large))
+  Console.print("{what}: {cost.ms()} ms, against {base.ms()} ms")
+  verify(cost <= base * factor + 300ms, "the cost grows no faster than the input")
+}
+
+// How each build of an image follows from those before it.
+type Shape = reimports
+
+// Returns the last of 100 builds that each hold the first `size` parts.
+fn ship_image(staff: web.Client, shape: Shape, size: Size) -> Id {
+  package = "{shape.name}{size}"
+  parts = List.filled_by(size, n => id("part{n}", 0))
+  var images = chain(package, 100)
+  images[0].bundles = parts
+  for n in 1..images.size {
+    match shape {
+      :reimports => images[n].bundles = parts
+    }
+  }
+
+  ship(staff, images, batch_size: 5)
+  id(package, images.size - 1)
+}
+
+fn check_images(public: web.Client, staff: web.Client) {
+  for shape in Shape.all {
+    (small, large) = (ship_image(staff, shape, 600), ship_image(staff, shape, 4_800))
+    verify_cost(public, "8 times the copies, with {shape.name}", [small], [large], factor: 20)
+  }
+}
+
 fn main() {
   var server = start()
   (public, staff) = (anyone(), admin())
   timed("an image's advisory", () => read_about_image(public, staff))
+  check_images(public, staff)
   verify(exec.stop(server, :term, 10s) is :exited(0), "the server stops cleanly")
 }
