@@ -180,7 +180,10 @@ fn random_record(edit rng: Rng, build: BuildId, sources: [BuildId]) -> BuildReco
     parents.push(own)
   }
 
-  bundles = some_of(edit rng, sources, 8)
+  // A source may be listed twice.
+  parents.append(some_of(edit rng, parents, 8))
+  var bundles = some_of(edit rng, sources, 8)
+  bundles.append(some_of(edit rng, bundles, 8))
   drops = some_of(edit rng, sources, 12).map(it => it.package)
   BuildRecord { package: build.package, version: build.version, parents, bundles, drops }
 }

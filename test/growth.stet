@@ -55,7 +55,7 @@ fn verify_cost(public: web.Client, what: Str, small: [Id], large: [Id], factor: 
 }
 
 // How each build of an image follows from those before it.
-type Shape = reimports
+type Shape = line | reimports | merges | drops
 
 // Returns the last of 100 builds that each hold the first `size` parts.
 fn ship_image(staff: web.Client, shape: Shape, size: Size) -> Id {
@@ -65,7 +65,10 @@ fn ship_image(staff: web.Client, shape: Shape, size: Size) -> Id {
   images[0].bundles = parts
   for n in 1..images.size {
     match shape {
+      :line => {}
       :reimports => images[n].bundles = parts
+      :merges => images[n].parents = List.filled_by(min(n, 4), back => id(package, n - 1 - back))
+      :drops => images[n].drops = List.filled_by(size, other => "none{other}")
     }
   }
 

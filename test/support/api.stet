@@ -5,7 +5,14 @@ import settings
 import web
 
 pub data Id is Json { package: Text, version: Text }
-pub data Build is Json { package: Text, version: Text, parents: List<Id>, bundles: List<Id> = [] }
+
+pub data Build is Json {
+  package: Text,
+  version: Text,
+  parents: List<Id>,
+  bundles: List<Id> = [],
+  drops: List<Text> = [],
+}
 
 pub data Draft {
   title: Text = "Flaw",
