@@ -233,8 +233,13 @@ fn Lineage.flawed_copies(self, node: Node, earlier: [Exposure]) -> List<Size> {
     result.has(held) == gets_flawed_copy(@nodes, earlier, node, held)
   }
 
-  var copies = node.bundles.filter(bundled => earlier[bundled].status is :affected)
+  var copies = Set.of(node.bundles.filter(bundled => earlier[bundled].status is :affected))
+  if node.parents.all(parent => earlier[parent].in_copies.is_empty()) { return copies.keys() }
+
+  // A build may hold thousands of copies, and import or drop as many.
+  replaced = @replaced_packages(node)
   for done, parent in node.parents {
+    invariant every held in copies { held < earlier.size }
     invariant every held in 0..earlier.size {
       copies.has(held)
         == ((node.bundles.has(held) and earlier[held].status is :affected)
@@ -242,18 +247,18 @@ fn Lineage.flawed_copies(self, node: Node, earlier: [Exposure]) -> List<Size> {
             and any each in node.parents[..done] { earlier[each].in_copies.has(held) }))
     }
 
-    inherited =
-      earlier[parent].in_copies.filter(held => @keeps_copy(node, held) and not copies.has(held))
-    copies.append(inherited)
+    copies.extend(earlier[parent].in_copies.filter(held => not replaced.has(@nodes[held].package)))
   }
 
-  copies
+  copies.keys()
 }
 
-fn Lineage.keeps_copy(self, node: Node, held: Size) -> Bool {
-  proved require held < @nodes.size and node.has_sources_before(@nodes.size)
-  claim result == leaves_alone(@nodes, node, held)
+// Returns the packages whose inherited copies a build doesn't keep.
+fn Lineage.replaced_packages(self, node: Node) -> Set<Text> {
+  proved require node.has_sources_before(@nodes.size)
+  claim every held, other in @nodes {
+    result.has(other.package) == not leaves_alone(@nodes, node, held)
+  }
 
-  package = @nodes[held].package
-  not node.drops.has(package) and node.bundles.all(bundled => @nodes[bundled].package != package)
+  Set.of(node.drops + node.bundles.map(bundled => @nodes[bundled].package))
 }
