@@ -83,10 +83,34 @@ fn check_images(public: web.Client, staff: web.Client) {
   }
 }
 
+const long_history = 2_000  // That many releases, and one advisory fewer.
+
+// Where a long history's flaws enter, and where they're fixed.
+type Flaws = unfixed
+
+fn ship_history(staff: web.Client, flaws: Flaws) {
+  package = flaws.name
+  ship(staff, chain(package, long_history))
+  for _ in 1..long_history {
+    _ = publish(staff, match flaws {
+      :unfixed => Draft { introduced: [id(package, 0)], fixed: [] }
+    })
+  }
+}
+
+fn check_old_releases(public: web.Client, staff: web.Client) {
+  for flaws in Flaws.all {
+    ship_history(staff, flaws)
+    oldest = List.filled_by(100, n => id(flaws.name, n))
+    verify_cost(public, "100 releases for one, with {flaws.name}", oldest[..1], oldest, factor: 5)
+  }
+}
+
 fn main() {
   var server = start()
   (public, staff) = (anyone(), admin())
   timed("an image's advisory", () => read_about_image(public, staff))
   check_images(public, staff)
+  check_old_releases(public, staff)
   verify(exec.stop(server, :term, 10s) is :exited(0), "the server stops cleanly")
 }
