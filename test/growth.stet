@@ -86,15 +86,24 @@ fn check_images(public: web.Client, staff: web.Client) {
 const long_history = 2_000  // That many releases, and one advisory fewer.
 
 // Where a long history's flaws enter, and where they're fixed.
-type Flaws = unfixed
+type Flaws = unfixed | fixed_in_turn | entered_later | short_lived | traded
 
 fn ship_history(staff: web.Client, flaws: Flaws) {
   package = flaws.name
   ship(staff, chain(package, long_history))
-  for _ in 1..long_history {
-    _ = publish(staff, match flaws {
-      :unfixed => Draft { introduced: [id(package, 0)], fixed: [] }
-    })
+  for n in 1..long_history {
+    (entry, fix): (Int, Int?) = match flaws {
+      :unfixed => (0, none)
+      :fixed_in_turn => (0, n)
+      :entered_later => (max(n, 100), none)
+      :short_lived => (n - 1, n)
+
+      // Each later release has fewer flaws, but the last flaw makes none of them safe.
+      :traded => if n < long_history - 1 { (0, n) } else { (100, none) }
+    }
+
+    fixed: List<Id> = if fix is some(version) { [id(package, version)] } else { [] }
+    _ = publish(staff, Draft { introduced: [id(package, entry)], fixed })
   }
 }
 
