@@ -1,4 +1,6 @@
 // Choosing which update to suggest.
+part proofs/updates
+
 import ./lineage { Status }
 
 // `statuses` has a list for each published flaw, which gives each build's status by its position.
@@ -31,31 +33,38 @@ pub fn Assessment.choose(self, installed: Size, candidates: [Size]) -> Size? {
     }
   }
 
-  // A kernel has thousands of candidates and of flaws, so only those that could win are compared.
-  var best: Size? = none
-  for candidate in candidates {
-    if best is some(leader) and @flaw_counts[leader] <= @flaw_counts[candidate] { continue }
-    if is_improvement(@statuses, installed, candidate) { best = candidate }
+  // A kernel has thousands of candidates and of flaws, so each flaw's list is read once at most.
+  var safe = candidates.filter(each => @flaw_counts[each] < @flaw_counts[installed])
+  for done, flaw in @statuses {
+    invariant every each: Size {
+      safe.has(each)
+        == (candidates.has(each)
+          and @flaw_counts[each] < @flaw_counts[installed]
+          and not adds_flaw(@statuses[..done], installed, each))
+    }
+
+    if flaw[installed] is not :affected { safe.retain(each => flaw[each] is not :affected) }
   }
 
-  best
-}
+  prove every each in candidates { safe.has(each) == helps(@statuses, installed, each) } by {
+    fewer_flaws_if_one_goes(@statuses, installed, each)
+  }
 
-fn is_improvement(statuses: [List<Status>], installed: Size, candidate: Size) -> Bool {
-  statuses.any(flaw => flaw[installed] is :affected and flaw[candidate] is not :affected)
-    and statuses.all(flaw => flaw[installed] is :affected or flaw[candidate] is not :affected)
+  safe.min_by(each => @flaw_counts[each])
 }
 
 pub spec fn helps(statuses: [List<Status>], installed: Int, update: Int) -> Bool {
-  adds_flaw = any flaw in statuses {
-    flaw[update] is :affected and flaw[installed] is not :affected
-  }
-
   removes_flaw = any flaw in statuses {
     flaw[installed] is :affected and flaw[update] is not :affected
   }
 
-  removes_flaw and not adds_flaw
+  removes_flaw and not adds_flaw(statuses, installed, update)
+}
+
+spec fn adds_flaw(statuses: [List<Status>], installed: Int, update: Int) -> Bool {
+  any flaw in statuses {
+    flaw[update] is :affected and flaw[installed] is not :affected
+  }
 }
 
 spec fn flaws_in(statuses: [List<Status>], build: Int) -> Int {
