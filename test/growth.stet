@@ -115,11 +115,34 @@ fn check_old_releases(public: web.Client, staff: web.Client) {
   }
 }
 
+// How each of many packages comes by the code of a long history.
+type Sharing = bundled
+
+// Returns the build that's installed.
+fn ship_module(staff: web.Client, sharing: Sharing, n: Int) -> Id {
+  package = "{sharing.name}{n}"
+  var builds = chain(package, 2)
+  match sharing {
+    :bundled => builds[0].bundles = [id("fixed_in_turn", long_history - 10)]
+  }
+
+  ship(staff, builds)
+  id(package, 1)
+}
+
+fn check_modules(public: web.Client, staff: web.Client) {
+  for sharing in Sharing.all {
+    modules = List.filled_by(100, n => ship_module(staff, sharing, n))
+    verify_cost(public, "100 packages for one, {sharing.name}", modules[..1], modules, factor: 10)
+  }
+}
+
 fn main() {
   var server = start()
   (public, staff) = (anyone(), admin())
   timed("an image's advisory", () => read_about_image(public, staff))
   check_images(public, staff)
   check_old_releases(public, staff)
+  check_modules(public, staff)
   verify(exec.stop(server, :term, 10s) is :exited(0), "the server stops cleanly")
 }
