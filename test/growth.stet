@@ -116,14 +116,22 @@ fn check_old_releases(public: web.Client, staff: web.Client) {
 }
 
 // How each of many packages comes by the code of a long history.
-type Sharing = bundled
+type Sharing = bundled | each_its_own | forked | nested | alternating
 
 // Returns the build that's installed.
 fn ship_module(staff: web.Client, sharing: Sharing, n: Int) -> Id {
   package = "{sharing.name}{n}"
+  late = id("fixed_in_turn", long_history - 10)
   var builds = chain(package, 2)
   match sharing {
-    :bundled => builds[0].bundles = [id("fixed_in_turn", long_history - 10)]
+    :bundled => builds[0].bundles = [late]
+    :each_its_own => builds[0].bundles = [id(late.package, long_history - 1 - n)]
+    :forked => builds[0].parents = [late]
+    :nested => {
+      ship(staff, [Build { ..chain("lib{n}", 1)[0], bundles: [late] }])
+      builds[0].bundles = [id("lib{n}", 0)]
+    }
+    :alternating => builds[0].bundles = [id(Flaws.all[n % 2].name, long_history - 10)]
   }
 
   ship(staff, builds)
