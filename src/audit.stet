@@ -2,6 +2,7 @@
 part proofs/audit
 
 import json { Json }
+import ./batching { Batch, Item, Sources }
 import ./catalog { BuildId, Catalog, Name, Release }
 import ./family { Family }
 import ./lineage { Status }
@@ -95,64 +96,53 @@ pub fn audit(catalog: Catalog, branch: Str, installed: [Installed]) -> List<Find
     Finding { package: item.package, version: item.version, status: :unknown }
   })
 
-  // Several versions of one package, such as a kernel, share the work of reading its history.
-  known = known_by_package(catalog, installed)
-  for package, items in known {
-    invariant findings.size == installed.size
+  known = known_items(catalog, installed)
+  var done: Size = 0
+  while done < known.size {
+    invariant done <= known.size and findings.size == installed.size
     invariant every at, item in installed {
-      findings[at].answers(catalog, branch, item)
-        or (item.is_known(catalog) and _rest.has(item.package))
+      findings[at].answers(catalog, branch, item) or any each in known[done..] { each.at == at }
     }
 
-    spec before = findings
-    history = History.read(catalog, branch, package, items.map(((_, id)) => id))
-    for done, (at, id) in items {
+    batch = Batch.read(catalog, branch, known[done..])
+    end = done + batch.size
+    history = History.of(catalog, branch, batch)
+    for next in done..end {
       invariant findings.size == installed.size
-      invariant every i, item in installed {
-        findings[i].answers(catalog, branch, item) or findings[i] == before[i]
+      invariant every at, item in installed {
+        findings[at].answers(catalog, branch, item) or any each in known[next..] { each.at == at }
       }
 
-      invariant every (i, _) in items[..done] { findings[i].answers(catalog, branch, installed[i]) }
-
-      findings[at] = history.finding(id)
+      findings[known[next].at] = history.finding(known[next].id)
     }
+
+    done = end
   }
 
   findings
 }
 
-// Returns the items that name a released build, each as its position and that build.
-fn known_by_package(catalog: Catalog, installed: [Installed]) -> Map<Text, List<(Size, BuildId)>> {
-  claim groups_known(catalog, installed, result)
+// Returns the items that name a released build, sorted.
+fn known_items(catalog: Catalog, installed: [Installed]) -> List<Item> {
+  claim are_known_of(catalog, installed, result)
 
-  var known = Map<Text, List<(Size, BuildId)>>()
+  var known = List<Item>(), sources = Sources()
   for at, item in installed {
-    invariant groups_known(catalog, installed[..at], known)
+    invariant are_known_of(catalog, installed[..at], known)
 
     id = public_build(catalog, item) else continue
-    known.get_or_insert(item.package, []).push((at, id))
+    known.push(Item { main_source: sources.main_of(catalog, id.package), id, at })
   }
 
-  known
+  known.sorted()
 }
 
-spec fn groups_known(
-  catalog: Catalog,
-  installed: [Installed],
-  known: Map<Text, List<(Size, BuildId)>>,
-) -> Bool {
-  (every package, items in known {
-    every (at, id) in items {
-      at < installed.size
-        and installed[at].names(id)
-        and id.package == package
-        and is_released(catalog, id)
-    }
+spec fn are_known_of(catalog: Catalog, installed: [Installed], known: [Item]) -> Bool {
+  (every each in known {
+    each.at < installed.size and installed[each.at].names(each.id) and is_released(catalog, each.id)
   })
     and every at, item in installed {
-      if item.is_known(catalog) {
-        known.get(item.package) is some(items) and any each in items { each.0 == at }
-      }
+      not item.is_known(catalog) or any each in known { each.at == at }
     }
 }
 
@@ -167,21 +157,21 @@ fn public_build(catalog: Catalog, item: Installed) -> BuildId? {
   if releases.is_public(catalog, id) { id } else { none }
 }
 
-// One package's installed builds and its releases to one branch, under each published advisory
-// whose flaw entered any of their sources.
+// A batch's builds, under each published advisory whose flaw entered any of them.
 type History {
   family: Family,
-  released: List<(BuildId, Release)>,  // Newest first.
-  numbers: List<Int>,                  // The advisories, in order.
-  assessment: Assessment,              // Has the statuses under each of those.
+  released: Map<Text, List<(BuildId, Release)>>,
+  numbers: List<Int>,      // The advisories, in order.
+  assessment: Assessment,  // Has the statuses under each of those.
 
   // What it was read from.
   branch: Str,
-  package: Str,
   catalog: ProofOnly<Catalog>,
 }
   claim @family.mirrors(@catalog)
-  claim releases.are_releases_of(@catalog, @branch, @package, @released)
+  claim every package, listed in @released {
+    releases.are_releases_of(@catalog, @branch, package, listed)
+  }
   claim has_all_that_apply(@catalog, @family.ids, @numbers)
   claim @assessment.statuses.size == @numbers.size
   claim every k, number in @numbers {
@@ -199,23 +189,15 @@ spec fn tells_affected(catalog: Catalog, ids: [BuildId], number: Int, statuses: 
     and every at, id in ids { (statuses[at] is :affected) == applies(catalog, number, id) }
 }
 
-fn History.read(catalog: Catalog, branch: Str, package: Str, installed: [BuildId]) -> History {
-  claim identical(result.catalog, catalog) and result.branch == branch and result.package == package
+fn History.of(catalog: Catalog, branch: Str, take batch: Batch) -> History {
+  proved require batch.is_from(catalog, branch)
+  claim identical(result.catalog, catalog) and result.branch == branch
 
-  released = releases.newest_first(catalog, branch, package)
-  builds = Family.of(catalog, released.map(((id, _)) => id) + installed)
+  Batch { family: builds, released, .. } = take batch
   numbers = advisories_that_entered(catalog, builds)
   statuses = numbers.map(number => statuses_under(catalog, builds, number))
   assessment = Assessment(builds.ids.size, statuses)
-  History {
-    family: builds,
-    released,
-    numbers,
-    assessment,
-    branch,
-    package,
-    catalog: proof_only(catalog),
-  }
+  History { family: builds, released, numbers, assessment, branch, catalog: proof_only(catalog) }
 }
 
 fn advisories_that_entered(catalog: Catalog, builds: Family) -> List<Int> {
@@ -263,7 +245,6 @@ fn statuses_under(catalog: Catalog, builds: Family, number: Int) -> List<Status>
 }
 
 fn History.finding(self, id: BuildId) -> Finding {
-  proved require id.package == @package
   claim result.is_about(@catalog, @branch, id)
 
   installed = @family.position(id)
@@ -273,7 +254,6 @@ fn History.finding(self, id: BuildId) -> Finding {
 }
 
 fn History.update(self, id: BuildId) -> Update? {
-  proved require id.package == @package
   claim is_update_for(@catalog, @branch, id, result)
 
   installed = @family.position(id)
@@ -320,7 +300,6 @@ fn History.numbers_of(self, build: Size, not_in: Size? = none) -> List<Int> {
 
 // Returns the builds on offer that the installed one may move to, newest first.
 fn History.candidates(self, installed: BuildId) -> List<Size> {
-  proved require installed.package == @package
   claim every at in result {
     at < @family.ids.size and may_move(@catalog, @branch, installed, @family.ids[at])
   }
@@ -331,8 +310,9 @@ fn History.candidates(self, installed: BuildId) -> List<Size> {
     }
   }
 
-  on_offer = @released.filter(((_, release)) => not release.is_withdrawn)
-  (_, own) = @released.first_where(((id, _)) => id == installed) else {
+  released = @released.get(installed.package) else panic("the package isn't in the batch")
+  on_offer = released.filter(((_, release)) => not release.is_withdrawn)
+  (_, own) = released.first_where(((id, _)) => id == installed) else {
     // It came from another branch, so only descent can show that a build here is newer.
     is_descendant = @family.descendants(installed, @catalog)
     return on_offer.map(((id, _)) => @family.position(id)).filter(at => is_descendant[at])

@@ -41,11 +41,18 @@ pub fn Family.of(catalog: Catalog, ids: [BuildId]) -> Family {
   claim result.mirrors(catalog) and every id in ids { result.ids.has(id) }
 
   var family = Family()
-  for id in ids {
-    family.add(catalog, id) catch Cycle {} { panic("a cycle of builds was recorded") }
-  }
-
+  family.extend(catalog, ids)
   family
+}
+
+// Every build has to be in the catalog.
+pub fn Family.extend(edit self, catalog: Catalog, ids: [BuildId]) {
+  claim if (old self).mirrors(catalog) { @mirrors(catalog) }
+  claim every id in ids { @ids.has(id) }
+
+  for id in ids {
+    @add(catalog, id) catch Cycle {} { panic("a cycle of builds was recorded") }
+  }
 }
 
 // Some build is among its own sources.
