@@ -30,6 +30,16 @@ test "builds are recorded with their sources, and a repeat changes nothing" {
   })
 }
 
+test "a repeat may list the same sources in another order" {
+  with_server(() => {
+    mia = hire("mia", "maintainer")
+    first = build("app/1", bundles: "zlib/1 png/1")
+    expect record(mia, [build("zlib/1"), build("png/1"), first]).status() == 204
+    expect record(mia, [build("app/1", bundles: "png/1 zlib/1")]).status() == 204
+    expect mia.get("/packages/app").json_at("builds") == json.encode([first])
+  })
+}
+
 test "a batch with a bad record saves nothing" {
   with_server(() => {
     mia = hire("mia", "maintainer")
