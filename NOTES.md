@@ -22,7 +22,7 @@
 Builds
 - A build's sources have to be recorded before it, or earlier in its batch. A batch is saved whole or not at all.
 - Every build of a package but the first needs a parent in that package, so none looks clean for want of a history. To record an older build later, send it along with a correction of the first.
-- Recording a build again with other sources is refused, unless it's sent as a correction. A correction replaces all of its sources, can't make a cycle, and changes the public's answers at once, with no coordinator's review.
+- Recording a build again with other sources is refused, unless it's sent as a correction. The order of its lists doesn't count. A correction replaces all of its sources, can't make a cycle, and changes the public's answers at once, with no coordinator's review.
 - Names and versions are case-sensitive. They have up to 200 letters, digits and `. _ + - ~ : ^ @`, and start with a letter or a digit.
 
 Releases

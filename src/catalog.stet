@@ -33,6 +33,13 @@ pub data Build { parents: List<BuildId> = [], bundles: List<BuildId> = [], drops
 
 pub fn Build.sources(self) -> List<BuildId> { @parents + @bundles }
 
+// The order of a build's lists means nothing, and nor does a repeat in one.
+pub fn Build.says_same_as(self, other: Build) -> Bool {
+  Set.of(@parents) == Set.of(other.parents)
+    and Set.of(@bundles) == Set.of(other.bundles)
+    and Set.of(@drops) == Set.of(other.drops)
+}
+
 pub fn Build.is_first_of(self, package: Str) -> Bool {
   @parents.all(parent => parent.package != package)
 }

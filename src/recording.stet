@@ -44,7 +44,8 @@ pub fn record(edit catalog: Catalog, batch: Batch) {
 
   for at, new in batch.builds {
     field = "builds[{at}]"
-    if catalog.builds.get(new.id()) is some(known) and known != new.build() {
+    if catalog.builds.get(new.id()) is some(known) {
+      if known.says_same_as(new.build()) { continue }
       refuse(field, error.conflict("it's already recorded, with other sources", code: "recorded"))
     }
 

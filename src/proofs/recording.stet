@@ -5,7 +5,7 @@ part of recording
 proof fn new_build_closes_no_cycle(before: Catalog, after: Catalog, new: BuildId) {
   require every id: BuildId { id == new or after.builds.row(id) == before.builds.row(id) }
   require after.builds.row(new) is some(build) and before.has_sources_of(build)
-  require before.builds.row(new) is none or before.builds.row(new) == after.builds.row(new)
+  require before.builds.row(new) is none
   claim if is_well_founded(before) { is_well_founded(after) }
 
   if is_well_founded(before) {
