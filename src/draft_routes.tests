@@ -1,5 +1,7 @@
 import tasks
+import time
 import server/scenarios { TestClient, anonymous, move_clock }
+import ./advisory { Severity }
 import ./paging
 import ./samples { build, draft_json }
 import ./scenes {
@@ -142,6 +144,29 @@ test "a coordinator publishes the revision that they saw, once its embargo has e
     expect publish_draft(cora, id).int_at("advisory") == 1
     expect anonymous().get("/advisories/1").body == first.body
     expect refusal(mia.delete("/drafts/{id}?revision=1")) == "409 published"
+  })
+}
+
+test "the words and the embargo that were sent are the ones that count, in a draft or a revision" {
+  (severity, is_revised) = (each(Severity.all), each(false, true))
+  with_server(() => {
+    (mia, cora) = (maintainer_of_zlib(), hire("cora", "coordinator"))
+    sent = draft_json("Overflow", "zlib/1", embargo_ends: "2027-03-01T12:30:00+02:00")
+      .replace(`"high"`, "\"{severity.name}\",\"description\":\"In inflate\"")
+    var saved = mia.post("/drafts", if is_revised { draft_json("Leak", "zlib/2") } else { sent })
+    id = saved.text_at("id")
+    if is_revised { saved = mia.put("/drafts/{id}?revision=1", sent) }
+    expect saved.text_at("embargo_ends") == "2027-03-01T10:30:00.000Z"
+
+    move_clock((time.parse("2027-03-01T10:29:59Z") else panic("not a time")) - Clock.now())
+    expect refusal(publish_draft(cora, id, saved.int_at("revision"))) == "409 embargoed"
+    move_clock(1s)
+    expect publish_draft(cora, id, saved.int_at("revision")).status() == 200
+
+    shown = anonymous().get("/advisories/1")
+    expect shown.text_at("description") == "In inflate"
+    expect shown.text_at("severity") == severity.name
+    expect anonymous().get("/advisories").text_at("advisories.0.severity") == severity.name
   })
 }
 

@@ -75,6 +75,13 @@ data Headline is Json {
   updated_at: Moment,
 }
 
+spec fn Headline.is_in(self, catalog: Catalog) -> Bool {
+  catalog.published.row(@id) is some(row)
+    and @title == row.advisory.title
+    and @severity == row.advisory.severity
+    and @retracted == row.advisory.is_retracted
+}
+
 fn headline(id: Int, published: Published) -> Headline {
   Published { advisory, published_at, updated_at } = published
   Headline {
@@ -113,7 +120,9 @@ fn show_advisory(_: Anyone, request: Request, id: Int) -> AdvisoryView {
 fn advisory_view(catalog: Catalog, id: Int) -> AdvisoryView {
   claim succeeds == (catalog.published.row(id) is not none)
   claim if succeeds and catalog.published.row(id) is some(row) {
-    result.description == row.advisory.description
+    result.headline.value.id == id
+      and result.headline.value.is_in(catalog)
+      and result.description == row.advisory.description
       and are_released_of(catalog, row.advisory.introduced, result.introduced)
       and are_released_of(catalog, row.advisory.fixed, result.fixed)
       and coverage.are_branches_under(catalog, row.advisory, result.branches)
@@ -174,6 +183,10 @@ fn report(catalog: Catalog, machine: Machine) -> Report {
       (any shown in result.advisories { shown.id == number })
         == any finding in result.packages { finding.advisories.has(number) }
     }
+  }
+
+  claim if succeeds {
+    every shown in result.advisories { shown.is_in(catalog) }
   }
 
   branch = catalog.branches.get(machine.branch) else fail error.with_field(
