@@ -6,8 +6,8 @@ import server/scenarios { Reply, TestClient, anonymous, power_loss, start }
 import ./recording { BuildRecord }
 import ./samples { build, draft_json }
 import ./scenes {
-  announce, check_on, hire, publish_draft, record, release_to, set_support, with_server,
-  withdraw_from,
+  announce, check_on, hire, post_staff, signed_in, publish_draft, record, refusal, release_to,
+  set_support, with_server, withdraw_from,
 }
 
 with scenarios
@@ -184,5 +184,59 @@ test "whatever fails, the staff and the public agree on whether an amendment wen
       },
       by => publish_draft(by, id, revision: 2),
     )
+  })
+}
+
+fn log_in_status(name: Str, password: Str) -> Int {
+  anonymous().post("/login", "name={name}&password={password}", :form).status()
+}
+
+test "whatever fails, new staff are saved once, along with their role" {
+  set_time_limit(120s)
+  with_server(() => {
+    root = signed_in("root").with_header("idempotency-key", "the-write")
+    reply = simulate(() => post_staff(root, "cora", "coordinator"))
+
+    power_loss()
+    start([])
+    is_saved = log_in_status("cora", "cora+password") == 200
+    expect is_saved or reply.end is not :status(201)
+
+    // The request holds a password, so a repeat is told that it's done, and not sent the reply.
+    retry = post_staff(root, "cora", "coordinator")
+    expect if is_saved { refusal(retry) == "409 already_done" } else { retry.status() == 201 }
+    set_support(signed_in("cora"), "stable", true)
+  })
+}
+
+test "whatever fails, someone who was removed has neither their session nor their password" {
+  with_server(() => {
+    cora = set_up()
+    expect_whole_and_durable(
+      signed_in("root"),
+      "200 200",
+      "401 401",
+      () => "{cora.get("/drafts").status()} {log_in_status("cora", "cora+password")}",
+      by => by.delete("/staff/cora"),
+    )
+  })
+}
+
+// A retry can't be sent here, since the change ends the session that made it.
+test "whatever fails, a new password and the end of the old sessions are saved together" {
+  with_server(() => {
+    cora = set_up()
+    change = `{"old_password":"cora password","new_password":"hers-alone"}`
+    reply = simulate(() => cora.post("/password", change))
+
+    power_loss()
+    start([])
+    found = [
+      cora.get("/drafts").status(),
+      log_in_status("cora", "cora+password"),
+      log_in_status("cora", "hers-alone"),
+    ]
+
+    expect found == [401, 401, 200] or (found == [200, 200, 401] and reply.end is not :status(200))
   })
 }
