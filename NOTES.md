@@ -6,6 +6,10 @@
 - **Should an embargo stop its fix from being released?** It doesn't. Refusing would make the public's answers depend on an embargoed advisory. So keeping a fix unreleased until the day is up to the staff.
 - **May an update trade one published flaw for another?** The spec only forbids bringing one back. We take the safer reading: no build is suggested if it has any published flaw that the installed one lacks, even one that the user never had, and however serious the flaw that it fixes.
 - **Does merging a fixed build with an affected one fix it?** The records can't tell which code survived, so the merge is affected until an advisory names it as fixed.
+- **May a maintainer change what the public is told, with no coordinator?** They can, by a correction. One that leaves out a build's copies clears its published flaws at once, and one that's made for an embargoed flaw can show through a published advisory. The alternative is for a coordinator to approve corrections that reach a released build.
+- **Is the latest release always the newest?** We take it to be. So if an old build is released late, just to have its users recognized, it becomes current: the branch may stop lacking a fix, and users may be sent back to it. Withdrawing it undoes that. The alternative is a way to release a build into an earlier place.
+- **Does a branch lack a fix once its affected builds are withdrawn?** It doesn't, even if their users have no update to take. Their checks still say `affected`. The alternative is to count the branch until a fixed build is on offer.
+- **How is an admin's access ended?** It can't be, so an admin who leaves, or whose password is stolen and changed, can read every draft for good. The alternative is a setting that removes a named admin when the server starts.
 
 ## Rules that must always hold
 

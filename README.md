@@ -7,7 +7,7 @@ An HTTP service that publishes fix advisories for an operating system's packages
     stet build
     ADMIN_NAME=root ADMIN_PASSWORD='a long password' tmp/main
 
-It listens on `HOST` and `PORT` (127.0.0.1:8080), and saves its data in `DATA` (data/). Those files hold the drafts unencrypted, so guard them and their backups. The two `ADMIN_` settings add the first account.
+It listens on `HOST` and `PORT` (127.0.0.1:8080), and saves its data in `DATA` (data/). Those files hold the drafts unencrypted, so guard them and their backups. The two `ADMIN_` settings add the first account. Behind a proxy, set `STET_BEHIND_PROXY=https`, or all users count as one address and share its limit on checks.
 
 ## An example
 
@@ -79,23 +79,26 @@ The numbers are those of the rules in NOTES.md. src/meaning.stet defines the pro
 
 | Rule | Proved | Where the proof stops, and tests take over |
 |-|-|-|
-| 1. Embargoes | No answer or refusal about branches, releases, advisories or a check depends on the drafts. No route changes a draft along with a branch, a build or a release. What publishing saves depends on no other draft, no earlier revision and no embargo date. Every route for drafts or builds needs a sign-in. | It covers the five routes in src/secrecy.stet, and not `/login`, `/healthz`, headers or the log. That recording an unreleased fix changes no public answer is only tested. |
-| 2. Publishing | It succeeds just when the revision is the current one and its embargo has ended, and then puts exactly that draft's words in one advisory. On every route, only a coordinator changes an advisory, and only to the words of a draft whose embargo has ended. No change both edits and publishes a draft, and a draft's words never change without its revision. | That the route passes on the revision that was sent, and that sign-in finds the right role. |
-| 3. Statuses | Each stored build's status is exactly what the rules above give. A check lists every published advisory that applies to a released build, and no other. No import or drop clears a flaw in a build's own code. No route can record a cycle of builds, or a source that isn't recorded. | That builds and corrections are saved as they were sent, that a valid batch is accepted, and the staff's `in_own_code` and `in_copies`. |
+| 1. Embargoes | The functions that answer or refuse a request about branches, releases, advisories or a check don't depend on the drafts. No route changes a draft along with a branch, a build or a release. What publishing saves depends on no other draft, no earlier revision and no embargo date. Every route for drafts or builds needs a sign-in. | It covers the five functions in src/secrecy.stet that make those replies, and not the one-line handlers that call them, `/login`, `/healthz`, headers or the log. That recording an unreleased fix changes no public answer is only tested. |
+| 2. Publishing | It succeeds just when the revision is the current one and its embargo has ended, and then puts exactly that draft's words in one advisory. On every route, only a coordinator changes an advisory, and only to the words of a draft whose embargo has ended. No change both edits and publishes a draft, and a draft's words never change without its revision. An advisory's reply and a check's show the published title, severity and retraction. | That a draft's words and embargo date are saved as they were sent, that the route passes on the revision that was sent, and that sign-in finds the right role. |
+| 3. Statuses | Each stored build's status is exactly what the rules above give. A check lists every published advisory that applies to a released build, and no other. No import or drop clears a flaw in a build's own code. No route can record a cycle of builds, or a source that isn't recorded. | That builds and corrections are saved as they were sent, that a valid batch is accepted, the staff's `in_own_code` and `in_copies`, and that the pages of a draft's status come to an end. |
 | 4. Updates | A suggested update is a build of that package that the branch offers and the user may move to. It removes a published flaw and adds none, and `version`, `fixes` and `leaves` are that build's. One is suggested whenever there is one. | Leaving the fewest flaws is proved of the function that chooses, and only tested of the reply. Preferring the newest, and the order of lists, are only tested. |
 | 5. Unknown builds | A check calls a build `unknown`, and says no more of it, just when it hasn't been released. It's `clear` just when it's released and no published advisory applies. An advisory's reply names only released builds, apart from what its authors wrote in its text. | The list of a package's releases. |
 | 6. Branches | An advisory lists just the supported branches, and says that one lacks a fix just when a current build there is affected. The staff's list of drafts leaves out no such branch. No route removes a release or changes its place in the order. A valid release or withdrawal is accepted, and its builds are then on offer, or off it. | That a new release takes the last place, and that releasing or withdrawing leaves other builds on or off offer as they were. The proof relies on no two releases sharing a place, which is checked on every write. |
 | 7. Crashes | Nothing. | All of it. |
 
-The proofs end at the values that are turned into JSON. They cover the calls that return, so they don't rule out a panic or a time limit, and they take the store's word for its tables and indexes. Having no cycle is proved of an empty store and kept by every change, but isn't checked at run time, so it says nothing of data files that were edited by other means.
+The proofs end at the values that are turned into JSON. They cover the calls that return, so they don't rule out a panic or a limit on time or memory, and they take the store's word for its tables and indexes. Having no cycle is proved of an empty store and kept by every change, but isn't checked at run time, so it says nothing of data files that were edited by other means.
 
-**Checked by the compiler.** Only the staff's draft routes and the rules on stored data can call the code that reads drafts, and only main can call those routes' module. No change may skip the proofs of the rules on stored data.
+**Checked by the compiler.** Only the staff's draft routes and src/state.stet can call the code that reads drafts, and only main can call those routes' module. Any module may use src/state.stet, so a function added there could pass a draft on. No change may skip the proofs of the rules on stored data.
 
 **Checked on every write.** The named rules in src/state.stet are tested as well as proved. Three more are checked and not proved: no two drafts get the same public number, no two releases of a package share a place on a branch, and only one build of a package lacks a parent in it.
 
 **Tested**
-- The public is sent the same bytes with and without a secret. The secrets are drafts that are held, refused publication, revised, past their embargo or discarded, held amendments and retractions, and unreleased fixes. How long a reply takes is neither proved nor compared.
+- The public is sent the same bytes with and without a secret. The secrets are drafts that are held, refused publication, revised, past their embargo or discarded, held amendments and retractions, and unreleased fixes. How long a reply takes is neither proved nor compared, and it does grow with unreleased builds.
 - Statuses, branches and whole answers to checks agree with a plain model, in random histories, after each correction, release, withdrawal, amendment, retraction and change of support. So does which corrections are refused.
-- Each write to builds, branches, releases, drafts and advisories is made under crashes, power losses and disk faults. It's saved whole or not at all, and kept once it's acknowledged. Changes to accounts aren't tested that way here.
+- Each write to builds, branches, releases, drafts, advisories and accounts is made under crashes, power losses and disk faults. It's saved whole or not at all, and kept once it's acknowledged. Signing in and out aren't tested that way here.
 - Each route refuses the roles that it isn't for, and each named rule on stored data refuses a bad change.
-- With 100,000 builds and 2,000 advisories, the built server answers a check of 20,000 builds. That took about 0.4 s here.
+- With 100,000 builds and 2,000 advisories, the built server answers a check of 20,000 builds. That took about 0.5 s here.
+- A check costs little more for 100 releases of a package, or for 100 packages that share a library, than for one. Its cost grows in step with a build's flawed copies.
+
+**Known limits.** A flaw's inherited copies are kept for each build of a history while it's traced. A history of 5,000 builds that each hold 5,000 flawed copies is answered, and one of 8,000 gets 507. `GET /drafts` traces each draft on its page, at about 30 ms for every 10,000 builds that its flaw reaches.
