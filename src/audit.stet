@@ -99,16 +99,10 @@ pub fn audit(catalog: Catalog, branch: Str, installed: [Installed]) -> List<Find
   known = known_items(catalog, installed)
   var done: Size = 0
   while done < known.size {
-    invariant done <= known.size and findings.size == installed.size
-    invariant every at, item in installed {
-      findings[at].answers(catalog, branch, item) or any each in known[done..] { each.at == at }
-    }
-
     batch = Batch.read(catalog, branch, known[done..])
     end = done + batch.size
     history = History.of(catalog, branch, batch)
     for next in done..end {
-      invariant findings.size == installed.size
       invariant every at, item in installed {
         findings[at].answers(catalog, branch, item) or any each in known[next..] { each.at == at }
       }

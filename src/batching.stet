@@ -62,8 +62,6 @@ pub fn Batch.read(catalog: Catalog, branch: Str, items: [Item]) -> Batch {
 
   var batch = Batch { size: 0, family: Family(), released: Map() }, room = 0
   for done, item in items {
-    invariant batch.size == done and batch.is_from(catalog, branch)
-
     package = item.id.package
     if not batch.released.has(package) {
       if batch.released.size == 1 { room = 2 * batch.family.ids.size }

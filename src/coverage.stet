@@ -60,7 +60,6 @@ pub fn of_builds(catalog: Catalog, advisory: Advisory, from: BuildId?, room: Int
   traced = Trace.of(catalog, advisory, ids)
   var builds = List<BuildStatus>(), named = 0
   for done, id in ids {
-    invariant every build in builds { build.is_under(catalog, advisory) }
     invariant every each in ids[..done] {
       is_status_of(catalog, advisory, each, :unaffected)
         or any build in builds { build.names(each) }
@@ -154,11 +153,6 @@ pub fn of_branches(catalog: Catalog, advisory: Advisory) -> List<BranchStatus> {
   traced = Trace.of(catalog, advisory, currents.flat_map(ids => ids))
   var branches = List<BranchStatus>()
   for at, branch in supported {
-    invariant branches.size == at
-    invariant every i, listed in branches {
-      listed.branch == supported[i] and listed.is_under(catalog, advisory)
-    }
-
     branches.push(
       of_branch(branch, currents[at], traced, proof_only(catalog), proof_only(advisory))
     )

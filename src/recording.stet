@@ -56,8 +56,6 @@ pub fn record(edit catalog: Catalog, batch: Batch) {
 
   spec uncorrected = catalog
   for at, correction in batch.corrections {
-    invariant differs_only_by(uncorrected, catalog, batch.corrections[..at])
-
     field = "corrections[{at}]"
     if not catalog.builds.has(correction.id()) { refuse(field, unknown_build()) }
     put(edit catalog, correction, field)

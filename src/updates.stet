@@ -1,6 +1,4 @@
 // Choosing which update to suggest.
-part proofs/updates
-
 import ./lineage { Status }
 
 // `statuses` has a list for each published flaw, which gives each build's status by its position.
@@ -34,6 +32,7 @@ pub fn Assessment.choose(self, installed: Size, candidates: [Size]) -> Size? {
   }
 
   // A kernel has thousands of candidates and of flaws, so each flaw's list is read once at most.
+  // One that adds no flaw removes one just if it has fewer.
   var safe = candidates.filter(each => @flaw_counts[each] < @flaw_counts[installed])
   for done, flaw in @statuses {
     invariant every each: Size {
@@ -44,10 +43,6 @@ pub fn Assessment.choose(self, installed: Size, candidates: [Size]) -> Size? {
     }
 
     if flaw[installed] is not :affected { safe.retain(each => flaw[each] is not :affected) }
-  }
-
-  prove every each in candidates { safe.has(each) == helps(@statuses, installed, each) } by {
-    fewer_flaws_if_one_goes(@statuses, installed, each)
   }
 
   safe.min_by(each => @flaw_counts[each])

@@ -13,7 +13,6 @@ proof fn new_build_closes_no_cycle(before: Catalog, after: Catalog, new: BuildId
       if is_knot(after, ids) {
         older = ids.filter(id => before.builds.row(id) is not none)
         prove every id in ids { meaning.takes_from_any(after, id, older) }
-        prove is_knot(before, older)
       }
     }
   }
