@@ -6,7 +6,7 @@ import ./advisory { Advisory }
 import ./catalog { BuildId, Catalog }
 import ./family { Family }
 import ./lineage { Exposure, Status }
-import ./meaning { is_affected, is_current, is_sole_current, is_status_of, takes_from }
+import ./meaning { is_affected, is_current, is_pulled, is_sole_current, is_status_of, takes_from }
 import ./releases
 
 // An advisory's flaw, followed through some builds and all that they took code from.
@@ -137,10 +137,11 @@ fn with_heirs(catalog: Catalog, ids: [BuildId]) -> List<BuildId> {
   found.keys()
 }
 
-pub data CurrentBuild is Json { package: Text, version: Text, status: Status }
+pub data BranchBuild { package: Text, version: Text, status: Status, withdrawn: Bool = false }
+pub BranchBuild is Json { omits_defaults = true }
 
 // `builds` is those of the branch's current builds that are affected or fixed.
-pub data BranchStatus is Json { branch: Text, lacks_fix: Bool, builds: List<CurrentBuild> }
+pub data BranchStatus is Json { branch: Text, lacks_fix: Bool, builds: List<BranchBuild> }
 
 // Returns every supported branch. The public sees this too, so it's sorted, and has no trace of a
 // build that isn't released. The flaw is only followed as far as the current builds.
@@ -198,7 +199,7 @@ fn of_branch(
   builds = current.filter_map(id => {
     status = traced.exposure(id).status
     if status is :unaffected { return none }
-    CurrentBuild { package: id.package, version: id.version, status }
+    BranchBuild { package: id.package, version: id.version, status }
   })
 
   BranchStatus { branch, lacks_fix: builds.any(build => build.status is :affected), builds }
@@ -216,20 +217,50 @@ pub spec fn are_branches_under(
   }) and every listed in branches { listed.is_under(catalog, advisory) }
 }
 
-// The branch lacks a fix just while a current build is affected, and lists only current builds.
+// The branch lacks a fix just while a current or a pulled build is affected, and then lists one.
 spec fn BranchStatus.is_under(self, catalog: Catalog, advisory: Advisory) -> Bool {
   (every id: BuildId {
-    if is_sole_current(catalog, @branch, id) and is_affected(catalog, advisory, id) { @lacks_fix }
-  })
-    and (not @lacks_fix or any id: BuildId {
-      is_current(catalog, @branch, id) and is_affected(catalog, advisory, id)
-    })
-    and every build in @builds {
-      any id: BuildId {
-        id.package == build.package
-          and id.version == build.version
-          and is_current(catalog, @branch, id)
-          and is_status_of(catalog, advisory, id, build.status)
-      }
+    if (is_sole_current(catalog, @branch, id) or is_pulled(catalog, @branch, id))
+        and is_affected(catalog, advisory, id) {
+      any build in @builds { build.package == id.package and build.status is :affected }
     }
+  })
+    and @lacks_fix == (any build in @builds { build.status is :affected })
+    and (every build in @builds {
+      any id: BuildId { build.shows(catalog, advisory, @branch, id) }
+    })
+    and @hides_no_user(catalog, advisory)
+}
+
+// The harm to rule out, whichever builds count: a branch looks safe while its users have no way out.
+spec fn BranchStatus.hides_no_user(self, catalog: Catalog, advisory: Advisory) -> Bool {
+  @lacks_fix or every id: BuildId { not meaning.is_stranded(catalog, advisory, @branch, id) }
+}
+
+// An entry is a current build, or else the latest affected release of a package that was pulled.
+spec fn BranchBuild.shows(
+  self,
+  catalog: Catalog,
+  advisory: Advisory,
+  branch: Str,
+  id: BuildId,
+) -> Bool {
+  id.package == @package
+    and id.version == @version
+    and is_status_of(catalog, advisory, id, @status)
+    and if @withdrawn {
+      is_pulled(catalog, branch, id) and is_latest_affected(catalog, advisory, branch, id)
+    } else {
+      is_current(catalog, branch, id)
+    }
+}
+
+spec fn is_latest_affected(catalog: Catalog, advisory: Advisory, branch: Str, id: BuildId) -> Bool {
+  is_affected(catalog, advisory, id) and every other: BuildId {
+    if other.package == id.package
+        and catalog.releases.row((other, branch)) is not none
+        and is_affected(catalog, advisory, other) {
+      meaning.turn(catalog, branch, other) <= meaning.turn(catalog, branch, id)
+    }
+  }
 }

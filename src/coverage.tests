@@ -39,7 +39,7 @@ test "an unreleased build adds at most 1 KB to the work on branches, whatever it
     BranchStatus {
       branch: "stable",
       lacks_fix: true,
-      builds: [CurrentBuild { package: "zlib", version: "1", status: :affected }],
+      builds: [BranchBuild { package: "zlib", version: "1", status: :affected }],
     },
   ]
 }

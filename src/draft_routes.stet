@@ -113,11 +113,12 @@ data DraftSummary {
 DraftSummary is Json { writes_null = true }
 
 fn summary(catalog: Catalog, id: Str, draft: Draft) -> DraftSummary {
-  // No supported branch that still ships the flaw is left off the staff's list.
+  // No supported branch that ships the flaw, or has only pulled it, is left off the staff's list.
   claim every branch: Text {
     every build: BuildId {
       if catalog.branches.row(branch)?.is_supported == true
-          and meaning.is_sole_current(catalog, branch, build)
+          and (meaning.is_sole_current(catalog, branch, build)
+            or meaning.is_pulled(catalog, branch, build))
           and meaning.is_affected(catalog, draft.advisory, build) {
         result.branches_lacking_fix.has(branch)
       }

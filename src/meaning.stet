@@ -137,6 +137,24 @@ pub spec fn is_sole_current(catalog: Catalog, branch: Str, id: BuildId) -> Bool 
   }
 }
 
+// Whether the build was released to a branch that now has nothing of its package on offer.
+pub spec fn is_pulled(catalog: Catalog, branch: Str, id: BuildId) -> Bool {
+  catalog.releases.row((id, branch)) is not none and every other: BuildId {
+    other.package != id.package or not is_on_offer(catalog, branch, other)
+  }
+}
+
+// Whether a branch's users may have the flaw in this build, and be offered no build without it.
+pub spec fn is_stranded(catalog: Catalog, advisory: Advisory, branch: Str, id: BuildId) -> Bool {
+  catalog.releases.row((id, branch)) is not none
+    and is_affected(catalog, advisory, id)
+    and every other: BuildId {
+      if other.package == id.package and is_on_offer(catalog, branch, other) {
+        is_affected(catalog, advisory, other)
+      }
+    }
+}
+
 pub spec fn turn(catalog: Catalog, branch: Str, id: BuildId) -> Int {
   catalog.releases.row((id, branch))?.turn else 0
 }

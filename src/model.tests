@@ -5,7 +5,7 @@ import random { Rng }
 import ./advisory { Advisory }
 import ./audit { Finding, Installed, Update }
 import ./catalog { Branch, BuildId, Catalog }
-import ./coverage { BranchStatus, BuildStatus, CurrentBuild }
+import ./coverage { BranchStatus, BuildStatus, BranchBuild }
 import ./drafts { Drafts }
 import ./lineage { Status }
 import ./recording { Batch, BuildRecord }
@@ -105,13 +105,21 @@ fn World.line(self, branch: Str, package: Str) -> List<Shipped> {
 }
 
 fn World.branch_status(self, flaw: Advisory, branch: Str) -> BranchStatus {
-  var builds = List<CurrentBuild>(), lacks_fix = false
+  var builds = List<BranchBuild>(), lacks_fix = false
   for package in packages.sorted() {
-    current = @line(branch, package).last_where(it => not it.is_withdrawn) else continue
+    line = @line(branch, package)
+    current = line.last_where(it => not it.is_withdrawn) else {
+      latest = line.last_where(it => @is_affected(flaw, it.build)) else continue
+      version = latest.build.version
+      builds.push(BranchBuild { package, version, status: :affected, withdrawn: true })
+      lacks_fix = true
+      continue
+    }
+
     status = @status(flaw, current.build)
     if status is :affected { lacks_fix = true }
     if status is :unaffected { continue }
-    builds.push(CurrentBuild { package, version: current.build.version, status })
+    builds.push(BranchBuild { package, version: current.build.version, status })
   }
 
   BranchStatus { branch, lacks_fix, builds }
@@ -304,6 +312,7 @@ type Change =
   | correct
   | release
   | withdraw
+  | pull
   | draft
   | revise
   | amend
@@ -337,6 +346,7 @@ fn Pair.change(edit self, edit rng: Rng, change: Change) -> Text? {
     }
     :release => @release(branch, build)
     :withdraw => @withdraw(branch, build)
+    :pull => for it in @world.line(branch, build.package) { @withdraw(branch, it.build) }
     :draft => @draft(random_advisory(edit rng, all))
     :revise => @revise(at, random_advisory(edit rng, all))
     :amend => {
