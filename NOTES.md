@@ -2,7 +2,7 @@
 
 ## Open questions about the spec
 
-- **Does a branch lack a fix once its affected builds are withdrawn?** It doesn't, even if their users have no update to take. Their checks still say `affected`. The alternative is to count the branch until a fixed build is on offer.
+None.
 
 ## Rules that must always hold
 
@@ -11,7 +11,7 @@
 3. If my build got flawed code from a build that it derives from or contains, I'm told that it's affected. A higher version number never clears it.
 4. A suggested update removes a published flaw, and never gives me one that I don't have now.
 5. I'm never told about a build that hasn't been released, and never told that a build is clean when the service doesn't know it.
-6. A supported branch is shown as lacking a fix for as long as the current build of one of its packages is affected.
+6. A supported branch is shown as lacking a fix for as long as one of its packages has an affected current build, or has an affected release there and nothing on offer.
 7. Whatever the service has acknowledged survives a crash.
 8. Once an admin is removed, neither their password nor any token that they held gets them in.
 9. Removing an admin never leaves the service without one.
@@ -30,6 +30,7 @@ Releases
 - No build is suggested if it has any published flaw that the installed one lacks, even one that the user never had, and however serious the flaw that it fixes.
 - Releasing a build again keeps its first place in the order, and undoes a withdrawal.
 - A withdrawn build is never suggested, but is still recognized. Its users may be sent to an older release, and nobody else is.
+- A package that has been dropped from a branch for good still makes it lack a fix, if any of its releases there is affected.
 - A build that wasn't released to the user's branch is still judged, but is only updated to a build that derives from it.
 - An unsupported branch is left out of an advisory's branches. Its users still get answers, marked `"supported": false`.
 

@@ -47,6 +47,8 @@ The last reply has the advisory, and this in its `packages`:
 - A build is **affected** if the flaw entered it, or it got the flawed code from a parent or a bundled copy. It's **fixed** if the advisory names it so, or the flaw is in its history but no longer in it. Otherwise it's **unaffected**. Versions are never compared.
 - A build inherits its parents' copies. List one in `bundles` only where it's imported, which replaces any inherited copies of that package, and list a package in `drops` where its copies are removed. If a build patches its copy in place, name that build as fixed.
 - A build is private until it's released to a branch. A package's **current** build on a branch is its latest release that isn't withdrawn, and a branch **lacks a fix** while any current build is affected.
+- A branch also lacks a fix while a package has nothing on offer there, and any of its releases there is affected. The branch's `builds` then has the latest of those, with `"withdrawn": true`.
+- The latest release is current even if it's an older build, which is how to roll back. To have an old build only recognized, release it and then withdraw it.
 - A check calls each build `affected`, `clear` or `unknown`. The **update** is a later release on the user's branch that removes a published flaw and adds none. Of those it's the one that leaves the fewest, and then the newest.
 
 ## Routes
@@ -84,7 +86,7 @@ The numbers are those of the rules in NOTES.md. src/meaning.stet defines the pro
 | 3. Statuses | Each stored build's status is exactly what the rules above give. A check lists every published advisory that applies to a released build, and no other. No import or drop clears a flaw in a build's own code. No route can record a cycle of builds, or a source that isn't recorded. | That builds and corrections are saved as they were sent, that a valid batch is accepted, the staff's `in_own_code` and `in_copies`, and that the pages of a draft's status come to an end. |
 | 4. Updates | A suggested update is a build of that package that the branch offers and the user may move to. It removes a published flaw and adds none, and `version`, `fixes` and `leaves` are that build's. One is suggested whenever there is one. | Leaving the fewest flaws is proved of the function that chooses, and only tested of the reply. Preferring the newest, and the order of lists, are only tested. |
 | 5. Unknown builds | A check calls a build `unknown`, and says no more of it, just when it hasn't been released. It's `clear` just when it's released and no published advisory applies. An advisory's reply names only released builds, apart from what its authors wrote in its text. | The list of a package's releases. |
-| 6. Branches | An advisory lists just the supported branches, and says that one lacks a fix just when a current build there is affected. The staff's list of drafts leaves out no such branch. No route removes a release or changes its place in the order. A valid release or withdrawal is accepted, and its builds are then on offer, or off it. | That a new release takes the last place, and that releasing or withdrawing leaves other builds on or off offer as they were. The proof relies on no two releases sharing a place, which is checked on every write. |
+| 6. Branches | An advisory lists just the supported branches, and says that one lacks a fix just when a current build there is affected, or a release there of a package with nothing on offer. It lists an affected build of each such package, which for one with nothing on offer is its latest affected release, marked as withdrawn. A branch that isn't said to lack a fix offers an unaffected or fixed build of every package that has an affected release there. The staff's list of drafts leaves out no such branch. No route removes a release or changes its place in the order. A valid release or withdrawal is accepted, and its builds are then on offer, or off it. | That a new release takes the last place, and that releasing or withdrawing leaves other builds on or off offer as they were. The proof relies on no two releases sharing a place, which is checked on every write. |
 | 7. Crashes | Nothing. | All of it. |
 
 The proofs end at the values that are turned into JSON. They cover the calls that return, so they don't rule out a panic or a limit on time or memory, and they take the store's word for its tables and indexes. Having no cycle is proved of an empty store and kept by every change, but isn't checked at run time, so it says nothing of data files that were edited by other means.

@@ -6,8 +6,10 @@ import ./advisory { Advisory }
 import ./catalog { BuildId, Catalog }
 import ./family { Family }
 import ./lineage { Exposure, Status }
-import ./meaning { is_affected, is_current, is_pulled, is_sole_current, is_status_of, takes_from }
-import ./releases
+import ./meaning {
+  is_affected, is_current, is_pulled, is_sole_current, is_status_of, takes_from, turn,
+}
+import ./releases { Standing }
 
 // An advisory's flaw, followed through some builds and all that they took code from.
 type Trace { family: Family, exposures: List<Exposure> }
@@ -140,22 +142,24 @@ fn with_heirs(catalog: Catalog, ids: [BuildId]) -> List<BuildId> {
 pub data BranchBuild { package: Text, version: Text, status: Status, withdrawn: Bool = false }
 pub BranchBuild is Json { omits_defaults = true }
 
-// `builds` is those of the branch's current builds that are affected or fixed.
+// `builds` has each current build that's affected or fixed. For a package with nothing on offer, it
+// has the latest release that's affected.
 pub data BranchStatus is Json { branch: Text, lacks_fix: Bool, builds: List<BranchBuild> }
 
 // Returns every supported branch. The public sees this too, so it's sorted, and has no trace of a
-// build that isn't released. The flaw is only followed as far as the current builds.
+// build that isn't released. The flaw is only followed as far as the builds that count.
 pub fn of_branches(catalog: Catalog, advisory: Advisory) -> List<BranchStatus> {
   claim are_branches_under(catalog, advisory, result)
 
   packages = Set.of(reached_by(catalog, advisory).map(id => Text(id.package))).keys().sorted()
   supported = supported_branches(catalog)
-  currents = supported.map(branch => current_builds(catalog, branch, packages))
-  traced = Trace.of(catalog, advisory, currents.flat_map(ids => ids))
+  standings = supported.map(branch => standings_on(catalog, branch, packages))
+  counted = standings.flat_map(on_branch => on_branch.flat_map(standing => standing.builds()))
+  traced = Trace.of(catalog, advisory, counted)
   var branches = List<BranchStatus>()
   for at, branch in supported {
     branches.push(
-      of_branch(branch, currents[at], traced, proof_only(catalog), proof_only(advisory))
+      of_branch(branch, standings[at], traced, proof_only(catalog), proof_only(advisory))
     )
   }
 
@@ -170,39 +174,100 @@ fn supported_branches(catalog: Catalog) -> List<Text> {
   catalog.branches.all().to_list().filter(((_, it)) => it.is_supported).map(((name, _)) => name)
 }
 
-fn current_builds(catalog: Catalog, branch: Str, packages: [Text]) -> List<BuildId> {
-  claim every id in result { is_current(catalog, branch, id) }
+fn standings_on(catalog: Catalog, branch: Str, packages: [Text]) -> List<Standing> {
+  claim every standing in result { is_standing_on(catalog, branch, standing) }
   claim every id: BuildId {
-    if packages.has(id.package) and is_sole_current(catalog, branch, id) { result.has(id) }
+    if packages.has(id.package) { has_standing_for(catalog, branch, result, id) }
   }
 
-  packages.filter_map(package => releases.current(catalog, branch, package))
+  packages.filter_map(package => releases.standing(catalog, branch, package))
+}
+
+spec fn is_standing_on(catalog: Catalog, branch: Str, standing: Standing) -> Bool {
+  any package: Text { standing.is_of(catalog, branch, package) }
+}
+
+spec fn has_standing_for(
+  catalog: Catalog,
+  branch: Str,
+  standings: [Standing],
+  id: BuildId,
+) -> Bool {
+  catalog.releases.row((id, branch)) is none
+    or any standing in standings { standing.is_of(catalog, branch, id.package) }
 }
 
 fn of_branch(
   branch: Str,
-  current: [BuildId],
+  standings: [Standing],
   traced: Trace,
   catalog: ProofOnly<Catalog>,
   advisory: ProofOnly<Advisory>,
 ) -> BranchStatus {
   proved require traced.is_under(catalog, advisory)
-  proved require every id in current { is_current(catalog, branch, id) }
+  proved require every standing in standings { is_standing_on(catalog, branch, standing) }
   proved require every id: BuildId {
-    if is_sole_current(catalog, branch, id) and is_affected(catalog, advisory, id) {
-      current.has(id)
-    }
+    if is_affected(catalog, advisory, id) { has_standing_for(catalog, branch, standings, id) }
   }
 
   claim result.branch == branch and result.is_under(catalog, advisory)
 
-  builds = current.filter_map(id => {
-    status = traced.exposure(id).status
-    if status is :unaffected { return none }
-    BranchBuild { package: id.package, version: id.version, status }
-  })
+  var builds = List<BranchBuild>()
+  for done, standing in standings {
+    invariant every build in builds {
+      any id: BuildId { build.shows(catalog, advisory, branch, id) }
+    }
+
+    invariant every id: BuildId {
+      if needs_fix(catalog, advisory, branch, id)
+          and any each in standings[..done] { each.is_of(catalog, branch, id.package) } {
+        any build in builds { build.package == id.package and build.status is :affected }
+      }
+    }
+
+    if entry_for(branch, standing, traced, catalog, advisory) is some(build) { builds.push(build) }
+  }
 
   BranchStatus { branch, lacks_fix: builds.any(build => build.status is :affected), builds }
+}
+
+fn entry_for(
+  branch: Str,
+  standing: Standing,
+  traced: Trace,
+  catalog: ProofOnly<Catalog>,
+  advisory: ProofOnly<Advisory>,
+) -> BranchBuild? {
+  proved require traced.is_under(catalog, advisory) and is_standing_on(catalog, branch, standing)
+  claim if result is some(build) {
+    any id: BuildId { build.shows(catalog, advisory, branch, id) }
+  }
+
+  claim every id: BuildId {
+    if standing.is_of(catalog, branch, id.package) and needs_fix(catalog, advisory, branch, id) {
+      result is some(build) and build.package == id.package and build.status is :affected
+    }
+  }
+
+  id = match standing {
+    :current(current) => current
+    :pulled(ids) => try ids.first_where(each => traced.exposure(each).status is :affected)
+  }
+
+  status = traced.exposure(id).status
+  if status is :unaffected { return none }
+  BranchBuild {
+    package: id.package,
+    version: id.version,
+    status,
+    withdrawn: standing is :pulled(_),
+  }
+}
+
+spec fn needs_fix(catalog: Catalog, advisory: Advisory, branch: Str, id: BuildId) -> Bool {
+  meaning.is_stranded(catalog, advisory, branch, id)
+    or ((is_sole_current(catalog, branch, id) or is_pulled(catalog, branch, id))
+      and is_affected(catalog, advisory, id))
 }
 
 // Just the supported branches are listed, and what's said of each is true.
@@ -232,7 +297,8 @@ spec fn BranchStatus.is_under(self, catalog: Catalog, advisory: Advisory) -> Boo
     and @hides_no_user(catalog, advisory)
 }
 
-// The harm to rule out, whichever builds count: a branch looks safe while its users have no way out.
+// The harm to rule out, whichever builds count: a branch looks safe while its users have no way
+// out.
 spec fn BranchStatus.hides_no_user(self, catalog: Catalog, advisory: Advisory) -> Bool {
   @lacks_fix or every id: BuildId { not meaning.is_stranded(catalog, advisory, @branch, id) }
 }
@@ -260,7 +326,7 @@ spec fn is_latest_affected(catalog: Catalog, advisory: Advisory, branch: Str, id
     if other.package == id.package
         and catalog.releases.row((other, branch)) is not none
         and is_affected(catalog, advisory, other) {
-      meaning.turn(catalog, branch, other) <= meaning.turn(catalog, branch, id)
+      turn(catalog, branch, other) <= turn(catalog, branch, id)
     }
   }
 }

@@ -52,8 +52,49 @@ spec fn keeps_turns(before: Catalog, after: Catalog) -> Bool {
   }
 }
 
+// What a package is judged by on a branch. With nothing on offer, its users may have any of its
+// releases there, which are listed newest first.
+pub type Standing = current(BuildId) | pulled(List<BuildId>)
+
+pub fn Standing.builds(self) -> List<BuildId> {
+  match self {
+    :current(id) => [id]
+    :pulled(ids) => ids
+  }
+}
+
+pub spec fn Standing.is_of(self, catalog: Catalog, branch: Str, package: Str) -> Bool {
+  match self {
+    :current(id) => id.package == package and is_current(catalog, branch, id)
+    :pulled(ids) => (every id: BuildId {
+      ids.has(id) == (id.package == package and catalog.releases.row((id, branch)) is not none)
+    })
+      and (every id in ids { not is_on_offer(catalog, branch, id) })
+      and every j in 0..ids.size {
+        every i in 0..j {
+          meaning.turn(catalog, branch, ids[i]) >= meaning.turn(catalog, branch, ids[j])
+        }
+      }
+  }
+}
+
+// Returns none if the package was never released to the branch.
+pub fn standing(catalog: Catalog, branch: Str, package: Str) -> Standing? {
+  claim if result is some(found) {
+    found.is_of(catalog, branch, package)
+  } else {
+    every id: BuildId {
+      id.package != package or catalog.releases.row((id, branch)) is none
+    }
+  }
+
+  if current(catalog, branch, package) is some(id) { return :current(id) }
+  released = newest_first(catalog, branch, package).map(((id, _)) => id)
+  if released.is_empty() { none } else { :pulled(released) }
+}
+
 // Returns the package's latest release to the branch that hasn't been withdrawn.
-pub fn current(catalog: Catalog, branch: Str, package: Str) -> BuildId? {
+fn current(catalog: Catalog, branch: Str, package: Str) -> BuildId? {
   claim if result is some(id) {
     id.package == package and is_current(catalog, branch, id)
   } else {
