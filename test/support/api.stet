@@ -68,14 +68,24 @@ pub fn admin() -> web.Client {
 
 fn address() -> Url { settings.url("URL") else panic("URL isn't set") }
 
+pub fn record(api: web.Client, builds: [Build], batch_size: Size = 1_000) {
+  for batch in builds.chunks(batch_size) {
+    _ = send(api, "POST", "/builds", json.object().put("builds", batch).finish())
+  }
+}
+
+// Releases the builds to stable, which is supported.
+pub fn release(api: web.Client, ids: [Id]) {
+  _ = send(api, "PUT", "/branches/stable", `{"supported":true}`)
+  for batch in ids.chunks(1_000) {
+    _ = send(api, "POST", "/branches/stable/releases", json.object().put("builds", batch).finish())
+  }
+}
+
 // Records the builds, and releases them to stable.
 pub fn ship(api: web.Client, builds: [Build], batch_size: Size = 1_000) {
-  _ = send(api, "PUT", "/branches/stable", `{"supported":true}`)
-  for batch in builds.chunks(batch_size) {
-    ids = batch.map(build => Id { package: build.package, version: build.version })
-    _ = send(api, "POST", "/builds", json.object().put("builds", batch).finish())
-    _ = send(api, "POST", "/branches/stable/releases", json.object().put("builds", ids).finish())
-  }
+  record(api, builds, batch_size)
+  release(api, builds.map(build => Id { package: build.package, version: build.version }))
 }
 
 pub fn check_on_stable(api: web.Client, installed: [Id]) -> List<u8> {
