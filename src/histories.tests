@@ -1,0 +1,89 @@
+// A reply has to take memory in step with the records, however many copies each build inherits.
+// Builds can't be removed, so a history that broke this would take those replies down for good.
+import tasks
+import ./audit { Installed }
+import ./catalog { Branch, Catalog, Published }
+import ./coverage
+import ./recording { Batch, BuildRecord }
+import ./releases
+import ./samples { advisory_for, build, id }
+
+const part_count = 2_000
+const rebuilds = 1_000
+
+// Which earlier builds of an image each one derives from.
+type Shape = line | fan | comb | merges_back | merges_first | merges_two_lines
+
+fn parents(shape: Shape, n: Int) -> List<Int> {
+  match shape {
+    :line => [n - 1]
+    :fan => [if n <= rebuilds / 2 { 0 } else { n - rebuilds / 2 }]
+    :comb => [if n <= rebuilds / 2 { n - 1 } else { n - rebuilds / 2 }]
+    :merges_back => [n - 1, n / 2]
+    :merges_first => [0, n - 1]
+    :merges_two_lines => if n % 3 == 0 { [n - 2, n - 1] } else { [max(n - 3, 0)] }
+  }
+}
+
+// What each rebuild does to one of its copies.
+type Change = nothing | reimports | upgrades | upgrades_one_part | drops
+
+// Returns a rebuild, after any new part that it imports.
+fn rebuild(shape: Shape, change: Change, n: Int) -> List<BuildRecord> {
+  from = parents(shape, n).map(parent => "image/{parent}").join(" ")
+  part = "part{n * 7 % part_count}"
+  match change {
+    :nothing => [build("image/{n}", from)]
+    :reimports => [build("image/{n}", from, "{part}/0")]
+    :upgrades => [build("{part}/1", "{part}/0"), build("image/{n}", from, "{part}/1")]
+    :upgrades_one_part => [
+      build("part0/{n}", "part0/{n - 1}"),
+      build("image/{n}", from, "part0/{n}"),
+    ]
+    :drops => [build("image/{n}", from, drops: part)]
+  }
+}
+
+// Every part has a flawed libc. Every image has been released, and they're all withdrawn from
+// `pulled`, so that none can be left out of an answer.
+fn catalog_of(shape: Shape, change: Change) -> Catalog {
+  parts = List.filled_by(part_count, n => "part{n}/0")
+  var builds = [build("libc/1")] + parts.map(part => build(part, bundles: "libc/1"))
+  builds.push(build("image/0", bundles: parts.join(" ")))
+  for n in 1..=rebuilds { builds.append(rebuild(shape, change, n)) }
+
+  var catalog = Catalog {}
+  for batch in builds.chunks(1_000) { recording.record(edit catalog, Batch { builds: batch }) }
+  images = List.filled_by(rebuilds + 1, n => id("image/{n}"))
+  for branch in ["pulled", "stable"] {
+    catalog.branches.put(branch, Branch { is_supported: true })
+    releases.release(edit catalog, branch, images)
+  }
+
+  releases.withdraw(edit catalog, "pulled", images)
+  catalog.published.put(1, Published {
+    advisory: advisory_for("libc/1"),
+    published_at: Moment.epoch(),
+    updated_at: Moment.epoch(),
+  })
+
+  catalog
+}
+
+test "a build adds at most 2 KB to the work on any reply, whatever it inherits" {
+  set_time_limit(120s)
+  catalog = catalog_of(each(Shape.all), each(Change.all))
+  (flaw, limits) = (advisory_for("libc/1"), tasks.Limits { memory: catalog.builds.size() * 2_000 })
+
+  branches = tasks.isolated(limits, () => coverage.of_branches(catalog, flaw))
+  expect branches.map(it => (it.lacks_fix, it.builds.map(shown => shown.version).join(" ")))
+    == [(true, "{rebuilds}"), (true, "{rebuilds}")]
+
+  installed = [Installed { package: "image", version: "0" }]
+  [finding] =
+    tasks.isolated(limits, () => audit.audit(catalog, "stable", installed)) else panic("no finding")
+  expect finding.advisories == [1] and finding.update is none
+
+  page = tasks.isolated(limits, () => coverage.of_builds(catalog, flaw, none, room: 1))
+  expect page.builds.map(it => it.in_copies.size) == [part_count] and page.next == id("image/1")
+}
