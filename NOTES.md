@@ -39,6 +39,7 @@ Advisories
 - An embargo doesn't stop its fix from being released, since a refusal would make the public's answers depend on it. Holding the fix back is up to the staff.
 - Naming a build as fixed clears all of it, its copies included. One build can't be named as both introduced and fixed.
 - The end of an embargo publishes nothing by itself. A maintainer may move or lift that date, which makes a new revision for the coordinator to review.
+- A build's `in_copies` has each flawed copy once, in no set order.
 - Publishing releases no build. An advisory lists only those of its named builds that have been released.
 - Advisories are numbered in the order of their first publication. Edits after that stay private until they're published too.
 - A published advisory can't be deleted. Publishing it with `retracted` keeps it listed, and it then applies to no build.

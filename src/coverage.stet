@@ -5,18 +5,20 @@ import json { Json }
 import ./advisory { Advisory }
 import ./catalog { BuildId, Catalog }
 import ./family { Family }
-import ./lineage { Exposure, Status }
+import ./lineage { Exposure, Spread, Status }
 import ./meaning {
   is_affected, is_current, is_pulled, is_sole_current, is_status_of, takes_from, turn,
 }
 import ./releases { Standing }
 
 // An advisory's flaw, followed through some builds and all that they took code from.
-type Trace { family: Family, exposures: List<Exposure> }
-  claim @exposures.size == @family.ids.size
+type Trace { family: Family, spread: Spread }
+  claim @spread.exposures.size == @family.ids.size
 
 spec fn Trace.is_under(self, catalog: Catalog, advisory: Advisory) -> Bool {
-  every at, id in @family.ids { is_status_of(catalog, advisory, id, @exposures[at].status) }
+  every at, id in @family.ids {
+    is_status_of(catalog, advisory, id, @spread.exposures[at].status)
+  }
 }
 
 fn Trace.of(catalog: Catalog, advisory: Advisory, ids: [BuildId]) -> Trace {
@@ -24,17 +26,21 @@ fn Trace.of(catalog: Catalog, advisory: Advisory, ids: [BuildId]) -> Trace {
 
   builds = Family.of(catalog, ids)
   flaw = builds.flaw(advisory)
-  exposures = builds.lineage.trace_flaw(flaw)
+  spread = builds.lineage.trace_flaw(flaw)
   prove every at, id in builds.ids {
-    is_status_of(catalog, advisory, id, exposures[at].status)
+    is_status_of(catalog, advisory, id, spread.exposures[at].status)
   } by {
-    family.status_carries_over(builds, catalog, advisory, flaw, at, exposures[at].status)
+    family.status_carries_over(builds, catalog, advisory, flaw, at, spread.exposures[at].status)
   }
 
-  Trace { family: builds, exposures }
+  Trace { family: builds, spread }
 }
 
-fn Trace.exposure(self, id: BuildId) -> read Exposure { @exposures[@family.position(id)] }
+fn Trace.exposure(self, id: BuildId) -> read Exposure { @spread.exposures[@family.position(id)] }
+
+fn Trace.flawed_copies(self, id: BuildId) -> List<BuildId> {
+  @spread.flawed_copies(@family.position(id)).map(held => @family.ids[held])
+}
 
 pub data BuildStatus is Json {
   package: Text,
@@ -70,13 +76,14 @@ pub fn of_builds(catalog: Catalog, advisory: Advisory, from: BuildId?, room: Int
     exposure = traced.exposure(id)
     if exposure.status is :unaffected { continue }
     if named >= room { return BuildPage { builds, next: id } }
-    named += 1 + exposure.in_copies.size
+    in_copies = traced.flawed_copies(id)
+    named += 1 + in_copies.size
     builds.push(BuildStatus {
       package: id.package,
       version: id.version,
       status: exposure.status,
       in_own_code: exposure.in_own_code,
-      in_copies: exposure.in_copies.map(held => traced.family.ids[held]),
+      in_copies,
     })
   }
 

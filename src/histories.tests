@@ -12,7 +12,7 @@ const part_count = 2_000
 const rebuilds = 1_000
 
 // Which earlier builds of an image each one derives from.
-type Shape = line | fan | comb | merges_back | merges_first | merges_two_lines
+type Shape = line | fan | comb | merges_back | merges_first | merges_any | merges_two_lines
 
 fn parents(shape: Shape, n: Int) -> List<Int> {
   match shape {
@@ -21,6 +21,7 @@ fn parents(shape: Shape, n: Int) -> List<Int> {
     :comb => [if n <= rebuilds / 2 { n - 1 } else { n - rebuilds / 2 }]
     :merges_back => [n - 1, n / 2]
     :merges_first => [0, n - 1]
+    :merges_any => [1_000_003 % n, n - 1]
     :merges_two_lines => if n % 3 == 0 { [n - 2, n - 1] } else { [max(n - 3, 0)] }
   }
 }

@@ -3,6 +3,7 @@
 part proofs/lineage
 
 import json { Json }
+import ./holdings { Held, Holdings }
 
 pub data Node {
   package: Text,
@@ -16,7 +17,10 @@ spec fn Node.has_sources_before(self, end: Int) -> Bool {
 }
 
 // Some builds, each of which comes after all those that it took code from.
-pub type Lineage { pub readonly nodes: List<Node> = [] }
+pub type Lineage {
+  pub readonly nodes: List<Node> = [],
+  packages: Set<Text> = Set(),  // Those that any of them imports, which are numbered in this order.
+}
   claim every at, node in @nodes { node.has_sources_before(at) }
 
 pub fn Lineage.new() -> Lineage { Lineage {} }
@@ -26,6 +30,7 @@ pub fn Lineage.add(edit self, take node: Node) -> Size {
   require node.parents.all(parent => parent < @nodes.size)
   require node.bundles.all(bundled => bundled < @nodes.size)
 
+  for bundled in node.bundles { @packages.add(@nodes[bundled].package) }
   @nodes.push(node)
   @nodes.size - 1
 }
@@ -58,8 +63,28 @@ pub type Status = affected | fixed | unaffected
 pub Status is Json
 
 // Where one build has a flaw. Its copies are tracked apart from its own code, since replacing a
-// copy only fixes that copy.
-pub data Exposure { status: Status, in_own_code: Bool = false, in_copies: List<Size> = [] }
+// copy only fixes that copy. `copies` is the set that has them, and `in_copies` is their positions.
+pub data Exposure {
+  status: Status,
+  in_own_code: Bool = false,
+  copies: Size = holdings.empty,
+  in_copies: ProofOnly<List<Size>> = proof_only([]),
+}
+
+// Each build's exposure to one flaw, and the sets of copies that those name.
+pub type Spread { pub readonly exposures: List<Exposure>, holdings: Holdings }
+  claim every exposure in @exposures {
+    exposure.copies < @holdings.members.size
+      and exposure.in_copies == builds_of(@holdings.members[exposure.copies])
+  }
+
+// Returns the positions of the flawed builds that one holds copies of.
+pub fn Spread.flawed_copies(self, at: Size) -> List<Size> {
+  require at < @exposures.size
+  claim result == @exposures[at].in_copies
+
+  @holdings.list(@exposures[at].copies).map(held => held.build)
+}
 
 spec fn Exposure.is_consistent(self, at: Int) -> Bool {
   (@status is :affected) == (@in_own_code or @in_copies.size > 0)
@@ -73,7 +98,7 @@ pub fn Lineage.statuses(self, flaw: Flaw) -> List<Status> {
   claim every at in 0..@nodes.size { misses_no_flaw(@nodes[at], flaw, result, at) }
   claim every at in 0..@nodes.size { is_no_false_alarm(@nodes[at], flaw, result, at) }
 
-  exposures = @trace_flaw(flaw)
+  exposures = @trace_flaw(flaw).exposures
   statuses = exposures.map(exposure => exposure.status)
   prove every at in 0..@nodes.size {
     misses_no_flaw(@nodes[at], flaw, statuses, at)
@@ -142,19 +167,22 @@ spec fn is_no_false_alarm(node: Node, flaw: Flaw, statuses: [Status], at: Int) -
 }
 
 // Returns each build's exposure to the flaw.
-pub fn Lineage.trace_flaw(self, flaw: Flaw) -> List<Exposure> {
-  claim result.size == @nodes.size
-  claim every at in 0..@nodes.size { follows_rules(@nodes, flaw, result[..at], result[at]) }
-  claim every at in 0..@nodes.size { is_status_of(@nodes, flaw, at, result[at].status) }
+pub fn Lineage.trace_flaw(self, flaw: Flaw) -> Spread {
+  claim result.exposures.size == @nodes.size
+  claim every at, exposure in result.exposures {
+    follows_rules(@nodes, flaw, result.exposures[..at], exposure)
+  }
 
-  var exposures = List<Exposure>()
+  claim every at, exposure in result.exposures { is_status_of(@nodes, flaw, at, exposure.status) }
+
+  var exposures = List<Exposure>(), sets = Holdings(@packages.size, @nodes.size)
   for at in 0..@nodes.size {
-    invariant exposures.size == at
+    invariant exposures.size == at and @are_held_in(sets, exposures)
     invariant every done in 0..at {
       follows_rules(@nodes, flaw, exposures[..done], exposures[done])
     }
 
-    exposures.push(@next_exposure(flaw, exposures))
+    exposures.push(@next_exposure(flaw, exposures, edit sets))
   }
 
   prove every at in 0..@nodes.size { is_status_of(@nodes, flaw, at, exposures[at].status) } by {
@@ -162,7 +190,7 @@ pub fn Lineage.trace_flaw(self, flaw: Flaw) -> List<Exposure> {
     tracing_finds_history(@nodes, flaw, exposures, at)
   }
 
-  exposures
+  Spread { exposures, holdings: sets }
 }
 
 // Whether `it` is the right exposure for the first build that `earlier` doesn't cover.
@@ -198,23 +226,38 @@ spec fn leaves_alone(nodes: [Node], node: Node, held: Int) -> Bool {
     and every bundled in node.bundles { nodes[bundled].package != nodes[held].package }
 }
 
-// Returns the exposure of the first build that `earlier` doesn't cover.
-fn Lineage.next_exposure(self, flaw: Flaw, earlier: [Exposure]) -> Exposure {
-  proved require earlier.size < @nodes.size
-  proved require every exposure in earlier {
-    every held in exposure.in_copies { held < earlier.size }
+// Each exposure's set has just its flawed copies.
+spec fn Lineage.are_held_in(self, sets: Holdings, exposures: [Exposure]) -> Bool {
+  every exposure in exposures {
+    @is_set_before(sets, exposure.copies, exposures.size)
+      and exposure.in_copies == builds_of(sets.members[exposure.copies])
   }
+}
 
+spec fn builds_of(copies: [Held]) -> [Size] { copies.map(held => held.build) }
+
+// The set's copies are of builds before `end`, and each has its own package's number.
+spec fn Lineage.is_set_before(self, sets: Holdings, set: Size, end: Int) -> Bool {
+  set < sets.members.size and end <= @nodes.size and every held in sets.members[set] {
+    held.build < end and @packages.position(@nodes[held.build].package) == some(Int(held.package))
+  }
+}
+
+// Returns the exposure of the first build that `earlier` doesn't cover.
+fn Lineage.next_exposure(self, flaw: Flaw, earlier: [Exposure], edit sets: Holdings) -> Exposure {
+  proved require earlier.size < @nodes.size and @are_held_in(sets, earlier)
   claim follows_rules(@nodes, flaw, earlier, result)
+  claim @are_held_in(sets, earlier + [result])
 
   at = earlier.size
   node = @nodes[at]
   if flaw.fixed.has(at) { return Exposure { status: :fixed } }
 
   in_own_code = flaw.introduced.has(at) or node.parents.any(parent => earlier[parent].in_own_code)
-  in_copies = @flawed_copies(node, earlier)
-  if in_own_code or not in_copies.is_empty() {
-    return Exposure { status: :affected, in_own_code, in_copies }
+  copies = @copies_in(node, earlier, edit sets)
+  if in_own_code or not sets.is_empty(copies) {
+    spec positions = builds_of(sets.members[copies])
+    return Exposure { status: :affected, in_own_code, copies, in_copies: proof_only(positions) }
   }
 
   has_history = node.parents.any(parent => earlier[parent].status is not :unaffected)
@@ -222,43 +265,67 @@ fn Lineage.next_exposure(self, flaw: Flaw, earlier: [Exposure]) -> Exposure {
   Exposure { status: if has_history { :fixed } else { :unaffected } }
 }
 
-fn Lineage.flawed_copies(self, node: Node, earlier: [Exposure]) -> List<Size> {
+// Returns the set of the flawed copies that a build imports or inherits.
+fn Lineage.copies_in(self, node: Node, earlier: [Exposure], edit sets: Holdings) -> Size {
   proved require earlier.size < @nodes.size and node.has_sources_before(earlier.size)
-  proved require every exposure in earlier {
-    every held in exposure.in_copies { held < earlier.size }
-  }
-
-  claim every held in result { held < earlier.size }
+  proved require @are_held_in(sets, earlier)
+  claim sets.adds_to(old sets) and @is_set_before(sets, result, earlier.size)
   claim every held in 0..earlier.size {
-    result.has(held) == gets_flawed_copy(@nodes, earlier, node, held)
+    builds_of(sets.members[result]).has(held) == gets_flawed_copy(@nodes, earlier, node, held)
   }
 
-  var copies = Set.of(node.bundles.filter(bundled => earlier[bundled].status is :affected))
-  if node.parents.all(parent => earlier[parent].in_copies.is_empty()) { return copies.keys() }
+  inherited = @parents_copies(node, earlier, edit sets)
+  replaced: List<Size> = if sets.is_empty(inherited) { [] } else { @replaced_packages(node) }
+  imported = node.bundles
+    .filter(bundled => earlier[bundled].status is :affected)
+    .map(bundled => Held { package: @package_number(bundled), build: bundled })
 
-  // A build may hold thousands of copies, and import or drop as many.
-  replaced = @replaced_packages(node)
+  copies = sets.replace(inherited, replaced, imported)
+  prove every held in imported { builds_of(sets.members[copies]).has(held.build) }
+  prove every held in sets.members[inherited] {
+    if leaves_alone(@nodes, node, held.build) { builds_of(sets.members[copies]).has(held.build) }
+  }
+
+  copies
+}
+
+// Returns the set of the flawed copies that any of a build's parents holds.
+fn Lineage.parents_copies(self, node: Node, earlier: [Exposure], edit sets: Holdings) -> Size {
+  proved require earlier.size < @nodes.size and node.has_sources_before(earlier.size)
+  proved require @are_held_in(sets, earlier)
+  claim sets.adds_to(old sets) and @is_set_before(sets, result, earlier.size)
+  claim every held in 0..earlier.size {
+    builds_of(sets.members[result]).has(held)
+      == any parent in node.parents { earlier[parent].in_copies.has(held) }
+  }
+
+  var copies = holdings.empty
   for done, parent in node.parents {
-    invariant every held in copies { held < earlier.size }
+    invariant sets.adds_to(old sets) and @is_set_before(sets, copies, earlier.size)
     invariant every held in 0..earlier.size {
-      copies.has(held)
-        == ((node.bundles.has(held) and earlier[held].status is :affected)
-          or (leaves_alone(@nodes, node, held)
-            and any each in node.parents[..done] { earlier[each].in_copies.has(held) }))
+      builds_of(sets.members[copies]).has(held)
+        == any each in node.parents[..done] { earlier[each].in_copies.has(held) }
     }
 
-    copies.extend(earlier[parent].in_copies.filter(held => not replaced.has(@nodes[held].package)))
+    copies = sets.union(copies, earlier[parent].copies)
   }
 
-  copies.keys()
+  copies
+}
+
+fn Lineage.package_number(self, bundled: Size) -> Size {
+  @packages.position(@nodes[bundled].package) else panic("an imported package has no number")
 }
 
 // Returns the packages whose inherited copies a build doesn't keep.
-fn Lineage.replaced_packages(self, node: Node) -> Set<Text> {
+fn Lineage.replaced_packages(self, node: Node) -> List<Size> {
   proved require node.has_sources_before(@nodes.size)
   claim every held, other in @nodes {
-    result.has(other.package) == not leaves_alone(@nodes, node, held)
+    if @packages.position(other.package) is some(number) {
+      result.has(number) == not leaves_alone(@nodes, node, held)
+    }
   }
 
-  Set.of(node.drops + node.bundles.map(bundled => @nodes[bundled].package))
+  dropped: List<Size> = node.drops.filter_map(package => Size(try @packages.position(package)))
+  dropped + node.bundles.map(bundled => @package_number(bundled))
 }

@@ -38,14 +38,14 @@ test "merging an affected build with a fixed one isn't a fix" {
 test "a copy carries the flaw, through other copies and to later builds" {
   nodes = [zlib(), Node { package: "png", bundles: [0] }, app(bundles: [1]), app([2])]
   expect statuses_of(nodes, [0], []) == "affected affected affected affected"
-  expect lineage_of(nodes).trace_flaw(Flaw { introduced: [0], fixed: [] })[3]
-    == Exposure { status: :affected, in_copies: [1] }
+  spread = lineage_of(nodes).trace_flaw(Flaw { introduced: [0], fixed: [] })
+  expect not spread.exposures[3].in_own_code and spread.flawed_copies(3) == [1]
 }
 
 test "a copy that's recorded twice is held once" {
   nodes = [zlib(), app(bundles: [0, 0]), app([1])]
-  exposures = lineage_of(nodes).trace_flaw(Flaw { introduced: [0], fixed: [] })
-  expect exposures[1].in_copies == [0] and exposures[2].in_copies == [0]
+  spread = lineage_of(nodes).trace_flaw(Flaw { introduced: [0], fixed: [] })
+  expect spread.flawed_copies(1) == [0] and spread.flawed_copies(2) == [0]
 }
 
 test "fixing a library leaves its copies affected, until they're replaced or dropped" {
