@@ -9,6 +9,10 @@ An HTTP service that publishes fix advisories for an operating system's packages
 
 It listens on `HOST` and `PORT` (127.0.0.1:8080), and saves its data in `DATA` (data/). Those files hold the drafts unencrypted, so guard them and their backups. The two `ADMIN_` settings add the first account. Behind a proxy, set `STET_BEHIND_PROXY=https`, or all users count as one address and share its limit on checks.
 
+To end an admin's access, restart with `REMOVE_ADMIN` set to their name. That removes the account and its sessions for good. If they're the only admin, add their successor in the same start, or the server exits with a failure:
+
+    ADMIN_NAME=bea ADMIN_PASSWORD='another long password' REMOVE_ADMIN=root tmp/main
+
 ## An example
 
 An app has a copy of a flawed zlib, and its next build replaces that copy.
@@ -88,17 +92,19 @@ The numbers are those of the rules in NOTES.md. src/meaning.stet defines the pro
 | 5. Unknown builds | A check calls a build `unknown`, and says no more of it, just when it hasn't been released. It's `clear` just when it's released and no published advisory applies. An advisory's reply names only released builds, apart from what its authors wrote in its text. | The list of a package's releases. |
 | 6. Branches | An advisory lists just the supported branches, and says that one lacks a fix just when a current build there is affected, or a release there of a package with nothing on offer. It lists an affected build of each such package, which for one with nothing on offer is its latest affected release, marked as withdrawn. A branch that isn't said to lack a fix offers an unaffected or fixed build of every package that has an affected release there. The staff's list of drafts leaves out no such branch. No route removes a release or changes its place in the order. A valid release or withdrawal is accepted, and its builds are then on offer, or off it. | That a new release takes the last place, and that releasing or withdrawing leaves other builds on or off offer as they were. The proof relies on no two releases sharing a place, which is checked on every write. |
 | 7. Crashes | Nothing. | All of it. |
+| 8. Removed admins | Nothing. | All of it. |
+| 9. The last admin | `REMOVE_ADMIN` only removes the account with that name, only if it's an admin's, and only while there's another admin. | That it does remove them, and that the server exits or warns when it doesn't. |
 
 The proofs end at the values that are turned into JSON. They cover the calls that return, so they don't rule out a panic or a limit on time or memory, and they take the store's word for its tables and indexes. Having no cycle is proved of an empty store and kept by every change, but isn't checked at run time, so it says nothing of data files that were edited by other means.
 
-**Checked by the compiler.** Only the staff's draft routes and src/state.stet can call the code that reads drafts, and only main can call those routes' module. Any module may use src/state.stet, so a function added there could pass a draft on. No change may skip the proofs of the rules on stored data.
+**Checked by the compiler.** Only the staff's draft routes and src/state.stet can call the code that reads drafts, and only main can call those routes' module. Any module may use src/state.stet, so a function added there could pass a draft on. No change may skip the proofs of the rules on stored data. Only src/admins.stet may use the permission that removes an admin, and only main can call it.
 
 **Checked on every write.** The named rules in src/state.stet are tested as well as proved. Three more are checked and not proved: no two drafts get the same public number, no two releases of a package share a place on a branch, and only one build of a package lacks a parent in it.
 
 **Tested**
 - The public is sent the same bytes with and without a secret. The secrets are drafts that are held, refused publication, revised, past their embargo or discarded, held amendments and retractions, and unreleased fixes. How long a reply takes is neither proved nor compared, and it does grow with unreleased builds.
 - Statuses, branches and whole answers to checks agree with a plain model, in random histories, after each correction, release, withdrawal, amendment, retraction and change of support. So does which corrections are refused.
-- Each write to builds, branches, releases, drafts, advisories and accounts is made under crashes, power losses and disk faults. It's saved whole or not at all, and kept once it's acknowledged. Signing in and out aren't tested that way here.
+- Each write to builds, branches, releases, drafts, advisories and accounts is made under crashes, power losses and disk faults. It's saved whole or not at all, and kept once it's acknowledged. So is a start that removes an admin. Signing in and out aren't tested that way here.
 - Each route refuses the roles that it isn't for, and each named rule on stored data refuses a bad change.
 - With 100,000 builds and 2,000 advisories, the built server answers a check of 20,000 builds. That took about 0.5 s here.
 - A check costs little more for 100 releases of a package, or for 100 packages that share a library, than for one. Its cost grows in step with a build's flawed copies.

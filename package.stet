@@ -11,3 +11,6 @@ limits src/main.stet
   // What's under embargo is only read by the staff's routes and by the rules on stored data.
   only src/main may use src/draft_routes.stet
   only src/draft_routes, src/state may use src/drafts.stet except src/drafts.DraftIndexes.add_keys
+  // That permission can remove an admin, so no route may have it.
+  only src/admins may use members.allowed_by_app
+  only src/main may use src/admins.stet

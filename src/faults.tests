@@ -2,7 +2,7 @@
 // or not at all, and saved for good once it's acknowledged. main.tests does this for new drafts and
 // first publications.
 import json
-import server/scenarios { Reply, TestClient, anonymous, power_loss, start }
+import server/scenarios { Reply, TestClient, anonymous, kill, power_loss, start }
 import ./recording { BuildRecord }
 import ./samples { build, draft_json }
 import ./scenes {
@@ -238,5 +238,25 @@ test "whatever fails, a new password and the end of the old sessions are saved t
     ]
 
     expect found == [401, 401, 200] or (found == [200, 200, 401] and reply.end is not :status(200))
+  })
+}
+
+test "whatever fails, a server that's told to remove an admin never serves them again" {
+  set_time_limit(120s)
+  with_server(() => {
+    root = signed_in("root")
+    kill()
+    during = simulate(() => {
+      start(["ADMIN_NAME=bea", "ADMIN_PASSWORD=bea password", "REMOVE_ADMIN=root"])
+      root.get("/drafts")
+    })
+
+    expect during.end is not :status(200)
+    expect root.get("/drafts").status() == 401
+
+    power_loss()
+    start(["ADMIN_NAME=root", "ADMIN_PASSWORD=root password", "REMOVE_ADMIN="])
+    expect root.get("/drafts").status() == 401 and log_in_status("root", "root+password") == 401
+    expect signed_in("bea").get("/drafts").status() == 200
   })
 }

@@ -10,6 +10,7 @@ import server/members
 import server/saved_state
 import ./access { Role }
 import ./accounts
+import ./admins
 import ./catalog_routes
 import ./draft_routes
 import ./public_routes
@@ -37,6 +38,7 @@ fn main() {
   http_config.validate(host)
   with saved_state.Store = database.open() {
     members.add_admin_from_env("ADMIN_NAME", "ADMIN_PASSWORD", database, role: Role.admin.rank)
+    admins.remove_from_settings()
     cores.each(config.core_count(port), _ => {
       http.serve(
         host,
