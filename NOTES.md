@@ -2,7 +2,7 @@
 
 ## Open questions about the spec
 
-None.
+- **Should the accounts that a removed admin made go with them?** They stay, and the admin chose their first passwords, so one whose password was never changed is still a way in for them. The service doesn't record who made an account, so it's up to the next admin to go through `GET /staff`.
 
 ## Rules that must always hold
 

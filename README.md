@@ -13,6 +13,8 @@ To end an admin's access, restart with `REMOVE_ADMIN` set to their name. That re
 
     ADMIN_NAME=bea ADMIN_PASSWORD='another long password' REMOVE_ADMIN=root tmp/main
 
+The accounts that they made stay, and they may know those passwords. So go through `GET /staff`, and remove any that you can't vouch for.
+
 ## An example
 
 An app has a copy of a flawed zlib, and its next build replaces that copy.
@@ -75,7 +77,8 @@ A build is written `{"package", "version"}`. Each role may also use the routes a
 | | `POST /password`, `POST /logout` | The first takes `{old_password, new_password}` |
 | Coordinator | `POST /drafts/:id/publish?revision=N` | Publishes that revision, as a new advisory or an amendment |
 | | `PUT /branches/:branch` | Takes `{supported}` |
-| Admin | `POST /staff`, `DELETE /staff/:name` | The first takes `{name, password, role}`, with `maintainer` or `coordinator` |
+| Admin | `GET /staff` | Lists every account's `name` and `role`, admins included |
+| | `POST /staff`, `DELETE /staff/:name` | The first takes `{name, password, role}`, with `maintainer` or `coordinator` |
 
 `severity` is `low`, `medium`, `high` or `critical`. `embargo_ends` is an RFC 3339 time or null, and has to be sent. Lists come in pages: pass `limit` (up to 200), and a reply's `next` as `from`. A draft's status takes no `limit`, and only has a `next` once its builds and their `in_copies` pass 100,000. A refusal is `{error, message}`, with the `field` at fault if there's one.
 

@@ -6,10 +6,12 @@ import server/http { Anyone, NoLimit, Request, Response, SignedIn }
 import server/members
 import server/verbs { Verbs }
 import ./access { Admin, Role }
+import ./paging { Wanted }
 import ./state { database }
 
 pub fn add_routes(edit router: http.Router<Text>) {
   router.write("POST /logout", log_out)
+  router.read("GET /staff", list_staff)
   router.write("DELETE /staff/:name", remove_staff)
 
   // These hash a password, so they get a longer time limit.
@@ -43,6 +45,15 @@ fn change_password(caller: SignedIn<Text>, request: Request, change: PasswordCha
     database,
     (_, member) => member.to_response(),
   )
+}
+
+data StaffView { name: Text, role: Role }
+data StaffPage is Json { staff: List<StaffView>, next: Text? }
+
+fn list_staff(_: Admin, wanted: Wanted) -> StaffPage {
+  page = database.members().list(wanted.from, wanted.limit)
+  staff = page.items.map(member => StaffView { name: member.name, role: Role.of_rank(member.role) })
+  StaffPage { staff, next: page.next }
 }
 
 data NewStaff is Json { name: Text, password: Text, role: Role }

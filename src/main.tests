@@ -34,6 +34,7 @@ fn set_up_team(name: Str) -> Customer {
     refused: [
       (anonymous(), "/drafts/*"),
       (anonymous(), "/packages/*"),
+      (anonymous(), "/staff/*"),
       (anonymous(), "POST PUT DELETE /* except /login /check"),
       (cora, "/staff/*"),
       (mia, "/staff/*"),
