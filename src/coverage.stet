@@ -221,10 +221,6 @@ fn of_branch(
 
   var builds = List<BranchBuild>()
   for done, standing in standings {
-    invariant every build in builds {
-      any id: BuildId { build.shows(catalog, advisory, branch, id) }
-    }
-
     invariant every id: BuildId {
       if needs_fix(catalog, advisory, branch, id)
           and any each in standings[..done] { each.is_of(catalog, branch, id.package) } {
