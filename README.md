@@ -111,6 +111,6 @@ The proofs end at the values that are turned into JSON. They cover the calls tha
 - Each route refuses the roles that it isn't for, and each named rule on stored data refuses a bad change.
 - With 100,000 builds and 2,000 advisories, the built server answers a check of 20,000 builds. That took about 0.5 s here.
 - A check costs little more for 100 releases of a package, or for 100 packages that share a library, than for one. Its cost grows in step with a build's flawed copies.
-- An image with 5,000 flawed copies and 8,000 rebuilds is answered within 10 s on each route that traces it. That took under 0.1 s here. In lines, fans and merges of rebuilds, a build adds at most 2 KB to a reply's work.
+- An image with 5,000 flawed copies and 8,000 rebuilds is answered within 10 s on each route that traces it. That took under 0.1 s here. With 2,000 copies and 1,000 rebuilds, in lines, fans or merges, a reply takes at most 2 KB of memory for each build.
 
 **Known limits.** Builds share the flawed copies that they have in common, so a trace grows with the records and with what each merge brings together. An image with 5,000 flawed copies was answered after 200,000 rebuilds, and after 16,000 that each upgraded a part and merged a random earlier build. A request may still use only 256 MiB, and gets 507 past that. `GET /drafts` traces each draft on its page, at about 30 ms for every 10,000 builds that its flaw reaches.

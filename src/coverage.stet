@@ -234,6 +234,7 @@ fn of_branch(
   BranchStatus { branch, lacks_fix: builds.any(build => build.status is :affected), builds }
 }
 
+// Returns the build that a branch lists for one package, if it lists any.
 fn entry_for(
   branch: Str,
   standing: Standing,
@@ -267,6 +268,7 @@ fn entry_for(
   }
 }
 
+// Whether this build makes the branch lack a fix, by the rule or for its users' sake.
 spec fn needs_fix(catalog: Catalog, advisory: Advisory, branch: Str, id: BuildId) -> Bool {
   meaning.is_stranded(catalog, advisory, branch, id)
     or ((is_sole_current(catalog, branch, id) or is_pulled(catalog, branch, id))
