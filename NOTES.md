@@ -2,7 +2,7 @@
 
 ## Open questions about the spec
 
-- **Should the accounts that a removed admin made go with them?** They stay, and the admin chose their first passwords, so one whose password was never changed is still a way in for them. The service doesn't record who made an account, so it's up to the next admin to go through `GET /staff`.
+- **Should publishing a retraction release what it stages?** It does, like any other revision. A retracted draft's flaw applies to no build, so an entry that was `affected` can then be `ready`. To retract and release nothing, send the retraction with no `staged`.
 
 ## Rules that must always hold
 
@@ -15,6 +15,10 @@
 7. Whatever the service has acknowledged survives a crash.
 8. Once an admin is removed, neither their password nor any token that they held gets them in.
 9. Removing an admin never leaves the service without one.
+10. Publishing saves the advisory and all of its ready builds' releases together, or nothing, even in a crash.
+11. A build that publishing releases doesn't have that advisory's flaw. If it replaces a current build, it derives from it, and has no published flaw that the replaced one lacks.
+12. Until a revision is published, nothing that I can see without signing in depends on what it stages.
+13. No work on a draft changes a branch or a build. Only publishing changes a release, by adding one that its revision stages, so it never undoes a withdrawal.
 
 ## Other rules that a user would notice
 
@@ -36,23 +40,34 @@ Releases
 
 Advisories
 - All staff see all drafts.
-- An embargo doesn't stop its fix from being released, since a refusal would make the public's answers depend on it. Holding the fix back is up to the staff.
+- An embargo doesn't stop its fix from being released, since a refusal would make the public's answers depend on it. To hold a fix back, stage it.
 - Naming a build as fixed clears all of it, its copies included. One build can't be named as both introduced and fixed.
 - The end of an embargo publishes nothing by itself. A maintainer may move or lift that date, which makes a new revision for the coordinator to review.
 - A build's `in_copies` has each flawed copy once, in no set order.
-- Publishing releases no build. An advisory lists only those of its named builds that have been released.
+- An advisory lists only those of its named builds that have been released.
 - Advisories are numbered in the order of their first publication. Edits after that stay private until they're published too.
 - A published advisory can't be deleted. Publishing it with `retracted` keeps it listed, and it then applies to no build.
+
+Staging
+- A draft stages at most one build for each branch and package. The build has to be recorded and the branch has to exist, but it needn't be supported. The first entry at fault is refused, for its branch, then its build, then as a duplicate.
+- `staged` is part of a revision, so an edit that leaves it out empties it. A draft keeps it after publishing.
+- A staged build is judged as things stand when it's asked about or published, and not as they stood when it was staged or reviewed.
+- An amendment's builds are judged by its own words. The words that it would replace don't count as another advisory, and nor do other drafts' unpublished words.
+- A package with nothing on offer on a branch has no current build there, so a staged build isn't compared with its withdrawn releases.
+- Publishing checks the revision, then the embargo, and then refuses the first entry that blocks. A branch that would still lack a fix doesn't stop it.
+- An amendment that changes only `staged` leaves the advisory's `updated_at` alone.
+- A staged build can still be released by hand. Its entry is then `released`, and blocks nothing, even if the build is affected.
 
 Accounts
 - An admin chooses a new account's first password, and its owner should change it.
 - Admins are added and removed only by the server's settings, and never by a request.
-- `REMOVE_ADMIN` names one admin, matched as at sign-in. They're removed as the server starts, after any `ADMIN_NAME` is added and before any request is served. Their drafts, builds and advisories stay, and so do the accounts that they made.
+- `REMOVE_ADMIN` names one admin, matched as at sign-in. They're removed as the server starts, after any `ADMIN_NAME` is added and before any request is served. Their drafts, builds and advisories stay.
+- The accounts that a removed admin made stay, with the passwords that they have.
 - A removal lasts, with or without the setting. An `ADMIN_NAME` that names a removed admin adds nobody.
 - If `REMOVE_ADMIN` names the only admin, the server says so and exits with a failure, having removed nobody. If it names no admin, the server logs a warning and starts. It never removes a maintainer or a coordinator.
 - Only an admin can list the staff. The list has every account once, admins included, in the order that they were added.
 
 Limits
 - A request has at most 2 MB. A batch of builds, releases or withdrawals has at most 1,000, and a build has at most 5,000 parents, bundles and drops.
-- A draft names 1 to 1,000 builds as introduced, and up to 1,000 as fixed. Its title has up to 300 bytes, and its description up to 20,000.
+- A draft names 1 to 1,000 builds as introduced, and up to 1,000 as fixed, and stages up to 1,000. Its title has up to 300 bytes, and its description up to 20,000.
 - A check lists at most 20,000 builds, and 100 of one package. One address may make 600 checks a minute.
