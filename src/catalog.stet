@@ -148,3 +148,7 @@ pub fn Catalog.check_recorded(self, ids: [BuildId], field: Str) {
 pub fn unknown_build() -> error.Error {
   error.new(422, "that build isn't recorded", code: "unknown_build")
 }
+
+pub fn unknown_branch() -> error.Error {
+  error.new(422, "there's no such branch", code: "unknown_branch")
+}

@@ -10,6 +10,7 @@ import ./coverage { BranchStatus, BuildPage, BuildStatus }
 import ./drafts { Draft }
 import ./meaning
 import ./paging { Wanted }
+import ./staging { Staged }
 import ./state { database }
 
 pub fn add_routes(edit router: http.Router<Text>) {
@@ -28,6 +29,8 @@ pub fn add_routes(edit router: http.Router<Text>) {
   router.write("PUT /drafts/:id", revise)
 }
 
+type SentStaged = List<Staged> where it.size <= 1_000, "has over 1,000 entries"
+
 data SentDraft is Json {
   title: Title,
   description: Description = "",
@@ -36,6 +39,7 @@ data SentDraft is Json {
   fixed: List<BuildId> = [],
   retracted: Bool = false,
   embargo_ends: Moment??,
+  staged: SentStaged = [],
 }
   where 1 <= introduced.size <= 1_000 and fixed.size <= 1_000,
     "needs 1 to 1,000 builds in introduced, and at most 1,000 in fixed"
@@ -63,6 +67,11 @@ fn SentDraft.embargo(self) -> Moment? {
   error.check_field("embargo_ends", @embargo_ends, "is needed, and may be null")
 }
 
+fn SentDraft.entries(self, catalog: Catalog) -> List<Staged> {
+  staging.check_entries(catalog, @staged)
+  @staged
+}
+
 // The revision of the draft that the caller last read.
 data Seen is http.Query { revision: Int }
 
@@ -78,6 +87,7 @@ data DraftView {
   fixed: List<BuildId>,
   retracted: Bool,
   embargo_ends: Moment?,
+  staged: List<Staged>,
 }
 
 DraftView is Json { writes_null = true }
@@ -96,6 +106,7 @@ fn view(id: Str, draft: Draft) -> DraftView {
     fixed,
     retracted: is_retracted,
     embargo_ends: draft.embargo_ends,
+    staged: draft.staged,
   }
 }
 
@@ -180,14 +191,20 @@ fn show_status(_: Maintainer, request: Request, id: Str, resumed: Resumed) -> St
 fn create(by: Maintainer, request: Request, sent: SentDraft) -> Response {
   database.write(request, by.caller, (state, tx) => {
     id = tx.new_id()
-    state.drafts.add(id, sent.advisory(state.catalog), sent.embargo())
+    state.drafts.add(id, sent.advisory(state.catalog), sent.embargo(), sent.entries(state.catalog))
     http.json_of(201, view(id, state.drafts.get(id)))
   })
 }
 
 fn revise(by: Maintainer, request: Request, id: Str, seen: Seen, sent: SentDraft) -> Response {
   database.write(request, by.caller, (state, _) => {
-    state.drafts.revise(id, seen.revision, sent.advisory(state.catalog), sent.embargo())
+    state.drafts.revise(
+      id,
+      seen.revision,
+      sent.advisory(state.catalog),
+      sent.embargo(),
+      sent.entries(state.catalog),
+    )
     http.json_of(200, view(id, state.drafts.get(id)))
   })
 }

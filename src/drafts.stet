@@ -4,6 +4,7 @@ import error
 import server/store
 import ./advisory { Advisory }
 import ./catalog { Catalog, Published }
+import ./staging { Staged }
 
 // The advisory that a draft became, and the revision that the public has.
 pub data Publication { number: Int, revision: Int }
@@ -14,6 +15,7 @@ pub data Draft {
   embargo_ends: Moment?,
   revision: Int = 1,
   publication: Publication? = none,
+  staged: List<Staged> = [],  // It's apart from the advisory, since the public is never shown it.
 }
 
 pub data DraftIndexes { number: store.Index<Int> }
@@ -36,8 +38,14 @@ pub fn Drafts.page(self, from: Str, limit: Int) -> store.Page<(Text, Draft)> {
   @rows.all().reversed().page<(Text, Draft)>(from, limit, (id, draft) => (id, draft))
 }
 
-pub fn Drafts.add(edit self, id: Str, take advisory: Advisory, embargo_ends: Moment?) {
-  @rows.insert(id, Draft { advisory, embargo_ends })
+pub fn Drafts.add(
+  edit self,
+  id: Str,
+  take advisory: Advisory,
+  embargo_ends: Moment?,
+  take staged: List<Staged> = [],
+) {
+  @rows.insert(id, Draft { advisory, embargo_ends, staged })
 }
 
 pub fn Drafts.revise(
@@ -46,9 +54,10 @@ pub fn Drafts.revise(
   seen: Int,
   take advisory: Advisory,
   embargo_ends: Moment?,
+  take staged: List<Staged> = [],
 ) {
   draft = @get_as_seen(id, seen)
-  @rows.put(id, Draft { ..draft, advisory, embargo_ends, revision: draft.revision + 1 })
+  @rows.put(id, Draft { ..draft, advisory, embargo_ends, staged, revision: draft.revision + 1 })
 }
 
 pub fn Drafts.discard(edit self, id: Str, seen: Int) {

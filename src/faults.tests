@@ -136,18 +136,20 @@ test "whatever fails, the end of a branch's support is kept once it's acknowledg
   })
 }
 
-test "whatever fails, a draft's words, embargo and revision are saved together" {
+test "whatever fails, a draft's words, embargo, staged builds and revision are saved together" {
   with_server(() => {
     cora = set_up()
     id = cora.post("/drafts", draft_json("First", "zlib/1")).text_at("id")
-    held = draft_json("Second", "zlib/1", embargo_ends: "2030-01-01T00:00:00Z")
+    held =
+      draft_json("Second", "zlib/1", embargo_ends: "2030-01-01T00:00:00Z", staged: "stable/zlib/3")
     expect_whole_and_durable(
       cora,
-      "1 First false",
-      "2 Second true",
+      "1 First false 0",
+      "2 Second true 1",
       () => {
         draft = cora.get("/drafts/{id}")
-        "{draft.int_at("revision")} {draft.text_at("title")} {draft.contains("2030-01-01")}"
+        (is_held, staged) = (draft.contains("2030-01-01"), draft.int_at("staged.size"))
+        "{draft.int_at("revision")} {draft.text_at("title")} {is_held} {staged}"
       },
       by => by.put("/drafts/{id}?revision=1", held),
     )

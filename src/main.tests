@@ -21,9 +21,10 @@ fn set_up_team(name: Str) -> Customer {
   expect release_to(mia, "stable", "zlib/1 zlib/2").status() == 204
   expect withdraw_from(mia, "stable", "zlib/2").status() == 204
   _ = announce(cora, "zlib/1", "zlib/2")
-  id = mia.post("/drafts", draft_json("Secret of {name}", "zlib/1")).text_at("id")
-  expect mia.put("/drafts/{id}?revision=1", draft_json("Secret of {name}", "zlib/2")).status()
-    == 200
+  first = draft_json("Secret of {name}", "zlib/1", staged: "stable/zlib/2")
+  id = mia.post("/drafts", first).text_at("id")
+  second = draft_json("Secret of {name}", "zlib/2", staged: "stable/zlib/1")
+  expect mia.put("/drafts/{id}?revision=1", second).status() == 200
   expect check_on("stable", "zlib/1").status() == 200
   change =
     json.object().put("old_password", "{name}-sam password").put("new_password", "a new password")

@@ -10,7 +10,7 @@ import server/rate
 import server/verbs { Verbs }
 import ./advisory { Severity }
 import ./audit { Finding, Installed }
-import ./catalog { BuildId, Catalog, Name, Published }
+import ./catalog { BuildId, Catalog, Name, Published, unknown_branch }
 import ./coverage { BranchStatus }
 import ./drafts { Drafts }
 import ./meaning { is_released }
@@ -189,10 +189,8 @@ fn report(catalog: Catalog, machine: Machine) -> Report {
     every shown in result.advisories { shown.is_in(catalog) }
   }
 
-  branch = catalog.branches.get(machine.branch) else fail error.with_field(
-    error.new(422, "there's no such branch", code: "unknown_branch"),
-    "branch",
-  )
+  branch =
+    catalog.branches.get(machine.branch) else fail error.with_field(unknown_branch(), "branch")
   packages = audit.audit(catalog, machine.branch, machine.installed)
   numbers = Set.of(packages.flat_map(finding => finding.advisories)).keys().sorted()
   advisories = numbers.map(id => {

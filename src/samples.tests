@@ -3,6 +3,7 @@ import json
 import ./advisory { Advisory }
 import ./catalog { BuildId }
 import ./recording { BuildRecord }
+import ./staging { Staged }
 
 // Reads "zlib/1.3".
 pub fn id(text: Str) -> BuildId {
@@ -12,6 +13,15 @@ pub fn id(text: Str) -> BuildId {
 
 // Reads ids that are separated by spaces.
 pub fn ids(text: Str) -> List<BuildId> { text.words().map(word => id(word)) }
+
+// Reads entries such as "stable/zlib/1.3", which are separated by spaces.
+pub fn entries(text: Str) -> List<Staged> {
+  text.words().map(word => {
+    (branch, rest) = word.cut('/')
+    BuildId { package, version } = id(rest else panic("no build"))
+    Staged { branch, package, version }
+  })
+}
 
 pub fn build(name: Str, parents: Str = "", bundles: Str = "", drops: Str = "") -> BuildRecord {
   BuildRecord {
@@ -41,6 +51,7 @@ data DraftBody {
   fixed: List<BuildId>,
   retracted: Bool,
   embargo_ends: Text?,
+  staged: List<Staged>??,  // It's left out if it's none.
 }
 
 DraftBody is json.Json { writes_null = true }
@@ -51,6 +62,7 @@ pub fn draft_json(
   fixed: Str = "",
   embargo_ends: Str? = none,
   retracted: Bool = false,
+  staged: Str = "",
 ) -> Text {
   json.encode(DraftBody {
     title,
@@ -58,5 +70,6 @@ pub fn draft_json(
     fixed: ids(fixed),
     retracted,
     embargo_ends,
+    staged: if staged.is_empty() { none } else { some(some(entries(staged))) },
   })
 }

@@ -2,7 +2,7 @@
 // would notice if a rule were weakened or removed.
 import error
 import ./catalog { Branch, Build, Release }
-import ./samples { advisory_for, id }
+import ./samples { advisory_for, entries, id }
 
 fn is_allowed(before: State, role: Role, make_edit: fn(edit State) fails error.Error) -> Bool {
   var after = copy before, tx = saved_state.fake_tx("someone", Moment.epoch(), role.rank)
@@ -68,6 +68,11 @@ test "a draft's words only change along with its revision" {
   expect not is_allowed(before, :admin, state => {
     state.drafts = Drafts()
     state.drafts.add("d", advisory_for("zlib/2"), none)
+  })
+
+  expect not is_allowed(before, :admin, state => {
+    state.drafts = Drafts()
+    state.drafts.add("d", advisory_for("zlib/1"), none, entries("stable/zlib/2"))
   })
 }
 
