@@ -172,13 +172,18 @@ type History {
     tells_affected(@catalog, @family.ids, number, @assessment.statuses[k])
   }
 
-spec fn has_all_that_apply(catalog: Catalog, ids: [BuildId], numbers: [Int]) -> Bool {
+pub spec fn has_all_that_apply(catalog: Catalog, ids: [BuildId], numbers: [Int]) -> Bool {
   every id in ids {
     every number: Int { numbers.has(number) or not applies(catalog, number, id) }
   }
 }
 
-spec fn tells_affected(catalog: Catalog, ids: [BuildId], number: Int, statuses: [Status]) -> Bool {
+pub spec fn tells_affected(
+  catalog: Catalog,
+  ids: [BuildId],
+  number: Int,
+  statuses: [Status],
+) -> Bool {
   statuses.size == ids.size
     and every at, id in ids { (statuses[at] is :affected) == applies(catalog, number, id) }
 }
@@ -194,7 +199,8 @@ fn History.of(catalog: Catalog, branch: Str, take batch: Batch) -> History {
   History { family: builds, released, numbers, assessment, branch, catalog: proof_only(catalog) }
 }
 
-fn advisories_that_entered(catalog: Catalog, builds: Family) -> List<Int> {
+// Returns their numbers, lowest first.
+pub fn advisories_that_entered(catalog: Catalog, builds: Family) -> List<Int> {
   proved require builds.mirrors(catalog)
   claim has_all_that_apply(catalog, builds.ids, result)
 
@@ -220,7 +226,7 @@ fn advisories_that_entered(catalog: Catalog, builds: Family) -> List<Int> {
   found.keys().sorted()
 }
 
-fn statuses_under(catalog: Catalog, builds: Family, number: Int) -> List<Status> {
+pub fn statuses_under(catalog: Catalog, builds: Family, number: Int) -> List<Status> {
   proved require builds.mirrors(catalog)
   claim tells_affected(catalog, builds.ids, number, result)
 

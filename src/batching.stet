@@ -1,11 +1,11 @@
-// Decides which of a check's builds are judged together. That only affects its cost: a library
-// that many packages hold should be judged once, and packages with little in common apart, since
-// every build in a batch is judged under every advisory in it.
+// Decides which of a check's builds, or of a draft's staged ones, are judged together. That only
+// affects the cost: a library that many packages hold should be judged once, and packages with
+// little in common apart, since every build in a batch is judged under every advisory in it.
 import ./catalog { BuildId, Catalog, Release }
 import ./family { Family }
 import ./releases
 
-// A known build and its position in the user's list. Sorting these brings a batch's together.
+// A known build and its position in the caller's list. Sorting these brings a batch's together.
 pub data Item { main_source: Text, id: BuildId, at: Size }
 pub Item is Ordered
 
@@ -42,7 +42,8 @@ fn Sources.search(edit self, catalog: Catalog, package: Str, depth: Int) -> (Int
   best
 }
 
-// Some items, their packages' releases to one branch, and all that those took code from.
+// Some items, their packages' releases to one branch if it's given, and all that those took code
+// from.
 pub data Batch {
   size: Size,
   family: Family,
@@ -57,8 +58,9 @@ pub spec fn Batch.is_from(self, catalog: Catalog, branch: Str) -> Bool {
 
 // Takes the first `size` of the sorted items: whole packages with one main source, until they've
 // doubled the first package's history.
-pub fn Batch.read(catalog: Catalog, branch: Str, items: [Item]) -> Batch {
-  claim min(1, items.size) <= result.size <= items.size and result.is_from(catalog, branch)
+pub fn Batch.read(catalog: Catalog, branch: Str?, items: [Item]) -> Batch {
+  claim min(1, items.size) <= result.size <= items.size and result.family.mirrors(catalog)
+  claim if branch is some(name) { result.is_from(catalog, name) }
 
   var batch = Batch { size: 0, family: Family(), released: Map() }, room = 0
   for done, item in items {
@@ -69,7 +71,7 @@ pub fn Batch.read(catalog: Catalog, branch: Str, items: [Item]) -> Batch {
         break
       }
 
-      released = releases.newest_first(catalog, branch, package)
+      released = branch.map(name => releases.newest_first(catalog, name, package)) else []
       batch.family.extend(catalog, released.map(((id, _)) => id))
       batch.released[package] = released
     }

@@ -1,5 +1,6 @@
 // The staff's routes for advisories.
 import error
+import format
 import json { Json }
 import server/http { Request, Response }
 import server/verbs { Verbs }
@@ -10,7 +11,7 @@ import ./coverage { BranchStatus, BuildPage, BuildStatus }
 import ./drafts { Draft }
 import ./meaning
 import ./paging { Wanted }
-import ./staging { Staged }
+import ./staging { Readiness, Staged }
 import ./state { database }
 
 pub fn add_routes(edit router: http.Router<Text>) {
@@ -163,7 +164,31 @@ fn show(_: Maintainer, request: Request, id: Str) -> DraftView {
   database.read(request, state => view(id, state.drafts.get(id)))
 }
 
-data StatusReport is Json { branches: List<BranchStatus>, builds: List<BuildStatus>, next: Text? }
+data EntryView is Json {
+  entry: format.Flat<Staged>,
+  state: Text,
+  current: Text? = none,
+  advisories: List<Int>? = none,
+}
+
+fn entry_view(staged: Staged, readiness: Readiness) -> EntryView {
+  entry = format.Flat(staged)
+  match readiness {
+    :released => EntryView { entry, state: "released" }
+    :withdrawn => EntryView { entry, state: "withdrawn" }
+    :affected => EntryView { entry, state: "affected" }
+    :behind(current) => EntryView { entry, state: "behind", current: current.version }
+    :adds_flaw(advisories) => EntryView { entry, state: "adds_flaw", advisories }
+    :ready => EntryView { entry, state: "ready" }
+  }
+}
+
+data StatusReport is Json {
+  branches: List<BranchStatus>,
+  staged: List<EntryView>,
+  builds: List<BuildStatus>,
+  next: Text?,
+}
 
 // `from` is the `next` of the page before.
 data Resumed is http.Query { from: Text? }
@@ -178,10 +203,12 @@ fn show_status(_: Maintainer, request: Request, id: Str, resumed: Resumed) -> St
   }
 
   database.read(request, state => {
-    advisory = state.drafts.get(id).advisory
+    draft = state.drafts.get(id)
+    (advisory, states) = (draft.advisory, draft.states(state.catalog))
     BuildPage { builds, next } = coverage.of_builds(state.catalog, advisory, from, builds_per_page)
     StatusReport {
       branches: coverage.of_branches(state.catalog, advisory),
+      staged: List.filled_by(states.size, at => entry_view(draft.staged[at], states[at])),
       builds,
       next: next.map(build => paging.cursor_of(build)),
     }

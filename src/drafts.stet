@@ -4,7 +4,7 @@ import error
 import server/store
 import ./advisory { Advisory }
 import ./catalog { Catalog, Published }
-import ./staging { Staged }
+import ./staging { Readiness, Staged }
 
 // The advisory that a draft became, and the revision that the public has.
 pub data Publication { number: Int, revision: Int }
@@ -16,6 +16,11 @@ pub data Draft {
   revision: Int = 1,
   publication: Publication? = none,
   staged: List<Staged> = [],  // It's apart from the advisory, since the public is never shown it.
+}
+
+// Returns the state of each staged entry, as things stand.
+pub fn Draft.states(self, catalog: Catalog) -> List<Readiness> {
+  staging.judge(catalog, @advisory, @publication?.number, @staged)
 }
 
 pub data DraftIndexes { number: store.Index<Int> }

@@ -163,3 +163,11 @@ pub fn Family.descendants(self, ancestor: BuildId, catalog: ProofOnly<Catalog>) 
 
   marks
 }
+
+// A build outside the family is no ancestor of one inside it.
+pub fn Family.derives(self, id: BuildId, ancestor: BuildId, catalog: ProofOnly<Catalog>) -> Bool {
+  proved require @mirrors(catalog)
+
+  at = @position(id)
+  @positions.has(ancestor) and @descendants(ancestor, catalog)[at]
+}

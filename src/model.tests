@@ -11,6 +11,7 @@ import ./lineage { Status }
 import ./recording { Batch, BuildRecord }
 import ./releases
 import ./samples { advisory_for, id }
+import ./staging { Readiness, Staged }
 
 const packages: List<Text> = ["zlib", "png", "app"]
 const branches: List<Text> = ["stable", "testing"]
@@ -25,7 +26,12 @@ data World {
   drafts: List<Drafted> = [],
 }
 
-data Drafted { advisory: Advisory, revision: Int = 1, number: Size? = none }
+data Drafted {
+  advisory: Advisory,
+  staged: List<Staged> = [],
+  revision: Int = 1,
+  number: Size? = none,
+}
 
 fn World.record_of(self, build: BuildId) -> BuildRecord {
   @builds.get(build) else panic("no build")
@@ -123,6 +129,24 @@ fn World.branch_status(self, flaw: Advisory, branch: Str) -> BranchStatus {
   }
 
   BranchStatus { branch, lacks_fix, builds }
+}
+
+fn World.state(self, draft: Drafted, entry: Staged) -> Readiness {
+  build = BuildId { package: entry.package, version: entry.version }
+  line = @line(entry.branch, entry.package)
+  if line.first_where(it => it.build == build) is some(own) {
+    return if own.is_withdrawn { :withdrawn } else { :released }
+  }
+
+  if @is_affected(draft.advisory, build) { return :affected }
+  current = (line.last_where(it => not it.is_withdrawn) else return :ready).build
+  if not @derives_from(build, current) { return :behind(current) }
+  added = @flaws(build).filter(number => draft.number != number and not @flaws(current).has(number))
+  if added.is_empty() { :ready } else { :adds_flaw(added) }
+}
+
+fn World.states(self, draft: Drafted) -> List<Readiness> {
+  draft.staged.map(entry => @state(draft, entry))
 }
 
 // Whether the builds can be put in order, each after its sources.
@@ -261,11 +285,45 @@ fn Pair.draft(edit self, advisory: Advisory) {
   @world.drafts.push(Drafted { advisory })
 }
 
-fn Pair.revise(edit self, at: Size, advisory: Advisory) {
+fn Pair.revise(edit self, at: Size, advisory: Advisory, staged: List<Staged> = []) {
   edit draft = @world.drafts[at]
-  @drafts.revise("{at}", draft.revision, advisory, none)
+  @drafts.revise("{at}", draft.revision, advisory, none, staged)
   draft.advisory = advisory
+  draft.staged = staged
   draft.revision += 1
+}
+
+// Half of the entries are new successors to a current build, or few would get past `behind`.
+fn Pair.random_entries(edit self, edit rng: Rng) -> List<Staged> {
+  var staged = List<Staged>()
+  for branch in branches {
+    for package in packages {
+      if rng.below(2) == 0 { continue }
+      all = @world.builds.keys()
+      var build = rng.choice(all.filter(it => it.package == package)) else continue
+      if rng.below(2) == 0 and @world.line(branch, package).last() is some(latest) {
+        build = id("{package}/{rng.below(100)}.{all.size}")
+        var record = random_record(edit rng, build, all)
+        record.parents.push(latest.build)
+        expect @record(Batch { builds: [record] }) is none
+      }
+
+      staged.push(Staged { branch, package: build.package, version: build.version })
+    }
+  }
+
+  rng.shuffle(edit staged)
+  staged
+}
+
+// Revises a draft to stage some builds, and to name some of those as fixed.
+fn Pair.stage(edit self, edit rng: Rng, at: Size) {
+  staged = @random_entries(edit rng)
+  var advisory = copy @world.drafts[at].advisory
+  named =
+    some_of(edit rng, staged.map(it => BuildId { package: it.package, version: it.version }), 2)
+  advisory.fixed.append(named.filter(it => not advisory.introduced.has(it)))
+  @revise(at, advisory, staged)
 }
 
 fn Pair.publish(edit self, at: Size) {
@@ -317,6 +375,7 @@ type Change =
   | revise
   | amend
   | retract
+  | stage
   | publish
 
 // Returns the code that the change was refused with.
@@ -357,6 +416,7 @@ fn Pair.change(edit self, edit rng: Rng, change: Change) -> Text? {
       @revise(at, Advisory { ..@world.drafts[at].advisory, is_retracted: true })
       @publish(at)
     }
+    :stage => @stage(edit rng, at)
     :publish => @publish(at)
   }
 
@@ -408,6 +468,35 @@ test "findings agree with the model, for a whole list or a build alone" (seed: u
       expect installed.flat_map(item => audit.audit(catalog, branch, [item])) == expected
     }
   })
+}
+
+test "the states of staged builds agree with the model" (seed: u64) {
+  compare_throughout(seed, (world, catalog) => {
+    for draft in world.drafts {
+      own = draft.number.map(number => Int(number))
+      expect staging.judge(catalog, draft.advisory, own, draft.staged) == world.states(draft)
+    }
+  })
+}
+
+test "the random entries are often in each state" {
+  var rng = random.new(1), states = List<Readiness>()
+  for _ in 0..200 {
+    var pair = random_pair(edit rng)
+    pair.stage(edit rng, 0)
+    states.append(pair.world.states(pair.world.drafts[0]))
+  }
+
+  counts = [
+    states.count(it => it is :released),
+    states.count(it => it is :withdrawn),
+    states.count(it => it is :affected),
+    states.count(it => it is :behind(_)),
+    states.count(it => it is :adds_flaw(_)),
+    states.count(it => it is :ready),
+  ]
+
+  expect counts.all(count => count >= 10)
 }
 
 test "the random worlds often have an update to suggest" {

@@ -94,7 +94,7 @@ pub fn standing(catalog: Catalog, branch: Str, package: Str) -> Standing? {
 }
 
 // Returns the package's latest release to the branch that hasn't been withdrawn.
-fn current(catalog: Catalog, branch: Str, package: Str) -> BuildId? {
+pub fn current(catalog: Catalog, branch: Str, package: Str) -> BuildId? {
   claim if result is some(id) {
     id.package == package and is_current(catalog, branch, id)
   } else {

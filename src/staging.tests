@@ -1,8 +1,12 @@
 // What the staff and the public see of the fixes that a draft stages.
 import json
 import server/scenarios { Reply, TestClient }
+import ./paging
 import ./samples { build, draft_json, entries }
-import ./scenes { hire, record, refusal, release_to, set_support, with_server }
+import ./scenes {
+  announce, check_on, hire, publish_draft, record, refusal, release_to, set_support, with_server,
+  withdraw_from,
+}
 
 with scenarios
 
@@ -36,6 +40,16 @@ fn stage(by: TestClient, staged: Str) -> Text {
 
 fn revise(by: TestClient, id: Str, revision: Int, body: Str) -> Reply {
   by.put("/drafts/{id}?revision={revision}", body)
+}
+
+// Returns the entries' states, as in "ready behind".
+fn states(by: TestClient, id: Str) -> Text {
+  staged = json.parse(by.get("/drafts/{id}/status").body)
+  staged.at("staged").items().map(entry => entry.at("state").text()).join(" ")
+}
+
+fn entry_status(by: TestClient, id: Str, at: Int) -> Text {
+  by.get("/drafts/{id}/status").json_at("staged.{at}")
 }
 
 test "what's staged is part of a revision, and is returned in the order sent" {
@@ -76,5 +90,88 @@ test "an entry needs a branch, a recorded build and a place of its own" {
 
     expect cora.get("/drafts").int_at("drafts.size") == 1
     expect cora.get("/drafts/{id}").body == first.body and first.json_at("staged") == "[]"
+  })
+}
+
+test "an entry is behind once its branch moves on, and a merge has to be named as fixed" {
+  with_server(() => {
+    cora = set_up()
+    id = stage(cora, "old/zlib/1.1 stable/zlib/3")
+    expect record(cora, [build("zlib/2.1", "zlib/2")]).status() == 204
+    expect release_to(cora, "stable", "zlib/2.1").status() == 204
+    expect states(cora, id) == "ready behind"
+    expect entry_status(cora, id, 1)
+      == `{"branch":"stable","package":"zlib","version":"3","state":"behind","current":"2.1"}`
+
+    expect record(cora, [build("zlib/4", "zlib/3 zlib/2.1")]).status() == 204
+    merged = "old/zlib/1.1 stable/zlib/4"
+    expect revise(cora, id, 1, staging_json(merged)).status() == 200
+    expect states(cora, id) == "ready affected"
+    expect revise(cora, id, 2, staging_json(merged, "zlib/1.1 zlib/3 zlib/4")).status() == 200
+    expect states(cora, id) == "ready ready"
+  })
+}
+
+test "an entry adds a flaw just while it's published, and the current build lacks it" {
+  with_server(() => {
+    cora = set_up()
+    id = stage(cora, "stable/zlib/3")
+    other = cora.post("/drafts", draft_json("Leak", "zlib/3")).text_at("id")
+    expect states(cora, id) == "ready"
+    expect publish_draft(cora, other).int_at("advisory") == 1
+    expect entry_status(cora, id, 0)
+      == `{"branch":"stable","package":"zlib","version":"3","state":"adds_flaw","advisories":[1]}`
+
+    expect revise(cora, other, 1, draft_json("Leak", "zlib/2")).status() == 200
+    expect states(cora, id) == "adds_flaw"
+    expect publish_draft(cora, other, revision: 2).status() == 200
+    expect states(cora, id) == "ready"
+  })
+}
+
+test "an amendment's entries aren't judged by the words that it replaces" {
+  with_server(() => {
+    cora = set_up()
+    id = announce(cora, "zlib/3")
+    expect revise(cora, id, 1, staging_json("stable/zlib/3")).status() == 200
+    expect states(cora, id) == "ready"
+  })
+}
+
+test "a staged build can be released and withdrawn by hand, even if it's affected" {
+  with_server(() => {
+    cora = set_up()
+    held = staging_json("stable/zlib/3 old/app/1", embargo_ends: "2099-01-01T00:00:00Z")
+    id = cora.post("/drafts", held).text_at("id")
+    expect states(cora, id) == "ready affected"
+    expect refusal(publish_draft(cora, id)) == "409 embargoed"
+    expect release_to(cora, "old", "app/1").status() == 204
+    expect states(cora, id) == "ready released"
+    expect withdraw_from(cora, "old", "app/1").status() == 204
+    expect states(cora, id) == "ready withdrawn"
+
+    expect cora.delete("/drafts/{id}?revision=1").status() == 204
+    expect check_on("stable", "zlib/3").text_at("packages.0.status") == "unknown"
+  })
+}
+
+test "an entry isn't compared with a package that was pulled" {
+  with_server(() => {
+    cora = set_up()
+    id = stage(cora, "stable/zlib/1.1")
+    expect states(cora, id) == "behind"
+    expect withdraw_from(cora, "stable", "zlib/2").status() == 204
+    expect states(cora, id) == "ready"
+  })
+}
+
+test "every page of a status has all of the entries" {
+  with_server(() => {
+    cora = set_up()
+    id = stage(cora, "stable/zlib/3")
+    for query in ["", "?from={paging.cursor_of(samples.id("zlib/3"))}"] {
+      expect cora.get("/drafts/{id}/status{query}").json_at("staged")
+        == `[{"branch":"stable","package":"zlib","version":"3","state":"ready"}]`
+    }
   })
 }
