@@ -7,7 +7,7 @@ import server/verbs { Verbs }
 import ./access { Coordinator, Maintainer }
 import ./advisory { Advisory, Description, Severity, Title }
 import ./catalog { BuildId, Catalog }
-import ./coverage { BranchStatus, BuildPage, BuildStatus }
+import ./coverage { BranchBuild, BranchStatus, BuildPage, BuildStatus }
 import ./drafts { Draft }
 import ./meaning
 import ./paging { Wanted }
@@ -120,6 +120,8 @@ data DraftSummary {
   severity: Severity,
   embargo_ends: Moment?,
   branches_lacking_fix: List<Text>,
+  branches_not_ready: List<Text>,  // Those that would still lack one after publishing.
+  blocked: Bool,
 }
 
 DraftSummary is Json { writes_null = true }
@@ -138,6 +140,8 @@ fn summary(catalog: Catalog, id: Str, draft: Draft) -> DraftSummary {
   }
 
   branches = coverage.of_branches(catalog, draft.advisory)
+  states = draft.states(catalog)
+  after = staging.preview(catalog, draft.advisory, draft.staged, states, branches)
   DraftSummary {
     id,
     revision: draft.revision,
@@ -147,6 +151,8 @@ fn summary(catalog: Catalog, id: Str, draft: Draft) -> DraftSummary {
     severity: draft.advisory.severity,
     embargo_ends: draft.embargo_ends,
     branches_lacking_fix: branches.filter(it => it.lacks_fix).map(it => it.branch),
+    branches_not_ready: after.filter(it => it.lacks_fix).map(it => it.branch),
+    blocked: states.any(state => state.blocks()),
   }
 }
 
@@ -183,8 +189,20 @@ fn entry_view(staged: Staged, readiness: Readiness) -> EntryView {
   }
 }
 
+data Outlook { lacks_fix: Bool, builds: List<BranchBuild> }
+data BranchView is Json { present: format.Flat<BranchStatus>, after_publishing: Outlook }
+
+fn branch_view(present: BranchStatus, after: BranchStatus) -> BranchView {
+  require present.branch == after.branch
+
+  BranchView {
+    present: format.Flat(present),
+    after_publishing: Outlook { lacks_fix: after.lacks_fix, builds: after.builds },
+  }
+}
+
 data StatusReport is Json {
-  branches: List<BranchStatus>,
+  branches: List<BranchView>,
   staged: List<EntryView>,
   builds: List<BuildStatus>,
   next: Text?,
@@ -206,8 +224,10 @@ fn show_status(_: Maintainer, request: Request, id: Str, resumed: Resumed) -> St
     draft = state.drafts.get(id)
     (advisory, states) = (draft.advisory, draft.states(state.catalog))
     BuildPage { builds, next } = coverage.of_builds(state.catalog, advisory, from, builds_per_page)
+    branches = coverage.of_branches(state.catalog, advisory)
+    after = staging.preview(state.catalog, advisory, draft.staged, states, branches)
     StatusReport {
-      branches: coverage.of_branches(state.catalog, advisory),
+      branches: List.filled_by(branches.size, at => branch_view(branches[at], after[at])),
       staged: List.filled_by(states.size, at => entry_view(draft.staged[at], states[at])),
       builds,
       next: next.map(build => paging.cursor_of(build)),

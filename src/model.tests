@@ -149,6 +149,14 @@ fn World.states(self, draft: Drafted) -> List<Readiness> {
   draft.staged.map(entry => @state(draft, entry))
 }
 
+fn World.release_ready(edit self, draft: Drafted) {
+  ready = draft.staged.filter(entry => @state(draft, entry) is :ready)
+  for entry in ready {
+    build = BuildId { package: entry.package, version: entry.version }
+    @shipped.push(Shipped { branch: entry.branch, build, is_withdrawn: false })
+  }
+}
+
 // Whether the builds can be put in order, each after its sources.
 fn World.has_order(self) -> Bool {
   var placed = Set<BuildId>()
@@ -470,11 +478,19 @@ test "findings agree with the model, for a whole list or a build alone" (seed: u
   })
 }
 
-test "the states of staged builds agree with the model" (seed: u64) {
+test "the states of staged builds, and the branches after them, agree with the model" (seed: u64) {
   compare_throughout(seed, (world, catalog) => {
+    supported = branches.filter(branch => not world.unsupported.has(branch))
     for draft in world.drafts {
       own = draft.number.map(number => Int(number))
-      expect staging.judge(catalog, draft.advisory, own, draft.staged) == world.states(draft)
+      states = staging.judge(catalog, draft.advisory, own, draft.staged)
+      expect states == world.states(draft)
+
+      var after = copy world
+      after.release_ready(draft)
+      present = coverage.of_branches(catalog, draft.advisory)
+      expect staging.preview(catalog, draft.advisory, draft.staged, states, present)
+        == supported.map(branch => after.branch_status(draft.advisory, branch))
     }
   })
 }

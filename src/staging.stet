@@ -5,6 +5,7 @@ import ./advisory { Advisory }
 import ./audit
 import ./batching { Batch, Item, Sources }
 import ./catalog { BuildId, Catalog, Name, unknown_branch, unknown_build }
+import ./coverage { BranchStatus }
 import ./family { Family }
 import ./lineage { Status }
 import ./releases
@@ -42,6 +43,13 @@ pub type Readiness =
   | behind(BuildId)       // It doesn't derive from this current build.
   | adds_flaw(List<Int>)  // These published advisories affect it, and not the current build.
   | ready
+
+pub fn Readiness.blocks(self) -> Bool {
+  match self {
+    :affected | :behind(_) | :adds_flaw(_) => true
+    :released | :withdrawn | :ready => false
+  }
+}
 
 // Returns the state of each of a draft's entries. `own` is the number that the draft is published
 // under, if it is, whose words it would replace.
@@ -112,4 +120,32 @@ fn Flaws.added_by(self, build: Size, replaced: Size) -> List<Int> {
   }
 
   added
+}
+
+// Returns the supported branches as they'd be with the ready builds released. `present` is how they
+// are without those.
+pub fn preview(
+  catalog: Catalog,
+  advisory: Advisory,
+  staged: [Staged],
+  states: [Readiness],
+  present: [BranchStatus],
+) -> List<BranchStatus> {
+  if not states.has(:ready) { return present }
+
+  // A copy shares its rows with the original, so this costs no more in a large catalog.
+  var after = copy catalog
+
+  // allow(lost-edit): it's a dry run.
+  release_ready(edit after, staged, states)
+  coverage.of_branches(after, advisory)
+}
+
+fn release_ready(edit catalog: Catalog, staged: [Staged], states: [Readiness]) {
+  for at, entry in staged {
+    if states[at] is not :ready { continue }
+    releases.release(edit catalog, entry.branch, [entry.id()]) catch _ {
+      panic("a staged entry names no branch or no build")
+    }
+  }
 }

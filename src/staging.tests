@@ -1,6 +1,6 @@
 // What the staff and the public see of the fixes that a draft stages.
 import json
-import server/scenarios { Reply, TestClient }
+import server/scenarios { Reply, TestClient, anonymous }
 import ./paging
 import ./samples { build, draft_json, entries }
 import ./scenes {
@@ -52,6 +52,16 @@ fn entry_status(by: TestClient, id: Str, at: Int) -> Text {
   by.get("/drafts/{id}/status").json_at("staged.{at}")
 }
 
+// Returns the newest draft's `branches_not_ready` and `blocked`.
+fn outlook(by: TestClient) -> Text {
+  list = by.get("/drafts")
+  "{list.json_at("drafts.0.branches_not_ready")} {list.json_at("drafts.0.blocked")}"
+}
+
+fn releases_of(branch: Str, package: Str) -> Text {
+  anonymous().get("/branches/{branch}/packages/{package}").json_at("releases")
+}
+
 test "what's staged is part of a revision, and is returned in the order sent" {
   with_server(() => {
     cora = set_up()
@@ -99,14 +109,14 @@ test "an entry is behind once its branch moves on, and a merge has to be named a
     id = stage(cora, "old/zlib/1.1 stable/zlib/3")
     expect record(cora, [build("zlib/2.1", "zlib/2")]).status() == 204
     expect release_to(cora, "stable", "zlib/2.1").status() == 204
-    expect states(cora, id) == "ready behind"
+    expect states(cora, id) == "ready behind" and outlook(cora) == `["stable"] true`
     expect entry_status(cora, id, 1)
       == `{"branch":"stable","package":"zlib","version":"3","state":"behind","current":"2.1"}`
 
     expect record(cora, [build("zlib/4", "zlib/3 zlib/2.1")]).status() == 204
     merged = "old/zlib/1.1 stable/zlib/4"
     expect revise(cora, id, 1, staging_json(merged)).status() == 200
-    expect states(cora, id) == "ready affected"
+    expect states(cora, id) == "ready affected" and outlook(cora) == `["stable"] true`
     expect revise(cora, id, 2, staging_json(merged, "zlib/1.1 zlib/3 zlib/4")).status() == 200
     expect states(cora, id) == "ready ready"
   })
@@ -124,6 +134,7 @@ test "an entry adds a flaw just while it's published, and the current build lack
 
     expect revise(cora, other, 1, draft_json("Leak", "zlib/2")).status() == 200
     expect states(cora, id) == "adds_flaw"
+    expect cora.get("/drafts").json_at("drafts.1.blocked") == "true"
     expect publish_draft(cora, other, revision: 2).status() == 200
     expect states(cora, id) == "ready"
   })
@@ -148,7 +159,7 @@ test "a staged build can be released and withdrawn by hand, even if it's affecte
     expect release_to(cora, "old", "app/1").status() == 204
     expect states(cora, id) == "ready released"
     expect withdraw_from(cora, "old", "app/1").status() == 204
-    expect states(cora, id) == "ready withdrawn"
+    expect states(cora, id) == "ready withdrawn" and outlook(cora) == `["old","stable"] false`
 
     expect cora.delete("/drafts/{id}?revision=1").status() == 204
     expect check_on("stable", "zlib/3").text_at("packages.0.status") == "unknown"
@@ -162,6 +173,11 @@ test "an entry isn't compared with a package that was pulled" {
     expect states(cora, id) == "behind"
     expect withdraw_from(cora, "stable", "zlib/2").status() == 204
     expect states(cora, id) == "ready"
+    stable = cora.get("/drafts/{id}/status")
+    expect stable.json_at("branches.1.builds.1")
+      == `{"package":"zlib","version":"2","status":"affected","withdrawn":true}`
+    expect stable.json_at("branches.1.after_publishing.builds.1")
+      == `{"package":"zlib","version":"1.1","status":"fixed"}`
   })
 }
 
@@ -173,5 +189,26 @@ test "every page of a status has all of the entries" {
       expect cora.get("/drafts/{id}/status{query}").json_at("staged")
         == `[{"branch":"stable","package":"zlib","version":"3","state":"ready"}]`
     }
+  })
+}
+
+test "the staff see which branches publishing would fix, and the public sees nothing" {
+  with_server(() => {
+    cora = set_up()
+    id = stage(cora, "stable/zlib/3")
+    expect cora.get("/drafts/{id}/status").json_at("branches.1.after_publishing")
+      == `{"lacks_fix":true,"builds":[{"package":"app","version":"1","status":"affected"},{"package":"zlib","version":"3","status":"fixed"}]}`
+    expect outlook(cora) == `["old","stable"] false`
+
+    expect revise(cora, id, 1, staging_json("stable/zlib/3 stable/app/2")).status() == 200
+    status = cora.get("/drafts/{id}/status")
+    expect status.json_at("branches.1.after_publishing")
+      == `{"lacks_fix":false,"builds":[{"package":"app","version":"2","status":"fixed"},{"package":"zlib","version":"3","status":"fixed"}]}`
+    expect status.json_at("branches.1.lacks_fix") == "true" and outlook(cora) == `["old"] false`
+    expect cora.get("/drafts").json_at("drafts.0.branches_lacking_fix") == `["old","stable"]`
+
+    report = check_on("stable", "zlib/3 app/2")
+    for at in 0..2 { expect report.text_at("packages.{at}.status") == "unknown" }
+    expect releases_of("stable", "zlib") == `[{"version":"2","withdrawn":false}]`
   })
 }

@@ -20,9 +20,11 @@ fn stable_with(released: Str) -> TestClient {
 
 // The advisory, its draft's status and the list of drafts all have to agree.
 fn expect_stable(staff: TestClient, draft: Str, lacks_fix: Bool, builds: Str) {
-  branches = "[\{\"branch\":\"stable\",\"lacks_fix\":{lacks_fix},\"builds\":{builds}\}]"
-  expect anonymous().get("/advisories/1").json_at("branches") == branches
-  expect staff.get("/drafts/{draft}/status").json_at("branches") == branches
+  fields = "\"lacks_fix\":{lacks_fix},\"builds\":{builds}"
+  expect anonymous().get("/advisories/1").json_at("branches")
+    == "[\{\"branch\":\"stable\",{fields}\}]"
+  expect staff.get("/drafts/{draft}/status").json_at("branches")
+    == "[\{\"branch\":\"stable\",{fields},\"after_publishing\":\{{fields}\}\}]"
   expect staff.get("/drafts").json_at("drafts.0.branches_lacking_fix")
     == if lacks_fix { `["stable"]` } else { "[]" }
 }
