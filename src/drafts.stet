@@ -73,10 +73,12 @@ pub fn Drafts.discard(edit self, id: Str, seen: Int) {
   @rows.remove(id)
 }
 
-// Copies a draft to the catalog, and returns its public number.
+// Copies a draft to the catalog, releases its ready builds, and returns its public number.
 pub fn Drafts.publish(edit self, edit catalog: Catalog, id: Str, seen: Int, now: Moment) -> Int {
-  claim succeeds
-    == ((old @rows).row(id) is some(it) and it.revision == seen and not it.is_embargoed(now))
+  claim if succeeds {
+    (old @rows).row(id) is some(it) and it.revision == seen and not it.is_embargoed(now)
+  }
+
   claim if fails { identical(catalog, old catalog) }
   claim if succeeds {
     catalog.published.row(result)?.advisory == (old @rows).row(id)?.advisory
@@ -88,6 +90,7 @@ pub fn Drafts.publish(edit self, edit catalog: Catalog, id: Str, seen: Int, now:
     fail error.conflict("the embargo holds until {end}", code: "embargoed")
   }
 
+  staging.release(edit catalog, draft.advisory, draft.publication?.number, draft.staged)
   number = draft.publication?.number else catalog.published.size() + 1
   earlier = catalog.published.get(number)
   if earlier?.advisory != some(draft.advisory) {

@@ -335,6 +335,23 @@ fn Pair.stage(edit self, edit rng: Rng, at: Size) {
 }
 
 fn Pair.publish(edit self, at: Size) {
+  sent = copy @world.drafts[at]
+  states = @world.states(sent)
+  if states.find_where(it => it is :affected | :behind(_) | :adds_flaw(_)) is some(first) {
+    _ = @drafts.publish(
+      edit @catalog,
+      "{at}",
+      sent.revision,
+      Moment.epoch(),
+    ) catch error.Error(refusal) {
+      expect refusal.code == "not_ready" and error.field_of(refusal) == "staged[{first}]"
+      return
+    }
+
+    panic("a blocked draft was published")
+  }
+
+  @world.release_ready(sent)
   edit draft = @world.drafts[at]
   match draft.number {
     some(number) => @world.advisories[number - 1] = draft.advisory
@@ -384,6 +401,7 @@ type Change =
   | amend
   | retract
   | stage
+  | ship
   | publish
 
 // Returns the code that the change was refused with.
@@ -425,6 +443,15 @@ fn Pair.change(edit self, edit rng: Rng, change: Change) -> Text? {
       @publish(at)
     }
     :stage => @stage(edit rng, at)
+    :ship => {
+      // The first try is usually refused, and the second has just the entries that don't block.
+      @stage(edit rng, at)
+      @publish(at)
+      draft = copy @world.drafts[at]
+      fit = draft.staged.filter(it => @world.state(draft, it) is :ready | :released | :withdrawn)
+      @revise(at, draft.advisory, fit)
+      @publish(at)
+    }
     :publish => @publish(at)
   }
 

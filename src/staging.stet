@@ -16,6 +16,10 @@ pub Staged is Json
 
 pub fn Staged.id(self) -> BuildId { BuildId { package: @package, version: @version } }
 
+pub fn Staged.is_for(self, branch: Str, id: BuildId) -> Bool {
+  @branch == branch and @package == id.package and @version == id.version
+}
+
 // For entries that came from a request.
 pub fn check_entries(catalog: Catalog, staged: [Staged]) {
   var places = Set<(Name, Name)>()
@@ -139,6 +143,19 @@ pub fn preview(
   // allow(lost-edit): it's a dry run.
   release_ready(edit after, staged, states)
   coverage.of_branches(after, advisory)
+}
+
+// Releases the ready builds, or refuses and releases none if any entry blocks.
+pub fn release(edit catalog: Catalog, advisory: Advisory, own: Int?, staged: [Staged]) {
+  states = judge(catalog, advisory, own, staged)
+  if states.find_where(state => state.blocks()) is some(at) {
+    refuse(
+      at,
+      error.conflict("that build isn't ready, and the draft's status says why", code: "not_ready"),
+    )
+  }
+
+  release_ready(edit catalog, staged, states)
 }
 
 fn release_ready(edit catalog: Catalog, staged: [Staged], states: [Readiness]) {

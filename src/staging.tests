@@ -1,6 +1,6 @@
 // What the staff and the public see of the fixes that a draft stages.
 import json
-import server/scenarios { Reply, TestClient, anonymous }
+import server/scenarios { Reply, TestClient, anonymous, kill, move_clock, start }
 import ./paging
 import ./samples { build, draft_json, entries }
 import ./scenes {
@@ -62,6 +62,13 @@ fn releases_of(branch: Str, package: Str) -> Text {
   anonymous().get("/branches/{branch}/packages/{package}").json_at("releases")
 }
 
+// Returns the version that a check offers, or else the build's status.
+fn offer(branch: Str, installed: Str) -> Text {
+  report = json.parse(check_on(branch, installed).body)
+  finding = report.at("packages").item(0)
+  finding.at("update").at("version").opt_text() else finding.at("status").text()
+}
+
 test "what's staged is part of a revision, and is returned in the order sent" {
   with_server(() => {
     cora = set_up()
@@ -113,12 +120,18 @@ test "an entry is behind once its branch moves on, and a merge has to be named a
     expect entry_status(cora, id, 1)
       == `{"branch":"stable","package":"zlib","version":"3","state":"behind","current":"2.1"}`
 
+    expect refusal(publish_draft(cora, id)) == "409 not_ready staged[1]"
+    expect anonymous().get("/advisories/1").status() == 404
+      and offer("old", "zlib/1.1") == "unknown"
+
     expect record(cora, [build("zlib/4", "zlib/3 zlib/2.1")]).status() == 204
     merged = "old/zlib/1.1 stable/zlib/4"
     expect revise(cora, id, 1, staging_json(merged)).status() == 200
     expect states(cora, id) == "ready affected" and outlook(cora) == `["stable"] true`
     expect revise(cora, id, 2, staging_json(merged, "zlib/1.1 zlib/3 zlib/4")).status() == 200
     expect states(cora, id) == "ready ready"
+    expect publish_draft(cora, id, revision: 3).int_at("advisory") == 1
+    expect offer("stable", "zlib/2.1") == "4"
   })
 }
 
@@ -131,12 +144,16 @@ test "an entry adds a flaw just while it's published, and the current build lack
     expect publish_draft(cora, other).int_at("advisory") == 1
     expect entry_status(cora, id, 0)
       == `{"branch":"stable","package":"zlib","version":"3","state":"adds_flaw","advisories":[1]}`
+    expect refusal(publish_draft(cora, id)) == "409 not_ready staged[0]"
 
     expect revise(cora, other, 1, draft_json("Leak", "zlib/2")).status() == 200
     expect states(cora, id) == "adds_flaw"
     expect cora.get("/drafts").json_at("drafts.1.blocked") == "true"
     expect publish_draft(cora, other, revision: 2).status() == 200
     expect states(cora, id) == "ready"
+    expect publish_draft(cora, id).status() == 200
+    expect check_on("stable", "zlib/2").json_at("packages.0.update")
+      == `{"version":"3","fixes":[2],"leaves":[1]}`
   })
 }
 
@@ -146,6 +163,7 @@ test "an amendment's entries aren't judged by the words that it replaces" {
     id = announce(cora, "zlib/3")
     expect revise(cora, id, 1, staging_json("stable/zlib/3")).status() == 200
     expect states(cora, id) == "ready"
+    expect publish_draft(cora, id, revision: 2).status() == 200 and offer("stable", "zlib/2") == "3"
   })
 }
 
@@ -162,7 +180,7 @@ test "a staged build can be released and withdrawn by hand, even if it's affecte
     expect states(cora, id) == "ready withdrawn" and outlook(cora) == `["old","stable"] false`
 
     expect cora.delete("/drafts/{id}?revision=1").status() == 204
-    expect check_on("stable", "zlib/3").text_at("packages.0.status") == "unknown"
+    expect offer("stable", "zlib/3") == "unknown"
   })
 }
 
@@ -210,5 +228,75 @@ test "the staff see which branches publishing would fix, and the public sees not
     report = check_on("stable", "zlib/3 app/2")
     for at in 0..2 { expect report.text_at("packages.{at}.status") == "unknown" }
     expect releases_of("stable", "zlib") == `[{"version":"2","withdrawn":false}]`
+  })
+}
+
+test "publishing releases that revision's builds, and an amendment can add a backport" {
+  with_server(() => {
+    cora = set_up()
+    id = stage(cora, "stable/zlib/3")
+    expect revise(cora, id, 1, staging_json("stable/zlib/3 stable/app/2")).status() == 200
+    expect refusal(publish_draft(cora, id)) == "409 stale_revision"
+    expect offer("stable", "zlib/3") == "unknown"
+    expect publish_draft(cora, id, revision: 2).int_at("staged.size") == 2
+
+    kill()
+    start([])
+    expect offer("stable", "zlib/2") == "3" and offer("stable", "app/1") == "2"
+    first = anonymous().get("/advisories/1")
+    expect first.json_at("branches.0.lacks_fix") == "true"
+    expect first.json_at("branches.1.lacks_fix") == "false"
+    expect not first.contains("staged") and not first.contains("after_publishing")
+    expect states(cora, id) == "released released"
+
+    move_clock(1h)
+    expect withdraw_from(cora, "stable", "zlib/3").status() == 204
+    backport = staging_json("stable/zlib/3 stable/app/2 old/zlib/1.1")
+    expect revise(cora, id, 2, backport).status() == 200
+    expect states(cora, id) == "withdrawn released ready" and offer("old", "zlib/1.1") == "unknown"
+    expect publish_draft(cora, id, revision: 3).status() == 200
+    expect offer("old", "zlib/1") == "1.1"
+    expect releases_of("stable", "zlib")
+      == `[{"version":"2","withdrawn":false},{"version":"3","withdrawn":true}]`
+    second = anonymous().get("/advisories/1")
+    expect second.json_at("branches.1.lacks_fix") == "true"
+    expect second.text_at("updated_at") == first.text_at("updated_at")
+  })
+}
+
+test "a build can be staged for several branches, even one that's unsupported and empty" {
+  with_server(() => {
+    cora = set_up()
+    set_support(cora, "next", false)
+    id = stage(cora, "next/zlib/3 old/zlib/3 stable/zlib/3")
+    expect states(cora, id) == "ready ready ready"
+    status = json.parse(cora.get("/drafts/{id}/status").body)
+    expect status.at("branches").items().map(it => it.at("branch").text()) == ["old", "stable"]
+
+    expect publish_draft(cora, id).status() == 200
+    for branch in ["next", "old", "stable"] {
+      expect releases_of(branch, "zlib").ends_with(`{"version":"3","withdrawn":false}]`)
+    }
+  })
+}
+
+test "a draft that stages nothing releases nothing" {
+  with_server(() => {
+    cora = set_up()
+    id = stage(cora, "")
+    expect states(cora, id) == "" and outlook(cora) == `["old","stable"] false`
+    expect publish_draft(cora, id).json_at("staged") == "[]"
+    expect offer("stable", "zlib/3") == "unknown" and offer("old", "zlib/1.1") == "unknown"
+  })
+}
+
+test "a retraction has no flaw to block a build, and releases what it stages" {
+  with_server(() => {
+    cora = set_up()
+    id = announce(cora, "zlib/1")
+    retraction = draft_json("Overflow", "zlib/1", retracted: true, staged: "stable/zlib/3")
+    expect revise(cora, id, 1, retraction).status() == 200
+    expect publish_draft(cora, id, revision: 2).status() == 200
+    expect offer("stable", "zlib/3") == "clear"
   })
 }

@@ -64,13 +64,37 @@ pub State is saved_state.Stored {
     proved require kept_numbers
 
     kept_apart = tx.keeps_rule(
-      "work on a draft changes no branch, build or release",
+      "work on a draft changes no branch or build",
       drafts.all_changes(before.drafts, (_, _) => false)
         or (branches.all_changes(before.catalog.branches, (_, _, _) => false)
-          and builds.all_changes(before.catalog.builds, (_, _, _) => false)
-          and releases.all_changes(before.catalog.releases, (_, _, _) => false)),
+          and builds.all_changes(before.catalog.builds, (_, _, _) => false)),
     )
     proved require kept_apart
+
+    kept_staged = tx.keeps_rule(
+      "work on a draft changes no release, unless a coordinator publishes it and it stages a new one",
+      drafts.all_changes(before.drafts, (was, now) => {
+        releases.all_changes(before.catalog.releases, ((id, branch), earlier, _) => {
+          is_coordinator
+            and earlier is none
+            and now is some(draft)
+            and draft.publication != was?.publication
+            and (draft.embargo_ends else tx.now) <= tx.now
+            and draft.staged.any(entry => entry.is_for(branch, id))
+        })
+      }),
+    )
+    proved require kept_staged
+
+    kept_together = tx.keeps_rule(
+      "a revision isn't published without the builds that it stages",
+      drafts.all_changes(before.drafts, (was, now) => match now {
+        some(draft) => draft.publication == was?.publication
+          or draft.staged.all(entry => releases.has((entry.id(), entry.branch)))
+        none => true
+      }),
+    )
+    proved require kept_together
 
     kept_publisher = tx.keeps_rule(
       "only a coordinator publishes, and nothing is unpublished",

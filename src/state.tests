@@ -112,7 +112,7 @@ test "a published draft keeps its number" {
   expect not is_allowed(before, :admin, state => { state.drafts = Drafts() })
 }
 
-test "work on a draft changes no branch, build or release" {
+test "writing a draft changes no branch, build or release" {
   var before = State {}
   before.catalog.builds.put(id("zlib/1"), Build {})
   before.catalog.branches.put("stable", Branch { is_supported: true })
@@ -125,6 +125,69 @@ test "work on a draft changes no branch, build or release" {
       else => state.catalog.releases.put((id("zlib/1"), "stable"), Release { turn: 0 })
     }
   }) == not adds_draft
+}
+
+// zlib 2 is staged for stable and app 1 for old, where it's withdrawn. zlib 3 isn't staged.
+fn state_with_staged_fix() -> State {
+  var state = State {}
+  for name in ["zlib/1", "zlib/2", "zlib/3", "app/1"] {
+    state.catalog.builds.put(id(name), Build {})
+  }
+
+  for branch in ["old", "stable"] {
+    state.catalog.branches.put(branch, Branch { is_supported: true })
+  }
+
+  state.catalog.releases.put((id("app/1"), "old"), Release { turn: 0, is_withdrawn: true })
+  state.drafts.add("d", advisory_for("zlib/1"), none, entries("stable/zlib/2 old/app/1"))
+  state
+}
+
+test "publishing adds the releases that it stages, and changes no other" {
+  before = state_with_staged_fix()
+  for (name, branch, turn, is_valid) in [
+    ("zlib/2", "stable", 0, true),
+    ("zlib/2", "old", 0, false),
+    ("zlib/3", "stable", 1, false),
+    ("app/1", "old", 0, false),
+  ] {
+    expect is_allowed(before, :admin, state => {
+      _ = state.drafts.publish(edit state.catalog, "d", 1, Moment.epoch())
+      state.catalog.releases.put((id(name), branch), Release { turn })
+    }) == is_valid
+  }
+}
+
+test "editing or discarding a draft doesn't release what it stages" {
+  is_discarded = each(false, true)
+  expect not is_allowed(state_with_staged_fix(), :admin, state => {
+    if is_discarded {
+      state.drafts.discard("d", 1)
+    } else {
+      state.drafts.revise("d", 1, advisory_for("zlib/1"), none, entries("stable/zlib/2"))
+    }
+
+    state.catalog.releases.put((id("zlib/2"), "stable"), Release { turn: 0 })
+  })
+}
+
+// The advisory doesn't change here, so the rules about advisories can't refuse it.
+test "only a coordinator releases an amendment's builds, and not before its embargo ends" {
+  (role, is_held, tomorrow) = (each(Role.all), each(false, true), Moment.epoch() + 24h)
+  var before = state_with_staged_fix()
+  _ = before.drafts.publish(edit before.catalog, "d", 1, Moment.epoch())
+  embargo_ends: Moment? = if is_held { tomorrow } else { none }
+  before.drafts.revise("d", 1, advisory_for("zlib/1"), embargo_ends, entries("old/zlib/2"))
+  expect is_allowed(before, role, state => {
+    _ = state.drafts.publish(edit state.catalog, "d", 2, tomorrow)
+  }) == (role is not :maintainer and not is_held)
+}
+
+test "a revision isn't published without the builds that it stages" {
+  expect not is_allowed(state_with_staged_fix(), :admin, state => {
+    _ = state.drafts.publish(edit state.catalog, "d", 1, Moment.epoch())
+    state.catalog.releases.remove((id("zlib/2"), "stable"))
+  })
 }
 
 test "a draft isn't written or edited by the change that publishes it" {
