@@ -161,14 +161,50 @@ test "an advisory shows nothing of its earlier revisions, or of when its embargo
   })
 }
 
+test "the public can't tell what a draft or an amendment stages, even once it's tried or refused" {
+  set_time_limit(5m)
+  is_amendment = each(false, true)
+  two_worlds.run(with_server, worlds => {
+    (cora, published) = set_up()
+    expect record(cora, [build("zlib/3", "zlib/2"), build("app/2", "app/1", "zlib/1")]).status()
+      == 204
+    id = if is_amendment {
+      published
+    } else {
+      cora.post("/drafts", draft_json("Held", "app/1")).text_at("id")
+    }
+
+    _ = worlds.secretly(owner: cora, outsiders: [anonymous()], () => {
+      staged = draft_json("Overflow", "zlib/1", "zlib/2", staged: "stable/zlib/3 stable/app/2")
+      revised = cora.put("/drafts/{id}?revision=1", staged)
+      expect cora.get("/drafts/{id}/status").text_at("staged.0.state") == "ready"
+      expect cora.get("/drafts").status() == 200
+      expect refusal(publish_draft(cora, id, revision: 2)) == "409 not_ready staged[1]"
+      revised
+    })
+
+    _ = announce(cora, "app/1")
+    check_everything()
+    worlds.also_get(public_paths)
+  })
+}
+
 test "a draft's words and builds aren't logged, and its replies aren't cached" {
   with_server(() => {
     (cora, _) = set_up()
     since = checkpoint()
-    held = draft_json("Secret overflow", "zlib/2", embargo_ends: "2030-01-01T00:00:00Z")
+    held = draft_json(
+      "Secret overflow",
+      "zlib/2",
+      embargo_ends: "2030-01-01T00:00:00Z",
+      staged: "stable/zlib/1",
+    )
     id = cora.post("/drafts", held).text_at("id")
     expect publish_draft(cora, id).status() == 409
     expect cora.post("/drafts", draft_json("Secret overflow", "zlib/3")).status() == 422
+    unknown = draft_json("Secret overflow", "zlib/2", staged: "stable/zlib/3")
+    expect cora.post("/drafts", unknown).status() == 422
+    expect cora.get("/drafts/{id}/status").status() == 200
     expect cora.get("/packages/zlib").status() == 200
     expect cora.get("/drafts/{id}").header("cache-control").contains("no-store")
     expect since.was_logged("POST /drafts")

@@ -189,6 +189,28 @@ test "whatever fails, the staff and the public agree on whether an amendment wen
   })
 }
 
+test "whatever fails, an advisory and its staged builds go out together" {
+  set_time_limit(120s)
+  is_amendment = each(false, true)
+  with_server(() => {
+    cora = set_up()
+    id = cora.post("/drafts", draft_json("Overflow", "zlib/1", "zlib/3")).text_at("id")
+    if is_amendment { expect publish_draft(cora, id).status() == 200 }
+    staged = draft_json("Overflow", "zlib/1", "zlib/3", staged: "stable/zlib/3 stable/app/2")
+    expect cora.put("/drafts/{id}?revision=1", staged).status() == 200
+    expect_whole_and_durable(
+      cora,
+      if is_amendment { "1 200, 1 2, 1" } else { "null 404, 1 2, 1" },
+      "2 200, 1 2 3, 1 2",
+      () => {
+        revision = cora.get("/drafts/{id}").json_at("published_revision")
+        "{revision} {anonymous().get("/advisories/1").status()}, {releases()}"
+      },
+      by => publish_draft(by, id, revision: 2),
+    )
+  })
+}
+
 fn log_in_status(name: Str, password: Str) -> Int {
   anonymous().post("/login", "name={name}&password={password}", :form).status()
 }

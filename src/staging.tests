@@ -1,5 +1,6 @@
 // What the staff and the public see of the fixes that a draft stages.
 import json
+import tasks
 import server/scenarios { Reply, TestClient, anonymous, kill, move_clock, start }
 import ./paging
 import ./samples { build, draft_json, entries }
@@ -298,5 +299,40 @@ test "a retraction has no flaw to block a build, and releases what it stages" {
     expect revise(cora, id, 1, retraction).status() == 200
     expect publish_draft(cora, id, revision: 2).status() == 200
     expect offer("stable", "zlib/3") == "clear"
+  })
+}
+
+test "a release by hand that races with publishing is never lost" {
+  with_server(() => {
+    cora = set_up()
+    id = stage(cora, "old/zlib/1.1 stable/zlib/3")
+    expect record(cora, [build("zlib/2.1", "zlib/2")]).status() == 204
+    (published, released) = simulate(
+      only: [],
+      () => tasks.all(() => publish_draft(cora, id), () => release_to(cora, "stable", "zlib/2.1")),
+    )
+
+    expect released.status() == 204
+    expect releases_of("stable", "zlib").ends_with(`{"version":"2.1","withdrawn":false}]`)
+    if published.status() == 200 {
+      expect states(cora, id) == "released released"
+    } else {
+      expect refusal(published) == "409 not_ready staged[1]" and states(cora, id) == "ready behind"
+    }
+  })
+}
+
+test "of two drafts whose builds would undo each other, only one is published" {
+  with_server(() => {
+    cora = set_up()
+    ids = [stage(cora, "old/zlib/1.1"), stage(cora, "old/zlib/3")]
+    statuses =
+      simulate(only: [], () => tasks.map_index(2, i => publish_draft(cora, ids[i]).status()))
+
+    expect statuses.sorted() == [200, 409]
+    expect anonymous().get("/advisories").int_at("advisories.size") == 1
+    for i, id in ids {
+      expect states(cora, id) == if statuses[i] == 200 { "released" } else { "behind" }
+    }
   })
 }
