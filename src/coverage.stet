@@ -173,6 +173,31 @@ pub fn of_branches(catalog: Catalog, advisory: Advisory) -> List<BranchStatus> {
   branches
 }
 
+// Returns the branches as they'd be if each of these builds became current on the one that it's
+// paired with. No two may be of one package on one branch.
+pub fn with_releases(
+  catalog: Catalog,
+  advisory: Advisory,
+  present: [BranchStatus],
+  added: [(Text, BuildId)],
+) -> List<BranchStatus> {
+  traced = Trace.of(catalog, advisory, added.map(((_, id)) => id))
+  present.map(listed => {
+    ids = added.filter(((branch, _)) => branch == listed.branch).map(((_, id)) => id)
+    replaced = Set.of(ids.map(id => Text(id.package)))
+    var builds = listed.builds.filter(build => not replaced.has(build.package))
+    for id in ids {
+      status = traced.exposure(id).status
+      if status is :unaffected { continue }
+      builds.push(BranchBuild { package: id.package, version: id.version, status })
+    }
+
+    builds.sort_by(build => build.package[..])
+    lacks_fix = builds.any(build => build.status is :affected)
+    BranchStatus { branch: listed.branch, lacks_fix, builds }
+  })
+}
+
 fn supported_branches(catalog: Catalog) -> List<Text> {
   claim every name: Text {
     result.has(name) == (catalog.branches.row(name)?.is_supported == true)

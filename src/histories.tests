@@ -6,7 +6,8 @@ import ./catalog { Branch, Catalog, Published }
 import ./coverage
 import ./recording { Batch, BuildRecord }
 import ./releases
-import ./samples { advisory_for, build, id }
+import ./samples { advisory_for, build, entries, id }
+import ./staging
 
 const part_count = 2_000
 const rebuilds = 1_000
@@ -87,4 +88,11 @@ test "a build adds at most 2 KB to the work on any reply, whatever it inherits" 
 
   page = tasks.isolated(limits, () => coverage.of_builds(catalog, flaw, none, room: 1))
   expect page.builds.map(it => it.in_copies.size) == [part_count] and page.next == id("image/1")
+
+  // This draft's own flaw is elsewhere, so the image is traced under the published one too.
+  (draft, staged) = (advisory_for("other/1"), entries("next/image/{rebuilds}"))
+  states = tasks.isolated(limits, () => staging.judge(catalog, draft, none, staged))
+  expect states == [:ready]
+  after = tasks.isolated(limits, () => staging.preview(catalog, flaw, staged, states, branches))
+  expect after == branches
 }

@@ -135,14 +135,17 @@ pub fn preview(
   states: [Readiness],
   present: [BranchStatus],
 ) -> List<BranchStatus> {
-  if not states.has(:ready) { return present }
+  ready = ready_entries(staged, states).map(entry => (Text(entry.branch), entry.id()))
+  coverage.with_releases(catalog, advisory, present, ready)
+}
 
-  // A copy shares its rows with the original, so this costs no more in a large catalog.
-  var after = copy catalog
+fn ready_entries(staged: [Staged], states: [Readiness]) -> List<Staged> {
+  var ready = List<Staged>()
+  for at, entry in staged {
+    if states[at] is :ready { ready.push(entry) }
+  }
 
-  // allow(lost-edit): it's a dry run.
-  release_ready(edit after, staged, states)
-  coverage.of_branches(after, advisory)
+  ready
 }
 
 // Releases the ready builds, or refuses and releases none if any entry blocks.
@@ -155,12 +158,7 @@ pub fn release(edit catalog: Catalog, advisory: Advisory, own: Int?, staged: [St
     )
   }
 
-  release_ready(edit catalog, staged, states)
-}
-
-fn release_ready(edit catalog: Catalog, staged: [Staged], states: [Readiness]) {
-  for at, entry in staged {
-    if states[at] is not :ready { continue }
+  for entry in ready_entries(staged, states) {
     releases.release(edit catalog, entry.branch, [entry.id()]) catch _ {
       panic("a staged entry names no branch or no build")
     }
