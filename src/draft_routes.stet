@@ -21,7 +21,13 @@ pub fn add_routes(edit router: http.Router<Text>) {
   router.read("GET /drafts/:id", show)
   router.read("GET /drafts/:id/status", show_status)
   router.write("DELETE /drafts/:id", discard)
-  router.write("POST /drafts/:id/publish", publish)
+
+  // Staged builds are judged in the change that releases them. Without a time limit of its own,
+  // that would be refused after 1 s of work, though the draft's status says that it's ready.
+  router.with(
+    http.Options { time_limit: 30s },
+    group => group.write("POST /drafts/:id/publish", publish),
+  )
 
   // allow(mass-assignment): a BuildId is just a name, and its sender is meant to give all of it.
   router.write("POST /drafts", create)

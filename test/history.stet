@@ -4,8 +4,8 @@ import exec
 import json
 import web
 import ./support/api {
-  Build, Draft, admin, anyone, chain, check_on_stable, id, publish, record, release, send, start,
-  timed, verify,
+  Build, Draft, admin, anyone, chain, check_on_stable, id, promptly, publish, record, release, send,
+  start, verify,
 }
 
 const part_count = 5_000
@@ -22,13 +22,6 @@ fn load(staff: web.Client) -> Text {
   record(staff, [Build { package: "libc", version: "1", parents: [] }] + parts + images)
   release(staff, [id("img", 0), id("img", rebuilds)])
   publish(staff, Draft { introduced: [id("libc", 1)], fixed: [] })
-}
-
-fn promptly<E>(what: Literal, ask: fn() -> List<u8> fails E) -> List<u8> {
-  began = Clock.monotonic()
-  reply = timed(what, ask)
-  verify(Clock.monotonic() - began <= 10s, "the reply comes within 10 seconds")
-  reply
 }
 
 fn main() {

@@ -14,6 +14,8 @@ pub data Build is Json {
   drops: List<Text> = [],
 }
 
+pub data Entry is Json { branch: Text, package: Text, version: Text }
+
 pub data Draft {
   title: Text = "Flaw",
   description: Text = "",
@@ -21,6 +23,7 @@ pub data Draft {
   introduced: List<Id>,
   fixed: List<Id>,
   embargo_ends: Text? = none,
+  staged: List<Entry> = [],
 }
 
 pub Draft is Json { writes_null = true }
@@ -105,6 +108,13 @@ pub fn timed<T, E>(what: Literal, step: fn() -> T fails E) -> T {
   result = step()
   Console.print("{what}: {(Clock.monotonic() - began).ms()} ms")
   result
+}
+
+pub fn promptly<E>(what: Literal, ask: fn() -> List<u8> fails E) -> List<u8> {
+  began = Clock.monotonic()
+  reply = timed(what, ask)
+  verify(Clock.monotonic() - began <= 10s, "the reply comes within 10 seconds")
+  reply
 }
 
 pub fn verify(holds: Bool, what: Literal) {
