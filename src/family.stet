@@ -167,7 +167,14 @@ pub fn Family.descendants(self, ancestor: BuildId, catalog: ProofOnly<Catalog>) 
 // A build outside the family is no ancestor of one inside it.
 pub fn Family.derives(self, id: BuildId, ancestor: BuildId, catalog: ProofOnly<Catalog>) -> Bool {
   proved require @mirrors(catalog)
+  claim result == meaning.descends(catalog, id, ancestor)
 
   at = @position(id)
+  prove every depth: Size {
+    @ids.has(ancestor) or not meaning.derives_from(catalog, id, ancestor, depth)
+  } by {
+    has_every_ancestor(self, catalog, at, ancestor, depth)
+  }
+
   @positions.has(ancestor) and @descendants(ancestor, catalog)[at]
 }

@@ -193,3 +193,12 @@ pub spec fn derives_from(catalog: Catalog, id: BuildId, ancestor: BuildId, depth
     parent == ancestor or derives_from(catalog, parent, ancestor, depth - 1)
   }
 }
+
+pub spec fn descends(catalog: Catalog, id: BuildId, ancestor: BuildId) -> Bool {
+  any depth: Size { derives_from(catalog, id, ancestor, depth) }
+}
+
+// Whether a published advisory other than `own` affects a build, and not the one that it replaces.
+pub spec fn adds(catalog: Catalog, own: Int?, number: Int, id: BuildId, replaced: BuildId) -> Bool {
+  own != some(number) and applies(catalog, number, id) and not applies(catalog, number, replaced)
+}

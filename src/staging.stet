@@ -8,6 +8,7 @@ import ./catalog { BuildId, Catalog, Name, unknown_branch, unknown_build }
 import ./coverage { BranchStatus }
 import ./family { Family }
 import ./lineage { Status }
+import ./meaning { adds, applies, descends, is_affected, is_current, is_on_offer }
 import ./releases
 
 // A build, and the branch that it's meant for.
@@ -55,25 +56,70 @@ pub fn Readiness.blocks(self) -> Bool {
   }
 }
 
+// Whether this is the state that the stored records give an entry.
+pub spec fn Readiness.is_of(
+  self,
+  catalog: Catalog,
+  advisory: Advisory,
+  own: Int?,
+  entry: Staged,
+) -> Bool {
+  id = entry.id()
+  if catalog.releases.row((id, entry.branch)) is some(row) {
+    return if row.is_withdrawn { self is :withdrawn } else { self is :released }
+  }
+
+  if is_affected(catalog, advisory, id) { return self is :affected }
+  has_current = any other: BuildId {
+    other.package == id.package and is_on_offer(catalog, entry.branch, other)
+  }
+
+  if not has_current { return self is :ready }
+  any current: BuildId {
+    current.package == id.package
+      and is_current(catalog, entry.branch, current)
+      and @compares(catalog, own, id, current)
+  }
+}
+
+spec fn Readiness.compares(
+  self,
+  catalog: Catalog,
+  own: Int?,
+  id: BuildId,
+  current: BuildId,
+) -> Bool {
+  match self {
+    :behind(shown) => shown == current and not descends(catalog, id, current)
+    :adds_flaw(numbers) => descends(catalog, id, current)
+      and numbers.size > 0
+      and every number: Int {
+        numbers.has(number) == adds(catalog, own, number, id, current)
+      }
+    :ready => descends(catalog, id, current)
+      and every number: Int { not adds(catalog, own, number, id, current) }
+    :released | :withdrawn | :affected => false
+  }
+}
+
 // Returns the state of each of a draft's entries. `own` is the number that the draft is published
 // under, if it is, whose words it would replace.
 pub fn judge(catalog: Catalog, advisory: Advisory, own: Int?, staged: [Staged]) -> List<Readiness> {
-  var states = staged.map(entry => state_if_released(catalog, entry))
-  var waiting = List<Item>(), sources = Sources()
-  for at, entry in staged {
-    if states[at] is not none { continue }
-    waiting.push(Item { main_source: sources.main_of(catalog, entry.package), id: entry.id(), at })
-  }
+  claim result.size == staged.size
+  claim every at, entry in staged { result[at].is_of(catalog, advisory, own, entry) }
 
-  waiting.sort()
+  var states = staged.map(entry => state_if_released(catalog, entry))
+  waiting = unreleased_items(catalog, staged)
   var done: Size = 0
   while done < waiting.size {
+    invariant are_states_of(catalog, advisory, own, staged, states)
+
     Batch { size, family: builds, .. } = Batch.read(catalog, none, waiting[done..])
     flaws = Flaws.of(catalog, advisory, own, builds)
     for item in waiting[done..done + size] {
-      entry = staged[item.at]
-      states[item.at] =
-        flaws.state_of(entry.id(), releases.current(catalog, entry.branch, entry.package))
+      invariant are_states_of(catalog, advisory, own, staged, states)
+
+      states[item.at] = flaws.state_of(catalog, staged[item.at])
     }
 
     done += size
@@ -82,48 +128,121 @@ pub fn judge(catalog: Catalog, advisory: Advisory, own: Int?, staged: [Staged]) 
   states.map(state => state else panic("an entry wasn't judged"))
 }
 
+spec fn are_states_of(
+  catalog: Catalog,
+  advisory: Advisory,
+  own: Int?,
+  staged: [Staged],
+  states: [Readiness?],
+) -> Bool {
+  states.size == staged.size and every at, entry in staged {
+    match states[at] {
+      some(state) => state.is_of(catalog, advisory, own, entry)
+      none => true
+    }
+  }
+}
+
 fn state_if_released(catalog: Catalog, entry: Staged) -> Readiness? {
   release = try catalog.releases.get((entry.id(), entry.branch))
   if release.is_withdrawn { :withdrawn } else { :released }
+}
+
+// Returns the entries whose builds haven't been released to their branches, sorted.
+fn unreleased_items(catalog: Catalog, staged: [Staged]) -> List<Item> {
+  claim every item in result {
+    item.at < staged.size
+      and catalog.releases.row((staged[item.at].id(), staged[item.at].branch)) is none
+  }
+
+  var items = List<Item>(), sources = Sources()
+  for at, entry in staged {
+    if catalog.releases.has((entry.id(), entry.branch)) { continue }
+    items.push(Item { main_source: sources.main_of(catalog, entry.package), id: entry.id(), at })
+  }
+
+  items.sorted()
 }
 
 // A batch's builds, under a draft and under each other advisory whose flaw entered any of them.
 type Flaws {
   family: Family,
   drafted: List<Status>,
-  others: List<(Int, List<Status>)>,  // By number, lowest first.
+  numbers: List<Int>,          // The other advisories, lowest first.
+  others: List<List<Status>>,  // The statuses under each of those.
 
   // What it was read from.
   catalog: ProofOnly<Catalog>,
+  advisory: ProofOnly<Advisory>,
+  own: Int?,
 }
+  claim @family.mirrors(@catalog) and @drafted.size == @family.ids.size
+  claim every at, id in @family.ids {
+    (@drafted[at] is :affected) == is_affected(@catalog, @advisory, id)
+  }
+  claim every id in @family.ids {
+    every number: Int {
+      @numbers.has(number) or @own == some(number) or not applies(@catalog, number, id)
+    }
+  }
+  claim @others.size == @numbers.size
+  claim every k, number in @numbers {
+    @own != some(number) and audit.tells_affected(@catalog, @family.ids, number, @others[k])
+  }
 
 fn Flaws.of(catalog: Catalog, advisory: Advisory, own: Int?, take builds: Family) -> Flaws {
   proved require builds.mirrors(catalog)
+  claim identical(result.catalog, catalog) and result.advisory == advisory and result.own == own
 
-  drafted = builds.lineage.statuses(builds.flaw(advisory))
-  others = audit.advisories_that_entered(catalog, builds)
-    .filter(number => own != some(number))
-    .map(number => (number, audit.statuses_under(catalog, builds, number)))
-  Flaws { family: builds, drafted, others, catalog: proof_only(catalog) }
-}
-
-// Returns the state of a build that hasn't been released to the branch where `current` is.
-fn Flaws.state_of(self, id: BuildId, current: BuildId?) -> Readiness {
-  if @drafted[@family.position(id)] is :affected { return :affected }
-  replaced = current else return :ready
-  if not @family.derives(id, replaced, @catalog) { return :behind(replaced) }
-  added = @added_by(@family.position(id), @family.position(replaced))
-  if added.is_empty() { :ready } else { :adds_flaw(added) }
-}
-
-// Returns the other advisories that affect the build at one position, and not the one it replaces.
-fn Flaws.added_by(self, build: Size, replaced: Size) -> List<Int> {
-  var added = List<Int>()
-  for (number, statuses) in @others {
-    if statuses[build] is :affected and statuses[replaced] is not :affected { added.push(number) }
+  flaw = builds.flaw(advisory)
+  drafted = builds.lineage.statuses(flaw)
+  prove every at, id in builds.ids {
+    (drafted[at] is :affected) == is_affected(catalog, advisory, id)
+  } by {
+    family.status_carries_over(builds, catalog, advisory, flaw, at, drafted[at])
   }
 
-  added
+  numbers = audit.advisories_that_entered(catalog, builds).filter(number => own != some(number))
+  others = numbers.map(number => audit.statuses_under(catalog, builds, number))
+  Flaws {
+    family: builds,
+    drafted,
+    numbers,
+    others,
+    catalog: proof_only(catalog),
+    advisory: proof_only(advisory),
+    own,
+  }
+}
+
+// Returns the state of an entry whose build hasn't been released to its branch.
+fn Flaws.state_of(self, catalog: Catalog, entry: Staged) -> Readiness {
+  proved require identical(catalog, @catalog)
+  claim if catalog.releases.row((entry.id(), entry.branch)) is none {
+    result.is_of(catalog, @advisory, @own, entry)
+  }
+
+  if @drafted[@family.position(entry.id())] is :affected { return :affected }
+  current = releases.current(catalog, entry.branch, entry.package) else return :ready
+  @compare(entry.id(), current)
+}
+
+fn Flaws.compare(self, id: BuildId, current: BuildId) -> Readiness {
+  claim result.compares(@catalog, @own, id, current)
+
+  if not @family.derives(id, current, @catalog) { return :behind(current) }
+  (build, replaced) = (@family.position(id), @family.position(current))
+  var added = List<Int>()
+  for at, flaw in @others {
+    invariant every number: Int {
+      added.has(number)
+        == (@numbers[..at].has(number) and adds(@catalog, @own, number, id, current))
+    }
+
+    if flaw[build] is :affected and flaw[replaced] is not :affected { added.push(@numbers[at]) }
+  }
+
+  if added.is_empty() { :ready } else { :adds_flaw(added) }
 }
 
 // Returns the supported branches as they'd be with the ready builds released. `present` is how they

@@ -158,6 +158,28 @@ proof fn derives_alike(
   }
 }
 
+proof fn has_every_ancestor(
+  family: Family,
+  catalog: Catalog,
+  at: Int,
+  ancestor: BuildId,
+  depth: Int,
+) {
+  require family.mirrors(catalog) and 0 <= at < family.ids.size
+  claim family.ids.has(ancestor)
+    or not meaning.derives_from(catalog, family.ids[at], ancestor, depth)
+  decreases at
+
+  node = family.lineage.nodes[at]
+  if catalog.builds.row(family.ids[at]) is some(build) and not family.ids.has(ancestor) {
+    prove every i, parent in build.parents {
+      parent != ancestor and not meaning.derives_from(catalog, parent, ancestor, depth - 1)
+    } by {
+      has_every_ancestor(family, catalog, node.parents[i], ancestor, depth - 1)
+    }
+  }
+}
+
 // A search finds only what's there, and misses nothing once it's deeper than the build's position.
 spec fn is_found_by(at: Int, depth: Int, is_found: Bool, is_there: Bool) -> Bool {
   if depth > at { is_found == is_there } else { is_there or not is_found }
