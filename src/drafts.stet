@@ -79,7 +79,26 @@ pub fn Drafts.publish(edit self, edit catalog: Catalog, id: Str, seen: Int, now:
     (old @rows).row(id) is some(it) and it.revision == seen and not it.is_embargoed(now)
   }
 
+  claim if (old @rows).row(id) is some(it) and it.revision == seen and not it.is_embargoed(now) {
+    succeeds
+      or not staging.are_unblocked(old catalog, it.advisory, it.publication?.number, it.staged)
+  }
+
   claim if fails { identical(catalog, old catalog) }
+  claim if succeeds {
+    ((old @rows).row(id)?.publication?.number else result) == result
+  }
+
+  claim if succeeds and (old @rows).row(id) is some(it) {
+    staging.are_released_safely(
+      old catalog,
+      catalog,
+      it.advisory,
+      it.publication?.number,
+      it.staged,
+    )
+  }
+
   claim if succeeds {
     catalog.published.row(result)?.advisory == (old @rows).row(id)?.advisory
       and catalog.published.differs_only_at(old catalog.published, result)
@@ -107,7 +126,8 @@ pub fn Drafts.publish(edit self, edit catalog: Catalog, id: Str, seen: Int, now:
 }
 
 // Publishing is the one way from the drafts to the catalog. What it leaves there depends on no
-// other draft, nor on this one's earlier revisions or when its embargo ended. Nothing calls this.
+// other draft, nor on this one's earlier revisions or when its embargo ended. What's staged only
+// shows in the releases. Nothing calls this.
 pub fn publishing_tells_nothing_else(
   edit one: Drafts,
   edit other: Drafts,
@@ -128,7 +148,11 @@ pub fn publishing_tells_nothing_else(
 
   // allow(lost-edit): the twin is only there to be compared.
   _ = other.publish(edit twin, id, second.revision, now) catch _ { return proof_only(true) }
-  proof_only(identical(catalog.published.contents(), twin.published.contents()))
+  proof_only(
+    identical(catalog.published.contents(), twin.published.contents())
+      and (first.staged != second.staged
+        or identical(catalog.releases.contents(), twin.releases.contents()))
+  )
 }
 
 spec fn Draft.is_embargoed(self, now: Moment) -> Bool { @embargo_ends is some(end) and end > now }

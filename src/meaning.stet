@@ -202,3 +202,40 @@ pub spec fn descends(catalog: Catalog, id: BuildId, ancestor: BuildId) -> Bool {
 pub spec fn adds(catalog: Catalog, own: Int?, number: Int, id: BuildId, replaced: BuildId) -> Bool {
   own != some(number) and applies(catalog, number, id) and not applies(catalog, number, replaced)
 }
+
+// The harm to rule out when a build is released with an advisory: the branch's users get its flaw,
+// lose work, or get some other published flaw that they were free of.
+pub spec fn is_safe_to_release(
+  catalog: Catalog,
+  advisory: Advisory,
+  own: Int?,
+  branch: Str,
+  id: BuildId,
+) -> Bool {
+  not is_affected(catalog, advisory, id) and every replaced: BuildId {
+    if replaced.package == id.package and is_sole_current(catalog, branch, replaced) {
+      is_step_forward(catalog, own, id, replaced)
+    }
+  }
+}
+
+// Whether there's nothing to stop a staged build, whichever build is taken as current in a tie.
+pub spec fn is_unblocked(
+  catalog: Catalog,
+  advisory: Advisory,
+  own: Int?,
+  branch: Str,
+  id: BuildId,
+) -> Bool {
+  if catalog.releases.row((id, branch)) is not none { return true }
+  not is_affected(catalog, advisory, id) and every replaced: BuildId {
+    if replaced.package == id.package and is_current(catalog, branch, replaced) {
+      is_step_forward(catalog, own, id, replaced)
+    }
+  }
+}
+
+pub spec fn is_step_forward(catalog: Catalog, own: Int?, id: BuildId, replaced: BuildId) -> Bool {
+  descends(catalog, id, replaced)
+    and every number: Int { not adds(catalog, own, number, id, replaced) }
+}

@@ -13,6 +13,11 @@ pub fn release(edit catalog: Catalog, branch: Str, ids: [BuildId]) {
     every id in ids { is_on_offer(catalog, branch, id) }
   }
 
+  claim every key: (BuildId, Text) {
+    (key.1 == branch and ids.has(key.0))
+      or catalog.releases.row(key) == (old catalog).releases.row(key)
+  }
+
   _ = error.found(catalog.branches.get(branch))
   catalog.check_recorded(ids, "builds")
   for id in ids {

@@ -254,11 +254,18 @@ pub fn preview(
   states: [Readiness],
   present: [BranchStatus],
 ) -> List<BranchStatus> {
+  require states.size == staged.size
+
   ready = ready_entries(staged, states).map(entry => (Text(entry.branch), entry.id()))
   coverage.with_releases(catalog, advisory, present, ready)
 }
 
 fn ready_entries(staged: [Staged], states: [Readiness]) -> List<Staged> {
+  proved require states.size == staged.size
+  claim every entry: Staged {
+    result.has(entry) == any at in 0..staged.size { staged[at] == entry and states[at] is :ready }
+  }
+
   var ready = List<Staged>()
   for at, entry in staged {
     if states[at] is :ready { ready.push(entry) }
@@ -269,6 +276,12 @@ fn ready_entries(staged: [Staged], states: [Readiness]) -> List<Staged> {
 
 // Releases the ready builds, or refuses and releases none if any entry blocks.
 pub fn release(edit catalog: Catalog, advisory: Advisory, own: Int?, staged: [Staged]) {
+  claim if are_unblocked(old catalog, advisory, own, staged) { succeeds }
+  claim if fails { identical(catalog, old catalog) }
+  claim if succeeds {
+    are_released_safely(old catalog, catalog, advisory, own, staged)
+  }
+
   states = judge(catalog, advisory, own, staged)
   if states.find_where(state => state.blocks()) is some(at) {
     refuse(
@@ -277,9 +290,63 @@ pub fn release(edit catalog: Catalog, advisory: Advisory, own: Int?, staged: [St
     )
   }
 
-  for entry in ready_entries(staged, states) {
+  release_all(edit catalog, ready_entries(staged, states))
+}
+
+fn release_all(edit catalog: Catalog, entries: [Staged]) {
+  claim are_added(old catalog, catalog, entries)
+
+  for done, entry in entries {
+    invariant are_added(old catalog, catalog, entries[..done])
+
     releases.release(edit catalog, entry.branch, [entry.id()]) catch _ {
       panic("a staged entry names no branch or no build")
     }
   }
+}
+
+// These entries are on offer, and no other release has changed.
+spec fn are_added(before: Catalog, after: Catalog, entries: [Staged]) -> Bool {
+  (every entry in entries {
+    is_on_offer(after, entry.branch, entry.id())
+      and before.branches.row(entry.branch) is not none
+      and before.builds.row(entry.id()) is not none
+  })
+    and every key: (BuildId, Text) {
+      after.releases.row(key) == before.releases.row(key)
+        or any entry in entries { entry.is_for(key.1, key.0) }
+    }
+}
+
+pub spec fn are_unblocked(
+  catalog: Catalog,
+  advisory: Advisory,
+  own: Int?,
+  staged: [Staged],
+) -> Bool {
+  every entry in staged {
+    meaning.is_unblocked(catalog, advisory, own, entry.branch, entry.id())
+  }
+}
+
+// Every entry has been released. The only releases to change are new ones, of staged builds that
+// were safe to release, and those are on offer.
+pub spec fn are_released_safely(
+  before: Catalog,
+  after: Catalog,
+  advisory: Advisory,
+  own: Int?,
+  staged: [Staged],
+) -> Bool {
+  (every entry in staged { after.releases.row((entry.id(), entry.branch)) is not none })
+    and every key: (BuildId, Text) {
+      (id, branch) = key
+      after.releases.row(key) == before.releases.row(key)
+        or (before.releases.row(key) is none
+          and before.branches.row(branch) is not none
+          and before.builds.row(id) is not none
+          and is_on_offer(after, branch, id)
+          and (any entry in staged { entry.is_for(branch, id) })
+          and meaning.is_safe_to_release(before, advisory, own, branch, id))
+    }
 }
