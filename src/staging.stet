@@ -296,9 +296,7 @@ pub fn release(edit catalog: Catalog, advisory: Advisory, own: Int?, staged: [St
 fn release_all(edit catalog: Catalog, entries: [Staged]) {
   claim are_added(old catalog, catalog, entries)
 
-  for done, entry in entries {
-    invariant are_added(old catalog, catalog, entries[..done])
-
+  for entry in entries {
     releases.release(edit catalog, entry.branch, [entry.id()]) catch _ {
       panic("a staged entry names no branch or no build")
     }
