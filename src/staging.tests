@@ -281,6 +281,21 @@ test "a build can be staged for several branches, even one that's unsupported an
   })
 }
 
+test "publishing a revision again changes nothing, and undoes no withdrawal" {
+  with_server(() => {
+    cora = set_up()
+    id = stage(cora, "old/zlib/1.1 stable/zlib/3")
+    first = publish_draft(cora, id)
+    expect withdraw_from(cora, "stable", "zlib/3").status() == 204
+    before = anonymous().get("/advisories/1")
+
+    move_clock(1h)
+    expect publish_draft(cora, id).body == first.body
+    expect states(cora, id) == "released withdrawn"
+    expect anonymous().get("/advisories/1").body == before.body
+  })
+}
+
 test "a draft that stages nothing releases nothing" {
   with_server(() => {
     cora = set_up()
