@@ -1,6 +1,6 @@
 # Embargoed package advisories
 
-An HTTP service that publishes fix advisories for an operating system's packages. Maintainers record where each build's code came from, and draft advisories in private. The service works out which builds are affected and which supported branches still lack a fix. Once a coordinator publishes, anyone can send a list of installed packages and get the advisories and updates that apply.
+An HTTP service that publishes fix advisories for an operating system's packages. Maintainers record where each build's code came from, and draft advisories and stage their fixes in private. The service works out which builds are affected and which supported branches still lack a fix. Once a coordinator publishes, the staged fixes are released, and anyone can send a list of installed packages and get the advisories and updates that apply.
 
 ## Running it
 
@@ -36,11 +36,11 @@ staff /branches/stable/releases --json '{"builds": [{"package": "app", "version"
 
 draft=$(staff /drafts --json '{"title": "Overflow in inflate", "severity": "high", "embargo_ends": null,
   "introduced": [{"package": "zlib", "version": "1.2"}],
-  "fixed": [{"package": "zlib", "version": "1.3"}]}' | field id)
-staff /drafts/$draft/status    # stable lacks a fix
+  "fixed": [{"package": "zlib", "version": "1.3"}],
+  "staged": [{"branch": "stable", "package": "app", "version": "2"}]}' | field id)
+staff /drafts/$draft/status    # stable lacks a fix, and won't after publishing
 
 staff "/drafts/$draft/publish?revision=1" -X POST
-staff /branches/stable/releases --json '{"builds": [{"package": "app", "version": "2"}]}'
 curl -s $url/check --json '{"branch": "stable", "installed": [{"package": "app", "version": "1"}]}'
 ```
 
@@ -57,6 +57,20 @@ The last reply has the advisory, and this in its `packages`:
 - The latest release is current even if it's an older build, which is how to roll back. To have an old build only recognized, release it and then withdraw it.
 - A check calls each build `affected`, `clear` or `unknown`. The **update** is a later release on the user's branch that removes a published flaw and adds none. Of those it's the one that leaves the fewest, and then the newest.
 
+## Staging fixes
+
+A draft's `staged` lists `{branch, package, version}`, and stays private until that revision is published. The draft's status gives each entry a `state`, which is the first of these that applies as things stand:
+
+| State | Means | Publishing |
+|-|-|-|
+| `released`, `withdrawn` | It has already been released to that branch, and is on offer there or isn't | Leaves it as it is |
+| `affected` | It has this draft's flaw | Is refused |
+| `behind` | It doesn't derive from the package's current build there, whose version is in `current` | Is refused |
+| `adds_flaw` | Other published advisories, listed in `advisories`, affect it and not that current build | Is refused |
+| `ready` | None of those | Releases it, as the current build |
+
+`behind` and `adds_flaw` need a current build. The refusal is 409 `not_ready`, with the first entry that blocks as its `field`, and nothing is saved. Each of the status's `branches` has an `after_publishing`, with the `lacks_fix` and `builds` that it would have if just the ready builds were released. The list of drafts gives the supported branches that would still lack a fix as `branches_not_ready`, and says whether each draft is `blocked`. To add a late backport, stage it in an amendment.
+
 ## Routes
 
 A build is written `{"package", "version"}`. Each role may also use the routes above it.
@@ -70,12 +84,12 @@ A build is written `{"package", "version"}`. Each role may also use the routes a
 | Maintainer | `POST /builds` | Takes `{builds, corrections}`, lists of `{package, version, parents, bundles, drops}` |
 | | `GET /packages/:package` | Lists a package's builds and their sources |
 | | `POST /branches/:branch/releases`, `POST /branches/:branch/withdrawals` | Take `{builds}` |
-| | `POST /drafts`, `PUT /drafts/:id?revision=N` | Take `{title, description, severity, introduced, fixed, retracted, embargo_ends}` |
-| | `GET /drafts` | Lists drafts, with the branches that lack each one's fix |
-| | `GET /drafts/:id`, `GET /drafts/:id/status` | Shows a draft, or the status of each branch and build under it |
+| | `POST /drafts`, `PUT /drafts/:id?revision=N` | Take `{title, description, severity, introduced, fixed, retracted, embargo_ends, staged}` |
+| | `GET /drafts` | Lists drafts, with the branches that lack each one's fix now and after publishing |
+| | `GET /drafts/:id`, `GET /drafts/:id/status` | Shows a draft, or the status of each branch, staged entry and build under it |
 | | `DELETE /drafts/:id?revision=N` | Discards a draft that was never published |
 | | `POST /password`, `POST /logout` | The first takes `{old_password, new_password}` |
-| Coordinator | `POST /drafts/:id/publish?revision=N` | Publishes that revision, as a new advisory or an amendment |
+| Coordinator | `POST /drafts/:id/publish?revision=N` | Publishes that revision, as a new advisory or an amendment, and releases its ready builds |
 | | `PUT /branches/:branch` | Takes `{supported}` |
 | Admin | `GET /staff` | Lists every account's `name` and `role`, admins included |
 | | `POST /staff`, `DELETE /staff/:name` | The first takes `{name, password, role}`, with `maintainer` or `coordinator` |
@@ -88,15 +102,19 @@ The numbers are those of the rules in NOTES.md. src/meaning.stet defines the pro
 
 | Rule | Proved | Where the proof stops, and tests take over |
 |-|-|-|
-| 1. Embargoes | The functions that answer or refuse a request about branches, releases, advisories or a check don't depend on the drafts. No route changes a draft along with a branch, a build or a release. What publishing saves depends on no other draft, no earlier revision and no embargo date. Every route for drafts or builds needs a sign-in. | It covers the five functions in src/secrecy.stet that make those replies, and not the one-line handlers that call them, `/login`, `/healthz`, headers or the log. That recording an unreleased fix changes no public answer is only tested. |
-| 2. Publishing | It succeeds just when the revision is the current one and its embargo has ended, and then puts exactly that draft's words in one advisory. On every route, only a coordinator changes an advisory, and only to the words of a draft whose embargo has ended. No change both edits and publishes a draft, and a draft's words never change without its revision. An advisory's reply and a check's show the published title, severity and retraction. | That a draft's words and embargo date are saved as they were sent, that the route passes on the revision that was sent, and that sign-in finds the right role. |
+| 1. Embargoes | The functions that answer or refuse a request about branches, releases, advisories or a check don't depend on the drafts. The advisory and the releases that publishing saves depend on no other draft, no earlier revision and no embargo date. Every route for drafts or builds needs a sign-in. | It covers the five functions in src/secrecy.stet that make those replies, and not the one-line handlers that call them, `/login`, `/healthz`, headers or the log. That recording an unreleased fix changes no public answer is only tested. |
+| 2. Publishing | It succeeds only when the revision is the current one and its embargo has ended, and always does then unless a staged build blocks. It puts exactly that draft's words in one advisory. On every route, only a coordinator changes an advisory, and only to the words of a draft whose embargo has ended. No change both edits and publishes a draft, and a draft's words and staged builds never change without its revision. An advisory's reply and a check's show the published title, severity and retraction. | That a draft's words, staged builds and embargo date are saved as they were sent, that the route passes on the revision that was sent, and that sign-in finds the right role. |
 | 3. Statuses | Each stored build's status is exactly what the rules above give. A check lists every published advisory that applies to a released build, and no other. No import or drop clears a flaw in a build's own code. No route can record a cycle of builds, or a source that isn't recorded. | That builds and corrections are saved as they were sent, that a valid batch is accepted, the staff's `in_own_code` and `in_copies`, and that the pages of a draft's status come to an end. |
 | 4. Updates | A suggested update is a build of that package that the branch offers and the user may move to. It removes a published flaw and adds none, and `version`, `fixes` and `leaves` are that build's. One is suggested whenever there is one. | Leaving the fewest flaws is proved of the function that chooses, and only tested of the reply. Preferring the newest, and the order of lists, are only tested. |
 | 5. Unknown builds | A check calls a build `unknown`, and says no more of it, just when it hasn't been released. It's `clear` just when it's released and no published advisory applies. An advisory's reply names only released builds, apart from what its authors wrote in its text. | The list of a package's releases. |
-| 6. Branches | An advisory lists just the supported branches, and says that one lacks a fix just when a current build there is affected, or a release there of a package with nothing on offer. It lists an affected build of each such package, which for one with nothing on offer is its latest affected release, marked as withdrawn. A branch that isn't said to lack a fix offers an unaffected or fixed build of every package that has an affected release there. The staff's list of drafts leaves out no such branch. No route removes a release or changes its place in the order. A valid release or withdrawal is accepted, and its builds are then on offer, or off it. | That a new release takes the last place, and that releasing or withdrawing leaves other builds on or off offer as they were. The proof relies on no two releases sharing a place, which is checked on every write. |
+| 6. Branches | An advisory lists just the supported branches, and says that one lacks a fix just when a current build there is affected, or a release there of a package with nothing on offer. It lists an affected build of each such package, which for one with nothing on offer is its latest affected release, marked as withdrawn. A branch that isn't said to lack a fix offers an unaffected or fixed build of every package that has an affected release there. The staff's list of drafts leaves out no such branch. No route removes a release or changes its place in the order. A valid release or withdrawal is accepted, and its builds are then on offer, or off it. Releasing changes no other release. | That a new release takes the last place, and that withdrawing leaves other builds on or off offer as they were. `after_publishing` and `branches_not_ready` are only tested. The proof relies on no two releases sharing a place, which is checked on every write. |
 | 7. Crashes | Nothing. | All of it. |
 | 8. Removed admins | Nothing. | All of it. |
 | 9. The last admin | `REMOVE_ADMIN` only removes the account with that name, only if it's an admin's, and only while there's another admin. | That it does remove them, and that the server exits or warns when it doesn't. |
+| 10. Publishing together | On every route, a change that publishes a revision leaves each of its staged builds released to its branch. Publishing that's refused changes nothing in the catalog. | That the change is saved whole in a crash. |
+| 11. Staged builds | Each entry's state is exactly what the table above gives. A build that publishing releases is then on offer, and doesn't have that advisory's flaw. If there was a current build, it derives from it, and no other published advisory affects it that doesn't affect that one. | That it becomes current, which entries are refused when they're sent, which one a `not_ready` names, the order of `advisories`, `blocked`, and that the status shows each state under the right name and entry. |
+| 12. Staging in private | What's staged is part of a draft, so the proof of rule 1 covers it. The stored advisory doesn't depend on it even after publishing. | As for rule 1. |
+| 13. Work on drafts | No route changes a draft along with a branch or a build. One that changes a draft only changes a release by adding one that the draft stages, as a coordinator publishes it once its embargo has ended. | It's about changes that alter a draft. That publishing a revision again changes nothing is only tested. |
 
 The proofs end at the values that are turned into JSON. They cover the calls that return, so they don't rule out a panic or a limit on time or memory, and they take the store's word for its tables and indexes. Having no cycle is proved of an empty store and kept by every change, but isn't checked at run time, so it says nothing of data files that were edited by other means.
 
@@ -105,12 +123,13 @@ The proofs end at the values that are turned into JSON. They cover the calls tha
 **Checked on every write.** The named rules in src/state.stet are tested as well as proved. Three more are checked and not proved: no two drafts get the same public number, no two releases of a package share a place on a branch, and only one build of a package lacks a parent in it.
 
 **Tested**
-- The public is sent the same bytes with and without a secret. The secrets are drafts that are held, refused publication, revised, past their embargo or discarded, held amendments and retractions, and unreleased fixes. How long a reply takes is neither proved nor compared, and it does grow with unreleased builds.
-- Statuses, branches and whole answers to checks agree with a plain model, in random histories, after each correction, release, withdrawal, amendment, retraction and change of support. So does which corrections are refused.
-- Each write to builds, branches, releases, drafts, advisories and accounts is made under crashes, power losses and disk faults. It's saved whole or not at all, and kept once it's acknowledged. So is a start that removes an admin. Signing in and out aren't tested that way here.
+- The public is sent the same bytes with and without a secret. The secrets are drafts that are held, refused publication, revised, past their embargo or discarded, held amendments and retractions, unreleased fixes, and builds that are staged. How long a reply takes is neither proved nor compared, and it does grow with unreleased builds.
+- Statuses, branches, staged builds' states, branches after publishing and whole answers to checks agree with a plain model, in random histories, after each correction, release, withdrawal, staging, publication, amendment, retraction and change of support. So does which corrections and publications are refused.
+- Each write to builds, branches, releases, drafts, advisories and accounts is made under crashes, power losses and disk faults. It's saved whole or not at all, and kept once it's acknowledged. So are an advisory and its staged builds together, and a start that removes an admin. Signing in and out aren't tested that way here.
 - Each route refuses the roles that it isn't for, and each named rule on stored data refuses a bad change.
 - With 100,000 builds and 2,000 advisories, the built server answers a check of 20,000 builds. That took about 0.5 s here.
 - A check costs little more for 100 releases of a package, or for 100 packages that share a library, than for one. Its cost grows in step with a build's flawed copies.
 - An image with 5,000 flawed copies and 8,000 rebuilds is answered within 10 s on each route that traces it. That took under 0.1 s here. With 2,000 copies and 1,000 rebuilds, in lines, fans or merges, a reply takes at most 2 KB of memory for each build.
+- With 1,000 staged builds and 2,000 other advisories, the status, the list of drafts and publishing are each answered within 10 s. That took under 0.1 s here. With 100 builds of each package, or a shared library that has 2,000 builds and advisories, it took up to 2 s.
 
-**Known limits.** Builds share the flawed copies that they have in common, so a trace grows with the records and with what each merge brings together. An image with 5,000 flawed copies was answered after 200,000 rebuilds, and after 16,000 that each upgraded a part and merged a random earlier build. A request may still use only 256 MiB, and gets 507 past that. `GET /drafts` traces each draft on its page, at about 30 ms for every 10,000 builds that its flaw reaches.
+**Known limits.** Builds share the flawed copies that they have in common, so a trace grows with the records and with what each merge brings together. An image with 5,000 flawed copies was answered after 200,000 rebuilds, and after 16,000 that each upgraded a part and merged a random earlier build. A request may still use only 256 MiB, and gets 507 past that. `GET /drafts` traces each draft on its page, at about 30 ms for every 10,000 builds that its flaw reaches. Staged builds that aren't released yet cost about as much as a check of them, for each draft: 50 drafts that each staged a package with 2,000 builds and 2,000 advisories took 4 s to list. Other writes wait while publishing judges its builds.
