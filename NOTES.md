@@ -2,14 +2,14 @@
 
 ## Open questions about the spec
 
-- **Should publishing a retraction release what it stages?** It does, like any other revision. A retracted draft's flaw applies to no build, so an entry that was `affected` can then be `ready`. To retract and release nothing, send the retraction with no `staged`.
+- **May an update that fixes a serious flaw add one that's below `min_severity`?** It may not. The ticket picks the update by the advisories that are left, which alone would allow it, but rule 4 and the spec forbid it, and the reply couldn't even name the new flaw. So such a release is passed over, and if every fix of a critical flaw adds a low one, there's no update, as in a check without `min_severity`.
 
 ## Rules that must always hold
 
 1. Nothing that I can see without signing in depends on whether an embargoed advisory exists, or on what it says.
 2. An advisory becomes public only when a coordinator publishes it, in the very words that they reviewed, and never before its embargo ends.
 3. If my build got flawed code from a build that it derives from or contains, I'm told that it's affected. A higher version number never clears it.
-4. A suggested update removes a published flaw, and never gives me one that I don't have now.
+4. A suggested update removes a published flaw, and never gives me one that I don't have now, even one below my `min_severity`.
 5. I'm never told about a build that hasn't been released, and never told that a build is clean when the service doesn't know it.
 6. A supported branch is shown as lacking a fix for as long as one of its packages has an affected current build, or has an affected release there and nothing on offer.
 7. Whatever the service has acknowledged survives a crash.
@@ -19,6 +19,9 @@
 11. A build that publishing releases doesn't have that advisory's flaw. If it replaces a current build, it derives from it, and has no published flaw that the replaced one lacks.
 12. Until a revision is published, nothing that I can see without signing in depends on what it stages.
 13. No work on a draft changes a branch or a build. Only publishing changes a release, by adding one that its revision stages, so it never undoes a withdrawal.
+14. Whatever `min_severity` I send, I'm told of every published advisory at or above it that affects a known build of mine.
+15. `min_severity` never changes a build's `status`.
+16. A check that leaves out `min_severity` is answered as one with `low`, which leaves out no advisory.
 
 ## Other rules that a user would notice
 
@@ -38,6 +41,11 @@ Releases
 - A build that wasn't released to the user's branch is still judged, but is only updated to a build that derives from it.
 - An unsupported branch is left out of an advisory's branches. Its users still get answers, marked `"supported": false`.
 
+Checks
+- `min_severity` goes by an advisory's severity as it was last published, and not by its draft's.
+- A `min_severity` of null is refused, like any other value that isn't a severity.
+- Flaws below `min_severity` don't break a tie between updates. The newest wins, even if it leaves more of those.
+
 Advisories
 - All staff see all drafts.
 - An embargo doesn't stop its fix from being released, since a refusal would make the public's answers depend on it. To hold a fix back, stage it.
@@ -55,6 +63,7 @@ Staging
 - An amendment's builds are judged by its own words. The words that it would replace don't count as another advisory, and nor do other drafts' unpublished words.
 - A package with nothing on offer on a branch has no current build there, so a staged build isn't compared with its withdrawn releases.
 - Publishing checks the revision, then the embargo, and then refuses the first entry that blocks. A branch that would still lack a fix doesn't stop it.
+- Publishing a retraction releases what it stages, since the coordinator reviews that list too. Its flaw applies to no build, so an entry that was `affected` can then be `ready`. To retract and release nothing, send no `staged`.
 - An amendment that changes only `staged` leaves the advisory's `updated_at` alone.
 - A staged build can still be released by hand. Its entry is then `released`, and blocks nothing, even if the build is affected.
 
