@@ -8,7 +8,7 @@ import ./family { Family }
 import ./lineage { Status }
 import ./meaning { applies, helps, is_released, may_move }
 import ./releases
-import ./updates { Assessment }
+import ./updates { Assessment, TracedFlaw }
 
 // These aren't Names, so that one odd local package doesn't get a whole list refused.
 pub data Installed is Json { package: Text, version: Text }
@@ -167,9 +167,9 @@ type History {
     releases.are_releases_of(@catalog, @branch, package, listed)
   }
   claim has_all_that_apply(@catalog, @family.ids, @numbers)
-  claim @assessment.statuses.size == @numbers.size
+  claim @assessment.flaws.size == @numbers.size
   claim every k, number in @numbers {
-    tells_affected(@catalog, @family.ids, number, @assessment.statuses[k])
+    tells_affected(@catalog, @family.ids, number, @assessment.flaws[k].statuses)
   }
 
 pub spec fn has_all_that_apply(catalog: Catalog, ids: [BuildId], numbers: [Int]) -> Bool {
@@ -194,8 +194,11 @@ fn History.of(catalog: Catalog, branch: Str, take batch: Batch) -> History {
 
   Batch { family: builds, released, .. } = take batch
   numbers = advisories_that_entered(catalog, builds)
-  statuses = numbers.map(number => statuses_under(catalog, builds, number))
-  assessment = Assessment(builds.ids.size, statuses)
+  flaws = numbers.map(number => {
+    TracedFlaw { is_serious: true, statuses: statuses_under(catalog, builds, number) }
+  })
+
+  assessment = Assessment(builds.ids.size, flaws)
   History { family: builds, released, numbers, assessment, branch, catalog: proof_only(catalog) }
 }
 
@@ -260,7 +263,7 @@ fn History.update(self, id: BuildId) -> Update? {
   candidates = @candidates(id)
   choice = @assessment.choose(installed, candidates)
   prove every at in 0..@family.ids.size {
-    updates.helps(@assessment.statuses, installed, at) == helps(@catalog, id, @family.ids[at])
+    updates.helps(@assessment.flaws, installed, at) == helps(@catalog, id, @family.ids[at])
   } by {
     helps_alike(self, installed, at)
   }
@@ -283,7 +286,7 @@ fn History.numbers_of(self, build: Size, not_in: Size? = none) -> List<Int> {
   }
 
   var numbers = List<Int>()
-  for at, flaw in @assessment.statuses {
+  for at, flaw in @assessment.flaws {
     invariant every number: Int {
       numbers.has(number)
         == (@numbers[..at].has(number)
@@ -291,8 +294,8 @@ fn History.numbers_of(self, build: Size, not_in: Size? = none) -> List<Int> {
           and not (not_in is some(other) and applies(@catalog, number, @family.ids[other])))
     }
 
-    if not_in is some(other) and flaw[other] is :affected { continue }
-    if flaw[build] is :affected { numbers.push(@numbers[at]) }
+    if not_in is some(other) and flaw.statuses[other] is :affected { continue }
+    if flaw.statuses[build] is :affected { numbers.push(@numbers[at]) }
   }
 
   numbers

@@ -1,13 +1,19 @@
 // Each word is one flaw, with a letter for each build: a for affected, f for fixed, u for neither.
-// Build 0 is installed.
-fn chosen(flaws: Str, candidates: [Size]) -> Size? {
-  statuses = flaws.words().map(word => word.bytes.map(letter => match letter {
-    'a' => Status.affected
-    'f' => Status.fixed
-    else => Status.unaffected
-  }))
+fn traced(flaws: Str, is_serious: Bool) -> List<TracedFlaw> {
+  flaws.words().map(word => {
+    statuses = word.bytes.map(letter => match letter {
+      'a' => Status.affected
+      'f' => Status.fixed
+      else => Status.unaffected
+    })
 
-  Assessment(3, statuses).choose(0, candidates)
+    TracedFlaw { is_serious, statuses }
+  })
+}
+
+// Build 0 is installed.
+fn chosen(flaws: Str, candidates: [Size], lesser: Str = "") -> Size? {
+  Assessment(3, traced(lesser, false) + traced(flaws, true)).choose(0, candidates)
 }
 
 expect chosen("", [2, 1]) is none
@@ -24,4 +30,15 @@ test "a build that brings back a fixed flaw, or adds a new one, is passed over" 
 
 test "the update that leaves the fewest flaws wins, even if it leaves some" {
   expect chosen("aff afa aaa", [2, 1]) == 1
+}
+
+test "lesser flaws don't earn an update, outweigh a serious one or break a tie" {
+  expect chosen("aaa", [2, 1], lesser: "aff") is none
+  expect chosen("afa", [2, 1], lesser: "aaf aaf") == 1
+  expect chosen("aff", [2, 1], lesser: "afa") == 2
+}
+
+test "a build that adds a lesser flaw is passed over, even if it fixes a serious one" {
+  expect chosen("aff", [2, 1], lesser: "uua") == 1
+  expect chosen("aff", [2, 1], lesser: "faa") is none
 }
