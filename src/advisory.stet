@@ -7,8 +7,11 @@ pub type Title = Text
 
 pub type Description = Text where it.size <= 20_000, "must be at most 20,000 bytes"
 
+// From least to most severe.
 pub type Severity = low | medium | high | critical
 pub Severity is Json
+
+pub fn Severity.is_at_least(self, other: Severity) -> Bool { Int(self) >= Int(other) }
 
 pub data Advisory {
   title: Title,

@@ -2,11 +2,12 @@
 part proofs/audit
 
 import json { Json }
+import ./advisory { Severity }
 import ./batching { Batch, Item, Sources }
 import ./catalog { BuildId, Catalog, Name, Release }
 import ./family { Family }
 import ./lineage { Status }
-import ./meaning { applies, helps, is_released, may_move }
+import ./meaning { applies, helps, is_listed, is_released, is_serious, may_move }
 import ./releases
 import ./updates { Assessment, TracedFlaw }
 
@@ -29,10 +30,16 @@ pub data Finding {
 pub Finding is Json { writes_null = true }
 
 // Whether this is the right answer for an item. One that isn't released is just echoed as unknown.
-pub spec fn Finding.answers(self, catalog: Catalog, branch: Str, item: Installed) -> Bool {
+pub spec fn Finding.answers(
+  self,
+  catalog: Catalog,
+  branch: Str,
+  min_severity: Severity,
+  item: Installed,
+) -> Bool {
   if item.is_known(catalog) {
     every id: BuildId {
-      if item.names(id) { @is_about(catalog, branch, id) }
+      if item.names(id) { @is_about(catalog, branch, min_severity, id) }
     }
   } else {
     @is_blank_for(item)
@@ -55,42 +62,68 @@ spec fn Finding.is_blank_for(self, item: Installed) -> Bool {
     and @update is none
 }
 
-// Whether this is the truth about a build that the service knows.
-spec fn Finding.is_about(self, catalog: Catalog, branch: Str, id: BuildId) -> Bool {
+// Whether this is the truth about a build that the service knows. Its status goes by every flaw.
+spec fn Finding.is_about(
+  self,
+  catalog: Catalog,
+  branch: Str,
+  min_severity: Severity,
+  id: BuildId,
+) -> Bool {
   @package == id.package
     and @version == id.version
-    and (every number: Int { @advisories.has(number) == applies(catalog, number, id) })
+    and (every number: Int {
+      @advisories.has(number) == is_listed(catalog, min_severity, number, id)
+    })
     and @status is not :unknown
     and (@status is :affected) == (any number: Int { applies(catalog, number, id) })
-    and is_update_for(catalog, branch, id, @update)
+    and is_update_for(catalog, branch, min_severity, id, @update)
 }
 
 // An update names a build that helps, and there's none only if no build would.
-spec fn is_update_for(catalog: Catalog, branch: Str, installed: BuildId, update: Update?) -> Bool {
+spec fn is_update_for(
+  catalog: Catalog,
+  branch: Str,
+  min_severity: Severity,
+  installed: BuildId,
+  update: Update?,
+) -> Bool {
   match update {
     some(it) => any id: BuildId {
       may_move(catalog, branch, installed, id)
-        and helps(catalog, installed, id)
-        and it.describes(catalog, installed, id)
+        and helps(catalog, min_severity, installed, id)
+        and it.describes(catalog, min_severity, installed, id)
     }
     none => every id: BuildId {
-      not (may_move(catalog, branch, installed, id) and helps(catalog, installed, id))
+      not (may_move(catalog, branch, installed, id) and helps(catalog, min_severity, installed, id))
     }
   }
 }
 
-spec fn Update.describes(self, catalog: Catalog, installed: BuildId, id: BuildId) -> Bool {
+spec fn Update.describes(
+  self,
+  catalog: Catalog,
+  min_severity: Severity,
+  installed: BuildId,
+  id: BuildId,
+) -> Bool {
   @version == id.version and every number: Int {
-    @leaves.has(number) == applies(catalog, number, id)
+    @leaves.has(number) == is_listed(catalog, min_severity, number, id)
       and @fixes.has(number)
-        == (applies(catalog, number, installed) and not applies(catalog, number, id))
+        == (is_listed(catalog, min_severity, number, installed)
+          and not applies(catalog, number, id))
   }
 }
 
 // Returns a finding for each item, in the same order.
-pub fn audit(catalog: Catalog, branch: Str, installed: [Installed]) -> List<Finding> {
+pub fn audit(
+  catalog: Catalog,
+  branch: Str,
+  min_severity: Severity,
+  installed: [Installed],
+) -> List<Finding> {
   claim result.size == installed.size
-  claim every at, item in installed { result[at].answers(catalog, branch, item) }
+  claim every at, item in installed { result[at].answers(catalog, branch, min_severity, item) }
 
   var findings = installed.map(item => {
     Finding { package: item.package, version: item.version, status: :unknown }
@@ -101,10 +134,11 @@ pub fn audit(catalog: Catalog, branch: Str, installed: [Installed]) -> List<Find
   while done < known.size {
     batch = Batch.read(catalog, branch, known[done..])
     end = done + batch.size
-    history = History.of(catalog, branch, batch)
+    history = History.of(catalog, branch, min_severity, batch)
     for next in done..end {
       invariant every at, item in installed {
-        findings[at].answers(catalog, branch, item) or any each in known[next..] { each.at == at }
+        findings[at].answers(catalog, branch, min_severity, item)
+          or any each in known[next..] { each.at == at }
       }
 
       findings[known[next].at] = history.finding(known[next].id)
@@ -151,7 +185,8 @@ fn public_build(catalog: Catalog, item: Installed) -> BuildId? {
   if releases.is_public(catalog, id) { id } else { none }
 }
 
-// A batch's builds, under each published advisory whose flaw entered any of them.
+// A batch's builds, under each published advisory whose flaw entered any of them. The less
+// severe ones are here too, since they count for a build's status and for an update's safety.
 type History {
   family: Family,
   released: Map<Text, List<(BuildId, Release)>>,
@@ -160,6 +195,7 @@ type History {
 
   // What it was read from.
   branch: Str,
+  min_severity: Severity,
   catalog: ProofOnly<Catalog>,
 }
   claim @family.mirrors(@catalog)
@@ -170,6 +206,7 @@ type History {
   claim @assessment.flaws.size == @numbers.size
   claim every k, number in @numbers {
     tells_affected(@catalog, @family.ids, number, @assessment.flaws[k].statuses)
+      and @assessment.flaws[k].is_serious == is_serious(@catalog, @min_severity, number)
   }
 
 pub spec fn has_all_that_apply(catalog: Catalog, ids: [BuildId], numbers: [Int]) -> Bool {
@@ -188,18 +225,33 @@ pub spec fn tells_affected(
     and every at, id in ids { (statuses[at] is :affected) == applies(catalog, number, id) }
 }
 
-fn History.of(catalog: Catalog, branch: Str, take batch: Batch) -> History {
+fn History.of(catalog: Catalog, branch: Str, min_severity: Severity, take batch: Batch) -> History {
   proved require batch.is_from(catalog, branch)
   claim identical(result.catalog, catalog) and result.branch == branch
+  claim result.min_severity == min_severity
 
   Batch { family: builds, released, .. } = take batch
   numbers = advisories_that_entered(catalog, builds)
-  flaws = numbers.map(number => {
-    TracedFlaw { is_serious: true, statuses: statuses_under(catalog, builds, number) }
+  flaws = numbers.map(number => TracedFlaw {
+    is_serious: severity_of(catalog, number).is_at_least(min_severity),
+    statuses: statuses_under(catalog, builds, number),
   })
 
   assessment = Assessment(builds.ids.size, flaws)
-  History { family: builds, released, numbers, assessment, branch, catalog: proof_only(catalog) }
+  History {
+    family: builds,
+    released,
+    numbers,
+    assessment,
+    branch,
+    min_severity,
+    catalog: proof_only(catalog),
+  }
+}
+
+fn severity_of(catalog: Catalog, number: Int) -> Severity {
+  catalog.published.read(number, row => row.advisory.severity)
+    else panic("an index names no advisory")
 }
 
 // Returns their numbers, lowest first.
@@ -248,22 +300,24 @@ pub fn statuses_under(catalog: Catalog, builds: Family, number: Int) -> List<Sta
 }
 
 fn History.finding(self, id: BuildId) -> Finding {
-  claim result.is_about(@catalog, @branch, id)
+  claim result.is_about(@catalog, @branch, @min_severity, id)
 
   installed = @family.position(id)
   advisories = @numbers_of(installed)
-  status: Verdict = if advisories.is_empty() { :clear } else { :affected }
+  is_affected = @assessment.flaws.any(flaw => flaw.statuses[installed] is :affected)
+  status: Verdict = if is_affected { :affected } else { :clear }
   Finding { package: id.package, version: id.version, status, advisories, update: @update(id) }
 }
 
 fn History.update(self, id: BuildId) -> Update? {
-  claim is_update_for(@catalog, @branch, id, result)
+  claim is_update_for(@catalog, @branch, @min_severity, id, result)
 
   installed = @family.position(id)
   candidates = @candidates(id)
   choice = @assessment.choose(installed, candidates)
   prove every at in 0..@family.ids.size {
-    updates.helps(@assessment.flaws, installed, at) == helps(@catalog, id, @family.ids[at])
+    updates.helps(@assessment.flaws, installed, at)
+      == helps(@catalog, @min_severity, id, @family.ids[at])
   } by {
     helps_alike(self, installed, at)
   }
@@ -276,12 +330,13 @@ fn History.update(self, id: BuildId) -> Update? {
   }
 }
 
-// Returns the advisories that apply to the build at one position, less any that apply at another.
+// Returns the serious advisories that apply to the build at one position, less any that apply at
+// another.
 fn History.numbers_of(self, build: Size, not_in: Size? = none) -> List<Int> {
   proved require build < @family.ids.size and (not_in else 0) < @family.ids.size
   claim every number: Int {
     result.has(number)
-      == (applies(@catalog, number, @family.ids[build])
+      == (is_listed(@catalog, @min_severity, number, @family.ids[build])
         and not (not_in is some(other) and applies(@catalog, number, @family.ids[other])))
   }
 
@@ -290,12 +345,12 @@ fn History.numbers_of(self, build: Size, not_in: Size? = none) -> List<Int> {
     invariant every number: Int {
       numbers.has(number)
         == (@numbers[..at].has(number)
-          and applies(@catalog, number, @family.ids[build])
+          and is_listed(@catalog, @min_severity, number, @family.ids[build])
           and not (not_in is some(other) and applies(@catalog, number, @family.ids[other])))
     }
 
     if not_in is some(other) and flaw.statuses[other] is :affected { continue }
-    if flaw.statuses[build] is :affected { numbers.push(@numbers[at]) }
+    if flaw.is_serious and flaw.statuses[build] is :affected { numbers.push(@numbers[at]) }
   }
 
   numbers

@@ -82,8 +82,8 @@ test "a build adds at most 2 KB to the work on any reply, whatever it inherits" 
     == [(true, "{rebuilds}"), (true, "{rebuilds}")]
 
   installed = [Installed { package: "image", version: "0" }]
-  [finding] =
-    tasks.isolated(limits, () => audit.audit(catalog, "stable", installed)) else panic("no finding")
+  [finding] = tasks.isolated(limits, () => audit.audit(catalog, "stable", :low, installed))
+    else panic("no finding")
   expect finding.advisories == [1] and finding.update is none
 
   page = tasks.isolated(limits, () => coverage.of_builds(catalog, flaw, none, room: 1))

@@ -1,6 +1,6 @@
 // What the stored records say of a build, written for claims to use. None of this runs, and it
 // calls nothing of the service's, so that a slip in the code can't change it too.
-import ./advisory { Advisory }
+import ./advisory { Advisory, Severity }
 import ./catalog { Build, BuildId, Catalog }
 import ./lineage { Status }
 
@@ -164,10 +164,33 @@ pub spec fn applies(catalog: Catalog, number: Int, id: BuildId) -> Bool {
   catalog.published.row(number) is some(published) and is_affected(catalog, published.advisory, id)
 }
 
-// Whether moving from one build to another removes a published flaw, and adds none.
-pub spec fn helps(catalog: Catalog, installed: BuildId, update: BuildId) -> Bool {
+// Whether an advisory's published severity is at or above the one that a check asks about.
+pub spec fn is_serious(catalog: Catalog, min_severity: Severity, number: Int) -> Bool {
+  published = catalog.published.row(number) else return false
+  severity = published.advisory.severity
+  match min_severity {
+    :low => true
+    :medium => severity is :medium | :high | :critical
+    :high => severity is :high | :critical
+    :critical => severity is :critical
+  }
+}
+
+// Whether a check should name an advisory for a build.
+pub spec fn is_listed(catalog: Catalog, min_severity: Severity, number: Int, id: BuildId) -> Bool {
+  applies(catalog, number, id) and is_serious(catalog, min_severity, number)
+}
+
+// Whether moving from one build to another removes a serious flaw, and adds no published flaw of
+// any severity.
+pub spec fn helps(
+  catalog: Catalog,
+  min_severity: Severity,
+  installed: BuildId,
+  update: BuildId,
+) -> Bool {
   (any number: Int {
-    applies(catalog, number, installed) and not applies(catalog, number, update)
+    is_listed(catalog, min_severity, number, installed) and not applies(catalog, number, update)
   })
     and every number: Int {
       applies(catalog, number, installed) or not applies(catalog, number, update)

@@ -499,8 +499,8 @@ test "findings agree with the model, for a whole list or a build alone" (seed: u
       world.builds.keys().map(it => Installed { package: it.package, version: it.version })
     for branch in branches {
       expected = world.builds.keys().map(build => world.finding(branch, build))
-      expect audit.audit(catalog, branch, installed) == expected
-      expect installed.flat_map(item => audit.audit(catalog, branch, [item])) == expected
+      expect audit.audit(catalog, branch, :low, installed) == expected
+      expect installed.flat_map(item => audit.audit(catalog, branch, :low, [item])) == expected
     }
   })
 }

@@ -148,7 +148,7 @@ spec fn are_released_of(catalog: Catalog, named: [BuildId], shown: [BuildId]) ->
 type Checks {}
 Checks is http.Limit { rate = rate.Rate { name: "checks", n: 600, per: 1m } }
 
-pub data Machine is Json { branch: Name, installed: List<Installed> }
+pub data Machine is Json { branch: Name, installed: List<Installed>, min_severity: Severity = :low }
   where installed.size <= 20_000 and repeats_little(installed),
     "may list 20,000 builds, and 100 of one package"
 
@@ -173,7 +173,7 @@ fn report(catalog: Catalog, machine: Machine) -> Report {
   claim succeeds == (catalog.branches.row(machine.branch) is not none)
   claim if succeeds {
     result.packages.size == machine.installed.size and every at, item in machine.installed {
-      result.packages[at].answers(catalog, machine.branch, item)
+      result.packages[at].answers(catalog, machine.branch, machine.min_severity, item)
     }
   }
 
@@ -191,7 +191,7 @@ fn report(catalog: Catalog, machine: Machine) -> Report {
 
   branch =
     catalog.branches.get(machine.branch) else fail error.with_field(unknown_branch(), "branch")
-  packages = audit.audit(catalog, machine.branch, machine.installed)
+  packages = audit.audit(catalog, machine.branch, machine.min_severity, machine.installed)
   numbers = Set.of(packages.flat_map(finding => finding.advisories)).keys().sorted()
   advisories = numbers.map(id => {
     headline(id, catalog.published.get(id) else panic("a finding names no advisory"))

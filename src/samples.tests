@@ -46,7 +46,7 @@ pub fn advisory_for(introduced: Str, fixed: Str = "") -> Advisory {
 
 data DraftBody {
   title: Text,
-  severity: Text = "high",
+  severity: Text,
   introduced: List<BuildId>,
   fixed: List<BuildId>,
   retracted: Bool,
@@ -63,9 +63,11 @@ pub fn draft_json(
   embargo_ends: Str? = none,
   retracted: Bool = false,
   staged: Str = "",
+  severity: Str = "high",
 ) -> Text {
   json.encode(DraftBody {
     title,
+    severity,
     introduced: ids(introduced),
     fixed: ids(fixed),
     retracted,

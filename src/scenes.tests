@@ -51,15 +51,17 @@ pub fn publish_draft(by: TestClient, id: Str, revision: Int = 1) -> Reply {
 }
 
 // Drafts an advisory and publishes it, and returns the draft's id.
-pub fn announce(by: TestClient, introduced: Str, fixed: Str = "") -> Text {
-  id = by.post("/drafts", draft_json("Overflow", introduced, fixed)).text_at("id")
+pub fn announce(by: TestClient, introduced: Str, fixed: Str = "", severity: Str = "high") -> Text {
+  id = by.post("/drafts", draft_json("Overflow", introduced, fixed, severity: severity))
+    .text_at("id")
   expect publish_draft(by, id).status() == 200
   id
 }
 
-pub fn check_on(branch: Str, installed: Str) -> Reply {
-  anonymous()
-    .post("/check", json.object().put("branch", branch).put("installed", ids(installed)).finish())
+pub fn check_on(branch: Str, installed: Str, min_severity: Str? = none) -> Reply {
+  var body = json.object().put("branch", branch).put("installed", ids(installed))
+  if min_severity is some(severity) { body = body.put("min_severity", severity) }
+  anonymous().post("/check", body.finish())
 }
 
 // Returns a refusal's status, code and field, as in "409 cycle corrections[0]".

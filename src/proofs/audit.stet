@@ -19,6 +19,10 @@ proof fn applies_only_if_it_entered(catalog: Catalog, builds: Family, at: Int, n
 
 proof fn helps_alike(history: History, installed: Int, update: Int) {
   require 0 <= installed < history.family.ids.size and 0 <= update < history.family.ids.size
-  claim updates.helps(history.assessment.flaws, installed, update)
-    == helps(history.catalog, history.family.ids[installed], history.family.ids[update])
+  claim updates.helps(history.assessment.flaws, installed, update) == helps(
+    history.catalog,
+    history.min_severity,
+    history.family.ids[installed],
+    history.family.ids[update],
+  )
 }
