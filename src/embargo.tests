@@ -62,6 +62,22 @@ test "the public can't tell that a published advisory is being amended" {
   })
 }
 
+test "the public can't tell that an advisory's severity is being changed, whichever it asks about" {
+  severity = each("low", "critical")
+  two_worlds.run(with_server, worlds => {
+    (cora, id) = set_up()
+    _ = worlds.secretly(owner: cora, outsiders: [anonymous()], () => {
+      cora.put(
+        "/drafts/{id}?revision=1",
+        draft_json("Overflow", "zlib/1", "zlib/2", severity: severity),
+      )
+    })
+
+    for asked in ["high", "critical"] { expect check_on("stable", "zlib/1", asked).status() == 200 }
+    worlds.also_get(public_paths)
+  })
+}
+
 test "the public can't tell that a fix is being prepared" {
   two_worlds.run(with_server, worlds => {
     (cora, _) = set_up()

@@ -2,7 +2,7 @@
 // model works on the records as they were sent, and calls nothing of the service's.
 import error
 import random { Rng }
-import ./advisory { Advisory }
+import ./advisory { Advisory, Severity }
 import ./audit { Finding, Installed, Update }
 import ./catalog { Branch, BuildId, Catalog }
 import ./coverage { BranchStatus, BuildStatus, BranchBuild }
@@ -15,6 +15,7 @@ import ./staging { Readiness, Staged }
 
 const packages: List<Text> = ["zlib", "png", "app"]
 const branches: List<Text> = ["stable", "testing"]
+const worst_first: List<Severity> = [:critical, :high, :medium, :low]
 
 data Shipped { branch: Text, build: BuildId, is_withdrawn: Bool }
 
@@ -106,6 +107,11 @@ fn World.flaws(self, build: BuildId) -> List<Int> {
   numbers
 }
 
+fn World.serious_flaws(self, build: BuildId, min_severity: Severity) -> List<Int> {
+  last = worst_first.find(min_severity) else panic("no such severity")
+  @flaws(build).filter(number => worst_first[..last + 1].has(@advisories[number - 1].severity))
+}
+
 fn World.line(self, branch: Str, package: Str) -> List<Shipped> {
   @shipped.filter(it => it.branch == branch and it.build.package == package)
 }
@@ -176,26 +182,27 @@ fn World.fault(self) -> Text? {
   if Set.of(starts.map(it => it.package)).size < starts.size { "no_ancestry" } else { none }
 }
 
-fn World.finding(self, branch: Str, build: BuildId) -> Finding {
+fn World.finding(self, branch: Str, build: BuildId, min_severity: Severity) -> Finding {
   var finding = Finding { package: build.package, version: build.version, status: :unknown }
   if not @shipped.any(it => it.build == build) { return finding }
   flaws = @flaws(build)
   finding.status = if flaws.is_empty() { :clear } else { :affected }
-  finding.advisories = flaws
+  serious = @serious_flaws(build, min_severity)
+  finding.advisories = serious
 
   line = @line(branch, build.package)
-  var fewest = flaws.size
+  var fewest = serious.size
   for at, offer in reverse line {
     is_forward = match line.find_where(it => it.build == build) {
       some(own) => at > own or line[own].is_withdrawn
       none => @derives_from(offer.build, build)
     }
 
-    leaves = @flaws(offer.build)
-    is_safe = leaves.all(number => flaws.has(number))
+    leaves = @serious_flaws(offer.build, min_severity)
+    is_safe = @flaws(offer.build).all(number => flaws.has(number))
     if is_forward and is_safe and not offer.is_withdrawn and leaves.size < fewest {
       fewest = leaves.size
-      fixes = flaws.filter(number => not leaves.has(number))
+      fixes = serious.filter(number => not leaves.has(number))
       finding.update = Update { version: offer.build.version, fixes, leaves }
     }
   }
@@ -231,7 +238,7 @@ fn random_record(edit rng: Rng, build: BuildId, sources: [BuildId]) -> BuildReco
 fn random_advisory(edit rng: Rng, builds: [BuildId]) -> Advisory {
   introduced = [one_of(edit rng, builds[..6])] + some_of(edit rng, builds, 12)
   fixed = some_of(edit rng, builds, 4).filter(it => not introduced.has(it))
-  Advisory { ..advisory_for(""), introduced, fixed }
+  Advisory { ..advisory_for(""), severity: worst_first[rng.below(4)], introduced, fixed }
 }
 
 // The model and the service, which are given the same changes.
@@ -498,9 +505,12 @@ test "findings agree with the model, for a whole list or a build alone" (seed: u
     installed =
       world.builds.keys().map(it => Installed { package: it.package, version: it.version })
     for branch in branches {
-      expected = world.builds.keys().map(build => world.finding(branch, build))
-      expect audit.audit(catalog, branch, :low, installed) == expected
-      expect installed.flat_map(item => audit.audit(catalog, branch, :low, [item])) == expected
+      for severity in worst_first {
+        expected = world.builds.keys().map(build => world.finding(branch, build, severity))
+        expect audit.audit(catalog, branch, severity, installed) == expected
+        expect installed.flat_map(item => audit.audit(catalog, branch, severity, [item]))
+          == expected
+      }
     }
   })
 }
@@ -546,12 +556,27 @@ test "the random worlds often have an update to suggest" {
   var rng = random.new(1), with_update = 0
   for _ in 0..50 {
     world = random_pair(edit rng).world
-    if world.builds.any((build, _) => world.finding("stable", build).update is not none) {
+    if world.builds.any((build, _) => world.finding("stable", build, :low).update is not none) {
       with_update += 1
     }
   }
 
   expect with_update >= 25
+}
+
+test "the random worlds often have an update that min_severity changes" {
+  var rng = random.new(1), changed = 0
+  for _ in 0..200 {
+    world = random_pair(edit rng).world
+    differs = world.builds.any((build, _) => {
+      world.finding("stable", build, :high).update is some(urgent)
+        and world.finding("stable", build, :low).update?.version != urgent.version
+    })
+
+    if differs { changed += 1 }
+  }
+
+  expect changed >= 10
 }
 
 test "the random corrections are often accepted, and often refused for each reason" {
