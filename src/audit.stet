@@ -150,6 +150,21 @@ pub fn audit(
   findings
 }
 
+// Asking about fewer flaws never makes a build look any safer.
+pub proof fn min_severity_changes_no_status(
+  catalog: Catalog,
+  branch: Str,
+  one: Severity,
+  other: Severity,
+  installed: [Installed],
+) {
+  claim if audit(catalog, branch, one, installed) returns first {
+    if audit(catalog, branch, other, installed) returns second {
+      every at in 0..installed.size { first[at].status == second[at].status }
+    }
+  }
+}
+
 // Returns the items that name a released build, sorted.
 fn known_items(catalog: Catalog, installed: [Installed]) -> List<Item> {
   claim are_known_of(catalog, installed, result)

@@ -181,6 +181,22 @@ pub spec fn is_listed(catalog: Catalog, min_severity: Severity, number: Int, id:
   applies(catalog, number, id) and is_serious(catalog, min_severity, number)
 }
 
+// The harm that those must rule out: an advisory is hidden from someone who didn't ask to leave any
+// out, or it's critical, or it has the very severity that they asked about.
+pub proof fn only_lesser_flaws_are_left_out(
+  catalog: Catalog,
+  min_severity: Severity,
+  number: Int,
+  id: BuildId,
+) {
+  claim if applies(catalog, number, id) and not is_listed(catalog, min_severity, number, id) {
+    min_severity is not :low
+      and catalog.published.row(number) is some(published)
+      and published.advisory.severity is not :critical
+      and published.advisory.severity != min_severity
+  }
+}
+
 // Whether moving from one build to another removes a serious flaw, and adds no published flaw of
 // any severity.
 pub spec fn helps(
