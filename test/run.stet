@@ -4,12 +4,13 @@ import exec
 import json
 import web
 import ./support/api {
-  Build, Draft, admin, anyone, chain, check_on_stable, id, publish, send, ship, start, timed,
+  Build, Draft, Id, admin, anyone, chain, check_on_stable, id, publish, send, ship, start, timed,
   verify,
 }
 
 const package_count = 20_000  // Each has five builds, and every tenth bundles zlib.
 const kernel_builds = 2_000   // Each but the first fixes one advisory.
+const critical_fix = 1_000    // The kernel that fixes the only critical one.
 const batch_size = 1_000
 
 fn distribution() -> List<Build> {
@@ -30,7 +31,12 @@ fn distribution() -> List<Build> {
 fn load(client: web.Client) {
   ship(client, distribution())
   for version in 1..kernel_builds {
-    _ = publish(client, Draft { introduced: [id("kernel", 0)], fixed: [id("kernel", version)] })
+    severity = if version == critical_fix { "critical" } else { "high" }
+    _ = publish(client, Draft {
+      severity,
+      introduced: [id("kernel", 0)],
+      fixed: [id("kernel", version)],
+    })
   }
 }
 
@@ -63,10 +69,13 @@ fn send_largest_staff_requests(client: web.Client) {
   _ = send(client, "GET", "/advisories/{kernel_builds + 1}")
 }
 
-// Checks 100 kernels, and the first build of each of the first packages.
+// Returns 100 kernels, and the first build of each of the first packages.
+fn machine(size: Size) -> List<Id> {
+  List.filled_by(size, n => if n < 100 { id("kernel", n) } else { id("p{n - 100}", 0) })
+}
+
 fn check_machine(client: web.Client, size: Size) -> List<u8> {
-  installed = List.filled_by(size, n => if n < 100 { id("kernel", n) } else { id("p{n - 100}", 0) })
-  reply = check_on_stable(client, installed)
+  reply = check_on_stable(client, machine(size))
 
   packages = json.parse(reply).at("packages")
   kernel_update = packages.item(0).at("update")
@@ -81,6 +90,17 @@ fn check_machine(client: web.Client, size: Size) -> List<u8> {
   reply
 }
 
+fn check_for_critical_flaws(client: web.Client, size: Size) {
+  report = json.parse(check_on_stable(client, machine(size), "critical"))
+  verify(report.at("advisories").items().count() == 1, "only the critical advisory is shown")
+
+  packages = report.at("packages")
+  fixes = packages.item(0).at("update").at("fixes").decode<List<Int>>()
+  verify(fixes == [critical_fix], "the kernel's update is for the critical flaw")
+  verify(packages.item(100).at("status").text() == "affected", "a lesser flaw still affects a copy")
+  verify(packages.item(100).at("update").at("version").opt_text() is none, "that earns no update")
+}
+
 fn main() {
   var server = start()
   (public, staff) = (anyone(), admin())
@@ -88,6 +108,7 @@ fn main() {
   timed("the largest staff requests", () => send_largest_staff_requests(staff))
   _ = timed("a check of 3,000 builds", () => check_machine(public, 3_000))
   before = timed("a check of 20,000 builds", () => check_machine(public, 20_000))
+  timed("the same for critical flaws", () => check_for_critical_flaws(public, 20_000))
 
   _ = exec.stop(server, :kill, 0s)
   server = timed("restarting", start)

@@ -91,9 +91,10 @@ pub fn ship(api: web.Client, builds: [Build], batch_size: Size = 1_000) {
   release(api, builds.map(build => Id { package: build.package, version: build.version }))
 }
 
-pub fn check_on_stable(api: web.Client, installed: [Id]) -> List<u8> {
-  body = json.object().put("branch", "stable").put("installed", installed).finish()
-  send(api, "POST", "/check", body)
+pub fn check_on_stable(api: web.Client, installed: [Id], min_severity: Str? = none) -> List<u8> {
+  var body = json.object().put("branch", "stable").put("installed", installed)
+  if min_severity is some(severity) { body = body.put("min_severity", severity) }
+  send(api, "POST", "/check", body.finish())
 }
 
 // Returns the draft's id.
