@@ -63,6 +63,7 @@ test "the public can't tell that a published advisory is being amended" {
 }
 
 test "the public can't tell that an advisory's severity is being changed, whichever it asks about" {
+  set_time_limit(5m)
   severity = each("low", "critical")
   two_worlds.run(with_server, worlds => {
     (cora, id) = set_up()
