@@ -56,6 +56,7 @@ The last reply has the advisory, and this in its `packages`:
 - A branch also lacks a fix while a package has nothing on offer there, and any of its releases there is affected. The branch's `builds` then has the latest of those, with `"withdrawn": true`.
 - The latest release is current even if it's an older build, which is how to roll back. To have an old build only recognized, release it and then withdraw it.
 - A check calls each build `affected`, `clear` or `unknown`. The **update** is a later release on the user's branch that removes a published flaw and adds none. Of those it's the one that leaves the fewest, and then the newest.
+- A check's `min_severity` leaves the advisories whose published severity is below it out of every list in the reply. The update then has to remove one of the rest, and is the one that leaves the fewest of the rest, and then the newest. It still adds no published flaw of any severity. A build's `status` still goes by every advisory, so one with only lesser flaws is `affected`, with no advisories and no update.
 
 ## Staging fixes
 
@@ -69,7 +70,7 @@ A draft's `staged` lists `{branch, package, version}`, and stays private until t
 | `adds_flaw` | Other published advisories, listed in `advisories`, affect it and not that current build | Is refused |
 | `ready` | None of those | Releases it, as the current build |
 
-`behind` and `adds_flaw` need a current build. The refusal is 409 `not_ready`, with the first entry that blocks as its `field`, and nothing is saved. Each of the status's `branches` has an `after_publishing`, with the `lacks_fix` and `builds` that it would have if just the ready builds were released. The list of drafts gives the supported branches that would still lack a fix as `branches_not_ready`, and says whether each draft is `blocked`. To add a late backport, stage it in an amendment.
+`behind` and `adds_flaw` need a current build. The refusal is 409 `not_ready`, with the first entry that blocks as its `field`, and nothing is saved. Each of the status's `branches` has an `after_publishing`, with the `lacks_fix` and `builds` that it would have if just the ready builds were released. The list of drafts gives the supported branches that would still lack a fix as `branches_not_ready`, and says whether each draft is `blocked`. To add a late backport, stage it in an amendment. A retraction releases what it stages too.
 
 ## Routes
 
@@ -77,7 +78,7 @@ A build is written `{"package", "version"}`. Each role may also use the routes a
 
 | Who | Route | What it does |
 |-|-|-|
-| Anyone | `POST /check` | Takes `{branch, installed}`, and returns the advisories and updates |
+| Anyone | `POST /check` | Takes `{branch, installed, min_severity}`, and returns the advisories and updates |
 | | `GET /advisories`, `GET /advisories/:id` | Lists published advisories, or shows one with each supported branch's status |
 | | `GET /branches`, `GET /branches/:branch/packages/:package` | Lists branches, or a package's releases to one |
 | | `POST /login`, `GET /healthz` | Trades `{name, password}` for a bearer token; says if the server is up |
@@ -94,7 +95,7 @@ A build is written `{"package", "version"}`. Each role may also use the routes a
 | Admin | `GET /staff` | Lists every account's `name` and `role`, admins included |
 | | `POST /staff`, `DELETE /staff/:name` | The first takes `{name, password, role}`, with `maintainer` or `coordinator` |
 
-`severity` is `low`, `medium`, `high` or `critical`. `embargo_ends` is an RFC 3339 time or null, and has to be sent. Lists come in pages: pass `limit` (up to 200), and a reply's `next` as `from`. A draft's status takes no `limit`, and only has a `next` once its builds and their `in_copies` pass 100,000. A refusal is `{error, message}`, with the `field` at fault if there's one.
+From least to most severe, `severity` is `low`, `medium`, `high` or `critical`. So is `min_severity`, which is `low` if it's left out. `embargo_ends` is an RFC 3339 time or null, and has to be sent. Lists come in pages: pass `limit` (up to 200), and a reply's `next` as `from`. A draft's status takes no `limit`, and only has a `next` once its builds and their `in_copies` pass 100,000. A refusal is `{error, message}`, with the `field` at fault if there's one.
 
 ## What's proved, and what isn't
 
@@ -104,8 +105,8 @@ The numbers are those of the rules in NOTES.md. src/meaning.stet defines the pro
 |-|-|-|
 | 1. Embargoes | The functions that answer or refuse a request about branches, releases, advisories or a check don't depend on the drafts. The advisory and the releases that publishing saves depend on no other draft, no earlier revision and no embargo date. Every route for drafts or builds needs a sign-in. | It covers the five functions in src/secrecy.stet that make those replies, and not the one-line handlers that call them, `/login`, `/healthz`, headers or the log. That recording an unreleased fix changes no public answer is only tested. |
 | 2. Publishing | It succeeds only when the revision is the current one and its embargo has ended, and always does then unless a staged build blocks. It puts exactly that draft's words in one advisory. On every route, only a coordinator changes an advisory, and only to the words of a draft whose embargo has ended. No change both edits and publishes a draft, and a draft's words and staged builds never change without its revision. An advisory's reply and a check's show the published title, severity and retraction. | That a draft's words, staged builds and embargo date are saved as they were sent, that the route passes on the revision that was sent, and that sign-in finds the right role. |
-| 3. Statuses | Each stored build's status is exactly what the rules above give. A check lists every published advisory that applies to a released build, and no other. No import or drop clears a flaw in a build's own code. No route can record a cycle of builds, or a source that isn't recorded. | That builds and corrections are saved as they were sent, that a valid batch is accepted, the staff's `in_own_code` and `in_copies`, and that the pages of a draft's status come to an end. |
-| 4. Updates | A suggested update is a build of that package that the branch offers and the user may move to. It removes a published flaw and adds none, and `version`, `fixes` and `leaves` are that build's. One is suggested whenever there is one. | Leaving the fewest flaws is proved of the function that chooses, and only tested of the reply. Preferring the newest, and the order of lists, are only tested. |
+| 3. Statuses | Each stored build's status is exactly what the rules above give. A check lists every published advisory at or above its `min_severity` that applies to a released build, and no other. No import or drop clears a flaw in a build's own code. No route can record a cycle of builds, or a source that isn't recorded. | That builds and corrections are saved as they were sent, that a valid batch is accepted, the staff's `in_own_code` and `in_copies`, and that the pages of a draft's status come to an end. |
+| 4. Updates | A suggested update is a build of that package that the branch offers and the user may move to. It removes a published flaw at or above `min_severity`, and adds none of any severity. `version` is that build's, and so are `fixes` and `leaves`, less the flaws below `min_severity`. One is suggested whenever there is one. | Leaving the fewest flaws at or above `min_severity` is proved of the function that chooses, and only tested of the reply. Preferring the newest, and the order of lists, are only tested. |
 | 5. Unknown builds | A check calls a build `unknown`, and says no more of it, just when it hasn't been released. It's `clear` just when it's released and no published advisory applies. An advisory's reply names only released builds, apart from what its authors wrote in its text. | The list of a package's releases. |
 | 6. Branches | An advisory lists just the supported branches, and says that one lacks a fix just when a current build there is affected, or a release there of a package with nothing on offer. It lists an affected build of each such package, which for one with nothing on offer is its latest affected release, marked as withdrawn. A branch that isn't said to lack a fix offers an unaffected or fixed build of every package that has an affected release there. The staff's list of drafts leaves out no such branch. No route removes a release or changes its place in the order. A valid release or withdrawal is accepted, and its builds are then on offer, or off it. Releasing changes no other release. | That a new release takes the last place, and that withdrawing leaves other builds on or off offer as they were. `after_publishing` and `branches_not_ready` are only tested. The proof relies on no two releases sharing a place, which is checked on every write. |
 | 7. Crashes | Nothing. | All of it. |
@@ -115,6 +116,9 @@ The numbers are those of the rules in NOTES.md. src/meaning.stet defines the pro
 | 11. Staged builds | Each entry's state is exactly what the table above gives. A build that publishing releases is then on offer, and doesn't have that advisory's flaw. If there was a current build, it derives from it, and no other published advisory affects it that doesn't affect that one. | That it becomes current, which entries are refused when they're sent, which one a `not_ready` names, the order of `advisories`, `blocked`, and that the status shows each state under the right name and entry. |
 | 12. Staging in private | What's staged is part of a draft, so the proof of rule 1 covers it. The stored advisory doesn't depend on it even after publishing. | As for rule 1. |
 | 13. Work on drafts | No route changes a draft along with a branch or a build. One that changes a draft only changes a release by adding one that the draft stages, as a coordinator publishes it once its embargo has ended. | It's about changes that alter a draft. That publishing a revision again changes nothing is only tested. |
+| 14. Serious flaws | Each published advisory at or above `min_severity` that applies to a released build is in that build's `advisories`, and in the reply's. No other is. A critical one is never left out. | That `min_severity` is read as it was sent, and that other values are refused. |
+| 15. The same status | Two checks that differ only in `min_severity` give each build the same status. | As for rule 14. |
+| 16. Checks without `min_severity` | With `low`, no advisory is left out, so rules 3 and 4 are proved with every published flaw counted. | That leaving it out means `low`. Ties between updates and the order of lists are only tested, as in rule 4. |
 
 The proofs end at the values that are turned into JSON. They cover the calls that return, so they don't rule out a panic or a limit on time or memory, and they take the store's word for its tables and indexes. Having no cycle is proved of an empty store and kept by every change, but isn't checked at run time, so it says nothing of data files that were edited by other means.
 
@@ -123,11 +127,11 @@ The proofs end at the values that are turned into JSON. They cover the calls tha
 **Checked on every write.** The named rules in src/state.stet are tested as well as proved. Three more are checked and not proved: no two drafts get the same public number, no two releases of a package share a place on a branch, and only one build of a package lacks a parent in it.
 
 **Tested**
-- The public is sent the same bytes with and without a secret. The secrets are drafts that are held, refused publication, revised, past their embargo or discarded, held amendments and retractions, unreleased fixes, and builds that are staged. How long a reply takes is neither proved nor compared, and it does grow with unreleased builds.
-- Statuses, branches, staged builds' states, branches after publishing and whole answers to checks agree with a plain model, in random histories, after each correction, release, withdrawal, staging, publication, amendment, retraction and change of support. So does which corrections and publications are refused.
+- The public is sent the same bytes with and without a secret. The secrets are drafts that are held, refused publication, revised, past their embargo or discarded, held amendments and retractions, changes of severity, unreleased fixes, and builds that are staged. How long a reply takes is neither proved nor compared, and it does grow with unreleased builds.
+- Statuses, branches, staged builds' states, branches after publishing and whole answers to checks at each `min_severity` agree with a plain model, in random histories, after each correction, release, withdrawal, staging, publication, amendment, retraction and change of support. So does which corrections and publications are refused.
 - Each write to builds, branches, releases, drafts, advisories and accounts is made under crashes, power losses and disk faults. It's saved whole or not at all, and kept once it's acknowledged. So are an advisory and its staged builds together, and a start that removes an admin. Signing in and out aren't tested that way here.
 - Each route refuses the roles that it isn't for, and each named rule on stored data refuses a bad change.
-- With 100,000 builds and 2,000 advisories, the built server answers a check of 20,000 builds. That took about 0.5 s here.
+- With 100,000 builds and 2,000 advisories, the built server answers a check of 20,000 builds, with or without a `min_severity`. That took about 0.5 s here.
 - A check costs little more for 100 releases of a package, or for 100 packages that share a library, than for one. Its cost grows in step with a build's flawed copies.
 - An image with 5,000 flawed copies and 8,000 rebuilds is answered within 10 s on each route that traces it. That took under 0.1 s here. With 2,000 copies and 1,000 rebuilds, in lines, fans or merges, a reply takes at most 2 KB of memory for each build.
 - With 1,000 staged builds and 2,000 other advisories, the status, the list of drafts and publishing are each answered within 10 s. That took under 0.1 s here. With 100 builds of each package, or a shared library that has 2,000 builds and advisories, it took up to 2 s.
