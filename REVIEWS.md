@@ -1,0 +1,46 @@
+# Reviews
+
+## 2027-01-07, of 225576f
+
+Three bugs, all with an image: a build that bundles thousands of packages. Each was seen on the built server, with its default settings. No wrong status, wrong update or early advisory was found.
+
+Below, "a package with N builds" has versions 0 to N - 1, each derived from the one before, and all released to `stable`, which is supported. "An advisory on" a package is published, with version 0 as introduced and 15 as fixed.
+
+### Bugs
+
+**1. Once its parts have about 2,500 advisories, an image can't be checked, and a fix for it can't be staged and published.**
+- Input: packages `p0` to `p4999`, with 20 builds each. `img` 0 bundles version 18 of each, and is released. There's an advisory on each of `p0` to `p2499`. Send `POST /check` with `{"branch": "stable", "installed": [{"package": "img", "version": "0"}]}`.
+- Right answer: 200, with `clear`, since it holds only fixed copies. By rules 3 and 14, an image with older copies is told of their advisories. README.md offers 100,000 builds and images of 5,000 copies, and a check of all 5,000 parts themselves takes 0.2 s.
+- It did: 507 `over_memory`, "ask for less at a time", after 4 s, and again after a restart. With 2,000 advisories it answered, in 5 s. An image of version 10, which is affected, gets 507 too, even with `"min_severity": "critical"`. So does a list that has the image beside another package. README.md names the memory limit, but one build is the least that a user can ask about, and neither builds nor advisories can be deleted.
+- The staff are stuck too. Record `img` 1, which derives from 0 and bundles `p4999` 19. Draft an advisory that's introduced in `p4999` 0, fixed in 19, and stages `img` 1 for stable. Its entry should be `ready`, but the draft's status gets 507. With 3,000 advisories, publishing it got 413, and `GET /drafts` got 507 while that draft was on the page.
+
+**2. Recording an unreleased fix can change a public answer.**
+- Input: `libc`, `pa0` to `pa2499` and `pb0` to `pb2499`, with 20 builds each. `imga` 0 bundles version 19 of `libc` and of each `pa`, and `imgb` 0 that of `libc` and of each `pb`. Both are released. There's an advisory on each of `pa0` to `pa1499` and `pb0` to `pb1499`. Check `imga` 0 and `imgb` 0 in one list, without signing in. Then record `libc` 20, which derives from 19, don't release it, and send the same check.
+- Right answer: the same bytes both times. README.md says that a build is private until it's released, and that the public is sent the same bytes with and without an unreleased fix. Recording that build is the first step in preparing an embargoed fix, which the spec says the public can't detect.
+- It did: 200 with both `clear` before, and 507 `over_memory` after, twice each. `imga` alone still got 200. So a stranger can see that some private build was recorded, and a user's check stops working. It takes a check that's this near the memory limit.
+
+**3. One image makes the list of drafts take hundreds of times as long, and time out.**
+- Input: `p0` to `p4999` with 40 builds each, and an advisory on each of `p0` to `p199`. `img` 0 bundles version 39 of every package, and is released. Nothing is staged. Send `GET /drafts?limit=200`.
+- Right answer: 200, within a second or so. README.md allows that `limit`, and gives the cost as about 30 ms a draft for every 10,000 builds that its flaw reaches. Each of these reaches 41.
+- It did: 504 after 30 s. The default page of 50 took 15 s. Before the image was recorded, the page of 200 took 0.02 s. With 20 builds a package, it took 23 s.
+
+### For the owner to decide
+
+README.md or NOTES.md allows each of these. I tried each, and it could hurt a user.
+- **Rolling back to a build that the branch has had before does nothing, and gets 204.** Release z 0 (flawed), z 1 (fixed), and z 0 again. Z 1 stays current and is still suggested, and the branch isn't shown as lacking a fix. README.md says that releasing an older build is how to roll back, but here only withdrawing z 1 does that.
+- **A repeated release undoes a withdrawal.** A script that sends its whole list again puts a pulled build back on offer, with no warning.
+- **A maintainer alone can clear a published flaw.** A correction replaces all of a build's sources, so one that sent only `drops` took an app from `affected` to `clear` for the public at once.
+- **Upgrading one of two copies of a package forgets the other.** An app bundles z 0 (flawed) and z 1. Its next build lists only z 2 in `bundles`, and is `clear`, even if it still ships z 0.
+- **A critical fix isn't suggested if it adds a low flaw,** even with `"min_severity": "critical"`, and the reply doesn't say that a fix exists. That's the open question in NOTES.md.
+- **A maintainer can release an embargoed draft's staged fix by hand,** with no warning.
+- **A staged build isn't compared with a pulled package's releases.** With w 0 withdrawn, publishing released w 2, which has a published critical flaw that w 0 lacks.
+- **The accounts that a removed admin made keep the passwords that the admin chose.**
+- **After a crash, a data file that's been cut short is opened as it is.** With half of the file cut off, the server started with 12 of 40 advisories, and only logged a torn line. After a clean stop, it refuses to start. That's how the store works, and the documents don't mention it.
+
+### Tried, with nothing found
+
+- 60 random histories, against a model written for this review: corrections, merges, drops, withdrawals, amendments, retractions and staging. Whole findings at each `min_severity`, `in_copies`, staged states and `after_publishing` all agreed.
+- Embargo dates from year 0 to 9999, with offsets and a leap second. Odd names in paths and for staff, misspelled and repeated fields, bad cursors, repeats with an idempotency key, and a stranger asking for drafts.
+- 120 edits and publications at once, then `kill -9` and a restart. A second server on the same data.
+- Adding and removing admins by names that are taken, removed, or in another case.
+- A draft at its limits, a check of 20,000 builds, a package with 200,000 releases, and one with 5,000 builds and 20,000 advisories, whose check took 2 s.
