@@ -11,8 +11,8 @@ Below, "a package with N builds" has versions 0 to N - 1, each derived from the 
 **1. Once its parts have about 2,500 advisories, an image can't be checked, and a fix for it can't be staged and published.**
 - Input: packages `p0` to `p4999`, with 20 builds each. `img` 0 bundles version 18 of each, and is released. There's an advisory on each of `p0` to `p2499`. Send `POST /check` with `{"branch": "stable", "installed": [{"package": "img", "version": "0"}]}`.
 - Right answer: 200, with `clear`, since it holds only fixed copies. By rules 3 and 14, an image with older copies is told of their advisories. README.md offers 100,000 builds and images of 5,000 copies, and a check of all 5,000 parts themselves takes 0.2 s.
-- It did: 507 `over_memory`, "ask for less at a time", after 4 s, and again after a restart. With 2,000 advisories it answered, in 5 s. An image of version 10, which is affected, gets 507 too, even with `"min_severity": "critical"`. So does a list that has the image beside another package. README.md names the memory limit, but one build is the least that a user can ask about, and neither builds nor advisories can be deleted.
-- The staff are stuck too. Record `img` 1, which derives from 0 and bundles `p4999` 19. Draft an advisory that's introduced in `p4999` 0, fixed in 19, and stages `img` 1 for stable. Its entry should be `ready`, but the draft's status gets 507. With 3,000 advisories, publishing it got 413, and `GET /drafts` got 507 while that draft was on the page.
+- It did: 507 `over_memory`, "ask for less at a time", after 4 s, and again after a restart. With 2,000 advisories it answered, in 5 s. It gets 507 with `"min_severity": "critical"` too, and so does a list that has the image beside another package. An image of version 10, which has about half the history, was answered, but got 507 once a later image of version 19 had been released. README.md names the memory limit, but one build is the least that a user can ask about, and neither builds nor advisories can be deleted.
+- The staff are stuck too. Record `img` 1, which derives from 0 and bundles `p4999` 19. Draft an advisory that's introduced in `p4999` 0, fixed in 19, and stages `img` 1 for stable. Its entry should be `ready`, but the draft's status gets 507. Publishing it gets 413, and `GET /drafts` gets 507 while that draft is on the page.
 
 **2. Recording an unreleased fix can change a public answer.**
 - Input: `libc`, `pa0` to `pa2499` and `pb0` to `pb2499`, with 20 builds each. `imga` 0 bundles version 19 of `libc` and of each `pa`, and `imgb` 0 that of `libc` and of each `pb`. Both are released. There's an advisory on each of `pa0` to `pa1499` and `pb0` to `pb1499`. Check `imga` 0 and `imgb` 0 in one list, without signing in. Then record `libc` 20, which derives from 19, don't release it, and send the same check.
