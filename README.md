@@ -99,41 +99,45 @@ From least to most severe, `severity` is `low`, `medium`, `high` or `critical`. 
 
 ## What's proved, and what isn't
 
-The numbers are those of the rules in NOTES.md. src/meaning.stet defines the proofs' terms, such as "affected", on the stored records.
+The numbers are those of the rules in NOTES.md. src/meaning.stet defines the proofs' terms, such as "affected".
 
-| Rule | Proved | Where the proof stops, and tests take over |
+**Gaps that the rules share**
+- The proofs say that an answer is right, and not that one comes. Any request can still panic, or run out of time or memory. A check of one large image does run out, and so does publishing a fix for it (REVIEWS.md, bug 1).
+- They go by what's recorded. A build whose parents or copies were recorded wrongly can be called `clear` when it isn't.
+- Reading a request, finding the caller's role, saving builds and drafts as they were sent, and writing the reply's JSON are only tested. So is the order of a reply's lists.
+- They trust the store, and say nothing of data files that were edited by other means. Rules 6 and 11 also rely on no two releases sharing a place in a branch's order, which is checked on every write.
+
+| Rule | Proved | Only tested |
 |-|-|-|
-| 1. Embargoes | The functions that answer or refuse a request about branches, releases, advisories or a check don't depend on the drafts. The advisory and the releases that publishing saves depend on no other draft, no earlier revision and no embargo date. Every route for drafts or builds needs a sign-in. | It covers the five functions in src/secrecy.stet that make those replies, and not the one-line handlers that call them, `/login`, `/healthz`, headers or the log. That recording an unreleased fix changes no public answer is only tested. |
-| 2. Publishing | It succeeds only when the revision is the current one and its embargo has ended, and always does then unless a staged build blocks. It puts exactly that draft's words in one advisory. On every route, only a coordinator changes an advisory, and only to the words of a draft whose embargo has ended. No change both edits and publishes a draft, and a draft's words and staged builds never change without its revision. An advisory's reply and a check's show the published title, severity and retraction. | That a draft's words, staged builds and embargo date are saved as they were sent, that the route passes on the revision that was sent, and that sign-in finds the right role. |
-| 3. Statuses | Each stored build's status is exactly what the rules above give. A check lists every published advisory at or above its `min_severity` that applies to a released build, and no other. No import or drop clears a flaw in a build's own code. No route can record a cycle of builds, or a source that isn't recorded. | That builds and corrections are saved as they were sent, that a valid batch is accepted, the staff's `in_own_code` and `in_copies`, and that the pages of a draft's status come to an end. |
-| 4. Updates | A suggested update is a build of that package that the branch offers and the user may move to. It removes a published flaw at or above `min_severity`, and adds none of any severity. `version` is that build's, and so are `fixes` and `leaves`, less the flaws below `min_severity`. One is suggested whenever there is one. | Leaving the fewest flaws at or above `min_severity` is proved of the function that chooses, and only tested of the reply. Preferring the newest, and the order of lists, are only tested. |
-| 5. Unknown builds | A check calls a build `unknown`, and says no more of it, just when it hasn't been released. It's `clear` just when it's released and no published advisory applies. An advisory's reply names only released builds, apart from what its authors wrote in its text. | The list of a package's releases. |
-| 6. Branches | An advisory lists just the supported branches, and says that one lacks a fix just when a current build there is affected, or a release there of a package with nothing on offer. It lists an affected build of each such package, which for one with nothing on offer is its latest affected release, marked as withdrawn. A branch that isn't said to lack a fix offers an unaffected or fixed build of every package that has an affected release there. The staff's list of drafts leaves out no such branch. No route removes a release or changes its place in the order. A valid release or withdrawal is accepted, and its builds are then on offer, or off it. Releasing changes no other release. | That a new release takes the last place, and that withdrawing leaves other builds on or off offer as they were. `after_publishing` and `branches_not_ready` are only tested. The proof relies on no two releases sharing a place, which is checked on every write. |
+| 1. Embargoes | What the public is told of branches, releases, advisories and checks doesn't depend on any draft. What publishing saves for them doesn't depend on other drafts, earlier revisions or the embargo's date. Every route for drafts or builds needs a sign-in. | That each public route sends just that answer, and that `/login`, `/healthz`, headers and the log give nothing away. That recording an unreleased fix changes no public answer, which **fails** near the memory limit (REVIEWS.md, bug 2). |
+| 2. Publishing | Only a coordinator or an admin changes an advisory, and only to the exact words of a draft whose embargo has ended. Publishing is refused if the revision isn't the current one or the embargo holds, and otherwise only if a staged build blocks. A draft's words and staged builds only change with a new revision, and never in the step that publishes it. An advisory's page and a check show the published title, severity and retraction. | That the revision that's checked is the one that the coordinator sent. What `GET /advisories` lists, and an advisory's dates. |
+| 3. Statuses | Each build's status is exactly what "How answers are worked out" gives. No import or drop clears a flaw in a build's own code. No build can be recorded as taking code from itself, or from a build that isn't recorded. | That a valid batch of builds is accepted. The staff's `in_own_code` and `in_copies`, and that the pages of a draft's status come to an end. |
+| 4. Updates | An update removes a published flaw at or above `min_severity`, and adds none of any severity. It's on offer on your branch, and is a later release than yours. If yours was withdrawn it may be an earlier one, and if yours was never released there it derives from yours. Its `fixes` and `leaves` are right. If there's such an update, you're given one. | That it's the one that leaves the fewest flaws, and then the newest. The first is proved of the function that chooses, but not of the reply. |
+| 5. Unknown builds | A check calls a build `unknown`, and says no more of it, just when it hasn't been released to any branch. It's `clear` just when it's released and no published advisory applies. An advisory's page names only released builds, apart from what its authors wrote in its text. | That the list of a package's releases has no other build. |
+| 6. Branches | An advisory's page lists just the supported branches. One lacks a fix just when a package's current build there is affected, or a package has nothing on offer and an affected release there. The page lists that build, or the latest such release. A branch that isn't said to lack a fix offers a build without the flaw, for every package that has had the flaw there. In the staff's list of drafts, a draft names every supported branch that lacks its fix. A valid release puts its builds on offer and changes no other, and a valid withdrawal takes them off. No release is ever removed, or moved in the order. | That a new release becomes current, and that a withdrawal leaves other builds alone. That a branch lists its fixed builds. The branches in a draft's status, `after_publishing`, `branches_not_ready`, and a check's `supported`. |
 | 7. Crashes | Nothing. | All of it. |
 | 8. Removed admins | Nothing. | All of it. |
-| 9. The last admin | `REMOVE_ADMIN` only removes the account with that name, only if it's an admin's, and only while there's another admin. | That it does remove them, and that the server exits or warns when it doesn't. |
-| 10. Publishing together | On every route, a change that publishes a revision leaves each of its staged builds released to its branch. Publishing that's refused changes nothing in the catalog. | That the change is saved whole in a crash. |
-| 11. Staged builds | Each entry's state is exactly what the table above gives. A build that publishing releases is then on offer, and doesn't have that advisory's flaw. If there was a current build, it derives from it, and no other published advisory affects it that doesn't affect that one. | That it becomes current, which entries are refused when they're sent, which one a `not_ready` names, the order of `advisories`, `blocked`, and that the status shows each state under the right name and entry. |
-| 12. Staging in private | What's staged is part of a draft, so the proof of rule 1 covers it. The stored advisory doesn't depend on it even after publishing. | As for rule 1. |
-| 13. Work on drafts | No route changes a draft along with a branch or a build. One that changes a draft only changes a release by adding one that the draft stages, as a coordinator publishes it once its embargo has ended. | It's about changes that alter a draft. That publishing a revision again changes nothing is only tested. |
-| 14. Serious flaws | Each published advisory at or above `min_severity` that applies to a released build is in that build's `advisories`, and in the reply's. No other is. A critical one is never left out. | That `min_severity` is read as it was sent, and that other values are refused. |
-| 15. The same status | Two checks that differ only in `min_severity` give each build the same status. | As for rule 14. |
-| 16. Checks without `min_severity` | With `low`, no advisory is left out, so rules 3 and 4 are proved with every published flaw counted. | That leaving it out means `low`. Ties between updates and the order of lists are only tested, as in rule 4. |
-
-The proofs end at the values that are turned into JSON. They cover the calls that return, so they don't rule out a panic or a limit on time or memory, and they take the store's word for its tables and indexes. Having no cycle is proved of an empty store and kept by every change, but isn't checked at run time, so it says nothing of data files that were edited by other means.
+| 9. The last admin | `REMOVE_ADMIN` only removes the admin with that name, and only while there's another admin. | That it does remove them, and that the server exits or warns when it doesn't. |
+| 10. Publishing together | The step that publishes a revision leaves each of its staged builds released to its branch, though one that was withdrawn stays withdrawn. A refusal publishes and releases nothing. | That the step is saved whole in a crash. |
+| 11. Staged builds | Each entry's state is worked out exactly as "Staging fixes" says. A build that publishing releases is on offer, and doesn't have that advisory's flaw. If it replaces a current build, it derives from that one, and adds no other published flaw. | That it becomes current. That a draft's status shows those states, and the list's `blocked`. Which entries are refused when they're sent, and which one a `not_ready` names. |
+| 12. Staging in private | What's staged is part of a draft, so rule 1's proof covers it. Even after publishing, it only shows in the releases. | As for rule 1, since a staged build has to be recorded first. |
+| 13. Work on drafts | No step changes both a draft and a branch or a build. One that changes a draft changes no release, except that publishing adds those that it stages. | That publishing the same revision again changes nothing. |
+| 14. Serious flaws | A check lists every published advisory at or above `min_severity` that applies to a released build, and no other, both for that build and in the reply's `advisories`. A critical one is never left out. | That any other value of `min_severity` is refused. |
+| 15. The same status | Two checks that differ only in `min_severity` give each build the same status. | Nothing more. |
+| 16. Checks without `min_severity` | With `low`, no advisory is left out. | That leaving it out means `low`. |
 
 **Checked by the compiler.** Only the staff's draft routes and src/state.stet can call the code that reads drafts, and only main can call those routes' module. Any module may use src/state.stet, so a function added there could pass a draft on. No change may skip the proofs of the rules on stored data. Only src/admins.stet may use the permission that removes an admin, and only main can call it.
 
 **Checked on every write.** The named rules in src/state.stet are tested as well as proved. Three more are checked and not proved: no two drafts get the same public number, no two releases of a package share a place on a branch, and only one build of a package lacks a parent in it.
 
 **Tested**
-- The public is sent the same bytes with and without a secret. The secrets are drafts that are held, refused publication, revised, past their embargo or discarded, held amendments and retractions, changes of severity, unreleased fixes, and builds that are staged. How long a reply takes is neither proved nor compared, and it does grow with unreleased builds.
+- In small histories, the public is sent the same bytes with and without a secret. The secrets are drafts that are held, refused publication, revised, past their embargo or discarded, held amendments and retractions, changes of severity, unreleased fixes, and builds that are staged. How long a reply takes is neither proved nor compared, and it does grow with unreleased builds.
 - Statuses, branches, staged builds' states, branches after publishing and whole answers to checks at each `min_severity` agree with a plain model, in random histories, after each correction, release, withdrawal, staging, publication, amendment, retraction and change of support. So does which corrections and publications are refused.
 - Each write to builds, branches, releases, drafts, advisories and accounts is made under crashes, power losses and disk faults. It's saved whole or not at all, and kept once it's acknowledged. So are an advisory and its staged builds together, and a start that removes an admin. Signing in and out aren't tested that way here.
 - Each route refuses the roles that it isn't for, and each named rule on stored data refuses a bad change.
 - With 100,000 builds and 2,000 advisories, the built server answers a check of 20,000 builds, with or without a `min_severity`. That took about 0.5 s here.
 - A check costs little more for 100 releases of a package, or for 100 packages that share a library, than for one. Its cost grows in step with a build's flawed copies.
-- An image with 5,000 flawed copies and 8,000 rebuilds is answered within 10 s on each route that traces it. That took under 0.1 s here. With 2,000 copies and 1,000 rebuilds, in lines, fans or merges, a reply takes at most 2 KB of memory for each build.
+- Under one advisory, an image with 5,000 flawed copies and 8,000 rebuilds is answered within 10 s on each route that traces it. That took under 0.1 s here. With 2,000 copies and 1,000 rebuilds, in lines, fans or merges, a reply takes at most 2 KB of memory for each build.
 - With 1,000 staged builds and 2,000 other advisories, the status, the list of drafts and publishing are each answered within 10 s. That took under 0.1 s here. With 100 builds of each package, or a shared library that has 2,000 builds and advisories, it took up to 2 s.
 
-**Known limits.** Builds share the flawed copies that they have in common, so a trace grows with the records and with what each merge brings together. An image with 5,000 flawed copies was answered after 200,000 rebuilds, and after 16,000 that each upgraded a part and merged a random earlier build. A request may still use only 256 MiB, and gets 507 past that. `GET /drafts` traces each draft on its page, at about 30 ms for every 10,000 builds that its flaw reaches. Staged builds that aren't released yet cost about as much as a check of them, for each draft: 50 drafts that each staged a package with 2,000 builds and 2,000 advisories took 4 s to list. Other writes wait while publishing judges its builds.
+**Known limits.** Builds share the flawed copies that they have in common, so a trace grows with the records and with what each merge brings together. An image with 5,000 flawed copies was answered after 200,000 rebuilds, and after 16,000 that each upgraded a part and merged a random earlier build. A request may still use only 256 MiB, and gets 507 past that. One image of 5,000 packages, with 20 builds each and 2,500 advisories between them, is past it (REVIEWS.md, bug 1). `GET /drafts` traces each draft on its page, at about 30 ms for every 10,000 builds that its flaw reaches. If it reaches an image, that draft takes far longer, and a page can time out (bug 3). Staged builds that aren't released yet cost about as much as a check of them, for each draft: 50 drafts that each staged a package with 2,000 builds and 2,000 advisories took 4 s to list. Other writes wait while publishing judges its builds.
