@@ -44,3 +44,47 @@ README.md or NOTES.md allows each of these. I tried each, and it could hurt a us
 - 120 edits and publications at once, then `kill -9` and a restart. A second server on the same data.
 - Adding and removing admins by names that are taken, removed, or in another case.
 - A draft at its limits, a check of 20,000 builds, a package with 200,000 releases, and one with 5,000 builds and 20,000 advisories, whose check took 2 s.
+
+## 2027-01-07, a second review, of 8e16ee7
+
+The code is the same as above, and those three bugs stand. Here are three more, which need no image and aren't about memory. They come from many packages that are rebuilt whenever a library that they share changes, as with static linking. Each was seen at least twice on the built server, with its default settings and four cores. No wrong status, wrong update, early advisory or lost data was found.
+
+All three start from this data, which has 60,600 builds:
+- `lib0` to `lib19` and `p0` to `p1999` each have versions 0 to 29, each derived from the one before.
+- Version N of each `p` bundles version N of all 20 libraries. Every `p` build is released to `stable`, which is supported.
+- There are 50 published advisories on each library, with version 0 as introduced and 15 as fixed.
+
+"The fix" is `lib0` 30, which derives from 29. "The rebuilds" are version 30 of each `p`, which derives from 29 and bundles the fix. Neither is released.
+
+### Bugs
+
+**1. A draft whose staged builds are all `ready` can't be published.**
+- Input: record the fix and the rebuilds. Draft an advisory that's introduced in `lib0` 0 and fixed in 30, with no embargo, and stage the rebuilds of `p0` to `p999` for stable. Publish it.
+- Right answer: 200, with the 1,000 builds released. Its status calls every entry `ready`, and the list of drafts has `"blocked": false`. NOTES.md lets a draft stage 1,000, and README.md says that publishing is only refused for its revision, its embargo or a build that blocks. README.md also gives 2 s for a shared library with twice as many advisories.
+- It did: 422 `over_cpu` after 10 s, and again after a restart. Nothing was saved. Staging 700 got the same, and 400 were published in 6 s. The status takes 22 s but does answer, so the staff get no warning until they publish, when the embargo has ended. A sign-in that was sent during the attempt waited 9 s.
+
+**2. A check of packages that share libraries takes time for each package, and times out.**
+- Input: `POST /check` on stable, with version 29 of `p0` to `p1999`.
+- Right answer: 200, with each `clear`, in a second or so. README.md gives 0.5 s for a check of ten times as many builds, with more builds and advisories stored. It also says that a check costs little more for 100 packages that share a library than for one.
+- It did: 504 after 30 s. One package took 0.03 s, 100 took 2.5 s, and 1,000 took 24 s. One library is enough to show it: with just `lib0` and 2,000 advisories on it, one package took 0.014 s and 100 took 0.95 s.
+
+**3. Preparing an embargoed fix changes a stranger's answer, in both directions.**
+- Input: send bug 2's check without signing in. Record the fix, and send it again. Record the rebuilds, and send it a third time.
+- Right answer: the same bytes each time. README.md says that a build is private until it's released, and that the public is sent the same bytes with and without an unreleased fix. It only excepts checks near the memory limit.
+- It did: 504, then 200 in 10 s, and then 504. So a stranger can see each step, and a user's check stops working because of builds that they can't see. A small check shows the first step too: recording that one build took a check of 100 packages from 2.5 s to 0.8 s. README.md says that a reply's time grows with unreleased builds, but not that one of them can change it threefold.
+
+### For the owner to decide
+
+README.md or NOTES.md allows each of these. I tried each, and it could hurt a user.
+- **Publishing one draft can ship another's embargoed fix, with no warning.** Draft B is embargoed and stages k 1. Draft A stages k 2, which derives from k 1. A's entry is `ready`, and publishing A releases B's fix inside it. B's own entry is then `behind`, which blocks B. A's status could tell the staff this without changing anything that the public sees.
+- **Loading a branch's old releases late hides its fix.** Release w 2 (fixed), and then w 0 and w 1 (flawed), so that their users are recognized. Those users are told that they're affected and get no update, though w 2 is on offer. README.md says to withdraw such builds, but the release gives no warning.
+- **A library that most packages use makes the list of drafts time out.** With 2,000 packages of 45 builds that each bundle it, and the latest advisories all on that library, the default page took 22 s, and `limit=200` got 504. That's near the cost that README.md gives. Published drafts stay in the list, and there's no way to ask for just the unpublished ones.
+
+### Tried, with nothing found
+
+- Data written by b68844c, from before staging, then `kill -9` and an upgrade. Advisories, embargoes, accounts and sessions were kept, and an old draft could stage a build. The old server then refuses to start, and loses nothing.
+- A store filled to its memory limit. Checks, withdrawals, removing staff, and a restart that replaces the admin all worked. Publishing got 507.
+- Paging through builds, advisories, drafts and branches, with rows large enough to end pages early. A draft's status at its page limit, with 200-byte names.
+- An image with 800 builds that each list 4,000 copies. Correcting an image with 480,000 builds in its history. With 800,000, that gets 413 and a check gets 507, as in the first review's bug 1.
+- Sessions after a change of password, and after an account is removed and its name reused. A removed member's repeat with an idempotency key. A forged `X-Forwarded-For` against the limit on checks.
+- Control characters, empty names and bad UTF-8 in a check, odd titles, a missing or repeated `revision`, and HEAD and OPTIONS from a stranger. The data files are private to their owner, and a draft's title isn't logged.
