@@ -38,8 +38,8 @@ pub fn chain(package: Str, count: Size) -> List<Build> {
   })
 }
 
-// Starts the server, and waits until it says that it's ready.
-pub fn start() -> exec.Child {
+// Starts the server on a folder of data, and waits until it says that it's ready.
+pub fn start(folder: Setting = "data") -> exec.Child {
   program = settings.program("PROGRAM") else panic("PROGRAM isn't set")
   options = exec.Start {
     output: :pipe,
@@ -47,12 +47,21 @@ pub fn start() -> exec.Child {
     settings: [
       exec.EnvVar { name: "ADMIN_NAME", value: "root" },
       exec.EnvVar { name: "ADMIN_PASSWORD", value: "a long password" },
+      exec.EnvVar { name: "DATA", value: folder },
     ],
   }
 
   :started(server) = exec.start(program, options) else panic("the server didn't start")
   if Exec.stream(server, :output)?.next() is none { panic("the server didn't start") }
   server
+}
+
+// Runs a case on a server that has no data yet.
+pub fn afresh<E>(name: Setting, case: fn(web.Client, web.Client) fails E) {
+  Console.print(name)
+  var server = start(folder: name)
+  case(anyone(), admin())
+  verify(exec.stop(server, :term, 10s) is :exited(0), "the server stops cleanly")
 }
 
 // Fails unless the reply is a 2xx.
