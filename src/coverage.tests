@@ -43,3 +43,16 @@ test "an unreleased build adds at most 1 KB to the work on branches, whatever it
     },
   ]
 }
+
+test "an unreleased build doesn't bring in the history of its package's releases" {
+  var catalog = Catalog {}
+  catalog.branches.put("stable", Branch { is_supported: true })
+  history = List.filled_by(998, n => build("app/{n + 1}", "app/{n}"))
+  recording.record(edit catalog, Batch { builds: [build("zlib/1"), build("app/0")] + history })
+  releases.release(edit catalog, "stable", [id("zlib/1"), id("app/998")])
+  before = of_branches(catalog, advisory_for("zlib/1"))
+
+  recording.record(edit catalog, Batch { builds: [build("app/999", "app/998", "zlib/1")] })
+  limits = tasks.Limits { memory: 100_000 }
+  expect tasks.isolated(limits, () => of_branches(catalog, advisory_for("zlib/1"))) == before
+}

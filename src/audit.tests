@@ -1,0 +1,55 @@
+// Whether a check is answered, and how soon, follows from which builds it reads together. So that
+// has to be as private as the answer is.
+import random { Rng }
+import ./catalog { Branch }
+import ./recording { BuildRecord }
+import ./samples { build, id }
+
+// Records a build of one of a few packages, with any earlier builds as its sources.
+fn record_any(edit rng: Rng, edit catalog: Catalog, package_count: Size) -> BuildId {
+  all = catalog.builds.all().keys()
+  name = "p{rng.below(package_count)}/{all.size}"
+  var new: BuildRecord = build(name)
+  if rng.choice(all.filter(it => it.package == new.package)) is some(own) { new.parents.push(own) }
+  for source in all {
+    if rng.below(40) == 0 { new.parents.push(source) }
+    if rng.below(10) == 0 { new.bundles.push(source) }
+  }
+
+  recording.record(edit catalog, recording.Batch { builds: [new] })
+  id(name)
+}
+
+// Returns each batch's items, and the builds that it reads for them.
+fn work_on(catalog: Catalog, installed: [Installed]) -> List<(List<Item>, List<BuildId>)> {
+  known = known_items(catalog, installed)
+  var work = List<(List<Item>, List<BuildId>)>(), done: Size = 0
+  while done < known.size {
+    batch = Batch.read(catalog, "stable", known[done..])
+    work.push((known[done..done + batch.size], batch.family.ids))
+    done += batch.size
+  }
+
+  work
+}
+
+test "a check does the same work, whatever is recorded and not released" (seed: u64) {
+  var rng = random.new(seed), catalog = Catalog {}, installed = List<Installed>()
+  for branch in ["stable", "testing"] {
+    catalog.branches.put(branch, Branch { is_supported: true })
+  }
+
+  for _ in 0..20 {
+    new = record_any(edit rng, edit catalog, 6)
+    installed.push(Installed { package: new.package, version: new.version })
+    if rng.choice(["stable", "testing", ""]) is some(branch) and branch != "" {
+      releases.release(edit catalog, branch, [new])
+    }
+  }
+
+  before = work_on(catalog, installed)
+  for _ in 0..10 {
+    _ = record_any(edit rng, edit catalog, 8)
+    expect work_on(catalog, installed) == before
+  }
+}
