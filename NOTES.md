@@ -22,6 +22,7 @@
 14. Whatever `min_severity` I send, I'm told of every published advisory at or above it that affects a known build of mine.
 15. `min_severity` never changes a build's `status`.
 16. A check that leaves out `min_severity` is answered as one with `low`, which leaves out no advisory.
+17. Recording a build that no released build takes code from never changes the answer to my check, or whether I get one.
 
 ## Other rules that a user would notice
 

@@ -129,7 +129,7 @@ pub fn audit(
     Finding { package: item.package, version: item.version, status: :unknown }
   })
 
-  known = known_items(catalog, installed)
+  known = known_items(catalog, branch, installed)
   var done: Size = 0
   while done < known.size {
     batch = Batch.read(catalog, branch, known[done..])
@@ -166,7 +166,7 @@ pub proof fn min_severity_changes_no_status(
 }
 
 // Returns the items that name a released build, sorted.
-fn known_items(catalog: Catalog, installed: [Installed]) -> List<Item> {
+fn known_items(catalog: Catalog, branch: Str, installed: [Installed]) -> List<Item> {
   claim are_known_of(catalog, installed, result)
 
   var known = List<Item>(), sources = Sources()
@@ -174,7 +174,11 @@ fn known_items(catalog: Catalog, installed: [Installed]) -> List<Item> {
     invariant are_known_of(catalog, installed[..at], known)
 
     id = public_build(catalog, item) else continue
-    known.push(Item { main_source: sources.main_of(catalog, id.package), id, at })
+
+    // A batch also reads the package's releases, and the current one tends to have the most
+    // history.
+    newest = releases.current(catalog, branch, id.package) else id
+    known.push(Item { main_source: sources.main_of(catalog, newest), id, at })
   }
 
   known.sorted()

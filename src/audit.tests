@@ -22,7 +22,7 @@ fn record_any(edit rng: Rng, edit catalog: Catalog, package_count: Size) -> Buil
 
 // Returns each batch's items, and the builds that it reads for them.
 fn work_on(catalog: Catalog, installed: [Installed]) -> List<(List<Item>, List<BuildId>)> {
-  known = known_items(catalog, installed)
+  known = known_items(catalog, "stable", installed)
   var work = List<(List<Item>, List<BuildId>)>(), done: Size = 0
   while done < known.size {
     batch = Batch.read(catalog, "stable", known[done..])

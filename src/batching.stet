@@ -14,32 +14,49 @@ pub type Sources { largest: Map<Text, (Int, Text)> = Map() }
 
 pub fn Sources.new() -> Sources { Sources {} }
 
-// Returns the package with the most builds, of this one and those that it takes code from.
-pub fn Sources.main_of(edit self, catalog: Catalog, package: Str) -> Text {
-  @search(catalog, package, 0).1
+// Returns the package with the most builds in this one's history. The first build that's met stands
+// for its whole package. Only sources are followed, and a package's other builds are never counted,
+// or one that's private could change how long a stranger's check takes.
+pub fn Sources.main_of(edit self, catalog: Catalog, id: BuildId) -> Text {
+  @search(catalog, id, 0).1
 }
 
 // A source that's further off than this is passed over, to bound the recursion.
 const max_depth = 100
 
 // allow(deep-input): it stops at max_depth.
-fn Sources.search(edit self, catalog: Catalog, package: Str, depth: Int) -> (Int, Text) {
+fn Sources.search(edit self, catalog: Catalog, id: BuildId, depth: Int) -> (Int, Text) {
   decreases max_depth - depth
 
-  if @largest.get(package) is some(known) { return known }
-  var best = (catalog.builds.count_by(it => it.package, package), Text(package))
+  if @largest.get(id.package) is some(known) { return known }
+  (count, outside) = history_in_package(catalog, id)
+  var best = (count, Text(id.package))
   if depth >= max_depth { return best }
 
   // Two packages may take code from each other.
-  @largest[package] = best
-  for row in catalog.builds.all_with_key(it => it.package, package) {
-    for source in row.value().sources() {
-      best = max(best, @search(catalog, source.package, depth + 1))
+  @largest[id.package] = best
+  for source in outside { best = max(best, @search(catalog, source, depth + 1)) }
+  @largest[id.package] = best
+  best
+}
+
+// Returns how many builds of its own package are in a build's history, and one build of each other
+// package that those take code from.
+fn history_in_package(catalog: Catalog, start: BuildId) -> (Int, List<BuildId>) {
+  var own = Set.of([start]), outside = Map<Text, BuildId>(), done: Size = 0
+  while done < own.size {
+    for source in catalog.build(own.key_at(done)).sources() {
+      if source.package == start.package {
+        own.add(source)
+      } else if not outside.has(source.package) {
+        outside[source.package] = source
+      }
     }
+
+    done += 1
   }
 
-  @largest[package] = best
-  best
+  (own.size, outside.values())
 }
 
 // Some items, their packages' releases to one branch if it's given, and all that those took code

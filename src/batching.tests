@@ -8,7 +8,7 @@ fn batch_sizes(builds: List<BuildRecord>) -> List<Int> {
   catalog.branches.put("stable", Branch { is_supported: true })
   recording.record(edit catalog, recording.Batch { builds })
   for at, it in builds.filter(it => it.version == "1") {
-    main_source = sources.main_of(catalog, it.package)
+    main_source = sources.main_of(catalog, id("{it.package}/1"))
     items.push(Item { main_source, id: id("{it.package}/1"), at })
   }
 
@@ -37,7 +37,12 @@ test "packages with different libraries, or with none, are judged apart" {
 }
 
 test "the search for a main source ends, where packages hold each other or nest very deeply" {
-  mutual = [build("gcc/a"), build("zlib/1", bundles: "gcc/a"), build("gcc/1", "gcc/a", "zlib/1")]
+  mutual = [
+    build("gcc/a"),
+    build("zlib/a", bundles: "gcc/a"),
+    build("gcc/1", "gcc/a", "zlib/a"),
+    build("zlib/1", "zlib/a", "gcc/1"),
+  ]
   expect batch_sizes(mutual) == [2]
 
   nested = List.filled_by(998, n => build("p{n + 1}/a", bundles: "p{n}/a"))

@@ -158,7 +158,7 @@ pub data BranchStatus is Json { branch: Text, lacks_fix: Bool, builds: List<Bran
 pub fn of_branches(catalog: Catalog, advisory: Advisory) -> List<BranchStatus> {
   claim are_branches_under(catalog, advisory, result)
 
-  packages = Set.of(reached_by(catalog, advisory).map(id => Text(id.package))).keys().sorted()
+  packages = released_packages(catalog, reached_by(catalog, advisory))
   supported = supported_branches(catalog)
   standings = supported.map(branch => standings_on(catalog, branch, packages))
   counted = standings.flat_map(on_branch => on_branch.flat_map(standing => standing.builds()))
@@ -196,6 +196,20 @@ pub fn with_releases(
     lacks_fix = builds.any(build => build.status is :affected)
     BranchStatus { branch: listed.branch, lacks_fix, builds }
   })
+}
+
+// Returns the packages of those of these builds that are public, in order.
+fn released_packages(catalog: Catalog, ids: [BuildId]) -> List<Text> {
+  claim every id in ids {
+    result.has(id.package) or not meaning.is_released(catalog, id)
+  }
+
+  var packages = Set<Text>()
+  for id in ids {
+    if not packages.has(id.package) and releases.is_public(catalog, id) { packages.add(id.package) }
+  }
+
+  packages.keys().sorted()
 }
 
 fn supported_branches(catalog: Catalog) -> List<Text> {

@@ -158,7 +158,7 @@ fn unreleased_items(catalog: Catalog, staged: [Staged]) -> List<Item> {
   var items = List<Item>(), sources = Sources()
   for at, entry in staged {
     if catalog.releases.has((entry.id(), entry.branch)) { continue }
-    items.push(Item { main_source: sources.main_of(catalog, entry.package), id: entry.id(), at })
+    items.push(Item { main_source: sources.main_of(catalog, entry.id()), id: entry.id(), at })
   }
 
   items.sorted()
