@@ -1,18 +1,19 @@
 // Runs the built server on images, which each bundle thousands of packages. Those have histories
 // and advisories of their own.
 import web
-import ./support/api { afresh, id, record, ship, verify }
+import ./support/api { Draft, Entry, afresh, id, record, ship, verify }
 import ./support/distribution {
-  announce_flaws, bundling, check, names, ship_chains, statuses, version_of_each,
+  announce_flaws, bundling, check, create, finding, list_drafts, names, numbers_to,
+  publish_promptly, states, ship_chains, statuses, version_of_each,
 }
 
 fn check_two_images(public: web.Client, staff: web.Client) {
   ship_chains(staff, ["libc"], 20)
   for side in ["a", "b"] {
-    parts = names("p{side}", 2_500)
-    ship_chains(staff, parts, 20)
-    announce_flaws(staff, parts[..1_500])
-    ship(staff, [bundling("img{side}", 0, [id("libc", 19)] + version_of_each(parts, 19))])
+    own = names("p{side}", 2_500)
+    ship_chains(staff, own, 20)
+    announce_flaws(staff, own[..1_500])
+    ship(staff, [bundling("img{side}", 0, [id("libc", 19)] + version_of_each(own, 19))])
   }
 
   images = [id("imga", 0), id("imgb", 0)]
@@ -23,4 +24,55 @@ fn check_two_images(public: web.Client, staff: web.Client) {
   verify(check(public, images) == before, "an unreleased fix changes nothing")
 }
 
-fn main() { afresh("two images", check_two_images) }
+const parts = names("p", 5_000)
+
+fn ship_image(staff: web.Client) {
+  ship_chains(staff, parts, 20)
+  announce_flaws(staff, parts[..2_500])
+  ship(staff, [bundling("img", 0, version_of_each(parts, 18))])
+}
+
+fn check_image(public: web.Client, staff: web.Client) {
+  ship_image(staff)
+  verify(finding(public, id("img", 0)) == "clear [] null", "the image is clear")
+  verify(
+    statuses(check(public, [id("img", 0)], "critical")) == ["clear"],
+    "it's clear of the worst",
+  )
+
+  all = numbers_to(2_500)
+  ship(staff, [bundling("old", 0, version_of_each(parts, 10))])
+  verify(finding(public, id("old", 0)) == "affected {all} null", "an older image has every flaw")
+
+  ship(staff, [bundling("old", 1, version_of_each(parts[..2_500], 19))])
+  verify(
+    finding(public, id("old", 0))
+      == "affected {all} " + `{"version":"1","fixes":` + all + `,"leaves":[]}`,
+    "its update fixes them all",
+  )
+}
+
+fn publish_image(public: web.Client, staff: web.Client) {
+  ship_image(staff)
+  record(staff, [bundling("img", 1, [id("p4999", 19)])])
+  draft = create(staff, Draft {
+    introduced: [id("p4999", 0)],
+    fixed: [id("p4999", 19)],
+    staged: [Entry { branch: "stable", package: "img", version: "1" }],
+  })
+
+  verify(states(staff, draft) == ["ready"], "the new image is ready")
+  newest = list_drafts(staff, "/drafts?limit=1")
+  verify(not newest.at("drafts").item(0).at("blocked").bool(), "nothing blocks")
+  verify(publish_promptly(staff, draft) == 2_501, "the draft is published")
+  verify(
+    finding(public, id("img", 0)) == `affected [2501] {"version":"1","fixes":[2501],"leaves":[]}`,
+    "the new image is the update",
+  )
+}
+
+fn main() {
+  afresh("two images", check_two_images)
+  afresh("an image", check_image)
+  afresh("a staged image", publish_image)
+}

@@ -1,7 +1,7 @@
 // Short ways to fill the built server with many packages, and to read what it says of them.
 import json
 import web
-import ./api { Build, Draft, Id, chain, check_on_stable, id, promptly, publish, ship }
+import ./api { Build, Draft, Id, chain, check_on_stable, id, promptly, publish, send, ship }
 
 pub fn names(prefix: Str, count: Size) -> List<Text> { List.filled_by(count, n => "{prefix}{n}") }
 
@@ -32,4 +32,40 @@ pub fn check(public: web.Client, installed: [Id], min_severity: Str? = none) -> 
 
 pub fn statuses(reply: [u8]) -> List<Text> {
   json.parse(reply).at("packages").items().map(finding => finding.at("status").text())
+}
+
+// Returns the status, the advisories and the update of one build, as JSON.
+pub fn finding(public: web.Client, installed: Id) -> Text {
+  described(json.parse(check(public, [installed])).at("packages").item(0))
+}
+
+pub fn described(finding: json.Node) -> Text {
+  "{finding.at("status").text()} {finding.at("advisories").json()} {finding.at("update").json()}"
+}
+
+// Returns the list of 1 to `last`, as JSON.
+pub fn numbers_to(last: Size) -> Text { json.encode(List.filled_by(last, n => n + 1)) }
+
+// Returns the draft's path.
+pub fn create(staff: web.Client, draft: Draft) -> Url {
+  "/drafts/{json.parse(send(staff, "POST", "/drafts", json.encode(draft))).at("id").text()}"
+}
+
+// Returns the state of each staged entry, followed by any advisories that it adds.
+pub fn states(staff: web.Client, draft: Url) -> List<Text> {
+  status = json.parse(promptly("  the status", () => send(staff, "GET", "{draft}/status")))
+  status.at("staged").items().map(entry => {
+    state = entry.at("state").text()
+    if state == "adds_flaw" { "{state} {entry.at("advisories").json()}" } else { state }
+  })
+}
+
+// Returns the advisory's number.
+pub fn publish_promptly(staff: web.Client, draft: Url) -> Int {
+  reply = promptly("  publishing", () => send(staff, "POST", "{draft}/publish?revision=1"))
+  json.parse(reply).at("advisory").int()
+}
+
+pub fn list_drafts(staff: web.Client, path: Url = "/drafts?limit=200") -> json.Doc {
+  json.parse(promptly("  the list of drafts", () => send(staff, "GET", path)))
 }
