@@ -48,3 +48,61 @@ test "the search for a main source ends, where packages hold each other or nest 
   nested = List.filled_by(998, n => build("p{n + 1}/a", bundles: "p{n}/a"))
   expect batch_sizes([build("p0/a")] + nested + [build("app/1", bundles: "p998/a")]) == [1]
 }
+
+// What each of many programs takes code from, beside its own earlier builds.
+type Sharing = all_libraries | own_choice | through_its_own_library | beside_its_own_library
+
+const library_count = 10
+
+fn chain(package: Str, count: Size, bundles: Str = "") -> List<BuildRecord> {
+  List.filled_by(count, n => {
+    if n == 0 {
+      build("{package}/0", "", bundles)
+    } else {
+      build("{package}/{n}", "{package}/{n - 1}")
+    }
+  })
+}
+
+test "a shared history isn't read for each package, however long their own histories are" {
+  set_time_limit(120s)
+  (sharing, own_builds) = (each(Sharing.all), each(2, 30, 40))
+  libraries = List.filled_by(library_count, n => "lib{n}/29")
+  var builds = List.filled_by(library_count, n => chain("lib{n}", 30)).join([])
+  for n in 0..200 {
+    shared = match sharing {
+      :own_choice => libraries.filter(it => it != libraries[n % library_count]).join(" ")
+      else => libraries.join(" ")
+    }
+
+    own = "own{n}/{own_builds - 1}"
+    builds.append(match sharing {
+      :all_libraries | :own_choice => chain("p{n}", own_builds, shared)
+      :through_its_own_library =>
+        chain("own{n}", own_builds, shared) + chain("p{n}", own_builds, own)
+      :beside_its_own_library =>
+        chain("own{n}", own_builds) + chain("p{n}", own_builds, "{own} {shared}")
+    })
+  }
+
+  var catalog = Catalog {}, sources = Sources()
+  for batch in builds.chunks(1_000) {
+    recording.record(edit catalog, recording.Batch { builds: batch })
+  }
+
+  items = List
+    .filled_by(200, at => {
+      latest = id("p{at}/{own_builds - 1}")
+      Item { main_source: sources.main_of(catalog, latest), id: latest, at }
+    })
+    .sorted()
+
+  var done: Size = 0, builds_read = 0
+  while done < items.size {
+    batch = Batch.read(catalog, none, items[done..])
+    builds_read += batch.family.ids.size
+    done += batch.size
+  }
+
+  expect builds_read <= 3 * builds.size
+}

@@ -96,3 +96,53 @@ test "a build adds at most 2 KB to the work on any reply, whatever it inherits" 
   after = tasks.isolated(limits, () => staging.preview(catalog, flaw, staged, states, branches))
   expect after == branches
 }
+
+// Where an image's many flaws entered, and where they're fixed.
+type Flaws = in_parts | in_a_shared_library | in_the_image | patched_in_the_image
+
+const flaw_count = 3_000
+
+// The image has 100 builds, and holds 300 parts of 10 builds each. They all hold libc.
+fn catalog_with_many(flaws: Flaws) -> Catalog {
+  parts = List.filled_by(300, n => "part{n}")
+  var builds: List<BuildRecord> = [build("libc/0")]
+  for part in parts {
+    builds.push(build("{part}/0", bundles: "libc/0"))
+    for n in 1..10 { builds.push(build("{part}/{n}", "{part}/{n - 1}")) }
+  }
+
+  builds.push(build("image/0", bundles: parts.map(part => "{part}/9").join(" ")))
+  for n in 1..100 { builds.push(build("image/{n}", "image/{n - 1}")) }
+
+  var catalog = Catalog {}
+  for batch in builds.chunks(1_000) { recording.record(edit catalog, Batch { builds: batch }) }
+  catalog.branches.put("stable", Branch { is_supported: true })
+  releases.release(edit catalog, "stable", List.filled_by(99, n => id("image/{n}")))
+  for n in 0..flaw_count {
+    advisory = match flaws {
+      :in_parts => advisory_for("{parts[n / 10]}/{n % 10}")
+      :in_a_shared_library => advisory_for("libc/0")
+      :in_the_image => advisory_for("image/0", "image/{1 + n % 99}")
+      :patched_in_the_image => advisory_for("libc/0", "image/{1 + n % 99}")
+    }
+
+    now = Moment.epoch()
+    catalog.published.put(n + 1, Published { advisory, published_at: now, updated_at: now })
+  }
+
+  catalog
+}
+
+test "a build or an advisory adds at most 1 KB to the work on a reply, however many of each" {
+  set_time_limit(120s)
+  catalog = catalog_with_many(each(Flaws.all))
+  limits = tasks.Limits { memory: (catalog.builds.size() + flaw_count) * 1_000 }
+
+  installed = [Installed { package: "image", version: "0" }]
+  [finding] = tasks.isolated(limits, () => audit.audit(catalog, "stable", :low, installed))
+    else panic("no finding")
+  expect finding.advisories == List.filled_by(flaw_count, n => n + 1)
+
+  (draft, staged) = (advisory_for("other/1"), entries("stable/image/99"))
+  expect tasks.isolated(limits, () => staging.judge(catalog, draft, none, staged)) == [:ready]
+}

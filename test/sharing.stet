@@ -1,0 +1,87 @@
+// Runs the built server on each way that many advisories can reach a large history. The work on a
+// check or on staged builds mustn't follow the product of the two.
+import web
+import ./support/api { Build, Draft, Entry, Id, afresh, chain, id, publish, record, ship, verify }
+import ./support/distribution { bundling, check, create, names, states, statuses, version_of_each }
+
+const versions = 20
+const libraries = names("lib", 20)
+const programs = names("p", 1_000)
+const few = 20  // One for each library.
+const many = 1_020
+
+// How the programs come by the libraries' code.
+type Sharing = all_of_them | own_choice | out_of_step | inherited | in_an_image
+
+// No two programs are quite alike, unless they bundle all of the libraries.
+fn copies(sharing: Sharing, program: Int, version: Int) -> List<Id> {
+  chosen = List.filled_by(libraries.size, n => n).filter(n => (program >> (n % 10)) % 2 == 0)
+  match sharing {
+    :all_of_them | :in_an_image => version_of_each(libraries, version)
+    :own_choice => chosen.map(n => id(libraries[n], version))
+    :out_of_step => chosen.map(n => id(libraries[n], max(version - (program + n) % 7, 0)))
+    :inherited if version == 0 => version_of_each(libraries, 0)
+    :inherited => [id(libraries[(program + version) % libraries.size], version)]
+  }
+}
+
+// Returns the packages that are installed.
+fn ship_history(staff: web.Client, sharing: Sharing) -> List<Text> {
+  record(staff, libraries.flat_map(library => chain(library, versions)))
+  for version in 0..versions {
+    ship(staff, List.filled_by(programs.size, n => {
+      bundling(programs[n], version, copies(sharing, n, version))
+    }))
+  }
+
+  if sharing is not :in_an_image { return programs }
+  ship(staff, List.filled_by(versions, n => bundling("image", n, version_of_each(programs, n))))
+  ["image"]
+}
+
+// Hardly any two name the same builds.
+fn announce(staff: web.Client, from: Int, to: Int) {
+  for n in from..to {
+    (library, round) = (libraries[n % libraries.size], n / libraries.size)
+    _ = publish(staff, Draft {
+      introduced: [id(library, round % 5)],
+      fixed: [id(library, 5 + round % 11)],
+    })
+  }
+}
+
+// The best of three, since other scripts run beside this one.
+fn cost_of(public: web.Client, staff: web.Client, installed: [Id], draft: Url) -> Duration {
+  var best = 1h
+  for _ in 0..3 {
+    began = Clock.monotonic()
+    verify(not statuses(check(public, installed)).has("unknown"), "each build is judged")
+    verify(states(staff, draft).all(state => state == "ready"), "each entry is ready")
+    best = min(best, Clock.monotonic() - began)
+  }
+
+  best
+}
+
+fn verify_cost(public: web.Client, staff: web.Client, sharing: Sharing) {
+  packages = ship_history(staff, sharing)
+  record(staff, chain("other", 1) + packages.map(package => bundling(package, versions, [])))
+  staged = packages.map(package => Entry { branch: "stable", package, version: "{versions}" })
+  draft = create(staff, Draft { introduced: [id("other", 0)], fixed: [], staged })
+  installed = version_of_each(packages, versions - 1)
+
+  announce(staff, 0, few)
+  base = cost_of(public, staff, installed, draft)
+  announce(staff, few, many)
+  cost = cost_of(public, staff, installed, draft)
+  Console.print("{sharing.name}: {cost.ms()} ms, against {base.ms()} ms")
+  verify(cost <= base * 5 + 1s, "50 times the advisories cost little more")
+}
+
+fn main() {
+  afresh("all of them", (public, staff) => verify_cost(public, staff, :all_of_them))
+  afresh("own choice", (public, staff) => verify_cost(public, staff, :own_choice))
+  afresh("out of step", (public, staff) => verify_cost(public, staff, :out_of_step))
+  afresh("inherited", (public, staff) => verify_cost(public, staff, :inherited))
+  afresh("in an image", (public, staff) => verify_cost(public, staff, :in_an_image))
+}
