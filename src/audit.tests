@@ -25,7 +25,7 @@ fn work_on(catalog: Catalog, installed: [Installed]) -> List<(List<Item>, List<B
   known = known_items(catalog, "stable", installed)
   var work = List<(List<Item>, List<BuildId>)>(), done: Size = 0
   while done < known.size {
-    batch = Batch.read(catalog, "stable", known[done..])
+    batch = Batch.read(catalog, "stable", known[done..], min_builds: 4)
     work.push((known[done..done + batch.size], batch.family.ids))
     done += batch.size
   }

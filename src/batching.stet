@@ -1,6 +1,6 @@
 // Decides which of a check's builds, or of a draft's staged ones, are judged together. That only
-// affects the cost: a library that many packages hold should be judged once, and packages with
-// little in common apart, since every build in a batch is judged under every advisory in it.
+// affects the cost: a library that many packages hold should be read once, and large histories with
+// little in common apart, since a batch's whole history is in memory at once.
 import ./catalog { BuildId, Catalog, Release }
 import ./family { Family }
 import ./releases
@@ -9,36 +9,44 @@ import ./releases
 pub data Item { main_source: Text, id: BuildId, at: Size }
 pub Item is Ordered
 
-// Each package's largest source so far, as its number of builds and its name.
-pub type Sources { largest: Map<Text, (Int, Text)> = Map() }
+// A package's number of builds and its name, so that the largest compares as the greatest.
+type Weight = (Int, Text)
+
+// A package, and the largest of the others that it takes code from.
+data Weights { own: Weight, source: Weight? }
+
+pub type Sources { found: Map<Text, Weights> = Map() }
 
 pub fn Sources.new() -> Sources { Sources {} }
 
-// Returns the package with the most builds in this one's history. The first build that's met stands
-// for its whole package. Only sources are followed, and a package's other builds are never counted,
-// or one that's private could change how long a stranger's check takes.
+// Returns the other package with the most builds in this one's history, or this one if there's no
+// other. The first build that's met stands for its whole package. Only sources are followed, or a
+// private build could change how long a stranger's check takes.
 pub fn Sources.main_of(edit self, catalog: Catalog, id: BuildId) -> Text {
-  @search(catalog, id, 0).1
+  weights = @search(catalog, id, 0)
+  (weights.source else weights.own).1
 }
 
 // A source that's further off than this is passed over, to bound the recursion.
 const max_depth = 100
 
 // allow(deep-input): it stops at max_depth.
-fn Sources.search(edit self, catalog: Catalog, id: BuildId, depth: Int) -> (Int, Text) {
+fn Sources.search(edit self, catalog: Catalog, id: BuildId, depth: Int) -> Weights {
   decreases max_depth - depth
 
-  if @largest.get(id.package) is some(known) { return known }
+  if @found.get(id.package) is some(known) { return known }
   (count, outside) = history_in_package(catalog, id)
-  var best = (count, Text(id.package))
-  if depth >= max_depth { return best }
+  var weights = Weights { own: (count, id.package), source: none }
+  if depth >= max_depth { return weights }
 
   // Two packages may take code from each other.
-  @largest[id.package] = best
-  for source in outside { best = max(best, @search(catalog, source, depth + 1)) }
-  @largest[id.package] = best
-  best
+  @found[id.package] = weights
+  weights.source = outside.map(source => @search(catalog, source, depth + 1).largest()).max()
+  @found[id.package] = weights
+  weights
 }
+
+fn Weights.largest(self) -> Weight { max(@own, @source else @own) }
 
 // Returns how many builds of its own package are in a build's history, and one build of each other
 // package that those take code from.
@@ -73,9 +81,14 @@ pub spec fn Batch.is_from(self, catalog: Catalog, branch: Str) -> Bool {
   }
 }
 
-// Takes the first `size` of the sorted items: whole packages with one main source, until they've
-// doubled the first package's history.
-pub fn Batch.read(catalog: Catalog, branch: Str?, items: [Item]) -> Batch {
+// Takes the first `size` of the sorted items, in whole packages. Once it has `min_builds`, it ends
+// at another main source, or when it has doubled the first package's history.
+pub fn Batch.read(
+  catalog: Catalog,
+  branch: Str?,
+  items: [Item],
+  min_builds: Int = 10_000,
+) -> Batch {
   claim min(1, items.size) <= result.size <= items.size and result.family.mirrors(catalog)
   claim if branch is some(name) { result.is_from(catalog, name) }
 
@@ -83,10 +96,10 @@ pub fn Batch.read(catalog: Catalog, branch: Str?, items: [Item]) -> Batch {
   for done, item in items {
     package = item.id.package
     if not batch.released.has(package) {
-      if batch.released.size == 1 { room = 2 * batch.family.ids.size }
-      if done > 0 and (item.main_source != items[0].main_source or batch.family.ids.size >= room) {
-        break
-      }
+      builds = batch.family.ids.size
+      if batch.released.size == 1 { room = 2 * builds }
+      should_end = item.main_source != items[0].main_source or builds >= room
+      if done > 0 and builds >= min_builds and should_end { break }
 
       released = branch.map(name => releases.newest_first(catalog, name, package)) else []
       batch.family.extend(catalog, released.map(((id, _)) => id))

@@ -3,7 +3,7 @@ import ./recording { BuildRecord }
 import ./samples { build, id }
 
 // Returns the size of each batch, for a check of every build of version 1.
-fn batch_sizes(builds: List<BuildRecord>) -> List<Int> {
+fn batch_sizes(builds: List<BuildRecord>, min_builds: Int = 0) -> List<Int> {
   var catalog = Catalog {}, sources = Sources(), items = List<Item>(), sizes = List<Int>()
   catalog.branches.put("stable", Branch { is_supported: true })
   recording.record(edit catalog, recording.Batch { builds })
@@ -14,7 +14,7 @@ fn batch_sizes(builds: List<BuildRecord>) -> List<Int> {
 
   items.sort()
   while sizes.sum() < items.size {
-    sizes.push(Batch.read(catalog, "stable", items[sizes.sum()..]).size)
+    sizes.push(Batch.read(catalog, "stable", items[sizes.sum()..], min_builds).size)
   }
 
   sizes
@@ -34,6 +34,10 @@ test "packages with different libraries, or with none, are judged apart" {
   apps =
     List.filled_by(4, n => build("app{n}/1", bundles: if n % 2 == 0 { "png/c" } else { "zlib/c" }))
   expect batch_sizes(library("png") + library("zlib") + apps + [build("vim/1")]) == [2, 1, 2]
+}
+
+test "small histories are judged together, whatever they share" {
+  expect batch_sizes(List.filled_by(7, n => build("app{n}/1")), min_builds: 3) == [3, 3, 1]
 }
 
 test "the search for a main source ends, where packages hold each other or nest very deeply" {
@@ -99,7 +103,7 @@ test "a shared history isn't read for each package, however long their own histo
 
   var done: Size = 0, builds_read = 0
   while done < items.size {
-    batch = Batch.read(catalog, none, items[done..])
+    batch = Batch.read(catalog, none, items[done..], min_builds: 1_000)
     builds_read += batch.family.ids.size
     done += batch.size
   }
