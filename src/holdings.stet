@@ -2,19 +2,20 @@
 // so a set is a tree that shares its parts with the others. One that's made from another only adds
 // the parts that differ. A set is known by its place in a Holdings.
 
-// A copy of the build at a position in a Lineage, and the number of that build's package.
-pub data Held { package: Size, build: Size }
+// A copy, by the number of its package. `content` is any number that tells that package's copies
+// apart, such as the position of the build that was copied.
+pub data Held { package: Size, content: Size }
 
 // `low` has the copies that come before `pivot`, and `high` has the rest.
-type Part = few(List<Held>) | split(Split)
-data Split { pivot: Held, low: Size, high: Size }
+pub type Part = few(List<Held>) | split(Split)
+pub data Split { pivot: Held, low: Size, high: Size }
 
 const max_few = 32
 
 pub const empty: Size = 0
 
 fn Held.is_before(self, other: Held) -> Bool {
-  @package < other.package or (@package == other.package and @build < other.build)
+  @package < other.package or (@package == other.package and @content < other.content)
 }
 
 // The copies that a part may have, out of all that there could be, in order. A part is always
@@ -27,7 +28,7 @@ fn Span.high(self) -> Span { Span { from: @middle(), to: @to } }
 
 pub type Holdings {
   package_count: Size,
-  build_count: Size,
+  content_count: Size,
   parts: Set<Part>,
   pub readonly members: ProofOnly<List<List<Held>>>,  // The copies in each of those.
 
@@ -41,7 +42,7 @@ pub type Holdings {
       and is_union(@members[one], @members[other], @members[both])
   }
 
-spec fn is_made_of(sets: [List<Held>], part: Part, copies: [Held]) -> Bool {
+pub spec fn is_made_of(sets: [List<Held>], part: Part, copies: [Held]) -> Bool {
   match part {
     :few(few) => copies == few
     :split(Split { pivot, low, high }) => low < sets.size
@@ -59,9 +60,14 @@ pub spec fn Holdings.adds_to(self, before: Holdings) -> Bool {
     and every at, copies in before.members { @members[at] == copies }
 }
 
-// Every copy's package and build have to be below these counts.
-pub fn Holdings.new(package_count: Size, build_count: Size) -> Holdings {
-  Holdings { package_count, build_count, parts: Set.of([Part.few([])]), members: proof_only([[]]) }
+// Every copy's package and content have to be below these counts.
+pub fn Holdings.new(package_count: Size, content_count: Size) -> Holdings {
+  Holdings {
+    package_count,
+    content_count,
+    parts: Set.of([Part.few([])]),
+    members: proof_only([[]]),
+  }
 }
 
 pub fn Holdings.is_empty(self, set: Size) -> Bool {
@@ -69,6 +75,14 @@ pub fn Holdings.is_empty(self, set: Size) -> Bool {
   claim result == (@members[set].size == 0)
 
   @parts.key_at(set) is :few(few) and few.is_empty()
+}
+
+// For a caller that works something out once for each part, and not again for each set.
+pub fn Holdings.part(self, set: Size) -> read Part {
+  proved require set < @members.size
+  claim is_made_of(@members, result, @members[set])
+
+  @parts.key_at(set)
 }
 
 // allow(may-not-terminate): each level halves a Span.
@@ -109,7 +123,7 @@ pub spec fn is_union(one: [Held], other: [Held], both: [Held]) -> Bool {
   every held: Held { both.has(held) == (one.has(held) or other.has(held)) }
 }
 
-fn Holdings.whole(self) -> Span { Span { from: 0, to: @package_count * @build_count } }
+fn Holdings.whole(self) -> Span { Span { from: 0, to: @package_count * @content_count } }
 
 // allow(may-not-terminate): each level halves a Span.
 fn Holdings.replace_in(edit self, span: Span, set: Size, packages: [Size], added: [Held]) -> Size {
@@ -173,7 +187,7 @@ fn Holdings.add_all(edit self, span: Span, take copies: List<Held>) -> Size {
 
   spec listed = copies
   if copies.size <= max_few { return @add(:few(copies), proof_only(listed)) }
-  pivot = Held { package: span.middle() / @build_count, build: span.middle() % @build_count }
+  pivot = Held { package: span.middle() / @content_count, content: span.middle() % @content_count }
   low = @add_all(span.low(), copies.filter(held => held.is_before(pivot)))
   high = @add_all(span.high(), copies.filter(held => not held.is_before(pivot)))
   @join(Split { pivot, low, high })

@@ -6,7 +6,7 @@ const builds = 400
 
 // One package has half of the builds, and the others have two each.
 fn copy_of(build: Size) -> Held {
-  Held { package: if build % 2 == 0 { 50 } else { build / 4 }, build }
+  Held { package: if build % 2 == 0 { 50 } else { build / 4 }, content: build }
 }
 
 fn some_below(edit rng: Rng, end: Size) -> List<Size> {
@@ -33,7 +33,7 @@ test "every set lists each of its copies once, whatever is made from it later" (
   }
 
   for (set, copies) in made {
-    expect sets.list(set).sorted_by(held => held.build) == copies.sorted_by(held => held.build)
+    expect sets.list(set).sorted_by(held => held.content) == copies.sorted_by(held => held.content)
     expect sets.is_empty(set) == copies.is_empty()
   }
 }

@@ -12,14 +12,16 @@ pub data Node {
   drops: List<Text> = [],    // The packages whose inherited copies it removes.
 }
 
-spec fn Node.has_sources_before(self, end: Int) -> Bool {
+pub spec fn Node.has_sources_before(self, end: Int) -> Bool {
   (every parent in @parents { parent < end }) and (every bundled in @bundles { bundled < end })
 }
 
 // Some builds, each of which comes after all those that it took code from.
 pub type Lineage {
   pub readonly nodes: List<Node> = [],
-  packages: Set<Text> = Set(),  // Those that any of them imports, which are numbered in this order.
+
+  // Those that any of them imports, which are numbered in this order.
+  pub readonly packages: Set<Text> = Set(),
 }
   claim every at, node in @nodes { node.has_sources_before(at) }
 
@@ -83,7 +85,7 @@ pub fn Spread.flawed_copies(self, at: Size) -> List<Size> {
   require at < @exposures.size
   claim result == @exposures[at].in_copies
 
-  @holdings.list(@exposures[at].copies).map(held => held.build)
+  @holdings.list(@exposures[at].copies).map(held => held.content)
 }
 
 spec fn Exposure.is_consistent(self, at: Int) -> Bool {
@@ -221,7 +223,7 @@ spec fn gets_flawed_copy(nodes: [Node], earlier: [Exposure], node: Node, held: I
       and any parent in node.parents { earlier[parent].in_copies.has(held) })
 }
 
-spec fn leaves_alone(nodes: [Node], node: Node, held: Int) -> Bool {
+pub spec fn leaves_alone(nodes: [Node], node: Node, held: Int) -> Bool {
   not node.drops.has(nodes[held].package)
     and every bundled in node.bundles { nodes[bundled].package != nodes[held].package }
 }
@@ -234,12 +236,13 @@ spec fn Lineage.are_held_in(self, sets: Holdings, exposures: [Exposure]) -> Bool
   }
 }
 
-spec fn builds_of(copies: [Held]) -> [Size] { copies.map(held => held.build) }
+spec fn builds_of(copies: [Held]) -> [Size] { copies.map(held => held.content) }
 
 // The set's copies are of builds before `end`, and each has its own package's number.
 spec fn Lineage.is_set_before(self, sets: Holdings, set: Size, end: Int) -> Bool {
   set < sets.members.size and end <= @nodes.size and every held in sets.members[set] {
-    held.build < end and @packages.position(@nodes[held.build].package) == some(Int(held.package))
+    held.content < end
+      and @packages.position(@nodes[held.content].package) == some(Int(held.package))
   }
 }
 
@@ -278,12 +281,14 @@ fn Lineage.copies_in(self, node: Node, earlier: [Exposure], edit sets: Holdings)
   replaced: List<Size> = if sets.is_empty(inherited) { [] } else { @replaced_packages(node) }
   imported = node.bundles
     .filter(bundled => earlier[bundled].status is :affected)
-    .map(bundled => Held { package: @package_number(bundled), build: bundled })
+    .map(bundled => Held { package: @package_number(bundled), content: bundled })
 
   copies = sets.replace(inherited, replaced, imported)
-  prove every held in imported { builds_of(sets.members[copies]).has(held.build) }
+  prove every held in imported { builds_of(sets.members[copies]).has(held.content) }
   prove every held in sets.members[inherited] {
-    if leaves_alone(@nodes, node, held.build) { builds_of(sets.members[copies]).has(held.build) }
+    if leaves_alone(@nodes, node, held.content) {
+      builds_of(sets.members[copies]).has(held.content)
+    }
   }
 
   copies
@@ -313,12 +318,12 @@ fn Lineage.parents_copies(self, node: Node, earlier: [Exposure], edit sets: Hold
   copies
 }
 
-fn Lineage.package_number(self, bundled: Size) -> Size {
+pub fn Lineage.package_number(self, bundled: Size) -> Size {
   @packages.position(@nodes[bundled].package) else panic("an imported package has no number")
 }
 
 // Returns the packages whose inherited copies a build doesn't keep.
-fn Lineage.replaced_packages(self, node: Node) -> List<Size> {
+pub fn Lineage.replaced_packages(self, node: Node) -> List<Size> {
   proved require node.has_sources_before(@nodes.size)
   claim every held, other in @nodes {
     if @packages.position(other.package) is some(number) {
