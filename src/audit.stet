@@ -1,6 +1,5 @@
 // Answers a user's list of installed packages with the advisories and updates that apply.
-part proofs/audit
-
+import bitset { BitSet }
 import json { Json }
 import ./advisory { Severity }
 import ./batching { Batch, Item, Sources }
@@ -9,7 +8,8 @@ import ./family { Family }
 import ./lineage { Status }
 import ./meaning { applies, helps, is_listed, is_released, is_serious, may_move }
 import ./releases
-import ./updates { Assessment, TracedFlaw }
+import ./survey { Survey }
+import ./updates
 
 // These aren't Names, so that one odd local package doesn't get a whole list refused.
 pub data Installed is Json { package: Text, version: Text }
@@ -134,7 +134,7 @@ pub fn audit(
   while done < known.size {
     batch = Batch.read(catalog, branch, known[done..])
     end = done + batch.size
-    history = History.of(catalog, branch, min_severity, batch)
+    history = History.of(catalog, branch, min_severity, batch, known[done..end])
     for next in done..end {
       invariant every at, item in installed {
         findings[at].answers(catalog, branch, min_severity, item)
@@ -209,8 +209,9 @@ fn public_build(catalog: Catalog, item: Installed) -> BuildId? {
 type History {
   family: Family,
   released: Map<Text, List<(BuildId, Release)>>,
-  numbers: List<Int>,      // The advisories, in order.
-  assessment: Assessment,  // Has the statuses under each of those.
+  numbers: List<Int>,  // The advisories, in order.
+  serious: BitSet,     // The places of those that the check asks about.
+  survey: Survey,      // Of the installed builds, and of their packages' releases.
 
   // What it was read from.
   branch: Str,
@@ -221,18 +222,11 @@ type History {
   claim every package, listed in @released {
     releases.are_releases_of(@catalog, @branch, package, listed)
   }
-  claim has_all_that_apply(@catalog, @family.ids, @numbers)
-  claim @assessment.flaws.size == @numbers.size
+  claim survey.has_all_that_apply(@catalog, @family.ids, @numbers)
+  claim @survey.is_under_published(@catalog, @numbers)
   claim every k, number in @numbers {
-    tells_affected(@catalog, @family.ids, number, @assessment.flaws[k].statuses)
-      and @assessment.flaws[k].is_serious == is_serious(@catalog, @min_severity, number)
+    @serious.has(k) == is_serious(@catalog, @min_severity, number)
   }
-
-pub spec fn has_all_that_apply(catalog: Catalog, ids: [BuildId], numbers: [Int]) -> Bool {
-  every id in ids {
-    every number: Int { numbers.has(number) or not applies(catalog, number, id) }
-  }
-}
 
 pub spec fn tells_affected(
   catalog: Catalog,
@@ -244,24 +238,33 @@ pub spec fn tells_affected(
     and every at, id in ids { (statuses[at] is :affected) == applies(catalog, number, id) }
 }
 
-fn History.of(catalog: Catalog, branch: Str, min_severity: Severity, take batch: Batch) -> History {
+fn History.of(
+  catalog: Catalog,
+  branch: Str,
+  min_severity: Severity,
+  take batch: Batch,
+  items: [Item],
+) -> History {
   proved require batch.is_from(catalog, branch)
   claim identical(result.catalog, catalog) and result.branch == branch
   claim result.min_severity == min_severity
 
   Batch { family: builds, released, .. } = take batch
-  numbers = advisories_that_entered(catalog, builds)
-  flaws = numbers.map(number => TracedFlaw {
-    is_serious: severity_of(catalog, number).is_at_least(min_severity),
-    statuses: statuses_under(catalog, builds, number),
-  })
+  numbers = survey.advisories_that_entered(catalog, builds)
+  var serious = BitSet()
+  for k, number in numbers {
+    if severity_of(catalog, number).is_at_least(min_severity) { serious.add(k) }
+  }
 
-  assessment = Assessment(builds.ids.size, flaws)
+  var ids = items.map(item => item.id)
+  for _, listed in released { ids.append(listed.map(((id, _)) => id)) }
+  found = Survey.of_published(catalog, builds, numbers, ids)
   History {
     family: builds,
     released,
     numbers,
-    assessment,
+    serious,
+    survey: found,
     branch,
     min_severity,
     catalog: proof_only(catalog),
@@ -271,33 +274,6 @@ fn History.of(catalog: Catalog, branch: Str, min_severity: Severity, take batch:
 fn severity_of(catalog: Catalog, number: Int) -> Severity {
   catalog.published.read(number, row => row.advisory.severity)
     else panic("an index names no advisory")
-}
-
-// Returns their numbers, lowest first.
-pub fn advisories_that_entered(catalog: Catalog, builds: Family) -> List<Int> {
-  proved require builds.mirrors(catalog)
-  claim has_all_that_apply(catalog, builds.ids, result)
-
-  var found = Set<Int>()
-  for done, id in builds.ids {
-    invariant every each in builds.ids[..done] {
-      every number: Int {
-        if catalog.published.row(number) is some(row) and row.advisory.introduced.has(each) {
-          found.has(number)
-        }
-      }
-    }
-
-    found.extend(catalog.published.all_with_key(it => it.introduced, id).keys())
-  }
-
-  prove every at, id in builds.ids {
-    every number: Int { found.has(number) or not applies(catalog, number, id) }
-  } by {
-    applies_only_if_it_entered(catalog, builds, at, number)
-  }
-
-  found.keys().sorted()
 }
 
 pub fn statuses_under(catalog: Catalog, builds: Family, number: Int) -> List<Status> {
@@ -321,82 +297,49 @@ pub fn statuses_under(catalog: Catalog, builds: Family, number: Int) -> List<Sta
 fn History.finding(self, id: BuildId) -> Finding {
   claim result.is_about(@catalog, @branch, @min_severity, id)
 
-  installed = @family.position(id)
-  advisories = @numbers_of(installed)
-  is_affected = @assessment.flaws.any(flaw => flaw.statuses[installed] is :affected)
-  status: Verdict = if is_affected { :affected } else { :clear }
-  Finding { package: id.package, version: id.version, status, advisories, update: @update(id) }
+  flaws = @flaws_in(id)
+  advisories = @serious_numbers(flaws)
+  status: Verdict = if flaws.is_empty() { :clear } else { :affected }
+  update = if advisories.is_empty() { none } else { @update(id) }
+  Finding { package: id.package, version: id.version, status, advisories, update }
 }
+
+fn History.flaws_in(self, id: BuildId) -> read BitSet { @survey.flaws_in(id) }
 
 fn History.update(self, id: BuildId) -> Update? {
   claim is_update_for(@catalog, @branch, @min_severity, id, result)
 
-  installed = @family.position(id)
   candidates = @candidates(id)
-  choice = @assessment.choose(installed, candidates)
-  prove every at in 0..@family.ids.size {
-    updates.helps(@assessment.flaws, installed, at)
-      == helps(@catalog, @min_severity, id, @family.ids[at])
-  } by {
-    helps_alike(self, installed, at)
-  }
-
-  chosen = try choice
+  offered = candidates.map(candidate => @flaws_in(candidate))
+  chosen = try updates.choose(@serious, @flaws_in(id), offered)
+  var gone = copy @flaws_in(id)
+  gone.remove_all(offered[chosen])
   Update {
-    version: @family.ids[chosen].version,
-    fixes: @numbers_of(installed, not_in: chosen),
-    leaves: @numbers_of(chosen),
+    version: candidates[chosen].version,
+    fixes: @serious_numbers(gone),
+    leaves: @serious_numbers(offered[chosen]),
   }
 }
 
-// Returns the serious advisories that apply to the build at one position, less any that apply at
-// another.
-fn History.numbers_of(self, build: Size, not_in: Size? = none) -> List<Int> {
-  proved require build < @family.ids.size and (not_in else 0) < @family.ids.size
-  claim every number: Int {
-    result.has(number)
-      == (is_listed(@catalog, @min_severity, number, @family.ids[build])
-        and not (not_in is some(other) and applies(@catalog, number, @family.ids[other])))
-  }
-
-  var numbers = List<Int>()
-  for at, flaw in @assessment.flaws {
-    invariant every number: Int {
-      numbers.has(number)
-        == (@numbers[..at].has(number)
-          and is_listed(@catalog, @min_severity, number, @family.ids[build])
-          and not (not_in is some(other) and applies(@catalog, number, @family.ids[other])))
-    }
-
-    if not_in is some(other) and flaw.statuses[other] is :affected { continue }
-    if flaw.is_serious and flaw.statuses[build] is :affected { numbers.push(@numbers[at]) }
-  }
-
-  numbers
+// Returns the numbers of the serious advisories among these.
+fn History.serious_numbers(self, flaws: BitSet) -> List<Int> {
+  flaws.list().filter(k => @serious.has(k)).map(k => @numbers[k])
 }
 
 // Returns the builds on offer that the installed one may move to, newest first.
-fn History.candidates(self, installed: BuildId) -> List<Size> {
-  claim every at in result {
-    at < @family.ids.size and may_move(@catalog, @branch, installed, @family.ids[at])
-  }
-
-  claim every id: BuildId {
-    if may_move(@catalog, @branch, installed, id) {
-      any at in result { @family.ids[at] == id }
-    }
-  }
+fn History.candidates(self, installed: BuildId) -> List<BuildId> {
+  claim every id: BuildId { result.has(id) == may_move(@catalog, @branch, installed, id) }
 
   released = @released.get(installed.package) else panic("the package isn't in the batch")
   on_offer = released.filter(((_, release)) => not release.is_withdrawn)
   (_, own) = released.first_where(((id, _)) => id == installed) else {
     // It came from another branch, so only descent can show that a build here is newer.
     is_descendant = @family.descendants(installed, @catalog)
-    return on_offer.map(((id, _)) => @family.position(id)).filter(at => is_descendant[at])
+    return on_offer.map(((id, _)) => id).filter(id => is_descendant[@family.position(id)])
   }
 
   // From a withdrawn build, the way forward may be back.
   on_offer
     .filter(((_, release)) => own.is_withdrawn or release.turn > own.turn)
-    .map(((id, _)) => @family.position(id))
+    .map(((id, _)) => id)
 }

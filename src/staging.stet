@@ -10,6 +10,7 @@ import ./family { Family }
 import ./lineage { Status }
 import ./meaning { adds, applies, descends, is_affected, is_current, is_on_offer }
 import ./releases
+import ./survey
 
 // A build, and the branch that it's meant for.
 pub data Staged { branch: Name, package: Name, version: Name }
@@ -202,7 +203,7 @@ fn Flaws.of(catalog: Catalog, advisory: Advisory, own: Int?, take builds: Family
     family.status_carries_over(builds, catalog, advisory, flaw, at, drafted[at])
   }
 
-  numbers = audit.advisories_that_entered(catalog, builds).filter(number => own != some(number))
+  numbers = survey.advisories_that_entered(catalog, builds).filter(number => own != some(number))
   others = numbers.map(number => audit.statuses_under(catalog, builds, number))
   Flaws {
     family: builds,

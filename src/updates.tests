@@ -1,19 +1,15 @@
 // Each word is one flaw, with a letter for each build: a for affected, f for fixed, u for neither.
-fn traced(flaws: Str, is_serious: Bool) -> List<TracedFlaw> {
-  flaws.words().map(word => {
-    statuses = word.bytes.map(letter => match letter {
-      'a' => Status.affected
-      'f' => Status.fixed
-      else => Status.unaffected
-    })
-
-    TracedFlaw { is_serious, statuses }
-  })
-}
-
 // Build 0 is installed.
 fn chosen(flaws: Str, candidates: [Size], lesser: Str = "") -> Size? {
-  Assessment(3, traced(lesser, false) + traced(flaws, true)).choose(0, candidates)
+  var serious = BitSet(), builds = List.filled(3, BitSet())
+  for flaw, word in "{lesser} {flaws}".words().list() {
+    if flaw >= lesser.words().count() { serious.add(flaw) }
+    for build, letter in word.bytes {
+      if letter == 'a' { builds[build].add(flaw) }
+    }
+  }
+
+  candidates[try choose(serious, builds[0], candidates.map(build => builds[build]))]
 }
 
 expect chosen("", [2, 1]) is none

@@ -1,5 +1,5 @@
-// Why a History's lists say the same as the published advisories.
-part of audit
+// Why it's enough to survey the advisories whose flaws entered a Family.
+part of survey
 
 proof fn applies_only_if_it_entered(catalog: Catalog, builds: Family, at: Int, number: Int) {
   require builds.mirrors(catalog) and 0 <= at < builds.ids.size
@@ -15,14 +15,4 @@ proof fn applies_only_if_it_entered(catalog: Catalog, builds: Family, at: Int, n
       family.needs_an_entry(builds, catalog, row.advisory, at, [], depth)
     }
   }
-}
-
-proof fn helps_alike(history: History, installed: Int, update: Int) {
-  require 0 <= installed < history.family.ids.size and 0 <= update < history.family.ids.size
-  claim updates.helps(history.assessment.flaws, installed, update) == helps(
-    history.catalog,
-    history.min_severity,
-    history.family.ids[installed],
-    history.family.ids[update],
-  )
 }
