@@ -5,7 +5,6 @@ import ./advisory { Severity }
 import ./batching { Batch, Item, Sources }
 import ./catalog { BuildId, Catalog, Name, Release }
 import ./family { Family }
-import ./lineage { Status }
 import ./meaning { applies, helps, is_listed, is_released, is_serious, may_move }
 import ./releases
 import ./survey { Survey }
@@ -228,16 +227,6 @@ type History {
     @serious.has(k) == is_serious(@catalog, @min_severity, number)
   }
 
-pub spec fn tells_affected(
-  catalog: Catalog,
-  ids: [BuildId],
-  number: Int,
-  statuses: [Status],
-) -> Bool {
-  statuses.size == ids.size
-    and every at, id in ids { (statuses[at] is :affected) == applies(catalog, number, id) }
-}
-
 fn History.of(
   catalog: Catalog,
   branch: Str,
@@ -274,24 +263,6 @@ fn History.of(
 fn severity_of(catalog: Catalog, number: Int) -> Severity {
   catalog.published.read(number, row => row.advisory.severity)
     else panic("an index names no advisory")
-}
-
-pub fn statuses_under(catalog: Catalog, builds: Family, number: Int) -> List<Status> {
-  proved require builds.mirrors(catalog)
-  claim tells_affected(catalog, builds.ids, number, result)
-
-  flaw = catalog.published.read(number, row => builds.flaw(row.advisory))
-    else panic("an index names no advisory")
-  statuses = builds.lineage.statuses(flaw)
-  prove every at, id in builds.ids {
-    (statuses[at] is :affected) == applies(catalog, number, id)
-  } by {
-    if catalog.published.row(number) is some(row) {
-      family.status_carries_over(builds, catalog, row.advisory, flaw, at, statuses[at])
-    }
-  }
-
-  statuses
 }
 
 fn History.finding(self, id: BuildId) -> Finding {

@@ -115,6 +115,8 @@ pub fn Family.add(edit self, catalog: Catalog, start: BuildId) {
   }
 }
 
+pub fn Family.has(self, id: BuildId) -> Bool { @positions.has(id) }
+
 pub fn Family.position(self, id: BuildId) -> Size {
   claim result < @ids.size and @ids[result] == id
 

@@ -80,6 +80,8 @@ pub type Spread { pub readonly exposures: List<Exposure>, holdings: Holdings }
       and exposure.in_copies == builds_of(@holdings.members[exposure.copies])
   }
 
+spec fn Spread.statuses(self) -> [Status] { @exposures.map(exposure => exposure.status) }
+
 // Returns the positions of the flawed builds that one holds copies of.
 pub fn Spread.flawed_copies(self, at: Size) -> List<Size> {
   require at < @exposures.size
@@ -91,25 +93,6 @@ pub fn Spread.flawed_copies(self, at: Size) -> List<Size> {
 spec fn Exposure.is_consistent(self, at: Int) -> Bool {
   (@status is :affected) == (@in_own_code or @in_copies.size > 0)
     and every held in @in_copies { held < at }
-}
-
-// Returns each build's status.
-pub fn Lineage.statuses(self, flaw: Flaw) -> List<Status> {
-  claim result.size == @nodes.size
-  claim every at in 0..@nodes.size { is_status_of(@nodes, flaw, at, result[at]) }
-  claim every at in 0..@nodes.size { misses_no_flaw(@nodes[at], flaw, result, at) }
-  claim every at in 0..@nodes.size { is_no_false_alarm(@nodes[at], flaw, result, at) }
-
-  exposures = @trace_flaw(flaw).exposures
-  statuses = exposures.map(exposure => exposure.status)
-  prove every at in 0..@nodes.size {
-    misses_no_flaw(@nodes[at], flaw, statuses, at)
-      and is_no_false_alarm(@nodes[at], flaw, statuses, at)
-  } by {
-    rules_do_no_harm(@nodes, flaw, exposures, statuses, at)
-  }
-
-  statuses
 }
 
 pub spec fn is_status_of(nodes: [Node], flaw: Flaw, at: Int, status: Status) -> Bool {
@@ -176,6 +159,8 @@ pub fn Lineage.trace_flaw(self, flaw: Flaw) -> Spread {
   }
 
   claim every at, exposure in result.exposures { is_status_of(@nodes, flaw, at, exposure.status) }
+  claim every at in 0..@nodes.size { misses_no_flaw(@nodes[at], flaw, result.statuses(), at) }
+  claim every at in 0..@nodes.size { is_no_false_alarm(@nodes[at], flaw, result.statuses(), at) }
 
   var exposures = List<Exposure>(), sets = Holdings(@packages.size, @nodes.size)
   for at in 0..@nodes.size {
@@ -190,6 +175,14 @@ pub fn Lineage.trace_flaw(self, flaw: Flaw) -> Spread {
   prove every at in 0..@nodes.size { is_status_of(@nodes, flaw, at, exposures[at].status) } by {
     tracing_finds_flaw(@nodes, flaw, exposures, at, [])
     tracing_finds_history(@nodes, flaw, exposures, at)
+  }
+
+  spec statuses = exposures.map(exposure => exposure.status)
+  prove every at in 0..@nodes.size {
+    misses_no_flaw(@nodes[at], flaw, statuses, at)
+      and is_no_false_alarm(@nodes[at], flaw, statuses, at)
+  } by {
+    rules_do_no_harm(@nodes, flaw, exposures, statuses, at)
   }
 
   Spread { exposures, holdings: sets }

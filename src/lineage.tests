@@ -5,7 +5,8 @@ fn lineage_of(nodes: [Node]) -> Lineage {
 }
 
 fn statuses_of(nodes: [Node], introduced: List<Size>, fixed: List<Size>) -> Text {
-  lineage_of(nodes).statuses(Flaw { introduced, fixed }).map(status => status.name).join(" ")
+  spread = lineage_of(nodes).trace_flaw(Flaw { introduced, fixed })
+  spread.exposures.map(exposure => exposure.status.name).join(" ")
 }
 
 fn zlib(parents: List<Size> = []) -> Node { Node { package: "zlib", parents } }

@@ -2,15 +2,13 @@
 import error
 import json { Json }
 import ./advisory { Advisory }
-import ./audit
 import ./batching { Batch, Item, Sources }
 import ./catalog { BuildId, Catalog, Name, unknown_branch, unknown_build }
 import ./coverage { BranchStatus }
 import ./family { Family }
-import ./lineage { Status }
 import ./meaning { adds, applies, descends, is_affected, is_current, is_on_offer }
 import ./releases
-import ./survey
+import ./survey { Survey }
 
 // A build, and the branch that it's meant for.
 pub data Staged { branch: Name, package: Name, version: Name }
@@ -116,8 +114,9 @@ pub fn judge(catalog: Catalog, advisory: Advisory, own: Int?, staged: [Staged]) 
     invariant are_states_of(catalog, advisory, own, staged, states)
 
     Batch { size, family: builds, .. } = Batch.read(catalog, none, waiting[done..])
-    flaws = Flaws.of(catalog, advisory, own, builds)
-    for item in waiting[done..done + size] {
+    items = waiting[done..done + size]
+    flaws = Flaws.of(catalog, advisory, own, builds, items.map(item => staged[item.at]))
+    for item in items {
       invariant are_states_of(catalog, advisory, own, staged, states)
 
       states[item.at] = flaws.state_of(catalog, staged[item.at])
@@ -165,46 +164,46 @@ fn unreleased_items(catalog: Catalog, staged: [Staged]) -> List<Item> {
   items.sorted()
 }
 
-// A batch's builds, under a draft and under each other advisory whose flaw entered any of them.
+// A batch's staged builds and the current ones that they'd replace, under a draft and under each
+// other advisory whose flaw entered any of them.
 type Flaws {
   family: Family,
-  drafted: List<Status>,
-  numbers: List<Int>,          // The other advisories, lowest first.
-  others: List<List<Status>>,  // The statuses under each of those.
+  drafted: Survey,
+  numbers: List<Int>,  // The other advisories, lowest first.
+  others: Survey,
 
   // What it was read from.
   catalog: ProofOnly<Catalog>,
   advisory: ProofOnly<Advisory>,
   own: Int?,
 }
-  claim @family.mirrors(@catalog) and @drafted.size == @family.ids.size
-  claim every at, id in @family.ids {
-    (@drafted[at] is :affected) == is_affected(@catalog, @advisory, id)
-  }
+  claim @family.mirrors(@catalog) and @drafted.is_under_drafts(@catalog, [@advisory])
   claim every id in @family.ids {
     every number: Int {
       @numbers.has(number) or @own == some(number) or not applies(@catalog, number, id)
     }
   }
-  claim @others.size == @numbers.size
-  claim every k, number in @numbers {
-    @own != some(number) and audit.tells_affected(@catalog, @family.ids, number, @others[k])
-  }
+  claim @others.is_under_published(@catalog, @numbers)
+  claim every number in @numbers { @own != some(number) }
 
-fn Flaws.of(catalog: Catalog, advisory: Advisory, own: Int?, take builds: Family) -> Flaws {
+fn Flaws.of(
+  catalog: Catalog,
+  advisory: Advisory,
+  own: Int?,
+  take builds: Family,
+  entries: [Staged],
+) -> Flaws {
   proved require builds.mirrors(catalog)
   claim identical(result.catalog, catalog) and result.advisory == advisory and result.own == own
 
-  flaw = builds.flaw(advisory)
-  drafted = builds.lineage.statuses(flaw)
-  prove every at, id in builds.ids {
-    (drafted[at] is :affected) == is_affected(catalog, advisory, id)
-  } by {
-    family.status_carries_over(builds, catalog, advisory, flaw, at, drafted[at])
-  }
+  ids = entries.map(entry => entry.id())
+  replaced = entries
+    .filter_map(entry => releases.current(catalog, entry.branch, entry.package))
+    .filter(current => builds.has(current))
 
+  drafted = Survey.of_drafts(proof_only(catalog), builds, [advisory], ids)
   numbers = survey.advisories_that_entered(catalog, builds).filter(number => own != some(number))
-  others = numbers.map(number => audit.statuses_under(catalog, builds, number))
+  others = Survey.of_published(catalog, builds, numbers, ids + replaced)
   Flaws {
     family: builds,
     drafted,
@@ -223,7 +222,7 @@ fn Flaws.state_of(self, catalog: Catalog, entry: Staged) -> Readiness {
     result.is_of(catalog, @advisory, @own, entry)
   }
 
-  if @drafted[@family.position(entry.id())] is :affected { return :affected }
+  if @drafted.flaws_in(entry.id()).has(0) { return :affected }
   current = releases.current(catalog, entry.branch, entry.package) else return :ready
   @compare(entry.id(), current)
 }
@@ -232,17 +231,9 @@ fn Flaws.compare(self, id: BuildId, current: BuildId) -> Readiness {
   claim result.compares(@catalog, @own, id, current)
 
   if not @family.derives(id, current, @catalog) { return :behind(current) }
-  (build, replaced) = (@family.position(id), @family.position(current))
-  var added = List<Int>()
-  for at, flaw in @others {
-    invariant every number: Int {
-      added.has(number)
-        == (@numbers[..at].has(number) and adds(@catalog, @own, number, id, current))
-    }
-
-    if flaw[build] is :affected and flaw[replaced] is not :affected { added.push(@numbers[at]) }
-  }
-
+  var new = copy @others.flaws_in(id)
+  new.remove_all(@others.flaws_in(current))
+  added = new.list().map(k => @numbers[k])
   if added.is_empty() { :ready } else { :adds_flaw(added) }
 }
 

@@ -3,10 +3,11 @@
 part proofs/survey
 
 import bitset { BitSet }
+import ./advisory { Advisory }
 import ./catalog { BuildId, Catalog }
 import ./family { Family }
 import ./lineage { Flaw }
-import ./meaning { applies }
+import ./meaning { applies, is_affected }
 import ./sweep
 
 // A build's set has the places of its advisories in the list that the survey was made from.
@@ -23,6 +24,26 @@ fn Survey.of(builds: Family, flaws: [Flaw], ids: [BuildId]) -> Survey {
   var survey = Survey { flaws: Map() }
   for at, set in take found { survey.flaws[distinct[at]] = set }
   survey
+}
+
+pub fn Survey.of_drafts(
+  catalog: ProofOnly<Catalog>,
+  builds: Family,
+  advisories: [Advisory],
+  ids: [BuildId],
+) -> Survey {
+  proved require builds.mirrors(catalog)
+  claim result.is_under_drafts(catalog, advisories)
+
+  Survey.of(builds, advisories.map(advisory => builds.flaw(advisory)), ids)
+}
+
+pub spec fn Survey.is_under_drafts(self, catalog: Catalog, advisories: [Advisory]) -> Bool {
+  every id, found in @flaws {
+    every k: Int {
+      found.has(k) == (0 <= k < advisories.size and is_affected(catalog, advisories[k], id))
+    }
+  }
 }
 
 pub fn Survey.of_published(
