@@ -3,7 +3,7 @@
 import web
 import ./support/api { Draft, Entry, afresh, id, record, ship, verify }
 import ./support/distribution {
-  announce_flaws, bundling, check, create, finding, list_drafts, names, numbers_to,
+  announce_flaws, bundling, check, create, finding, list_drafts, names, numbers_to, outlooks,
   publish_promptly, states, ship_chains, statuses, version_of_each,
 }
 
@@ -62,8 +62,7 @@ fn publish_image(public: web.Client, staff: web.Client) {
   })
 
   verify(states(staff, draft) == ["ready"], "the new image is ready")
-  newest = list_drafts(staff, "/drafts?limit=1")
-  verify(not newest.at("drafts").item(0).at("blocked").bool(), "nothing blocks")
+  verify(outlooks(list_drafts(staff))[0] == `["stable"] [] false`, "it would give stable its fix")
   verify(publish_promptly(staff, draft) == 2_501, "the draft is published")
   verify(
     finding(public, id("img", 0)) == `affected [2501] {"version":"1","fixes":[2501],"leaves":[]}`,
@@ -71,8 +70,16 @@ fn publish_image(public: web.Client, staff: web.Client) {
   )
 }
 
+fn list_with_long_image(_public: web.Client, staff: web.Client) {
+  ship_chains(staff, parts, 40)
+  announce_flaws(staff, parts[..200])
+  ship(staff, [bundling("img", 0, version_of_each(parts, 39))])
+  verify(outlooks(list_drafts(staff)) == List.filled(200, "[] [] false"), "every flaw is fixed")
+}
+
 fn main() {
   afresh("two images", check_two_images)
   afresh("an image", check_image)
   afresh("a staged image", publish_image)
+  afresh("a long image", list_with_long_image)
 }

@@ -4,8 +4,8 @@ import json
 import web
 import ./support/api { Draft, Entry, afresh, chain, id, promptly, publish, record, ship, verify }
 import ./support/distribution {
-  announce_flaws, bundling, check, create, described, finding, names, numbers_to, publish_promptly,
-  states, statuses, version_of_each,
+  announce_flaws, bundling, check, create, described, finding, list_drafts, names, numbers_to,
+  outlooks, publish_promptly, states, statuses, version_of_each,
 }
 
 const libraries = names("lib", 20)
@@ -88,8 +88,16 @@ fn check_programs(public: web.Client, staff: web.Client) {
   )
 }
 
+fn list_flaws(_public: web.Client, staff: web.Client) {
+  ship_programs(staff)
+  page = list_drafts(staff)
+  verify(outlooks(page) == List.filled(200, "[] [] false"), "every flaw is fixed")
+  verify(page.at("next").opt_text() is not none, "there's another page")
+}
+
 fn main() {
   afresh("checking", check_programs)
   afresh("publishing", publish_rebuilds)
   afresh("refusing", refuse_flawed_rebuild)
+  afresh("listing", list_flaws)
 }

@@ -69,3 +69,12 @@ pub fn publish_promptly(staff: web.Client, draft: Url) -> Int {
 pub fn list_drafts(staff: web.Client, path: Url = "/drafts?limit=200") -> json.Doc {
   json.parse(promptly("  the list of drafts", () => send(staff, "GET", path)))
 }
+
+// Returns the branches that lack each draft's fix now and after publishing, and whether it's
+// blocked.
+pub fn outlooks(page: json.Doc) -> List<Text> {
+  page.at("drafts").items().map(draft => {
+    fields = ["branches_lacking_fix", "branches_not_ready", "blocked"]
+    fields.map(field => "{draft.at(field).json()}").join(" ")
+  })
+}
