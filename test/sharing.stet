@@ -1,8 +1,10 @@
 // Runs the built server on each way that many advisories can reach a large history. The work on a
-// check or on staged builds mustn't follow the product of the two.
+// check, on staged builds or on a page of drafts mustn't follow the product of the two.
 import web
 import ./support/api { Build, Draft, Entry, Id, afresh, chain, id, publish, record, ship, verify }
-import ./support/distribution { bundling, check, create, names, states, statuses, version_of_each }
+import ./support/distribution {
+  bundling, check, create, list_drafts, names, outlooks, states, statuses, version_of_each,
+}
 
 const versions = 20
 const libraries = names("lib", 20)
@@ -51,37 +53,57 @@ fn announce(staff: web.Client, from: Int, to: Int) {
 }
 
 // The best of three, since other scripts run beside this one.
-fn cost_of(public: web.Client, staff: web.Client, installed: [Id], draft: Url) -> Duration {
+fn time_of<E>(work: fn() fails E) -> Duration {
   var best = 1h
   for _ in 0..3 {
     began = Clock.monotonic()
-    verify(not statuses(check(public, installed)).has("unknown"), "each build is judged")
-    verify(states(staff, draft).all(state => state == "ready"), "each entry is ready")
+    work()
     best = min(best, Clock.monotonic() - began)
   }
 
   best
 }
 
-fn verify_cost(public: web.Client, staff: web.Client, sharing: Sharing) {
+// The factor is well above what the cost should be, and well below the product.
+fn verify_cost(what: Str, base: Duration, cost: Duration) {
+  Console.print("{what}: {cost.ms()} ms, against {base.ms()} ms")
+  verify(cost <= base * 5 + 1s, "many cost little more than a few")
+}
+
+fn time_of_judging(public: web.Client, staff: web.Client, installed: [Id], draft: Url) -> Duration {
+  time_of(() => {
+    verify(not statuses(check(public, installed)).has("unknown"), "each build is judged")
+    verify(states(staff, draft).all(state => state == "ready"), "each entry is ready")
+  })
+}
+
+fn time_of_listing(staff: web.Client, limit: Size) -> Duration {
+  time_of(() => {
+    verify(outlooks(list_drafts(staff, "/drafts?limit={limit}")).size == limit, "the page is full")
+  })
+}
+
+fn verify_costs(public: web.Client, staff: web.Client, sharing: Sharing) {
   packages = ship_history(staff, sharing)
   record(staff, chain("other", 1) + packages.map(package => bundling(package, versions, [])))
   staged = packages.map(package => Entry { branch: "stable", package, version: "{versions}" })
-  draft = create(staff, Draft { introduced: [id("other", 0)], fixed: [], staged })
-  installed = version_of_each(packages, versions - 1)
+  held = Draft { introduced: [id("other", 0)], fixed: [], staged }
+  (draft, installed) = (create(staff, held), version_of_each(packages, versions - 1))
 
   announce(staff, 0, few)
-  base = cost_of(public, staff, installed, draft)
+  base = time_of_judging(public, staff, installed, draft)
   announce(staff, few, many)
-  cost = cost_of(public, staff, installed, draft)
-  Console.print("{sharing.name}: {cost.ms()} ms, against {base.ms()} ms")
-  verify(cost <= base * 5 + 1s, "50 times the advisories cost little more")
+  verify_cost("50 times the advisories", base, time_of_judging(public, staff, installed, draft))
+  verify_cost("200 drafts for one", time_of_listing(staff, 1), time_of_listing(staff, 200))
+
+  for _ in 0..50 { _ = create(staff, held) }
+  verify_cost("50 that stage builds for one", time_of_listing(staff, 1), time_of_listing(staff, 50))
 }
 
 fn main() {
-  afresh("all of them", (public, staff) => verify_cost(public, staff, :all_of_them))
-  afresh("own choice", (public, staff) => verify_cost(public, staff, :own_choice))
-  afresh("out of step", (public, staff) => verify_cost(public, staff, :out_of_step))
-  afresh("inherited", (public, staff) => verify_cost(public, staff, :inherited))
-  afresh("in an image", (public, staff) => verify_cost(public, staff, :in_an_image))
+  afresh("all of them", (public, staff) => verify_costs(public, staff, :all_of_them))
+  afresh("own choice", (public, staff) => verify_costs(public, staff, :own_choice))
+  afresh("out of step", (public, staff) => verify_costs(public, staff, :out_of_step))
+  afresh("inherited", (public, staff) => verify_costs(public, staff, :inherited))
+  afresh("in an image", (public, staff) => verify_costs(public, staff, :in_an_image))
 }
