@@ -1,4 +1,4 @@
-// Decides which of a check's builds, or of a draft's staged ones, are judged together. That only
+// Decides which of the builds that a reply needs are judged together. That only
 // affects the cost: a library that many packages hold should be read once, and large histories with
 // little in common apart, since a batch's whole history is in memory at once.
 import ./catalog { BuildId, Catalog, Release }
@@ -8,6 +8,21 @@ import ./releases
 // A known build and its position in the caller's list. Sorting these brings a batch's together.
 pub data Item { main_source: Text, id: BuildId, at: Size }
 pub Item is Ordered
+
+// Returns an item for each of these builds, sorted.
+pub fn items_of(catalog: Catalog, ids: [BuildId]) -> List<Item> {
+  claim every item in result { item.at < ids.size and ids[item.at] == item.id }
+  claim every at in 0..ids.size {
+    any item in result { item.at == at }
+  }
+
+  var items = List<Item>(), sources = Sources()
+  for at, id in ids {
+    items.push(Item { main_source: sources.main_of(catalog, id), id, at })
+  }
+
+  items.sorted()
+}
 
 // A package's number of builds and its name, so that the largest compares as the greatest.
 type Weight = (Int, Text)

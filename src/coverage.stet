@@ -64,7 +64,7 @@ pub fn of_builds(catalog: Catalog, advisory: Advisory, from: BuildId?, room: Int
     }
   }
 
-  ids = reached_by(catalog, advisory).filter(id => (from else id) <= id).sorted()
+  ids = reached_by(catalog, [advisory]).filter(id => (from else id) <= id).sorted()
   traced = Trace.of(catalog, advisory, ids)
   var builds = List<BuildStatus>(), named = 0
   for done, id in ids {
@@ -99,15 +99,19 @@ spec fn BuildStatus.is_under(self, catalog: Catalog, advisory: Advisory) -> Bool
     and any id: BuildId { @names(id) and is_status_of(catalog, advisory, id, @status) }
 }
 
-// Returns every build that may be affected or fixed.
-fn reached_by(catalog: Catalog, advisory: Advisory) -> List<BuildId> {
-  claim every id: BuildId {
-    result.has(id) or is_status_of(catalog, advisory, id, :unaffected)
+// Returns every build that may be affected or fixed, under any of the advisories.
+fn reached_by(catalog: Catalog, advisories: [Advisory]) -> List<BuildId> {
+  claim every advisory in advisories {
+    every id: BuildId {
+      result.has(id) or is_status_of(catalog, advisory, id, :unaffected)
+    }
   }
 
-  reached = with_heirs(catalog, advisory.named_builds())
-  prove every id: BuildId {
-    reached.has(id) or is_status_of(catalog, advisory, id, :unaffected)
+  reached = with_heirs(catalog, advisories.flat_map(advisory => advisory.named_builds()))
+  prove every advisory in advisories {
+    every id: BuildId {
+      reached.has(id) or is_status_of(catalog, advisory, id, :unaffected)
+    }
   } by {
     only_heirs_are_reached(catalog, advisory, reached, id)
   }
@@ -158,7 +162,7 @@ pub data BranchStatus is Json { branch: Text, lacks_fix: Bool, builds: List<Bran
 pub fn of_branches(catalog: Catalog, advisory: Advisory) -> List<BranchStatus> {
   claim are_branches_under(catalog, advisory, result)
 
-  packages = released_packages(catalog, reached_by(catalog, advisory))
+  packages = released_packages(catalog, reached_by(catalog, [advisory]))
   supported = supported_branches(catalog)
   standings = supported.map(branch => standings_on(catalog, branch, packages))
   counted = standings.flat_map(on_branch => on_branch.flat_map(standing => standing.builds()))
@@ -196,6 +200,20 @@ pub fn with_releases(
     lacks_fix = builds.any(build => build.status is :affected)
     BranchStatus { branch: listed.branch, lacks_fix, builds }
   })
+}
+
+// Returns the builds that could make a supported branch lack any of these fixes, each with that
+// branch, and in the order of the branches.
+pub fn counted_builds(catalog: Catalog, advisories: [Advisory]) -> List<(Text, BuildId)> {
+  packages = released_packages(catalog, reached_by(catalog, advisories))
+  var counted = List<(Text, BuildId)>()
+  for branch in supported_branches(catalog) {
+    for standing in standings_on(catalog, branch, packages) {
+      for id in standing.builds() { counted.push((branch, id)) }
+    }
+  }
+
+  counted
 }
 
 // Returns the packages of those of these builds that are public, in order.

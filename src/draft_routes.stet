@@ -9,8 +9,8 @@ import ./advisory { Advisory, Description, Severity, Title }
 import ./catalog { BuildId, Catalog }
 import ./coverage { BranchBuild, BranchStatus, BuildPage, BuildStatus }
 import ./drafts { Draft }
-import ./meaning
 import ./paging { Wanted }
+import ./shortfall { Shortfall }
 import ./staging { Readiness, Staged }
 import ./state { database }
 
@@ -132,22 +132,18 @@ data DraftSummary {
 
 DraftSummary is Json { writes_null = true }
 
-fn summary(catalog: Catalog, id: Str, draft: Draft) -> DraftSummary {
-  // No supported branch that ships the flaw, or has only pulled it, is left off the staff's list.
-  claim every branch: Text {
-    every build: BuildId {
-      if catalog.branches.row(branch)?.is_supported == true
-          and (meaning.is_sole_current(catalog, branch, build)
-            or meaning.is_pulled(catalog, branch, build))
-          and meaning.is_affected(catalog, draft.advisory, build) {
-        result.branches_lacking_fix.has(branch)
-      }
-    }
+fn summaries(catalog: Catalog, listed: [(Text, Draft)]) -> List<DraftSummary> {
+  claim result.size == listed.size and every at, (_, draft) in listed {
+    shortfall.names_all_lacking(catalog, draft.advisory, result[at].branches_lacking_fix)
   }
 
-  branches = coverage.of_branches(catalog, draft.advisory)
-  states = draft.states(catalog)
-  after = staging.preview(catalog, draft.advisory, draft.staged, states, branches)
+  states = listed.map(((_, draft)) => draft.states(catalog))
+  ready = List.filled_by(listed.size, at => staging.ready_entries(listed[at].1.staged, states[at]))
+  lacking = shortfall.of_drafts(catalog, listed.map(((_, draft)) => draft.advisory), ready)
+  List.filled_by(listed.size, at => summary(listed[at].0, listed[at].1, states[at], lacking[at]))
+}
+
+fn summary(id: Str, draft: Draft, states: [Readiness], lacking: Shortfall) -> DraftSummary {
   DraftSummary {
     id,
     revision: draft.revision,
@@ -156,8 +152,8 @@ fn summary(catalog: Catalog, id: Str, draft: Draft) -> DraftSummary {
     title: draft.advisory.title,
     severity: draft.advisory.severity,
     embargo_ends: draft.embargo_ends,
-    branches_lacking_fix: branches.filter(it => it.lacks_fix).map(it => it.branch),
-    branches_not_ready: after.filter(it => it.lacks_fix).map(it => it.branch),
+    branches_lacking_fix: lacking.now,
+    branches_not_ready: lacking.after_publishing,
     blocked: states.any(state => state.blocks()),
   }
 }
@@ -167,8 +163,7 @@ data DraftPage is Json { drafts: List<DraftSummary>, next: Text? }
 fn list(_: Maintainer, request: Request, wanted: Wanted) -> DraftPage {
   database.read(request, state => {
     page = state.drafts.page(wanted.from, wanted.limit)
-    summaries = page.items.map(((id, draft)) => summary(state.catalog, id, draft))
-    DraftPage { drafts: summaries, next: page.next }
+    DraftPage { drafts: summaries(state.catalog, page.items), next: page.next }
   })
 }
 

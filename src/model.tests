@@ -11,6 +11,7 @@ import ./lineage { Status }
 import ./recording { Batch, BuildRecord }
 import ./releases
 import ./samples { advisory_for, id }
+import ./shortfall { Shortfall }
 import ./staging { Readiness, Staged }
 
 const packages: List<Text> = ["zlib", "png", "app"]
@@ -529,6 +530,26 @@ test "the states of staged builds, and the branches after them, agree with the m
       expect staging.preview(catalog, draft.advisory, draft.staged, states, present)
         == supported.map(branch => after.branch_status(draft.advisory, branch))
     }
+  })
+}
+
+fn World.branches_lacking(self, flaw: Advisory) -> List<Text> {
+  branches.filter(it => not @unsupported.has(it) and @branch_status(flaw, it).lacks_fix)
+}
+
+test "the branches that lack each fix on a page of drafts agree with the model" (seed: u64) {
+  compare_throughout(seed, (world, catalog) => {
+    expected = world.drafts.map(draft => {
+      var after = copy world
+      after.release_ready(draft)
+      Shortfall {
+        now: world.branches_lacking(draft.advisory),
+        after_publishing: after.branches_lacking(draft.advisory),
+      }
+    })
+
+    ready = world.drafts.map(draft => draft.staged.filter(it => world.state(draft, it) is :ready))
+    expect shortfall.of_drafts(catalog, world.drafts.map(it => it.advisory), ready) == expected
   })
 }
 

@@ -252,7 +252,7 @@ pub fn preview(
   coverage.with_releases(catalog, advisory, present, ready)
 }
 
-fn ready_entries(staged: [Staged], states: [Readiness]) -> List<Staged> {
+pub fn ready_entries(staged: [Staged], states: [Readiness]) -> List<Staged> {
   proved require states.size == staged.size
   claim every entry: Staged {
     result.has(entry) == any at in 0..staged.size { staged[at] == entry and states[at] is :ready }
