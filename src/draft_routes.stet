@@ -137,7 +137,7 @@ fn summaries(catalog: Catalog, listed: [(Text, Draft)]) -> List<DraftSummary> {
     shortfall.names_all_lacking(catalog, draft.advisory, result[at].branches_lacking_fix)
   }
 
-  states = listed.map(((_, draft)) => draft.states(catalog))
+  states = staging.judge_all(catalog, listed.map(((_, draft)) => draft.plan()))
   ready = List.filled_by(listed.size, at => staging.ready_entries(listed[at].1.staged, states[at]))
   lacking = shortfall.of_drafts(catalog, listed.map(((_, draft)) => draft.advisory), ready)
   List.filled_by(listed.size, at => summary(listed[at].0, listed[at].1, states[at], lacking[at]))

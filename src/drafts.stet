@@ -4,7 +4,7 @@ import error
 import server/store
 import ./advisory { Advisory }
 import ./catalog { Catalog, Published }
-import ./staging { Readiness, Staged }
+import ./staging { Plan, Readiness, Staged }
 
 // The advisory that a draft became, and the revision that the public has.
 pub data Publication { number: Int, revision: Int }
@@ -21,6 +21,10 @@ pub data Draft {
 // Returns the state of each staged entry, as things stand.
 pub fn Draft.states(self, catalog: Catalog) -> List<Readiness> {
   staging.judge(catalog, @advisory, @publication?.number, @staged)
+}
+
+pub fn Draft.plan(self) -> Plan {
+  Plan { advisory: @advisory, own: @publication?.number, staged: @staged }
 }
 
 pub data DraftIndexes { number: store.Index<Int> }

@@ -12,7 +12,7 @@ import ./recording { Batch, BuildRecord }
 import ./releases
 import ./samples { advisory_for, id }
 import ./shortfall { Shortfall }
-import ./staging { Readiness, Staged }
+import ./staging { Plan, Readiness, Staged }
 
 const packages: List<Text> = ["zlib", "png", "app"]
 const branches: List<Text> = ["stable", "testing"]
@@ -530,6 +530,16 @@ test "the states of staged builds, and the branches after them, agree with the m
       expect staging.preview(catalog, draft.advisory, draft.staged, states, present)
         == supported.map(branch => after.branch_status(draft.advisory, branch))
     }
+  })
+}
+
+test "staged builds are in the same states when a page of drafts is judged together" (seed: u64) {
+  compare_throughout(seed, (world, catalog) => {
+    plans = world.drafts.map(it => {
+      Plan { advisory: it.advisory, own: it.number.map(number => Int(number)), staged: it.staged }
+    })
+
+    expect staging.judge_all(catalog, plans) == world.drafts.map(draft => world.states(draft))
   })
 }
 

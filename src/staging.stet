@@ -2,11 +2,11 @@
 import error
 import json { Json }
 import ./advisory { Advisory }
-import ./batching { Batch, Item, Sources }
+import ./batching { Batch }
 import ./catalog { BuildId, Catalog, Name, unknown_branch, unknown_build }
 import ./coverage { BranchStatus }
 import ./family { Family }
-import ./meaning { adds, applies, descends, is_affected, is_current, is_on_offer }
+import ./meaning { adds, descends, is_affected, is_current, is_on_offer }
 import ./releases
 import ./survey { Survey }
 
@@ -101,139 +101,131 @@ spec fn Readiness.compares(
   }
 }
 
-// Returns the state of each of a draft's entries. `own` is the number that the draft is published
-// under, if it is, whose words it would replace.
+// What a draft would publish. `own` is the number that it's published under, if it is, whose words
+// it would replace.
+pub data Plan { advisory: Advisory, own: Int?, staged: List<Staged> }
+
+spec fn Plan.has_state(self, catalog: Catalog, at: Int, state: Readiness) -> Bool {
+  0 <= at < @staged.size and state.is_of(catalog, @advisory, @own, @staged[at])
+}
+
+// Returns the state of each of a draft's entries.
 pub fn judge(catalog: Catalog, advisory: Advisory, own: Int?, staged: [Staged]) -> List<Readiness> {
   claim result.size == staged.size
   claim every at, entry in staged { result[at].is_of(catalog, advisory, own, entry) }
 
-  var states = staged.map(entry => state_if_released(catalog, entry))
-  waiting = unreleased_items(catalog, staged)
+  judge_all(catalog, [Plan { advisory, own, staged }])[0]
+}
+
+// The same for several drafts, whose builds may share a history.
+pub fn judge_all(catalog: Catalog, plans: [Plan]) -> List<List<Readiness>> {
+  claim result.size == plans.size
+  claim every k, plan in plans {
+    result[k].size == plan.staged.size
+      and every at, state in result[k] { plan.has_state(catalog, at, state) }
+  }
+
+  var judged = Map<Place, Readiness>(), waiting = List<Place>()
+  for k, plan in plans {
+    for at, entry in plan.staged {
+      match state_if_released(catalog, entry) {
+        some(state) => judged[Place { plan: k, at }] = state
+        none => waiting.push(Place { plan: k, at })
+      }
+    }
+  }
+
+  advisories = plans.map(plan => plan.advisory)
+  items = batching.items_of(catalog, waiting.map(place => place.entry(plans).id()))
   var done: Size = 0
-  while done < waiting.size {
-    invariant are_states_of(catalog, advisory, own, staged, states)
-
-    Batch { size, family: builds, .. } = Batch.read(catalog, none, waiting[done..])
-    items = waiting[done..done + size]
-    flaws = Flaws.of(catalog, advisory, own, builds, items.map(item => staged[item.at]))
-    for item in items {
-      invariant are_states_of(catalog, advisory, own, staged, states)
-
-      states[item.at] = flaws.state_of(catalog, staged[item.at])
+  while done < items.size {
+    Batch { size, family: builds, .. } = Batch.read(catalog, none, items[done..])
+    places = items[done..done + size].map(item => waiting[item.at])
+    flaws = Flaws.of(catalog, advisories, builds, places.map(place => place.entry(plans)))
+    for place in places {
+      judged[place] = flaws.state_of(catalog, place.plan, plans[place.plan].own, place.entry(plans))
     }
 
     done += size
   }
 
-  states.map(state => state else panic("an entry wasn't judged"))
+  List.filled_by(plans.size, k => List.filled_by(plans[k].staged.size, at => {
+    judged.get(Place { plan: k, at }) else panic("an entry wasn't judged")
+  }))
 }
 
-spec fn are_states_of(
-  catalog: Catalog,
-  advisory: Advisory,
-  own: Int?,
-  staged: [Staged],
-  states: [Readiness?],
-) -> Bool {
-  states.size == staged.size and every at, entry in staged {
-    match states[at] {
-      some(state) => state.is_of(catalog, advisory, own, entry)
-      none => true
-    }
-  }
-}
+// Where an entry is, in a list of plans.
+data Place { plan: Size, at: Size }
+
+fn Place.entry(self, plans: [Plan]) -> read Staged { plans[@plan].staged[@at] }
 
 fn state_if_released(catalog: Catalog, entry: Staged) -> Readiness? {
   release = try catalog.releases.get((entry.id(), entry.branch))
   if release.is_withdrawn { :withdrawn } else { :released }
 }
 
-// Returns the entries whose builds haven't been released to their branches, sorted.
-fn unreleased_items(catalog: Catalog, staged: [Staged]) -> List<Item> {
-  claim every item in result {
-    item.at < staged.size
-      and catalog.releases.row((staged[item.at].id(), staged[item.at].branch)) is none
-  }
-
-  var items = List<Item>(), sources = Sources()
-  for at, entry in staged {
-    if catalog.releases.has((entry.id(), entry.branch)) { continue }
-    items.push(Item { main_source: sources.main_of(catalog, entry.id()), id: entry.id(), at })
-  }
-
-  items.sorted()
-}
-
-// A batch's staged builds and the current ones that they'd replace, under a draft and under each
-// other advisory whose flaw entered any of them.
+// A batch's staged builds and the current ones that they'd replace, under the drafts and under each
+// published advisory whose flaw entered any of them.
 type Flaws {
   family: Family,
   drafted: Survey,
-  numbers: List<Int>,  // The other advisories, lowest first.
-  others: Survey,
+  numbers: List<Int>,  // The published advisories, lowest first.
+  published: Survey,
 
   // What it was read from.
   catalog: ProofOnly<Catalog>,
-  advisory: ProofOnly<Advisory>,
-  own: Int?,
+  advisories: ProofOnly<List<Advisory>>,
 }
-  claim @family.mirrors(@catalog) and @drafted.is_under_drafts(@catalog, [@advisory])
-  claim every id in @family.ids {
-    every number: Int {
-      @numbers.has(number) or @own == some(number) or not applies(@catalog, number, id)
-    }
-  }
-  claim @others.is_under_published(@catalog, @numbers)
-  claim every number in @numbers { @own != some(number) }
+  claim @family.mirrors(@catalog) and @drafted.is_under_drafts(@catalog, @advisories)
+  claim survey.has_all_that_apply(@catalog, @family.ids, @numbers)
+  claim @published.is_under_published(@catalog, @numbers)
 
 fn Flaws.of(
   catalog: Catalog,
-  advisory: Advisory,
-  own: Int?,
+  advisories: [Advisory],
   take builds: Family,
-  entries: [Staged],
+  entries: [read Staged],
 ) -> Flaws {
   proved require builds.mirrors(catalog)
-  claim identical(result.catalog, catalog) and result.advisory == advisory and result.own == own
+  claim identical(result.catalog, catalog) and result.advisories == advisories
 
   ids = entries.map(entry => entry.id())
   replaced = entries
     .filter_map(entry => releases.current(catalog, entry.branch, entry.package))
     .filter(current => builds.has(current))
 
-  drafted = Survey.of_drafts(proof_only(catalog), builds, [advisory], ids)
-  numbers = survey.advisories_that_entered(catalog, builds).filter(number => own != some(number))
-  others = Survey.of_published(catalog, builds, numbers, ids + replaced)
+  drafted = Survey.of_drafts(proof_only(catalog), builds, advisories, ids)
+  numbers = survey.advisories_that_entered(catalog, builds)
+  published = Survey.of_published(catalog, builds, numbers, ids + replaced)
   Flaws {
     family: builds,
     drafted,
     numbers,
-    others,
+    published,
     catalog: proof_only(catalog),
-    advisory: proof_only(advisory),
-    own,
+    advisories: proof_only(advisories),
   }
 }
 
-// Returns the state of an entry whose build hasn't been released to its branch.
-fn Flaws.state_of(self, catalog: Catalog, entry: Staged) -> Readiness {
-  proved require identical(catalog, @catalog)
+// Returns the state of one draft's entry, whose build hasn't been released to its branch.
+fn Flaws.state_of(self, catalog: Catalog, draft: Size, own: Int?, entry: Staged) -> Readiness {
+  proved require identical(catalog, @catalog) and draft < @advisories.size
   claim if catalog.releases.row((entry.id(), entry.branch)) is none {
-    result.is_of(catalog, @advisory, @own, entry)
+    result.is_of(catalog, @advisories[draft], own, entry)
   }
 
-  if @drafted.flaws_in(entry.id()).has(0) { return :affected }
+  if @drafted.flaws_in(entry.id()).has(draft) { return :affected }
   current = releases.current(catalog, entry.branch, entry.package) else return :ready
-  @compare(entry.id(), current)
+  @compare(own, entry.id(), current)
 }
 
-fn Flaws.compare(self, id: BuildId, current: BuildId) -> Readiness {
-  claim result.compares(@catalog, @own, id, current)
+fn Flaws.compare(self, own: Int?, id: BuildId, current: BuildId) -> Readiness {
+  claim result.compares(@catalog, own, id, current)
 
   if not @family.derives(id, current, @catalog) { return :behind(current) }
-  var new = copy @others.flaws_in(id)
-  new.remove_all(@others.flaws_in(current))
-  added = new.list().map(k => @numbers[k])
+  var new = copy @published.flaws_in(id)
+  new.remove_all(@published.flaws_in(current))
+  added = new.list().map(k => @numbers[k]).filter(number => own != some(number))
   if added.is_empty() { :ready } else { :adds_flaw(added) }
 }
 
