@@ -305,8 +305,7 @@ fn History.candidates(self, installed: BuildId) -> List<BuildId> {
   on_offer = released.filter(((_, release)) => not release.is_withdrawn)
   (_, own) = released.first_where(((id, _)) => id == installed) else {
     // It came from another branch, so only descent can show that a build here is newer.
-    is_descendant = @family.descendants(installed, @catalog)
-    return on_offer.map(((id, _)) => id).filter(id => is_descendant[@family.position(id)])
+    return @family.descendants(installed, on_offer.map(((id, _)) => id), @catalog)
   }
 
   // From a withdrawn build, the way forward may be back.

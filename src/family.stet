@@ -141,21 +141,26 @@ pub spec fn Family.is_flaw_of(self, advisory: Advisory, flaw: Flaw) -> Bool {
   }
 }
 
-// Returns whether each build derives from `ancestor`, in any number of steps.
-pub fn Family.descendants(self, ancestor: BuildId, catalog: ProofOnly<Catalog>) -> List<Bool> {
+// Returns those of these builds that derive from `ancestor`, in any number of steps.
+pub fn Family.descendants(
+  self,
+  ancestor: BuildId,
+  ids: [BuildId],
+  catalog: ProofOnly<Catalog>,
+) -> List<BuildId> {
   proved require @mirrors(catalog)
-  claim result.size == @ids.size
-  claim every at, id in @ids {
-    result[at] == any depth: Size { meaning.derives_from(catalog, id, ancestor, depth) }
+  claim every id: BuildId {
+    result.has(id) == (ids.has(id) and meaning.descends(catalog, id, ancestor))
   }
 
   root = @position(ancestor)
-  marks = @lineage.descendants(root)
-  prove every at, id in @ids {
-    marks[at] == any depth: Size { meaning.derives_from(catalog, id, ancestor, depth) }
+  last = ids.map(id => @position(id)).max() else return []
+  marks = @lineage.descendants(root, last + 1)
+  prove every at in 0..marks.size {
+    marks[at] == meaning.descends(catalog, @ids[at], ancestor)
   } by {
     prove every depth: Size {
-      marks[at] or not meaning.derives_from(catalog, id, ancestor, depth)
+      marks[at] or not meaning.derives_from(catalog, @ids[at], ancestor, depth)
     } by {
       derives_alike(self, catalog, root, marks, at, depth)
     }
@@ -163,7 +168,7 @@ pub fn Family.descendants(self, ancestor: BuildId, catalog: ProofOnly<Catalog>) 
     derives_alike(self, catalog, root, marks, at, @ids.size)
   }
 
-  marks
+  ids.filter(id => marks[@position(id)])
 }
 
 // A build outside the family is no ancestor of one inside it.
@@ -178,5 +183,5 @@ pub fn Family.derives(self, id: BuildId, ancestor: BuildId, catalog: ProofOnly<C
     has_every_ancestor(self, catalog, at, ancestor, depth)
   }
 
-  @positions.has(ancestor) and @descendants(ancestor, catalog)[at]
+  @positions.has(ancestor) and @descendants(ancestor, [id], catalog).has(id)
 }

@@ -37,13 +37,15 @@ pub fn Lineage.add(edit self, take node: Node) -> Size {
   @nodes.size - 1
 }
 
-// Returns whether each build derives from `ancestor`, in any number of steps.
-pub fn Lineage.descendants(self, ancestor: Size) -> List<Bool> {
-  claim result.size == @nodes.size and marks_descendants(@nodes, ancestor, result)
+// Returns whether each build before `end` derives from `ancestor`, in any number of steps. Only
+// those between the two are looked at, since a lineage may have many other packages.
+pub fn Lineage.descendants(self, ancestor: Size, end: Size) -> List<Bool> {
+  proved require end <= @nodes.size
+  claim result.size == end and marks_descendants(@nodes, ancestor, result)
 
-  var derives = List<Bool>()
-  for node in @nodes {
-    derives.push(node.parents.any(parent => parent == ancestor or derives[parent]))
+  var derives = List.filled(min(ancestor, end), false)
+  while derives.size < end {
+    derives.push(@nodes[derives.size].parents.any(parent => parent == ancestor or derives[parent]))
   }
 
   derives

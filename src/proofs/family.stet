@@ -133,9 +133,8 @@ proof fn derives_alike(
   at: Int,
   depth: Int,
 ) {
-  require family.mirrors(catalog) and 0 <= root < family.ids.size and 0 <= at < family.ids.size
-  require marks.size == family.ids.size
-    and lineage.marks_descendants(family.lineage.nodes, root, marks)
+  require family.mirrors(catalog) and 0 <= root < family.ids.size and 0 <= at < marks.size
+  require lineage.marks_descendants(family.lineage.nodes, root, marks)
   claim is_found_by(
     at,
     depth,
