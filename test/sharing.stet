@@ -96,7 +96,9 @@ fn verify_costs(public: web.Client, staff: web.Client, sharing: Sharing) {
   verify_cost("50 times the advisories", base, time_of_judging(public, staff, installed, draft))
   verify_cost("200 drafts for one", time_of_listing(staff, 1), time_of_listing(staff, 200))
 
-  for _ in 0..50 { _ = create(staff, held) }
+  // A page of drafts that stage many more would end early, at the store's limit on its bytes.
+  smaller = Draft { ..held, staged: staged.first_items(150) }
+  for _ in 0..50 { _ = create(staff, smaller) }
   verify_cost("50 that stage builds for one", time_of_listing(staff, 1), time_of_listing(staff, 50))
 }
 
