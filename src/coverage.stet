@@ -7,7 +7,7 @@ import ./catalog { BuildId, Catalog }
 import ./family { Family }
 import ./lineage { Exposure, Spread, Status }
 import ./meaning {
-  is_affected, is_current, is_pulled, is_sole_current, is_status_of, takes_from, turn,
+  is_affected, is_current, is_pulled, is_released, is_sole_current, is_status_of, takes_from, turn,
 }
 import ./releases { Standing }
 
@@ -162,7 +162,7 @@ pub data BranchStatus is Json { branch: Text, lacks_fix: Bool, builds: List<Bran
 pub fn of_branches(catalog: Catalog, advisory: Advisory) -> List<BranchStatus> {
   claim are_branches_under(catalog, advisory, result)
 
-  packages = released_packages(catalog, reached_by(catalog, [advisory]))
+  packages = reached_packages(catalog, [advisory])
   supported = supported_branches(catalog)
   standings = supported.map(branch => standings_on(catalog, branch, packages))
   counted = standings.flat_map(on_branch => on_branch.flat_map(standing => standing.builds()))
@@ -202,35 +202,24 @@ pub fn with_releases(
   })
 }
 
-// Returns the builds that could make a supported branch lack any of these fixes, each with that
-// branch, and in the order of the branches.
-pub fn counted_builds(catalog: Catalog, advisories: [Advisory]) -> List<(Text, BuildId)> {
-  packages = released_packages(catalog, reached_by(catalog, advisories))
-  var counted = List<(Text, BuildId)>()
-  for branch in supported_branches(catalog) {
-    for standing in standings_on(catalog, branch, packages) {
-      for id in standing.builds() { counted.push((branch, id)) }
+// Returns the packages that have a public build which any of the flaws may reach, in order.
+pub fn reached_packages(catalog: Catalog, advisories: [Advisory]) -> List<Text> {
+  claim every advisory in advisories {
+    every id: BuildId {
+      result.has(id.package)
+        or not (is_released(catalog, id) and is_affected(catalog, advisory, id))
     }
   }
 
-  counted
-}
-
-// Returns the packages of those of these builds that are public, in order.
-fn released_packages(catalog: Catalog, ids: [BuildId]) -> List<Text> {
-  claim every id in ids {
-    result.has(id.package) or not meaning.is_released(catalog, id)
-  }
-
   var packages = Set<Text>()
-  for id in ids {
+  for id in reached_by(catalog, advisories) {
     if not packages.has(id.package) and releases.is_public(catalog, id) { packages.add(id.package) }
   }
 
   packages.keys().sorted()
 }
 
-fn supported_branches(catalog: Catalog) -> List<Text> {
+pub fn supported_branches(catalog: Catalog) -> List<Text> {
   claim every name: Text {
     result.has(name) == (catalog.branches.row(name)?.is_supported == true)
   }

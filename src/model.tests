@@ -559,7 +559,8 @@ test "the branches that lack each fix on a page of drafts agree with the model" 
     })
 
     ready = world.drafts.map(draft => draft.staged.filter(it => world.state(draft, it) is :ready))
-    expect shortfall.of_drafts(catalog, world.drafts.map(it => it.advisory), ready) == expected
+    advisories = world.drafts.map(it => it.advisory)
+    expect shortfall.of_drafts(catalog, advisories, ready, room: Size(seed % 8)) == expected
   })
 }
 

@@ -6,6 +6,7 @@ import ./batching { Batch }
 import ./catalog { BuildId, Catalog }
 import ./coverage
 import ./meaning { is_affected, is_pulled, is_sole_current }
+import ./releases
 import ./staging { Staged }
 import ./survey { Survey }
 
@@ -13,35 +14,38 @@ import ./survey { Survey }
 pub data Shortfall { now: List<Text>, after_publishing: List<Text> }
 
 // `ready` has the builds that publishing each advisory would release, none of which has its flaw.
+// About `room` pairs of a branch and a package are in memory at once.
 pub fn of_drafts(
   catalog: Catalog,
   advisories: [Advisory],
   ready: [List<Staged>],
+  room: Size = 100_000,
 ) -> List<Shortfall> {
   require ready.size == advisories.size
   claim result.size == advisories.size
   claim every k, advisory in advisories { names_all_lacking(catalog, advisory, result[k].now) }
 
-  // Each set has the places of some of the drafts.
-  var replaced_by = Map<(Text, Text), BitSet>()
-  for k, entries in ready {
-    for entry in entries {
-      replaced_by.get_or_insert((entry.branch, entry.package), BitSet()).add(k)
+  supported = coverage.supported_branches(catalog)
+  packages = coverage.reached_packages(catalog, advisories)
+  replacing = drafts_by_place(ready)
+  var now = Lacking {}, after = Lacking {}, done: Size = 0
+  while done < packages.size {
+    end = min(done + 1 + room / max(supported.size, 1), packages.size)
+    counted = counted_builds(catalog, supported, packages[done..end])
+    found = flaws_in(catalog, advisories, counted.map(((_, id)) => id))
+    for at, (branch, id) in counted {
+      now.add(branch, found[at])
+      var left = copy found[at]
+      if replacing.get((branch, id.package)) is some(drafts) { left.remove_all(drafts) }
+      after.add(branch, left)
     }
+
+    done = end
   }
 
-  var now = Map<Text, BitSet>(), after = Map<Text, BitSet>()
-  counted = coverage.counted_builds(catalog, advisories)
-  for at, flaws in take flaws_in(catalog, advisories, counted.map(((_, id)) => id)) {
-    (branch, id) = counted[at]
-    now.get_or_insert(branch, BitSet()).add_all(flaws)
-    var left = flaws
-    if replaced_by.get((branch, id.package)) is some(drafts) { left.remove_all(drafts) }
-    after.get_or_insert(branch, BitSet()).add_all(left)
-  }
-
-  List.filled_by(advisories.size, k => {
-    Shortfall { now: branches_with(now, k), after_publishing: branches_with(after, k) }
+  List.filled_by(advisories.size, k => Shortfall {
+    now: supported.filter(branch => now.has(branch, k)),
+    after_publishing: supported.filter(branch => after.has(branch, k)),
   })
 }
 
@@ -58,8 +62,40 @@ pub spec fn names_all_lacking(catalog: Catalog, advisory: Advisory, branches: [T
   }
 }
 
-fn branches_with(lacking: Map<Text, BitSet>, draft: Size) -> List<Text> {
-  lacking.keys().filter(branch => lacking.get(branch)?.has(draft) == true)
+// The drafts whose fixes each branch lacks, by their places on the page.
+type Lacking { drafts: Map<Text, BitSet> = Map() }
+
+fn Lacking.add(edit self, branch: Str, drafts: BitSet) {
+  @drafts.get_or_insert(branch, BitSet()).add_all(drafts)
+}
+
+fn Lacking.has(self, branch: Str, draft: Int) -> Bool {
+  @drafts.get(branch) is some(drafts) and drafts.has(draft)
+}
+
+// Returns the drafts that would release a build, by its branch and its package.
+fn drafts_by_place(ready: [List<Staged>]) -> Map<(Text, Text), BitSet> {
+  var drafts = Map<(Text, Text), BitSet>()
+  for k, entries in ready {
+    for entry in entries {
+      drafts.get_or_insert((entry.branch, entry.package), BitSet()).add(k)
+    }
+  }
+
+  drafts
+}
+
+// Returns the builds that these packages are judged by on each branch.
+fn counted_builds(catalog: Catalog, branches: [Text], packages: [Text]) -> List<(Text, BuildId)> {
+  var counted = List<(Text, BuildId)>()
+  for branch in branches {
+    for package in packages {
+      standing = releases.standing(catalog, branch, package) else continue
+      for id in standing.builds() { counted.push((branch, id)) }
+    }
+  }
+
+  counted
 }
 
 // Returns the places of the advisories that affect each build.

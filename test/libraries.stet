@@ -2,7 +2,9 @@
 // 20 libraries that they share are, and those have 1,000 advisories.
 import json
 import web
-import ./support/api { Draft, Entry, afresh, chain, id, promptly, publish, record, ship, verify }
+import ./support/api {
+  Draft, Entry, afresh, chain, id, promptly, publish, record, send, ship, verify,
+}
 import ./support/distribution {
   announce_flaws, bundling, check, create, described, finding, list_drafts, names, numbers_to,
   outlooks, publish_promptly, states, statuses, version_of_each,
@@ -95,9 +97,27 @@ fn list_flaws(_public: web.Client, staff: web.Client) {
   verify(page.at("next").opt_text() is not none, "there's another page")
 }
 
+// Each of 30 branches has 20,000 packages that hold a flawed library.
+fn list_with_many_branches(_public: web.Client, staff: web.Client) {
+  (users, branches) = (names("user", 20_000), names("b", 30).sorted())
+  record(staff, chain("lib", 1) + users.map(user => bundling(user, 0, [id("lib", 0)])))
+  for branch in branches {
+    _ = send(staff, "PUT", "/branches/{branch}", `{"supported":true}`)
+    for batch in version_of_each(users, 0).chunks(1_000) {
+      body = json.object().put("builds", batch).finish()
+      _ = send(staff, "POST", "/branches/{branch}/releases", body)
+    }
+  }
+
+  _ = create(staff, Draft { introduced: [id("lib", 0)], fixed: [] })
+  all = json.encode(branches)
+  verify(outlooks(list_drafts(staff)) == ["{all} {all} false"], "every branch lacks the fix")
+}
+
 fn main() {
   afresh("checking", check_programs)
   afresh("publishing", publish_rebuilds)
   afresh("refusing", refuse_flawed_rebuild)
   afresh("listing", list_flaws)
+  afresh("many branches", list_with_many_branches)
 }
