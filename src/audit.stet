@@ -1,4 +1,6 @@
 // Answers a user's list of installed packages with the advisories and updates that apply.
+part proofs/audit
+
 import bitset { BitSet }
 import json { Json }
 import ./advisory { Severity }
@@ -221,7 +223,6 @@ type History {
   claim every package, listed in @released {
     releases.are_releases_of(@catalog, @branch, package, listed)
   }
-  claim survey.has_all_that_apply(@catalog, @family.ids, @numbers)
   claim @survey.is_under_published(@catalog, @numbers)
   claim every k, number in @numbers {
     @serious.has(k) == is_serious(@catalog, @min_severity, number)
@@ -239,15 +240,15 @@ fn History.of(
   claim result.min_severity == min_severity
 
   Batch { family: builds, released, .. } = take batch
-  numbers = survey.advisories_that_entered(catalog, builds)
+  var ids = items.map(item => item.id)
+  for _, listed in released { ids.append(listed.map(((id, _)) => id)) }
+  (numbers, found) = survey.of_published(catalog, builds, ids)
+
   var serious = BitSet()
   for k, number in numbers {
     if severity_of(catalog, number).is_at_least(min_severity) { serious.add(k) }
   }
 
-  var ids = items.map(item => item.id)
-  for _, listed in released { ids.append(listed.map(((id, _)) => id)) }
-  found = Survey.of_published(catalog, builds, numbers, ids)
   History {
     family: builds,
     released,
@@ -268,33 +269,44 @@ fn severity_of(catalog: Catalog, number: Int) -> Severity {
 fn History.finding(self, id: BuildId) -> Finding {
   claim result.is_about(@catalog, @branch, @min_severity, id)
 
-  flaws = @flaws_in(id)
-  advisories = @serious_numbers(flaws)
-  status: Verdict = if flaws.is_empty() { :clear } else { :affected }
+  advisories = @numbers_of(id)
+  status: Verdict = if @survey.flaws_in(id).first_from(0) is none { :clear } else { :affected }
   update = if advisories.is_empty() { none } else { @update(id) }
   Finding { package: id.package, version: id.version, status, advisories, update }
 }
 
-fn History.flaws_in(self, id: BuildId) -> read BitSet { @survey.flaws_in(id) }
-
 fn History.update(self, id: BuildId) -> Update? {
   claim is_update_for(@catalog, @branch, @min_severity, id, result)
 
+  installed = @survey.flaws_in(id)
   candidates = @candidates(id)
-  offered = candidates.map(candidate => @flaws_in(candidate))
-  chosen = try updates.choose(@serious, @flaws_in(id), offered)
-  var gone = copy @flaws_in(id)
-  gone.remove_all(offered[chosen])
+  offered = candidates.map(candidate => @survey.flaws_in(candidate))
+  prove every at, candidate in candidates {
+    updates.helps(@serious, installed, offered[at]) == helps(@catalog, @min_severity, id, candidate)
+  } by {
+    helps_alike(self, id, installed, candidate, offered[at])
+  }
+
+  chosen = candidates[try updates.choose(@serious, installed, offered)]
   Update {
-    version: candidates[chosen].version,
-    fixes: @serious_numbers(gone),
-    leaves: @serious_numbers(offered[chosen]),
+    version: chosen.version,
+    fixes: @numbers_of(id, not_in: chosen),
+    leaves: @numbers_of(chosen),
   }
 }
 
-// Returns the numbers of the serious advisories among these.
-fn History.serious_numbers(self, flaws: BitSet) -> List<Int> {
-  flaws.list().filter(k => @serious.has(k)).map(k => @numbers[k])
+// Returns the serious advisories that apply to one build, less any that apply to another.
+fn History.numbers_of(self, id: BuildId, not_in: BuildId? = none) -> List<Int> {
+  claim every number: Int {
+    result.has(number)
+      == (is_listed(@catalog, @min_severity, number, id)
+        and not (not_in is some(other) and applies(@catalog, number, other)))
+  }
+
+  var listed = copy @survey.flaws_in(id)
+  listed.retain_all(@serious)
+  if not_in is some(other) { listed.remove_all(@survey.flaws_in(other)) }
+  survey.numbers_at(@numbers, listed)
 }
 
 // Returns the builds on offer that the installed one may move to, newest first.

@@ -212,7 +212,12 @@ pub fn reached_packages(catalog: Catalog, advisories: [Advisory]) -> List<Text> 
   }
 
   var packages = Set<Text>()
-  for id in reached_by(catalog, advisories) {
+  reached = reached_by(catalog, advisories)
+  for done, id in reached {
+    invariant every each in reached[..done] {
+      packages.has(each.package) or not is_released(catalog, each)
+    }
+
     if not packages.has(id.package) and releases.is_public(catalog, id) { packages.add(id.package) }
   }
 

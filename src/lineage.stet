@@ -24,6 +24,16 @@ pub type Lineage {
   pub readonly packages: Set<Text> = Set(),
 }
   claim every at, node in @nodes { node.has_sources_before(at) }
+  claim every node in @nodes {
+    every bundled in node.bundles {
+      bundled < @nodes.size and @packages.has(@nodes[bundled].package)
+    }
+  }
+
+// Whether one of these packages has this number.
+pub spec fn Lineage.is_among(self, names: [Text], number: Int) -> Bool {
+  any name in names { @packages.position(name) == some(number) }
+}
 
 pub fn Lineage.new() -> Lineage { Lineage {} }
 
@@ -324,6 +334,10 @@ pub fn Lineage.replaced_packages(self, node: Node) -> List<Size> {
     if @packages.position(other.package) is some(number) {
       result.has(number) == not leaves_alone(@nodes, node, held)
     }
+  }
+
+  claim every number: Int {
+    (any each in result { each == number }) == @is_among(replaced_by(@nodes, node), number)
   }
 
   dropped: List<Size> = node.drops.filter_map(package => Size(try @packages.position(package)))

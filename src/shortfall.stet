@@ -8,7 +8,7 @@ import ./coverage
 import ./meaning { is_affected, is_pulled, is_sole_current }
 import ./releases
 import ./staging { Staged }
-import ./survey { Survey }
+import ./survey
 
 // The branches that lack one draft's fix, in order.
 pub data Shortfall { now: List<Text>, after_publishing: List<Text> }
@@ -28,24 +28,21 @@ pub fn of_drafts(
   supported = coverage.supported_branches(catalog)
   packages = coverage.reached_packages(catalog, advisories)
   replacing = drafts_by_place(ready)
-  var now = Lacking {}, after = Lacking {}, done: Size = 0
+  var lacking = Lacking {}, done: Size = 0
   while done < packages.size {
+    invariant done <= packages.size
+      and lacking.covers(catalog, advisories, supported, packages[..done])
+
     end = min(done + 1 + room / max(supported.size, 1), packages.size)
     counted = counted_builds(catalog, supported, packages[done..end])
     found = flaws_in(catalog, advisories, counted.map(((_, id)) => id))
-    for at, (branch, id) in counted {
-      now.add(branch, found[at])
-      var left = copy found[at]
-      if replacing.get((branch, id.package)) is some(drafts) { left.remove_all(drafts) }
-      after.add(branch, left)
-    }
-
+    lacking.add(counted, found, replacing)
     done = end
   }
 
   List.filled_by(advisories.size, k => Shortfall {
-    now: supported.filter(branch => now.has(branch, k)),
-    after_publishing: supported.filter(branch => after.has(branch, k)),
+    now: supported.filter(branch => lacks(lacking.now, branch, k)),
+    after_publishing: supported.filter(branch => lacks(lacking.after, branch, k)),
   })
 }
 
@@ -54,7 +51,7 @@ pub spec fn names_all_lacking(catalog: Catalog, advisory: Advisory, branches: [T
   every branch: Text {
     every id: BuildId {
       if catalog.branches.row(branch)?.is_supported == true
-          and (is_sole_current(catalog, branch, id) or is_pulled(catalog, branch, id))
+          and counts_on(catalog, branch, id)
           and is_affected(catalog, advisory, id) {
         branches.has(branch)
       }
@@ -62,15 +59,67 @@ pub spec fn names_all_lacking(catalog: Catalog, advisory: Advisory, branches: [T
   }
 }
 
-// The drafts whose fixes each branch lacks, by their places on the page.
-type Lacking { drafts: Map<Text, BitSet> = Map() }
-
-fn Lacking.add(edit self, branch: Str, drafts: BitSet) {
-  @drafts.get_or_insert(branch, BitSet()).add_all(drafts)
+spec fn counts_on(catalog: Catalog, branch: Str, id: BuildId) -> Bool {
+  is_sole_current(catalog, branch, id) or is_pulled(catalog, branch, id)
 }
 
-fn Lacking.has(self, branch: Str, draft: Int) -> Bool {
-  @drafts.get(branch) is some(drafts) and drafts.has(draft)
+// The drafts whose fixes each branch lacks, now and after publishing, by their places on the page.
+type Lacking { now: Map<Text, BitSet> = Map(), after: Map<Text, BitSet> = Map() }
+
+fn lacks(drafts: Map<Text, BitSet>, branch: Str, draft: Int) -> Bool {
+  drafts.get(branch) is some(lacked) and lacked.has(draft)
+}
+
+spec fn Lacking.covers(
+  self,
+  catalog: Catalog,
+  advisories: [Advisory],
+  branches: [Text],
+  packages: [Text],
+) -> Bool {
+  every k, advisory in advisories {
+    every branch in branches {
+      every id: BuildId {
+        if packages.has(id.package)
+            and counts_on(catalog, branch, id)
+            and is_affected(catalog, advisory, id) {
+          lacks(@now, branch, k)
+        }
+      }
+    }
+  }
+}
+
+// `found` has the drafts that affect each of the builds.
+fn Lacking.add(
+  edit self,
+  counted: [(Text, BuildId)],
+  found: [BitSet],
+  replacing: Map<(Text, Text), BitSet>,
+) {
+  proved require found.size == counted.size
+  claim every branch: Text {
+    every k: Int {
+      lacks(@now, branch, k)
+        == (lacks(old @now, branch, k)
+          or any at in 0..counted.size { counted[at].0 == branch and found[at].has(k) })
+    }
+  }
+
+  for done, (branch, id) in counted {
+    invariant every each: Text {
+      every k: Int {
+        lacks(@now, each, k)
+          == (lacks(old @now, each, k)
+            or any at in 0..done { counted[at].0 == each and found[at].has(k) })
+      }
+    }
+
+    @now.get_or_insert(branch, BitSet()).add_all(found[done])
+    var left = copy found[done]
+    if replacing.get((branch, id.package)) is some(drafts) { left.remove_all(drafts) }
+    @after.get_or_insert(branch, BitSet()).add_all(left)
+  }
 }
 
 // Returns the drafts that would release a build, by its branch and its package.
@@ -87,27 +136,69 @@ fn drafts_by_place(ready: [List<Staged>]) -> Map<(Text, Text), BitSet> {
 
 // Returns the builds that these packages are judged by on each branch.
 fn counted_builds(catalog: Catalog, branches: [Text], packages: [Text]) -> List<(Text, BuildId)> {
-  var counted = List<(Text, BuildId)>()
-  for branch in branches {
-    for package in packages {
-      standing = releases.standing(catalog, branch, package) else continue
-      for id in standing.builds() { counted.push((branch, id)) }
+  claim every branch in branches {
+    every id: BuildId {
+      if packages.has(id.package) and counts_on(catalog, branch, id) { result.has((branch, id)) }
     }
+  }
+
+  var counted = List<(Text, BuildId)>()
+  for done, branch in branches {
+    invariant every each in branches[..done] {
+      every id: BuildId {
+        if packages.has(id.package) and counts_on(catalog, each, id) { counted.has((each, id)) }
+      }
+    }
+
+    counted.append(counted_on(catalog, branch, packages).map(id => (branch, id)))
   }
 
   counted
 }
 
+fn counted_on(catalog: Catalog, branch: Str, packages: [Text]) -> List<BuildId> {
+  claim every id: BuildId {
+    if packages.has(id.package) and counts_on(catalog, branch, id) { result.has(id) }
+  }
+
+  var ids = List<BuildId>()
+  for done, package in packages {
+    invariant every id: BuildId {
+      if packages[..done].has(id.package) and counts_on(catalog, branch, id) { ids.has(id) }
+    }
+
+    if releases.standing(catalog, branch, package) is some(standing) {
+      ids.append(standing.builds())
+    }
+  }
+
+  ids
+}
+
 // Returns the places of the advisories that affect each build.
 fn flaws_in(catalog: Catalog, advisories: [Advisory], ids: [BuildId]) -> List<BitSet> {
+  claim result.size == ids.size
+  claim every at, id in ids {
+    survey.are_all_that_affect(catalog, advisories, id, result[at])
+  }
+
   var found = List.filled(ids.size, BitSet()), done: Size = 0
   items = batching.items_of(catalog, ids)
   while done < items.size {
     batch = Batch.read(catalog, none, items[done..])
-    own = items[done..done + batch.size]
-    survey = Survey.of_drafts(proof_only(catalog), batch.family, advisories, own.map(it => it.id))
-    for item in own { found[item.at] = survey.flaws_in(item.id) }
-    done += batch.size
+    end = done + batch.size
+    own = items[done..end]
+    surveyed = survey.of_drafts(proof_only(catalog), batch.family, advisories, own.map(it => it.id))
+    for next in done..end {
+      invariant found.size == ids.size and every at, id in ids {
+        survey.are_all_that_affect(catalog, advisories, id, found[at])
+          or any item in items[next..] { item.at == at }
+      }
+
+      found[items[next].at] = surveyed.flaws_in(items[next].id)
+    }
+
+    done = end
   }
 
   found

@@ -6,7 +6,7 @@ import ./batching { Batch }
 import ./catalog { BuildId, Catalog, Name, unknown_branch, unknown_build }
 import ./coverage { BranchStatus }
 import ./family { Family }
-import ./meaning { adds, descends, is_affected, is_current, is_on_offer }
+import ./meaning { adds, applies, descends, is_affected, is_current, is_on_offer }
 import ./releases
 import ./survey { Survey }
 
@@ -127,7 +127,11 @@ pub fn judge_all(catalog: Catalog, plans: [Plan]) -> List<List<Readiness>> {
 
   var judged = Map<Place, Readiness>(), waiting = List<Place>()
   for k, plan in plans {
+    invariant are_judged(catalog, plans, judged) and are_unreleased(catalog, plans, waiting)
+
     for at, entry in plan.staged {
+      invariant are_judged(catalog, plans, judged) and are_unreleased(catalog, plans, waiting)
+
       match state_if_released(catalog, entry) {
         some(state) => judged[Place { plan: k, at }] = state
         none => waiting.push(Place { plan: k, at })
@@ -139,10 +143,14 @@ pub fn judge_all(catalog: Catalog, plans: [Plan]) -> List<List<Readiness>> {
   items = batching.items_of(catalog, waiting.map(place => place.entry(plans).id()))
   var done: Size = 0
   while done < items.size {
+    invariant are_judged(catalog, plans, judged)
+
     Batch { size, family: builds, .. } = Batch.read(catalog, none, items[done..])
     places = items[done..done + size].map(item => waiting[item.at])
     flaws = Flaws.of(catalog, advisories, builds, places.map(place => place.entry(plans)))
     for place in places {
+      invariant are_judged(catalog, plans, judged)
+
       judged[place] = flaws.state_of(catalog, place.plan, plans[place.plan].own, place.entry(plans))
     }
 
@@ -158,6 +166,19 @@ pub fn judge_all(catalog: Catalog, plans: [Plan]) -> List<List<Readiness>> {
 data Place { plan: Size, at: Size }
 
 fn Place.entry(self, plans: [Plan]) -> read Staged { plans[@plan].staged[@at] }
+
+spec fn are_judged(catalog: Catalog, plans: [Plan], judged: Map<Place, Readiness>) -> Bool {
+  every place, state in judged {
+    place.plan < plans.size and plans[place.plan].has_state(catalog, place.at, state)
+  }
+}
+
+spec fn are_unreleased(catalog: Catalog, plans: [Plan], places: [Place]) -> Bool {
+  every place in places {
+    plans.get(place.plan)?.staged.get(place.at) is some(entry)
+      and catalog.releases.row((entry.id(), entry.branch)) is none
+  }
+}
 
 fn state_if_released(catalog: Catalog, entry: Staged) -> Readiness? {
   release = try catalog.releases.get((entry.id(), entry.branch))
@@ -177,7 +198,6 @@ type Flaws {
   advisories: ProofOnly<List<Advisory>>,
 }
   claim @family.mirrors(@catalog) and @drafted.is_under_drafts(@catalog, @advisories)
-  claim survey.has_all_that_apply(@catalog, @family.ids, @numbers)
   claim @published.is_under_published(@catalog, @numbers)
 
 fn Flaws.of(
@@ -194,9 +214,8 @@ fn Flaws.of(
     .filter_map(entry => releases.current(catalog, entry.branch, entry.package))
     .filter(current => builds.has(current))
 
-  drafted = Survey.of_drafts(proof_only(catalog), builds, advisories, ids)
-  numbers = survey.advisories_that_entered(catalog, builds)
-  published = Survey.of_published(catalog, builds, numbers, ids + replaced)
+  drafted = survey.of_drafts(proof_only(catalog), builds, advisories, ids)
+  (numbers, published) = survey.of_published(catalog, builds, ids + replaced)
   Flaws {
     family: builds,
     drafted,
@@ -223,10 +242,19 @@ fn Flaws.compare(self, own: Int?, id: BuildId, current: BuildId) -> Readiness {
   claim result.compares(@catalog, own, id, current)
 
   if not @family.derives(id, current, @catalog) { return :behind(current) }
-  var new = copy @published.flaws_in(id)
-  new.remove_all(@published.flaws_in(current))
-  added = new.list().map(k => @numbers[k]).filter(number => own != some(number))
+  added = @numbers_of(id, not_in: current).filter(number => own != some(number))
   if added.is_empty() { :ready } else { :adds_flaw(added) }
+}
+
+// Returns the published advisories that apply to one build and not to another.
+fn Flaws.numbers_of(self, id: BuildId, not_in: BuildId) -> List<Int> {
+  claim every number: Int {
+    result.has(number) == (applies(@catalog, number, id) and not applies(@catalog, number, not_in))
+  }
+
+  var new = copy @published.flaws_in(id)
+  new.remove_all(@published.flaws_in(not_in))
+  survey.numbers_at(@numbers, new)
 }
 
 // Returns the supported branches as they'd be with the ready builds released. `present` is how they

@@ -19,14 +19,21 @@ pub fn Survey.flaws_in(self, id: BuildId) -> read BitSet {
 
 // Every build has to be in the family.
 fn Survey.of(builds: Family, flaws: [Flaw], ids: [BuildId]) -> Survey {
-  distinct = Set.of(ids).keys()
-  found = sweep.flaws_in(builds.lineage, flaws, distinct.map(id => builds.position(id)))
-  var survey = Survey { flaws: Map() }
-  for at, set in take found { survey.flaws[distinct[at]] = set }
-  survey
+  claim every id, found in result.flaws { are_flaws_of(builds, flaws, id, found) }
+
+  positions = Set.of(ids.map(id => builds.position(id))).keys()
+  found = sweep.flaws_in(builds.lineage, flaws, positions)
+  var by_build = Map<BuildId, BitSet>()
+  for i, at in positions {
+    invariant every id, set in by_build { are_flaws_of(builds, flaws, id, set) }
+
+    by_build[builds.ids[at]] = found[i]
+  }
+
+  Survey { flaws: by_build }
 }
 
-pub fn Survey.of_drafts(
+pub fn of_drafts(
   catalog: ProofOnly<Catalog>,
   builds: Family,
   advisories: [Advisory],
@@ -35,44 +42,76 @@ pub fn Survey.of_drafts(
   proved require builds.mirrors(catalog)
   claim result.is_under_drafts(catalog, advisories)
 
-  Survey.of(builds, advisories.map(advisory => builds.flaw(advisory)), ids)
+  flaws = advisories.map(advisory => builds.flaw(advisory))
+  survey = Survey.of(builds, flaws, ids)
+  prove every k, advisory in advisories { is_traced_by(catalog, builds, advisory, flaws[k]) } by {
+    is_traced(catalog, builds, advisory, flaws[k])
+  }
+
+  survey
 }
 
 pub spec fn Survey.is_under_drafts(self, catalog: Catalog, advisories: [Advisory]) -> Bool {
-  every id, found in @flaws {
-    every k: Int {
-      found.has(k) == (0 <= k < advisories.size and is_affected(catalog, advisories[k], id))
-    }
+  every id, found in @flaws { are_all_that_affect(catalog, advisories, id, found) }
+}
+
+pub spec fn are_all_that_affect(
+  catalog: Catalog,
+  advisories: [Advisory],
+  id: BuildId,
+  found: BitSet,
+) -> Bool {
+  every k: Int {
+    found.has(k) == (0 <= k < advisories.size and is_affected(catalog, advisories[k], id))
   }
 }
 
-pub fn Survey.of_published(
-  catalog: Catalog,
-  builds: Family,
-  numbers: [Int],
-  ids: [BuildId],
-) -> Survey {
+// Returns the numbers of the published advisories that may apply, in order, and a survey of those.
+pub fn of_published(catalog: Catalog, builds: Family, ids: [BuildId]) -> (List<Int>, Survey) {
   proved require builds.mirrors(catalog)
-  claim result.is_under_published(catalog, numbers)
+  claim result.1.is_under_published(catalog, result.0)
 
-  flaws = numbers.map(number => {
-    catalog.published.read(number, row => builds.flaw(row.advisory))
-      else panic("an index names no advisory")
-  })
-
-  Survey.of(builds, flaws, ids)
+  numbers = advisories_that_entered(catalog, builds)
+  survey = Survey.of(builds, numbers.map(number => published_flaw(catalog, builds, number)), ids)
+  (numbers, survey)
 }
 
 pub spec fn Survey.is_under_published(self, catalog: Catalog, numbers: [Int]) -> Bool {
-  every id, found in @flaws {
-    every k: Int {
-      found.has(k) == (0 <= k < numbers.size and applies(catalog, numbers[k], id))
-    }
-  }
+  every id, found in @flaws { are_all_that_apply(catalog, numbers, id, found) }
 }
 
-// Returns the numbers of the published advisories whose flaws entered any of the builds, in order.
-pub fn advisories_that_entered(catalog: Catalog, builds: Family) -> List<Int> {
+pub spec fn are_all_that_apply(
+  catalog: Catalog,
+  numbers: [Int],
+  id: BuildId,
+  found: BitSet,
+) -> Bool {
+  (every k: Int {
+    found.has(k) == (0 <= k < numbers.size and applies(catalog, numbers[k], id))
+  }) and every number: Int { numbers.has(number) or not applies(catalog, number, id) }
+}
+
+fn published_flaw(catalog: Catalog, builds: Family, number: Int) -> Flaw {
+  proved require builds.mirrors(catalog)
+  claim every at, id in builds.ids {
+    applies(catalog, number, id) == lineage.carries(builds.lineage.nodes, result, at, [])
+  }
+
+  flaw = catalog.published.read(number, row => builds.flaw(row.advisory))
+    else panic("an index names no advisory")
+  prove every at, id in builds.ids {
+    applies(catalog, number, id) == lineage.carries(builds.lineage.nodes, flaw, at, [])
+  } by {
+    if catalog.published.row(number) is some(row) {
+      family.flaw_carries_over(builds, catalog, row.advisory, flaw, at)
+    }
+  }
+
+  flaw
+}
+
+// Returns their numbers, lowest first.
+fn advisories_that_entered(catalog: Catalog, builds: Family) -> List<Int> {
   proved require builds.mirrors(catalog)
   claim has_all_that_apply(catalog, builds.ids, result)
 
@@ -98,8 +137,17 @@ pub fn advisories_that_entered(catalog: Catalog, builds: Family) -> List<Int> {
   found.keys().sorted()
 }
 
-pub spec fn has_all_that_apply(catalog: Catalog, ids: [BuildId], numbers: [Int]) -> Bool {
+spec fn has_all_that_apply(catalog: Catalog, ids: [BuildId], numbers: [Int]) -> Bool {
   every id in ids {
     every number: Int { numbers.has(number) or not applies(catalog, number, id) }
   }
+}
+
+// Returns the numbers at these places, in order.
+pub fn numbers_at(numbers: [Int], places: BitSet) -> List<Int> {
+  claim every number: Int {
+    result.has(number) == any k in 0..numbers.size { places.has(k) and numbers[k] == number }
+  }
+
+  places.list().map(k => numbers[k])
 }

@@ -17,19 +17,36 @@ pub proof fn status_carries_over(
 
   (nodes, id) = (family.lineage.nodes, family.ids[at])
   prove every depth: Size {
-    if meaning.carries(catalog, advisory, id, [], depth) { lineage.carries(nodes, flaw, at, []) }
-  } by {
-    carries_alike(family, catalog, advisory, flaw, at, [], depth)
-  }
-
-  prove every depth: Size {
     if meaning.has_met(catalog, advisory, id, depth) { lineage.has_met(nodes, flaw, at) }
   } by {
     has_met_alike(family, catalog, advisory, flaw, at, depth)
   }
 
-  carries_alike(family, catalog, advisory, flaw, at, [], family.ids.size)
+  flaw_carries_over(family, catalog, advisory, flaw, at)
   has_met_alike(family, catalog, advisory, flaw, at, family.ids.size)
+}
+
+pub proof fn flaw_carries_over(
+  family: Family,
+  catalog: Catalog,
+  advisory: Advisory,
+  flaw: Flaw,
+  at: Int,
+) {
+  require family.mirrors(catalog)
+    and family.is_flaw_of(advisory, flaw)
+    and 0 <= at < family.ids.size
+  claim meaning.is_affected(catalog, advisory, family.ids[at])
+    == lineage.carries(family.lineage.nodes, flaw, at, [])
+
+  (nodes, id) = (family.lineage.nodes, family.ids[at])
+  prove every depth: Size {
+    if meaning.carries(catalog, advisory, id, [], depth) { lineage.carries(nodes, flaw, at, []) }
+  } by {
+    carries_alike(family, catalog, advisory, flaw, at, [], depth)
+  }
+
+  carries_alike(family, catalog, advisory, flaw, at, [], family.ids.size)
 }
 
 proof fn carries_alike(

@@ -1,4 +1,4 @@
-// Why it's enough to survey the advisories whose flaws entered a Family.
+// Why a survey of a Family says the same as the stored records.
 part of survey
 
 proof fn applies_only_if_it_entered(catalog: Catalog, builds: Family, at: Int, number: Int) {
@@ -14,5 +14,31 @@ proof fn applies_only_if_it_entered(catalog: Catalog, builds: Family, at: Int, n
     } by {
       family.needs_an_entry(builds, catalog, row.advisory, at, [], depth)
     }
+  }
+}
+
+spec fn are_flaws_of(builds: Family, flaws: [Flaw], id: BuildId, found: BitSet) -> Bool {
+  any at in 0..builds.ids.size {
+    builds.ids[at] == id and every k: Int {
+      found.has(k)
+        == (0 <= k < flaws.size and lineage.carries(builds.lineage.nodes, flaws[k], at, []))
+    }
+  }
+}
+
+spec fn is_traced_by(catalog: Catalog, builds: Family, advisory: Advisory, flaw: Flaw) -> Bool {
+  every at, id in builds.ids {
+    is_affected(catalog, advisory, id) == lineage.carries(builds.lineage.nodes, flaw, at, [])
+  }
+}
+
+proof fn is_traced(catalog: Catalog, builds: Family, advisory: Advisory, flaw: Flaw) {
+  require builds.mirrors(catalog) and builds.is_flaw_of(advisory, flaw)
+  claim is_traced_by(catalog, builds, advisory, flaw)
+
+  prove every at, id in builds.ids {
+    is_affected(catalog, advisory, id) == lineage.carries(builds.lineage.nodes, flaw, at, [])
+  } by {
+    family.flaw_carries_over(builds, catalog, advisory, flaw, at)
   }
 }
