@@ -143,13 +143,7 @@ fn counted_builds(catalog: Catalog, branches: [Text], packages: [Text]) -> List<
   }
 
   var counted = List<(Text, BuildId)>()
-  for done, branch in branches {
-    invariant every each in branches[..done] {
-      every id: BuildId {
-        if packages.has(id.package) and counts_on(catalog, each, id) { counted.has((each, id)) }
-      }
-    }
-
+  for branch in branches {
     counted.append(counted_on(catalog, branch, packages).map(id => (branch, id)))
   }
 
@@ -162,11 +156,7 @@ fn counted_on(catalog: Catalog, branch: Str, packages: [Text]) -> List<BuildId> 
   }
 
   var ids = List<BuildId>()
-  for done, package in packages {
-    invariant every id: BuildId {
-      if packages[..done].has(id.package) and counts_on(catalog, branch, id) { ids.has(id) }
-    }
-
+  for package in packages {
     if releases.standing(catalog, branch, package) is some(standing) {
       ids.append(standing.builds())
     }

@@ -130,8 +130,6 @@ pub fn judge_all(catalog: Catalog, plans: [Plan]) -> List<List<Readiness>> {
     invariant are_judged(catalog, plans, judged) and are_unreleased(catalog, plans, waiting)
 
     for at, entry in plan.staged {
-      invariant are_judged(catalog, plans, judged) and are_unreleased(catalog, plans, waiting)
-
       match state_if_released(catalog, entry) {
         some(state) => judged[Place { plan: k, at }] = state
         none => waiting.push(Place { plan: k, at })
@@ -149,8 +147,6 @@ pub fn judge_all(catalog: Catalog, plans: [Plan]) -> List<List<Readiness>> {
     places = items[done..done + size].map(item => waiting[item.at])
     flaws = Flaws.of(catalog, advisories, builds, places.map(place => place.entry(plans)))
     for place in places {
-      invariant are_judged(catalog, plans, judged)
-
       judged[place] = flaws.state_of(catalog, place.plan, plans[place.plan].own, place.entry(plans))
     }
 

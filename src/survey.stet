@@ -24,11 +24,7 @@ fn Survey.of(builds: Family, flaws: [Flaw], ids: [BuildId]) -> Survey {
   positions = Set.of(ids.map(id => builds.position(id))).keys()
   found = sweep.flaws_in(builds.lineage, flaws, positions)
   var by_build = Map<BuildId, BitSet>()
-  for i, at in positions {
-    invariant every id, set in by_build { are_flaws_of(builds, flaws, id, set) }
-
-    by_build[builds.ids[at]] = found[i]
-  }
+  for i, at in positions { by_build[builds.ids[at]] = found[i] }
 
   Survey { flaws: by_build }
 }

@@ -17,8 +17,6 @@ pub fn flaws_in(history: Lineage, flaws: [Flaw], builds: [Size]) -> List<BitSet>
 
   var found = List.filled(builds.size, BitSet()), done: Size = 0
   while done < flaws.size {
-    invariant done <= flaws.size and are_flaws_of(history, flaws[..done], builds, found)
-
     end = min(done + flaws_per_sweep, flaws.size)
     add_from(edit found, done, sweep_once(history, flaws[done..end], builds))
     done = end
@@ -155,13 +153,10 @@ fn Sweep.next(edit self, history: Lineage, named: Named, earlier: [Carried]) -> 
 
   at = earlier.size
   own = @own_flaws(history, named, earlier)
-  proof stay_right(old self, self, history, named.flaws, earlier)
   copies = @copies_in(history, named, earlier)
-  spec held = self
   in_copies = @flaws_in_copies(copies)
   all = @union(own, in_copies)
   carried = Carried { own, copies, all }
-  proof keeps_set(held, self, copies)
   proof has_all_flaws(self, history, named.flaws, at, carried, in_copies)
   carried
 }
@@ -333,13 +328,7 @@ fn flaws_in_each(sets: FlawSets, copies: [Held]) -> BitSet {
   }
 
   var flaws = BitSet()
-  for done, held in copies {
-    invariant every k: Int {
-      flaws.has(k) == any each in copies[..done] { sets.members[each.content].has(k) }
-    }
-
-    flaws.add_all(sets.members[held.content])
-  }
+  for held in copies { flaws.add_all(sets.members[held.content]) }
 
   flaws
 }

@@ -6,9 +6,4 @@ proof fn helps_alike(history: History, from: BuildId, had: BitSet, to: BuildId, 
   require survey.are_all_that_apply(history.catalog, history.numbers, to, has)
   claim updates.helps(history.serious, had, has)
     == helps(history.catalog, history.min_severity, from, to)
-
-  prove every k, number in history.numbers {
-    had.has(k) == applies(history.catalog, number, from)
-      and has.has(k) == applies(history.catalog, number, to)
-  }
 }

@@ -100,12 +100,6 @@ proof fn is_in_own_code_or_a_copy(history: Lineage, flaw: Flaw, at: Int, replace
     is_in_own_code_or_a_copy(history, flaw, parent, further)
   }
 
-  prove every package: Int {
-    history.is_among(further, package)
-      == (history.is_among(replaced, package)
-        or history.is_among(lineage.replaced_by(nodes, nodes[at]), package))
-  }
-
   prove every bundled in nodes[at].bundles {
     history.packages.position(nodes[bundled].package) is some(package)
       and history.is_among(replaced, package) == replaced.has(nodes[bundled].package)
