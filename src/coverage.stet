@@ -99,18 +99,25 @@ spec fn BuildStatus.is_under(self, catalog: Catalog, advisory: Advisory) -> Bool
     and any id: BuildId { @names(id) and is_status_of(catalog, advisory, id, @status) }
 }
 
-// Returns every build that may be affected or fixed, under any of the advisories.
-fn reached_by(catalog: Catalog, advisories: [Advisory]) -> List<BuildId> {
-  claim every advisory in advisories {
+// Returns every build that may be affected or fixed, under any of the advisories. It stops short if
+// it finds more than `room`.
+fn reached_by(
+  catalog: Catalog,
+  advisories: [Advisory],
+  room: Int = Int.max_value(),
+) -> List<BuildId> {
+  claim result.size > room or every advisory in advisories {
     every id: BuildId {
       result.has(id) or is_status_of(catalog, advisory, id, :unaffected)
     }
   }
 
-  reached = with_heirs(catalog, advisories.flat_map(advisory => advisory.named_builds()))
+  reached = with_heirs(catalog, advisories.flat_map(advisory => advisory.named_builds()), room)
   prove every advisory in advisories {
     every id: BuildId {
-      reached.has(id) or is_status_of(catalog, advisory, id, :unaffected)
+      if reached.size <= room {
+        reached.has(id) or is_status_of(catalog, advisory, id, :unaffected)
+      }
     }
   } by {
     only_heirs_are_reached(catalog, advisory, reached, id)
@@ -120,15 +127,16 @@ fn reached_by(catalog: Catalog, advisories: [Advisory]) -> List<BuildId> {
 }
 
 // Returns these builds and all that took code from them, however indirectly.
-fn with_heirs(catalog: Catalog, ids: [BuildId]) -> List<BuildId> {
+fn with_heirs(catalog: Catalog, ids: [BuildId], room: Int) -> List<BuildId> {
   claim every id in ids { result.has(id) }
-  claim has_all_heirs(catalog, result)
+  claim result.size > room or has_all_heirs(catalog, result)
 
   var found = Set.of(ids), waiting = copy ids
   while waiting.pop() is some(id) {
     invariant every each in ids { found.has(each) }
     invariant every each in found { waiting.has(each) or has_heirs_of(catalog, found, each) }
 
+    if found.size > room { break }
     heirs = catalog.builds.all_with_key(it => it.source, id).keys()
     prove every heir: BuildId {
       if takes_from(catalog, heir, id) { heirs.has(heir) }
@@ -202,8 +210,15 @@ pub fn with_releases(
   })
 }
 
-// Returns the packages that have a public build which any of the flaws may reach, in order.
-pub fn reached_packages(catalog: Catalog, advisories: [Advisory]) -> List<Text> {
+// Returns the packages that have a public build which any of the flaws may reach, in order. Flaws
+// that reach more than `room` builds between them are followed apart, to fit in a request's memory.
+// allow(deep-input): each level halves the list.
+pub fn reached_packages(
+  catalog: Catalog,
+  advisories: [Advisory],
+  room: Int = 800_000,
+) -> List<Text> {
+  decreases advisories.size
   claim every advisory in advisories {
     every id: BuildId {
       result.has(id.package)
@@ -211,8 +226,27 @@ pub fn reached_packages(catalog: Catalog, advisories: [Advisory]) -> List<Text> 
     }
   }
 
+  limit = if advisories.size > 1 { room } else { Int.max_value() }
+  if released_packages(catalog, reached_by(catalog, advisories, limit), limit) is some(all) {
+    return all
+  }
+
+  half = advisories.size / 2
+  first = reached_packages(catalog, advisories[..half], room)
+  Set.of(first + reached_packages(catalog, advisories[half..], room)).keys().sorted()
+}
+
+// Returns none if there are more than `room` builds.
+fn released_packages(catalog: Catalog, reached: [BuildId], room: Int) -> List<Text>? {
+  claim if result is some(names) {
+    reached.size <= room
+      and every id in reached { names.has(id.package) or not is_released(catalog, id) }
+  } else {
+    reached.size > room
+  }
+
+  if reached.size > room { return none }
   var packages = Set<Text>()
-  reached = reached_by(catalog, advisories)
   for done, id in reached {
     invariant every each in reached[..done] {
       packages.has(each.package) or not is_released(catalog, each)
