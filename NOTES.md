@@ -2,7 +2,7 @@
 
 ## Open questions about the spec
 
-- **May an update that fixes a serious flaw add one that's below `min_severity`?** It may not. The ticket picks the update by the advisories that are left, which alone would allow it, but rule 4 and the spec forbid it, and the reply couldn't even name the new flaw. So such a release is passed over, and if every fix of a critical flaw adds a low one, there's no update, as in a check without `min_severity`.
+None.
 
 ## Rules that must always hold
 
@@ -23,6 +23,7 @@
 15. `min_severity` never changes a build's `status`.
 16. A check that leaves out `min_severity` is answered as one with `low`, which leaves out no advisory.
 17. Recording a build that no released build takes code from never changes the answer to my check, or whether I get one.
+18. My check's answer and a staged build's state go by every published advisory and the build's whole history, however large those are.
 
 ## Other rules that a user would notice
 

@@ -1,5 +1,7 @@
 # Reviews
 
+The six bugs below have since been fixed. README.md has the limits as they are now.
+
 ## 2027-01-07, of 225576f
 
 Three bugs, all with an image: a build that bundles thousands of packages. Each was seen on the built server, with its default settings. No wrong status, wrong update or early advisory was found.

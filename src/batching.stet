@@ -1,6 +1,6 @@
-// Decides which of the builds that a reply needs are judged together. That only
-// affects the cost: a library that many packages hold should be read once, and large histories with
-// little in common apart, since a batch's whole history is in memory at once.
+// Decides which of the builds that a reply needs are judged together. That only affects the cost: a
+// library that many packages hold should be read once, and large histories with little in common
+// apart, since a batch's whole history is in memory at once.
 import ./catalog { BuildId, Catalog, Release }
 import ./family { Family }
 import ./releases

@@ -119,7 +119,7 @@ fn stage_users_of_library(staff: web.Client) {
   stage_and_publish(staff, "1,000 users of a library", draft)
 }
 
-// Judging this takes longer than the second that a change is usually given.
+// Publishing has to judge 12,000 builds under 2,000 advisories, inside its change.
 fn stage_end_of_longer_library(staff: web.Client) {
   builds = chain("lib", 6 * library_builds)
   record(staff, builds)
