@@ -12,7 +12,7 @@ pub data Node {
   drops: List<Text> = [],    // The packages whose inherited copies it removes.
 }
 
-pub spec fn Node.has_sources_before(self, end: Int) -> Bool {
+spec fn Node.has_sources_before(self, end: Int) -> Bool {
   (every parent in @parents { parent < end }) and (every bundled in @bundles { bundled < end })
 }
 
@@ -228,7 +228,7 @@ spec fn gets_flawed_copy(nodes: [Node], earlier: [Exposure], node: Node, held: I
       and any parent in node.parents { earlier[parent].in_copies.has(held) })
 }
 
-pub spec fn leaves_alone(nodes: [Node], node: Node, held: Int) -> Bool {
+spec fn leaves_alone(nodes: [Node], node: Node, held: Int) -> Bool {
   not node.drops.has(nodes[held].package)
     and every bundled in node.bundles { nodes[bundled].package != nodes[held].package }
 }
