@@ -54,8 +54,8 @@ The last reply has the advisory, and this in its `packages`:
 - A build inherits its parents' copies. List one in `bundles` only where it's imported, which replaces any inherited copies of that package, and list a package in `drops` where its copies are removed. If a build patches its copy in place, name that build as fixed.
 - A build is private until it's released to a branch. A package's **current** build on a branch is its latest release that isn't withdrawn, and a branch **lacks a fix** while any current build is affected.
 - A branch also lacks a fix while a package has nothing on offer there, and any of its releases there is affected. The branch's `builds` then has the latest of those, with `"withdrawn": true`.
-- The latest release is current even if it's an older build, which is how to roll back. To have an old build only recognized, release it and then withdraw it.
-- A check calls each build `affected`, `clear` or `unknown`. The **update** is a later release on the user's branch that removes a published flaw and adds none. Of those it's the one that leaves the fewest, and then the newest.
+- A check calls each build `affected`, `clear` or `unknown`. The **update** is a later release on the user's branch that removes a published flaw and adds none, however serious the one that it would fix. Of those it's the one that leaves the fewest, and then the newest.
+- The users of a withdrawn build may be sent to an earlier release, and nobody else is. A build that was only released to other branches is still judged, but is only updated to a build that derives from it.
 - A check's `min_severity` leaves the advisories whose published severity is below it out of every list in the reply. The update then has to remove one of the rest, and is the one that leaves the fewest of the rest, and then the newest. It still adds no published flaw of any severity. A build's `status` still goes by every advisory, so one with only lesser flaws is `affected`, with no advisories and no update.
 
 ## Staging fixes
@@ -71,6 +71,14 @@ A draft's `staged` lists `{branch, package, version}`, and stays private until t
 | `ready` | None of those | Releases it, as the current build |
 
 `behind` and `adds_flaw` need a current build. The refusal is 409 `not_ready`, with the first entry that blocks as its `field`, and nothing is saved. Each of the status's `branches` has an `after_publishing`, with the `lacks_fix` and `builds` that it would have if just the ready builds were released. The list of drafts gives the supported branches that would still lack a fix as `branches_not_ready`, and says whether each draft is `blocked`. To add a late backport, stage it in an amendment. A retraction releases what it stages too.
+
+## Things that may surprise you
+
+- **Releasing a build that the branch has had before doesn't roll back.** It keeps its first place in the order, so the later releases stay ahead of it. To roll back, withdraw those later releases.
+- **A repeated release undoes a withdrawal.** A script that sends its whole list again puts every withdrawn build in it back on offer, with no warning.
+- **Old releases that are loaded late hide a fix until they're withdrawn.** A build that's new to a branch becomes current, however old it is. If you release a fix and then the flawed builds before it, the branch lacks the fix, and their users get no update. To have an old build only recognized, release it and then withdraw it.
+- **A staged build ships any embargoed fix that it derives from.** Other drafts don't count when it's judged, so it can be `ready`, with no warning. Publishing it sends out the other draft's fix inside it, though not that draft's words, and the other draft's own entry is then `behind`.
+- **After a crash, a data file that's been cut short is opened as it is.** The server logs a torn line, and starts without the changes that were cut off. After a clean stop, it refuses to open such a file.
 
 ## Routes
 
@@ -97,57 +105,49 @@ A build is written `{"package", "version"}`. Each role may also use the routes a
 
 From least to most severe, `severity` is `low`, `medium`, `high` or `critical`. So is `min_severity`, which is `low` if it's left out. `embargo_ends` is an RFC 3339 time or null, and has to be sent. Lists come in pages: pass `limit` (up to 200), and a reply's `next` as `from`. A draft's status takes no `limit`, and only has a `next` once its builds and their `in_copies` pass 100,000. A refusal is `{error, message}`, with the `field` at fault if there's one.
 
-## What's proved, and what isn't
+## What's proved, and what's only tested
 
-The numbers are those of the rules in NOTES.md. src/meaning.stet defines the proofs' terms, such as "affected".
+The compiler proves some things about the code for every input, and the rest is tested. `stet prove --thorough` checks the proofs, and `stet test --thorough --scripts` runs the tests. src/meaning.stet defines the words that the proofs use, such as "affected".
 
-**Gaps that the rules share**
-- The proofs say that an answer is right, and not that one comes. Any request can still panic, or run out of time or memory. "Known limits" says at what sizes.
+**Embargoes.** It's proved that no draft, nor anything that one stages, affects what the public is told of branches, releases, advisories and checks. What publishing saves for the public doesn't depend on other drafts, earlier revisions or the embargo's date, and every route for drafts or builds needs a sign-in. It's only tested that each public route sends just the proved answer, and that `/login`, `/healthz`, headers and the log give nothing away. Those tests compare the bytes that the public is sent with and without a secret, but not how long they take to come.
+
+**Unreleased builds.** It's proved that a check calls a build `unknown`, and says no more of it, just when it hasn't been released to any branch. An advisory's page names only released builds, apart from what its authors wrote in its text. It's only tested that a package's list of releases has no other build, that recording an unreleased fix changes no public answer, and that a check does the same work whatever is recorded that no released build takes code from. An advisory's page does read such builds, as "Known limits" says.
+
+**Statuses.** It's proved that each build's status is exactly what "How answers are worked out" gives, and that no import or drop clears a flaw in a build's own code. No build can be recorded as taking code from itself, or from a build that isn't recorded. It's only tested that a valid batch of builds is accepted, that the staff's `in_own_code` and `in_copies` are right, and that the pages of a draft's status come to an end.
+
+**Checks.** It's proved that a check lists every published advisory at or above `min_severity` that applies to a released build, and no other, however many advisories there are and however long the history is. So a critical advisory is never left out, and with `low` none is. A build is `clear` just when it's released and no published advisory applies, whatever `min_severity` is. It's only tested that a missing `min_severity` means `low`, that a value which isn't a severity is refused, and that `supported` is right.
+
+**Updates.** It's proved that an update removes a published flaw at or above `min_severity` and adds none of any severity, and that its `fixes` and `leaves` are right. It's on offer on your branch, and is a later release than yours, unless yours was withdrawn. If yours was never released there, it derives from yours instead. You're given such an update whenever there is one. It's only tested that you get the one that leaves the fewest flaws, and then the newest. The function that chooses is proved to leave the fewest, if the library counts a set rightly, but that proof doesn't reach the reply.
+
+**Branches.** It's proved that an advisory's page lists just the supported branches, says that one lacks a fix exactly when "How answers are worked out" does, and then shows an affected build of each package at fault. A branch that isn't said to lack a fix offers a build without the flaw for every package that has had the flaw there. The staff's list of drafts names every supported branch that lacks each fix. It's only tested that it names no others, and that a branch lists its fixed builds. The branches in a draft's status, `after_publishing` and `branches_not_ready` are only tested too.
+
+**Releases.** It's proved that a valid release puts its builds on offer and changes no other, that a valid withdrawal takes them off, and that no release is ever removed or moved in the order. It's only tested that a new release becomes current, and that a withdrawal leaves other builds alone.
+
+**Publishing.** It's proved that only a coordinator or an admin changes an advisory, and only to the exact words of a draft whose embargo has ended. Publishing is refused if the revision isn't the current one or the embargo holds, and otherwise only if a staged build blocks. A refusal publishes and releases nothing. A draft's words and staged builds only change with a new revision, and never in the step that publishes it. An advisory's page and a check show the published title, severity and retraction. It's only tested that the revision that's checked is the one that the coordinator sent, that publishing it again changes nothing, and that `GET /advisories` and an advisory's dates are right.
+
+**Staged builds.** It's proved that each entry's state is worked out as "Staging fixes" says, from every published advisory and the build's whole history. The step that publishes a revision leaves each of its staged builds released, though one that was withdrawn stays withdrawn. A build that it releases is on offer and doesn't have that advisory's flaw. If it replaces a current build, it derives from that one and adds no other published flaw. No other work on a draft changes a release, and none changes a branch or a build. It's only tested that such a build becomes current, that a draft's status and the list's `blocked` show those states, and that a refusal names the right entry.
+
+**Admins.** It's proved that `REMOVE_ADMIN` only removes the admin with that name, and only while there's another. It's only tested that it does remove them, that their password and tokens then stop working, and that the server exits or warns when it removes nobody. Which roles each route refuses is tested too.
+
+**Crashes.** Nothing about a crash is proved. Tests make each kind of write under simulated crashes, power losses and disk faults, and find it saved whole or not at all, and kept once it's acknowledged. That includes an advisory with its staged builds, and a start that removes an admin, but not signing in or out.
+
+All of the proofs share these gaps:
+- They say that an answer is right, and not that one comes. Any request can still panic, or run out of time or memory.
 - They go by what's recorded. A build whose parents or copies were recorded wrongly can be called `clear` when it isn't.
 - Reading a request, finding the caller's role, saving builds and drafts as they were sent, and writing the reply's JSON are only tested. So is the order of a reply's lists.
-- They trust the store, and say nothing of data files that were edited by other means. Rules 6 and 11 also rely on no two releases sharing a place in a branch's order, which is checked on every write.
+- They trust the store, and say nothing of data files that were changed by other means.
+- Three rules are checked on every write, and not proved. No two drafts get the same public number, and only one build of a package lacks a parent in it. No two releases of a package share a place in a branch's order, which the proofs about branches and staged builds rely on.
 
-| Rule | Proved | Only tested |
-|-|-|-|
-| 1. Embargoes | What the public is told of branches, releases, advisories and checks doesn't depend on any draft. What publishing saves for them doesn't depend on other drafts, earlier revisions or the embargo's date. Every route for drafts or builds needs a sign-in. | That each public route sends just that answer, and that `/login`, `/healthz`, headers and the log give nothing away. That recording an unreleased fix changes no public answer. For a check, see rule 17. |
-| 2. Publishing | Only a coordinator or an admin changes an advisory, and only to the exact words of a draft whose embargo has ended. Publishing is refused if the revision isn't the current one or the embargo holds, and otherwise only if a staged build blocks. A draft's words and staged builds only change with a new revision, and never in the step that publishes it. An advisory's page and a check show the published title, severity and retraction. | That the revision that's checked is the one that the coordinator sent. What `GET /advisories` lists, and an advisory's dates. |
-| 3. Statuses | Each build's status is exactly what "How answers are worked out" gives. No import or drop clears a flaw in a build's own code. No build can be recorded as taking code from itself, or from a build that isn't recorded. | That a valid batch of builds is accepted. The staff's `in_own_code` and `in_copies`, and that the pages of a draft's status come to an end. |
-| 4. Updates | An update removes a published flaw at or above `min_severity`, and adds none of any severity. It's on offer on your branch, and is a later release than yours. If yours was withdrawn it may be an earlier one, and if yours was never released there it derives from yours. Its `fixes` and `leaves` are right. If there's such an update, you're given one. | That it's the one that leaves the fewest flaws, and then the newest. The first is proved of the function that chooses, given that the library counts a set rightly, but not of the reply. |
-| 5. Unknown builds | A check calls a build `unknown`, and says no more of it, just when it hasn't been released to any branch. It's `clear` just when it's released and no published advisory applies. An advisory's page names only released builds, apart from what its authors wrote in its text. | That the list of a package's releases has no other build. |
-| 6. Branches | An advisory's page lists just the supported branches. One lacks a fix just when a package's current build there is affected, or a package has nothing on offer and an affected release there. The page lists that build, or the latest such release. A branch that isn't said to lack a fix offers a build without the flaw, for every package that has had the flaw there. In the staff's list of drafts, a draft names every supported branch that lacks its fix. A valid release puts its builds on offer and changes no other, and a valid withdrawal takes them off. No release is ever removed, or moved in the order. | That a new release becomes current, and that a withdrawal leaves other builds alone. That a branch lists its fixed builds. The branches in a draft's status, `after_publishing`, `branches_not_ready`, and a check's `supported`. |
-| 7. Crashes | Nothing. | All of it. |
-| 8. Removed admins | Nothing. | All of it. |
-| 9. The last admin | `REMOVE_ADMIN` only removes the admin with that name, and only while there's another admin. | That it does remove them, and that the server exits or warns when it doesn't. |
-| 10. Publishing together | The step that publishes a revision leaves each of its staged builds released to its branch, though one that was withdrawn stays withdrawn. A refusal publishes and releases nothing. | That the step is saved whole in a crash. |
-| 11. Staged builds | Each entry's state is worked out exactly as "Staging fixes" says. A build that publishing releases is on offer, and doesn't have that advisory's flaw. If it replaces a current build, it derives from that one, and adds no other published flaw. | That it becomes current. That a draft's status shows those states, and the list's `blocked`. Which entries are refused when they're sent, and which one a `not_ready` names. |
-| 12. Staging in private | What's staged is part of a draft, so rule 1's proof covers it. Even after publishing, it only shows in the releases. | As for rule 1, since a staged build has to be recorded first. |
-| 13. Work on drafts | No step changes both a draft and a branch or a build. One that changes a draft changes no release, except that publishing adds those that it stages. | That publishing the same revision again changes nothing. |
-| 14. Serious flaws | A check lists every published advisory at or above `min_severity` that applies to a released build, and no other, both for that build and in the reply's `advisories`. A critical one is never left out. | That any other value of `min_severity` is refused. |
-| 15. The same status | Two checks that differ only in `min_severity` give each build the same status. | Nothing more. |
-| 16. Checks without `min_severity` | With `low`, no advisory is left out. | That leaving it out means `low`. |
-| 17. Private builds and checks | Nothing beyond rules 3 to 5. | That a check reads the same builds, in the same batches, whatever is recorded that no released build takes code from. So those change neither its reply nor its work. |
-| 18. Whole histories | What rules 4, 11 and 14 prove of a check and of a staged build's state is for any number of advisories and any length of history. So an answer that comes has left nothing out. | That one comes in time, at the sizes below. Past "Known limits", the request fails. |
+The compiler also keeps the drafts apart. Only the staff's draft routes and src/state.stet can call the code that reads them, though a function that's added to src/state.stet could pass one on. No change may skip the proofs of the rules on stored data, and only src/admins.stet may use the permission that removes an admin.
 
-**Checked by the compiler.** Only the staff's draft routes and src/state.stet can call the code that reads drafts, and only main can call those routes' module. Any module may use src/state.stet, so a function added there could pass a draft on. No change may skip the proofs of the rules on stored data. Only src/admins.stet may use the permission that removes an admin, and only main can call it.
+Beside the proofs, the tests compare statuses, branches, staged builds and whole checks with a plain model, as random histories change. The scripts in test/ run the built server on large images and on thousands of programs that share libraries. They require answers within 10 s, and that the cost doesn't multiply with the advisories, the copies or the drafts on a page. Tests in src/ bound the memory that each build and advisory may take.
 
-**Checked on every write.** The named rules in src/state.stet are tested as well as proved. Three more are checked and not proved: no two drafts get the same public number, no two releases of a package share a place on a branch, and only one build of a package lacks a parent in it.
+## Known limits
 
-**Tested**
-- In small histories, the public is sent the same bytes with and without a secret. The secrets are drafts that are held, refused publication, revised, past their embargo or discarded, held amendments and retractions, changes of severity, unreleased fixes, and builds that are staged. How long a reply takes isn't compared. An advisory's page does still go through the unreleased builds that its flaw reaches, and 100,000 of those added 50 ms here.
-- Statuses, branches, staged builds' states, branches after publishing, the branches in the list of drafts and whole answers to checks at each `min_severity` agree with a plain model, in random histories, after each correction, release, withdrawal, staging, publication, amendment, retraction and change of support. So does which corrections and publications are refused.
-- Following over 1,000 flaws at once, through builds that hold dozens of copies, agrees with following each alone.
-- Each write to builds, branches, releases, drafts, advisories and accounts is made under crashes, power losses and disk faults. It's saved whole or not at all, and kept once it's acknowledged. So are an advisory and its staged builds together, and a start that removes an admin. Signing in and out aren't tested that way here.
-- Each route refuses the roles that it isn't for, and each named rule on stored data refuses a bad change.
-- With 100,000 builds and 2,000 advisories, the built server answers a check of 20,000 builds, with or without a `min_severity`. That took about 0.5 s here.
-- A check costs little more for 100 releases of a package, or for 100 small packages that share a library's long history, than for one. Otherwise its cost grows in step with the builds and copies in the list's history.
-- With 2,000 programs of 30 builds that each bundle 20 libraries, and 1,000 advisories on those, these are each answered within 10 s: a check of them all, the status and the publishing of 1,000 staged rebuilds, and a page of 200 drafts. So are those requests for an image of 5,000 packages with 20 builds each and 2,500 advisories. Each took under 1 s here.
-- In five ways of sharing libraries, 50 times the advisories make a check and a draft's status take at most 5 times as long, plus a second. So does a page of 200 drafts, or of 50 that stage builds, against a page of one. With 3,000 advisories on an image, a check or judging a staged build takes at most 1 KB of memory for each build and advisory.
-- Under one advisory, an image with 5,000 flawed copies and 8,000 rebuilds is answered within 10 s on each route that traces it. That took under 0.1 s here. With 2,000 copies and 1,000 rebuilds, in lines, fans or merges, a reply takes at most 2 KB of memory for each build.
-- With 1,000 staged builds and 2,000 other advisories, the status, the list of drafts and publishing are each answered within 10 s. That took under 0.1 s here. With 100 builds of each package, or a shared library that has 2,000 builds and advisories, it took up to 2 s.
-
-**Known limits.** A request may use 256 MiB, and gets 507 past that, or 413 if it's publishing. It has 30 s, and publishing has 10 s of work, during which other writes wait. These were measured with the default settings, four cores and short names. Longer names take more memory.
+A request may use 256 MiB, and gets 507 past that, or 413 if it's publishing. It has 30 s, and publishing has 10 s of work, during which other writes wait. These were measured with the default settings, four cores and short names. Longer names take more memory.
 - **One package's history** has to fit in memory, along with all that it bundles. An image with 500,000 builds in its history was checked in 0.7 s. With 550,000 it got 507, and so did a page of drafts whose flaws reach it.
 - **One advisory's reach** has to fit too, for its page and its draft's status. With 60,000 builds those took under 1 s, and with 600,000 they got 507. That draft could still be listed and published.
+- **An advisory's page reads the unreleased builds that its flaw reaches,** unlike a check. It names none of them, but 100,000 added 50 ms, so its timing can show that there are a great many. They also count toward the limit on its reach.
 - **Advisories** are followed 512 at a time. An image of 100,000 builds with 100,000 advisories was checked in 0.4 s. The 2,000 programs took 3 s with 20,000 advisories on their libraries, and 20,000 such programs took 4 s with 1,000.
 - **A reply** has to fit. A check that told 2,000 programs of 5,000 advisories each, and of the updates that fix them, sent 97 MB. With 20,000 each it got 507, and the list has to be sent in parts.
 - **`GET /drafts`** reads a history once for the whole page. A page of 200 took 5 s where its flaws reached 3,000,000 builds, or the 20,000 programs. A page of drafts that stage many builds ends early, with a `next`.

@@ -1,5 +1,5 @@
 // A service that publishes fix advisories for an operating system's packages. NOTES.md lists what
-// must always hold, and README.md says what checks each of those rules.
+// must always hold, and README.md says what's proved and what's only tested.
 import cores
 import settings
 import system
