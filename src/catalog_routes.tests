@@ -60,6 +60,18 @@ test "a batch with a bad record saves nothing" {
   })
 }
 
+test "a name has up to 200 letters, and a batch with a longer one saves nothing" {
+  with_server(() => {
+    (mia, longest) = (hire("mia", "maintainer"), "a".repeat(200))
+    builds = [build("b/0"), build("{longest}/0")]
+    expect record(mia, builds[1..]).status() == 204
+
+    too_long = json.object().put("builds", builds).finish().replace(longest, "{longest}a")
+    expect refusal(mia.post("/builds", too_long)) == "400 bad_request builds[1].package"
+    expect record(mia, [build("b/1")]).status() == 204
+  })
+}
+
 test "a correction can put an older build first, but can't close a cycle or cut a history" {
   with_server(() => {
     mia = hire("mia", "maintainer")

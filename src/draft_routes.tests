@@ -55,6 +55,23 @@ test "a draft has to make sense" {
   })
 }
 
+test "a title has up to 300 bytes, and a description up to 20,000" {
+  with_server(() => {
+    (mia, title) = (maintainer_of_zlib(), "é".repeat(150))
+    expect mia.post("/drafts", draft_json(title, "zlib/1")).status() == 201
+    expect refusal(mia.post("/drafts", draft_json("{title}a", "zlib/1"))) == "400 bad_request title"
+
+    expect mia.post("/drafts", described_in(20_000)).status() == 201
+    expect refusal(mia.post("/drafts", described_in(20_001))) == "400 bad_request description"
+    expect mia.get("/drafts").int_at("drafts.size") == 2
+  })
+}
+
+fn described_in(bytes: Size) -> Text {
+  draft_json("Overflow", "zlib/1")
+    .replace(`"high"`, "\"high\",\"description\":\"{"x".repeat(bytes)}\"")
+}
+
 test "of two edits to the same revision, only one is saved" {
   with_server(() => {
     mia = maintainer_of_zlib()
