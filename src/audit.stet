@@ -4,8 +4,8 @@ part proofs/audit
 import bitset { BitSet }
 import json { Json }
 import ./advisory { Severity }
-import ./batching { Batch, Item, Sources }
-import ./catalog { BuildId, Catalog, Name, Release }
+import ./batching { Batches, Item, Released }
+import ./catalog { BuildId, Catalog, Name }
 import ./family { Family }
 import ./meaning { applies, helps, is_listed, is_released, is_serious, may_move }
 import ./releases
@@ -130,22 +130,10 @@ pub fn audit(
     Finding { package: item.package, version: item.version, status: :unknown }
   })
 
-  known = known_items(catalog, branch, installed)
-  var done: Size = 0
-  while done < known.size {
-    batch = Batch.read(catalog, branch, known[done..])
-    end = done + batch.size
-    history = History.of(catalog, branch, min_severity, batch, known[done..end])
-    for next in done..end {
-      invariant every at, item in installed {
-        findings[at].answers(catalog, branch, min_severity, item)
-          or any each in known[next..] { each.at == at }
-      }
-
-      findings[known[next].at] = history.finding(known[next].id)
-    }
-
-    done = end
+  known = installed.map(item => public_build(catalog, item))
+  for batch in Batches(catalog, branch, known) {
+    history = History.of(catalog, branch, min_severity, batch.family, batch.released, batch.items)
+    for item in batch.items { findings[item.at] = history.finding(item.id) }
   }
 
   findings
@@ -166,34 +154,6 @@ pub proof fn min_severity_changes_no_status(
   }
 }
 
-// Returns the items that name a released build, sorted.
-fn known_items(catalog: Catalog, branch: Str, installed: [Installed]) -> List<Item> {
-  claim are_known_of(catalog, installed, result)
-
-  var known = List<Item>(), sources = Sources()
-  for at, item in installed {
-    invariant are_known_of(catalog, installed[..at], known)
-
-    id = public_build(catalog, item) else continue
-
-    // A batch also reads the package's releases, and the current one tends to have the most
-    // history.
-    newest = releases.current(catalog, branch, id.package) else id
-    known.push(Item { main_source: sources.main_of(catalog, newest), id, at })
-  }
-
-  known.sorted()
-}
-
-spec fn are_known_of(catalog: Catalog, installed: [Installed], known: [Item]) -> Bool {
-  (every each in known {
-    each.at < installed.size and installed[each.at].names(each.id) and is_released(catalog, each.id)
-  })
-    and every at, item in installed {
-      not item.is_known(catalog) or any each in known { each.at == at }
-    }
-}
-
 fn public_build(catalog: Catalog, item: Installed) -> BuildId? {
   claim if result is some(id) {
     item.names(id) and is_released(catalog, id)
@@ -209,7 +169,7 @@ fn public_build(catalog: Catalog, item: Installed) -> BuildId? {
 // severe ones are here too, since they count for a build's status and for an update's safety.
 type History {
   family: Family,
-  released: Map<Text, List<(BuildId, Release)>>,
+  released: Released,
   numbers: List<Int>,  // The advisories, in order.
   serious: BitSet,     // The places of those that the check asks about.
   survey: Survey,      // Of the installed builds, and of their packages' releases.
@@ -220,9 +180,7 @@ type History {
   catalog: ProofOnly<Catalog>,
 }
   claim @family.mirrors(@catalog)
-  claim every package, listed in @released {
-    releases.are_releases_of(@catalog, @branch, package, listed)
-  }
+  claim batching.are_releases_to(@catalog, @branch, @released)
   claim @survey.is_under_published(@catalog, @numbers)
   claim every k, number in @numbers {
     @serious.has(k) == is_serious(@catalog, @min_severity, number)
@@ -232,14 +190,14 @@ fn History.of(
   catalog: Catalog,
   branch: Str,
   min_severity: Severity,
-  take batch: Batch,
+  take builds: Family,
+  take released: Released,
   items: [Item],
 ) -> History {
-  proved require batch.is_from(catalog, branch)
+  proved require builds.mirrors(catalog) and batching.are_releases_to(catalog, branch, released)
   claim identical(result.catalog, catalog) and result.branch == branch
   claim result.min_severity == min_severity
 
-  Batch { family: builds, released, .. } = take batch
   var ids = items.map(item => item.id)
   for _, listed in released { ids.append(listed.map(((id, _)) => id)) }
   (numbers, found) = survey.of_published(catalog, builds, ids)

@@ -22,15 +22,8 @@ fn record_any(edit rng: Rng, edit catalog: Catalog, package_count: Size) -> Buil
 
 // Returns each batch's items, and the builds that it reads for them.
 fn work_on(catalog: Catalog, installed: [Installed]) -> List<(List<Item>, List<BuildId>)> {
-  known = known_items(catalog, "stable", installed)
-  var work = List<(List<Item>, List<BuildId>)>(), done: Size = 0
-  while done < known.size {
-    batch = Batch.read(catalog, "stable", known[done..], min_builds: 4)
-    work.push((known[done..done + batch.size], batch.family.ids))
-    done += batch.size
-  }
-
-  work
+  known = installed.map(item => public_build(catalog, item))
+  Batches(catalog, "stable", known, min_builds: 4).map(batch => (batch.items, batch.family.ids))
 }
 
 test "a check does the same work, whatever is recorded and not released" (seed: u64) {

@@ -4,20 +4,11 @@ import ./samples { build, id }
 
 // Returns the size of each batch, for a check of every build of version 1.
 fn batch_sizes(builds: List<BuildRecord>, min_builds: Int = 0) -> List<Int> {
-  var catalog = Catalog {}, sources = Sources(), items = List<Item>(), sizes = List<Int>()
+  var catalog = Catalog {}
   catalog.branches.put("stable", Branch { is_supported: true })
   recording.record(edit catalog, recording.Batch { builds })
-  for at, it in builds.filter(it => it.version == "1") {
-    main_source = sources.main_of(catalog, id("{it.package}/1"))
-    items.push(Item { main_source, id: id("{it.package}/1"), at })
-  }
-
-  items.sort()
-  while sizes.sum() < items.size {
-    sizes.push(Batch.read(catalog, "stable", items[sizes.sum()..], min_builds).size)
-  }
-
-  sizes
+  ids = builds.filter(it => it.version == "1").map(it => some(id("{it.package}/1")))
+  Batches(catalog, "stable", ids, min_builds).map(batch => batch.items.size)
 }
 
 // Versions a, b and c.
@@ -89,24 +80,12 @@ test "a shared history isn't read for each package, however long their own histo
     })
   }
 
-  var catalog = Catalog {}, sources = Sources()
+  var catalog = Catalog {}
   for batch in builds.chunks(1_000) {
     recording.record(edit catalog, recording.Batch { builds: batch })
   }
 
-  items = List
-    .filled_by(200, at => {
-      latest = id("p{at}/{own_builds - 1}")
-      Item { main_source: sources.main_of(catalog, latest), id: latest, at }
-    })
-    .sorted()
-
-  var done: Size = 0, builds_read = 0
-  while done < items.size {
-    batch = Batch.read(catalog, none, items[done..], min_builds: 1_000)
-    builds_read += batch.family.ids.size
-    done += batch.size
-  }
-
-  expect builds_read <= 3 * builds.size
+  latest = List.filled_by(200, n => some(id("p{n}/{own_builds - 1}")))
+  builds_read = Batches(catalog, none, latest, min_builds: 1_000).map(it => it.family.ids.size)
+  expect builds_read.sum() <= 3 * builds.size
 }

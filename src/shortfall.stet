@@ -2,7 +2,7 @@
 // large history, which is read once for the page.
 import bitset { BitSet }
 import ./advisory { Advisory }
-import ./batching { Batch }
+import ./batching { Batches }
 import ./catalog { BuildId, Catalog }
 import ./coverage
 import ./meaning { is_affected, is_pulled, is_sole_current }
@@ -172,23 +172,11 @@ fn flaws_in(catalog: Catalog, advisories: [Advisory], ids: [BuildId]) -> List<Bi
     survey.are_all_that_affect(catalog, advisories, id, result[at])
   }
 
-  var found = List.filled(ids.size, BitSet()), done: Size = 0
-  items = batching.items_of(catalog, ids)
-  while done < items.size {
-    batch = Batch.read(catalog, none, items[done..])
-    end = done + batch.size
-    own = items[done..end]
-    surveyed = survey.of_drafts(proof_only(catalog), batch.family, advisories, own.map(it => it.id))
-    for next in done..end {
-      invariant found.size == ids.size and every at, id in ids {
-        survey.are_all_that_affect(catalog, advisories, id, found[at])
-          or any item in items[next..] { item.at == at }
-      }
-
-      found[items[next].at] = surveyed.flaws_in(items[next].id)
-    }
-
-    done = end
+  var found = List.filled(ids.size, BitSet())
+  for batch in Batches(catalog, none, ids.map(id => some(id))) {
+    own = batch.items.map(item => item.id)
+    surveyed = survey.of_drafts(proof_only(catalog), batch.family, advisories, own)
+    for item in batch.items { found[item.at] = surveyed.flaws_in(item.id) }
   }
 
   found

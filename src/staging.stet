@@ -2,7 +2,7 @@
 import error
 import json { Json }
 import ./advisory { Advisory }
-import ./batching { Batch }
+import ./batching { Batches }
 import ./catalog { BuildId, Catalog, Name, unknown_branch, unknown_build }
 import ./coverage { BranchStatus }
 import ./family { Family }
@@ -138,19 +138,14 @@ pub fn judge_all(catalog: Catalog, plans: [Plan]) -> List<List<Readiness>> {
   }
 
   advisories = plans.map(plan => plan.advisory)
-  items = batching.items_of(catalog, waiting.map(place => place.entry(plans).id()))
-  var done: Size = 0
-  while done < items.size {
+  for batch in Batches(catalog, none, waiting.map(place => some(place.entry(plans).id()))) {
     invariant are_judged(catalog, plans, judged)
 
-    Batch { size, family: builds, .. } = Batch.read(catalog, none, items[done..])
-    places = items[done..done + size].map(item => waiting[item.at])
-    flaws = Flaws.of(catalog, advisories, builds, places.map(place => place.entry(plans)))
+    places = batch.items.map(item => waiting[item.at])
+    flaws = Flaws.of(catalog, advisories, batch.family, places.map(place => place.entry(plans)))
     for place in places {
       judged[place] = flaws.state_of(catalog, place.plan, plans[place.plan].own, place.entry(plans))
     }
-
-    done += size
   }
 
   List.filled_by(plans.size, k => List.filled_by(plans[k].staged.size, at => {
