@@ -9,7 +9,7 @@ import ./catalog { BuildId, Catalog, Name }
 import ./family { Family }
 import ./meaning { applies, helps, is_listed, is_released, is_serious, may_move }
 import ./releases
-import ./survey { Survey }
+import ./survey { PublishedFlaws }
 import ./updates
 
 // These aren't Names, so that one odd local package doesn't get a whole list refused.
@@ -132,8 +132,8 @@ pub fn audit(
 
   known = installed.map(item => public_build(catalog, item))
   for batch in Batches(catalog, branch, known) {
-    history = History.of(catalog, branch, min_severity, batch.family, batch.released, batch.items)
-    for item in batch.items { findings[item.at] = history.finding(item.id) }
+    auditor = Auditor.of(catalog, branch, min_severity, batch.family, batch.released, batch.items)
+    for item in batch.items { findings[item.at] = auditor.finding(item.id) }
   }
 
   findings
@@ -165,58 +165,43 @@ fn public_build(catalog: Catalog, item: Installed) -> BuildId? {
   if releases.is_public(catalog, id) { id } else { none }
 }
 
-// A batch's builds, under each published advisory whose flaw entered any of them. The less
-// severe ones are here too, since they count for a build's status and for an update's safety.
-type History {
-  family: Family,
+// Answers a check for one batch of its builds.
+type Auditor {
+  // Of the installed builds and their packages' releases. The less severe flaws are here too, since
+  // they count for a build's status and for an update's safety.
+  flaws: PublishedFlaws,
+  serious: BitSet,  // The places of those that the check asks about.
   released: Released,
-  numbers: List<Int>,  // The advisories, in order.
-  serious: BitSet,     // The places of those that the check asks about.
-  survey: Survey,      // Of the installed builds, and of their packages' releases.
-
-  // What it was read from.
   branch: Str,
   min_severity: Severity,
-  catalog: ProofOnly<Catalog>,
 }
-  claim @family.mirrors(@catalog)
-  claim batching.are_releases_to(@catalog, @branch, @released)
-  claim @survey.is_under_published(@catalog, @numbers)
-  claim every k, number in @numbers {
-    @serious.has(k) == is_serious(@catalog, @min_severity, number)
+  claim batching.are_releases_to(@flaws.catalog, @branch, @released)
+  claim every k, number in @flaws.numbers {
+    @serious.has(k) == is_serious(@flaws.catalog, @min_severity, number)
   }
 
-fn History.of(
+fn Auditor.of(
   catalog: Catalog,
   branch: Str,
   min_severity: Severity,
   take builds: Family,
   take released: Released,
   items: [Item],
-) -> History {
+) -> Auditor {
   proved require builds.mirrors(catalog) and batching.are_releases_to(catalog, branch, released)
-  claim identical(result.catalog, catalog) and result.branch == branch
+  claim identical(result.flaws.catalog, catalog) and result.branch == branch
   claim result.min_severity == min_severity
 
   var ids = items.map(item => item.id)
   for _, listed in released { ids.append(listed.map(((id, _)) => id)) }
-  (numbers, found) = survey.of_published(catalog, builds, ids)
+  flaws = PublishedFlaws.of(catalog, builds, ids)
 
   var serious = BitSet()
-  for k, number in numbers {
+  for k, number in flaws.numbers {
     if severity_of(catalog, number).is_at_least(min_severity) { serious.add(k) }
   }
 
-  History {
-    family: builds,
-    released,
-    numbers,
-    serious,
-    survey: found,
-    branch,
-    min_severity,
-    catalog: proof_only(catalog),
-  }
+  Auditor { flaws, serious, released, branch, min_severity }
 }
 
 fn severity_of(catalog: Catalog, number: Int) -> Severity {
@@ -224,23 +209,29 @@ fn severity_of(catalog: Catalog, number: Int) -> Severity {
     else panic("an index names no advisory")
 }
 
-fn History.finding(self, id: BuildId) -> Finding {
-  claim result.is_about(@catalog, @branch, @min_severity, id)
+fn Auditor.finding(self, id: BuildId) -> Finding {
+  claim result.is_about(@flaws.catalog, @branch, @min_severity, id)
 
-  advisories = @numbers_of(id)
-  status: Verdict = if @survey.flaws_in(id).first_from(0) is none { :clear } else { :affected }
+  advisories = @flaws.numbers_of(id, among: @serious)
+  status: Verdict = if @flaws.survey.flaws_in(id).first_from(0) is none {
+    :clear
+  } else {
+    :affected
+  }
+
   update = if advisories.is_empty() { none } else { @update(id) }
   Finding { package: id.package, version: id.version, status, advisories, update }
 }
 
-fn History.update(self, id: BuildId) -> Update? {
-  claim is_update_for(@catalog, @branch, @min_severity, id, result)
+fn Auditor.update(self, id: BuildId) -> Update? {
+  claim is_update_for(@flaws.catalog, @branch, @min_severity, id, result)
 
-  installed = @survey.flaws_in(id)
+  installed = @flaws.survey.flaws_in(id)
   candidates = @candidates(id)
-  offered = candidates.map(candidate => @survey.flaws_in(candidate))
+  offered = candidates.map(candidate => @flaws.survey.flaws_in(candidate))
   prove every at, candidate in candidates {
-    updates.helps(@serious, installed, offered[at]) == helps(@catalog, @min_severity, id, candidate)
+    updates.helps(@serious, installed, offered[at])
+      == helps(@flaws.catalog, @min_severity, id, candidate)
   } by {
     helps_alike(self, id, installed, candidate, offered[at])
   }
@@ -248,34 +239,22 @@ fn History.update(self, id: BuildId) -> Update? {
   chosen = candidates[try updates.choose(@serious, installed, offered)]
   Update {
     version: chosen.version,
-    fixes: @numbers_of(id, not_in: chosen),
-    leaves: @numbers_of(chosen),
+    fixes: @flaws.numbers_of(id, not_in: chosen, among: @serious),
+    leaves: @flaws.numbers_of(chosen, among: @serious),
   }
-}
-
-// Returns the serious advisories that apply to one build, less any that apply to another.
-fn History.numbers_of(self, id: BuildId, not_in: BuildId? = none) -> List<Int> {
-  claim every number: Int {
-    result.has(number)
-      == (is_listed(@catalog, @min_severity, number, id)
-        and not (not_in is some(other) and applies(@catalog, number, other)))
-  }
-
-  var listed = copy @survey.flaws_in(id)
-  listed.retain_all(@serious)
-  if not_in is some(other) { listed.remove_all(@survey.flaws_in(other)) }
-  survey.numbers_at(@numbers, listed)
 }
 
 // Returns the builds on offer that the installed one may move to, newest first.
-fn History.candidates(self, installed: BuildId) -> List<BuildId> {
-  claim every id: BuildId { result.has(id) == may_move(@catalog, @branch, installed, id) }
+fn Auditor.candidates(self, installed: BuildId) -> List<BuildId> {
+  claim every id: BuildId {
+    result.has(id) == may_move(@flaws.catalog, @branch, installed, id)
+  }
 
   released = @released.get(installed.package) else panic("the package isn't in the batch")
   on_offer = released.filter(((_, release)) => not release.is_withdrawn)
   (_, own) = released.first_where(((id, _)) => id == installed) else {
     // It came from another branch, so only descent can show that a build here is newer.
-    return @family.descendants(installed, on_offer.map(((id, _)) => id), @catalog)
+    return @flaws.family.descendants(installed, on_offer.map(((id, _)) => id), @flaws.catalog)
   }
 
   // From a withdrawn build, the way forward may be back.

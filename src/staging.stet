@@ -6,9 +6,9 @@ import ./batching { Batches }
 import ./catalog { BuildId, Catalog, Name, unknown_branch, unknown_build }
 import ./coverage { BranchStatus }
 import ./family { Family }
-import ./meaning { adds, applies, descends, is_affected, is_current, is_on_offer }
+import ./meaning { adds, descends, is_affected, is_current, is_on_offer }
 import ./releases
-import ./survey { Survey }
+import ./survey { PublishedFlaws, Survey }
 
 // A build, and the branch that it's meant for.
 pub data Staged { branch: Name, package: Name, version: Name }
@@ -142,9 +142,10 @@ pub fn judge_all(catalog: Catalog, plans: [Plan]) -> List<List<Readiness>> {
     invariant are_judged(catalog, plans, judged)
 
     places = batch.items.map(item => waiting[item.at])
-    flaws = Flaws.of(catalog, advisories, batch.family, places.map(place => place.entry(plans)))
+    of_batch = Judge.of(catalog, advisories, batch.family, places.map(place => place.entry(plans)))
     for place in places {
-      judged[place] = flaws.state_of(catalog, place.plan, plans[place.plan].own, place.entry(plans))
+      judged[place] =
+        of_batch.state_of(catalog, place.plan, plans[place.plan].own, place.entry(plans))
     }
   }
 
@@ -176,29 +177,22 @@ fn state_if_released(catalog: Catalog, entry: Staged) -> Readiness? {
   if release.is_withdrawn { :withdrawn } else { :released }
 }
 
-// A batch's staged builds and the current ones that they'd replace, under the drafts and under each
-// published advisory whose flaw entered any of them.
-type Flaws {
-  family: Family,
-  drafted: Survey,
-  numbers: List<Int>,  // The published advisories, lowest first.
-  published: Survey,
-
-  // What it was read from.
-  catalog: ProofOnly<Catalog>,
+// Works out the states of one batch of entries.
+type Judge {
+  drafted: Survey,            // Of the staged builds, under the drafts' own flaws.
+  published: PublishedFlaws,  // Of those, and of the current builds that they'd replace.
   advisories: ProofOnly<List<Advisory>>,
 }
-  claim @family.mirrors(@catalog) and @drafted.is_under_drafts(@catalog, @advisories)
-  claim @published.is_under_published(@catalog, @numbers)
+  claim @drafted.is_under_drafts(@published.catalog, @advisories)
 
-fn Flaws.of(
+fn Judge.of(
   catalog: Catalog,
   advisories: [Advisory],
   take builds: Family,
   entries: [read Staged],
-) -> Flaws {
+) -> Judge {
   proved require builds.mirrors(catalog)
-  claim identical(result.catalog, catalog) and result.advisories == advisories
+  claim identical(result.published.catalog, catalog) and result.advisories == advisories
 
   ids = entries.map(entry => entry.id())
   replaced = entries
@@ -206,46 +200,28 @@ fn Flaws.of(
     .filter(current => builds.has(current))
 
   drafted = survey.of_drafts(proof_only(catalog), builds, advisories, ids)
-  (numbers, published) = survey.of_published(catalog, builds, ids + replaced)
-  Flaws {
-    family: builds,
-    drafted,
-    numbers,
-    published,
-    catalog: proof_only(catalog),
-    advisories: proof_only(advisories),
-  }
+  published = PublishedFlaws.of(catalog, builds, ids + replaced)
+  Judge { drafted, published, advisories: proof_only(advisories) }
 }
 
 // Returns the state of one draft's entry, whose build hasn't been released to its branch.
-fn Flaws.state_of(self, catalog: Catalog, draft: Size, own: Int?, entry: Staged) -> Readiness {
-  proved require identical(catalog, @catalog) and draft < @advisories.size
+fn Judge.state_of(self, catalog: Catalog, draft: Size, own: Int?, entry: Staged) -> Readiness {
+  proved require identical(catalog, @published.catalog) and draft < @advisories.size
   claim if catalog.releases.row((entry.id(), entry.branch)) is none {
     result.is_of(catalog, @advisories[draft], own, entry)
   }
 
   if @drafted.flaws_in(entry.id()).has(draft) { return :affected }
   current = releases.current(catalog, entry.branch, entry.package) else return :ready
-  @compare(own, entry.id(), current)
+  compare(@published, own, entry.id(), current)
 }
 
-fn Flaws.compare(self, own: Int?, id: BuildId, current: BuildId) -> Readiness {
-  claim result.compares(@catalog, own, id, current)
+fn compare(flaws: PublishedFlaws, own: Int?, id: BuildId, current: BuildId) -> Readiness {
+  claim result.compares(flaws.catalog, own, id, current)
 
-  if not @family.derives(id, current, @catalog) { return :behind(current) }
-  added = @numbers_of(id, not_in: current).filter(number => own != some(number))
+  if not flaws.family.derives(id, current, flaws.catalog) { return :behind(current) }
+  added = flaws.numbers_of(id, not_in: current).filter(number => own != some(number))
   if added.is_empty() { :ready } else { :adds_flaw(added) }
-}
-
-// Returns the published advisories that apply to one build and not to another.
-fn Flaws.numbers_of(self, id: BuildId, not_in: BuildId) -> List<Int> {
-  claim every number: Int {
-    result.has(number) == (applies(@catalog, number, id) and not applies(@catalog, number, not_in))
-  }
-
-  var new = copy @published.flaws_in(id)
-  new.remove_all(@published.flaws_in(not_in))
-  survey.numbers_at(@numbers, new)
 }
 
 // Returns the supported branches as they'd be with the ready builds released. `present` is how they

@@ -62,18 +62,44 @@ pub spec fn are_all_that_affect(
   }
 }
 
-// Returns the numbers of the published advisories that may apply, in order, and a survey of those.
-pub fn of_published(catalog: Catalog, builds: Family, ids: [BuildId]) -> (List<Int>, Survey) {
+// Some builds and their history, under each published advisory whose flaw entered any of it.
+pub type PublishedFlaws {
+  pub readonly family: Family,
+  pub readonly numbers: List<Int>,  // Of the advisories, lowest first. The survey has their places.
+  pub readonly survey: Survey,
+  pub readonly catalog: ProofOnly<Catalog>,  // What it was read from.
+}
+  claim @family.mirrors(@catalog)
+  claim every id, found in @survey.flaws { are_all_that_apply(@catalog, @numbers, id, found) }
+
+pub fn PublishedFlaws.of(catalog: Catalog, take builds: Family, ids: [BuildId]) -> PublishedFlaws {
   proved require builds.mirrors(catalog)
-  claim result.1.is_under_published(catalog, result.0)
+  claim identical(result.catalog, catalog)
 
   numbers = advisories_that_entered(catalog, builds)
   survey = Survey.of(builds, numbers.map(number => published_flaw(catalog, builds, number)), ids)
-  (numbers, survey)
+  PublishedFlaws { family: builds, numbers, survey, catalog: proof_only(catalog) }
 }
 
-pub spec fn Survey.is_under_published(self, catalog: Catalog, numbers: [Int]) -> Bool {
-  every id, found in @flaws { are_all_that_apply(catalog, numbers, id, found) }
+// Returns the advisories that apply to a build, lowest first. It leaves out any that apply to
+// `not_in`, and any whose places aren't `among` those given.
+pub fn PublishedFlaws.numbers_of(
+  self,
+  id: BuildId,
+  not_in: BuildId? = none,
+  among: read BitSet? = none,
+) -> List<Int> {
+  claim every number: Int {
+    result.has(number)
+      == (applies(@catalog, number, id)
+        and not (not_in is some(other) and applies(@catalog, number, other))
+        and (if among is some(wanted) { has_place_in(@numbers, wanted, number) }))
+  }
+
+  var places = copy @survey.flaws_in(id)
+  if among is some(wanted) { places.retain_all(wanted) }
+  if not_in is some(other) { places.remove_all(@survey.flaws_in(other)) }
+  numbers_at(@numbers, places)
 }
 
 pub spec fn are_all_that_apply(
@@ -140,10 +166,12 @@ spec fn has_all_that_apply(catalog: Catalog, ids: [BuildId], numbers: [Int]) -> 
 }
 
 // Returns the numbers at these places, in order.
-pub fn numbers_at(numbers: [Int], places: BitSet) -> List<Int> {
-  claim every number: Int {
-    result.has(number) == any k in 0..numbers.size { places.has(k) and numbers[k] == number }
-  }
+fn numbers_at(numbers: [Int], places: BitSet) -> List<Int> {
+  claim every number: Int { result.has(number) == has_place_in(numbers, places, number) }
 
   places.list().map(k => numbers[k])
+}
+
+pub spec fn has_place_in(numbers: [Int], places: BitSet, number: Int) -> Bool {
+  any k in 0..numbers.size { places.has(k) and numbers[k] == number }
 }
