@@ -137,9 +137,10 @@ fn summaries(catalog: Catalog, listed: [(Text, Draft)]) -> List<DraftSummary> {
     shortfall.names_all_lacking(catalog, draft.advisory, result[at].branches_lacking_fix)
   }
 
-  states = staging.judge_all(catalog, listed.map(((_, draft)) => draft.plan()))
-  ready = List.filled_by(listed.size, at => staging.ready_entries(listed[at].1.staged, states[at]))
-  lacking = shortfall.of_drafts(catalog, listed.map(((_, draft)) => draft.advisory), ready)
+  plans = listed.map(((_, draft)) => draft.plan())
+  states = staging.judge_all(catalog, plans)
+  ready = List.filled_by(plans.size, at => staging.ready_entries(plans[at], states[at]))
+  lacking = shortfall.of_drafts(catalog, plans.map(plan => plan.advisory), ready)
   List.filled_by(listed.size, at => summary(listed[at].0, listed[at].1, states[at], lacking[at]))
 }
 
@@ -222,14 +223,14 @@ fn show_status(_: Maintainer, request: Request, id: Str, resumed: Resumed) -> St
   }
 
   database.read(request, state => {
-    draft = state.drafts.get(id)
-    (advisory, states) = (draft.advisory, draft.states(state.catalog))
+    plan = state.drafts.get(id).plan()
+    (advisory, states) = (plan.advisory, staging.judge(state.catalog, plan))
     BuildPage { builds, next } = coverage.of_builds(state.catalog, advisory, from, builds_per_page)
     branches = coverage.of_branches(state.catalog, advisory)
-    after = staging.preview(state.catalog, advisory, draft.staged, states, branches)
+    after = staging.preview(state.catalog, plan, states, branches)
     StatusReport {
       branches: List.filled_by(branches.size, at => branch_view(branches[at], after[at])),
-      staged: List.filled_by(states.size, at => entry_view(draft.staged[at], states[at])),
+      staged: List.filled_by(states.size, at => entry_view(plan.staged[at], states[at])),
       builds,
       next: next.map(build => paging.cursor_of(build)),
     }

@@ -4,7 +4,7 @@ import error
 import server/store
 import ./advisory { Advisory }
 import ./catalog { Catalog, Published }
-import ./staging { Plan, Readiness, Staged }
+import ./staging { Plan, Staged }
 
 // The advisory that a draft became, and the revision that the public has.
 pub data Publication { number: Int, revision: Int }
@@ -16,11 +16,6 @@ pub data Draft {
   revision: Int = 1,
   publication: Publication? = none,
   staged: List<Staged> = [],  // It's apart from the advisory, since the public is never shown it.
-}
-
-// Returns the state of each staged entry, as things stand.
-pub fn Draft.states(self, catalog: Catalog) -> List<Readiness> {
-  staging.judge(catalog, @advisory, @publication?.number, @staged)
 }
 
 pub fn Draft.plan(self) -> Plan {
@@ -84,8 +79,7 @@ pub fn Drafts.publish(edit self, edit catalog: Catalog, id: Str, seen: Int, now:
   }
 
   claim if (old @rows).row(id) is some(it) and it.revision == seen and not it.is_embargoed(now) {
-    succeeds
-      or not staging.are_unblocked(old catalog, it.advisory, it.publication?.number, it.staged)
+    succeeds or not staging.are_unblocked(old catalog, it.plan())
   }
 
   claim if fails { identical(catalog, old catalog) }
@@ -94,13 +88,7 @@ pub fn Drafts.publish(edit self, edit catalog: Catalog, id: Str, seen: Int, now:
   }
 
   claim if succeeds and (old @rows).row(id) is some(it) {
-    staging.are_released_safely(
-      old catalog,
-      catalog,
-      it.advisory,
-      it.publication?.number,
-      it.staged,
-    )
+    staging.are_released_safely(old catalog, catalog, it.plan())
   }
 
   claim if succeeds {
@@ -113,7 +101,7 @@ pub fn Drafts.publish(edit self, edit catalog: Catalog, id: Str, seen: Int, now:
     fail error.conflict("the embargo holds until {end}", code: "embargoed")
   }
 
-  staging.release(edit catalog, draft.advisory, draft.publication?.number, draft.staged)
+  staging.release(edit catalog, draft.plan())
   number = draft.publication?.number else catalog.published.size() + 1
   earlier = catalog.published.get(number)
   if earlier?.advisory != some(draft.advisory) {

@@ -7,7 +7,7 @@ import ./coverage
 import ./recording { Batch, BuildRecord }
 import ./releases
 import ./samples { advisory_for, build, entries, id }
-import ./staging
+import ./staging { Plan }
 
 const part_count = 2_000
 const rebuilds = 1_000
@@ -90,10 +90,18 @@ test "a build adds at most 2 KB to the work on any reply, whatever it inherits" 
   expect page.builds.map(it => it.in_copies.size) == [part_count] and page.next == id("image/1")
 
   // This draft's own flaw is elsewhere, so the image is traced under the published one too.
-  (draft, staged) = (advisory_for("other/1"), entries("next/image/{rebuilds}"))
-  states = tasks.isolated(limits, () => staging.judge(catalog, draft, none, staged))
+  plan = Plan {
+    advisory: advisory_for("other/1"),
+    own: none,
+    staged: entries("next/image/{rebuilds}"),
+  }
+
+  states = tasks.isolated(limits, () => staging.judge(catalog, plan))
   expect states == [:ready]
-  after = tasks.isolated(limits, () => staging.preview(catalog, flaw, staged, states, branches))
+  after = tasks.isolated(
+    limits,
+    () => staging.preview(catalog, Plan { ..plan, advisory: flaw }, states, branches),
+  )
   expect after == branches
 }
 
@@ -143,6 +151,6 @@ test "a build or an advisory adds at most 1 KB to the work on a reply, however m
     else panic("no finding")
   expect finding.advisories == List.filled_by(flaw_count, n => n + 1)
 
-  (draft, staged) = (advisory_for("other/1"), entries("stable/image/99"))
-  expect tasks.isolated(limits, () => staging.judge(catalog, draft, none, staged)) == [:ready]
+  plan = Plan { advisory: advisory_for("other/1"), own: none, staged: entries("stable/image/99") }
+  expect tasks.isolated(limits, () => staging.judge(catalog, plan)) == [:ready]
 }

@@ -35,6 +35,10 @@ data Drafted {
   number: Size? = none,
 }
 
+fn Drafted.plan(self) -> Plan {
+  Plan { advisory: @advisory, own: @number.map(number => Int(number)), staged: @staged }
+}
+
 fn World.record_of(self, build: BuildId) -> BuildRecord {
   @builds.get(build) else panic("no build")
 }
@@ -520,14 +524,13 @@ test "the states of staged builds, and the branches after them, agree with the m
   compare_throughout(seed, (world, catalog) => {
     supported = branches.filter(branch => not world.unsupported.has(branch))
     for draft in world.drafts {
-      own = draft.number.map(number => Int(number))
-      states = staging.judge(catalog, draft.advisory, own, draft.staged)
+      states = staging.judge(catalog, draft.plan())
       expect states == world.states(draft)
 
       var after = copy world
       after.release_ready(draft)
       present = coverage.of_branches(catalog, draft.advisory)
-      expect staging.preview(catalog, draft.advisory, draft.staged, states, present)
+      expect staging.preview(catalog, draft.plan(), states, present)
         == supported.map(branch => after.branch_status(draft.advisory, branch))
     }
   })
@@ -535,10 +538,7 @@ test "the states of staged builds, and the branches after them, agree with the m
 
 test "staged builds are in the same states when a page of drafts is judged together" (seed: u64) {
   compare_throughout(seed, (world, catalog) => {
-    plans = world.drafts.map(it => {
-      Plan { advisory: it.advisory, own: it.number.map(number => Int(number)), staged: it.staged }
-    })
-
+    plans = world.drafts.map(draft => draft.plan())
     expect staging.judge_all(catalog, plans) == world.drafts.map(draft => world.states(draft))
   })
 }

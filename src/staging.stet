@@ -20,6 +20,10 @@ pub fn Staged.is_for(self, branch: Str, id: BuildId) -> Bool {
   @branch == branch and @package == id.package and @version == id.version
 }
 
+// What a draft would publish. `own` is the number that it's published under, if it is, whose words
+// it would replace.
+pub data Plan { advisory: Advisory, own: Int?, staged: List<Staged> }
+
 // For entries that came from a request.
 pub fn check_entries(catalog: Catalog, staged: [Staged]) {
   var places = Set<(Name, Name)>()
@@ -56,19 +60,13 @@ pub fn Readiness.blocks(self) -> Bool {
 }
 
 // Whether this is the state that the stored records give an entry.
-pub spec fn Readiness.is_of(
-  self,
-  catalog: Catalog,
-  advisory: Advisory,
-  own: Int?,
-  entry: Staged,
-) -> Bool {
+pub spec fn Readiness.is_of(self, catalog: Catalog, plan: Plan, entry: Staged) -> Bool {
   id = entry.id()
   if catalog.releases.row((id, entry.branch)) is some(row) {
     return if row.is_withdrawn { self is :withdrawn } else { self is :released }
   }
 
-  if is_affected(catalog, advisory, id) { return self is :affected }
+  if is_affected(catalog, plan.advisory, id) { return self is :affected }
   has_current = any other: BuildId {
     other.package == id.package and is_on_offer(catalog, entry.branch, other)
   }
@@ -77,7 +75,7 @@ pub spec fn Readiness.is_of(
   any current: BuildId {
     current.package == id.package
       and is_current(catalog, entry.branch, current)
-      and @compares(catalog, own, id, current)
+      and @compares(catalog, plan.own, id, current)
   }
 }
 
@@ -101,29 +99,22 @@ spec fn Readiness.compares(
   }
 }
 
-// What a draft would publish. `own` is the number that it's published under, if it is, whose words
-// it would replace.
-pub data Plan { advisory: Advisory, own: Int?, staged: List<Staged> }
+// Returns the state of each of a draft's entries.
+pub fn judge(catalog: Catalog, plan: Plan) -> List<Readiness> {
+  claim are_states_of(catalog, plan, result)
 
-spec fn Plan.has_state(self, catalog: Catalog, at: Int, state: Readiness) -> Bool {
-  0 <= at < @staged.size and state.is_of(catalog, @advisory, @own, @staged[at])
+  judge_all(catalog, [plan])[0]
 }
 
-// Returns the state of each of a draft's entries.
-pub fn judge(catalog: Catalog, advisory: Advisory, own: Int?, staged: [Staged]) -> List<Readiness> {
-  claim result.size == staged.size
-  claim every at, entry in staged { result[at].is_of(catalog, advisory, own, entry) }
-
-  judge_all(catalog, [Plan { advisory, own, staged }])[0]
+pub spec fn are_states_of(catalog: Catalog, plan: Plan, states: [Readiness]) -> Bool {
+  states.size == plan.staged.size
+    and every at, entry in plan.staged { states[at].is_of(catalog, plan, entry) }
 }
 
 // The same for several drafts, whose builds may share a history.
 pub fn judge_all(catalog: Catalog, plans: [Plan]) -> List<List<Readiness>> {
   claim result.size == plans.size
-  claim every k, plan in plans {
-    result[k].size == plan.staged.size
-      and every at, state in result[k] { plan.has_state(catalog, at, state) }
-  }
+  claim every k, plan in plans { are_states_of(catalog, plan, result[k]) }
 
   var judged = Map<Place, Readiness>(), waiting = List<Place>()
   for k, plan in plans {
@@ -143,10 +134,7 @@ pub fn judge_all(catalog: Catalog, plans: [Plan]) -> List<List<Readiness>> {
 
     places = batch.items.map(item => waiting[item.at])
     of_batch = Judge.of(catalog, advisories, batch.family, places.map(place => place.entry(plans)))
-    for place in places {
-      judged[place] =
-        of_batch.state_of(catalog, place.plan, plans[place.plan].own, place.entry(plans))
-    }
+    for place in places { judged[place] = of_batch.state_of(catalog, plans, place) }
   }
 
   List.filled_by(plans.size, k => List.filled_by(plans[k].staged.size, at => {
@@ -161,7 +149,9 @@ fn Place.entry(self, plans: [Plan]) -> read Staged { plans[@plan].staged[@at] }
 
 spec fn are_judged(catalog: Catalog, plans: [Plan], judged: Map<Place, Readiness>) -> Bool {
   every place, state in judged {
-    place.plan < plans.size and plans[place.plan].has_state(catalog, place.at, state)
+    plans.get(place.plan) is some(plan)
+      and plan.staged.get(place.at) is some(entry)
+      and state.is_of(catalog, plan, entry)
   }
 }
 
@@ -204,16 +194,16 @@ fn Judge.of(
   Judge { drafted, published, advisories: proof_only(advisories) }
 }
 
-// Returns the state of one draft's entry, whose build hasn't been released to its branch.
-fn Judge.state_of(self, catalog: Catalog, draft: Size, own: Int?, entry: Staged) -> Readiness {
-  proved require identical(catalog, @published.catalog) and draft < @advisories.size
-  claim if catalog.releases.row((entry.id(), entry.branch)) is none {
-    result.is_of(catalog, @advisories[draft], own, entry)
-  }
+// Returns the state of an entry whose build hasn't been released to its branch.
+fn Judge.state_of(self, catalog: Catalog, plans: [Plan], place: Place) -> Readiness {
+  proved require identical(catalog, @published.catalog) and are_unreleased(catalog, plans, [place])
+  proved require @advisories == plans.map(plan => plan.advisory)
+  claim result.is_of(catalog, plans[place.plan], plans[place.plan].staged[place.at])
 
-  if @drafted.flaws_in(entry.id()).has(draft) { return :affected }
+  entry = place.entry(plans)
+  if @drafted.flaws_in(entry.id()).has(place.plan) { return :affected }
   current = releases.current(catalog, entry.branch, entry.package) else return :ready
-  compare(@published, own, entry.id(), current)
+  compare(@published, plans[place.plan].own, entry.id(), current)
 }
 
 fn compare(flaws: PublishedFlaws, own: Int?, id: BuildId, current: BuildId) -> Readiness {
@@ -228,25 +218,25 @@ fn compare(flaws: PublishedFlaws, own: Int?, id: BuildId, current: BuildId) -> R
 // are without those.
 pub fn preview(
   catalog: Catalog,
-  advisory: Advisory,
-  staged: [Staged],
+  plan: Plan,
   states: [Readiness],
   present: [BranchStatus],
 ) -> List<BranchStatus> {
-  require states.size == staged.size
+  require states.size == plan.staged.size
 
-  ready = ready_entries(staged, states).map(entry => (Text(entry.branch), entry.id()))
-  coverage.with_releases(catalog, advisory, present, ready)
+  ready = ready_entries(plan, states).map(entry => (Text(entry.branch), entry.id()))
+  coverage.with_releases(catalog, plan.advisory, present, ready)
 }
 
-pub fn ready_entries(staged: [Staged], states: [Readiness]) -> List<Staged> {
-  proved require states.size == staged.size
+pub fn ready_entries(plan: Plan, states: [Readiness]) -> List<Staged> {
+  proved require states.size == plan.staged.size
   claim every entry: Staged {
-    result.has(entry) == any at in 0..staged.size { staged[at] == entry and states[at] is :ready }
+    result.has(entry)
+      == any at in 0..plan.staged.size { plan.staged[at] == entry and states[at] is :ready }
   }
 
   var ready = List<Staged>()
-  for at, entry in staged {
+  for at, entry in plan.staged {
     if states[at] is :ready { ready.push(entry) }
   }
 
@@ -254,14 +244,12 @@ pub fn ready_entries(staged: [Staged], states: [Readiness]) -> List<Staged> {
 }
 
 // Releases the ready builds, or refuses and releases none if any entry blocks.
-pub fn release(edit catalog: Catalog, advisory: Advisory, own: Int?, staged: [Staged]) {
-  claim if are_unblocked(old catalog, advisory, own, staged) { succeeds }
+pub fn release(edit catalog: Catalog, plan: Plan) {
+  claim if are_unblocked(old catalog, plan) { succeeds }
   claim if fails { identical(catalog, old catalog) }
-  claim if succeeds {
-    are_released_safely(old catalog, catalog, advisory, own, staged)
-  }
+  claim if succeeds { are_released_safely(old catalog, catalog, plan) }
 
-  states = judge(catalog, advisory, own, staged)
+  states = judge(catalog, plan)
   if states.find_where(state => state.blocks()) is some(at) {
     refuse(
       at,
@@ -269,7 +257,7 @@ pub fn release(edit catalog: Catalog, advisory: Advisory, own: Int?, staged: [St
     )
   }
 
-  release_all(edit catalog, ready_entries(staged, states))
+  release_all(edit catalog, ready_entries(plan, states))
 }
 
 fn release_all(edit catalog: Catalog, entries: [Staged]) {
@@ -295,27 +283,16 @@ spec fn are_added(before: Catalog, after: Catalog, entries: [Staged]) -> Bool {
     }
 }
 
-pub spec fn are_unblocked(
-  catalog: Catalog,
-  advisory: Advisory,
-  own: Int?,
-  staged: [Staged],
-) -> Bool {
-  every entry in staged {
-    meaning.is_unblocked(catalog, advisory, own, entry.branch, entry.id())
+pub spec fn are_unblocked(catalog: Catalog, plan: Plan) -> Bool {
+  every entry in plan.staged {
+    meaning.is_unblocked(catalog, plan.advisory, plan.own, entry.branch, entry.id())
   }
 }
 
 // Every entry has been released. The only releases to change are new ones, of staged builds that
 // were safe to release, and those are on offer.
-pub spec fn are_released_safely(
-  before: Catalog,
-  after: Catalog,
-  advisory: Advisory,
-  own: Int?,
-  staged: [Staged],
-) -> Bool {
-  (every entry in staged { after.releases.row((entry.id(), entry.branch)) is not none })
+pub spec fn are_released_safely(before: Catalog, after: Catalog, plan: Plan) -> Bool {
+  (every entry in plan.staged { after.releases.row((entry.id(), entry.branch)) is not none })
     and every key: (BuildId, Text) {
       (id, branch) = key
       after.releases.row(key) == before.releases.row(key)
@@ -323,7 +300,7 @@ pub spec fn are_released_safely(
           and before.branches.row(branch) is not none
           and before.builds.row(id) is not none
           and is_on_offer(after, branch, id)
-          and (any entry in staged { entry.is_for(branch, id) })
-          and meaning.is_safe_to_release(before, advisory, own, branch, id))
+          and (any entry in plan.staged { entry.is_for(branch, id) })
+          and meaning.is_safe_to_release(before, plan.advisory, plan.own, branch, id))
     }
 }
