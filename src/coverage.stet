@@ -10,6 +10,7 @@ import ./meaning {
   is_affected, is_current, is_pulled, is_released, is_sole_current, is_status_of, takes_from, turn,
 }
 import ./releases { Standing }
+import ./staging { Staged }
 
 // An advisory's flaw, followed through some builds and all that they took code from.
 type Trace { family: Family, spread: Spread }
@@ -185,17 +186,16 @@ pub fn of_branches(catalog: Catalog, advisory: Advisory) -> List<BranchStatus> {
   branches
 }
 
-// Returns the branches as they'd be if each of these builds became current on the one that it's
-// paired with. No two may be of one package on one branch.
+// Returns the branches as they'd be with a draft's ready entries released.
 pub fn with_releases(
   catalog: Catalog,
   advisory: Advisory,
   present: [BranchStatus],
-  added: [(Text, BuildId)],
+  ready: [Staged],
 ) -> List<BranchStatus> {
-  traced = Trace.of(catalog, advisory, added.map(((_, id)) => id))
+  traced = Trace.of(catalog, advisory, ready.map(entry => entry.id()))
   present.map(listed => {
-    ids = added.filter(((branch, _)) => branch == listed.branch).map(((_, id)) => id)
+    ids = ready.filter(entry => entry.branch == listed.branch).map(entry => entry.id())
     replaced = Set.of(ids.map(id => Text(id.package)))
     var builds = listed.builds.filter(build => not replaced.has(build.package))
     for id in ids {

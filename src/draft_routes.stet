@@ -10,8 +10,9 @@ import ./catalog { BuildId, Catalog }
 import ./coverage { BranchBuild, BranchStatus, BuildPage, BuildStatus }
 import ./drafts { Draft }
 import ./paging { Wanted }
+import ./readiness { Readiness }
 import ./shortfall { Shortfall }
-import ./staging { Readiness, Staged }
+import ./staging { Staged }
 import ./state { database }
 
 pub fn add_routes(edit router: http.Router<Text>) {
@@ -138,8 +139,8 @@ fn summaries(catalog: Catalog, listed: [(Text, Draft)]) -> List<DraftSummary> {
   }
 
   plans = listed.map(((_, draft)) => draft.plan())
-  states = staging.judge_all(catalog, plans)
-  ready = List.filled_by(plans.size, at => staging.ready_entries(plans[at], states[at]))
+  states = readiness.judge_all(catalog, plans)
+  ready = List.filled_by(plans.size, at => readiness.ready_entries(plans[at], states[at]))
   lacking = shortfall.of_drafts(catalog, plans.map(plan => plan.advisory), ready)
   List.filled_by(listed.size, at => summary(listed[at].0, listed[at].1, states[at], lacking[at]))
 }
@@ -179,9 +180,9 @@ data EntryView is Json {
   advisories: List<Int>? = none,
 }
 
-fn entry_view(staged: Staged, readiness: Readiness) -> EntryView {
+fn entry_view(staged: Staged, state: Readiness) -> EntryView {
   entry = format.Flat(staged)
-  match readiness {
+  match state {
     :released => EntryView { entry, state: "released" }
     :withdrawn => EntryView { entry, state: "withdrawn" }
     :affected => EntryView { entry, state: "affected" }
@@ -224,10 +225,11 @@ fn show_status(_: Maintainer, request: Request, id: Str, resumed: Resumed) -> St
 
   database.read(request, state => {
     plan = state.drafts.get(id).plan()
-    (advisory, states) = (plan.advisory, staging.judge(state.catalog, plan))
+    (advisory, states) = (plan.advisory, readiness.judge(state.catalog, plan))
     BuildPage { builds, next } = coverage.of_builds(state.catalog, advisory, from, builds_per_page)
     branches = coverage.of_branches(state.catalog, advisory)
-    after = staging.preview(state.catalog, plan, states, branches)
+    ready = readiness.ready_entries(plan, states)
+    after = coverage.with_releases(state.catalog, advisory, branches, ready)
     StatusReport {
       branches: List.filled_by(branches.size, at => branch_view(branches[at], after[at])),
       staged: List.filled_by(states.size, at => entry_view(plan.staged[at], states[at])),

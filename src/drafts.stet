@@ -4,6 +4,7 @@ import error
 import server/store
 import ./advisory { Advisory }
 import ./catalog { Catalog, Published }
+import ./rollout
 import ./staging { Plan, Staged }
 
 // The advisory that a draft became, and the revision that the public has.
@@ -79,7 +80,7 @@ pub fn Drafts.publish(edit self, edit catalog: Catalog, id: Str, seen: Int, now:
   }
 
   claim if (old @rows).row(id) is some(it) and it.revision == seen and not it.is_embargoed(now) {
-    succeeds or not staging.are_unblocked(old catalog, it.plan())
+    succeeds or not rollout.are_unblocked(old catalog, it.plan())
   }
 
   claim if fails { identical(catalog, old catalog) }
@@ -88,7 +89,7 @@ pub fn Drafts.publish(edit self, edit catalog: Catalog, id: Str, seen: Int, now:
   }
 
   claim if succeeds and (old @rows).row(id) is some(it) {
-    staging.are_released_safely(old catalog, catalog, it.plan())
+    rollout.are_released_safely(old catalog, catalog, it.plan())
   }
 
   claim if succeeds {
@@ -101,7 +102,7 @@ pub fn Drafts.publish(edit self, edit catalog: Catalog, id: Str, seen: Int, now:
     fail error.conflict("the embargo holds until {end}", code: "embargoed")
   }
 
-  staging.release(edit catalog, draft.plan())
+  rollout.release(edit catalog, draft.plan())
   number = draft.publication?.number else catalog.published.size() + 1
   earlier = catalog.published.get(number)
   if earlier?.advisory != some(draft.advisory) {

@@ -4,6 +4,7 @@ import tasks
 import ./audit { Installed }
 import ./catalog { Branch, Catalog, Published }
 import ./coverage
+import ./readiness
 import ./recording { Batch, BuildRecord }
 import ./releases
 import ./samples { advisory_for, build, entries, id }
@@ -96,12 +97,9 @@ test "a build adds at most 2 KB to the work on any reply, whatever it inherits" 
     staged: entries("next/image/{rebuilds}"),
   }
 
-  states = tasks.isolated(limits, () => staging.judge(catalog, plan))
+  states = tasks.isolated(limits, () => readiness.judge(catalog, plan))
   expect states == [:ready]
-  after = tasks.isolated(
-    limits,
-    () => staging.preview(catalog, Plan { ..plan, advisory: flaw }, states, branches),
-  )
+  after = tasks.isolated(limits, () => coverage.with_releases(catalog, flaw, branches, plan.staged))
   expect after == branches
 }
 
@@ -152,5 +150,5 @@ test "a build or an advisory adds at most 1 KB to the work on a reply, however m
   expect finding.advisories == List.filled_by(flaw_count, n => n + 1)
 
   plan = Plan { advisory: advisory_for("other/1"), own: none, staged: entries("stable/image/99") }
-  expect tasks.isolated(limits, () => staging.judge(catalog, plan)) == [:ready]
+  expect tasks.isolated(limits, () => readiness.judge(catalog, plan)) == [:ready]
 }

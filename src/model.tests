@@ -8,11 +8,12 @@ import ./catalog { Branch, BuildId, Catalog }
 import ./coverage { BranchStatus, BuildStatus, BranchBuild }
 import ./drafts { Drafts }
 import ./lineage { Status }
+import ./readiness { Readiness }
 import ./recording { Batch, BuildRecord }
 import ./releases
 import ./samples { advisory_for, id }
 import ./shortfall { Shortfall }
-import ./staging { Plan, Readiness, Staged }
+import ./staging { Plan, Staged }
 
 const packages: List<Text> = ["zlib", "png", "app"]
 const branches: List<Text> = ["stable", "testing"]
@@ -524,13 +525,14 @@ test "the states of staged builds, and the branches after them, agree with the m
   compare_throughout(seed, (world, catalog) => {
     supported = branches.filter(branch => not world.unsupported.has(branch))
     for draft in world.drafts {
-      states = staging.judge(catalog, draft.plan())
+      states = readiness.judge(catalog, draft.plan())
       expect states == world.states(draft)
 
       var after = copy world
       after.release_ready(draft)
       present = coverage.of_branches(catalog, draft.advisory)
-      expect staging.preview(catalog, draft.plan(), states, present)
+      ready = readiness.ready_entries(draft.plan(), states)
+      expect coverage.with_releases(catalog, draft.advisory, present, ready)
         == supported.map(branch => after.branch_status(draft.advisory, branch))
     }
   })
@@ -539,7 +541,7 @@ test "the states of staged builds, and the branches after them, agree with the m
 test "staged builds are in the same states when a page of drafts is judged together" (seed: u64) {
   compare_throughout(seed, (world, catalog) => {
     plans = world.drafts.map(draft => draft.plan())
-    expect staging.judge_all(catalog, plans) == world.drafts.map(draft => world.states(draft))
+    expect readiness.judge_all(catalog, plans) == world.drafts.map(draft => world.states(draft))
   })
 }
 
