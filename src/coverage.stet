@@ -1,163 +1,13 @@
-// How far one advisory's flaw reaches, and which supported branches still lack a fix.
-part proofs/coverage
-
+// What each supported branch ships under one advisory, and whether it still lacks a fix.
 import json { Json }
 import ./advisory { Advisory }
 import ./catalog { BuildId, Catalog }
-import ./family { Family }
-import ./lineage { Exposure, Spread, Status }
-import ./meaning {
-  is_affected, is_current, is_pulled, is_released, is_sole_current, is_status_of, takes_from, turn,
-}
+import ./lineage { Status }
+import ./meaning { is_affected, is_current, is_pulled, is_sole_current, is_status_of, turn }
+import ./reach
 import ./releases { Standing }
 import ./staging { Staged }
-
-// An advisory's flaw, followed through some builds and all that they took code from.
-type Trace { family: Family, spread: Spread }
-  claim @spread.exposures.size == @family.ids.size
-
-spec fn Trace.is_under(self, catalog: Catalog, advisory: Advisory) -> Bool {
-  every at, id in @family.ids {
-    is_status_of(catalog, advisory, id, @spread.exposures[at].status)
-  }
-}
-
-fn Trace.of(catalog: Catalog, advisory: Advisory, ids: [BuildId]) -> Trace {
-  claim result.is_under(catalog, advisory)
-
-  builds = Family.of(catalog, ids)
-  flaw = builds.flaw(advisory)
-  spread = builds.lineage.trace_flaw(flaw)
-  prove every at, id in builds.ids {
-    is_status_of(catalog, advisory, id, spread.exposures[at].status)
-  } by {
-    family.status_carries_over(builds, catalog, advisory, flaw, at, spread.exposures[at].status)
-  }
-
-  Trace { family: builds, spread }
-}
-
-fn Trace.exposure(self, id: BuildId) -> read Exposure { @spread.exposures[@family.position(id)] }
-
-fn Trace.flawed_copies(self, id: BuildId) -> List<BuildId> {
-  @spread.flawed_copies(@family.position(id)).map(held => @family.ids[held])
-}
-
-pub data BuildStatus is Json {
-  package: Text,
-  version: Text,
-  status: Status,
-  in_own_code: Bool,
-  in_copies: List<BuildId>,
-}
-
-// `next` is the first build that didn't fit.
-pub data BuildPage { builds: List<BuildStatus>, next: BuildId? }
-
-// Returns the builds that are affected or fixed, released or not, in order. All others are
-// unaffected. A page ends once it names `room` builds, counting those in `in_copies`.
-pub fn of_builds(catalog: Catalog, advisory: Advisory, from: BuildId?, room: Int) -> BuildPage {
-  claim every build in result.builds { build.is_under(catalog, advisory) }
-  claim every id: BuildId {
-    if (from else id) <= id and (result.next is none or id < (result.next else id)) {
-      is_status_of(catalog, advisory, id, :unaffected)
-        or any build in result.builds { build.names(id) }
-    }
-  }
-
-  ids = reached_by(catalog, [advisory]).filter(id => (from else id) <= id).sorted()
-  traced = Trace.of(catalog, advisory, ids)
-  var builds = List<BuildStatus>(), named = 0
-  for done, id in ids {
-    invariant every each in ids[..done] {
-      is_status_of(catalog, advisory, each, :unaffected)
-        or any build in builds { build.names(each) }
-    }
-
-    exposure = traced.exposure(id)
-    if exposure.status is :unaffected { continue }
-    if named >= room { return BuildPage { builds, next: id } }
-    in_copies = traced.flawed_copies(id)
-    named += 1 + in_copies.size
-    builds.push(BuildStatus {
-      package: id.package,
-      version: id.version,
-      status: exposure.status,
-      in_own_code: exposure.in_own_code,
-      in_copies,
-    })
-  }
-
-  BuildPage { builds, next: none }
-}
-
-spec fn BuildStatus.names(self, id: BuildId) -> Bool {
-  @package == id.package and @version == id.version
-}
-
-spec fn BuildStatus.is_under(self, catalog: Catalog, advisory: Advisory) -> Bool {
-  @status is not :unaffected
-    and any id: BuildId { @names(id) and is_status_of(catalog, advisory, id, @status) }
-}
-
-// Returns every build that may be affected or fixed, under any of the advisories. It stops short if
-// it finds more than `room`.
-fn reached_by(
-  catalog: Catalog,
-  advisories: [Advisory],
-  room: Int = Int.max_value(),
-) -> List<BuildId> {
-  claim result.size > room or every advisory in advisories {
-    every id: BuildId {
-      result.has(id) or is_status_of(catalog, advisory, id, :unaffected)
-    }
-  }
-
-  reached = with_heirs(catalog, advisories.flat_map(advisory => advisory.named_builds()), room)
-  prove every advisory in advisories {
-    every id: BuildId {
-      if reached.size <= room {
-        reached.has(id) or is_status_of(catalog, advisory, id, :unaffected)
-      }
-    }
-  } by {
-    only_heirs_are_reached(catalog, advisory, reached, id)
-  }
-
-  reached
-}
-
-// Returns these builds and all that took code from them, however indirectly.
-fn with_heirs(catalog: Catalog, ids: [BuildId], room: Int) -> List<BuildId> {
-  claim every id in ids { result.has(id) }
-  claim result.size > room or has_all_heirs(catalog, result)
-
-  var found = Set.of(ids), waiting = copy ids
-  while waiting.pop() is some(id) {
-    invariant every each in ids { found.has(each) }
-    invariant every each in found { waiting.has(each) or has_heirs_of(catalog, found, each) }
-
-    if found.size > room { break }
-    heirs = catalog.builds.all_with_key(it => it.source, id).keys()
-    prove every heir: BuildId {
-      if takes_from(catalog, heir, id) { heirs.has(heir) }
-    }
-
-    for done, heir in heirs {
-      invariant every each in ids { found.has(each) }
-      invariant every each in heirs[..done] { found.has(each) }
-      invariant every each in found {
-        each == id or waiting.has(each) or has_heirs_of(catalog, found, each)
-      }
-
-      if found.has(heir) { continue }
-      found.add(heir)
-      waiting.push(heir)
-    }
-  }
-
-  found.keys()
-}
+import ./tracing { Trace }
 
 pub data BranchBuild { package: Text, version: Text, status: Status, withdrawn: Bool = false }
 pub BranchBuild is Json { omits_defaults = true }
@@ -171,7 +21,7 @@ pub data BranchStatus is Json { branch: Text, lacks_fix: Bool, builds: List<Bran
 pub fn of_branches(catalog: Catalog, advisory: Advisory) -> List<BranchStatus> {
   claim are_branches_under(catalog, advisory, result)
 
-  packages = reached_packages(catalog, [advisory])
+  packages = reach.released_packages(catalog, [advisory])
   supported = supported_branches(catalog)
   standings = supported.map(branch => standings_on(catalog, branch, packages))
   counted = standings.flat_map(on_branch => on_branch.flat_map(standing => standing.builds()))
@@ -208,54 +58,6 @@ pub fn with_releases(
     lacks_fix = builds.any(build => build.status is :affected)
     BranchStatus { branch: listed.branch, lacks_fix, builds }
   })
-}
-
-// Returns the packages that have a public build which any of the flaws may reach, in order. Flaws
-// that reach more than `room` builds between them are followed apart, to fit in a request's memory.
-// allow(deep-input): each level halves the list.
-pub fn reached_packages(
-  catalog: Catalog,
-  advisories: [Advisory],
-  room: Int = 800_000,
-) -> List<Text> {
-  decreases advisories.size
-  claim every advisory in advisories {
-    every id: BuildId {
-      result.has(id.package)
-        or not (is_released(catalog, id) and is_affected(catalog, advisory, id))
-    }
-  }
-
-  limit = if advisories.size > 1 { room } else { Int.max_value() }
-  if released_packages(catalog, reached_by(catalog, advisories, limit), limit) is some(all) {
-    return all
-  }
-
-  half = advisories.size / 2
-  first = reached_packages(catalog, advisories[..half], room)
-  Set.of(first + reached_packages(catalog, advisories[half..], room)).keys().sorted()
-}
-
-// Returns none if there are more than `room` builds.
-fn released_packages(catalog: Catalog, reached: [BuildId], room: Int) -> List<Text>? {
-  claim if result is some(names) {
-    reached.size <= room
-      and every id in reached { names.has(id.package) or not is_released(catalog, id) }
-  } else {
-    reached.size > room
-  }
-
-  if reached.size > room { return none }
-  var packages = Set<Text>()
-  for done, id in reached {
-    invariant every each in reached[..done] {
-      packages.has(each.package) or not is_released(catalog, each)
-    }
-
-    if not packages.has(id.package) and releases.is_public(catalog, id) { packages.add(id.package) }
-  }
-
-  packages.keys().sorted()
 }
 
 pub fn supported_branches(catalog: Catalog) -> List<Text> {

@@ -6,8 +6,9 @@ import server/http { Request, Response }
 import server/verbs { Verbs }
 import ./access { Coordinator, Maintainer }
 import ./advisory { Advisory, Description, Severity, Title }
+import ./build_statuses { BuildStatus, StatusPage }
 import ./catalog { BuildId, Catalog }
-import ./coverage { BranchBuild, BranchStatus, BuildPage, BuildStatus }
+import ./coverage { BranchBuild, BranchStatus }
 import ./drafts { Draft }
 import ./paging { Wanted }
 import ./readiness { Readiness }
@@ -226,7 +227,8 @@ fn show_status(_: Maintainer, request: Request, id: Str, resumed: Resumed) -> St
   database.read(request, state => {
     plan = state.drafts.get(id).plan()
     (advisory, states) = (plan.advisory, readiness.judge(state.catalog, plan))
-    BuildPage { builds, next } = coverage.of_builds(state.catalog, advisory, from, builds_per_page)
+    StatusPage { builds, next } =
+      build_statuses.page(state.catalog, advisory, from, builds_per_page)
     branches = coverage.of_branches(state.catalog, advisory)
     ready = readiness.ready_entries(plan, states)
     after = coverage.with_releases(state.catalog, advisory, branches, ready)

@@ -2,6 +2,7 @@
 // Builds can't be removed, so a history that broke this would take those replies down for good.
 import tasks
 import ./audit { Installed }
+import ./build_statuses
 import ./catalog { Branch, Catalog, Published }
 import ./coverage
 import ./readiness
@@ -87,7 +88,7 @@ test "a build adds at most 2 KB to the work on any reply, whatever it inherits" 
     else panic("no finding")
   expect finding.advisories == [1] and finding.update is none
 
-  page = tasks.isolated(limits, () => coverage.of_builds(catalog, flaw, none, room: 1))
+  page = tasks.isolated(limits, () => build_statuses.page(catalog, flaw, none, page_size: 1))
   expect page.builds.map(it => it.in_copies.size) == [part_count] and page.next == id("image/1")
 
   // This draft's own flaw is elsewhere, so the image is traced under the published one too.

@@ -4,10 +4,12 @@ import error
 import random { Rng }
 import ./advisory { Advisory, Severity }
 import ./audit { Finding, Installed, Update }
+import ./build_statuses { BuildStatus }
 import ./catalog { Branch, BuildId, Catalog }
-import ./coverage { BranchStatus, BuildStatus, BranchBuild }
+import ./coverage { BranchBuild, BranchStatus }
 import ./drafts { Drafts }
 import ./lineage { Status }
+import ./reach
 import ./readiness { Readiness }
 import ./recording { Batch, BuildRecord }
 import ./releases
@@ -483,23 +485,23 @@ fn compare_throughout(seed: u64, compare: fn(World, Catalog)) {
   }
 }
 
-fn statuses_in_pages(catalog: Catalog, flaw: Advisory, room: Int) -> List<BuildStatus> {
+fn statuses_in_pages(catalog: Catalog, flaw: Advisory, page_size: Int) -> List<BuildStatus> {
   var builds = List<BuildStatus>(), from: BuildId? = none
   loop {
-    page = coverage.of_builds(catalog, flaw, from, room)
-    expect page.builds.size <= room
+    page = build_statuses.page(catalog, flaw, from, page_size)
+    expect page.builds.size <= page_size
     builds.extend(page.builds.map(it => BuildStatus { ..it, in_copies: it.in_copies.sorted() }))
     from = page.next else return builds
   }
 }
 
 test "statuses and branches agree with the model" (seed: u64) {
-  room = 1 + Int(seed % 30)
+  page_size = 1 + Int(seed % 30)
   compare_throughout(seed, (world, catalog) => {
     supported = branches.filter(branch => not world.unsupported.has(branch))
     for flaw in world.drafts.map(it => it.advisory) {
       expected = world.builds.keys().sorted().filter_map(build => world.build_status(flaw, build))
-      expect statuses_in_pages(catalog, flaw, room) == expected
+      expect statuses_in_pages(catalog, flaw, page_size) == expected
       expect coverage.of_branches(catalog, flaw)
         == supported.map(branch => world.branch_status(flaw, branch))
     }
@@ -562,8 +564,8 @@ test "the branches that lack each fix on a page of drafts agree with the model" 
 
     ready = world.drafts.map(draft => draft.staged.filter(it => world.state(draft, it) is :ready))
     advisories = world.drafts.map(it => it.advisory)
-    expect coverage.reached_packages(catalog, advisories, room: Int(seed % 16))
-      == coverage.reached_packages(catalog, advisories)
+    expect reach.released_packages(catalog, advisories, room: Int(seed % 16))
+      == reach.released_packages(catalog, advisories)
     expect shortfall.of_drafts(catalog, advisories, ready, room: Size(seed % 8)) == expected
   })
 }

@@ -6,6 +6,7 @@ import ./batching { Batches }
 import ./catalog { BuildId, Catalog }
 import ./coverage
 import ./meaning { is_affected, is_pulled, is_sole_current }
+import ./reach
 import ./releases
 import ./staging { Staged }
 import ./survey
@@ -26,7 +27,7 @@ pub fn of_drafts(
   claim every k, advisory in advisories { names_all_lacking(catalog, advisory, result[k].now) }
 
   supported = coverage.supported_branches(catalog)
-  packages = coverage.reached_packages(catalog, advisories)
+  packages = reach.released_packages(catalog, advisories)
   replacing = drafts_by_place(ready)
   var lacking = Lacking {}, done: Size = 0
   while done < packages.size {

@@ -1,5 +1,5 @@
 // Why it's enough to look at the builds that an advisory names, and at their heirs.
-part of coverage
+part of reach
 
 spec fn has_heirs_of(catalog: Catalog, found: Set<BuildId>, source: BuildId) -> Bool {
   every heir: BuildId {
