@@ -29,7 +29,7 @@ pub fn page(catalog: Catalog, advisory: Advisory, from: BuildId?, page_size: Int
     }
   }
 
-  ids = reach.reached_by(catalog, [advisory]).filter(id => (from else id) <= id).sorted()
+  ids = reach.builds(catalog, advisory).filter(id => (from else id) <= id).sorted()
   traced = Trace.of(catalog, advisory, ids)
   var builds = List<BuildStatus>(), named = 0
   for done, id in ids {

@@ -564,7 +564,7 @@ test "the branches that lack each fix on a page of drafts agree with the model" 
 
     ready = world.drafts.map(draft => draft.staged.filter(it => world.state(draft, it) is :ready))
     advisories = world.drafts.map(it => it.advisory)
-    expect reach.released_packages(catalog, advisories, room: Int(seed % 16))
+    expect reach.released_packages(catalog, advisories, max_builds: Int(seed % 16))
       == reach.released_packages(catalog, advisories)
     expect shortfall.of_drafts(catalog, advisories, ready, room: Size(seed % 8)) == expected
   })

@@ -6,25 +6,32 @@ import ./catalog { BuildId, Catalog }
 import ./meaning { is_affected, is_released, is_status_of, takes_from }
 import ./releases
 
-// Returns every build that may be affected or fixed, under any of the advisories. It stops short if
-// it finds more than `room`.
-pub fn reached_by(
-  catalog: Catalog,
-  advisories: [Advisory],
-  room: Int = Int.max_value(),
-) -> List<BuildId> {
-  claim result.size > room or every advisory in advisories {
-    every id: BuildId {
-      result.has(id) or is_status_of(catalog, advisory, id, :unaffected)
-    }
+// Returns every build that may be affected or fixed.
+pub fn builds(catalog: Catalog, advisory: Advisory) -> List<BuildId> {
+  claim has_all_met(catalog, advisory, result)
+
+  builds_up_to(catalog, [advisory], none) else panic("a search with no limit gave up")
+}
+
+pub spec fn has_all_met(catalog: Catalog, advisory: Advisory, ids: [BuildId]) -> Bool {
+  every id: BuildId {
+    ids.has(id) or is_status_of(catalog, advisory, id, :unaffected)
+  }
+}
+
+// The same under any of several advisories. Returns none if that's more than `max_builds`.
+fn builds_up_to(catalog: Catalog, advisories: [Advisory], max_builds: Int?) -> List<BuildId>? {
+  claim if result is some(reached) {
+    every advisory in advisories { has_all_met(catalog, advisory, reached) }
+  } else {
+    max_builds is not none
   }
 
-  reached = with_heirs(catalog, advisories.flat_map(advisory => advisory.named_builds()), room)
+  named = advisories.flat_map(advisory => advisory.named_builds())
+  reached = try with_heirs(catalog, named, max_builds)
   prove every advisory in advisories {
     every id: BuildId {
-      if reached.size <= room {
-        reached.has(id) or is_status_of(catalog, advisory, id, :unaffected)
-      }
+      reached.has(id) or is_status_of(catalog, advisory, id, :unaffected)
     }
   } by {
     only_heirs_are_reached(catalog, advisory, reached, id)
@@ -33,17 +40,21 @@ pub fn reached_by(
   reached
 }
 
-// Returns these builds and all that took code from them, however indirectly.
-fn with_heirs(catalog: Catalog, ids: [BuildId], room: Int) -> List<BuildId> {
-  claim every id in ids { result.has(id) }
-  claim result.size > room or has_all_heirs(catalog, result)
+// Returns these builds and all that took code from them, however indirectly, or none if that's more
+// than `max_builds`.
+fn with_heirs(catalog: Catalog, ids: [BuildId], max_builds: Int?) -> List<BuildId>? {
+  claim if result is some(reached) {
+    has_all_heirs(catalog, reached) and every id in ids { reached.has(id) }
+  } else {
+    max_builds is not none
+  }
 
   var found = Set.of(ids), waiting = copy ids
   while waiting.pop() is some(id) {
     invariant every each in ids { found.has(each) }
     invariant every each in found { waiting.has(each) or has_heirs_of(catalog, found, each) }
 
-    if found.size > room { break }
+    if max_builds is some(most) and found.size > most { return none }
     heirs = catalog.builds.all_with_key(it => it.source, id).keys()
     prove every heir: BuildId {
       if takes_from(catalog, heir, id) { heirs.has(heir) }
@@ -65,13 +76,17 @@ fn with_heirs(catalog: Catalog, ids: [BuildId], room: Int) -> List<BuildId> {
   found.keys()
 }
 
+// A search takes about 250 bytes for each build with a short name, so this many take about 200 of a
+// request's 256 MiB. reach.tests checks that they fit, at a smaller scale.
+const max_builds_at_once = 800_000
+
 // Returns the packages that have a public build which any of the flaws may reach, in order. Flaws
-// that reach more than `room` builds between them are followed apart, to fit in a request's memory.
+// that reach more than `max_builds` between them are followed apart, but one is never cut short.
 // allow(deep-input): each level halves the list.
 pub fn released_packages(
   catalog: Catalog,
   advisories: [Advisory],
-  room: Int = 800_000,
+  max_builds: Int = max_builds_at_once,
 ) -> List<Text> {
   decreases advisories.size
   claim every advisory in advisories {
@@ -81,26 +96,19 @@ pub fn released_packages(
     }
   }
 
-  limit = if advisories.size > 1 { room } else { Int.max_value() }
-  if released_among(catalog, reached_by(catalog, advisories, limit), limit) is some(all) {
-    return all
+  limit: Int? = if advisories.size > 1 { max_builds } else { none }
+  if builds_up_to(catalog, advisories, limit) is some(reached) {
+    return released_among(catalog, reached)
   }
 
   half = advisories.size / 2
-  first = released_packages(catalog, advisories[..half], room)
-  Set.of(first + released_packages(catalog, advisories[half..], room)).keys().sorted()
+  first = released_packages(catalog, advisories[..half], max_builds)
+  Set.of(first + released_packages(catalog, advisories[half..], max_builds)).keys().sorted()
 }
 
-// Returns none if there are more than `room` builds.
-fn released_among(catalog: Catalog, reached: [BuildId], room: Int) -> List<Text>? {
-  claim if result is some(names) {
-    reached.size <= room
-      and every id in reached { names.has(id.package) or not is_released(catalog, id) }
-  } else {
-    reached.size > room
-  }
+fn released_among(catalog: Catalog, reached: [BuildId]) -> List<Text> {
+  claim every id in reached { result.has(id.package) or not is_released(catalog, id) }
 
-  if reached.size > room { return none }
   var packages = Set<Text>()
   for done, id in reached {
     invariant every each in reached[..done] {
