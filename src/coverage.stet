@@ -1,4 +1,7 @@
-// What each supported branch ships under one advisory, and whether it still lacks a fix.
+// What's shown of each supported branch under one advisory. shortfall.stet says which builds count,
+// and whether the branch lacks a fix.
+import bitset { BitSet }
+import format
 import json { Json }
 import ./advisory { Advisory }
 import ./catalog { BuildId, Catalog }
@@ -6,6 +9,7 @@ import ./lineage { Status }
 import ./meaning { is_affected, is_current, is_pulled, is_sole_current, is_status_of, turn }
 import ./reach
 import ./releases { Standing }
+import ./shortfall { Lacking, Lineup }
 import ./staging { Staged }
 import ./tracing { Trace }
 
@@ -16,96 +20,81 @@ pub BranchBuild is Json { omits_defaults = true }
 // has the latest release that's affected.
 pub data BranchStatus is Json { branch: Text, lacks_fix: Bool, builds: List<BranchBuild> }
 
+// A branch as it is, and as it would be with a draft's ready entries released.
+pub data Preview is Json { present: format.Flat<BranchStatus>, after_publishing: Outlook }
+pub data Outlook { lacks_fix: Bool, builds: List<BranchBuild> }
+
+// A Lacking is for a page of drafts, and here there's just one.
+const only_draft: Size = 0
+
 // Returns every supported branch. The public sees this too, so it's sorted, and has no trace of a
-// build that isn't released. The flaw is only followed as far as the builds that count.
+// build that isn't released.
 pub fn of_branches(catalog: Catalog, advisory: Advisory) -> List<BranchStatus> {
   claim are_branches_under(catalog, advisory, result)
 
-  packages = reach.released_packages(catalog, [advisory])
-  supported = supported_branches(catalog)
-  standings = supported.map(branch => standings_on(catalog, branch, packages))
-  counted = standings.flat_map(on_branch => on_branch.flat_map(standing => standing.builds()))
-  traced = Trace.of(catalog, advisory, counted)
-  var branches = List<BranchStatus>()
-  for at, branch in supported {
-    branches.push(
-      of_branch(branch, standings[at], traced, proof_only(catalog), proof_only(advisory))
-    )
-  }
-
-  branches
+  judge_branches(catalog, advisory, []).0
 }
 
-// Returns the branches as they'd be with a draft's ready entries released.
-pub fn with_releases(
-  catalog: Catalog,
-  advisory: Advisory,
-  present: [BranchStatus],
-  ready: [Staged],
-) -> List<BranchStatus> {
+// The same for the staff, who also see what releasing a draft's ready entries would change.
+pub fn preview(catalog: Catalog, advisory: Advisory, ready: List<Staged>) -> List<Preview> {
+  (branches, lacking) = judge_branches(catalog, advisory, ready)
   traced = Trace.of(catalog, advisory, ready.map(entry => entry.id()))
-  present.map(listed => {
-    ids = ready.filter(entry => entry.branch == listed.branch).map(entry => entry.id())
-    replaced = Set.of(ids.map(id => Text(id.package)))
-    var builds = listed.builds.filter(build => not replaced.has(build.package))
-    for id in ids {
-      status = traced.exposure(id).status
-      if status is :unaffected { continue }
-      builds.push(BranchBuild { package: id.package, version: id.version, status })
+  branches.map(present => {
+    branch = present.branch
+    kept = present.builds.filter(it => not lacking.is_replaced(branch, it.package, only_draft))
+    added = ready
+      .filter(entry => entry.branch == branch)
+      .filter_map(entry => shown(entry.id(), traced, withdrawn: false))
+
+    after_publishing = Outlook {
+      lacks_fix: lacking.will_lack(branch, only_draft),
+      builds: (kept + added).sorted_by(build => build.package[..]),
     }
 
-    builds.sort_by(build => build.package[..])
-    lacks_fix = builds.any(build => build.status is :affected)
-    BranchStatus { branch: listed.branch, lacks_fix, builds }
+    Preview { present: format.Flat(present), after_publishing }
   })
 }
 
-pub fn supported_branches(catalog: Catalog) -> List<Text> {
-  claim every name: Text {
-    result.has(name) == (catalog.branches.row(name)?.is_supported == true)
-  }
-
-  catalog.branches.all().to_list().filter(((_, it)) => it.is_supported).map(((name, _)) => name)
-}
-
-fn standings_on(catalog: Catalog, branch: Str, packages: [Text]) -> List<Standing> {
-  claim every standing in result { is_standing_on(catalog, branch, standing) }
-  claim every id: BuildId {
-    if packages.has(id.package) { has_standing_for(catalog, branch, result, id) }
-  }
-
-  packages.filter_map(package => releases.standing(catalog, branch, package))
-}
-
-spec fn is_standing_on(catalog: Catalog, branch: Str, standing: Standing) -> Bool {
-  any package: Text { standing.is_of(catalog, branch, package) }
-}
-
-spec fn has_standing_for(
+// The flaw is only followed as far as the builds that count.
+fn judge_branches(
   catalog: Catalog,
-  branch: Str,
-  standings: [Standing],
-  id: BuildId,
-) -> Bool {
-  catalog.releases.row((id, branch)) is none
-    or any standing in standings { standing.is_of(catalog, branch, id.package) }
+  advisory: Advisory,
+  ready: List<Staged>,
+) -> (List<BranchStatus>, Lacking) {
+  claim are_branches_under(catalog, advisory, result.0)
+
+  packages = reach.released_packages(catalog, [advisory])
+  lineups = shortfall.supported_branches(catalog).map(it => Lineup.of(catalog, it, packages))
+  traced = Trace.of(catalog, advisory, lineups.flat_map(lineup => lineup.builds()))
+  var branches = List<BranchStatus>(), lacking = Lacking([ready])
+  flaw = BitSet.of([only_draft])
+  for lineup in lineups {
+    builds = listed_builds(lineup, traced, proof_only(catalog), proof_only(advisory))
+    for build in builds {
+      if build.status is :affected { lacking.add(lineup.branch, build.package, flaw) }
+    }
+
+    lacks_fix = lacking.lacks(lineup.branch, only_draft)
+    branches.push(BranchStatus { branch: lineup.branch, lacks_fix, builds })
+  }
+
+  (branches, lacking)
 }
 
-fn of_branch(
-  branch: Str,
-  standings: [Standing],
+fn listed_builds(
+  lineup: Lineup,
   traced: Trace,
   catalog: ProofOnly<Catalog>,
   advisory: ProofOnly<Advisory>,
-) -> BranchStatus {
-  proved require traced.is_under(catalog, advisory)
-  proved require every standing in standings { is_standing_on(catalog, branch, standing) }
+) -> List<BranchBuild> {
+  proved require traced.is_under(catalog, advisory) and lineup.is_from(catalog)
   proved require every id: BuildId {
-    if is_affected(catalog, advisory, id) { has_standing_for(catalog, branch, standings, id) }
+    if is_affected(catalog, advisory, id) { lineup.covers(catalog, id) }
   }
 
-  claim result.branch == branch and result.is_under(catalog, advisory)
+  claim are_listed(catalog, advisory, lineup.branch, result)
 
+  (branch, standings) = (lineup.branch, lineup.standings)
   var builds = List<BranchBuild>()
   for done, standing in standings {
     invariant every id: BuildId {
@@ -118,7 +107,7 @@ fn of_branch(
     if entry_for(branch, standing, traced, catalog, advisory) is some(build) { builds.push(build) }
   }
 
-  BranchStatus { branch, lacks_fix: builds.any(build => build.status is :affected), builds }
+  builds
 }
 
 // Returns the build that a branch lists for one package, if it lists any.
@@ -129,7 +118,8 @@ fn entry_for(
   catalog: ProofOnly<Catalog>,
   advisory: ProofOnly<Advisory>,
 ) -> BranchBuild? {
-  proved require traced.is_under(catalog, advisory) and is_standing_on(catalog, branch, standing)
+  proved require traced.is_under(catalog, advisory)
+    and shortfall.is_standing_on(catalog, branch, standing)
   claim if result is some(build) {
     any id: BuildId { build.shows(catalog, advisory, branch, id) }
   }
@@ -145,14 +135,30 @@ fn entry_for(
     :pulled(ids) => try ids.first_where(each => traced.exposure(each).status is :affected)
   }
 
+  shown(id, traced, withdrawn: standing is :pulled(_))
+}
+
+fn shown(id: BuildId, traced: Trace, withdrawn: Bool) -> BranchBuild? {
   status = traced.exposure(id).status
   if status is :unaffected { return none }
-  BranchBuild {
-    package: id.package,
-    version: id.version,
-    status,
-    withdrawn: standing is :pulled(_),
-  }
+  BranchBuild { package: id.package, version: id.version, status, withdrawn }
+}
+
+// Each build that needs a fix has its package listed as affected, and what's listed is true.
+spec fn are_listed(
+  catalog: Catalog,
+  advisory: Advisory,
+  branch: Str,
+  builds: [BranchBuild],
+) -> Bool {
+  (every id: BuildId {
+    if needs_fix(catalog, advisory, branch, id) {
+      any build in builds { build.package == id.package and build.status is :affected }
+    }
+  })
+    and every build in builds {
+      any id: BuildId { build.shows(catalog, advisory, branch, id) }
+    }
 }
 
 // Whether this build makes the branch lack a fix, by the rule or for its users' sake.

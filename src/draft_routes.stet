@@ -8,7 +8,7 @@ import ./access { Coordinator, Maintainer }
 import ./advisory { Advisory, Description, Severity, Title }
 import ./build_statuses { BuildStatus, StatusPage }
 import ./catalog { BuildId, Catalog }
-import ./coverage { BranchBuild, BranchStatus }
+import ./coverage { Preview }
 import ./drafts { Draft }
 import ./paging { Wanted }
 import ./readiness { Readiness }
@@ -193,20 +193,8 @@ fn entry_view(staged: Staged, state: Readiness) -> EntryView {
   }
 }
 
-data Outlook { lacks_fix: Bool, builds: List<BranchBuild> }
-data BranchView is Json { present: format.Flat<BranchStatus>, after_publishing: Outlook }
-
-fn branch_view(present: BranchStatus, after: BranchStatus) -> BranchView {
-  require present.branch == after.branch
-
-  BranchView {
-    present: format.Flat(present),
-    after_publishing: Outlook { lacks_fix: after.lacks_fix, builds: after.builds },
-  }
-}
-
 data StatusReport is Json {
-  branches: List<BranchView>,
+  branches: List<Preview>,
   staged: List<EntryView>,
   builds: List<BuildStatus>,
   next: Text?,
@@ -229,11 +217,8 @@ fn show_status(_: Maintainer, request: Request, id: Str, resumed: Resumed) -> St
     (advisory, states) = (plan.advisory, readiness.judge(state.catalog, plan))
     StatusPage { builds, next } =
       build_statuses.page(state.catalog, advisory, from, builds_per_page)
-    branches = coverage.of_branches(state.catalog, advisory)
-    ready = readiness.ready_entries(plan, states)
-    after = coverage.with_releases(state.catalog, advisory, branches, ready)
     StatusReport {
-      branches: List.filled_by(branches.size, at => branch_view(branches[at], after[at])),
+      branches: coverage.preview(state.catalog, advisory, readiness.ready_entries(plan, states)),
       staged: List.filled_by(states.size, at => entry_view(plan.staged[at], states[at])),
       builds,
       next: next.map(build => paging.cursor_of(build)),

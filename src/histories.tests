@@ -4,7 +4,7 @@ import tasks
 import ./audit { Installed }
 import ./build_statuses
 import ./catalog { Branch, Catalog, Published }
-import ./coverage
+import ./coverage { Outlook }
 import ./readiness
 import ./recording { Batch, BuildRecord }
 import ./releases
@@ -100,8 +100,10 @@ test "a build adds at most 2 KB to the work on any reply, whatever it inherits" 
 
   states = tasks.isolated(limits, () => readiness.judge(catalog, plan))
   expect states == [:ready]
-  after = tasks.isolated(limits, () => coverage.with_releases(catalog, flaw, branches, plan.staged))
-  expect after == branches
+  previews = tasks.isolated(limits, () => coverage.preview(catalog, flaw, plan.staged))
+  expect previews.map(it => it.present.value) == branches
+  expect previews.map(it => it.after_publishing)
+    == branches.map(it => Outlook { lacks_fix: it.lacks_fix, builds: it.builds })
 }
 
 // Where an image's many flaws entered, and where they're fixed.

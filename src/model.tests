@@ -1,12 +1,13 @@
 // Compares the service's answers with a slow, plain model's, as small random worlds change. The
 // model works on the records as they were sent, and calls nothing of the service's.
 import error
+import format
 import random { Rng }
 import ./advisory { Advisory, Severity }
 import ./audit { Finding, Installed, Update }
 import ./build_statuses { BuildStatus }
 import ./catalog { Branch, BuildId, Catalog }
-import ./coverage { BranchBuild, BranchStatus }
+import ./coverage { BranchBuild, BranchStatus, Outlook, Preview }
 import ./drafts { Drafts }
 import ./lineage { Status }
 import ./reach
@@ -532,10 +533,14 @@ test "the states of staged builds, and the branches after them, agree with the m
 
       var after = copy world
       after.release_ready(draft)
-      present = coverage.of_branches(catalog, draft.advisory)
       ready = readiness.ready_entries(draft.plan(), states)
-      expect coverage.with_releases(catalog, draft.advisory, present, ready)
-        == supported.map(branch => after.branch_status(draft.advisory, branch))
+      expect coverage.preview(catalog, draft.advisory, ready) == supported.map(branch => {
+        BranchStatus { lacks_fix, builds, .. } = after.branch_status(draft.advisory, branch)
+        Preview {
+          present: format.Flat(world.branch_status(draft.advisory, branch)),
+          after_publishing: Outlook { lacks_fix, builds },
+        }
+      })
     }
   })
 }
@@ -566,7 +571,8 @@ test "the branches that lack each fix on a page of drafts agree with the model" 
     advisories = world.drafts.map(it => it.advisory)
     expect reach.released_packages(catalog, advisories, max_builds: Int(seed % 16))
       == reach.released_packages(catalog, advisories)
-    expect shortfall.of_drafts(catalog, advisories, ready, room: Size(seed % 8)) == expected
+    expect shortfall.of_drafts(catalog, advisories, ready, max_standings: Size(seed % 8))
+      == expected
   })
 }
 

@@ -4,6 +4,7 @@ part proofs/survey
 
 import bitset { BitSet }
 import ./advisory { Advisory }
+import ./batching { Batches }
 import ./catalog { BuildId, Catalog }
 import ./family { Family }
 import ./lineage { Flaw }
@@ -60,6 +61,21 @@ pub spec fn are_all_that_affect(
   every k: Int {
     found.has(k) == (0 <= k < advisories.size and is_affected(catalog, advisories[k], id))
   }
+}
+
+// Returns the places of the advisories that affect each build, however many builds there are.
+pub fn in_batches(catalog: Catalog, advisories: [Advisory], ids: [BuildId]) -> List<BitSet> {
+  claim result.size == ids.size
+  claim every at, id in ids { are_all_that_affect(catalog, advisories, id, result[at]) }
+
+  var found = List.filled(ids.size, BitSet())
+  for batch in Batches(catalog, none, ids.map(id => some(id))) {
+    own = batch.items.map(item => item.id)
+    surveyed = of_drafts(proof_only(catalog), batch.family, advisories, own)
+    for item in batch.items { found[item.at] = surveyed.flaws_in(item.id) }
+  }
+
+  found
 }
 
 // Some builds and their history, under each published advisory whose flaw entered any of it.
