@@ -16,7 +16,7 @@ fn record_any(edit rng: Rng, edit catalog: Catalog, package_count: Size) -> Buil
     if rng.below(10) == 0 { new.bundles.push(source) }
   }
 
-  recording.record(edit catalog, recording.Batch { builds: [new] })
+  recording.record(edit catalog, recording.SentBuilds { builds: [new] })
   id(name)
 }
 

@@ -6,7 +6,7 @@ import ./samples { build, id }
 fn batch_sizes(builds: List<BuildRecord>, min_builds: Int = 0) -> List<Int> {
   var catalog = Catalog {}
   catalog.branches.put("stable", Branch { is_supported: true })
-  recording.record(edit catalog, recording.Batch { builds })
+  recording.record(edit catalog, recording.SentBuilds { builds })
   ids = builds.filter(it => it.version == "1").map(it => some(id("{it.package}/1")))
   Batches(catalog, "stable", ids, min_builds).map(batch => batch.items.size)
 }
@@ -82,7 +82,7 @@ test "a shared history isn't read for each package, however long their own histo
 
   var catalog = Catalog {}
   for batch in builds.chunks(1_000) {
-    recording.record(edit catalog, recording.Batch { builds: batch })
+    recording.record(edit catalog, recording.SentBuilds { builds: batch })
   }
 
   latest = List.filled_by(200, n => some(id("p{n}/{own_builds - 1}")))

@@ -5,7 +5,7 @@ import server/verbs { Verbs }
 import ./access { Coordinator, Maintainer }
 import ./catalog { Branch, BuildId, Name }
 import ./paging { Wanted }
-import ./recording { Batch, BuildRecord }
+import ./recording { BuildRecord, SentBuilds }
 import ./releases
 import ./state { database }
 
@@ -35,7 +35,7 @@ fn set_branch(by: Coordinator, request: Request, branch: Name, support: Support)
   })
 }
 
-fn record_builds(by: Maintainer, request: Request, batch: Batch) -> Response {
+fn record_builds(by: Maintainer, request: Request, batch: SentBuilds) -> Response {
   database.write(request, by.caller, (state, _) => {
     recording.record(edit state.catalog, batch)
     http.empty(204)

@@ -1,6 +1,6 @@
 import tasks
 import ./catalog { Branch }
-import ./recording { Batch }
+import ./recording { SentBuilds }
 import ./samples { advisory_for, build, id }
 
 // How each build of an image follows from those before it.
@@ -25,7 +25,7 @@ fn catalog_with_unreleased_images(shape: Shape) -> Catalog {
     })
   }
 
-  for batch in builds.chunks(1_000) { recording.record(edit catalog, Batch { builds: batch }) }
+  for batch in builds.chunks(1_000) { recording.record(edit catalog, SentBuilds { builds: batch }) }
   releases.release(edit catalog, "stable", [id("zlib/1")])
   catalog
 }
@@ -48,11 +48,11 @@ test "an unreleased build doesn't bring in the history of its package's releases
   var catalog = Catalog {}
   catalog.branches.put("stable", Branch { is_supported: true })
   history = List.filled_by(998, n => build("app/{n + 1}", "app/{n}"))
-  recording.record(edit catalog, Batch { builds: [build("zlib/1"), build("app/0")] + history })
+  recording.record(edit catalog, SentBuilds { builds: [build("zlib/1"), build("app/0")] + history })
   releases.release(edit catalog, "stable", [id("zlib/1"), id("app/998")])
   before = of_branches(catalog, advisory_for("zlib/1"))
 
-  recording.record(edit catalog, Batch { builds: [build("app/999", "app/998", "zlib/1")] })
+  recording.record(edit catalog, SentBuilds { builds: [build("app/999", "app/998", "zlib/1")] })
   limits = tasks.Limits { memory: 100_000 }
   expect tasks.isolated(limits, () => of_branches(catalog, advisory_for("zlib/1"))) == before
 }

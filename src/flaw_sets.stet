@@ -1,5 +1,6 @@
-// Sets of flaws, by their numbers. Most builds have the same flaws as many others, so each set is
-// kept once, and is known by its place in a FlawSets.
+// Sets of flaws. A flaw is known by its place in the list that's being swept, and not by its
+// advisory's number. Most builds have the same flaws as many others, so each set is kept once, and
+// is known by its own place in a FlawSets.
 import bitset { BitSet }
 
 pub const empty: Size = 0

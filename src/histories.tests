@@ -6,7 +6,7 @@ import ./build_statuses
 import ./catalog { Branch, Catalog, Published }
 import ./coverage { Outlook }
 import ./readiness
-import ./recording { Batch, BuildRecord }
+import ./recording { BuildRecord, SentBuilds }
 import ./releases
 import ./samples { advisory_for, build, entries, id }
 import ./staging { Plan }
@@ -57,7 +57,7 @@ fn catalog_of(shape: Shape, change: Change) -> Catalog {
   for n in 1..=rebuilds { builds.append(rebuild(shape, change, n)) }
 
   var catalog = Catalog {}
-  for batch in builds.chunks(1_000) { recording.record(edit catalog, Batch { builds: batch }) }
+  for batch in builds.chunks(1_000) { recording.record(edit catalog, SentBuilds { builds: batch }) }
   images = List.filled_by(rebuilds + 1, n => id("image/{n}"))
   for branch in ["pulled", "stable"] {
     catalog.branches.put(branch, Branch { is_supported: true })
@@ -124,7 +124,7 @@ fn catalog_with_many(flaws: Flaws) -> Catalog {
   for n in 1..100 { builds.push(build("image/{n}", "image/{n - 1}")) }
 
   var catalog = Catalog {}
-  for batch in builds.chunks(1_000) { recording.record(edit catalog, Batch { builds: batch }) }
+  for batch in builds.chunks(1_000) { recording.record(edit catalog, SentBuilds { builds: batch }) }
   catalog.branches.put("stable", Branch { is_supported: true })
   releases.release(edit catalog, "stable", List.filled_by(99, n => id("image/{n}")))
   for n in 0..flaw_count {

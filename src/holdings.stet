@@ -96,6 +96,14 @@ pub fn Holdings.list(self, set: Size) -> List<Held> {
   }
 }
 
+// Returns the set of just these copies, which have no repeats.
+pub fn Holdings.set_of(edit self, take copies: List<Held>) -> Size {
+  claim @adds_to(old self) and result < @members.size
+  claim every held: Held { @members[result].has(held) == (old copies).has(held) }
+
+  @add_all(@whole(), copies)
+}
+
 // Returns the set with these copies in place of any that it has of these packages.
 pub fn Holdings.replace(edit self, set: Size, packages: [Size], added: [Held]) -> Size {
   proved require set < @members.size

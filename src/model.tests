@@ -12,7 +12,7 @@ import ./drafts { Drafts }
 import ./lineage { Status }
 import ./reach
 import ./readiness { Readiness }
-import ./recording { Batch, BuildRecord }
+import ./recording { BuildRecord, SentBuilds }
 import ./releases
 import ./samples { advisory_for, id }
 import ./shortfall { Shortfall }
@@ -263,7 +263,7 @@ fn Pair.set_support(edit self, branch: Str, is_supported: Bool) {
 }
 
 // Returns the code that the batch was refused with.
-fn Pair.record(edit self, batch: Batch) -> Text? {
+fn Pair.record(edit self, batch: SentBuilds) -> Text? {
   var world = copy @world, catalog = copy @catalog
   for it in batch.builds + batch.corrections {
     world.builds[BuildId { package: it.package, version: it.version }] = it
@@ -329,7 +329,7 @@ fn Pair.random_entries(edit self, edit rng: Rng) -> List<Staged> {
         build = id("{package}/{rng.below(100)}.{all.size}")
         var record = random_record(edit rng, build, all)
         record.parents.push(latest.build)
-        expect @record(Batch { builds: [record] }) is none
+        expect @record(SentBuilds { builds: [record] }) is none
       }
 
       staged.push(Staged { branch, package: build.package, version: build.version })
@@ -383,7 +383,7 @@ fn Pair.publish(edit self, at: Size) {
 fn random_pair(edit rng: Rng) -> Pair {
   var pair = Pair {}
   for _ in 0..12 {
-    expect pair.record(Batch { builds: [pair.new_build(edit rng)] }) is none
+    expect pair.record(SentBuilds { builds: [pair.new_build(edit rng)] }) is none
   }
 
   all = pair.world.builds.keys()
@@ -427,7 +427,7 @@ fn Pair.change(edit self, edit rng: Rng, change: Change) -> Text? {
   at = rng.below(@world.drafts.size)
   match change {
     :support => @set_support(branch, @world.unsupported.has(branch))
-    :build => return @record(Batch { builds: [@new_build(edit rng)] })
+    :build => return @record(SentBuilds { builds: [@new_build(edit rng)] })
     :correct => {
       // A correction may name any build, even one that's new in its batch.
       builds: List<BuildRecord> = if rng.below(3) == 0 { [@new_build(edit rng)] } else { [] }
@@ -443,7 +443,7 @@ fn Pair.change(edit self, edit rng: Rng, change: Change) -> Text? {
         corrections.push(random_record(edit rng, corrected, sources))
       }
 
-      return @record(Batch { builds, corrections })
+      return @record(SentBuilds { builds, corrections })
     }
     :release => @release(branch, build)
     :withdraw => @withdraw(branch, build)

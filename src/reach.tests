@@ -1,6 +1,6 @@
 import tasks
 import ./catalog { Branch }
-import ./recording { Batch }
+import ./recording { SentBuilds }
 import ./samples { advisory_for, build, id }
 
 test "flaws that reach many builds between them aren't all followed at once" {
@@ -9,7 +9,7 @@ test "flaws that reach many builds between them aren't all followed at once" {
   packages = List.filled_by(30, n => "p{n}")
   for package in packages {
     history = List.filled_by(300, n => build("{package}/{n + 1}", "{package}/{n}"))
-    recording.record(edit catalog, Batch { builds: [build("{package}/0")] + history })
+    recording.record(edit catalog, SentBuilds { builds: [build("{package}/0")] + history })
     releases.release(edit catalog, "stable", [id("{package}/300")])
   }
 
@@ -23,7 +23,7 @@ test "a search for as many builds as are followed at once fits in a request's me
   var catalog = Catalog {}
   history = List.filled_by(max_builds_at_once / scale - 1, n => build("app/{n + 1}", "app/{n}"))
   for batch in ([build("app/0")] + history).chunks(1_000) {
-    recording.record(edit catalog, Batch { builds: batch })
+    recording.record(edit catalog, SentBuilds { builds: batch })
   }
 
   limits = tasks.Limits { memory: (256 << 20) / scale }

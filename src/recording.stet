@@ -32,13 +32,13 @@ fn BuildRecord.build(self) -> Build {
 
 // Corrections are listed apart, so that a careless repeat can't erase what's known of a build. They
 // share a batch with new builds so that an older build can be put before a package's first.
-pub data Batch { builds: List<BuildRecord> = [], corrections: List<BuildRecord> = [] }
+pub data SentBuilds { builds: List<BuildRecord> = [], corrections: List<BuildRecord> = [] }
   where builds.size + corrections.size <= 1_000, "has over 1,000 builds and corrections"
 
-pub Batch is Json
+pub SentBuilds is Json
 
 // A failure leaves the batch half recorded, so the change has to fail with it.
-pub fn record(edit catalog: Catalog, batch: Batch) {
+pub fn record(edit catalog: Catalog, batch: SentBuilds) {
   claim catalog.adds_to(old catalog)
   claim if succeeds and is_well_founded(old catalog) { is_well_founded(catalog) }
 

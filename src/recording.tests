@@ -39,11 +39,11 @@ test "a repeat is accepted just if it says the same, and changes nothing" (
   rng.shuffle(edit again.drops)
 
   var catalog = Catalog {}
-  record(edit catalog, Batch {
+  record(edit catalog, SentBuilds {
     builds: Package.all.map(it => build("{it.name}/1")) + [app_with(first)],
   })
 
-  repeat = Batch { builds: [app_with(again)] }
+  repeat = SentBuilds { builds: [app_with(again)] }
   if again.says_same_as(first) {
     record(edit catalog, repeat)
   } else {

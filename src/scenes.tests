@@ -2,7 +2,7 @@
 import json
 import server/scenarios { Reply, TestClient, anonymous, as_user }
 import ./main
-import ./recording { Batch, BuildRecord }
+import ./recording { BuildRecord, SentBuilds }
 import ./samples { draft_json, ids }
 
 pub fn with_server(scene: fn()) {
@@ -30,7 +30,7 @@ pub fn record(
   builds: List<BuildRecord>,
   corrections: List<BuildRecord> = [],
 ) -> Reply {
-  by.post("/builds", json.encode(Batch { builds, corrections }))
+  by.post("/builds", json.encode(SentBuilds { builds, corrections }))
 }
 
 pub fn set_support(by: TestClient, branch: Str, supported: Bool) {

@@ -20,10 +20,10 @@ pub fn Survey.flaws_in(self, id: BuildId) -> read BitSet {
 
 // Every build has to be in the family.
 fn Survey.of(builds: Family, flaws: [Flaw], ids: [BuildId]) -> Survey {
-  claim every id, found in result.flaws { are_flaws_of(builds, flaws, id, found) }
+  claim every id, found in result.flaws { are_all_carried(builds, flaws, id, found) }
 
   positions = Set.of(ids.map(id => builds.position(id))).keys()
-  found = sweep.flaws_in(builds.lineage, flaws, positions)
+  found = sweep.find_flaws(builds.lineage, flaws, positions)
   var by_build = Map<BuildId, BitSet>()
   for i, at in positions { by_build[builds.ids[at]] = found[i] }
 

@@ -5,30 +5,30 @@ part proofs/sweep
 import bitset { BitSet }
 import ./flaw_sets { FlawSets }
 import ./holdings { Held, Holdings }
-import ./lineage { Flaw, Lineage, Node, carries }
+import ./lineage { Flaw, Lineage, Node, carries, replaced_by }
 
 // More at once would take fewer sweeps, but more memory for each.
 const flaws_per_sweep = 512
 
 // Returns the flaws that affect each of these builds.
-pub fn flaws_in(history: Lineage, flaws: [Flaw], builds: [Size]) -> List<BitSet> {
-  proved require every at in builds { at < history.nodes.size }
-  claim are_flaws_of(history, flaws, builds, result)
+pub fn find_flaws(lineage: Lineage, flaws: [Flaw], builds: [Size]) -> List<BitSet> {
+  proved require every at in builds { at < lineage.nodes.size }
+  claim are_flaws_of(lineage, flaws, builds, result)
 
   var found = List.filled(builds.size, BitSet()), done: Size = 0
   while done < flaws.size {
     end = min(done + flaws_per_sweep, flaws.size)
-    add_from(edit found, done, sweep_once(history, flaws[done..end], builds))
+    add_from(edit found, done, sweep_once(lineage, flaws[done..end], builds))
     done = end
   }
 
   found
 }
 
-pub spec fn are_flaws_of(history: Lineage, flaws: [Flaw], builds: [Size], found: [BitSet]) -> Bool {
+pub spec fn are_flaws_of(lineage: Lineage, flaws: [Flaw], builds: [Size], found: [BitSet]) -> Bool {
   found.size == builds.size and every i, at in builds {
     every k: Int {
-      found[i].has(k) == (0 <= k < flaws.size and carries(history.nodes, flaws[k], at, []))
+      found[i].has(k) == (0 <= k < flaws.size and carries(lineage.nodes, flaws[k], at, []))
     }
   }
 }
@@ -62,18 +62,18 @@ fn add_each(edit found: BitSet, first: Size, flaws: BitSet) {
 
 spec fn has_from(flaws: BitSet, first: Size, k: Int) -> Bool { first <= k and flaws.has(k - first) }
 
-fn sweep_once(history: Lineage, flaws: [Flaw], builds: [Size]) -> List<BitSet> {
-  proved require every at in builds { at < history.nodes.size }
-  claim are_flaws_of(history, flaws, builds, result)
+fn sweep_once(lineage: Lineage, flaws: [Flaw], builds: [Size]) -> List<BitSet> {
+  proved require every at in builds { at < lineage.nodes.size }
+  claim are_flaws_of(lineage, flaws, builds, result)
 
   named = Named.of(flaws)
-  var sweep = Sweep(history), carried = List<Carried>()
-  for at in 0..history.nodes.size {
-    invariant carried.size == at and sweep.are_right(history, flaws, carried)
+  var sweep = Sweep(lineage), carried = List<Carried>()
+  for at in 0..lineage.nodes.size {
+    invariant carried.size == at and sweep.are_right(lineage, flaws, carried)
 
     spec before = sweep
-    next = sweep.next(history, named, carried)
-    proof stay_right(before, sweep, history, flaws, carried)
+    next = sweep.next(lineage, named, carried)
+    proof stay_right(before, sweep, lineage, flaws, carried)
     carried.push(next)
   }
 
@@ -141,23 +141,26 @@ type Sweep {
 }
   claim every copies, total in @totals { is_total(@sets, @holdings, copies, total) }
 
-fn Sweep.new(history: Lineage) -> Sweep {
-  // There isn't the memory for that many sets of flaws.
-  Sweep { sets: FlawSets(), holdings: Holdings(history.packages.size, 1 << 32) }
+// Holdings needs a bound on a copy's content, which here is the place of its set of flaws in
+// `sets`. A request hasn't the memory for nearly this many.
+const max_flaw_sets = 1 << 32
+
+fn Sweep.new(lineage: Lineage) -> Sweep {
+  Sweep { sets: FlawSets(), holdings: Holdings(lineage.packages.size, max_flaw_sets) }
 }
 
 // Returns where the first build that `earlier` doesn't cover has flaws.
-fn Sweep.next(edit self, history: Lineage, named: Named, earlier: [Carried]) -> Carried {
-  proved require earlier.size < history.nodes.size and @are_right(history, named.flaws, earlier)
-  claim @adds_to(old self) and @is_right(history, named.flaws, earlier.size, result)
+fn Sweep.next(edit self, lineage: Lineage, named: Named, earlier: [Carried]) -> Carried {
+  proved require earlier.size < lineage.nodes.size and @are_right(lineage, named.flaws, earlier)
+  claim @adds_to(old self) and @is_right(lineage, named.flaws, earlier.size, result)
 
   at = earlier.size
-  own = @own_flaws(history, named, earlier)
-  copies = @copies_in(history, named, earlier)
+  own = @own_flaws(lineage, named, earlier)
+  copies = @copies_in(lineage, named, earlier)
   in_copies = @flaws_in_copies(copies)
   all = @union(own, in_copies)
   carried = Carried { own, copies, all }
-  proof has_all_flaws(self, history, named.flaws, at, carried, in_copies)
+  proof has_all_flaws(self, lineage, named.flaws, at, carried, in_copies)
   carried
 }
 
@@ -172,12 +175,12 @@ fn Sweep.union(edit self, one: Size, other: Size) -> Size {
 }
 
 // Returns the set of the flaws in the next build's own code.
-fn Sweep.own_flaws(edit self, history: Lineage, named: Named, earlier: [Carried]) -> Size {
-  proved require earlier.size < history.nodes.size and @are_right(history, named.flaws, earlier)
-  claim @adds_to(old self) and is_own_set(@sets, history, named.flaws, earlier.size, result)
+fn Sweep.own_flaws(edit self, lineage: Lineage, named: Named, earlier: [Carried]) -> Size {
+  proved require earlier.size < lineage.nodes.size and @are_right(lineage, named.flaws, earlier)
+  claim @adds_to(old self) and is_own_set(@sets, lineage, named.flaws, earlier.size, result)
 
   at = earlier.size
-  parents = history.nodes[at].parents
+  parents = lineage.nodes[at].parents
   var own = if named.entered.get(at) is some(new) { @sets.add(new) } else { flaw_sets.empty }
   for done, parent in parents {
     invariant @sets.adds_to(old @sets) and own < @sets.members.size
@@ -194,23 +197,23 @@ fn Sweep.own_flaws(edit self, history: Lineage, named: Named, earlier: [Carried]
 }
 
 // Returns the set of the flawed copies that the next build holds.
-fn Sweep.copies_in(edit self, history: Lineage, named: Named, earlier: [Carried]) -> Size {
-  proved require earlier.size < history.nodes.size and @are_right(history, named.flaws, earlier)
-  claim @adds_to(old self) and @is_copy_set(history, named.flaws, earlier.size, result)
+fn Sweep.copies_in(edit self, lineage: Lineage, named: Named, earlier: [Carried]) -> Size {
+  proved require earlier.size < lineage.nodes.size and @are_right(lineage, named.flaws, earlier)
+  claim @adds_to(old self) and @is_copy_set(lineage, named.flaws, earlier.size, result)
 
   at = earlier.size
-  node = history.nodes[at]
+  node = lineage.nodes[at]
   inherited = @merged(node.parents.map(parent => earlier[parent].copies))
   replaced: List<Size> = if inherited == holdings.empty {
     []
   } else {
-    history.replaced_packages(node)
+    lineage.replaced_packages(node)
   }
 
   imported = node.bundles
     .filter(bundled => earlier[bundled].all != flaw_sets.empty)
     .map(bundled => Held {
-      package: history.package_number(bundled),
+      package: lineage.package_number(bundled),
       content: earlier[bundled].all,
     })
 
@@ -255,7 +258,7 @@ fn Sweep.replace(edit self, set: Size, packages: [Size], added: [Held]) -> Size 
   @holdings.replace(set, packages, added)
 }
 
-// Returns the copies without these flaws.
+// Returns the copies without these flaws. Any of them may change, so the set is made afresh.
 fn Sweep.patched(edit self, copies: Size, gone: BitSet) -> Size {
   proved require @is_set(copies)
   claim @adds_to(old self) and @is_set(result)
@@ -268,7 +271,7 @@ fn Sweep.patched(edit self, copies: Size, gone: BitSet) -> Size {
   total = @flaws_in_copies(copies)
   if not @sets.members[total].has_any(gone) { return copies }
   left = without(edit @sets, @holdings.list(copies), gone)
-  @replace(holdings.empty, [], left)
+  @holdings.set_of(left)
 }
 
 // The copies of one package become one, or lines that are patched and merged again and again would

@@ -14,9 +14,9 @@ fn some_below(edit rng: Rng, end: Size, counts: [Size]) -> List<Size> {
 fn random_package(edit rng: Rng) -> Text { "p{rng.below(2) * rng.below(60)}" }
 
 fn random_lineage(edit rng: Rng, size: Size) -> Lineage {
-  var history = Lineage()
+  var lineage = Lineage()
   for at in 0..size {
-    _ = history.add(Node {
+    _ = lineage.add(Node {
       package: random_package(edit rng),
       parents: some_below(edit rng, at, [0, 1, 1, 1, 3]),
       bundles: some_below(edit rng, at, [0, 0, 0, 0, 1, 3, 90]),
@@ -24,12 +24,12 @@ fn random_lineage(edit rng: Rng, size: Size) -> Lineage {
     })
   }
 
-  history
+  lineage
 }
 
 test "a sweep finds just the flaws that tracing each one does" (seed: u64) {
   var rng = random.new(seed), flaws = List<Flaw>()
-  history = random_lineage(edit rng, 120)
+  lineage = random_lineage(edit rng, 120)
   for _ in 0..[0, 3, 70, flaws_per_sweep, 2 * flaws_per_sweep + 1][rng.below(5)] {
     flaws.push(Flaw {
       introduced: some_below(edit rng, 120, [0, 1, 1, 5]),
@@ -38,22 +38,22 @@ test "a sweep finds just the flaws that tracing each one does" (seed: u64) {
   }
 
   builds = some_below(edit rng, 120, [100])
-  spreads = flaws.map(flaw => history.trace_flaw(flaw))
+  spreads = flaws.map(flaw => lineage.trace_flaw(flaw))
   numbers = List.filled_by(flaws.size, k => Size(k))
-  expect flaws_in(history, flaws, builds).map(found => found.list())
+  expect find_flaws(lineage, flaws, builds).map(found => found.list())
     == builds.map(at => numbers.filter(k => spreads[k].exposures[at].status is :affected))
 }
 
 test "two lines that each patch a copy, and are then merged, don't double it" {
-  var history = Lineage(), flaws = List<Flaw>()
-  zlib = history.add(Node { package: "zlib" })
-  var merged = history.add(Node { package: "app", bundles: [zlib] })
+  var lineage = Lineage(), flaws = List<Flaw>()
+  zlib = lineage.add(Node { package: "zlib" })
+  var merged = lineage.add(Node { package: "app", bundles: [zlib] })
   for _ in 0..100 {
-    sides = List.filled_by(2, _ => history.add(Node { package: "app", parents: [merged] }))
+    sides = List.filled_by(2, _ => lineage.add(Node { package: "app", parents: [merged] }))
     for side in sides { flaws.push(Flaw { introduced: [zlib], fixed: [side] }) }
-    merged = history.add(Node { package: "app", parents: sides })
+    merged = lineage.add(Node { package: "app", parents: sides })
   }
 
   limits = tasks.Limits { memory: 1_000_000 }
-  expect tasks.isolated(limits, () => flaws_in(history, flaws, [merged])[0].count()) == flaws.size
+  expect tasks.isolated(limits, () => find_flaws(lineage, flaws, [merged])[0].count()) == flaws.size
 }

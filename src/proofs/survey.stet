@@ -17,7 +17,7 @@ proof fn applies_only_if_it_entered(catalog: Catalog, builds: Family, at: Int, n
   }
 }
 
-spec fn are_flaws_of(builds: Family, flaws: [Flaw], id: BuildId, found: BitSet) -> Bool {
+spec fn are_all_carried(builds: Family, flaws: [Flaw], id: BuildId, found: BitSet) -> Bool {
   any at in 0..builds.ids.size {
     builds.ids[at] == id and every k: Int {
       found.has(k)

@@ -32,32 +32,32 @@ spec fn is_total(sets: FlawSets, kept: Holdings, copies: Size, total: Size) -> B
   }
 }
 
-spec fn Sweep.are_right(self, history: Lineage, flaws: [Flaw], carried: [Carried]) -> Bool {
-  every at, it in carried { @is_right(history, flaws, at, it) }
+spec fn Sweep.are_right(self, lineage: Lineage, flaws: [Flaw], carried: [Carried]) -> Bool {
+  every at, it in carried { @is_right(lineage, flaws, at, it) }
 }
 
-spec fn Sweep.is_right(self, history: Lineage, flaws: [Flaw], at: Int, it: Carried) -> Bool {
-  is_own_set(@sets, history, flaws, at, it.own)
-    and @is_copy_set(history, flaws, at, it.copies)
+spec fn Sweep.is_right(self, lineage: Lineage, flaws: [Flaw], at: Int, it: Carried) -> Bool {
+  is_own_set(@sets, lineage, flaws, at, it.own)
+    and @is_copy_set(lineage, flaws, at, it.copies)
     and it.all < @sets.members.size
     and every k: Int {
       @sets.members[it.all].has(k)
-        == (0 <= k < flaws.size and carries(history.nodes, flaws[k], at, []))
+        == (0 <= k < flaws.size and carries(lineage.nodes, flaws[k], at, []))
     }
 }
 
-spec fn is_own_set(sets: FlawSets, history: Lineage, flaws: [Flaw], at: Int, own: Size) -> Bool {
+spec fn is_own_set(sets: FlawSets, lineage: Lineage, flaws: [Flaw], at: Int, own: Size) -> Bool {
   own < sets.members.size and every k: Int {
     sets.members[own].has(k)
-      == (0 <= k < flaws.size and is_in_own_code(history.nodes, flaws[k], at))
+      == (0 <= k < flaws.size and is_in_own_code(lineage.nodes, flaws[k], at))
   }
 }
 
-spec fn Sweep.is_copy_set(self, history: Lineage, flaws: [Flaw], at: Int, copies: Size) -> Bool {
+spec fn Sweep.is_copy_set(self, lineage: Lineage, flaws: [Flaw], at: Int, copies: Size) -> Bool {
   @is_set(copies) and every package: Int {
     every k: Int {
       @has(copies, package, k)
-        == (0 <= k < flaws.size and is_in_copy(history, flaws[k], at, package))
+        == (0 <= k < flaws.size and is_in_copy(lineage, flaws[k], at, package))
     }
   }
 }
@@ -71,68 +71,68 @@ spec fn is_in_own_code(nodes: [Node], flaw: Flaw, at: Int) -> Bool {
 }
 
 // Whether a build has the flaw in a copy of the package with this number.
-spec fn is_in_copy(history: Lineage, flaw: Flaw, at: Int, package: Int) -> Bool {
+spec fn is_in_copy(lineage: Lineage, flaw: Flaw, at: Int, package: Int) -> Bool {
   decreases at
 
-  nodes = history.nodes
+  nodes = lineage.nodes
   if not (0 <= at < nodes.size) or flaw.fixed.has(at) { return false }
   (any bundled in nodes[at].bundles {
     bundled < at
-      and history.packages.position(nodes[bundled].package) == some(package)
+      and lineage.packages.position(nodes[bundled].package) == some(package)
       and carries(nodes, flaw, bundled, [])
   })
-    or (not history.is_among(lineage.replaced_by(nodes, nodes[at]), package)
+    or (not lineage.is_among(replaced_by(nodes, nodes[at]), package)
       and any parent in nodes[at].parents {
-        parent < at and is_in_copy(history, flaw, parent, package)
+        parent < at and is_in_copy(lineage, flaw, parent, package)
       })
 }
 
-proof fn is_in_own_code_or_a_copy(history: Lineage, flaw: Flaw, at: Int, replaced: [Text]) {
-  require 0 <= at < history.nodes.size
-  claim carries(history.nodes, flaw, at, replaced) == reaches_past(history, flaw, at, replaced)
+proof fn is_in_own_code_or_a_copy(lineage: Lineage, flaw: Flaw, at: Int, replaced: [Text]) {
+  require 0 <= at < lineage.nodes.size
+  claim carries(lineage.nodes, flaw, at, replaced) == reaches_past(lineage, flaw, at, replaced)
   decreases at
 
-  nodes = history.nodes
-  further = replaced + lineage.replaced_by(nodes, nodes[at])
+  nodes = lineage.nodes
+  further = replaced + replaced_by(nodes, nodes[at])
   prove every parent in nodes[at].parents {
-    carries(nodes, flaw, parent, further) == reaches_past(history, flaw, parent, further)
+    carries(nodes, flaw, parent, further) == reaches_past(lineage, flaw, parent, further)
   } by {
-    is_in_own_code_or_a_copy(history, flaw, parent, further)
+    is_in_own_code_or_a_copy(lineage, flaw, parent, further)
   }
 
   prove every bundled in nodes[at].bundles {
-    history.packages.position(nodes[bundled].package) is some(package)
-      and history.is_among(replaced, package) == replaced.has(nodes[bundled].package)
-      and (is_in_copy(history, flaw, at, package)
+    lineage.packages.position(nodes[bundled].package) is some(package)
+      and lineage.is_among(replaced, package) == replaced.has(nodes[bundled].package)
+      and (is_in_copy(lineage, flaw, at, package)
         or flaw.fixed.has(at)
         or not carries(nodes, flaw, bundled, []))
   }
 }
 
-spec fn reaches_past(history: Lineage, flaw: Flaw, at: Int, replaced: [Text]) -> Bool {
-  is_in_own_code(history.nodes, flaw, at) or any package: Int {
-    is_in_copy(history, flaw, at, package) and not history.is_among(replaced, package)
+spec fn reaches_past(lineage: Lineage, flaw: Flaw, at: Int, replaced: [Text]) -> Bool {
+  is_in_own_code(lineage.nodes, flaw, at) or any package: Int {
+    is_in_copy(lineage, flaw, at, package) and not lineage.is_among(replaced, package)
   }
 }
 
 proof fn has_all_flaws(
   sweep: Sweep,
-  history: Lineage,
+  lineage: Lineage,
   flaws: [Flaw],
   at: Int,
   it: Carried,
   total: Size,
 ) {
-  require 0 <= at < history.nodes.size and it.all < sweep.sets.members.size
-  require is_own_set(sweep.sets, history, flaws, at, it.own)
-  require sweep.is_copy_set(history, flaws, at, it.copies)
+  require 0 <= at < lineage.nodes.size and it.all < sweep.sets.members.size
+  require is_own_set(sweep.sets, lineage, flaws, at, it.own)
+  require sweep.is_copy_set(lineage, flaws, at, it.copies)
   require is_total(sweep.sets, sweep.holdings, it.copies, total)
   require every k: Int {
     sweep.sets.members[it.all].has(k)
       == (sweep.sets.members[it.own].has(k) or sweep.sets.members[total].has(k))
   }
 
-  claim sweep.is_right(history, flaws, at, it)
+  claim sweep.is_right(lineage, flaws, at, it)
 
   prove every k: Int {
     sweep.sets.members[total].has(k) == any package: Int { sweep.has(it.copies, package, k) }
@@ -144,10 +144,10 @@ proof fn has_all_flaws(
 
   prove every k: Int {
     if 0 <= k < flaws.size {
-      sweep.sets.members[it.all].has(k) == carries(history.nodes, flaws[k], at, [])
+      sweep.sets.members[it.all].has(k) == carries(lineage.nodes, flaws[k], at, [])
     }
   } by {
-    is_in_own_code_or_a_copy(history, flaws[k], at, [])
+    is_in_own_code_or_a_copy(lineage, flaws[k], at, [])
   }
 }
 
@@ -155,14 +155,14 @@ proof fn has_all_flaws(
 proof fn stay_right(
   before: Sweep,
   after: Sweep,
-  history: Lineage,
+  lineage: Lineage,
   flaws: [Flaw],
   carried: [Carried],
 ) {
-  require after.adds_to(before) and before.are_right(history, flaws, carried)
-  claim after.are_right(history, flaws, carried)
+  require after.adds_to(before) and before.are_right(lineage, flaws, carried)
+  claim after.are_right(lineage, flaws, carried)
 
-  prove every at, it in carried { after.is_right(history, flaws, at, it) } by {
+  prove every at, it in carried { after.is_right(lineage, flaws, at, it) } by {
     keeps_set(before, after, it.copies)
   }
 }
