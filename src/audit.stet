@@ -4,7 +4,7 @@ part proofs/audit
 import bitset { BitSet }
 import json { Json }
 import ./advisory { Severity }
-import ./batching { Batches, Item, Released }
+import ./batching { Batch, Batches, Item, Released, has_item_at }
 import ./catalog { BuildId, Catalog, Name }
 import ./family { Family }
 import ./meaning { applies, helps, is_listed, is_released, is_serious, may_move }
@@ -132,8 +132,23 @@ pub fn audit(
 
   known = installed.map(item => public_build(catalog, item))
   for batch in Batches(catalog, branch, known) {
-    auditor = Auditor.of(catalog, branch, min_severity, batch.family, batch.released, batch.items)
-    for item in batch.items { findings[item.at] = auditor.finding(item.id) }
+    invariant every item in _rest.waiting { item.is_of(known) }
+    invariant findings.size == installed.size and every at, item in installed {
+      findings[at].answers(catalog, branch, min_severity, item) or has_item_at(_rest.waiting, at)
+    }
+
+    Batch { items, family: builds, released } = take batch
+    auditor = Auditor.of(catalog, branch, min_severity, builds, released, items)
+    spec later = _rest.waiting
+    for done, next in items {
+      invariant findings.size == installed.size and every at, item in installed {
+        findings[at].answers(catalog, branch, min_severity, item)
+          or has_item_at(items[done..], at)
+          or has_item_at(later, at)
+      }
+
+      findings[next.at] = auditor.finding(next.id)
+    }
   }
 
   findings
@@ -212,7 +227,7 @@ fn severity_of(catalog: Catalog, number: Int) -> Severity {
 fn Auditor.finding(self, id: BuildId) -> Finding {
   claim result.is_about(@flaws.catalog, @branch, @min_severity, id)
 
-  advisories = @flaws.numbers_of(id, among: @serious)
+  advisories = @listed(id)
   status: Verdict = if @flaws.survey.flaws_in(id).first_from(0) is none {
     :clear
   } else {
@@ -237,11 +252,18 @@ fn Auditor.update(self, id: BuildId) -> Update? {
   }
 
   chosen = candidates[try updates.choose(@serious, installed, offered)]
-  Update {
-    version: chosen.version,
-    fixes: @flaws.numbers_of(id, not_in: chosen, among: @serious),
-    leaves: @flaws.numbers_of(chosen, among: @serious),
+  Update { version: chosen.version, fixes: @listed(id, not_in: chosen), leaves: @listed(chosen) }
+}
+
+// Returns the serious advisories that apply to one build, less any that apply to another.
+fn Auditor.listed(self, id: BuildId, not_in: BuildId? = none) -> List<Int> {
+  claim every number: Int {
+    result.has(number)
+      == (is_listed(@flaws.catalog, @min_severity, number, id)
+        and not (not_in is some(other) and applies(@flaws.catalog, number, other)))
   }
+
+  @flaws.numbers_of(id, not_in, among: @serious)
 }
 
 // Returns the builds on offer that the installed one may move to, newest first.

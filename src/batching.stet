@@ -56,12 +56,15 @@ pub fn Batches.new(
 }
 
 spec fn are_items_of(ids: [BuildId?], items: [Item]) -> Bool {
-  (every item in items { item.is_of(ids) }) and every at, id in ids {
-    id is none or any item in items { item.at == at }
-  }
+  (every item in items { item.is_of(ids) })
+    and every at, id in ids { id is none or has_item_at(items, at) }
 }
 
 pub spec fn Item.is_of(self, ids: [BuildId?]) -> Bool { @at < ids.size and ids[@at] == some(@id) }
+
+pub spec fn has_item_at(items: [Item], at: Int) -> Bool {
+  any item in items { item.at == at }
+}
 
 pub Batches is Iterator {
   // Takes whole packages. Once it has `min_builds`, a batch ends at another main source, or when it
@@ -69,7 +72,8 @@ pub Batches is Iterator {
   fn next(edit self) -> Batch? {
     claim identical(@catalog, old @catalog) and @branch == old @branch
     claim if result is some(batch) {
-      batch.family.mirrors(@catalog)
+      batch.items.size > 0
+        and batch.family.mirrors(@catalog)
         and (if @branch is some(name) { are_releases_to(@catalog, name, batch.released) })
         and every item: Item {
           (old @waiting).has(item) == (batch.items.has(item) or @waiting.has(item))

@@ -67,18 +67,34 @@ fn judge_branches(
   lineups = shortfall.supported_branches(catalog).map(it => Lineup.of(catalog, it, packages))
   traced = Trace.of(catalog, advisory, lineups.flat_map(lineup => lineup.builds()))
   var branches = List<BranchStatus>(), lacking = Lacking([ready])
-  flaw = BitSet.of([only_draft])
-  for lineup in lineups {
-    builds = listed_builds(lineup, traced, proof_only(catalog), proof_only(advisory))
-    for build in builds {
-      if build.status is :affected { lacking.add(lineup.branch, build.package, flaw) }
+  for done, lineup in lineups {
+    invariant branches.size == done and every at, listed in branches {
+      listed.branch == lineups[at].branch and listed.is_under(catalog, advisory)
     }
 
+    invariant every later in lineups[done..] { not lacking.lacks(later.branch, only_draft) }
+
+    builds = listed_builds(lineup, traced, proof_only(catalog), proof_only(advisory))
+    count_affected(edit lacking, lineup.branch, builds)
     lacks_fix = lacking.lacks(lineup.branch, only_draft)
     branches.push(BranchStatus { branch: lineup.branch, lacks_fix, builds })
   }
 
   (branches, lacking)
+}
+
+fn count_affected(edit lacking: Lacking, branch: Str, builds: [BranchBuild]) {
+  claim every each: Text {
+    lacking.lacks(each, only_draft)
+      == ((old lacking).lacks(each, only_draft)
+        or (each == branch and any build in builds { build.status is :affected }))
+  }
+
+  var drafts = BitSet()
+  drafts.add(only_draft)
+  for build in builds {
+    if build.status is :affected { lacking.add(branch, build.package, drafts) }
+  }
 }
 
 fn listed_builds(

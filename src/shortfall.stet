@@ -14,6 +14,10 @@ pub fn supported_branches(catalog: Catalog) -> List<Text> {
     result.has(name) == (catalog.branches.row(name)?.is_supported == true)
   }
 
+  claim every j in 0..result.size {
+    every i in 0..j { result[i] != result[j] }
+  }
+
   catalog.branches.all().to_list().filter(((_, it)) => it.is_supported).map(((name, _)) => name)
 }
 
@@ -188,7 +192,12 @@ fn counted_builds(catalog: Catalog, branches: [Text], packages: [Text]) -> List<
 
   var counted = List<(Text, BuildId)>()
   for branch in branches {
-    counted.append(Lineup.of(catalog, branch, packages).builds().map(id => (branch, id)))
+    ids = Lineup.of(catalog, branch, packages).builds()
+    prove every id: BuildId {
+      if packages.has(id.package) and counts_on(catalog, branch, id) { ids.has(id) }
+    }
+
+    counted.append(ids.map(id => (branch, id)))
   }
 
   counted

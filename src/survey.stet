@@ -4,7 +4,7 @@ part proofs/survey
 
 import bitset { BitSet }
 import ./advisory { Advisory }
-import ./batching { Batches }
+import ./batching { Batch, Batches, has_item_at }
 import ./catalog { BuildId, Catalog }
 import ./family { Family }
 import ./lineage { Flaw }
@@ -70,9 +70,23 @@ pub fn in_batches(catalog: Catalog, advisories: [Advisory], ids: [BuildId]) -> L
 
   var found = List.filled(ids.size, BitSet())
   for batch in Batches(catalog, none, ids.map(id => some(id))) {
-    own = batch.items.map(item => item.id)
-    surveyed = of_drafts(proof_only(catalog), batch.family, advisories, own)
-    for item in batch.items { found[item.at] = surveyed.flaws_in(item.id) }
+    invariant every item in _rest.waiting { ids.get(item.at) == some(item.id) }
+    invariant found.size == ids.size and every at, id in ids {
+      are_all_that_affect(catalog, advisories, id, found[at]) or has_item_at(_rest.waiting, at)
+    }
+
+    Batch { items, family: builds, .. } = take batch
+    surveyed = of_drafts(proof_only(catalog), builds, advisories, items.map(item => item.id))
+    spec later = _rest.waiting
+    for done, item in items {
+      invariant found.size == ids.size and every at, id in ids {
+        are_all_that_affect(catalog, advisories, id, found[at])
+          or has_item_at(items[done..], at)
+          or has_item_at(later, at)
+      }
+
+      found[item.at] = surveyed.flaws_in(item.id)
+    }
   }
 
   found
