@@ -1,20 +1,18 @@
 // Runs the built server on records whose parts multiply, such as many builds that each inherit many
 // copies. A reply's cost mustn't follow that product where the reply doesn't.
-import exec
 import json
 import web
-import ./support/api {
-  Build, Draft, Id, check_on_stable, admin, anyone, chain, id, publish, send, ship, start, timed,
-  verify,
-}
+import ./support/api { Draft, Id, afresh, announce, id, send, ship, verify }
+import ./support/distribution { build, chain, check }
+import ./support/timing { best_of_three, timed, verify_cost }
 
 // An image holds 5,000 packages that each have a flawed zlib, and has been rebuilt 1,500 times.
 fn read_about_image(public: web.Client, staff: web.Client) {
-  parts = List.filled_by(5_000, n => Build { ..chain("part{n}", 1)[0], bundles: [id("zlib", 0)] })
+  parts = List.filled_by(5_000, n => build("part{n}", 0, [id("zlib", 0)]))
   var images = chain("image", 1_500)
   images[0].bundles = parts.map(part => id(part.package, 0))
   ship(staff, chain("zlib", 2) + parts + images)
-  draft = publish(staff, Draft { introduced: [id("zlib", 0)], fixed: [id("zlib", 1)] })
+  draft = announce(staff, Draft { introduced: [id("zlib", 0)], fixed: [id("zlib", 1)] })
 
   advisory = json.parse(send(public, "GET", "/advisories/1"))
   current = advisory.at("branches").item(0).at("builds").items().count()
@@ -24,34 +22,20 @@ fn read_about_image(public: web.Client, staff: web.Client) {
   lacking = drafts.at("drafts").item(0).at("branches_lacking_fix").decode<List<Text>>()
   verify(lacking == ["stable"], "the staff's list has the branch")
 
-  status = json.parse(send(staff, "GET", "/drafts/{draft}/status"))
+  status = json.parse(send(staff, "GET", "{draft}/status"))
   verify(status.at("branches").item(0).at("lacks_fix").bool(), "the draft's status has the branch")
 
   // Each image names 5,001 builds, so 20 fill a page. They're in the order of their names.
-  next = json.parse(send(staff, "GET", "/drafts/{draft}/status?from={status.at("next").text()}"))
+  next = json.parse(send(staff, "GET", "{draft}/status?from={status.at("next").text()}"))
   versions = (status.at("builds").items().list() + next.at("builds").items().list()).map(
     it => it.at("version").text()
   )
   verify(versions == images.map(it => it.version).sorted()[..40], "its pages follow one another")
 }
 
-// The best of three, since other scripts run beside this one.
-fn time_of_check(public: web.Client, installed: [Id]) -> Duration {
-  var best = 1h
-  for _ in 0..3 {
-    began = Clock.monotonic()
-    _ = check_on_stable(public, installed)
-    best = min(best, Clock.monotonic() - began)
-  }
-
-  best
-}
-
-// Each factor is well above what the cost should be, and well below the product.
-fn verify_cost(public: web.Client, what: Str, small: [Id], large: [Id], factor: Int) {
-  (base, cost) = (time_of_check(public, small), time_of_check(public, large))
-  Console.print("{what}: {cost.ms()} ms, against {base.ms()} ms")
-  verify(cost <= base * factor + 300ms, "the cost grows no faster than the input")
+fn verify_checks(public: web.Client, what: Str, small: [Id], large: [Id], factor: Int) {
+  base = best_of_three(() => _ = check(public, small))
+  verify_cost(what, base, best_of_three(() => _ = check(public, large)), factor, slack: 300ms)
 }
 
 // How each build of an image follows from those before it.
@@ -79,7 +63,7 @@ fn ship_image(staff: web.Client, shape: Shape, size: Size) -> Id {
 fn check_images(public: web.Client, staff: web.Client) {
   for shape in Shape.all {
     (small, large) = (ship_image(staff, shape, 600), ship_image(staff, shape, 4_800))
-    verify_cost(public, "8 times the copies, with {shape.name}", [small], [large], factor: 20)
+    verify_checks(public, "8 times the copies, with {shape.name}", [small], [large], factor: 20)
   }
 }
 
@@ -103,7 +87,7 @@ fn ship_history(staff: web.Client, flaws: Flaws) {
     }
 
     fixed: List<Id> = if fix is some(version) { [id(package, version)] } else { [] }
-    _ = publish(staff, Draft { introduced: [id(package, entry)], fixed })
+    _ = announce(staff, Draft { introduced: [id(package, entry)], fixed })
   }
 }
 
@@ -111,7 +95,7 @@ fn check_old_releases(public: web.Client, staff: web.Client) {
   for flaws in Flaws.all {
     ship_history(staff, flaws)
     oldest = List.filled_by(100, n => id(flaws.name, n))
-    verify_cost(public, "100 releases for one, with {flaws.name}", oldest[..1], oldest, factor: 5)
+    verify_checks(public, "100 releases for one, with {flaws.name}", oldest[..1], oldest, factor: 5)
   }
 }
 
@@ -128,7 +112,7 @@ fn ship_module(staff: web.Client, sharing: Sharing, n: Int) -> Id {
     :each_its_own => builds[0].bundles = [id(late.package, long_history - 1 - n)]
     :forked => builds[0].parents = [late]
     :nested => {
-      ship(staff, [Build { ..chain("lib{n}", 1)[0], bundles: [late] }])
+      ship(staff, [build("lib{n}", 0, [late])])
       builds[0].bundles = [id("lib{n}", 0)]
     }
     :alternating => builds[0].bundles = [id(Flaws.all[n % 2].name, long_history - 10)]
@@ -141,16 +125,15 @@ fn ship_module(staff: web.Client, sharing: Sharing, n: Int) -> Id {
 fn check_modules(public: web.Client, staff: web.Client) {
   for sharing in Sharing.all {
     modules = List.filled_by(100, n => ship_module(staff, sharing, n))
-    verify_cost(public, "100 packages for one, {sharing.name}", modules[..1], modules, factor: 10)
+    verify_checks(public, "100 packages for one, {sharing.name}", modules[..1], modules, factor: 10)
   }
 }
 
 fn main() {
-  var server = start()
-  (public, staff) = (anyone(), admin())
-  timed("an image's advisory", () => read_about_image(public, staff))
-  check_images(public, staff)
-  check_old_releases(public, staff)
-  check_modules(public, staff)
-  verify(exec.stop(server, :term, 10s) is :exited(0), "the server stops cleanly")
+  afresh("growth", (public, staff) => {
+    timed("an image's advisory", () => read_about_image(public, staff))
+    check_images(public, staff)
+    check_old_releases(public, staff)
+    check_modules(public, staff)
+  })
 }

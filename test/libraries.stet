@@ -2,13 +2,12 @@
 // 20 libraries that they share are, and those have 1,000 advisories.
 import json
 import web
-import ./support/api {
-  Draft, Entry, afresh, chain, id, promptly, publish, record, send, ship, verify,
-}
+import ./support/api { Draft, afresh, announce, create, id, publish, record, release, ship, verify }
 import ./support/distribution {
-  announce_flaws, bundling, check, create, described, finding, list_drafts, names, numbers_to,
-  outlooks, publish_promptly, states, statuses, version_of_each,
+  announce_flaws, build, chain, check, described, finding, for_stable, list_drafts, names,
+  numbers_to, outlooks, states, statuses, version_of_each,
 }
+import ./support/timing { promptly }
 
 const libraries = names("lib", 20)
 const programs = names("p", 2_000)
@@ -17,23 +16,23 @@ fn ship_programs(staff: web.Client) {
   record(staff, libraries.flat_map(library => chain(library, 30)))
   for version in 0..30 {
     copies = version_of_each(libraries, version)
-    ship(staff, programs.map(program => bundling(program, version, copies)))
+    ship(staff, programs.map(program => build(program, version, copies)))
   }
 
   for _ in 0..50 { announce_flaws(staff, libraries) }
 }
 
-fn record_fix(staff: web.Client) { record(staff, [bundling("lib0", 30, [])]) }
+fn record_fix(staff: web.Client) { record(staff, [build("lib0", 30)]) }
 
 fn record_rebuilds(staff: web.Client) {
-  record(staff, programs.map(program => bundling(program, 30, [id("lib0", 30)])))
+  record(staff, programs.map(program => build(program, 30, [id("lib0", 30)])))
 }
 
 // Returns the draft's path.
 fn stage_rebuilds(staff: web.Client) -> Url {
   record_fix(staff)
   record_rebuilds(staff)
-  staged = programs[..1_000].map(package => Entry { branch: "stable", package, version: "30" })
+  staged = for_stable(version_of_each(programs[..1_000], 30))
   create(staff, Draft { introduced: [id("lib0", 0)], fixed: [id("lib0", 30)], staged })
 }
 
@@ -41,7 +40,7 @@ fn publish_rebuilds(public: web.Client, staff: web.Client) {
   ship_programs(staff)
   draft = stage_rebuilds(staff)
   verify(states(staff, draft) == List.filled(1_000, "ready"), "every entry is ready")
-  verify(publish_promptly(staff, draft) == 1_001, "the draft is published")
+  verify(promptly("publishing", () => publish(staff, draft)) == 1_001, "the draft is published")
   verify(
     finding(public, id("p0", 29)) == `affected [1001] {"version":"30","fixes":[1001],"leaves":[]}`,
     "a staged rebuild is the update",
@@ -52,13 +51,13 @@ fn publish_rebuilds(public: web.Client, staff: web.Client) {
 fn refuse_flawed_rebuild(public: web.Client, staff: web.Client) {
   ship_programs(staff)
   draft = stage_rebuilds(staff)
-  _ = publish(staff, Draft { severity: "low", introduced: [id("p999", 30)], fixed: [] })
+  _ = announce(staff, Draft { severity: "low", introduced: [id("p999", 30)], fixed: [] })
   verify(
     states(staff, draft) == List<Text>.filled(999, "ready") + ["adds_flaw [1001]"],
     "just the last entry adds a flaw",
   )
 
-  refusal = json.parse(promptly("  refusing", () => {
+  refusal = json.parse(promptly("refusing", () => {
     :response(reply) = staff.send("{draft}/publish?revision=1", web.Request { method: "POST" })
       else panic("no reply came")
     verify(reply.status == 409, "publishing is refused")
@@ -100,14 +99,8 @@ fn list_flaws(_public: web.Client, staff: web.Client) {
 // Each of 30 branches has 20,000 packages that hold a flawed library.
 fn list_with_many_branches(_public: web.Client, staff: web.Client) {
   (users, branches) = (names("user", 20_000), names("b", 30).sorted())
-  record(staff, chain("lib", 1) + users.map(user => bundling(user, 0, [id("lib", 0)])))
-  for branch in branches {
-    _ = send(staff, "PUT", "/branches/{branch}", `{"supported":true}`)
-    for batch in version_of_each(users, 0).chunks(1_000) {
-      body = json.object().put("builds", batch).finish()
-      _ = send(staff, "POST", "/branches/{branch}/releases", body)
-    }
-  }
+  record(staff, chain("lib", 1) + users.map(user => build(user, 0, [id("lib", 0)])))
+  for branch in branches { release(staff, version_of_each(users, 0), branch) }
 
   _ = create(staff, Draft { introduced: [id("lib", 0)], fixed: [] })
   all = json.encode(branches)

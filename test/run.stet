@@ -1,12 +1,10 @@
 // Runs the built server with a whole distribution's data, and sends each route its largest request.
 // Tests of behavior, races and failures are in src/.
-import exec
 import json
 import web
-import ./support/api {
-  Build, Draft, Id, admin, anyone, chain, check_on_stable, id, publish, send, ship, start, timed,
-  verify,
-}
+import ./support/api { Build, Draft, Id, announce, id, send, serve, ship, verify }
+import ./support/distribution { build, chain, check }
+import ./support/timing { timed }
 
 const package_count = 20_000  // Each has five builds, and every tenth bundles zlib.
 const kernel_builds = 2_000   // Each but the first fixes one advisory.
@@ -25,14 +23,14 @@ fn distribution() -> List<Build> {
     builds.append(own)
   }
 
-  builds + [Build { ..chain("suite", 1)[0], bundles: List.filled_by(5_000, n => id("p{n}", 0)) }]
+  builds + [build("suite", 0, List.filled_by(5_000, n => id("p{n}", 0)))]
 }
 
 fn load(client: web.Client) {
   ship(client, distribution())
   for version in 1..kernel_builds {
     severity = if version == critical_fix { "critical" } else { "high" }
-    _ = publish(client, Draft {
+    _ = announce(client, Draft {
       severity,
       introduced: [id("kernel", 0)],
       fixed: [id("kernel", version)],
@@ -52,14 +50,14 @@ fn send_largest_staff_requests(client: web.Client) {
     json.object().put("builds", last_builds).finish(),
   )
   first_builds = List.filled_by(batch_size, n => id("p{n * 10 + 1}", 0))
-  _ = publish(client, Draft {
+  _ = announce(client, Draft {
     description: "x".repeat(20_000),
     introduced: first_builds,
     fixed: last_builds,
   })
 
-  zlib = publish(client, Draft { introduced: [id("zlib", 0)], fixed: [id("zlib", 1)] })
-  status = json.parse(send(client, "GET", "/drafts/{zlib}/status"))
+  zlib = announce(client, Draft { introduced: [id("zlib", 0)], fixed: [id("zlib", 1)] })
+  status = json.parse(send(client, "GET", "{zlib}/status"))
   verify(
     status.at("builds").items().count() == 2 + package_count / 10 * 5 + 1,
     "every copy is found",
@@ -75,7 +73,7 @@ fn machine(size: Size) -> List<Id> {
 }
 
 fn check_machine(client: web.Client, size: Size) -> List<u8> {
-  reply = check_on_stable(client, machine(size))
+  reply = check(client, machine(size))
 
   packages = json.parse(reply).at("packages")
   kernel_update = packages.item(0).at("update")
@@ -91,7 +89,7 @@ fn check_machine(client: web.Client, size: Size) -> List<u8> {
 }
 
 fn check_for_critical_flaws(client: web.Client, size: Size) {
-  report = json.parse(check_on_stable(client, machine(size), "critical"))
+  report = json.parse(check(client, machine(size), "critical"))
   verify(report.at("advisories").items().count() == 1, "only the critical advisory is shown")
 
   packages = report.at("packages")
@@ -101,17 +99,18 @@ fn check_for_critical_flaws(client: web.Client, size: Size) {
   verify(packages.item(100).at("update").at("version").opt_text() is none, "that earns no update")
 }
 
-fn main() {
-  var server = start()
-  (public, staff) = (anyone(), admin())
+// Returns the answer to the largest check.
+fn load_and_check(public: web.Client, staff: web.Client) -> List<u8> {
   timed("loading", () => load(staff))
   timed("the largest staff requests", () => send_largest_staff_requests(staff))
-  _ = timed("a check of 3,000 builds", () => check_machine(public, 3_000))
-  before = timed("a check of 20,000 builds", () => check_machine(public, 20_000))
-  timed("the same for critical flaws", () => check_for_critical_flaws(public, 20_000))
+  _ = check_machine(public, 3_000)
+  answer = check_machine(public, 20_000)
+  check_for_critical_flaws(public, 20_000)
+  answer
+}
 
-  _ = exec.stop(server, :kill, 0s)
-  server = timed("restarting", start)
-  verify(check_machine(public, 20_000) == before, "the answer is the same after a crash")
-  verify(exec.stop(server, :term, 10s) is :exited(0), "the server stops cleanly")
+fn main() {
+  before = serve("distribution", :by_a_crash, load_and_check)
+  after = serve("distribution", :cleanly, (public, _) => check_machine(public, 20_000))
+  verify(after == before, "the answer is the same after a crash")
 }

@@ -1,10 +1,11 @@
 // Runs the built server on each way that many advisories can reach a large history. The work on a
 // check, on staged builds or on a page of drafts mustn't follow the product of the two.
 import web
-import ./support/api { Build, Draft, Entry, Id, afresh, chain, id, publish, record, ship, verify }
+import ./support/api { Draft, Id, afresh, announce, create, id, record, ship, verify }
 import ./support/distribution {
-  bundling, check, create, list_drafts, names, outlooks, states, statuses, version_of_each,
+  build, chain, check, for_stable, list_drafts, names, outlooks, states, statuses, version_of_each,
 }
+import ./support/timing { best_of_three, verify_cost }
 
 const versions = 20
 const libraries = names("lib", 20)
@@ -32,74 +33,60 @@ fn ship_history(staff: web.Client, sharing: Sharing) -> List<Text> {
   record(staff, libraries.flat_map(library => chain(library, versions)))
   for version in 0..versions {
     ship(staff, List.filled_by(programs.size, n => {
-      bundling(programs[n], version, copies(sharing, n, version))
+      build(programs[n], version, copies(sharing, n, version))
     }))
   }
 
   if sharing is not :in_an_image { return programs }
-  ship(staff, List.filled_by(versions, n => bundling("image", n, version_of_each(programs, n))))
+  ship(staff, List.filled_by(versions, n => build("image", n, version_of_each(programs, n))))
   ["image"]
 }
 
 // Hardly any two name the same builds.
-fn announce(staff: web.Client, from: Int, to: Int) {
+fn announce_range(staff: web.Client, from: Int, to: Int) {
   for n in from..to {
     (library, round) = (libraries[n % libraries.size], n / libraries.size)
-    _ = publish(staff, Draft {
+    _ = announce(staff, Draft {
       introduced: [id(library, round % 5)],
       fixed: [id(library, 5 + round % 11)],
     })
   }
 }
 
-// The best of three, since other scripts run beside this one.
-fn time_of<E>(work: fn() fails E) -> Duration {
-  var best = 1h
-  for _ in 0..3 {
-    began = Clock.monotonic()
-    work()
-    best = min(best, Clock.monotonic() - began)
-  }
-
-  best
-}
-
-// The factor is well above what the cost should be, and well below the product.
-fn verify_cost(what: Str, base: Duration, cost: Duration) {
-  Console.print("{what}: {cost.ms()} ms, against {base.ms()} ms")
-  verify(cost <= base * 5 + 1s, "many cost little more than a few")
+fn verify_many(what: Str, base: Duration, cost: Duration) {
+  verify_cost(what, base, cost, factor: 5, slack: 1s)
 }
 
 fn time_of_judging(public: web.Client, staff: web.Client, installed: [Id], draft: Url) -> Duration {
-  time_of(() => {
+  best_of_three(() => {
     verify(not statuses(check(public, installed)).has("unknown"), "each build is judged")
     verify(states(staff, draft).all(state => state == "ready"), "each entry is ready")
   })
 }
 
 fn time_of_listing(staff: web.Client, limit: Size) -> Duration {
-  time_of(() => {
+  best_of_three(() => {
     verify(outlooks(list_drafts(staff, "/drafts?limit={limit}")).size == limit, "the page is full")
   })
 }
 
 fn verify_costs(public: web.Client, staff: web.Client, sharing: Sharing) {
   packages = ship_history(staff, sharing)
-  record(staff, chain("other", 1) + packages.map(package => bundling(package, versions, [])))
-  staged = packages.map(package => Entry { branch: "stable", package, version: "{versions}" })
+  record(staff, chain("other", 1) + packages.map(package => build(package, versions)))
+  staged = for_stable(version_of_each(packages, versions))
   held = Draft { introduced: [id("other", 0)], fixed: [], staged }
   (draft, installed) = (create(staff, held), version_of_each(packages, versions - 1))
 
-  announce(staff, 0, few)
+  announce_range(staff, 0, few)
   base = time_of_judging(public, staff, installed, draft)
-  announce(staff, few, many)
-  verify_cost("50 times the advisories", base, time_of_judging(public, staff, installed, draft))
-  verify_cost("200 drafts for one", time_of_listing(staff, 1), time_of_listing(staff, 200))
+  announce_range(staff, few, many)
+  verify_many("50 times the advisories", base, time_of_judging(public, staff, installed, draft))
+  verify_many("200 drafts for one", time_of_listing(staff, 1), time_of_listing(staff, 200))
 
   // A page of drafts that stage many more would end early, at the store's limit on its bytes.
   smaller = Draft { ..held, staged: staged.first_items(150) }
   for _ in 0..50 { _ = create(staff, smaller) }
-  verify_cost("50 that stage builds for one", time_of_listing(staff, 1), time_of_listing(staff, 50))
+  verify_many("50 that stage builds for one", time_of_listing(staff, 1), time_of_listing(staff, 50))
 }
 
 fn main() {

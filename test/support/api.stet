@@ -14,6 +14,8 @@ pub data Build is Json {
   drops: List<Text> = [],
 }
 
+pub fn Build.id(self) -> Id { Id { package: @package, version: @version } }
+
 pub data Entry is Json { branch: Text, package: Text, version: Text }
 
 pub data Draft {
@@ -30,16 +32,32 @@ pub Draft is Json { writes_null = true }
 
 pub fn id(package: Str, version: Int) -> Id { Id { package, version: "{version}" } }
 
-// Returns builds 0 to count - 1 of a package, each of which derives from the one before.
-pub fn chain(package: Str, count: Size) -> List<Build> {
-  List.filled_by(count, version => {
-    parents: List<Id> = if version == 0 { [] } else { [id(package, version - 1)] }
-    Build { package, version: "{version}", parents }
-  })
+// Runs a case on a server that has no data yet.
+pub fn afresh<E>(name: Setting, case: fn(web.Client, web.Client) fails E) {
+  serve(name, :cleanly, case)
+}
+
+pub type Ending = cleanly | by_a_crash
+
+// Runs a case on a folder of data, as the public and as an admin, and then stops the server.
+pub fn serve<T: Owned, E>(
+  folder: Setting,
+  ending: Ending,
+  case: fn(web.Client, web.Client) -> T fails E,
+) -> T {
+  Console.print(folder)
+  var server = start(folder)
+  result = case(anyone(), admin())
+  match ending {
+    :cleanly => verify(exec.stop(server, :term, 10s) is :exited(0), "the server stops cleanly")
+    :by_a_crash => _ = exec.stop(server, :kill, 0s)
+  }
+
+  result
 }
 
 // Starts the server on a folder of data, and waits until it says that it's ready.
-pub fn start(folder: Setting = "data") -> exec.Child {
+fn start(folder: Setting) -> exec.Child {
   program = settings.program("PROGRAM") else panic("PROGRAM isn't set")
   options = exec.Start {
     output: :pipe,
@@ -56,23 +74,15 @@ pub fn start(folder: Setting = "data") -> exec.Child {
   server
 }
 
-// Runs a case on a server that has no data yet.
-pub fn afresh<E>(name: Setting, case: fn(web.Client, web.Client) fails E) {
-  Console.print(name)
-  var server = start(folder: name)
-  case(anyone(), admin())
-  verify(exec.stop(server, :term, 10s) is :exited(0), "the server stops cleanly")
-}
-
 // Fails unless the reply is a 2xx.
 pub fn send(api: web.Client, method: Str, path: Url, body: Str = "") -> List<u8> {
   content: web.Body = if body.is_empty() { :empty } else { :bytes("application/json", body.bytes) }
   api.request(path, web.Request { method, body: content, max_body: 64 << 20 }).body
 }
 
-pub fn anyone() -> web.Client { web.Client { site: web.site(address()) } }
+fn anyone() -> web.Client { web.Client { site: web.site(address()) } }
 
-pub fn admin() -> web.Client {
+fn admin() -> web.Client {
   login = send(anyone(), "POST", "/login", `{"name":"root","password":"a long password"}`)
   token = json.parse(login).at("token").text()
   web.Client { site: web.site(address()), auth: web.bearer_from_secret(token, address()) }
@@ -86,45 +96,40 @@ pub fn record(api: web.Client, builds: [Build], batch_size: Size = 1_000) {
   }
 }
 
-// Releases the builds to stable, which is supported.
-pub fn release(api: web.Client, ids: [Id]) {
-  _ = send(api, "PUT", "/branches/stable", `{"supported":true}`)
+// This also adds the branch.
+pub fn release(api: web.Client, ids: [Id], branch: Str = "stable", supported: Bool = true) {
+  _ = send(api, "PUT", "/branches/{branch}", json.object().put("supported", supported).finish())
   for batch in ids.chunks(1_000) {
-    _ = send(api, "POST", "/branches/stable/releases", json.object().put("builds", batch).finish())
+    _ = send(
+      api,
+      "POST",
+      "/branches/{branch}/releases",
+      json.object().put("builds", batch).finish(),
+    )
   }
 }
 
 // Records the builds, and releases them to stable.
 pub fn ship(api: web.Client, builds: [Build], batch_size: Size = 1_000) {
   record(api, builds, batch_size)
-  release(api, builds.map(build => Id { package: build.package, version: build.version }))
+  release(api, builds.map(build => build.id()))
 }
 
-pub fn check_on_stable(api: web.Client, installed: [Id], min_severity: Str? = none) -> List<u8> {
-  var body = json.object().put("branch", "stable").put("installed", installed)
-  if min_severity is some(severity) { body = body.put("min_severity", severity) }
-  send(api, "POST", "/check", body.finish())
+// Returns the draft's path.
+pub fn create(api: web.Client, draft: Draft) -> Url {
+  "/drafts/{json.parse(send(api, "POST", "/drafts", json.encode(draft))).at("id").text()}"
 }
 
-// Returns the draft's id.
-pub fn publish(api: web.Client, draft: Draft) -> Text {
-  draft_id = json.parse(send(api, "POST", "/drafts", json.encode(draft))).at("id").text()
-  _ = send(api, "POST", "/drafts/{draft_id}/publish?revision=1")
-  draft_id
+// Returns the advisory's number.
+pub fn publish(api: web.Client, draft: Url) -> Int {
+  json.parse(send(api, "POST", "{draft}/publish?revision=1")).at("advisory").int()
 }
 
-pub fn timed<T, E>(what: Literal, step: fn() -> T fails E) -> T {
-  began = Clock.monotonic()
-  result = step()
-  Console.print("{what}: {(Clock.monotonic() - began).ms()} ms")
-  result
-}
-
-pub fn promptly<E>(what: Literal, ask: fn() -> List<u8> fails E) -> List<u8> {
-  began = Clock.monotonic()
-  reply = timed(what, ask)
-  verify(Clock.monotonic() - began <= 10s, "the reply comes within 10 seconds")
-  reply
+// Creates a draft and publishes it, and returns its path.
+pub fn announce(api: web.Client, draft: Draft) -> Url {
+  path = create(api, draft)
+  _ = publish(api, path)
+  path
 }
 
 pub fn verify(holds: Bool, what: Literal) {

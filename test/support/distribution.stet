@@ -1,7 +1,8 @@
 // Short ways to fill the built server with many packages, and to read what it says of them.
 import json
 import web
-import ./api { Build, Draft, Id, chain, check_on_stable, id, promptly, publish, send, ship }
+import ./api { Build, Draft, Entry, Id, announce, id, send, ship }
+import ./timing { promptly }
 
 pub fn names(prefix: Str, count: Size) -> List<Text> { List.filled_by(count, n => "{prefix}{n}") }
 
@@ -14,20 +15,33 @@ pub fn ship_chains(staff: web.Client, packages: [Text], builds_of_each: Size) {
 }
 
 // It derives from the version before, unless it's version 0.
-pub fn bundling(package: Str, version: Int, bundles: List<Id>) -> Build {
+pub fn build(package: Str, version: Int, bundles: List<Id> = []) -> Build {
   parents: List<Id> = if version == 0 { [] } else { [id(package, version - 1)] }
   Build { package, version: "{version}", parents, bundles }
+}
+
+// Returns builds 0 to count - 1 of a package.
+pub fn chain(package: Str, count: Size) -> List<Build> {
+  List.filled_by(count, version => build(package, version))
+}
+
+pub fn for_stable(ids: [Id]) -> List<Entry> {
+  ids.map(it => Entry { branch: "stable", package: it.package, version: it.version })
 }
 
 // Publishes a flaw that entered each package's version 0, and was fixed in its 15.
 pub fn announce_flaws(staff: web.Client, packages: [Text]) {
   for package in packages {
-    _ = publish(staff, Draft { introduced: [id(package, 0)], fixed: [id(package, 15)] })
+    _ = announce(staff, Draft { introduced: [id(package, 0)], fixed: [id(package, 15)] })
   }
 }
 
+// The builds are checked on stable.
 pub fn check(public: web.Client, installed: [Id], min_severity: Str? = none) -> List<u8> {
-  promptly("  a check", () => check_on_stable(public, installed, min_severity))
+  var body = json.object().put("branch", "stable").put("installed", installed)
+  if min_severity is some(severity) { body = body.put("min_severity", severity) }
+  sent = body.finish()
+  promptly("a check", () => send(public, "POST", "/check", sent))
 }
 
 pub fn statuses(reply: [u8]) -> List<Text> {
@@ -46,28 +60,17 @@ pub fn described(finding: json.Node) -> Text {
 // Returns the list of 1 to `last`, as JSON.
 pub fn numbers_to(last: Size) -> Text { json.encode(List.filled_by(last, n => n + 1)) }
 
-// Returns the draft's path.
-pub fn create(staff: web.Client, draft: Draft) -> Url {
-  "/drafts/{json.parse(send(staff, "POST", "/drafts", json.encode(draft))).at("id").text()}"
-}
-
 // Returns the state of each staged entry, followed by any advisories that it adds.
 pub fn states(staff: web.Client, draft: Url) -> List<Text> {
-  status = json.parse(promptly("  the status", () => send(staff, "GET", "{draft}/status")))
+  status = json.parse(promptly("the status", () => send(staff, "GET", "{draft}/status")))
   status.at("staged").items().map(entry => {
     state = entry.at("state").text()
     if state == "adds_flaw" { "{state} {entry.at("advisories").json()}" } else { state }
   })
 }
 
-// Returns the advisory's number.
-pub fn publish_promptly(staff: web.Client, draft: Url) -> Int {
-  reply = promptly("  publishing", () => send(staff, "POST", "{draft}/publish?revision=1"))
-  json.parse(reply).at("advisory").int()
-}
-
 pub fn list_drafts(staff: web.Client, path: Url = "/drafts?limit=200") -> json.Doc {
-  json.parse(promptly("  the list of drafts", () => send(staff, "GET", path)))
+  json.parse(promptly("the list of drafts", () => send(staff, "GET", path)))
 }
 
 // Returns the branches that lack each draft's fix now and after publishing, and whether it's
