@@ -26,6 +26,7 @@ pub fn add_routes(edit router: http.Router<Text>) {
 
   // Staged builds are judged in the change that releases them. Without a time limit of its own,
   // that would be refused after 1 s of work, though the draft's status says that it's ready.
+  // test/publishing.stet fails without it.
   router.with(
     http.Options { time_limit: 30s },
     group => group.write("POST /drafts/:id/publish", publish),

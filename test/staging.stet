@@ -8,7 +8,7 @@ import ./support/api {
 import ./support/distribution {
   build, chain, check, for_stable, list_drafts, names, outlooks, states, version_of_each,
 }
-import ./support/timing { promptly, timed }
+import ./support/timing { promptly }
 
 const entry_count = 1_000
 
@@ -105,7 +105,7 @@ fn stage_users_of_library(staff: web.Client) {
   stage_and_publish(staff, "1,000 users of a library", draft)
 }
 
-// Publishing has to judge 12,000 builds under 2,000 advisories, inside its change.
+// One entry has 12,000 builds and 2,000 advisories in its history.
 fn stage_end_of_longer_library(staff: web.Client) {
   builds = chain("lib", 6 * library_builds)
   record(staff, builds)
@@ -116,7 +116,7 @@ fn stage_end_of_longer_library(staff: web.Client) {
     staged: for_stable([last.id()]),
   }
 
-  _ = timed("a longer library", () => announce(staff, draft))
+  _ = promptly("a longer library", () => announce(staff, draft))
 }
 
 fn stage_each_kind(public: web.Client, staff: web.Client) {
