@@ -1,19 +1,14 @@
-import json
 import server/scenarios {
   Reply, anonymous, as_user, checkpoint, day, kill, power_loss, start, wait,
 }
 import ./samples { build, draft_json }
-import ./scenes { announce, hire, record, signed_in, with_server }
+import ./scenes { announce, hire, log_in, record, signed_in, with_server }
 
 with scenarios
 
 // A setting lasts through a scene's later starts, so each of these gives all three.
 fn start_with(add: Str = "", remove: Str = "") {
   start(["ADMIN_NAME={add}", "ADMIN_PASSWORD={add} password", "REMOVE_ADMIN={remove}"])
-}
-
-fn log_in(name: Str, password: Str) -> Reply {
-  anonymous().post("/login", json.object().put("name", name).put("password", password).finish())
 }
 
 fn can_sign_in(name: Str) -> Bool {

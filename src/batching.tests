@@ -1,6 +1,6 @@
 import ./catalog { Branch }
 import ./recording { BuildRecord }
-import ./samples { build, id }
+import ./samples { build, chain, id }
 
 // Returns the size of each batch, for a check of every build of version 1.
 fn batch_sizes(builds: List<BuildRecord>, min_builds: Int = 0) -> List<Int> {
@@ -48,16 +48,6 @@ test "the search for a main source ends, where packages hold each other or nest 
 type Sharing = all_libraries | own_choice | through_its_own_library | beside_its_own_library
 
 const library_count = 10
-
-fn chain(package: Str, count: Size, bundles: Str = "") -> List<BuildRecord> {
-  List.filled_by(count, n => {
-    if n == 0 {
-      build("{package}/0", "", bundles)
-    } else {
-      build("{package}/{n}", "{package}/{n - 1}")
-    }
-  })
-}
 
 test "a shared history isn't read for each package, however long their own histories are" {
   set_time_limit(120s)

@@ -3,19 +3,14 @@
 import server/scenarios { Reply, TestClient, anonymous, checkpoint, power_loss, start, wait }
 import server/two_worlds
 import ./samples { build, draft_json }
-import ./scenes {
-  announce, check_on, hire, publish_draft, record, refusal, release_to, set_support, with_server,
-}
+import ./scenes { announce, check_on, publish_draft, record, refusal, stable_with, with_server }
 
 with scenarios
 
 // Advisory 1 is published, and zlib 2 is its fix. Returns a coordinator and the draft's id.
 fn set_up() -> (TestClient, Text) {
-  cora = hire("cora", "coordinator")
-  set_support(cora, "stable", true)
   builds = [build("zlib/1"), build("zlib/2", "zlib/1"), build("app/1")]
-  expect record(cora, builds).status() == 204
-  expect release_to(cora, "stable", "zlib/1 zlib/2 app/1").status() == 204
+  cora = stable_with(builds, "zlib/1 zlib/2 app/1")
   (cora, announce(cora, "zlib/1", "zlib/2"))
 }
 

@@ -6,16 +6,14 @@ import server/scenarios { Reply, TestClient, anonymous, kill, power_loss, start 
 import ./recording { BuildRecord }
 import ./samples { build, draft_json }
 import ./scenes {
-  announce, check_on, hire, post_staff, signed_in, publish_draft, record, refusal, release_to,
-  set_support, with_server, withdraw_from,
+  announce, check_on, log_in, post_staff, publish_draft, record, refusal, release_to, set_support,
+  signed_in, stable_with, with_server, withdraw_from,
 }
 
 with scenarios
 
 // zlib 1 and 2 and app 1 are released, and app 2 and zlib 3 aren't.
 fn set_up() -> TestClient {
-  cora = hire("cora", "coordinator")
-  set_support(cora, "stable", true)
   builds = [
     build("zlib/1"),
     build("zlib/2", "zlib/1"),
@@ -24,9 +22,7 @@ fn set_up() -> TestClient {
     build("app/2", "app/1"),
   ]
 
-  expect record(cora, builds).status() == 204
-  expect release_to(cora, "stable", "zlib/1 zlib/2 app/1").status() == 204
-  cora
+  stable_with(builds, "zlib/1 zlib/2 app/1")
 }
 
 // `read` gives `unsaved` before the write, and `saved` after it. Whatever fails, it gives one of
@@ -211,10 +207,6 @@ test "whatever fails, an advisory and its staged builds go out together" {
   })
 }
 
-fn log_in_status(name: Str, password: Str) -> Int {
-  anonymous().post("/login", "name={name}&password={password}", :form).status()
-}
-
 test "whatever fails, new staff are saved once, along with their role" {
   set_time_limit(120s)
   with_server(() => {
@@ -223,7 +215,7 @@ test "whatever fails, new staff are saved once, along with their role" {
 
     power_loss()
     start([])
-    is_saved = log_in_status("cora", "cora+password") == 200
+    is_saved = log_in("cora", "cora password").status() == 200
     expect is_saved or reply.end is not :status(201)
 
     // The request holds a password, so a repeat is told that it's done, and not sent the reply.
@@ -240,7 +232,7 @@ test "whatever fails, someone who was removed has neither their session nor thei
       signed_in("root"),
       "200 200",
       "401 401",
-      () => "{cora.get("/drafts").status()} {log_in_status("cora", "cora+password")}",
+      () => "{cora.get("/drafts").status()} {log_in("cora", "cora password").status()}",
       by => by.delete("/staff/cora"),
     )
   })
@@ -257,8 +249,8 @@ test "whatever fails, a new password and the end of the old sessions are saved t
     start([])
     found = [
       cora.get("/drafts").status(),
-      log_in_status("cora", "cora+password"),
-      log_in_status("cora", "hers-alone"),
+      log_in("cora", "cora password").status(),
+      log_in("cora", "hers-alone").status(),
     ]
 
     expect found == [401, 401, 200] or (found == [200, 200, 401] and reply.end is not :status(200))
@@ -280,7 +272,7 @@ test "whatever fails, a server that's told to remove an admin never serves them 
 
     power_loss()
     start(["ADMIN_NAME=root", "ADMIN_PASSWORD=root password", "REMOVE_ADMIN="])
-    expect root.get("/drafts").status() == 401 and log_in_status("root", "root+password") == 401
+    expect root.get("/drafts").status() == 401 and log_in("root", "root password").status() == 401
     expect signed_in("bea").get("/drafts").status() == 200
   })
 }

@@ -6,7 +6,7 @@ import server/request_search
 import server/scenarios { Reply, TestClient, anonymous, power_loss, start }
 import ./samples { build, draft_json }
 import ./scenes {
-  announce, check_on, hire, post_staff, publish_draft, record, release_to, set_support, signed_in,
+  announce, check_on, hire, publish_draft, record, release_to, set_support, signed_in, stable_with,
   with_server, withdraw_from,
 }
 
@@ -94,15 +94,12 @@ test "whatever fails, each draft is published once and under a number of its own
 
 test "answers are the same after a power loss" {
   with_server(() => {
-    cora = hire("cora", "coordinator")
-    set_support(cora, "stable", true)
     builds = [
       build("zlib/1"),
       build("app/1", bundles: "zlib/1"),
       build("app/2", "app/1", drops: "zlib"),
     ]
-    expect record(cora, builds).status() == 204
-    expect release_to(cora, "stable", "app/1 app/2").status() == 204
+    cora = stable_with(builds, "app/1 app/2")
     _ = announce(cora, "zlib/1")
     before = check_on("stable", "app/1")
     expect before.text_at("packages.0.update.version") == "2"

@@ -1,28 +1,13 @@
 // What follows from the order of a branch's releases, and the order of each list's pages.
 import json
 import server/scenarios { TestClient, anonymous }
-import ./samples { build, draft_json }
+import ./samples { chain, draft_json }
 import ./scenes {
-  announce, check_on, hire, publish_draft, record, release_to, set_support, with_server,
+  announce, check_on, finding, publish_draft, release_to, set_support, stable_with, with_server,
   withdraw_from,
 }
 
 with scenarios
-
-// z 0 to 2 each derive from the one before. Returns a coordinator.
-fn stable_with(released: Str) -> TestClient {
-  cora = hire("cora", "coordinator")
-  set_support(cora, "stable", true)
-  expect record(cora, [build("z/0"), build("z/1", "z/0"), build("z/2", "z/1")]).status() == 204
-  expect release_to(cora, "stable", released).status() == 204
-  cora
-}
-
-fn finding(installed: Str) -> Text {
-  reply = check_on("stable", installed)
-  status = reply.text_at("packages.0.status")
-  "{status} {reply.json_at("packages.0.advisories")} {reply.json_at("packages.0.update")}"
-}
 
 fn lacks_fix() -> Bool {
   anonymous().get("/advisories/1").json_at("branches.0.lacks_fix") == "true"
@@ -30,33 +15,35 @@ fn lacks_fix() -> Bool {
 
 test "releasing a build again doesn't roll back, and withdrawing the later one does" {
   with_server(() => {
-    cora = stable_with("z/0 z/1")
+    cora = stable_with(chain("z", 3), "z/0 z/1")
     _ = announce(cora, "z/0", "z/1")
     expect release_to(cora, "stable", "z/0").status() == 204
     expect not lacks_fix()
-    expect finding("z/0") == `affected [1] {"version":"1","fixes":[1],"leaves":[]}`
+    expect finding(check_on("stable", "z/0"))
+      == `affected [1] {"version":"1","fixes":[1],"leaves":[]}`
 
     expect withdraw_from(cora, "stable", "z/1").status() == 204
-    expect lacks_fix() and finding("z/0") == "affected [1] null"
+    expect lacks_fix() and finding(check_on("stable", "z/0")) == "affected [1] null"
   })
 }
 
 test "old releases that are loaded late hide a fix until they're withdrawn" {
   with_server(() => {
-    cora = stable_with("z/2")
+    cora = stable_with(chain("z", 3), "z/2")
     expect release_to(cora, "stable", "z/0 z/1").status() == 204
     _ = announce(cora, "z/0", "z/2")
-    expect lacks_fix() and finding("z/0") == "affected [1] null"
+    expect lacks_fix() and finding(check_on("stable", "z/0")) == "affected [1] null"
 
     expect withdraw_from(cora, "stable", "z/0 z/1").status() == 204
     expect not lacks_fix()
-    expect finding("z/0") == `affected [1] {"version":"2","fixes":[1],"leaves":[]}`
+    expect finding(check_on("stable", "z/0"))
+      == `affected [1] {"version":"2","fixes":[1],"leaves":[]}`
   })
 }
 
 test "a staged build ships an embargoed fix that it derives from, which is then behind" {
   with_server(() => {
-    cora = stable_with("z/0")
+    cora = stable_with(chain("z", 3), "z/0")
     held = draft_json("Held", "z/0", "z/1", "2099-01-01T00:00:00Z", staged: "stable/z/1")
     first = cora.post("/drafts", held).text_at("id")
     second =
@@ -64,8 +51,9 @@ test "a staged build ships an embargoed fix that it derives from, which is then 
     expect cora.get("/drafts/{second}/status").text_at("staged.0.state") == "ready"
     expect publish_draft(cora, second).int_at("advisory") == 1
 
-    expect finding("z/0") == `affected [1] {"version":"2","fixes":[1],"leaves":[]}`
-    expect finding("z/1") == "unknown [] null"
+    expect finding(check_on("stable", "z/0"))
+      == `affected [1] {"version":"2","fixes":[1],"leaves":[]}`
+    expect finding(check_on("stable", "z/1")) == "unknown [] null"
     expect pages(anonymous(), "/advisories", "advisories", "id") == ["1"]
     expect cora.get("/drafts/{first}/status").json_at("staged")
       == `[{"branch":"stable","package":"z","version":"1","state":"behind","current":"2"}]`
@@ -84,7 +72,7 @@ fn pages(by: TestClient, path: Str, list: Str, field: Str) -> List<Text> {
 
 test "each list comes in its own order, and only its last page has no next" {
   with_server(() => {
-    (cora, public) = (stable_with("z/2 z/0 z/1"), anonymous())
+    (cora, public) = (stable_with(chain("z", 3), "z/2 z/0 z/1"), anonymous())
     for branch in ["testing", "old"] { set_support(cora, branch, false) }
     for title in ["a", "b", "c"] {
       id = cora.post("/drafts", draft_json(title, "z/0")).text_at("id")

@@ -1,8 +1,8 @@
 import server/scenarios { TestClient, anonymous }
 import ./samples { build, draft_json }
 import ./scenes {
-  announce, check_on, hire, publish_draft, record, refusal, release_to, set_support, with_server,
-  withdraw_from,
+  announce, check_on, finding, hire, publish_draft, record, refusal, release_to, set_support,
+  with_server, withdraw_from,
 }
 
 with scenarios
@@ -24,14 +24,6 @@ fn set_up() -> TestClient {
   expect record(cora, builds).status() == 204
   expect release_to(cora, "stable", "zlib/1").status() == 204
   cora
-}
-
-// Returns the finding for one build, as in "affected [1] 2", where 2 is the update.
-fn finding_on(branch: Str, installed: Str) -> Text {
-  reply = check_on(branch, installed)
-  has_update = reply.json_at("packages.0.update") != "null"
-  update = if has_update { reply.text_at("packages.0.update.version") } else { "-" }
-  "{reply.text_at("packages.0.status")} {reply.json_at("packages.0.advisories")} {update}"
 }
 
 test "a user gets the advisories and updates for a library and for a copy of it" {
@@ -60,11 +52,12 @@ test "neither a higher version nor an unreleased fix is suggested" {
     cora = set_up()
     _ = announce(cora, "zlib/1", "zlib/2")
     expect release_to(cora, "stable", "zlib/99").status() == 204
-    expect finding_on("stable", "zlib/1") == "affected [1] -"
-    expect finding_on("stable", "zlib/99") == "affected [1] -"
-    expect finding_on("stable", "zlib/2") == "unknown [] -"
+    expect finding(check_on("stable", "zlib/1")) == "affected [1] null"
+    expect finding(check_on("stable", "zlib/99")) == "affected [1] null"
+    expect finding(check_on("stable", "zlib/2")) == "unknown [] null"
     expect release_to(cora, "stable", "zlib/2").status() == 204
-    expect finding_on("stable", "zlib/99") == "affected [1] 2"
+    expect finding(check_on("stable", "zlib/99"))
+      == `affected [1] {"version":"2","fixes":[1],"leaves":[]}`
   })
 }
 
@@ -74,11 +67,13 @@ test "an update that lost an earlier fix isn't suggested, once that flaw is publ
     expect release_to(cora, "stable", "zlib/2 zlib/3 zlib/99").status() == 204
     _ = announce(cora, "zlib/1", "zlib/3 zlib/99")
     lost = cora.post("/drafts", draft_json("Lost fix", "zlib/1", "zlib/2")).text_at("id")
-    expect finding_on("stable", "zlib/2") == "affected [1] 99"
+    expect finding(check_on("stable", "zlib/2"))
+      == `affected [1] {"version":"99","fixes":[1],"leaves":[]}`
     expect publish_draft(cora, lost).status() == 200
-    expect finding_on("stable", "zlib/2") == "affected [1] 3"
+    expect finding(check_on("stable", "zlib/2"))
+      == `affected [1] {"version":"3","fixes":[1],"leaves":[]}`
     expect withdraw_from(cora, "stable", "zlib/3").status() == 204
-    expect finding_on("stable", "zlib/2") == "affected [1] -"
+    expect finding(check_on("stable", "zlib/2")) == "affected [1] null"
   })
 }
 
@@ -87,9 +82,10 @@ test "an older release is only suggested in place of a withdrawn one" {
     cora = set_up()
     expect release_to(cora, "stable", "zlib/2").status() == 204
     _ = announce(cora, "zlib/2")
-    expect finding_on("stable", "zlib/2") == "affected [1] -"
+    expect finding(check_on("stable", "zlib/2")) == "affected [1] null"
     expect withdraw_from(cora, "stable", "zlib/2").status() == 204
-    expect finding_on("stable", "zlib/2") == "affected [1] 1"
+    expect finding(check_on("stable", "zlib/2"))
+      == `affected [1] {"version":"1","fixes":[1],"leaves":[]}`
   })
 }
 
@@ -99,9 +95,10 @@ test "a build from another branch can only move to one that derives from it" {
     expect release_to(cora, "testing", "zlib/2 zlib/3").status() == 204
     expect release_to(cora, "stable", "zlib/99").status() == 204
     _ = announce(cora, "zlib/2", "zlib/3")
-    expect finding_on("stable", "zlib/2") == "affected [1] -"
+    expect finding(check_on("stable", "zlib/2")) == "affected [1] null"
     expect release_to(cora, "stable", "zlib/4").status() == 204
-    expect finding_on("stable", "zlib/2") == "affected [1] 4"
+    expect finding(check_on("stable", "zlib/2"))
+      == `affected [1] {"version":"4","fixes":[1],"leaves":[]}`
   })
 }
 
@@ -110,9 +107,9 @@ test "a retracted advisory stays listed, and applies to nobody" {
     cora = set_up()
     id = announce(cora, "zlib/1")
     _ = cora.put("/drafts/{id}?revision=1", draft_json("Overflow", "zlib/1", retracted: true))
-    expect finding_on("stable", "zlib/1") == "affected [1] -"
+    expect finding(check_on("stable", "zlib/1")) == "affected [1] null"
     expect publish_draft(cora, id, revision: 2).status() == 200
-    expect finding_on("stable", "zlib/1") == "clear [] -"
+    expect finding(check_on("stable", "zlib/1")) == "clear [] null"
     expect anonymous().get("/advisories").json_at("advisories.0.retracted") == "true"
   })
 }

@@ -33,6 +33,18 @@ pub fn build(name: Str, parents: Str = "", bundles: Str = "", drops: Str = "") -
   }
 }
 
+// Returns builds 0 to count - 1 of a package, each of which derives from the one before. The first
+// has the bundles.
+pub fn chain(package: Str, count: Size, bundles: Str = "") -> List<BuildRecord> {
+  List.filled_by(count, n => {
+    if n == 0 {
+      build("{package}/0", "", bundles)
+    } else {
+      build("{package}/{n}", "{package}/{n - 1}")
+    }
+  })
+}
+
 pub fn advisory_for(introduced: Str, fixed: Str = "") -> Advisory {
   Advisory {
     title: "Overflow",

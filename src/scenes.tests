@@ -9,6 +9,10 @@ pub fn with_server(scene: fn()) {
   scenarios.run(main.main, settings: ["ADMIN_NAME=root", "ADMIN_PASSWORD=root password"], scene)
 }
 
+pub fn log_in(name: Str, password: Str) -> Reply {
+  anonymous().post("/login", json.object().put("name", name).put("password", password).finish())
+}
+
 pub fn signed_in(name: Str) -> TestClient {
   as_user(name)
     .with_login(anonymous().post("/login", "name={name}&password={name}+password", :form))
@@ -46,6 +50,15 @@ pub fn withdraw_from(by: TestClient, branch: Str, builds: Str) -> Reply {
   by.post("/branches/{branch}/withdrawals", json.object().put("builds", ids(builds)).finish())
 }
 
+// Records the builds, and releases some to stable, which is supported. Returns a coordinator.
+pub fn stable_with(builds: List<BuildRecord>, released: Str) -> TestClient {
+  cora = hire("cora", "coordinator")
+  set_support(cora, "stable", true)
+  expect record(cora, builds).status() == 204
+  expect release_to(cora, "stable", released).status() == 204
+  cora
+}
+
 pub fn publish_draft(by: TestClient, id: Str, revision: Int = 1) -> Reply {
   by.post("/drafts/{id}/publish?revision={revision}", "")
 }
@@ -62,6 +75,12 @@ pub fn check_on(branch: Str, installed: Str, min_severity: Str? = none) -> Reply
   var body = json.object().put("branch", branch).put("installed", ids(installed))
   if min_severity is some(severity) { body = body.put("min_severity", severity) }
   anonymous().post("/check", body.finish())
+}
+
+// Returns a finding's status, advisories and update, as in "affected [1] null".
+pub fn finding(reply: Reply, at: Int = 0) -> Text {
+  status = reply.text_at("packages.{at}.status")
+  "{status} {reply.json_at("packages.{at}.advisories")} {reply.json_at("packages.{at}.update")}"
 }
 
 // Returns a refusal's status, code and field, as in "409 cycle corrections[0]".

@@ -3,15 +3,13 @@ import json
 import server/scenarios { Reply, TestClient, anonymous }
 import ./samples { build, draft_json }
 import ./scenes {
-  announce, check_on, hire, publish_draft, record, refusal, release_to, set_support, with_server,
+  announce, check_on, finding, publish_draft, record, release_to, stable_with, with_server,
 }
 
 with scenarios
 
 // Returns a coordinator, and the ids of the drafts of advisories 1 to 4.
 fn set_up() -> (TestClient, List<Text>) {
-  cora = hire("cora", "coordinator")
-  set_support(cora, "stable", true)
   builds = [
     build("zlib/1"),
     build("zlib/2", "zlib/1"),
@@ -22,8 +20,7 @@ fn set_up() -> (TestClient, List<Text>) {
     build("app/2", "app/1", "zlib/2"),
   ]
 
-  expect record(cora, builds).status() == 204
-  expect release_to(cora, "stable", "zlib/1 zlib/2 zlib/3 png/1 png/2 app/1 app/2").status() == 204
+  cora = stable_with(builds, "zlib/1 zlib/2 zlib/3 png/1 png/2 app/1 app/2")
   drafts: List<Text> = [
     announce(cora, "zlib/1", "zlib/2", "critical"),
     announce(cora, "zlib/1", "zlib/3", "low"),
@@ -32,12 +29,6 @@ fn set_up() -> (TestClient, List<Text>) {
   ]
 
   (cora, drafts)
-}
-
-// Returns a finding's status, advisories and update, as in "affected [1] null".
-fn finding(reply: Reply, at: Int = 0) -> Text {
-  status = reply.text_at("packages.{at}.status")
-  "{status} {reply.json_at("packages.{at}.advisories")} {reply.json_at("packages.{at}.update")}"
 }
 
 // Returns the numbers of the reply's own `advisories`.

@@ -5,8 +5,8 @@ import server/scenarios { Reply, TestClient, anonymous, kill, move_clock, start 
 import ./paging
 import ./samples { build, draft_json, entries }
 import ./scenes {
-  announce, check_on, hire, publish_draft, record, refusal, release_to, set_support, with_server,
-  withdraw_from,
+  announce, check_on, finding, hire, publish_draft, record, refusal, release_to, set_support,
+  with_server, withdraw_from,
 }
 
 with scenarios
@@ -63,13 +63,6 @@ fn releases_of(branch: Str, package: Str) -> Text {
   anonymous().get("/branches/{branch}/packages/{package}").json_at("releases")
 }
 
-// Returns the version that a check offers, or else the build's status.
-fn offer(branch: Str, installed: Str) -> Text {
-  report = json.parse(check_on(branch, installed).body)
-  finding = report.at("packages").item(0)
-  finding.at("update").at("version").opt_text() else finding.at("status").text()
-}
-
 test "what's staged is part of a revision, and is returned in the order sent" {
   with_server(() => {
     cora = set_up()
@@ -123,7 +116,7 @@ test "an entry is behind once its branch moves on, and a merge has to be named a
 
     expect refusal(publish_draft(cora, id)) == "409 not_ready staged[1]"
     expect anonymous().get("/advisories/1").status() == 404
-      and offer("old", "zlib/1.1") == "unknown"
+    expect finding(check_on("old", "zlib/1.1")) == "unknown [] null"
 
     expect record(cora, [build("zlib/4", "zlib/3 zlib/2.1")]).status() == 204
     merged = "old/zlib/1.1 stable/zlib/4"
@@ -132,7 +125,8 @@ test "an entry is behind once its branch moves on, and a merge has to be named a
     expect revise(cora, id, 2, staging_json(merged, "zlib/1.1 zlib/3 zlib/4")).status() == 200
     expect states(cora, id) == "ready ready"
     expect publish_draft(cora, id, revision: 3).int_at("advisory") == 1
-    expect offer("stable", "zlib/2.1") == "4"
+    expect finding(check_on("stable", "zlib/2.1"))
+      == `affected [1] {"version":"4","fixes":[1],"leaves":[]}`
   })
 }
 
@@ -164,7 +158,9 @@ test "an amendment's entries aren't judged by the words that it replaces" {
     id = announce(cora, "zlib/3")
     expect revise(cora, id, 1, staging_json("stable/zlib/3")).status() == 200
     expect states(cora, id) == "ready"
-    expect publish_draft(cora, id, revision: 2).status() == 200 and offer("stable", "zlib/2") == "3"
+    expect publish_draft(cora, id, revision: 2).status() == 200
+    expect finding(check_on("stable", "zlib/2"))
+      == `affected [1] {"version":"3","fixes":[1],"leaves":[]}`
   })
 }
 
@@ -181,7 +177,7 @@ test "a staged build can be released and withdrawn by hand, even if it's affecte
     expect states(cora, id) == "ready withdrawn" and outlook(cora) == `["old","stable"] false`
 
     expect cora.delete("/drafts/{id}?revision=1").status() == 204
-    expect offer("stable", "zlib/3") == "unknown"
+    expect finding(check_on("stable", "zlib/3")) == "unknown [] null"
   })
 }
 
@@ -238,12 +234,15 @@ test "publishing releases that revision's builds, and an amendment can add a bac
     id = stage(cora, "stable/zlib/3")
     expect revise(cora, id, 1, staging_json("stable/zlib/3 stable/app/2")).status() == 200
     expect refusal(publish_draft(cora, id)) == "409 stale_revision"
-    expect offer("stable", "zlib/3") == "unknown"
+    expect finding(check_on("stable", "zlib/3")) == "unknown [] null"
     expect publish_draft(cora, id, revision: 2).int_at("staged.size") == 2
 
     kill()
     start([])
-    expect offer("stable", "zlib/2") == "3" and offer("stable", "app/1") == "2"
+    expect finding(check_on("stable", "zlib/2"))
+      == `affected [1] {"version":"3","fixes":[1],"leaves":[]}`
+    expect finding(check_on("stable", "app/1"))
+      == `affected [1] {"version":"2","fixes":[1],"leaves":[]}`
     first = anonymous().get("/advisories/1")
     expect first.json_at("branches.0.lacks_fix") == "true"
     expect first.json_at("branches.1.lacks_fix") == "false"
@@ -254,9 +253,11 @@ test "publishing releases that revision's builds, and an amendment can add a bac
     expect withdraw_from(cora, "stable", "zlib/3").status() == 204
     backport = staging_json("stable/zlib/3 stable/app/2 old/zlib/1.1")
     expect revise(cora, id, 2, backport).status() == 200
-    expect states(cora, id) == "withdrawn released ready" and offer("old", "zlib/1.1") == "unknown"
+    expect states(cora, id) == "withdrawn released ready"
+    expect finding(check_on("old", "zlib/1.1")) == "unknown [] null"
     expect publish_draft(cora, id, revision: 3).status() == 200
-    expect offer("old", "zlib/1") == "1.1"
+    expect finding(check_on("old", "zlib/1"))
+      == `affected [1] {"version":"1.1","fixes":[1],"leaves":[]}`
     expect releases_of("stable", "zlib")
       == `[{"version":"2","withdrawn":false},{"version":"3","withdrawn":true}]`
     second = anonymous().get("/advisories/1")
@@ -302,7 +303,8 @@ test "a draft that stages nothing releases nothing" {
     id = stage(cora, "")
     expect states(cora, id) == "" and outlook(cora) == `["old","stable"] false`
     expect publish_draft(cora, id).json_at("staged") == "[]"
-    expect offer("stable", "zlib/3") == "unknown" and offer("old", "zlib/1.1") == "unknown"
+    expect finding(check_on("stable", "zlib/3")) == "unknown [] null"
+    expect finding(check_on("old", "zlib/1.1")) == "unknown [] null"
   })
 }
 
@@ -313,7 +315,7 @@ test "a retraction has no flaw to block a build, and releases what it stages" {
     retraction = draft_json("Overflow", "zlib/1", retracted: true, staged: "stable/zlib/3")
     expect revise(cora, id, 1, retraction).status() == 200
     expect publish_draft(cora, id, revision: 2).status() == 200
-    expect offer("stable", "zlib/3") == "clear"
+    expect finding(check_on("stable", "zlib/3")) == "clear [] null"
   })
 }
 

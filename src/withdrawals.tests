@@ -1,21 +1,16 @@
 // What the public and the staff are told of a branch once a package's builds are withdrawn from it.
 import server/scenarios { TestClient, anonymous }
+import ./recording { BuildRecord }
 import ./samples { build, draft_json }
 import ./scenes {
-  announce, check_on, hire, publish_draft, record, release_to, set_support, with_server,
-  withdraw_from,
+  announce, check_on, publish_draft, release_to, stable_with, with_server, withdraw_from,
 }
 
 with scenarios
 
 // zlib 1 to 3 each derive from the one before.
-fn stable_with(released: Str) -> TestClient {
-  cora = hire("cora", "coordinator")
-  set_support(cora, "stable", true)
-  builds = [build("zlib/1"), build("zlib/2", "zlib/1"), build("zlib/3", "zlib/2")]
-  expect record(cora, builds).status() == 204
-  expect release_to(cora, "stable", released).status() == 204
-  cora
+fn zlibs() -> List<BuildRecord> {
+  [build("zlib/1"), build("zlib/2", "zlib/1"), build("zlib/3", "zlib/2")]
 }
 
 // The advisory, its draft's status and the list of drafts all have to agree.
@@ -31,7 +26,7 @@ fn expect_stable(staff: TestClient, draft: Str, lacks_fix: Bool, builds: Str) {
 
 test "a branch whose flawed package is pulled lacks a fix, until one is on offer" {
   with_server(() => {
-    cora = stable_with("zlib/1 zlib/2")
+    cora = stable_with(zlibs(), "zlib/1 zlib/2")
     draft = announce(cora, "zlib/1", "zlib/2")
     expect withdraw_from(cora, "stable", "zlib/1 zlib/2").status() == 204
     pulled = `[{"package":"zlib","version":"1","status":"affected","withdrawn":true}]`
@@ -46,7 +41,7 @@ test "a branch whose flawed package is pulled lacks a fix, until one is on offer
 
 test "a pulled package shows its latest affected release, until the advisory is retracted" {
   with_server(() => {
-    cora = stable_with("zlib/1 zlib/2")
+    cora = stable_with(zlibs(), "zlib/1 zlib/2")
     draft = announce(cora, "zlib/1", "zlib/3")
     expect withdraw_from(cora, "stable", "zlib/1 zlib/2").status() == 204
     pulled = `[{"package":"zlib","version":"2","status":"affected","withdrawn":true}]`
@@ -61,7 +56,7 @@ test "a pulled package shows its latest affected release, until the advisory is 
 
 test "a package with a build on offer is judged by its current build" {
   with_server(() => {
-    cora = stable_with("zlib/1 zlib/2")
+    cora = stable_with(zlibs(), "zlib/1 zlib/2")
     draft = announce(cora, "zlib/2")
     expect withdraw_from(cora, "stable", "zlib/2").status() == 204
     expect_stable(cora, draft, false, "[]")
@@ -71,7 +66,7 @@ test "a package with a build on offer is judged by its current build" {
 
 test "a pulled package that was never affected on a branch leaves it with nothing to fix" {
   with_server(() => {
-    cora = stable_with("zlib/2")
+    cora = stable_with(zlibs(), "zlib/2")
     draft = announce(cora, "zlib/1", "zlib/2")
     expect withdraw_from(cora, "stable", "zlib/2").status() == 204
     expect_stable(cora, draft, false, "[]")
