@@ -1,9 +1,8 @@
 // Whether a check is answered, and how soon, follows from which builds it reads together. So that
 // has to be as private as the answer is.
 import random { Rng }
-import ./catalog { Branch }
 import ./recording { BuildRecord }
-import ./samples { build, id }
+import ./samples { add_branch, add_builds, build, catalog_of, id }
 
 // Records a build of one of a few packages, with any earlier builds as its sources.
 fn record_any(edit rng: Rng, edit catalog: Catalog, package_count: Size) -> BuildId {
@@ -16,7 +15,7 @@ fn record_any(edit rng: Rng, edit catalog: Catalog, package_count: Size) -> Buil
     if rng.below(10) == 0 { new.bundles.push(source) }
   }
 
-  recording.record(edit catalog, recording.SentBuilds { builds: [new] })
+  add_builds(edit catalog, [new])
   id(name)
 }
 
@@ -27,11 +26,8 @@ fn work_on(catalog: Catalog, installed: [Installed]) -> List<(List<Item>, List<B
 }
 
 test "a check does the same work, whatever is recorded and not released" (seed: u64) {
-  var rng = random.new(seed), catalog = Catalog {}, installed = List<Installed>()
-  for branch in ["stable", "testing"] {
-    catalog.branches.put(branch, Branch { is_supported: true })
-  }
-
+  var rng = random.new(seed), catalog = catalog_of([]), installed = List<Installed>()
+  add_branch(edit catalog, "testing")
   for _ in 0..20 {
     new = record_any(edit rng, edit catalog, 6)
     installed.push(Installed { package: new.package, version: new.version })

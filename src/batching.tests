@@ -1,12 +1,9 @@
-import ./catalog { Branch }
 import ./recording { BuildRecord }
-import ./samples { build, chain, id }
+import ./samples { build, catalog_of, chain, id }
 
 // Returns the size of each batch, for a check of every build of version 1.
 fn batch_sizes(builds: List<BuildRecord>, min_builds: Int = 0) -> List<Int> {
-  var catalog = Catalog {}
-  catalog.branches.put("stable", Branch { is_supported: true })
-  recording.record(edit catalog, recording.SentBuilds { builds })
+  catalog = catalog_of(builds)
   ids = builds.filter(it => it.version == "1").map(it => some(id("{it.package}/1")))
   Batches(catalog, "stable", ids, min_builds).map(batch => batch.items.size)
 }
@@ -70,11 +67,7 @@ test "a shared history isn't read for each package, however long their own histo
     })
   }
 
-  var catalog = Catalog {}
-  for batch in builds.chunks(1_000) {
-    recording.record(edit catalog, recording.SentBuilds { builds: batch })
-  }
-
+  catalog = catalog_of(builds)
   latest = List.filled_by(200, n => some(id("p{n}/{own_builds - 1}")))
   builds_read = Batches(catalog, none, latest, min_builds: 1_000).map(it => it.family.ids.size)
   expect builds_read.sum() <= 3 * builds.size

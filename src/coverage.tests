@@ -1,7 +1,5 @@
 import tasks
-import ./catalog { Branch }
-import ./recording { SentBuilds }
-import ./samples { advisory_for, build, id }
+import ./samples { add_builds, advisory_for, build, catalog_of, chain, ids }
 
 // How each build of an image follows from those before it.
 type Shape = line | fan | merges | reimports
@@ -11,8 +9,6 @@ const image_count = 1_000
 
 // zlib 1 is released. Nothing else is, of the many parts and images that hold a copy of it.
 fn catalog_with_unreleased_images(shape: Shape) -> Catalog {
-  var catalog = Catalog {}
-  catalog.branches.put("stable", Branch { is_supported: true })
   parts = List.filled_by(part_count, n => "part{n}/1")
   var builds = [build("zlib/1")] + parts.map(part => build(part, bundles: "zlib/1"))
   builds.push(build("image/0", bundles: parts.join(" ")))
@@ -25,9 +21,7 @@ fn catalog_with_unreleased_images(shape: Shape) -> Catalog {
     })
   }
 
-  for batch in builds.chunks(1_000) { recording.record(edit catalog, SentBuilds { builds: batch }) }
-  releases.release(edit catalog, "stable", [id("zlib/1")])
-  catalog
+  catalog_of(builds, released: ids("zlib/1"))
 }
 
 // Otherwise a public page could be made to fail by builds that the public can't see.
@@ -45,14 +39,10 @@ test "an unreleased build adds at most 1 KB to the work on branches, whatever it
 }
 
 test "an unreleased build doesn't bring in the history of its package's releases" {
-  var catalog = Catalog {}
-  catalog.branches.put("stable", Branch { is_supported: true })
-  history = List.filled_by(998, n => build("app/{n + 1}", "app/{n}"))
-  recording.record(edit catalog, SentBuilds { builds: [build("zlib/1"), build("app/0")] + history })
-  releases.release(edit catalog, "stable", [id("zlib/1"), id("app/998")])
+  var catalog = catalog_of([build("zlib/1")] + chain("app", 999), released: ids("zlib/1 app/998"))
   before = of_branches(catalog, advisory_for("zlib/1"))
 
-  recording.record(edit catalog, SentBuilds { builds: [build("app/999", "app/998", "zlib/1")] })
+  add_builds(edit catalog, [build("app/999", "app/998", "zlib/1")])
   limits = tasks.Limits { memory: 100_000 }
   expect tasks.isolated(limits, () => of_branches(catalog, advisory_for("zlib/1"))) == before
 }

@@ -3,12 +3,12 @@
 import tasks
 import ./audit { Installed }
 import ./build_statuses
-import ./catalog { Branch, Catalog, Published }
+import ./catalog { Catalog }
 import ./coverage { Outlook }
 import ./readiness
-import ./recording { BuildRecord, SentBuilds }
+import ./recording { BuildRecord }
 import ./releases
-import ./samples { advisory_for, build, entries, id }
+import ./samples { add_advisory, add_branch, advisory_for, build, catalog_of, chain, entries, id }
 import ./staging { Plan }
 
 const part_count = 2_000
@@ -50,33 +50,23 @@ fn rebuild(shape: Shape, change: Change, n: Int) -> List<BuildRecord> {
 
 // Every part has a flawed libc. Every image has been released, and they're all withdrawn from
 // `pulled`, so that none can be left out of an answer.
-fn catalog_of(shape: Shape, change: Change) -> Catalog {
+fn catalog_with_image(shape: Shape, change: Change) -> Catalog {
   parts = List.filled_by(part_count, n => "part{n}/0")
   var builds = [build("libc/1")] + parts.map(part => build(part, bundles: "libc/1"))
   builds.push(build("image/0", bundles: parts.join(" ")))
   for n in 1..=rebuilds { builds.append(rebuild(shape, change, n)) }
 
-  var catalog = Catalog {}
-  for batch in builds.chunks(1_000) { recording.record(edit catalog, SentBuilds { builds: batch }) }
   images = List.filled_by(rebuilds + 1, n => id("image/{n}"))
-  for branch in ["pulled", "stable"] {
-    catalog.branches.put(branch, Branch { is_supported: true })
-    releases.release(edit catalog, branch, images)
-  }
-
+  var catalog = catalog_of(builds, released: images)
+  add_branch(edit catalog, "pulled", released: images)
   releases.withdraw(edit catalog, "pulled", images)
-  catalog.published.put(1, Published {
-    advisory: advisory_for("libc/1"),
-    published_at: Moment.epoch(),
-    updated_at: Moment.epoch(),
-  })
-
+  add_advisory(edit catalog, advisory_for("libc/1"))
   catalog
 }
 
 test "a build adds at most 2 KB to the work on any reply, whatever it inherits" {
   set_time_limit(120s)
-  catalog = catalog_of(each(Shape.all), each(Change.all))
+  catalog = catalog_with_image(each(Shape.all), each(Change.all))
   (flaw, limits) = (advisory_for("libc/1"), tasks.Limits { memory: catalog.builds.size() * 2_000 })
 
   branches = tasks.isolated(limits, () => coverage.of_branches(catalog, flaw))
@@ -114,19 +104,11 @@ const flaw_count = 3_000
 // The image has 100 builds, and holds 300 parts of 10 builds each. They all hold libc.
 fn catalog_with_many(flaws: Flaws) -> Catalog {
   parts = List.filled_by(300, n => "part{n}")
-  var builds: List<BuildRecord> = [build("libc/0")]
-  for part in parts {
-    builds.push(build("{part}/0", bundles: "libc/0"))
-    for n in 1..10 { builds.push(build("{part}/{n}", "{part}/{n - 1}")) }
-  }
+  builds = chain("libc", 1)
+    + parts.flat_map(part => chain(part, 10, bundles: "libc/0"))
+    + chain("image", 100, bundles: parts.map(part => "{part}/9").join(" "))
 
-  builds.push(build("image/0", bundles: parts.map(part => "{part}/9").join(" ")))
-  for n in 1..100 { builds.push(build("image/{n}", "image/{n - 1}")) }
-
-  var catalog = Catalog {}
-  for batch in builds.chunks(1_000) { recording.record(edit catalog, SentBuilds { builds: batch }) }
-  catalog.branches.put("stable", Branch { is_supported: true })
-  releases.release(edit catalog, "stable", List.filled_by(99, n => id("image/{n}")))
+  var catalog = catalog_of(builds, released: List.filled_by(99, n => id("image/{n}")))
   for n in 0..flaw_count {
     advisory = match flaws {
       :in_parts => advisory_for("{parts[n / 10]}/{n % 10}")
@@ -135,8 +117,7 @@ fn catalog_with_many(flaws: Flaws) -> Catalog {
       :patched_in_the_image => advisory_for("libc/0", "image/{1 + n % 99}")
     }
 
-    now = Moment.epoch()
-    catalog.published.put(n + 1, Published { advisory, published_at: now, updated_at: now })
+    add_advisory(edit catalog, advisory)
   }
 
   catalog

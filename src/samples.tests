@@ -1,8 +1,9 @@
-// Short ways to write builds and advisories in tests.
+// Short ways to write builds, advisories and catalogs in tests.
 import json
 import ./advisory { Advisory }
-import ./catalog { BuildId }
-import ./recording { BuildRecord }
+import ./catalog { Branch, BuildId, Catalog, Published }
+import ./recording { BuildRecord, SentBuilds }
+import ./releases
 import ./staging { Staged }
 
 // Reads "zlib/1.3".
@@ -54,6 +55,30 @@ pub fn advisory_for(introduced: Str, fixed: Str = "") -> Advisory {
     fixed: ids(fixed),
     is_retracted: false,
   }
+}
+
+// Returns a catalog of these builds, where stable is supported and has these releases.
+pub fn catalog_of(builds: [BuildRecord], released: [BuildId] = []) -> Catalog {
+  var catalog = Catalog {}
+  add_builds(edit catalog, builds)
+  add_branch(edit catalog, "stable", released)
+  catalog
+}
+
+pub fn add_builds(edit catalog: Catalog, builds: [BuildRecord]) {
+  for batch in builds.chunks(1_000) { recording.record(edit catalog, SentBuilds { builds: batch }) }
+}
+
+// It's supported.
+pub fn add_branch(edit catalog: Catalog, branch: Str, released: [BuildId] = []) {
+  catalog.branches.put(branch, Branch { is_supported: true })
+  releases.release(edit catalog, branch, released)
+}
+
+// Publishes it under the next number, with no draft.
+pub fn add_advisory(edit catalog: Catalog, take advisory: Advisory) {
+  (number, now) = (catalog.published.size() + 1, Moment.epoch())
+  catalog.published.put(number, Published { advisory, published_at: now, updated_at: now })
 }
 
 data DraftBody {
