@@ -1,8 +1,10 @@
 # Embargoed package advisories
 
-An HTTP service that publishes fix advisories for an operating system's packages. Maintainers record where each build's code came from, and draft advisories and stage their fixes in private. The service works out which builds are affected and which supported branches still lack a fix. Once a coordinator publishes, the staged fixes are released, and anyone can send a list of installed packages and get the advisories and updates that apply.
+This is an HTTP service that publishes fix advisories for an operating system's packages. Maintainers record where each build's code came from, and draft advisories and stage their fixes in private. The service works out which builds are affected and which supported branches still lack a fix. Once a coordinator publishes, the staged fixes are released, and anyone can send a list of installed packages and get the advisories and updates that apply.
 
 ## Running it
+
+Build the server and start it, from this folder:
 
     stet build
     ADMIN_NAME=root ADMIN_PASSWORD='a long password' tmp/main
@@ -17,13 +19,13 @@ The accounts that they made stay, and they may know those passwords. So go throu
 
 ## An example
 
-An app has a copy of a flawed zlib, and its next build replaces that copy.
+Here an app has a copy of a flawed zlib, and its next build replaces that copy. The staff record the builds, draft an advisory that stages the fixed app, and publish it. Then a user checks the old app. Start a server with no data by the first two commands above, and run this in another terminal. It needs python3, and curl 7.82 or later.
 
 ```sh
 url=http://127.0.0.1:8080
 field() { python3 -c "import json, sys; print(json.load(sys.stdin)['$1'])"; }
 token=$(curl -s $url/login --json '{"name": "root", "password": "a long password"}' | field token)
-staff() { path=$1; shift; curl -s "$url$path" -H "Authorization: Bearer $token" "$@"; }
+staff() { route=$1; shift; curl -s "$url$route" -H "Authorization: Bearer $token" "$@"; }
 
 staff /branches/stable -X PUT --json '{"supported": true}'
 staff /builds --json '{"builds": [
@@ -38,13 +40,13 @@ draft=$(staff /drafts --json '{"title": "Overflow in inflate", "severity": "high
   "introduced": [{"package": "zlib", "version": "1.2"}],
   "fixed": [{"package": "zlib", "version": "1.3"}],
   "staged": [{"branch": "stable", "package": "app", "version": "2"}]}' | field id)
-staff /drafts/$draft/status    # stable lacks a fix, and won't after publishing
+staff /drafts/$draft/status
 
 staff "/drafts/$draft/publish?revision=1" -X POST
 curl -s $url/check --json '{"branch": "stable", "installed": [{"package": "app", "version": "1"}]}'
 ```
 
-The last reply has the advisory, and this in its `packages`:
+The draft's status says that stable lacks the fix, and won't after publishing. The last reply has the advisory, and this in its `packages`:
 
     {"package":"app","version":"1","status":"affected","advisories":[1],"update":{"version":"2","fixes":[1],"leaves":[]}}
 
@@ -54,7 +56,7 @@ The last reply has the advisory, and this in its `packages`:
 - A build inherits its parents' copies. List one in `bundles` only where it's imported, which replaces any inherited copies of that package, and list a package in `drops` where its copies are removed. If a build patches its copy in place, name that build as fixed.
 - A build is private until it's released to a branch. A package's **current** build on a branch is its latest release that isn't withdrawn, and a branch **lacks a fix** while any current build is affected.
 - A branch also lacks a fix while a package has nothing on offer there, and any of its releases there is affected. The branch's `builds` then has the latest of those, with `"withdrawn": true`.
-- A check calls each build `affected`, `clear` or `unknown`. The **update** is a later release on the user's branch that removes a published flaw and adds none, however serious the one that it would fix. Of those it's the one that leaves the fewest, and then the newest.
+- A check calls each build `affected`, `clear` or `unknown`. The **update** is a later release on the user's branch that removes a published flaw and adds none. Of those it's the one that leaves the fewest, and then the newest. A build that adds a flaw is never suggested, however serious the one that it fixes.
 - The users of a withdrawn build may be sent to an earlier release, and nobody else is. A build that was only released to other branches is still judged, but is only updated to a build that derives from it.
 - A check's `min_severity` leaves the advisories whose published severity is below it out of every list in the reply. The update then has to remove one of the rest, and is the one that leaves the fewest of the rest, and then the newest. It still adds no published flaw of any severity. A build's `status` still goes by every advisory, so one with only lesser flaws is `affected`, with no advisories and no update.
 
@@ -145,10 +147,11 @@ Beside the proofs, the tests compare statuses, branches, staged builds and whole
 ## Known limits
 
 A request may use 256 MiB, and gets 507 past that, or 413 if it's publishing. It has 30 s, and publishing has 10 s of work, during which other writes wait. These were measured with the default settings, four cores and short names. Longer names take more memory.
-- **One package's history** has to fit in memory, along with all that it bundles. An image with 500,000 builds in its history was checked in 0.7 s. With 550,000 it got 507, and so did a page of drafts whose flaws reach it.
+- **One package's history** has to fit in memory, along with all that it bundles. An image with 500,000 builds in its history was checked in 0.6 s. With 550,000 it got 507, and so did a page of drafts whose flaws reach it.
 - **One advisory's reach** has to fit too, for its page and its draft's status. With 60,000 builds those took under 1 s, and with 600,000 they got 507. That draft could still be listed and published.
 - **An advisory's page reads the unreleased builds that its flaw reaches,** unlike a check. It names none of them, but 100,000 added 50 ms, so its timing can show that there are a great many. They also count toward the limit on its reach.
-- **Advisories** are followed 512 at a time. An image of 100,000 builds with 100,000 advisories was checked in 0.4 s. The 2,000 programs took 3 s with 20,000 advisories on their libraries, and 20,000 such programs took 4 s with 1,000.
+- **Advisories** are followed 512 at a time. An image of 100,000 builds with 100,000 advisories was checked in 0.8 s. A check of 2,000 programs, each with 30 builds that bundle 20 libraries, took 0.5 s with 1,000 advisories on the libraries, and 4 s with 20,000. One of 20,000 such programs took 5 s with 1,000.
+- **Publishing** the rebuilds of 1,000 of those programs took 0.2 s with 1,000 advisories, and 0.9 s with 20,000.
 - **A reply** has to fit. A check that told 2,000 programs of 5,000 advisories each, and of the updates that fix them, sent 97 MB. With 20,000 each it got 507, and the list has to be sent in parts.
-- **`GET /drafts`** reads a history once for the whole page. A page of 200 took 5 s where its flaws reached 3,000,000 builds, or the 20,000 programs. A page of drafts that stage many builds ends early, with a `next`.
+- **`GET /drafts`** reads a history once for the whole page. A page of 200 took 6 s where its flaws reached 3,000,000 builds, or the 20,000 programs. A page of drafts that stage many builds ends early, with a `next`.
 - **Flawed copies** are shared between the builds that have them, so a trace grows with the records and with what each merge brings together. An image with 5,000 flawed copies was answered after 200,000 rebuilds, and after 16,000 that each upgraded a part and merged a random earlier build.
